@@ -1,0 +1,94 @@
+// Works out which components could cause a peak.
+import ./units { Hz, MeasuredHz, Multiple, Order, Rpm }
+
+// What makes a component vibrate.
+pub table Source | label: Str {
+  rotation       | "rotation"
+  mesh           | "tooth mesh"
+  outer_race     | "outer race"
+  inner_race     | "inner race"
+  roller         | "roller"
+  cage           | "cage"
+}
+
+// One frequency that a component can cause. It holds an order and no Hz, so it can't be used
+// without a speed. `component` is a position in the drive's list of components.
+pub data Tone { component: Size, source: Source, order: Order, multiple: Multiple }
+
+// An Order's units times an Rpm's, divided by this, gives a Hz's units.
+const units_per_microhertz = 60_000_000
+
+pub fn Tone.frequency_at(self, rpm: Rpm) -> Hz {
+  // It is multiple × order × rpm / 60, rounded down to a millionth of a Hz.
+  claim result.units
+    == @multiple * @order.units * rpm.units * 1_000_000 / (60 * 1000 * 1_000_000_000)
+
+  Hz.units(Int(i128(@multiple) * @order.units * rpm.units / units_per_microhertz))
+}
+
+pub proof fn frequency_scales_with_speed(tone: Tone, slow: Rpm, fast: Rpm, factor: Int) {
+  require factor >= 1, fast.units == factor * slow.units
+  claim 0 <= tone.frequency_at(fast).units - factor * tone.frequency_at(slow).units < factor
+}
+
+// How one reading was taken.
+pub data Capture { rpm: Rpm, resolution: MeasuredHz }
+
+pub fn Tone.distance(self, peak: MeasuredHz, rpm: Rpm) -> Hz { (peak - @frequency_at(rpm)).abs() }
+
+pub spec fn is_within_resolution(tone: Tone, peak: MeasuredHz, capture: Capture) -> Bool {
+  expected = tone.frequency_at(capture.rpm).units
+  expected - capture.resolution.units <= peak.units <= expected + capture.resolution.units
+}
+
+// Returns the positions of the tones that a peak fits.
+pub fn fitting_tones(tones: [Tone], peak: MeasuredHz, capture: Capture) -> List<Size> {
+  claim every at in result {
+    at < tones.size and is_within_resolution(tones[at], peak, capture)
+  }
+
+  claim every at, tone in tones {
+    if is_within_resolution(tone, peak, capture) { result.has(at) }
+  }
+
+  var fitting = List<Size>()
+  for at, tone in tones {
+    if tone.distance(peak, capture.rpm) <= capture.resolution { fitting.push(at) }
+  }
+
+  fitting
+}
+
+pub type Verdict = unmatched | matched | ambiguous
+
+// `tones` has the positions of all the tones that the peak fits.
+pub data Match { verdict: Verdict, tones: List<Size> }
+
+pub fn classify(tones: [Tone], peak: MeasuredHz, capture: Capture) -> Match {
+  claim every at in result.tones {
+    at < tones.size and is_within_resolution(tones[at], peak, capture)
+  }
+
+  claim every at, tone in tones {
+    if is_within_resolution(tone, peak, capture) { result.tones.has(at) }
+  }
+
+  claim (result.verdict is :unmatched) == result.tones.is_empty()
+  claim if result.verdict is :ambiguous {
+    any at in result.tones { tones[at].component != tones[result.tones[0]].component }
+  }
+
+  // One component never takes the blame alone for a peak that another could have caused.
+  claim every a in tones {
+    every b in tones {
+      if is_within_resolution(a, peak, capture) and is_within_resolution(b, peak, capture) {
+        a.component == b.component or result.verdict is :ambiguous
+      }
+    }
+  }
+
+  fitting = fitting_tones(tones, peak, capture)
+  first = fitting.first() else return Match { verdict: :unmatched, tones: [] }
+  is_shared = fitting.any(at => tones[at].component != tones[first].component)
+  Match { verdict: if is_shared { :ambiguous } else { :matched }, tones: fitting }
+}

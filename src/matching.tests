@@ -1,0 +1,42 @@
+const tones: List<Tone> = [
+  Tone { component: 0, source: :rotation, order: 1, multiple: 1 },
+  Tone { component: 0, source: :rotation, order: 1, multiple: 3 },
+  Tone { component: 1, source: :roller, order: 3.05, multiple: 1 },
+  Tone { component: 1, source: :outer_race, order: 7.2, multiple: 1 },
+  Tone { component: 1, source: :inner_race, order: 7.21, multiple: 1 },
+]
+
+fn classify_at(peak: MeasuredHz, rpm: Rpm = 600, resolution: MeasuredHz = 0.25) -> Match {
+  classify(tones, peak, Capture { rpm, resolution })
+}
+
+test "a tone's frequency follows the speed" {
+  expect tones[1].frequency_at(600) == 30
+  expect tones[3].frequency_at(990) == 118.8
+  expect tones[3].frequency_at(0) == 0
+  expect classify_at(10, rpm: 600) == Match { verdict: :matched, tones: [0] }
+  expect classify_at(10, rpm: 900) == Match { verdict: :unmatched, tones: [] }
+  expect classify_at(15, rpm: 900) == Match { verdict: :matched, tones: [0] }
+}
+
+test "a peak fits up to exactly one resolution away" {
+  expect classify_at(9.75).verdict == :matched
+  expect classify_at(10.25).verdict == :matched
+  expect classify_at(9.749999).verdict == :unmatched
+  expect classify_at(10.250001).verdict == :unmatched
+}
+
+test "a peak that fits two components is ambiguous, even if it's exactly on one" {
+  expect classify_at(30.25) == Match { verdict: :ambiguous, tones: [1, 2] }
+  expect classify_at(30, resolution: 0.5) == Match { verdict: :ambiguous, tones: [1, 2] }
+  expect classify_at(30) == Match { verdict: :matched, tones: [1] }
+}
+
+test "two tones of one component aren't ambiguous" {
+  expect classify_at(72) == Match { verdict: :matched, tones: [3, 4] }
+}
+
+test "the largest numbers don't overflow" {
+  tone = Tone { component: 0, source: :mesh, order: 100_000, multiple: 100 }
+  expect tone.frequency_at(100_000) == 16_666_666_666.666666
+}
