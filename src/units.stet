@@ -7,10 +7,22 @@ pub type Hz = Decimal(6)
 // A frequency that an instrument reports.
 pub type MeasuredHz = Hz where 0 <= it <= 1_000_000
 
-pub type Rpm = Decimal(3) where 0 <= it <= 100_000
+pub type PerMinute = Decimal(3)
+pub type Rpm = PerMinute where 0 <= it <= 100_000
+
+pub type Ratio = Decimal(9)
 
 // A frequency as a multiple of the drive's recorded speed.
-pub type Order = Decimal(9) where 0 < it <= 100_000
+pub type Order = Ratio where 0 < it <= 100_000
 
 // 1 for a fundamental frequency, 2 for twice that, and so on.
 pub type Multiple = Int where 1 <= it <= 100
+
+pub type MmPerSecond = Decimal(4)
+pub type Strength = MmPerSecond where 0 <= it <= 10_000
+
+// A strength that others are measured against, and so can't be zero.
+pub type Level = Strength where it > 0
+
+pub type Percent = Decimal(2)
+pub type Tolerance = Percent where 0 <= it <= 1000

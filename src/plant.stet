@@ -1,0 +1,194 @@
+// Reads the plant file, and works out every tone that each drive's components can cause.
+import json { Json }
+import ./matching { Source, Tone }
+import ./units { Level, Multiple, Order, Ratio, Rpm, Tolerance }
+
+pub data Settings {
+  multiples: Multiple = 6,
+  min_peak: Level = 0.1,
+  max_speed_swing_percent: Tolerance = 1,
+  similar_load_percent: Tolerance = 5,
+  history_weeks: Weeks = 12,
+  growing_percent: GrowthThreshold = 50,
+}
+
+pub type Weeks = Int where 1 <= it <= 10_000
+pub type GrowthThreshold = Int where 1 <= it <= 10_000
+
+pub data Limits { alert: Level, danger: Level } where alert <= danger, "alert can't be above danger"
+
+const shaft_limits = Limits { alert: 4.5, danger: 7.1 }
+const gear_limits = Limits { alert: 2.8, danger: 7.1 }
+const bearing_limits = Limits { alert: 1, danger: 2.8 }
+
+pub data Component { name: Text, limits: Limits }
+
+pub data Drive {
+  name: Text,
+  stopped_below: RunningRpm,
+  sensors: List<Text>,
+  components: List<Component> = [],
+  tones: List<Tone> = [],
+}
+
+pub type RunningRpm = Rpm where it > 0
+
+pub data Plant { settings: Settings, drives: List<Drive> }
+
+pub fn Plant.drive_with(self, sensor: Str) -> read Drive? {
+  @drives.first_where(drive => drive.sensors.any(name => name == sensor))
+}
+
+// The file as it's written.
+data PlantFile { settings: Settings = Settings {}, drives: Several<DriveEntry> }
+
+data DriveEntry {
+  name: Name,
+  stopped_below_rpm: RunningRpm,
+  sensors: Several<Name>,
+  shafts: Several<ShaftEntry>,
+  gears: List<GearEntry> = [],
+  bearings: List<BearingEntry> = [],
+}
+
+data ShaftEntry { name: Name, limits: Limits = shaft_limits }
+
+data GearEntry {
+  name: Name,
+  from: Name,
+  from_teeth: Teeth,
+  to: Name,
+  to_teeth: Teeth,
+  limits: Limits = gear_limits,
+}
+
+// The fault frequencies are multiples of the speed of the bearing's own shaft.
+data BearingEntry {
+  name: Name,
+  shaft: Name,
+  outer_race: FaultOrder,
+  inner_race: FaultOrder,
+  roller: FaultOrder? = none,
+  cage: FaultOrder? = none,
+  limits: Limits = bearing_limits,
+}
+
+type Name = Text
+  where not it.is_empty() and it == it.trim(), "can't be blank, or begin or end with a space"
+
+type Several<T> = List<T> where not it.is_empty(), "can't be empty"
+type Teeth = Int where it >= 1
+type FaultOrder = F64 where it > 0, "must be above 0"
+
+PlantFile is Json
+
+pub data InvalidPlant { message: Text }
+
+pub fn parse(source: [u8]) -> Plant {
+  file = json.decode_strict<PlantFile>(source) catch e { fail InvalidPlant { message: "{e}" } }
+  refuse_repeats("drives", file.drives.map(drive => drive.name))
+  refuse_repeats("sensors", file.drives.flat_map(drive => drive.sensors))
+  drives = file.drives.map(entry => build_drive(entry, file.settings.multiples) catch e {
+    fail InvalidPlant { message: "{entry.name}: {e.message}" }
+  })
+
+  Plant { settings: file.settings, drives }
+}
+
+fn refuse_repeats(kind: Str, names: [Text]) {
+  var seen = Set<Text>()
+  for name in names {
+    if seen.has(name) { fail InvalidPlant { message: "two {kind} are named {name}" } }
+    seen.add(name)
+  }
+}
+
+// Returns each shaft's speed as a multiple of the first shaft's, which is the one that's recorded.
+// These are floats, so that a long gear train is rounded only once, when a tone is made.
+fn shaft_speeds(entry: DriveEntry) -> Map<Text, F64> {
+  var speeds = Map<Text, F64>()
+  speeds[entry.shafts[0].name] = 1.0
+  for gear in entry.gears {
+    from_speed = speeds.get(gear.from) else fail InvalidPlant {
+      message: "{gear.name}: {gear.from} isn't the first shaft, and no earlier gear leads to it",
+    }
+
+    if not entry.shafts.any(shaft => shaft.name == gear.to) {
+      fail InvalidPlant { message: "{gear.name}: there's no shaft named {gear.to}" }
+    }
+
+    if speeds.has(gear.to) {
+      fail InvalidPlant { message: "{gear.name}: the speed of {gear.to} is already set" }
+    }
+
+    speeds[gear.to] = from_speed * F64(gear.from_teeth) / F64(gear.to_teeth)
+  }
+
+  speeds
+}
+
+fn build_drive(entry: DriveEntry, multiples: Multiple) -> Drive {
+  refuse_repeats(
+    "components",
+    entry.shafts.map(shaft => shaft.name)
+      + entry.gears.map(gear => gear.name)
+      + entry.bearings.map(bearing => bearing.name),
+  )
+  speeds = shaft_speeds(entry)
+  var drive = Drive {
+    name: entry.name,
+    stopped_below: entry.stopped_below_rpm,
+    sensors: entry.sensors,
+  }
+
+  for shaft in entry.shafts {
+    speed = speeds.get(shaft.name)
+      else fail InvalidPlant { message: "no gear leads to {shaft.name}" }
+    drive.add(Component { name: shaft.name, limits: shaft.limits }, [(:rotation, speed)], multiples)
+  }
+
+  // Both gears of a pair mesh at one frequency, so the pair is one component.
+  for gear in entry.gears {
+    speed = speeds.get(gear.from) else panic("shaft_speeds has checked each gear")
+    mesh = speed * F64(gear.from_teeth)
+    drive.add(Component { name: gear.name, limits: gear.limits }, [(:mesh, mesh)], multiples)
+  }
+
+  for bearing in entry.bearings {
+    speed = speeds.get(bearing.shaft)
+      else fail InvalidPlant { message: "{bearing.name}: there's no shaft named {bearing.shaft}" }
+    drive.add(
+      Component { name: bearing.name, limits: bearing.limits },
+      bearing.faults(speed),
+      multiples,
+    )
+  }
+
+  drive
+}
+
+fn BearingEntry.faults(self, shaft_speed: F64) -> List<(Source, F64)> {
+  var faults: List<(Source, F64)> = [
+    (:outer_race, @outer_race * shaft_speed),
+    (:inner_race, @inner_race * shaft_speed),
+  ]
+  if @roller is some(roller) { faults.push((:roller, roller * shaft_speed)) }
+  if @cage is some(cage) { faults.push((:cage, cage * shaft_speed)) }
+  faults
+}
+
+fn Drive.add(edit self, take component: Component, orders: [(Source, F64)], multiples: Multiple) {
+  for (source, exact) in orders {
+    order = to_order(exact) else fail InvalidPlant {
+      message: "{component.name}: its {source.label} frequency is out of range",
+    }
+
+    for multiple in 1..=multiples {
+      @tones.push(Tone { component: @components.size, source, order, multiple })
+    }
+  }
+
+  @components.push(component)
+}
+
+fn to_order(exact: F64) -> Order? { Order.of(try Ratio.from_float(exact, :half_even)) }
