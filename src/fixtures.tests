@@ -15,3 +15,30 @@ pub const plant_json = """
     }]
   }
   """
+
+// A reading with lines every 0.5 Hz up to `top_hz`, and a floor of 0.01 mm/s under its peaks.
+pub data Sample {
+  sensor: Text = "A",
+  date: Text = "2025-03-12",
+  time: Text = "08:00:00-03:00",
+  rpm: Int = 600,
+  swing: Int = 0,
+  load: F64 = 80.0,
+  top_hz: Int = 120,
+  peaks: List<(F64, F64)> = [(10.0, 1.0)],
+}
+
+pub fn Sample.file(self) -> Text {
+  var file = "sensor,{@sensor}\ntime,{@date}T{@time}\n"
+  file.add("rpm,{@rpm}\nrpm_min,{@rpm}\nrpm_max,{@rpm + @swing}\nload_percent,{@load}\n")
+  file.add("resolution_hz,0.5\nlines,{2 * @top_hz}\nhz,mm_s\n")
+  for line in 1..=2 * @top_hz {
+    hz = F64(line) / 2.0
+    file.add("{hz},{@peaks.first_where(peak => peak.0 == hz)?.1 else 0.01}\n")
+  }
+
+  file
+}
+
+// 2025-06-15, which is after every sample.
+pub const now = Moment.from_seconds(1_750_000_000)

@@ -31,6 +31,10 @@ pub data Drive {
   tones: List<Tone> = [],
 }
 
+pub fn Drive.lowest_alert(self) -> Level {
+  @components.map(component => component.limits.alert).min() else panic("a drive has a shaft")
+}
+
 pub type RunningRpm = Rpm where it > 0
 
 pub data Plant { settings: Settings, drives: List<Drive> }

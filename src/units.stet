@@ -26,3 +26,6 @@ pub type Level = Strength where it > 0
 
 pub type Percent = Decimal(2)
 pub type Tolerance = Percent where 0 <= it <= 1000
+
+// A share of the drive's rated power. A meter can read a little below zero at rest.
+pub type Load = Percent where -1000 <= it <= 1000

@@ -1,0 +1,39 @@
+import ./fixtures { Sample, now, plant_json }
+
+fn outcome_of(sample: Sample) -> Outcome { of_file(sample.file(), plant.parse(plant_json), now) }
+
+fn verdicts(sample: Sample) -> List<Text> {
+  :used(analysis) = outcome_of(sample) else panic("the sample is usable")
+  analysis.peaks.map(peak => peak.fit.verdict.name)
+}
+
+test "the same peaks mean different things at different speeds" {
+  peaks: List<(F64, F64)> = [(30.0, 1.0), (72.0, 1.0), (108.0, 1.0)]
+  expect verdicts(Sample { peaks, rpm: 600 }) == ["ambiguous", "matched", "unmatched"]
+  expect verdicts(Sample { peaks, rpm: 900 }) == ["matched", "unmatched", "matched"]
+}
+
+test "a drive below its running speed is stopped, even if it's silent or coasting" {
+  expect outcome_of(Sample { rpm: 0, peaks: [] }) is :stopped(_)
+  expect outcome_of(Sample { rpm: 99, swing: 50 }) is :stopped(_)
+  expect outcome_of(Sample { rpm: 100 }) is :used(_)
+}
+
+test "a speed that swings by more than 1% is unsteady" {
+  expect outcome_of(Sample { swing: 6 }) is :used(_)
+  expect outcome_of(Sample { swing: 7 }) is :unsteady(_)
+}
+
+test "a dead sensor, an unknown one, a broken clock and a damaged file are unreadable" {
+  expect outcome_of(Sample { peaks: [], top_hz: each(0, 120) })
+    == :unreadable("the spectrum is flat, though the drive was running")
+  expect outcome_of(Sample { sensor: "C" }) == :unreadable("the plant has no sensor named C")
+  expect outcome_of(Sample { date: "2025-06-17" }) == :unreadable("its time is in the future")
+  expect outcome_of(Sample { date: "2025-06-16" }) is :used(_)
+  expect outcome_of(Sample { rpm: -1 }) == :unreadable("rpm is out of range")
+}
+
+test "a strength is kept for each tone that the spectrum covers" {
+  :used(analysis) = outcome_of(Sample { top_hz: 25 }) else panic("the sample is usable")
+  expect analysis.strengths[..3] == [1, 0.01, none]
+}
