@@ -13,6 +13,14 @@ pub data Analysis { header: Header, peaks: List<Peak>, strengths: List<Strength?
 
 pub type Outcome = used(Analysis) | stopped(Header) | unsteady(Header) | unreadable(Text)
 
+pub fn Outcome.header(self) -> read Header? {
+  match self {
+    :used(analysis) => analysis.header
+    :stopped(header) | :unsteady(header) => header
+    :unreadable(_) => none
+  }
+}
+
 // An instrument's clock may be set to the wrong time zone, but one that's further ahead is broken.
 const clock_allowance = 24h
 

@@ -1,0 +1,72 @@
+// Accounts for every reading in the folder, once each.
+import ./outcome { Outcome }
+import ./units { MeasuredHz }
+
+// One file, and what became of it.
+pub data Entry { name: Text, outcome: Outcome }
+
+// An instrument may take a wide and a narrow spectrum at once, so the sensor and time aren't
+// enough.
+data Identity { sensor: Text, taken_ms: Int, resolution: MeasuredHz, line_count: Int }
+
+fn Entry.identity(self) -> Identity? {
+  header = try @outcome.header()
+  Identity {
+    sensor: header.sensor,
+    taken_ms: header.taken.ms(),
+    resolution: header.resolution,
+    line_count: header.line_count,
+  }
+}
+
+// A reading that was exported twice would weigh double, so each later copy becomes unreadable.
+pub fn reject_repeats(edit entries: List<Entry>) {
+  claim entries.size == (old entries).size
+  claim every at, entry in entries { entry.name == (old entries)[at].name }
+  claim every at, entry in entries {
+    every earlier in 0..at {
+      entry.identity() is none or entry.identity() != entries[earlier].identity()
+    }
+  }
+
+  var first_names = Map<Identity, Text>()
+  for at in 0..entries.size {
+    invariant every done in 0..at {
+      if entries[done].identity() is some(seen) { first_names.has(seen) }
+    }
+
+    invariant every done in 0..at {
+      every earlier in 0..done {
+        entries[done].identity() is none or entries[done].identity() != entries[earlier].identity()
+      }
+    }
+
+    identity = entries[at].identity() else continue
+    if first_names.get(identity) is some(first) {
+      entries[at].outcome = :unreadable("it repeats {first}")
+    } else {
+      first_names[identity] = entries[at].name
+    }
+  }
+}
+
+pub data Counts { used: Size = 0, stopped: Size = 0, unsteady: Size = 0, unreadable: Size = 0 }
+
+pub fn count(entries: [Entry]) -> Counts {
+  claim result.used + result.stopped + result.unsteady + result.unreadable == entries.size
+  claim result.used == entries.count(entry => entry.outcome is :used(_))
+  claim result.stopped == entries.count(entry => entry.outcome is :stopped(_))
+  claim result.unsteady == entries.count(entry => entry.outcome is :unsteady(_))
+
+  var counts = Counts {}
+  for entry in entries {
+    match entry.outcome {
+      :used(_) => counts.used += 1
+      :stopped(_) => counts.stopped += 1
+      :unsteady(_) => counts.unsteady += 1
+      :unreadable(_) => counts.unreadable += 1
+    }
+  }
+
+  counts
+}
