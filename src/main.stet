@@ -11,8 +11,11 @@ import ./survey { Entry }
 // Ranks mill drive components by the peaks in their vibration spectra.
 type Command =
   | readings(plant: cli.File, folder: cli.File)  // say what became of each reading
+  | peaks(plant: cli.File, reading: cli.File)    // match the peaks of one reading
 
 Command is cli.Cli
+
+fn read_plant(file: cli.File) -> Plant { plant.parse(io.read(file.path())) }
 
 fn read_outcome(path: Path, site: Plant, now: Moment) -> Outcome {
   contents = {
@@ -42,8 +45,11 @@ fn read_folder(folder: Path, site: Plant) -> List<Entry> {
 fn run(command: Command) -> Text {
   match command {
     :readings(plant_file, folder) => {
-      site = plant.parse(io.read(plant_file.path()))
-      report.readings(read_folder(folder.path(), site))
+      report.readings(read_folder(folder.path(), read_plant(plant_file)))
+    }
+    :peaks(plant_file, file) => {
+      site = read_plant(plant_file)
+      report.peaks(outcome.of_file(io.read(file.path()), site, Clock.now()), site)
     }
   }
 }

@@ -46,3 +46,33 @@ test "a bad plant file or a missing folder stops the command" with scenarios {
     expect run_command("readings plant.json").exit_code == 2
   })
 }
+
+test "peaks names all that each peak fits" with scenarios {
+  with_mill(() => {
+    write_file("a.csv", Sample { peaks: [(30.0, 0.9999), (50.0, 2.0), (72.5, 0.4)] }.file())
+    expect run_command("peaks plant.json a.csv") == CommandResult {
+      stdout: """
+        used: A, 2025-03-12, 600 rpm, 80% load
+
+            Hz   mm/s  Verdict    Fits
+        30.000  0.999  ambiguous  motor: 3x rotation at 30.000; bearing: 1x roller at 30.500
+        50.000  2.000  unmatched
+        72.500  0.400  matched    bearing: 1x outer race at 72.000
+
+        """,
+    }
+  })
+}
+
+test "peaks says why there's nothing to match" with scenarios {
+  with_mill(() => {
+    write_file("unsteady.csv", Sample { swing: 40 }.file())
+    write_file("quiet.csv", Sample { peaks: [(10.0, 0.02)] }.file())
+    write_file("escape.csv", Sample { sensor: "\u{1b}[2J" }.file())
+    expect run_command("peaks plant.json unsteady.csv").stdout == "unsteady: 600 to 640 rpm\n"
+    expect run_command("peaks plant.json quiet.csv").stdout.ends_with("\n\nIt has no peaks.\n")
+    expect run_command("peaks plant.json escape.csv").stdout
+      == "unreadable: the plant has no sensor named \u{fffd}[2J\n"
+    expect run_command("peaks plant.json missing.csv").exit_code == 2
+  })
+}
