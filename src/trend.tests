@@ -1,0 +1,55 @@
+import ./fixtures { Sample, now, plant_json }
+
+const week = Week.of(time.Date { year: 2025, month: 3, day: 12 })
+const motor_rotation = 0
+const outer_race = 9
+
+fn analyzed(sample: Sample) -> Analysis {
+  :used(analysis) =
+    outcome.of_file(sample.file(), plant.parse(plant_json), now) else panic("the sample is usable")
+  analysis
+}
+
+fn baseline_from(samples: [Sample], tone: Size = motor_rotation) -> Baseline? {
+  analyses = samples.map(sample => analyzed(sample))
+  var used = List<read Analysis>()
+  for analysis in analyses { used.push(analysis) }
+  History.of(used, analyzed(Sample {}).header, week, Settings {}).baseline(tone)
+}
+
+fn earlier(strength: F64 = 1.0) -> Sample {
+  Sample { date: "2025-03-05", peaks: [(10.0, strength)] }
+}
+
+test "a week runs from Monday to Sunday" {
+  expect week.has(time.Date { year: 2025, month: 3, day: each(10, 16) })
+  expect not week.has(time.Date { year: 2025, month: 3, day: each(9, 17) })
+}
+
+test "the baseline is the median, or the lower of two" {
+  expect baseline_from([earlier(9.0), earlier(1.0), earlier(2.0)])
+    == Baseline { strength: 2, readings: 3 }
+  expect baseline_from([earlier(9.0), earlier(1.0)]) == Baseline { strength: 1, readings: 2 }
+  expect baseline_from([]) is none
+}
+
+test "only the same sensor under similar load is compared" {
+  expect baseline_from([Sample { ..earlier(), load: each(75.0, 85.0) }]) is not none
+  expect baseline_from([Sample { ..earlier(), load: each(74.99, 85.01) }]) is none
+  expect baseline_from([Sample { ..earlier(), sensor: "B" }]) is none
+}
+
+test "only the twelve weeks before are compared" {
+  expect baseline_from([Sample { date: each("2024-12-16", "2025-03-09") }]) is not none
+  expect baseline_from([Sample { date: each("2024-12-15", "2025-03-10", "2025-04-01") }]) is none
+}
+
+test "an earlier reading is read at its own speed" {
+  faster = Sample { ..earlier(), rpm: 900, peaks: [(10.0, 5.0), (15.0, 2.0)] }
+  expect baseline_from([faster])?.strength == 2
+}
+
+test "a spectrum that stops short of a tone doesn't count as silence" {
+  expect baseline_from([Sample { ..earlier(), top_hz: 50 }], outer_race) is none
+  expect baseline_from([earlier()], outer_race) == Baseline { strength: 0.01, readings: 1 }
+}
