@@ -1,0 +1,84 @@
+// Rates a peak by its severity and its growth.
+import ./plant { Limits, Settings }
+import ./units { Level, Strength }
+
+// From best to worst.
+pub type Grade = normal | growing | alert | danger
+
+pub type Score = Decimal(2)
+
+pub data Rating { grade: Grade, score: Score }
+
+// The grade comes first, so that no growth from a tiny start can outrank a peak at its danger
+// level.
+pub fn Rating.key(self) -> (Int, Int) { (Int(@grade), @score.units) }
+
+// Growth is measured from no lower than the least peak, since growth from noise is any size at all.
+pub fn growth_base(baseline: Strength, settings: Settings) -> Level {
+  max(baseline, settings.min_peak)
+}
+
+pub fn rate(strength: Strength, baseline: Strength?, limits: Limits, settings: Settings) -> Rating {
+  claim (result.grade is :danger) == (strength >= limits.danger)
+  claim (result.grade is :alert) == (limits.alert <= strength < limits.danger)
+  claim (result.grade is :growing)
+    == (strength < limits.alert
+      and baseline is some(before)
+      and 100 * strength.units
+        >= (100 + settings.growing_percent) * max(before, settings.min_peak).units)
+
+  base = baseline.map(before => growth_base(before, settings))
+  is_growing = base is some(level) and strength * 100 >= level * (100 + settings.growing_percent)
+  grade: Grade = if strength >= limits.danger {
+    :danger
+  } else if strength >= limits.alert {
+    :alert
+  } else if is_growing {
+    :growing
+  } else {
+    :normal
+  }
+
+  Rating { grade, score: score(strength, base, limits.alert) }
+}
+
+// Severity times growth: (strength / alert) × (strength / base). A peak that hasn't grown, or has
+// nothing to compare with, scores its severity alone.
+fn score(strength: Strength, base: Level?, alert: Level) -> Score {
+  severity = 100 * strength.units
+  grown = if base is some(level) and strength > level {
+    severity * strength.units / level.units
+  } else {
+    severity
+  }
+
+  Score.units(grown / alert.units)
+}
+
+pub proof fn stronger_never_rates_lower(
+  weak: Strength,
+  strong: Strength,
+  baseline: Strength?,
+  limits: Limits,
+  settings: Settings,
+) {
+  require weak <= strong
+  claim rate(weak, baseline, limits, settings).key()
+    <= rate(strong, baseline, limits, settings).key()
+}
+
+pub proof fn more_growth_never_rates_lower(
+  strength: Strength,
+  high: Strength,
+  low: Strength,
+  limits: Limits,
+  settings: Settings,
+) {
+  require low <= high
+  claim rate(strength, high, limits, settings).key() <= rate(strength, low, limits, settings).key()
+}
+
+pub proof fn danger_outranks_all_else(a: Rating, b: Rating) {
+  require a.grade is :danger, b.grade is not :danger
+  claim a.key() > b.key()
+}
