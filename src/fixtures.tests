@@ -1,3 +1,7 @@
+import ./outcome
+import ./plant
+import ./survey { Entry }
+
 // A small plant for the tests. At 600 rpm, the motor turns at 10 Hz and the mill at 1.25 Hz, the
 // gears mesh at 230 Hz, and the bearing's faults are at 72, 98, 30.5 and 4.2 Hz.
 pub const plant_json = """
@@ -42,3 +46,15 @@ pub fn Sample.file(self) -> Text {
 
 // 2025-06-15, which is after every sample.
 pub const now = Moment.from_seconds(1_750_000_000)
+
+// The files are named 0.csv, 1.csv and so on.
+pub fn surveyed(samples: [Sample]) -> List<Entry> {
+  site = plant.parse(plant_json)
+  var entries = List.filled_by(samples.size, at => Entry {
+    name: "{at}.csv",
+    outcome: outcome.of_file(samples[at].file(), site, now),
+  })
+
+  survey.reject_repeats(edit entries)
+  entries
+}

@@ -1,5 +1,5 @@
 // Accounts for every reading in the folder, once each.
-import ./outcome { Outcome }
+import ./outcome { Analysis, Outcome }
 import ./units { MeasuredHz }
 
 // One file, and what became of it.
@@ -69,4 +69,17 @@ pub fn count(entries: [Entry]) -> Counts {
   }
 
   counts
+}
+
+pub data Used { file: Str, analysis: read Analysis }
+
+pub fn used_from(entries: [Entry], sensor: Str) -> List<Used> {
+  var used = List<Used>()
+  for entry in entries {
+    if entry.outcome is :used(analysis) and analysis.header.sensor == sensor {
+      used.push(Used { file: entry.name, analysis })
+    }
+  }
+
+  used
 }

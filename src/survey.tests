@@ -1,16 +1,4 @@
-import ./fixtures { Sample, now, plant_json }
-import ./plant
-
-fn surveyed(samples: [Sample]) -> List<Entry> {
-  site = plant.parse(plant_json)
-  var entries = List.filled_by(samples.size, at => Entry {
-    name: "{at}.csv",
-    outcome: outcome.of_file(samples[at].file(), site, now),
-  })
-
-  reject_repeats(edit entries)
-  entries
-}
+import ./fixtures { Sample, surveyed }
 
 test "a second copy of a reading is rejected, however its time is written" {
   entries = surveyed([Sample {}, Sample { time: "11:00:00Z" }, Sample {}])

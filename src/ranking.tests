@@ -1,0 +1,115 @@
+import time
+import ./fixtures { Sample, plant_json, surveyed }
+
+const week = Week.of(time.Date { year: 2025, month: 3, day: 12 })
+
+fn ranked(samples: [Sample]) -> List<Text> {
+  site = plant.parse(plant_json)
+  rank(surveyed(samples), site, week).map(standing => {
+    worst = standing.worst
+    name = site.drives[0].components[standing.component].name
+    "{name} {worst.rating.grade.name} {worst.rating.score} {worst.file}{if worst.is_ambiguous() { "?" } else { "" }}"
+  })
+}
+
+test "growth lifts a component above a steady one of the same grade" {
+  before = Sample { date: "2025-03-01", peaks: [(10.0, 6.75), (72.0, 0.6)] }
+  expect ranked([before, Sample { peaks: [(10.0, 6.75), (72.0, 1.2)] }])
+    == ["bearing alert 2.40 1.csv", "motor alert 1.50 1.csv"]
+}
+
+test "no growth lifts a component above one that's in danger" {
+  before = Sample { date: "2025-03-01", peaks: [(10.0, 9.0)] }
+  expect ranked([before, Sample { peaks: [(10.0, 9.0), (72.0, 2.0)] }])
+    == ["motor danger 2.00 1.csv", "bearing alert 40.00 1.csv"]
+}
+
+test "a heavier load doesn't pass for growth" {
+  light = Sample { date: "2025-03-01", load: 50.0, peaks: [(72.0, 0.3)] }
+  expect ranked([light, Sample { peaks: [(72.0, 0.9)] }]) == ["bearing normal 0.90 1.csv"]
+}
+
+test "a quiet reading later in the week doesn't hide a bad one" {
+  later = Sample { date: "2025-03-16", load: 50.0, peaks: [(72.0, 0.2)] }
+  expect ranked([Sample { peaks: [(72.0, 3.0)] }, later]) == ["bearing danger 3.00 0.csv"]
+}
+
+test "an ambiguous peak counts against both components, by each one's limits" {
+  expect ranked([Sample { peaks: [(30.0, 1.8)] }])
+    == ["bearing alert 1.80 0.csv?", "motor normal 0.40 0.csv?"]
+}
+
+test "in a tie, the component that's certain goes first" {
+  expect ranked([Sample { peaks: [(2.5, 0.9), (30.0, 0.9)] }])[1..]
+    == ["mill normal 0.20 0.csv", "motor normal 0.20 0.csv?"]
+}
+
+test "other weeks, and stopped and unsteady readings, rank nothing" {
+  expect ranked([
+    Sample { date: "2025-03-09" },
+    Sample { date: "2025-03-17" },
+    Sample { date: "2025-03-11", rpm: 60, peaks: [(1.0, 9.0)] },
+    Sample { swing: 40 },
+  ]) == []
+}
+
+// The model knows which peaks were planted, so it needs no spectrum and no matching.
+data Planted {
+  is_sensor_b: Bool,
+  day: Int where 0 <= it < 21,  // from Monday 2025-03-03, so the ranked week is 7 to 13
+  is_fast: Bool,
+  load_step: Int where 0 <= it < 4,
+  is_unsteady: Bool,
+  tenths: Int where 1 <= it <= 40,  // the strength at the bearing's outer race
+}
+
+type Campaign = List<Planted> where it.size <= 16
+
+fn Planted.sample(self, minute: Int) -> Sample {
+  Sample {
+    sensor: if @is_sensor_b { "B" } else { "A" },
+    date: "2025-03-{(3 + @day).zero_pad(2)}",
+    time: "08:{minute.zero_pad(2)}:00-03:00",
+    rpm: if @is_fast { 750 } else { 600 },
+    swing: if @is_unsteady { 30 } else { 0 },
+    load: F64(70 + 5 * @load_step),
+    peaks: [(if @is_fast { 90.0 } else { 72.0 }, F64(@tenths) / 10.0)],
+  }
+}
+
+fn model_rating(current: Planted, all: [Planted]) -> (Int, Int) {
+  earlier = all
+    .filter(other => other.day < 7 and not other.is_unsteady)
+    .filter(other => other.is_sensor_b == current.is_sensor_b)
+    .filter(other => (other.load_step - current.load_step).abs() <= 1)
+    .map(other => other.tenths)
+    .sorted()
+  strength = current.tenths
+  before = if earlier.is_empty() { strength } else { earlier[(earlier.size - 1) / 2] }
+  grade = if strength >= 28 {
+    3
+  } else if strength >= 10 {
+    2
+  } else if 2 * strength >= 3 * before {
+    1
+  } else {
+    0
+  }
+
+  (grade, 10 * strength * max(strength, before) / before)
+}
+
+test "the ranking agrees with a plain model, and cites a real peak" (all: Campaign) {
+  entries = surveyed(List.filled_by(all.size, at => all[at].sample(at)))
+  standings = rank(entries, plant.parse(plant_json), week)
+  this_week = all.filter(planted => 7 <= planted.day <= 13 and not planted.is_unsteady)
+  expect standings.size == min(this_week.size, 1)
+
+  expected = this_week.map(planted => model_rating(planted, all)).max() else return
+  worst = standings[0].worst
+  expect worst.rating.key() == expected
+
+  cited = all[entries.find_where(entry => entry.name == worst.file) else panic("the file exists")]
+  expect this_week.has(cited) and model_rating(cited, all) == expected
+  expect (F64(worst.peak.line.hz), F64(worst.peak.line.strength)) == cited.sample(0).peaks[0]
+}
