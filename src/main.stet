@@ -3,17 +3,26 @@ import cli
 import cores
 import io
 import system
+import time
 import ./outcome { Outcome }
 import ./plant { InvalidPlant, Plant }
 import ./report
 import ./survey { Entry }
+import ./trend { Week }
+import ./watch_list
 
 // Ranks mill drive components by the peaks in their vibration spectra.
 type Command =
-  | readings(plant: cli.File, folder: cli.File)  // say what became of each reading
-  | peaks(plant: cli.File, reading: cli.File)    // match the peaks of one reading
+  | list(plant: cli.File, folder: cli.File, ListOptions)  // print a week's watch list
+  | readings(plant: cli.File, folder: cli.File)           // say what became of each reading
+  | peaks(plant: cli.File, reading: cli.File)             // match the peaks of one reading
+
+data ListOptions {
+  week: time.Date?,  // any day of the week to list (default: the latest reading's)
+}
 
 Command is cli.Cli
+ListOptions is cli.Cli { week as "--week DATE" }
 
 fn read_plant(file: cli.File) -> Plant { plant.parse(io.read(file.path())) }
 
@@ -44,6 +53,14 @@ fn read_folder(folder: Path, site: Plant) -> List<Entry> {
 
 fn run(command: Command) -> Text {
   match command {
+    :list(plant_file, folder, options) => {
+      site = read_plant(plant_file)
+      entries = read_folder(folder.path(), site)
+      week = options.week.map(date => Week.of(date))
+        else watch_list.latest_week(entries)
+        else Week.of(time.date(Clock.now()))
+      watch_list.write(entries, site, week)
+    }
     :readings(plant_file, folder) => {
       report.readings(read_folder(folder.path(), read_plant(plant_file)))
     }

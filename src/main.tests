@@ -76,3 +76,99 @@ test "peaks says why there's nothing to match" with scenarios {
     expect run_command("peaks plant.json missing.csv").exit_code == 2
   })
 }
+
+test "list ranks the latest week, cites its peaks and says what it couldn't see" with scenarios {
+  with_mill(() => {
+    write_file(
+      "in/feb.csv",
+      Sample { date: "2025-02-20", rpm: 750, peaks: [(12.5, 2.0), (90.0, 1.0)] }.file(),
+    )
+    write_file("in/idle.csv", Sample { sensor: "B", rpm: 0 }.file())
+    write_file("in/junk.csv", "")
+    write_file(
+      "in/mar.csv",
+      Sample { peaks: [(10.0, 1.8), (30.0, 0.4), (50.0, 0.7), (72.5, 3.0)] }.file(),
+    )
+    expect run_command("list plant.json in") == CommandResult {
+      stdout: """
+        Watch list for the week of Monday 2025-03-10
+
+        Rank  Grade    Score  Component                     Hz   mm/s  Growth  Reading
+           1  danger    9.00  SAG 1, bearing            72.500  3.000   +200%  mar.csv
+           2  growing   0.35  SAG 1, motor (ambiguous)  30.000  0.400   +300%  mar.csv
+
+        1. SAG 1, bearing: danger (alert at 1 mm/s, danger at 2.8)
+          3.000 mm/s at 72.500 Hz fits 1x outer race at 72.000
+            in mar.csv (A, 2025-03-12, 600 rpm, 80% load)
+            +200% from 1.000 mm/s, the median of 1 earlier reading under similar load
+          0.400 mm/s at 30.000 Hz fits 1x roller at 30.500
+            in mar.csv (A, 2025-03-12, 600 rpm, 80% load)
+            +300% from under 0.100 mm/s, the median of 1 earlier reading under similar load
+            ambiguous: it also fits motor
+
+        2. SAG 1, motor: growing (alert at 4.5 mm/s, danger at 7.1)
+          0.400 mm/s at 30.000 Hz fits 3x rotation at 30.000
+            in mar.csv (A, 2025-03-12, 600 rpm, 80% load)
+            +300% from under 0.100 mm/s, the median of 1 earlier reading under similar load
+            ambiguous: it also fits bearing
+          1.800 mm/s at 10.000 Hz fits 1x rotation at 10.000
+            in mar.csv (A, 2025-03-12, 600 rpm, 80% load)
+            -10% from 2.000 mm/s, the median of 1 earlier reading under similar load
+
+        Peaks that fit no component
+          A, in mar.csv
+            0.700 mm/s at 50.000 Hz
+
+        Not measured this week
+          SAG 1, girth gear: tooth mesh
+
+        Sensors with no used reading this week
+          B: none earlier either
+
+        Measured, with no peak
+          SAG 1, mill
+
+        Readings
+          This week, 2 readings: 1 used, 1 stopped, 0 unsteady, 0 unreadable
+          In all, 4 readings: 2 used, 1 stopped, 0 unsteady, 1 unreadable
+
+        """,
+    }
+  })
+}
+
+test "a week of shutdown ranks nothing, and --week goes back to an earlier one" with scenarios {
+  with_mill(() => {
+    write_file("in/a.csv", Sample { date: "2025-03-05", peaks: [(72.0, 3.0)] }.file())
+    write_file("in/b.csv", Sample { rpm: 0 }.file())
+    latest = run_command("list plant.json in").stdout
+    expect latest.contains("No component is ranked.")
+    expect latest.contains("SAG 1, bearing: outer race, inner race, roller, cage")
+    expect latest.contains("A: the last was on 2025-03-05")
+    expect not latest.contains("Measured")
+
+    earlier = run_command("list plant.json in --week 2025-03-09").stdout
+    expect earlier.starts_with("Watch list for the week of Monday 2025-03-03")
+    expect earlier.contains("1  danger   3.00  SAG 1, bearing  72.000  3.000  unknown  a.csv")
+    expect earlier.contains("no earlier reading under similar load to compare with")
+    expect run_command("list plant.json in --week March").exit_code == 2
+  })
+}
+
+test "peaks past the fifth are counted" with scenarios {
+  with_mill(() => {
+    frequencies = [4.0, 8.5, 12.5, 61.0, 72.0, 98.0, 40.0, 42.0, 44.0, 46.0, 48.0, 50.0, 52.0]
+    write_file("in/a.csv", Sample { peaks: frequencies.map(hz => (hz, 1.5)) }.file())
+    listed = run_command("list plant.json in").stdout
+    expect listed.contains("\n  and 1 more peak\n") and listed.contains("\n    and 2 more\n")
+  })
+}
+
+test "a folder with nothing readable still gives an honest list" with scenarios {
+  with_mill(() => {
+    write_file("in/junk.csv", "")
+    listed = run_command("list plant.json in").stdout
+    expect listed.contains("No component is ranked.") and listed.contains("Not measured this week")
+    expect listed.ends_with("In all, 1 reading: 0 used, 0 stopped, 0 unsteady, 1 unreadable\n")
+  })
+}

@@ -1,0 +1,183 @@
+// Words the weekly watch list.
+import printf
+import unicode
+import ./blind_spots { SensorWeek }
+import ./plant { Drive, Plant, Settings }
+import ./ranking { Finding, Standing }
+import ./rating
+import ./report { hz, plain, strength }
+import ./spectrum { Line }
+import ./survey { Entry }
+import ./trend { Week }
+
+// How many peaks are cited in one place. The peaks command shows all of a reading's.
+const max_cited = 5
+
+// The week of the latest reading, even a stopped one, so that a shutdown doesn't repeat an old
+// list.
+pub fn latest_week(entries: [Entry]) -> Week? {
+  Week.of(try entries.filter_map(entry => entry.outcome.header()?.date).max())
+}
+
+pub fn write(entries: [Entry], site: Plant, week: Week) -> Text {
+  standings = ranking.rank(entries, site, week)
+  var page = Page {}
+  page.line("Watch list for the week of Monday {week.monday}")
+  page.add_ranking(standings, site)
+  for at, standing in standings {
+    if standing.worst.rating.grade is not :normal { page.add_evidence(at + 1, standing, site) }
+  }
+
+  page.add_remainder(standings, entries, site, week)
+  this_week =
+    entries.filter(entry => entry.outcome.header() is some(header) and week.has(header.date))
+  page.section("Readings", [
+    "This week, {report.counts(this_week)}",
+    "In all, {report.counts(entries)}",
+  ])
+  page.text
+}
+
+type Page { text: Text = "" }
+
+// Names come from other people's files, so each line is made safe for a terminal.
+fn Page.line(edit self, line: Str) { @text.add("{printf.replace_control_chars(line)}\n") }
+
+fn Page.section(edit self, title: Str, lines: [Text]) {
+  if lines.is_empty() { return }
+  @line("")
+  @line(title)
+  for line in lines { @line("  {line}") }
+}
+
+fn full_name(drive: Drive, component: Size) -> Text {
+  "{drive.name}, {drive.components[component].name}"
+}
+
+fn Page.add_ranking(edit self, standings: [Standing], site: Plant) {
+  @line("")
+  if standings.is_empty() { return @line("No component is ranked.") }
+
+  var rows: List<List<Text>> = [
+    ["Rank", "Grade", "Score", "Component", "Hz", "mm/s", "Growth", "Reading"],
+  ]
+  for at, standing in standings {
+    worst = standing.worst
+    mark = if worst.is_ambiguous() { " (ambiguous)" } else { "" }
+    rows.push([
+      "{at + 1}",
+      worst.rating.grade.name,
+      "{worst.rating.score}",
+      full_name(site.drives[standing.drive], standing.component) + mark,
+      hz(worst.peak.line.hz),
+      strength(worst.peak.line.strength),
+      growth(worst, site.settings),
+      worst.file,
+    ])
+  }
+
+  @text.add(unicode.format_table(rows, [:right, :left, :right, :left, :right, :right, :right]))
+}
+
+fn growth(finding: Finding, settings: Settings) -> Text {
+  baseline = finding.baseline else return "unknown"
+  base = rating.growth_base(baseline.strength, settings)
+  percent = 100 * (finding.peak.line.strength - base).units / base.units
+  if percent >= 0 { "+{percent}%" } else { "{percent}%" }
+}
+
+fn Page.add_evidence(edit self, rank: Int, standing: Standing, site: Plant) {
+  drive = site.drives[standing.drive]
+  var lines = citation(standing.worst, drive, site.settings)
+  for finding in standing.others.first_items(max_cited - 1) {
+    lines.append(citation(finding, drive, site.settings))
+  }
+
+  left_out = standing.others.size - (max_cited - 1)
+  if left_out > 0 {
+    lines.push("and {left_out.with_noun("more peak", "more peaks")}")
+  }
+
+  limits = drive.components[standing.component].limits
+  @section(
+    "{rank}. {full_name(drive, standing.component)}: {standing.worst.rating.grade.name} "
+      + "(alert at {plain(limits.alert)} mm/s, danger at {plain(limits.danger)})",
+    lines,
+  )
+}
+
+fn citation(finding: Finding, drive: Drive, settings: Settings) -> List<Text> {
+  tone = drive.tones[finding.tone]
+  var lines: List<Text> = [
+    "{describe(finding.peak.line)} fits {report.tone_at(tone, finding.header.speed.mean)}",
+    "  in {finding.file} ({report.conditions(finding.header)})",
+    "  {comparison(finding, settings)}",
+  ]
+  if finding.is_ambiguous() {
+    var rivals = finding.peak.fit.tones
+      .map(at => drive.tones[at].component)
+      .filter(other => other != tone.component)
+    rivals.dedup()
+    lines.push(
+      "  ambiguous: it also fits {rivals.map(other => drive.components[other].name).join(", ")}"
+    )
+  }
+
+  lines
+}
+
+fn describe(peak: Line) -> Text { "{strength(peak.strength)} mm/s at {hz(peak.hz)} Hz" }
+
+fn comparison(finding: Finding, settings: Settings) -> Text {
+  baseline = finding.baseline else return "no earlier reading under similar load to compare with"
+  base = strength(rating.growth_base(baseline.strength, settings))
+  usual = if baseline.strength < settings.min_peak { "under {base}" } else { base }
+  readings = baseline.readings.with_noun("earlier reading", "earlier readings")
+  "{growth(finding, settings)} from {usual} mm/s, the median of {readings} under similar load"
+}
+
+// Every component that isn't ranked is named here, as either quiet or not measured.
+fn Page.add_remainder(edit self, standings: [Standing], entries: [Entry], site: Plant, week: Week) {
+  var unmatched = List<Text>()
+  var unmeasured = List<Text>()
+  var silent = List<Text>()
+  var quiet = List<Text>()
+  for drive_at, drive in site.drives {
+    sensors = drive.sensors.map(sensor => SensorWeek.of(sensor, entries, week))
+    for sensor in sensors {
+      unmatched.append(unmatched_lines(sensor))
+      if sensor.used.is_empty() { silent.push(silence(sensor)) }
+    }
+
+    for component in 0..drive.components.size {
+      missed = blind_spots.unmeasured(drive, component, sensors)
+      if not missed.is_empty() {
+        unmeasured.push(
+          "{full_name(drive, component)}: {missed.map(source => source.label).join(", ")}"
+        )
+      } else if not standings.any(
+        ranked => ranked.drive == drive_at and ranked.component == component
+      ) {
+        quiet.push(full_name(drive, component))
+      }
+    }
+  }
+
+  @section("Peaks that fit no component", unmatched)
+  @section("Not measured this week", unmeasured)
+  @section("Sensors with no used reading this week", silent)
+  @section("Measured, with no peak", quiet)
+}
+
+fn unmatched_lines(sensor: SensorWeek) -> List<Text> {
+  found = sensor.unexplained() else return []
+  var lines: List<Text> = ["{sensor.sensor}, in {found.file}"]
+  for peak in found.peaks.first_items(max_cited) { lines.push("  {describe(peak)}") }
+  if found.peaks.size > max_cited { lines.push("  and {found.peaks.size - max_cited} more") }
+  lines
+}
+
+fn silence(sensor: SensorWeek) -> Text {
+  date = sensor.last_used_before else return "{sensor.sensor}: none earlier either"
+  "{sensor.sensor}: the last was on {date}"
+}
