@@ -19,6 +19,12 @@ fn Entry.identity(self) -> Identity? {
   }
 }
 
+spec fn is_repeat(entries: [Entry], at: Int) -> Bool {
+  0 <= at < entries.size
+    and entries[at].identity() is some(identity)
+    and any earlier in 0..at { entries[earlier].identity() == identity }
+}
+
 // A reading that was exported twice would weigh double, so each later copy becomes unreadable.
 pub fn reject_repeats(edit entries: List<Entry>) {
   claim entries.size == (old entries).size
@@ -27,6 +33,11 @@ pub fn reject_repeats(edit entries: List<Entry>) {
     every earlier in 0..at {
       entry.identity() is none or entry.identity() != entries[earlier].identity()
     }
+  }
+
+  // Only a repeat is changed.
+  claim every at, entry in old entries {
+    identical(entries[at], entry) or is_repeat(old entries, at)
   }
 
   var first_names = Map<Identity, Text>()
@@ -39,6 +50,10 @@ pub fn reject_repeats(edit entries: List<Entry>) {
       every earlier in 0..done {
         entries[done].identity() is none or entries[done].identity() != entries[earlier].identity()
       }
+    }
+
+    invariant every seen, _ in first_names {
+      any earlier in 0..at { (old entries)[earlier].identity() == seen }
     }
 
     identity = entries[at].identity() else continue
