@@ -129,8 +129,9 @@ test "list ranks the latest week, cites its peaks and says what it couldn't see"
           SAG 1, mill
 
         Readings
-          This week, 2 readings: 1 used, 1 stopped, 0 unsteady, 0 unreadable
+          This week: 1 used, 1 stopped, 0 unsteady
           In all, 4 readings: 2 used, 1 stopped, 0 unsteady, 1 unreadable
+          Unreadable files may be from any week. The readings command gives the reasons.
 
         """,
     }
@@ -169,6 +170,6 @@ test "a folder with nothing readable still gives an honest list" with scenarios 
     write_file("in/junk.csv", "")
     listed = run_command("list plant.json in").stdout
     expect listed.contains("No component is ranked.") and listed.contains("Not measured this week")
-    expect listed.ends_with("In all, 1 reading: 0 used, 0 stopped, 0 unsteady, 1 unreadable\n")
+    expect listed.contains("In all, 1 reading: 0 used, 0 stopped, 0 unsteady, 1 unreadable\n")
   })
 }

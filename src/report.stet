@@ -57,7 +57,8 @@ fn describe(result: Outcome) -> Text {
 
 pub fn counts(entries: [Entry]) -> Text {
   counted = survey.count(entries)
-  "{entries.size.with_noun("reading", "readings")}: {counted.used} used, {counted.stopped} stopped, "
+  noun = if entries.size == 1 { "reading" } else { "readings" }
+  "{entries.size} {noun}: {counted.used} used, {counted.stopped} stopped, "
     + "{counted.unsteady} unsteady, {counted.unreadable} unreadable"
 }
 

@@ -29,12 +29,7 @@ pub fn write(entries: [Entry], site: Plant, week: Week) -> Text {
   }
 
   page.add_remainder(standings, entries, site, week)
-  this_week =
-    entries.filter(entry => entry.outcome.header() is some(header) and week.has(header.date))
-  page.section("Readings", [
-    "This week, {report.counts(this_week)}",
-    "In all, {report.counts(entries)}",
-  ])
+  page.add_counts(entries, week)
   page.text
 }
 
@@ -180,4 +175,20 @@ fn unmatched_lines(sensor: SensorWeek) -> List<Text> {
 fn silence(sensor: SensorWeek) -> Text {
   date = sensor.last_used_before else return "{sensor.sensor}: none earlier either"
   "{sensor.sensor}: the last was on {date}"
+}
+
+// An unreadable file has no date to trust, so the week's own line can't say that it had none.
+fn Page.add_counts(edit self, entries: [Entry], week: Week) {
+  dated = survey.count(
+    entries.filter(entry => entry.outcome.header() is some(header) and week.has(header.date))
+  )
+  var lines: List<Text> = [
+    "This week: {dated.used} used, {dated.stopped} stopped, {dated.unsteady} unsteady",
+    "In all, {report.counts(entries)}",
+  ]
+  if entries.any(entry => entry.outcome is :unreadable(_)) {
+    lines.push("Unreadable files may be from any week. The readings command gives the reasons.")
+  }
+
+  @section("Readings", lines)
 }

@@ -8,4 +8,4 @@ start=$(date +%s)
 "$PROGRAM" list "$example/plant.json" in > out
 echo "2,184 readings took $(($(date +%s) - start)) s"
 grep -qE '^ +1  danger .* SAG 1, pinion bearing  ' out
-grep -qE '2,?184 readings: ' out
+grep -qE '2184 readings: ' out
