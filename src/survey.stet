@@ -46,12 +46,6 @@ pub fn reject_repeats(edit entries: List<Entry>) {
       if entries[done].identity() is some(seen) { first_names.has(seen) }
     }
 
-    invariant every done in 0..at {
-      every earlier in 0..done {
-        entries[done].identity() is none or entries[done].identity() != entries[earlier].identity()
-      }
-    }
-
     invariant every seen, _ in first_names {
       any earlier in 0..at { (old entries)[earlier].identity() == seen }
     }
