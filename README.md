@@ -1,4 +1,90 @@
 # millwatch
 
-Matches the peaks in vibration spectra to the mill drive components that could cause them, and ranks
-those components in a weekly watch list. SPEC.md has the brief.
+Matches the peaks in vibration spectra to the mill drive components that could cause them, compares
+readings taken under similar load, and ranks the components in a weekly watch list.
+
+## Running it
+This builds the program, makes up three months of readings, and tries each command.
+
+    stet build
+    python3 example/make_readings.py tmp/readings
+    tmp/main list example/plant.json tmp/readings
+    tmp/main list example/plant.json tmp/readings --week 2025-06-04
+    tmp/main readings example/plant.json tmp/readings
+    tmp/main peaks example/plant.json tmp/readings/sag1-pinion/20250629-0000.csv
+
+- `list` ranks a week, Monday to Sunday: that of `--week`, or else of the latest reading. It cites
+  the peaks, and names what fits no component and what wasn't measured.
+- `readings` says whether each file was used, stopped, unsteady or unreadable.
+- `peaks` shows what each peak of one reading fits.
+
+The list begins like this:
+
+    Rank  Grade    Score  Component                                  Hz   mm/s  Growth  Reading
+       1  danger   19.77  SAG 1, pinion bearing                  24.125  3.256   +507%  sag1-pinion/20250626-0000.csv
+       2  alert     1.31  SAG 1, girth gear                      55.188  3.550     +3%  sag1-pinion/20250626-0000.csv
+       3  growing   2.33  Ball 2, inboard bearing (ambiguous)    27.750  0.621   +275%  ball2-pinion/20250629-0000.csv
+
+It exits with 0 once it has printed its report, even if some readings were unreadable. It exits with
+2 for a bad command line, plant file or path, and with 3 if the output was lost. It changes no files.
+
+## The plant file
+Start from [example/plant.json](example/plant.json). Each drive has:
+- `sensors`, the names that its readings go by, and `stopped_below_rpm`.
+- `shafts`. The first is the one whose speed the readings record.
+- `gears`, each a meshing pair, in order outward from the first shaft.
+- `bearings`, with fault frequencies as multiples of their own shaft's speed, as catalogs give them:
+  `outer_race` (BPFO), `inner_race` (BPFI), and optionally `roller` (BSF) and `cage` (FTF).
+
+Any component may have `limits`, in mm/s. **The defaults are placeholders, so set your own.** Alert
+and danger are 4.5 and 7.1 for a shaft, 2.8 and 7.1 for gears, and 1 and 2.8 for a bearing.
+
+| In `settings` | Default | Meaning |
+|-|-|-|
+| `multiples` | 6 | How many multiples of each frequency are matched |
+| `min_peak` | 0.1 | The weakest peak, in mm/s |
+| `max_speed_swing_percent` | 1 | A reading is unsteady if `rpm_max` − `rpm_min` is more than this share of `rpm` |
+| `similar_load_percent` | 5 | Loads are similar if they're within this many points |
+| `history_weeks` | 12 | How many earlier weeks growth is measured against |
+| `growing_percent` | 50 | The growth at which a peak below its alert level is `growing` |
+
+## A reading
+Every file in the folder, or below it, is one reading. Other rows above `hz,mm_s` are ignored, and a
+file with semicolons has decimal commas. `rpm` is the mean speed, and `lines` counts the spectrum's rows.
+
+    sensor,SAG1-PINION
+    time,2025-06-29T08:00:00-04:00
+    rpm,960
+    rpm_min,959
+    rpm_max,961
+    load_percent,82
+    resolution_hz,0.25
+    lines,3
+    hz,mm_s
+    23.75,0.02
+    24.00,1.40
+    24.25,0.03
+
+## How components are ranked
+A peak's *severity* is its strength over the component's alert level. Its *growth* is its strength
+over the median at that expected frequency in earlier weeks, from the same sensor under similar load.
+Its score is the two multiplied, or the severity alone if it hasn't grown. A component takes its
+worst peak of the week. The list goes by grade (danger, alert, growing, normal), and then by score.
+
+## What's proved, and what's tested
+Proved, for every input:
+- An expected frequency is in proportion to the speed, to a millionth of a Hz, and each reading's
+  peaks are matched at its own speed and resolution. Working out the gear ratios is only tested.
+- A peak is matched to every expected frequency within the resolution, and to no other. It's marked
+  ambiguous exactly when those belong to more than one component.
+- The four counts add up to the number of readings, and "stopped" and "unsteady" follow the limits
+  above. Of two copies of a reading, only the first stands. Listing and parsing the files is only tested.
+- The readings chosen for a comparison are earlier ones from the same sensor under similar load.
+  Taking their median is only tested.
+- A peak's grade follows the limits, and a stronger or faster-growing peak never rates lower.
+- The list is in order of grade and score, so a component graded danger is below no other grade.
+  The score's formula, and finding each component's worst peak, are only tested.
+
+Also only tested: finding peaks, noticing what wasn't measured, and all that's printed. The tests use
+made-up spectra, and none from a real mill. On four cores, a year of hourly readings from three
+sensors (26,280 files, 2.4 GB) took 12 s and 42 MB.
