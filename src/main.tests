@@ -173,3 +173,255 @@ test "a folder with nothing readable still gives an honest list" with scenarios 
     expect listed.contains("In all, 1 reading: 0 used, 0 stopped, 0 unsteady, 1 unreadable\n")
   })
 }
+
+// At 180 rpm, this shaft turns at 3 Hz and 2x cage is at 2.622. At 172 rpm they're at 2.867 and
+// 2.505, so a peak at 2.75 Hz fits both.
+const pinion_json = """
+  \{
+    "settings": \{"multiples": 2},
+    "drives": [\{
+      "name": "SAG 1",
+      "stopped_below_rpm": 50,
+      "sensors": ["P"],
+      "shafts": [\{"name": "pinion shaft"}],
+      "bearings": [\{
+        "name": "pinion bearing", "shaft": "pinion shaft",
+        "outer_race": 8.31, "inner_race": 10.69, "cage": 0.437
+      }]
+    }]
+  }
+  """
+
+fn with_pinion(scene: fn()) {
+  scenarios.run(main, autostart: false, files: [("plant.json", pinion_json)], scene)
+}
+
+// Writes a reading from a day in June 2025, with a line every 0.25 Hz.
+fn write_pinion(day: Int, rpm: Int, from_hz: F64, strengths: [F64], load: Int = 80) {
+  var file = "sensor,P\ntime,2025-06-{day}T08:00:00-04:00\n"
+  file.add("rpm,{rpm}\nrpm_min,{rpm}\nrpm_max,{rpm}\nload_percent,{load}\n")
+  file.add("resolution_hz,0.25\nlines,{strengths.size}\nhz,mm_s\n")
+  for at, strength in strengths { file.add("{from_hz + F64(at) / 4.0},{strength}\n") }
+  write_file("in/06{day}.csv", file)
+}
+
+test "a peak that never changed isn't growing for any component that it fits" with scenarios {
+  with_pinion(() => {
+    write_pinion(18, 180, 2.0, [0.02, 0.02, 0.02, 0.45, 0.9, 0.45, 0.02])
+    write_pinion(25, 172, 2.0, [0.02, 0.02, 0.45, 0.9, 0.45, 0.02, 0.02])
+    expect run_command("list plant.json in") == CommandResult {
+      stdout: """
+        Watch list for the week of Monday 2025-06-23
+
+        Rank  Grade   Score  Component                             Hz   mm/s  Growth  Reading
+           1  normal   0.90  SAG 1, pinion bearing (ambiguous)  2.750  0.900     +0%  0625.csv
+           2  normal   0.20  SAG 1, pinion shaft (ambiguous)    2.750  0.900     +0%  0625.csv
+
+        Not measured this week
+          SAG 1, pinion bearing: outer race, inner race, cage
+
+        Readings
+          This week: 1 used, 0 stopped, 0 unsteady
+          In all, 2 readings: 2 used, 0 stopped, 0 unsteady, 0 unreadable
+
+        """,
+    }
+  })
+}
+
+test "an ambiguous peak that grew shows the same growth for both components" with scenarios {
+  with_pinion(() => {
+    write_pinion(18, 180, 2.0, [0.02, 0.02, 0.02, 0.3, 0.6, 0.3, 0.02])
+    write_pinion(25, 172, 2.0, [0.02, 0.02, 0.45, 0.9, 0.45, 0.02, 0.02])
+    expect run_command("list plant.json in") == CommandResult {
+      stdout: """
+        Watch list for the week of Monday 2025-06-23
+
+        Rank  Grade    Score  Component                             Hz   mm/s  Growth  Reading
+           1  growing   1.35  SAG 1, pinion bearing (ambiguous)  2.750  0.900    +50%  0625.csv
+           2  growing   0.30  SAG 1, pinion shaft (ambiguous)    2.750  0.900    +50%  0625.csv
+
+        1. SAG 1, pinion bearing: growing (alert at 1 mm/s, danger at 2.8)
+          0.900 mm/s at 2.750 Hz fits 2x cage at 2.505
+            in 0625.csv (P, 2025-06-25, 172 rpm, 80% load)
+            +50% from 0.600 mm/s, the median of 1 earlier reading under similar load
+            ambiguous: it also fits pinion shaft
+
+        2. SAG 1, pinion shaft: growing (alert at 4.5 mm/s, danger at 7.1)
+          0.900 mm/s at 2.750 Hz fits 1x rotation at 2.867
+            in 0625.csv (P, 2025-06-25, 172 rpm, 80% load)
+            +50% from 0.600 mm/s, the median of 1 earlier reading under similar load
+            ambiguous: it also fits pinion bearing
+
+        Not measured this week
+          SAG 1, pinion bearing: outer race, inner race, cage
+
+        Readings
+          This week: 1 used, 0 stopped, 0 unsteady
+          In all, 2 readings: 2 used, 0 stopped, 0 unsteady, 0 unreadable
+
+        """,
+    }
+  })
+}
+
+test "a peak that fits two frequencies of one component takes the higher median" with scenarios {
+  with_pinion(() => {
+    write_file("plant.json", pinion_json.replace(`"cage": 0.437`, `"roller": 4.2`))
+    write_pinion(18, 180, 24.25, [0.02, 0.02, 0.8, 0.02, 0.02, 0.02, 0.02, 0.02])
+    write_pinion(25, 172, 23.25, [0.02, 0.02, 0.02, 0.8, 0.02, 0.02, 0.02])
+    expect run_command("list plant.json in") == CommandResult {
+      stdout: """
+        Watch list for the week of Monday 2025-06-23
+
+        Rank  Grade   Score  Component                  Hz   mm/s  Growth  Reading
+           1  normal   0.80  SAG 1, pinion bearing  24.000  0.800     +0%  0625.csv
+
+        Not measured this week
+          SAG 1, pinion shaft: rotation
+          SAG 1, pinion bearing: inner race, roller
+
+        Readings
+          This week: 1 used, 0 stopped, 0 unsteady
+          In all, 2 readings: 2 used, 0 stopped, 0 unsteady, 0 unreadable
+
+        """,
+    }
+  })
+}
+
+test "the baseline is the highest median, and not the median of each reading's highest"
+    with scenarios {
+  with_pinion(() => {
+    write_pinion(16, 180, 2.0, [0.02, 0.02, 0.9, 0.02, 0.2, 0.02, 0.02])
+    write_pinion(17, 180, 2.0, [0.02, 0.02, 0.2, 0.02, 0.9, 0.02, 0.02])
+    write_pinion(18, 180, 2.0, [0.02, 0.02, 0.3, 0.02, 0.5, 0.02, 0.02])
+    write_pinion(19, 180, 2.0, [0.02, 0.02, 0.02, 0.02, 0.2, 0.02, 0.02], load: 60)
+    write_pinion(25, 172, 2.0, [0.02, 0.02, 0.45, 0.9, 0.45, 0.02, 0.02])
+    expect run_command("list plant.json in") == CommandResult {
+      stdout: """
+        Watch list for the week of Monday 2025-06-23
+
+        Rank  Grade    Score  Component                             Hz   mm/s  Growth  Reading
+           1  growing   1.62  SAG 1, pinion bearing (ambiguous)  2.750  0.900    +80%  0625.csv
+           2  growing   0.36  SAG 1, pinion shaft (ambiguous)    2.750  0.900    +80%  0625.csv
+
+        1. SAG 1, pinion bearing: growing (alert at 1 mm/s, danger at 2.8)
+          0.900 mm/s at 2.750 Hz fits 2x cage at 2.505
+            in 0625.csv (P, 2025-06-25, 172 rpm, 80% load)
+            +80% from 0.500 mm/s, the median of 3 earlier readings under similar load
+            ambiguous: it also fits pinion shaft
+
+        2. SAG 1, pinion shaft: growing (alert at 4.5 mm/s, danger at 7.1)
+          0.900 mm/s at 2.750 Hz fits 1x rotation at 2.867
+            in 0625.csv (P, 2025-06-25, 172 rpm, 80% load)
+            +80% from 0.500 mm/s, the median of 3 earlier readings under similar load
+            ambiguous: it also fits pinion bearing
+
+        Not measured this week
+          SAG 1, pinion bearing: outer race, inner race, cage
+
+        Readings
+          This week: 1 used, 0 stopped, 0 unsteady
+          In all, 5 readings: 5 used, 0 stopped, 0 unsteady, 0 unreadable
+
+        """,
+    }
+  })
+}
+
+test "a frequency that no comparable reading covered is left out of the baseline" with scenarios {
+  with_pinion(() => {
+    write_pinion(18, 180, 2.5, [0.02, 0.3, 0.6, 0.3, 0.02])
+    write_pinion(25, 172, 2.0, [0.02, 0.02, 0.45, 0.9, 0.45, 0.02, 0.02])
+    expect run_command("list plant.json in") == CommandResult {
+      stdout: """
+        Watch list for the week of Monday 2025-06-23
+
+        Rank  Grade    Score  Component                             Hz   mm/s  Growth  Reading
+           1  growing   1.35  SAG 1, pinion bearing (ambiguous)  2.750  0.900    +50%  0625.csv
+           2  growing   0.30  SAG 1, pinion shaft (ambiguous)    2.750  0.900    +50%  0625.csv
+
+        1. SAG 1, pinion bearing: growing (alert at 1 mm/s, danger at 2.8)
+          0.900 mm/s at 2.750 Hz fits 2x cage at 2.505
+            in 0625.csv (P, 2025-06-25, 172 rpm, 80% load)
+            +50% from 0.600 mm/s, the median of 1 earlier reading under similar load
+            ambiguous: it also fits pinion shaft
+
+        2. SAG 1, pinion shaft: growing (alert at 4.5 mm/s, danger at 7.1)
+          0.900 mm/s at 2.750 Hz fits 1x rotation at 2.867
+            in 0625.csv (P, 2025-06-25, 172 rpm, 80% load)
+            +50% from 0.600 mm/s, the median of 1 earlier reading under similar load
+            ambiguous: it also fits pinion bearing
+
+        Not measured this week
+          SAG 1, pinion bearing: outer race, inner race, cage
+
+        Readings
+          This week: 1 used, 0 stopped, 0 unsteady
+          In all, 2 readings: 2 used, 0 stopped, 0 unsteady, 0 unreadable
+
+        """,
+    }
+  })
+}
+
+test "of equal medians, the one from more readings is cited" with scenarios {
+  with_pinion(() => {
+    write_pinion(17, 180, 2.5, [0.02, 1.5, 3.0, 1.5, 0.02])
+    write_pinion(18, 172, 2.0, [0.02, 0.02, 1.5, 3.0, 1.5, 0.02, 0.02])
+    write_pinion(25, 172, 2.0, [0.02, 0.02, 1.5, 3.0, 1.5, 0.02, 0.02])
+    expect run_command("list plant.json in") == CommandResult {
+      stdout: """
+        Watch list for the week of Monday 2025-06-23
+
+        Rank  Grade   Score  Component                             Hz   mm/s  Growth  Reading
+           1  danger   3.00  SAG 1, pinion bearing (ambiguous)  2.750  3.000     +0%  0625.csv
+           2  normal   0.66  SAG 1, pinion shaft (ambiguous)    2.750  3.000     +0%  0625.csv
+
+        1. SAG 1, pinion bearing: danger (alert at 1 mm/s, danger at 2.8)
+          3.000 mm/s at 2.750 Hz fits 2x cage at 2.505
+            in 0625.csv (P, 2025-06-25, 172 rpm, 80% load)
+            +0% from 3.000 mm/s, the median of 2 earlier readings under similar load
+            ambiguous: it also fits pinion shaft
+
+        Not measured this week
+          SAG 1, pinion bearing: outer race, inner race, cage
+
+        Readings
+          This week: 1 used, 0 stopped, 0 unsteady
+          In all, 3 readings: 3 used, 0 stopped, 0 unsteady, 0 unreadable
+
+        """,
+    }
+  })
+}
+
+test "a strong peak doesn't hide the growth of a separate one beside it" with scenarios {
+  with_pinion(() => {
+    write_pinion(18, 180, 2.0, [0.02, 0.02, 0.2, 0.02, 0.9, 0.02, 0.02])
+    write_pinion(25, 180, 2.0, [0.02, 0.02, 0.6, 0.02, 0.9, 0.02, 0.02])
+    expect run_command("list plant.json in") == CommandResult {
+      stdout: """
+        Watch list for the week of Monday 2025-06-23
+
+        Rank  Grade    Score  Component                 Hz   mm/s  Growth  Reading
+           1  growing   1.80  SAG 1, pinion bearing  2.500  0.600   +200%  0625.csv
+           2  normal    0.20  SAG 1, pinion shaft    3.000  0.900     +0%  0625.csv
+
+        1. SAG 1, pinion bearing: growing (alert at 1 mm/s, danger at 2.8)
+          0.600 mm/s at 2.500 Hz fits 2x cage at 2.622
+            in 0625.csv (P, 2025-06-25, 180 rpm, 80% load)
+            +200% from 0.200 mm/s, the median of 1 earlier reading under similar load
+
+        Not measured this week
+          SAG 1, pinion bearing: outer race, inner race, cage
+
+        Readings
+          This week: 1 used, 0 stopped, 0 unsteady
+          In all, 2 readings: 2 used, 0 stopped, 0 unsteady, 0 unreadable
+
+        """,
+    }
+  })
+}
