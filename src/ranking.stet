@@ -1,5 +1,5 @@
 // Ranks the components by the worst peak that each could have caused in a week.
-import ./outcome { Peak }
+import ./outcome { Analysis, Peak }
 import ./plant { Drive, Plant, Settings }
 import ./rating { Rating }
 import ./reading { Header }
@@ -7,14 +7,17 @@ import ./survey { Entry, Used }
 import ./trend { Baseline, History, Week }
 
 // A peak in one of the week's readings, taken as one of the drive's tones.
-pub data Finding {
-  file: Text,
-  header: Header,
-  peak: Peak,
-  tone: Size,
-  baseline: Baseline?,
-  rating: Rating,
+pub type Finding {
+  pub readonly file: Text,
+  pub readonly header: Header,
+  pub readonly peak: Peak,
+  pub readonly tone: Size,
+  pub readonly baseline: Baseline?,
+  pub readonly rating: Rating,
 }
+  claim if @rating.grade is :growing {
+    @baseline is some(before) and @peak.line.strength > before.strength
+  }
 
 pub fn Finding.is_ambiguous(self) -> Bool { @peak.fit.verdict is :ambiguous }
 
@@ -55,6 +58,16 @@ pub fn rank(entries: [Entry], site: Plant, week: Week) -> List<Standing> {
   standings
 }
 
+// A baseline takes in every tone that the peak fits, whichever one the finding names.
+spec fn Finding.has_right_baseline(
+  self,
+  all: [read Analysis],
+  week: Week,
+  settings: Settings,
+) -> Bool {
+  History.of(all, @header, week, settings).is_highest_median(@baseline, @peak.fit.tones)
+}
+
 // Returns the week's worst finding for each tone. Taking just the latest reading would hide a fault
 // that only shows under heavy load.
 fn findings_at(
@@ -64,6 +77,26 @@ fn findings_at(
   week: Week,
   settings: Settings,
 ) -> List<Finding> {
+  spec all = survey.used_from(entries, sensor).map(each => each.analysis)
+  claim every finding in result { finding.has_right_baseline(all, week, settings) }
+
+  // One peak has the same baseline wherever it's cited.
+  claim every a in result {
+    every b in result {
+      if a.header == b.header and a.peak == b.peak { a.baseline == b.baseline }
+    }
+  }
+
+  // Nobody is sent to a machine for the growth of a peak that one of its causes always gave.
+  claim every finding in result {
+    every tone in finding.peak.fit.tones {
+      if History.of(all, finding.header, week, settings).baseline(tone) is some(median)
+          and finding.peak.line.strength <= median.strength {
+        finding.rating.grade is not :growing
+      }
+    }
+  }
+
   used = survey.used_from(entries, sensor)
   analyses = used.map(each => each.analysis)
   var worst_by_tone = Map<Size, Finding>()

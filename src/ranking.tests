@@ -113,3 +113,37 @@ test "the ranking agrees with a plain model, and cites a real peak" (all: Campai
   expect this_week.has(cited) and model_rating(cited, all) == expected
   expect (F64(worst.peak.line.hz), F64(worst.peak.line.strength)) == cited.sample(0).peaks[0]
 }
+
+// The orders of the motor's and the bearing's tones that a sample covers at any Speed. The slower
+// the drive runs, the more of them fit one peak.
+const orders = [0.84, 1.0, 1.26, 2.0, 3.0, 3.05, 6.1, 7.2, 9.15, 9.8]
+
+type Speed = Int where 100 <= it <= 700
+type Speeds = List<Speed> where 1 <= it.size <= 4
+data SteadyTone { order_at: Int where 0 <= it < 10, tenths: Int where 1 <= it <= 40 }
+type SteadyTones = List<SteadyTone> where 1 <= it.size <= 6
+
+// Each tone shows on its nearest line, and of two on one line, the stronger does.
+fn steady_sample(tones: [SteadyTone], day: Int, rpm: Speed) -> Sample {
+  peaks = tones
+    .sorted_by(tone => -tone.tenths)
+    .map(tone => ((orders[tone.order_at] * F64(rpm) / 30.0).round() / 2.0, F64(tone.tenths) / 10.0))
+  Sample { date: "2025-03-{day.zero_pad(2)}", rpm, peaks }
+}
+
+test "a machine that never changes shows no growth at any speeds" (
+  tones: SteadyTones,
+  last_week: Speeds,
+  this_week: Speeds,
+) {
+  var samples = List<Sample>()
+  for at, rpm in last_week { samples.push(steady_sample(tones, 3 + at, rpm)) }
+  for at, rpm in this_week { samples.push(steady_sample(tones, 10 + at, rpm)) }
+
+  standings = rank(surveyed(samples), plant.parse(plant_json), week)
+  expect not standings.is_empty()
+  for finding in standings.flat_map(standing => [standing.worst] + standing.others) {
+    expect finding.baseline is some(before) and finding.peak.line.strength <= before.strength
+    expect finding.rating.grade is not :growing
+  }
+}

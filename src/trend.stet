@@ -60,3 +60,15 @@ pub fn History.baseline(self, tone: Size) -> Baseline? {
   sorted.select_nth(edit strengths, middle, (a, b) => a < b)
   Baseline { strength: strengths[middle], readings: strengths.size }
 }
+
+// Says whether a baseline is the right one for a peak that fits these tones. Any of them could be
+// its cause, so the peak has only grown if it's above the median of each.
+pub spec fn History.is_highest_median(self, baseline: Baseline?, tones: [Size]) -> Bool {
+  chosen = baseline else return every tone in tones { @baseline(tone) is none }
+  (any tone in tones { @baseline(tone) == chosen }) and every tone in tones {
+    if @baseline(tone) is some(median) {
+      median.strength < chosen.strength
+        or (median.strength == chosen.strength and median.readings <= chosen.readings)
+    }
+  }
+}
