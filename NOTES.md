@@ -1,17 +1,7 @@
 # Notes
 
 ## Open questions
-- **What are the mine's alert and danger levels?** The spec gives none. The defaults are
-  placeholders, and the plant file can set them for each component.
-- **What do the instruments export?** The spec names no format, so README.md defines one.
-- **Is the recorded speed exact enough?** A peak fits only within the instrument's resolution, as the
-  spec says. A speed that's 0.1% out moves a 500 Hz peak by 0.5 Hz, and may leave it unmatched.
-- **Should an ambiguous peak count against a component?** It counts against each one that it fits,
-  and is marked. Otherwise a fault in one of two identical bearings would never be listed.
-- **Should sidebands and electrical frequencies be matched?** The spec names only peaks and their
-  multiples, so these show as unmatched, or count against a component that they happen to fit.
-- **Should compared readings have a similar speed too?** The spec asks only for similar load. On a
-  variable-speed mill, running much faster can look like growth.
+None.
 
 ## Rules that must always hold
 1. Expected frequencies always scale with the speed recorded for that reading.
@@ -23,11 +13,19 @@
    moves a component down the list.
 6. Every ranked component cites peaks that are really in this week's used readings.
 7. A component that wasn't measured is never passed off as healthy.
+8. One peak shows the same growth wherever it's cited.
+9. A peak that's no stronger than the median at one of the frequencies that it fits never shows
+   growth above zero.
 
 ## Other rules
 - A peak is a crest of at least `min_peak` that's four times the median of the 32 lines to each side.
   A crest at the drive's lowest alert level is always a peak. A spectrum's end lines never are.
-- A peak exactly one resolution away still fits.
+- A peak exactly one resolution away still fits, and none further does. A recorded speed that's 0.1%
+  out moves a 500 Hz frequency by 0.5 Hz, and may leave its peak unmatched.
+- An ambiguous peak counts against each component that it fits, by that component's own limits.
+- Sidebands and electrical frequencies aren't matched. They show as unmatched, or count against a
+  component that they happen to fit.
+- Compared readings needn't have a similar speed, so running much faster can look like growth.
 - Any component of a drive can cause a peak at any of its sensors. A pair of gears is one component.
 - A damaged file is unreadable whatever its speed. After that, stopped comes before unsteady.
 - A reading is also unreadable if its sensor is unknown, its time is over a day in the future, its
@@ -38,8 +36,11 @@
 - Values are refused above 100,000 rpm, 1,000,000 Hz, 10,000 mm/s or 1000% load, and rounded to 3, 6,
   4 and 2 decimal places. At most 100 multiples are matched.
 - A reading's week goes by the date as written in its file. An unreadable file belongs to no week.
-- Growth is measured from no lower than `min_peak`. With no comparable reading it's "unknown", and
-  the peak is rated by severity alone. One comparable reading is enough.
+- Growth is measured from no lower than `min_peak`. One comparable reading is enough.
+- A frequency that no comparable reading covered is left out of a peak's baseline. If that leaves
+  none, growth is "unknown", and the peak is rated by severity alone.
+- A citation names its component's nearest frequency, though the median that it gives may be that of
+  another which the peak fits. Of equal medians, it gives the one from more readings.
 - In a tie, a peak that isn't ambiguous goes first, and then the plant file's order decides.
 - A component that's above normal cites up to five peaks, with at most one for each sensor and
   expected frequency. A normal one cites its worst.

@@ -67,9 +67,17 @@ file with semicolons has decimal commas. `rpm` is the mean speed, and `lines` co
 
 ## How components are ranked
 A peak's *severity* is its strength over the component's alert level. Its *growth* is its strength
-over the median at that expected frequency in earlier weeks, from the same sensor under similar load.
-Its score is the two multiplied, or the severity alone if it hasn't grown. A component takes its
-worst peak of the week. The list goes by grade (danger, alert, growing, normal), and then by score.
+over its *baseline*. Its score is the two multiplied, or the severity alone if it hasn't grown. A
+component takes its worst peak of the week. The list goes by grade (danger, alert, growing, normal),
+and then by score.
+
+Each expected frequency that a peak fits has a median strength in earlier weeks, from the same sensor
+under similar load. The baseline is the highest of those medians, and is the same for every component
+that the peak counts against. That has two limits:
+- A steady peak from something that the plant file doesn't list, such as mains hum, may still look
+  like growth when the speed changes, and brings a quiet expected frequency onto it.
+- While a weak fault shares a peak with something stronger, it shows no growth until that peak passes
+  the stronger one's median. The alert and danger levels apply whatever the growth.
 
 ## What's proved, and what's tested
 Proved, for every input:
@@ -81,6 +89,9 @@ Proved, for every input:
   above. Of two copies of a reading, only the first stands. Listing and parsing the files is only tested.
 - The readings chosen for a comparison are earlier ones from the same sensor under similar load.
   Taking their median is only tested.
+- A peak is rated against one baseline, whichever component it counts against: the highest median of
+  the frequencies that it fits. A peak that's no stronger than one of those medians is never graded
+  `growing`. Turning the baseline into the printed percentage is only tested.
 - A peak's grade follows the limits, and a stronger or faster-growing peak never rates lower.
 - The list is in order of grade and score, so a component graded danger is below no other grade.
   The score's formula, and finding each component's worst peak, are only tested.

@@ -90,7 +90,7 @@ fn findings_at(
   // Nobody is sent to a machine for the growth of a peak that one of its causes always gave.
   claim every finding in result {
     every tone in finding.peak.fit.tones {
-      if History.of(all, finding.header, week, settings).baseline(tone) is some(median)
+      if History.of(all, finding.header, week, settings).median(tone) is some(median)
           and finding.peak.line.strength <= median.strength {
         finding.rating.grade is not :growing
       }
@@ -101,11 +101,17 @@ fn findings_at(
   analyses = used.map(each => each.analysis)
   var worst_by_tone = Map<Size, Finding>()
   for Used { file, analysis } in used {
+    invariant every _, kept in worst_by_tone { kept.has_right_baseline(all, week, settings) }
+
     if not week.has(analysis.header.date) { continue }
     history = History.of(analyses, analysis.header, week, settings)
     for peak in analysis.peaks {
+      invariant every _, kept in worst_by_tone { kept.has_right_baseline(all, week, settings) }
+
+      baseline = history.baseline(peak.fit.tones)
       for tone in nearest_tones(peak, drive, analysis.header) {
-        baseline = history.baseline(tone)
+        invariant every _, kept in worst_by_tone { kept.has_right_baseline(all, week, settings) }
+
         limits = drive.components[drive.tones[tone].component].limits
         finding = Finding {
           file,

@@ -147,3 +147,9 @@ test "a machine that never changes shows no growth at any speeds" (
     expect finding.rating.grade is not :growing
   }
 }
+
+test "a steady cage peak that slows onto the motor's frequency hasn't grown" {
+  cage = [SteadyTone { order_at: 0, tenths: 9 }]
+  expect ranked([steady_sample(cage, 3, 211), steady_sample(cage, 10, 100)])
+    == ["bearing normal 0.90 1.csv?", "motor normal 0.20 1.csv?"]
+}

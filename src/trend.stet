@@ -1,4 +1,4 @@
-// Works out how strong a tone used to be, under similar load.
+// Works out how strong a peak used to be, under similar load.
 import sorted
 import time
 import ./outcome { Analysis }
@@ -53,7 +53,7 @@ pub data Baseline { strength: Strength, readings: Size }
 
 // This is a median, so one knock in the past can't hide growth. Of two middle values it's the
 // lower, which errs toward a warning. A spectrum that didn't cover the tone says nothing about it.
-pub fn History.baseline(self, tone: Size) -> Baseline? {
+pub fn History.median(self, tone: Size) -> Baseline? {
   var strengths = @analyses.filter_map(analysis => analysis.strengths[tone])
   if strengths.is_empty() { return none }
   middle = (strengths.size - 1) / 2
@@ -64,11 +64,18 @@ pub fn History.baseline(self, tone: Size) -> Baseline? {
 // Says whether a baseline is the right one for a peak that fits these tones. Any of them could be
 // its cause, so the peak has only grown if it's above the median of each.
 pub spec fn History.is_highest_median(self, baseline: Baseline?, tones: [Size]) -> Bool {
-  chosen = baseline else return every tone in tones { @baseline(tone) is none }
-  (any tone in tones { @baseline(tone) == chosen }) and every tone in tones {
-    if @baseline(tone) is some(median) {
+  chosen = baseline else return every tone in tones { @median(tone) is none }
+  (any tone in tones { @median(tone) == chosen }) and every tone in tones {
+    if @median(tone) is some(median) {
       median.strength < chosen.strength
         or (median.strength == chosen.strength and median.readings <= chosen.readings)
     }
   }
+}
+
+// Returns the baseline of a peak that fits these tones, or none if no reading covered any of them.
+pub fn History.baseline(self, tones: [Size]) -> Baseline? {
+  claim @is_highest_median(result, tones)
+
+  tones.filter_map(tone => @median(tone)).max_by(median => (median.strength, median.readings))
 }

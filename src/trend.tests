@@ -10,11 +10,11 @@ fn analyzed(sample: Sample) -> Analysis {
   analysis
 }
 
-fn baseline_from(samples: [Sample], tone: Size = motor_rotation) -> Baseline? {
+fn baseline_from(samples: [Sample], tones: List<Size> = [motor_rotation]) -> Baseline? {
   analyses = samples.map(sample => analyzed(sample))
   var used = List<read Analysis>()
   for analysis in analyses { used.push(analysis) }
-  History.of(used, analyzed(Sample {}).header, week, Settings {}).baseline(tone)
+  History.of(used, analyzed(Sample {}).header, week, Settings {}).baseline(tones)
 }
 
 fn earlier(strength: F64 = 1.0) -> Sample {
@@ -50,6 +50,18 @@ test "an earlier reading is read at its own speed" {
 }
 
 test "a spectrum that stops short of a tone doesn't count as silence" {
-  expect baseline_from([Sample { ..earlier(), top_hz: 50 }], outer_race) is none
-  expect baseline_from([earlier()], outer_race) == Baseline { strength: 0.01, readings: 1 }
+  expect baseline_from([Sample { ..earlier(), top_hz: 50 }], [outer_race]) is none
+  expect baseline_from([earlier()], [outer_race]) == Baseline { strength: 0.01, readings: 1 }
+}
+
+test "several tones give their highest median, in whichever order they come" {
+  var tones: List<Size> = [motor_rotation, outer_race]
+  if each(false, true) { tones.reverse() }
+  short = Sample { ..earlier(2.0), top_hz: 50 }
+  equal = Sample { ..earlier(), peaks: [(10.0, 2.0), (72.0, 2.0)] }
+  unequal = Sample { ..earlier(), peaks: [(10.0, 2.0), (72.0, 3.0)] }
+  expect baseline_from([short, unequal], tones) == Baseline { strength: 3, readings: 1 }
+  expect baseline_from([short, equal], tones) == Baseline { strength: 2, readings: 2 }
+  expect baseline_from([short], tones) == Baseline { strength: 2, readings: 1 }
+  expect baseline_from([Sample { ..earlier(), top_hz: 8, peaks: [(4.0, 1.0)] }], tones) is none
 }
