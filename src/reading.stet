@@ -17,7 +17,9 @@ pub data Header {
   line_count: Int,
 }
 
-pub data Reading { header: Header, lines: List<Line> }
+pub type Reading { pub readonly header: Header, pub readonly lines: List<Line> }
+  claim spectrum.is_spectrum(@lines, @header.resolution)
+  claim @lines.size == @header.line_count
 
 pub data Unreadable { reason: Text }
 
@@ -122,8 +124,13 @@ fn read_header(fields: Fields) -> Header {
 }
 
 fn read_lines(edit rows: csv.Reader, header: Header, style: NumberStyle) -> List<Line> {
+  claim if succeeds { spectrum.is_spectrum(result, header.resolution) }
+  claim if succeeds { result.size == header.line_count }
+
   var lines = List<Line>()
   while rows.next() {
+    invariant spectrum.is_spectrum(lines, header.resolution)
+
     line = read_line(rows.row, style)
       else fail Unreadable { reason: "line {rows.line}: expected a frequency and a strength" }
     if lines.last() is some(previous) and not follows(previous, line, header.resolution) {
