@@ -107,12 +107,27 @@ fn refuse_repeats(kind: Str, names: [Text]) {
   }
 }
 
+// The shaft with more teeth turns more slowly, in proportion.
+spec fn GearEntry.is_obeyed_by(self, speeds: Map<Text, F64>) -> Bool {
+  speeds.get(@from) is some(driving)
+    and speeds.get(@to) is some(driven)
+    and identical(driven, driving * F64(@from_teeth) / F64(@to_teeth))
+}
+
 // Returns each shaft's speed as a multiple of the first shaft's, which is the one that's recorded.
 // These are floats, so that a long gear train is rounded only once, when a tone is made.
 fn shaft_speeds(entry: DriveEntry) -> Map<Text, F64> {
+  claim if succeeds { result.get(entry.shafts[0].name) == 1.0 }
+  claim if succeeds {
+    every gear in entry.gears { gear.is_obeyed_by(result) }
+  }
+
   var speeds = Map<Text, F64>()
   speeds[entry.shafts[0].name] = 1.0
-  for gear in entry.gears {
+  for at, gear in entry.gears {
+    invariant speeds.get(entry.shafts[0].name) == 1.0
+    invariant every done in entry.gears[..at] { done.is_obeyed_by(speeds) }
+
     from_speed = speeds.get(gear.from) else fail InvalidPlant {
       message: "{gear.name}: {gear.from} isn't the first shaft, and no earlier gear leads to it",
     }

@@ -79,3 +79,86 @@ test "a misspelled or impossible value is refused, and named" {
   expect refusal(`"mill"}`, `"mill", "limits": {"alert": 3, "danger": 2}}`)
     .contains("alert can't be above danger")
 }
+
+// A pair of gears that drives a new shaft from any earlier one, with a bearing on the new shaft.
+data Stage { from: u8, from_teeth: DrawnTeeth, to_teeth: DrawnTeeth, tenths: FaultTenths }
+type DrawnTeeth = Int where 20 <= it <= 300
+type FaultTenths = Int where 3 <= it <= 200
+type Train = List<Stage> where 1 <= it.size <= 3
+
+fn train_json(train: Train, multiples: Int) -> Text {
+  var shafts: List<Text> = [`{"name": "shaft 0"}`], gears = List<Text>(), bearings = List<Text>()
+  for at, stage in train {
+    shaft = "\"shaft {at + 1}\""
+    shafts.push("\{\"name\": {shaft}}")
+    gears.push("""
+      \{"name": "gear {at + 1}", "from": "shaft {stage.from % (at + 1)}", "to": {shaft},
+       "from_teeth": {stage.from_teeth}, "to_teeth": {stage.to_teeth}}
+      """)
+    bearings.push("""
+      \{"name": "bearing {at + 1}", "shaft": {shaft}, "outer_race": {stage.tenths}e-1,
+       "inner_race": {stage.tenths + 1}e-1, "roller": {stage.tenths + 2}e-1,
+       "cage": {stage.tenths + 3}e-1}
+      """)
+  }
+
+  """
+    \{"settings": \{"multiples": {multiples}}, "drives": [\{
+      "name": "SAG 1", "stopped_below_rpm": 100, "sensors": ["A"], "shafts": [{shafts.join(",")}],
+      "gears": [{gears.join(",")}], "bearings": [{bearings.join(",")}]
+    }]}
+    """
+}
+
+// A fundamental frequency as an exact fraction of the first shaft's speed.
+data ExactOrder { component: Text, source: Source, over: Int, under: Int }
+
+fn exact_orders(train: Train) -> List<ExactOrder> {
+  var speeds: List<(Int, Int)> = [(1, 1)]
+  var orders: List<ExactOrder> = [
+    ExactOrder { component: "shaft 0", source: :rotation, over: 1, under: 1 },
+  ]
+  for at, stage in train {
+    driving = speeds[stage.from % (at + 1)]
+    (over, under) = (driving.0 * stage.from_teeth, driving.1 * stage.to_teeth)
+    speeds.push((over, under))
+    orders.push(ExactOrder { component: "shaft {at + 1}", source: :rotation, over, under })
+
+    // The code counts the driving gear's teeth as they pass, so this counts the driven one's.
+    orders.push(ExactOrder {
+      component: "gear {at + 1}",
+      source: :mesh,
+      over: over * stage.to_teeth,
+      under,
+    })
+
+    for extra, source in [Source.outer_race, :inner_race, :roller, :cage] {
+      orders.push(ExactOrder {
+        component: "bearing {at + 1}",
+        source,
+        over: over * (stage.tenths + extra),
+        under: under * 10,
+      })
+    }
+  }
+
+  orders
+}
+
+test "any gear train gives the tones that exact fractions do, to a billionth" (train: Train) {
+  multiples = each(1, 4)
+  drive = parse(train_json(train, multiples)).drives[0]
+  expected = exact_orders(train)
+  expect drive.tones.size == expected.size * multiples
+  for exact in expected {
+    tones = drive.tones.filter(
+      tone => drive.components[tone.component].name == exact.component
+        and tone.source == exact.source
+    )
+    expect tones.map(tone => Int(tone.multiple)) == List.filled_by(multiples, at => at + 1)
+    for tone in tones {
+      error = i128(tone.order.units) * exact.under - i128(exact.over) * 1_000_000_000
+      expect -exact.under <= error <= exact.under
+    }
+  }
+}
