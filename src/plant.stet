@@ -23,23 +23,42 @@ const bearing_limits = Limits { alert: 1, danger: 2.8 }
 
 pub data Component { name: Text, limits: Limits }
 
-pub data Drive {
-  name: Text,
-  stopped_below: RunningRpm,
-  sensors: List<Text>,
-  components: List<Component> = [],
-  tones: List<Tone> = [],
+pub type Drive {
+  pub readonly name: Text,
+  pub readonly stopped_below: RunningRpm,
+  pub readonly sensors: List<Text>,
+  pub readonly components: List<Component> = [],
+  pub readonly tones: List<Tone> = [],
 }
+  claim every tone in @tones { tone.component < @components.size }
+
+  // A component with no fundamental frequency would count as measured in any week.
+  claim every component in 0..@components.size {
+    any tone in @tones { tone.component == component and tone.multiple == 1 }
+  }
 
 pub fn Drive.lowest_alert(self) -> Level {
+  claim every component in @components { result <= component.limits.alert }
+
   @components.map(component => component.limits.alert).min() else panic("a drive has a shaft")
 }
 
 pub type RunningRpm = Rpm where it > 0
 
-pub data Plant { settings: Settings, drives: List<Drive> }
+pub type Plant { pub readonly settings: Settings, pub readonly drives: List<Drive> }
+  // A sensor is on one drive, so its readings are ranked by the tones that they were matched to.
+  claim every at, drive in @drives {
+    every earlier in 0..at {
+      every sensor in drive.sensors { not @drives[earlier].sensors.has(sensor) }
+    }
+  }
 
 pub fn Plant.drive_with(self, sensor: Str) -> read Drive? {
+  claim if result is some(found) { @drives.has(found) and found.sensors.has(sensor) }
+  claim every drive in @drives {
+    if drive.sensors.has(sensor) { result == drive }
+  }
+
   @drives.first_where(drive => drive.sensors.any(name => name == sensor))
 }
 
@@ -92,6 +111,7 @@ pub fn parse(source: [u8]) -> Plant {
   file = json.decode_strict<PlantFile>(source) catch e { fail InvalidPlant { message: "{e}" } }
   refuse_repeats("drives", file.drives.map(drive => drive.name))
   refuse_repeats("sensors", file.drives.flat_map(drive => drive.sensors))
+  proof sensors_are_not_shared(file.drives)
   drives = file.drives.map(entry => build_drive(entry, file.settings.multiples) catch e {
     fail InvalidPlant { message: "{entry.name}: {e.message}" }
   })
@@ -99,9 +119,39 @@ pub fn parse(source: [u8]) -> Plant {
   Plant { settings: file.settings, drives }
 }
 
+spec fn are_distinct(names: [Text]) -> Bool {
+  every at, name in names {
+    every earlier in 0..at { names[earlier] != name }
+  }
+}
+
+proof fn sensors_are_listed(drives: [DriveEntry]) {
+  claim every drive in drives {
+    every sensor in drive.sensors { drives.flat_map(each => each.sensors).has(sensor) }
+  }
+}
+
+proof fn sensors_are_not_shared(drives: [DriveEntry]) {
+  require are_distinct(drives.flat_map(drive => drive.sensors))
+  claim every at, drive in drives {
+    every earlier in 0..at {
+      every sensor in drive.sensors { not drives[earlier].sensors.has(sensor) }
+    }
+  }
+
+  if drives.size > 0 {
+    sensors_are_listed(drives[..drives.size - 1])
+    sensors_are_not_shared(drives[..drives.size - 1])
+  }
+}
+
 fn refuse_repeats(kind: Str, names: [Text]) {
+  claim succeeds == are_distinct(names)
+
   var seen = Set<Text>()
-  for name in names {
+  for at, name in names {
+    invariant every known in seen { names[..at].has(known) }
+
     if seen.has(name) { fail InvalidPlant { message: "two {kind} are named {name}" } }
     seen.add(name)
   }
@@ -147,6 +197,8 @@ fn shaft_speeds(entry: DriveEntry) -> Map<Text, F64> {
 }
 
 fn build_drive(entry: DriveEntry, multiples: Multiple) -> Drive {
+  claim if succeeds { result.sensors == entry.sensors }
+
   refuse_repeats(
     "components",
     entry.shafts.map(shaft => shaft.name)
@@ -197,16 +249,20 @@ fn BearingEntry.faults(self, shaft_speed: F64) -> List<(Source, F64)> {
 }
 
 fn Drive.add(edit self, take component: Component, orders: [(Source, F64)], multiples: Multiple) {
+  proved require not orders.is_empty()
+
+  var added = List<Tone>()
   for (source, exact) in orders {
     order = to_order(exact) else fail InvalidPlant {
       message: "{component.name}: its {source.label} frequency is out of range",
     }
 
     for multiple in 1..=multiples {
-      @tones.push(Tone { component: @components.size, source, order, multiple })
+      added.push(Tone { component: @components.size, source, order, multiple })
     }
   }
 
+  @tones.append(added)
   @components.push(component)
 }
 
