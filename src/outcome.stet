@@ -24,22 +24,49 @@ pub fn Outcome.header(self) -> read Header? {
 // An instrument's clock may be set to the wrong time zone, but one that's further ahead is broken.
 const clock_allowance = 24h
 
+fn is_in_future(header: Header, now: Moment) -> Bool { header.taken > now + clock_allowance }
+
 pub fn of_file(contents: [u8], site: Plant, now: Moment) -> Outcome {
+  // A reading is judged and matched by the drive that its own sensor is on.
+  claim if reading.parse(contents) returns parsed {
+    every drive in site.drives {
+      if drive.sensors.has(parsed.header.sensor) and not is_in_future(parsed.header, now) {
+        result.is_outcome_of(parsed, drive, site.settings)
+      }
+    }
+  }
+
+  // Any other file is unreadable.
+  claim if result is not :unreadable(_) {
+    reading.parse(contents) returns parsed
+      and not is_in_future(parsed.header, now)
+      and any drive in site.drives { drive.sensors.has(parsed.header.sensor) }
+  }
+
   parsed = reading.parse(contents) catch e { return :unreadable(e.reason) }
   sensor = parsed.header.sensor
   drive = site.drive_with(sensor) else return :unreadable("the plant has no sensor named {sensor}")
-  if parsed.header.taken > now + clock_allowance { return :unreadable("its time is in the future") }
+  if is_in_future(parsed.header, now) { return :unreadable("its time is in the future") }
   of_reading(parsed, drive, site.settings)
 }
 
+pub spec fn Outcome.is_outcome_of(self, parsed: Reading, drive: Drive, settings: Settings) -> Bool {
+  speed = parsed.header.speed
+  is_running = speed.mean >= drive.stopped_below
+  swing = speed.high.units - speed.low.units
+  is_steady = swing * 100 * 100 <= speed.mean.units * settings.max_speed_swing_percent.units
+  is_flat = every line in parsed.lines { line.strength == parsed.lines[0].strength }
+  match self {
+    :stopped(header) => not is_running and header == parsed.header
+    :unsteady(header) => is_running and not is_steady and header == parsed.header
+    :unreadable(_) => is_running and is_steady and is_flat
+    :used(analysis) =>
+      is_running and is_steady and not is_flat and analysis.is_analysis_of(parsed, drive, settings)
+  }
+}
+
 fn of_reading(parsed: Reading, drive: Drive, settings: Settings) -> Outcome {
-  spec speed = parsed.header.speed
-  spec is_running = speed.mean >= drive.stopped_below
-  spec swing = speed.high.units - speed.low.units
-  spec is_steady = swing * 100 * 100 <= speed.mean.units * settings.max_speed_swing_percent.units
-  claim (result is :stopped(_)) == not is_running
-  claim (result is :unsteady(_)) == (is_running and not is_steady)
-  claim (result is :used(_)) == (is_running and is_steady and has_signal(parsed.lines))
+  claim result.is_outcome_of(parsed, drive, settings)
 
   if is_stopped(parsed.header.speed, drive.stopped_below) { return :stopped(parsed.header) }
   if swings_too_far(parsed.header.speed, settings.max_speed_swing_percent) {
@@ -62,18 +89,29 @@ fn swings_too_far(speed: Speed, allowed: Tolerance) -> Bool {
 // A dead or unplugged sensor gives a flat spectrum, which mustn't pass for a healthy machine.
 fn has_signal(lines: [Line]) -> Bool { lines.any(line => line.strength != lines[0].strength) }
 
-fn analyze(parsed: Reading, drive: Drive, settings: Settings) -> Analysis {
-  // Everything is matched at this reading's own speed and resolution.
-  spec own = Capture { rpm: parsed.header.speed.mean, resolution: parsed.header.resolution }
-  claim every peak in result.peaks {
-    parsed.lines.has(peak.line) and peak.fit == matching.classify(drive.tones, peak.line.hz, own)
-  }
+// No peak is dropped, and everything is matched at this reading's own speed and resolution.
+pub spec fn Analysis.is_analysis_of(
+  self,
+  parsed: Reading,
+  drive: Drive,
+  settings: Settings,
+) -> Bool {
+  own = Capture { rpm: parsed.header.speed.mean, resolution: parsed.header.resolution }
+  thresholds = Thresholds { least: settings.min_peak, always: drive.lowest_alert() }
+  @header == parsed.header
+    and @peaks.map(peak => peak.line) == spectrum.find_peaks(parsed.lines, thresholds)
+    and (every peak in @peaks {
+      parsed.lines.has(peak.line) and peak.fit == matching.classify(drive.tones, peak.line.hz, own)
+    })
+    and @strengths.size == drive.tones.size
+    and every at, tone in drive.tones {
+      @strengths[at]
+        == spectrum.strength_near(parsed.lines, tone.frequency_at(own.rpm), own.resolution)
+    }
+}
 
-  claim result.strengths.size == drive.tones.size
-  claim every at, tone in drive.tones {
-    result.strengths[at]
-      == spectrum.strength_near(parsed.lines, tone.frequency_at(own.rpm), own.resolution)
-  }
+fn analyze(parsed: Reading, drive: Drive, settings: Settings) -> Analysis {
+  claim result.is_analysis_of(parsed, drive, settings)
 
   capture = Capture { rpm: parsed.header.speed.mean, resolution: parsed.header.resolution }
   thresholds = Thresholds { least: settings.min_peak, always: drive.lowest_alert() }
