@@ -18,6 +18,19 @@ pub fn growth_base(baseline: Strength, settings: Settings) -> Level {
   max(baseline, settings.min_peak)
 }
 
+// Returns the growth in whole percent, rounded toward zero.
+pub fn growth_percent(strength: Strength, baseline: Strength, settings: Settings) -> Int {
+  claim if strength <= baseline { result <= 0 }
+
+  // The percentage that's shown agrees with the grade.
+  claim (result >= settings.growing_percent)
+    == (100 * strength.units
+      >= (100 + settings.growing_percent) * max(baseline, settings.min_peak).units)
+
+  base = growth_base(baseline, settings)
+  100 * (strength - base).units / base.units
+}
+
 pub fn rate(strength: Strength, baseline: Strength?, limits: Limits, settings: Settings) -> Rating {
   claim (result.grade is :danger) == (strength >= limits.danger)
   claim (result.grade is :alert) == (limits.alert <= strength < limits.danger)
@@ -26,6 +39,12 @@ pub fn rate(strength: Strength, baseline: Strength?, limits: Limits, settings: S
       and baseline is some(before)
       and 100 * strength.units
         >= (100 + settings.growing_percent) * max(before, settings.min_peak).units)
+
+  // The score is severity times growth, or severity alone, rounded down to a hundredth.
+  spec from = min(strength, max(baseline else strength, settings.min_peak)).units
+  claim if strength > 0 {
+    result.score.units == 100 * strength.units * strength.units / (limits.alert.units * from)
+  }
 
   base = baseline.map(before => growth_base(before, settings))
   is_growing = base is some(level) and strength * 100 >= level * (100 + settings.growing_percent)

@@ -82,7 +82,23 @@ pub fn count(entries: [Entry]) -> Counts {
 
 pub data Used { file: Str, analysis: read Analysis }
 
+pub spec fn Used.is_among(self, entries: [Entry]) -> Bool {
+  any entry in entries {
+    entry.name == @file and entry.outcome is :used(analysis) and analysis == @analysis
+  }
+}
+
 pub fn used_from(entries: [Entry], sensor: Str) -> List<Used> {
+  claim every each in result {
+    each.analysis.header.sensor == sensor and each.is_among(entries)
+  }
+
+  claim every entry in entries {
+    if entry.outcome is :used(analysis) and analysis.header.sensor == sensor {
+      any each in result { each.file == entry.name and each.analysis == analysis }
+    }
+  }
+
   var used = List<Used>()
   for entry in entries {
     if entry.outcome is :used(analysis) and analysis.header.sensor == sensor {

@@ -1,5 +1,4 @@
 // Works out how strong a peak used to be, under similar load.
-import sorted
 import time
 import ./outcome { Analysis }
 import ./plant { Settings }
@@ -11,7 +10,13 @@ pub data Week { monday: time.Date }
 
 pub fn Week.of(date: time.Date) -> Week { Week { monday: date.monday() } }
 
-pub fn Week.has(self, date: time.Date) -> Bool { date.monday() == @monday }
+pub fn Week.has(self, date: time.Date) -> Bool {
+  spec days_in = date.day_number() - @monday.day_number()
+  claim if result { 0 <= days_in < 7 }
+  claim if @monday.weekday() == 1 and 0 <= days_in < 7 { result }
+
+  date.monday() == @monday
+}
 
 pub fn is_comparable(earlier: Header, current: Header, week: Week, settings: Settings) -> Bool {
   // Another place or a change of load never passes for wear, and a week isn't compared with itself.
@@ -29,7 +34,7 @@ pub fn is_comparable(earlier: Header, current: Header, week: Week, settings: Set
 }
 
 // The readings that one of this week's may be compared with.
-pub type History { analyses: List<read Analysis> }
+pub type History { pub readonly analyses: List<read Analysis> }
 
 pub fn History.of(
   used: [read Analysis],
@@ -40,7 +45,7 @@ pub fn History.of(
   claim result.analyses.size
     == used.count(each => is_comparable(each.header, current, week, settings))
   claim every analysis in result.analyses {
-    is_comparable(analysis.header, current, week, settings)
+    used.has(analysis) and is_comparable(analysis.header, current, week, settings)
   }
 
   History {
@@ -54,11 +59,36 @@ pub data Baseline { strength: Strength, readings: Size }
 // This is a median, so one knock in the past can't hide growth. Of two middle values it's the
 // lower, which errs toward a warning. A spectrum that didn't cover the tone says nothing about it.
 pub fn History.median(self, tone: Size) -> Baseline? {
+  spec seen = @analyses.filter_map(analysis => analysis.strengths.get(tone) else none)
+  claim (result is none) == seen.is_empty()
+  claim if result is some(median) { seen.has(median.strength) and median.readings == seen.size }
+
+  claim if result is some(median) {
+    2 * seen.count(each => each < median.strength) < seen.size
+      and 2 * seen.count(each => each <= median.strength) >= seen.size
+  }
+
   var strengths = @analyses.filter_map(analysis => analysis.strengths[tone])
   if strengths.is_empty() { return none }
   middle = (strengths.size - 1) / 2
-  sorted.select_nth(edit strengths, middle, (a, b) => a < b)
+  strengths.sort_by_int(strength => strength.units)
+  proof position_counts(strengths, middle)
   Baseline { strength: strengths[middle], readings: strengths.size }
+}
+
+proof fn position_counts(sorted: [Strength], at: Int) {
+  require 0 <= at < sorted.size
+  require every later, strength in sorted {
+    every earlier in 0..later { sorted[earlier] <= strength }
+  }
+
+  claim sorted.count(each => each < sorted[at]) <= at < sorted.count(each => each <= sorted[at])
+
+  prove sorted[at..].count(each => each < sorted[at]) == 0
+  prove sorted[..at + 1].count(each => each <= sorted[at]) == at + 1
+
+  count_join(sorted[..at], sorted[at..], each => each < sorted[at])
+  count_join(sorted[..at + 1], sorted[at + 1..], each => each <= sorted[at])
 }
 
 // Says whether a baseline is the right one for a peak that fits these tones. Any of them could be

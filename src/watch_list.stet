@@ -76,8 +76,7 @@ fn Page.add_ranking(edit self, standings: [Standing], site: Plant) {
 
 fn growth(finding: Finding, settings: Settings) -> Text {
   baseline = finding.baseline else return "unknown"
-  base = rating.growth_base(baseline.strength, settings)
-  percent = 100 * (finding.peak.line.strength - base).units / base.units
+  percent = rating.growth_percent(finding.peak.line.strength, baseline.strength, settings)
   if percent >= 0 { "+{percent}%" } else { "{percent}%" }
 }
 
