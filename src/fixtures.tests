@@ -48,8 +48,8 @@ pub fn Sample.file(self) -> Text {
 pub const now = Moment.from_seconds(1_750_000_000)
 
 // The files are named 0.csv, 1.csv and so on.
-pub fn surveyed(samples: [Sample]) -> List<Entry> {
-  site = plant.parse(plant_json)
+pub fn surveyed(samples: [Sample], plant_file: Str = plant_json) -> List<Entry> {
+  site = plant.parse(plant_file)
   var entries = List.filled_by(samples.size, at => Entry {
     name: "{at}.csv",
     outcome: outcome.of_file(samples[at].file(), site, now),

@@ -1,5 +1,6 @@
 import time
 import ./fixtures { Sample, plant_json, surveyed }
+import ./model { Evidence, Taken }
 
 const week = Week.of(time.Date { year: 2025, month: 3, day: 12 })
 
@@ -152,4 +153,36 @@ test "a steady cage peak that slows onto the motor's frequency hasn't grown" {
   cage = [SteadyTone { order_at: 0, tenths: 9 }]
   expect ranked([steady_sample(cage, 3, 211), steady_sample(cage, 10, 100)])
     == ["bearing normal 0.90 1.csv?", "motor normal 0.20 1.csv?"]
+}
+
+fn Standing.name(self, site: Plant) -> Text {
+  "{site.drives[@drive].name}, {site.drives[@drive].components[@component].name}"
+}
+
+fn Finding.as_evidence(self) -> Evidence {
+  Evidence {
+    file: @file,
+    hz: @peak.line.hz.units / 10_000,
+    strength: @peak.line.strength.units / 100,
+    baseline: @baseline.map(baseline => baseline.strength.units / 100),
+    key: (Int(@rating.grade), @rating.score.units, not @is_ambiguous()),
+  }
+}
+
+test "two drives are ranked as the model says, and cite only their own peaks" (seed: Int) {
+  all = model.draw_readings(seed)
+  site = model.two_drives()
+  standings = rank(model.entries_of(all), site, model.week)
+  expected = model.ranked_parts(all)
+  expect standings.map(standing => standing.name(site)) == expected.map(part => part.name)
+
+  for at, standing in standings {
+    cited = [standing.worst] + standing.others
+    evidence = expected[at].evidence(all)
+    expect standing.worst.as_evidence().key == expected[at].worst_key(all)
+    expect cited.all(finding => evidence.has(finding.as_evidence()))
+    expect cited.map(finding => finding.key()).reversed().is_sorted()
+    expect Set.of(cited.map(finding => (finding.header.sensor, finding.tone))).size == cited.size
+    expect Set.of(cited.map(finding => (finding.file, finding.peak.line.hz))).size == cited.size
+  }
 }
