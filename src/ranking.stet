@@ -1,4 +1,6 @@
 // Ranks the components by the worst peak that each could have caused in a week.
+part proofs/ranking
+
 import ./outcome { Analysis, Peak }
 import ./plant { Drive, Plant, Settings }
 import ./rating { Rating }
@@ -42,12 +44,34 @@ pub fn rank(entries: [Entry], site: Plant, week: Week) -> List<Standing> {
     }
   }
 
+  claim every standing in result { standing.is_sound(entries, site, week) }
+
+  // One peak has the same baseline wherever it's cited.
+  claim every one in result {
+    every another in result {
+      every a in one.cited() {
+        every b in another.cited() {
+          if a.header == b.header and a.peak == b.peak { a.baseline == b.baseline }
+        }
+      }
+    }
+  }
+
+  claim every standing in result {
+    every finding in standing.cited() {
+      finding.is_compared_fairly(entries, week, site.settings)
+        and finding.shows_no_false_growth(entries, week, site.settings)
+    }
+  }
+
   var standings = List<Standing>()
   for drive_at, drive in site.drives {
-    var findings =
-      drive.sensors.flat_map(sensor => findings_at(sensor, entries, drive, week, site.settings))
-    findings.sort_with((a, b) => a.is_worse_than(b))
+    invariant every standing in standings { standing.is_sound(entries, site, week) }
+
+    findings = findings_on(drive, entries, week, site.settings)
     for component in 0..drive.components.size {
+      invariant every standing in standings { standing.is_sound(entries, site, week) }
+
       own = findings.filter(finding => drive.tones[finding.tone].component == component)
       worst = own.first() else continue
       standings.push(Standing { drive: drive_at, component, worst, others: own[1..] })
@@ -58,14 +82,92 @@ pub fn rank(entries: [Entry], site: Plant, week: Week) -> List<Standing> {
   standings
 }
 
-// A baseline takes in every tone that the peak fits, whichever one the finding names.
-spec fn Finding.has_right_baseline(
+spec fn Standing.cited(self) -> [Finding] { [@worst] + @others }
+
+// A standing cites only sound findings of its own component.
+pub spec fn Standing.is_sound(self, entries: [Entry], site: Plant, week: Week) -> Bool {
+  drive = site.drives.get(@drive) else return false
+  every finding in @cited() {
+    finding.is_sound(entries, drive, week, site.settings)
+      and drive.tones.get(finding.tone)?.component == @component
+  }
+}
+
+spec fn Finding.is_sound(
   self,
-  all: [read Analysis],
+  entries: [Entry],
+  drive: Drive,
   week: Week,
   settings: Settings,
 ) -> Bool {
-  History.of(all, @header, week, settings).is_highest_median(@baseline, @peak.fit.tones)
+  opaque
+  tone = drive.tones.get(@tone) else return false
+  limits = drive.components[tone.component].limits
+  @is_real(entries)
+    and week.has(@header.date)
+    and drive.sensors.has(@header.sensor)
+    and @peak.fit.tones.has(@tone)
+    and history_for(@header, entries, week, settings).is_highest_median(@baseline, @peak.fit.tones)
+    and @rating == rating.rate(@peak.line.strength, @baseline?.strength, limits, settings)
+}
+
+// The file that it names is a used reading, and has that peak.
+spec fn Finding.is_real(self, entries: [Entry]) -> Bool {
+  any entry in entries {
+    entry.name == @file
+      and entry.outcome is :used(analysis)
+      and analysis.header == @header
+      and analysis.peaks.has(@peak)
+  }
+}
+
+// The baseline is a strength that an earlier reading had, at the same sensor under similar load.
+spec fn Finding.is_compared_fairly(self, entries: [Entry], week: Week, settings: Settings) -> Bool {
+  baseline = @baseline else return true
+  any entry in entries {
+    entry.outcome is :used(earlier)
+      and trend.is_comparable(earlier.header, @header, week, settings)
+      and any tone in @peak.fit.tones {
+        (earlier.strengths.get(tone) else none) == baseline.strength
+      }
+  }
+}
+
+// Nobody is sent to a machine for the growth of a peak that one of its causes always gave.
+spec fn Finding.shows_no_false_growth(
+  self,
+  entries: [Entry],
+  week: Week,
+  settings: Settings,
+) -> Bool {
+  every tone in @peak.fit.tones {
+    if history_for(@header, entries, week, settings).median(tone) is some(median)
+        and @peak.line.strength <= median.strength {
+      @rating.grade is not :growing
+        and @baseline is some(before)
+        and rating.growth_percent(@peak.line.strength, before.strength, settings) <= 0
+    }
+  }
+}
+
+spec fn history_for(header: Header, entries: [Entry], week: Week, settings: Settings) -> History {
+  all = survey.used_from(entries, header.sensor).map(each => each.analysis)
+  History.of(all, header, week, settings)
+}
+
+// Returns the findings of all of a drive's sensors, worst first.
+fn findings_on(drive: Drive, entries: [Entry], week: Week, settings: Settings) -> List<Finding> {
+  claim every finding in result { finding.is_sound(entries, drive, week, settings) }
+
+  var findings = List<Finding>()
+  for sensor in drive.sensors {
+    invariant every finding in findings { finding.is_sound(entries, drive, week, settings) }
+
+    findings.append(findings_at(sensor, entries, drive, week, settings))
+  }
+
+  findings.sort_with((a, b) => a.is_worse_than(b))
+  findings
 }
 
 // Returns the week's worst finding for each tone. Taking just the latest reading would hide a fault
@@ -77,40 +179,23 @@ fn findings_at(
   week: Week,
   settings: Settings,
 ) -> List<Finding> {
-  spec all = survey.used_from(entries, sensor).map(each => each.analysis)
-  claim every finding in result { finding.has_right_baseline(all, week, settings) }
-
-  // One peak has the same baseline wherever it's cited.
-  claim every a in result {
-    every b in result {
-      if a.header == b.header and a.peak == b.peak { a.baseline == b.baseline }
-    }
-  }
-
-  // Nobody is sent to a machine for the growth of a peak that one of its causes always gave.
-  claim every finding in result {
-    every tone in finding.peak.fit.tones {
-      if History.of(all, finding.header, week, settings).median(tone) is some(median)
-          and finding.peak.line.strength <= median.strength {
-        finding.rating.grade is not :growing
-      }
-    }
-  }
+  proved require drive.sensors.has(sensor)
+  claim every finding in result { finding.is_sound(entries, drive, week, settings) }
 
   used = survey.used_from(entries, sensor)
   analyses = used.map(each => each.analysis)
   var worst_by_tone = Map<Size, Finding>()
   for Used { file, analysis } in used {
-    invariant every _, kept in worst_by_tone { kept.has_right_baseline(all, week, settings) }
+    invariant every _, kept in worst_by_tone { kept.is_sound(entries, drive, week, settings) }
 
     if not week.has(analysis.header.date) { continue }
     history = History.of(analyses, analysis.header, week, settings)
     for peak in analysis.peaks {
-      invariant every _, kept in worst_by_tone { kept.has_right_baseline(all, week, settings) }
+      invariant every _, kept in worst_by_tone { kept.is_sound(entries, drive, week, settings) }
 
       baseline = history.baseline(peak.fit.tones)
       for tone in nearest_tones(peak, drive, analysis.header) {
-        invariant every _, kept in worst_by_tone { kept.has_right_baseline(all, week, settings) }
+        invariant every _, kept in worst_by_tone { kept.is_sound(entries, drive, week, settings) }
 
         limits = drive.components[drive.tones[tone].component].limits
         finding = Finding {
@@ -122,6 +207,8 @@ fn findings_at(
           rating: rating.rate(peak.line.strength, baseline?.strength, limits, settings),
         }
 
+        prove finding.is_real(entries)
+        prove finding.is_sound(entries, drive, week, settings)
         if worst_by_tone.get(tone) is some(worst) and not finding.is_worse_than(worst) { continue }
         worst_by_tone[tone] = finding
       }
@@ -133,6 +220,8 @@ fn findings_at(
 
 // Returns one tone for each component that a peak fits, so that no component cites a peak twice.
 fn nearest_tones(peak: Peak, drive: Drive, header: Header) -> List<Size> {
+  claim every tone in result { peak.fit.tones.has(tone) }
+
   var nearest = peak.fit.tones.sorted_by(at => {
     tone = drive.tones[at]
     (tone.component, tone.distance(peak.line.hz, header.speed.mean))
