@@ -64,22 +64,240 @@ pub fn rank(entries: [Entry], site: Plant, week: Week) -> List<Standing> {
     }
   }
 
+  // Each component that one of the week's peaks fits is listed, by that peak or a worse one.
+  claim every drive_at, drive in site.drives {
+    lists_all(result, drive_at, drive, entries, week, site.settings)
+  }
+
+  // A peak at a component's danger level always puts it on the list, as in danger.
+  claim every drive_at, drive in site.drives {
+    every seen: Sighting {
+      if seen.is_in(entries, drive, week) and seen.is_dangerous(drive) {
+        any standing in result {
+          standing.drive == drive_at
+            and standing.component == drive.tones[seen.tone].component
+            and standing.worst.rating.grade is :danger
+        }
+      }
+    }
+  }
+
+  // No component is listed twice, and a tie goes by the plant file.
+  claim every at, standing in result {
+    every earlier in 0..at {
+      result[earlier].place() != standing.place() and result[earlier].goes_above(standing)
+    }
+  }
+
   var standings = List<Standing>()
   for drive_at, drive in site.drives {
-    invariant every standing in standings { standing.is_sound(entries, site, week) }
-
-    findings = findings_on(drive, entries, week, site.settings)
-    for component in 0..drive.components.size {
-      invariant every standing in standings { standing.is_sound(entries, site, week) }
-
-      own = findings.filter(finding => drive.tones[finding.tone].component == component)
-      worst = own.first() else continue
-      standings.push(Standing { drive: drive_at, component, worst, others: own[1..] })
+    invariant every standing in standings {
+      standing.is_sound(entries, site, week) and standing.drive < drive_at
     }
+
+    invariant is_in_plant_order(standings)
+    invariant every done in 0..drive_at {
+      lists_all(standings, done, site.drives[done], entries, week, site.settings)
+    }
+
+    standings.append(standings_on(drive_at, entries, site, week))
   }
 
   standings.sort_with((a, b) => a.worst.is_worse_than(b.worst))
   standings
+}
+
+// Returns the standings of one drive's components, in the plant file's order.
+fn standings_on(drive_at: Size, entries: [Entry], site: Plant, week: Week) -> List<Standing> {
+  require drive_at < site.drives.size
+  claim every standing in result {
+    standing.is_sound(entries, site, week) and standing.drive == drive_at
+  }
+
+  claim is_in_plant_order(result)
+  claim lists_all(result, drive_at, site.drives[drive_at], entries, week, site.settings)
+
+  drive = site.drives[drive_at]
+  findings = findings_on(drive, entries, week, site.settings)
+  var standings = List<Standing>()
+  for component in 0..drive.components.size {
+    invariant every standing in standings {
+      standing.is_sound(entries, site, week)
+        and standing.drive == drive_at
+        and standing.component < component
+    }
+
+    invariant is_in_plant_order(standings)
+    invariant every finding in findings {
+      if drive.tones.get(finding.tone) is some(tone) and tone.component < component {
+        any standing in standings {
+          standing.component == tone.component and standing.worst.key() >= finding.key()
+        }
+      }
+    }
+
+    own = findings.filter(finding => drive.tones[finding.tone].component == component)
+    worst = own.first() else continue
+    prove every finding in own { worst.key() >= finding.key() }
+    standings.push(Standing { drive: drive_at, component, worst, others: own[1..] })
+  }
+
+  standings
+}
+
+// Returns the findings of all of a drive's sensors, worst first.
+fn findings_on(drive: Drive, entries: [Entry], week: Week, settings: Settings) -> List<Finding> {
+  claim every finding in result { finding.is_sound(entries, drive, week, settings) }
+  claim every at, finding in result {
+    every earlier in 0..at { result[earlier].key() >= finding.key() }
+  }
+
+  claim every seen: Sighting {
+    if seen.is_in(entries, drive, week) {
+      any finding in result { finding.speaks_for(seen, entries, drive, week, settings) }
+    }
+  }
+
+  var findings = List<Finding>()
+  for at, sensor in drive.sensors {
+    invariant every finding in findings { finding.is_sound(entries, drive, week, settings) }
+    invariant every seen: Sighting {
+      if seen.is_in(entries, drive, week) and drive.sensors[..at].has(seen.header.sensor) {
+        any finding in findings { finding.speaks_for(seen, entries, drive, week, settings) }
+      }
+    }
+
+    findings.append(findings_at(sensor, entries, drive, week, settings))
+  }
+
+  findings.sort_with((a, b) => a.is_worse_than(b))
+  findings
+}
+
+// Returns the week's worst finding for each tone. Taking just the latest reading would hide a fault
+// that only shows under heavy load.
+fn findings_at(
+  sensor: Str,
+  entries: [Entry],
+  drive: Drive,
+  week: Week,
+  settings: Settings,
+) -> List<Finding> {
+  proved require drive.sensors.has(sensor)
+  claim every finding in result { finding.is_sound(entries, drive, week, settings) }
+  claim every seen: Sighting {
+    if seen.is_in(entries, drive, week) and seen.header.sensor == sensor {
+      any finding in result { finding.speaks_for(seen, entries, drive, week, settings) }
+    }
+  }
+
+  used = survey.used_from(entries, sensor)
+  analyses = used.map(each => each.analysis)
+  var worst_by_tone = Map<Size, Finding>()
+  for at, each in used {
+    invariant every tone, kept in worst_by_tone {
+      kept.tone == tone and kept.is_sound(entries, drive, week, settings)
+    }
+
+    invariant every seen: Sighting {
+      if seen.is_in(entries, drive, week) and any done in used[..at] {
+        done.analysis.header == seen.header and done.analysis.peaks.has(seen.peak)
+      } {
+        any _, kept in worst_by_tone { kept.speaks_for(seen, entries, drive, week, settings) }
+      }
+    }
+
+    if not week.has(each.analysis.header.date) { continue }
+    history = History.of(analyses, each.analysis.header, week, settings)
+    found = findings_in(each, history, drive, settings)
+    prove every finding in found { finding.is_sound(entries, drive, week, settings) }
+    prove every seen: Sighting {
+      if seen.is_in(entries, drive, week)
+          and each.analysis.header == seen.header
+          and each.analysis.peaks.has(seen.peak) {
+        any finding in found { finding.speaks_for(seen, entries, drive, week, settings) }
+      }
+    }
+
+    keep_worst(edit worst_by_tone, found)
+  }
+
+  worst_by_tone.values()
+}
+
+// Rates each peak of one reading against each component that it fits.
+fn findings_in(used: Used, history: History, drive: Drive, settings: Settings) -> List<Finding> {
+  claim every finding in result { finding.is_rated_from(used, history, drive, settings) }
+  claim every peak in used.analysis.peaks { has_finding(result, peak, drive) }
+
+  header = used.analysis.header
+  var findings = List<Finding>()
+  for at, peak in used.analysis.peaks {
+    invariant every finding in findings { finding.is_rated_from(used, history, drive, settings) }
+    invariant every done in used.analysis.peaks[..at] { has_finding(findings, done, drive) }
+
+    baseline = history.baseline(peak.fit.tones)
+    found = nearest_tones(peak, drive, header).map(tone => {
+      limits = drive.components[drive.tones[tone].component].limits
+      rated = rating.rate(peak.line.strength, baseline?.strength, limits, settings)
+      Finding { file: used.file, header, peak, tone, baseline, rating: rated }
+    })
+
+    prove has_finding(found, peak, drive)
+    findings.append(found)
+  }
+
+  findings
+}
+
+// Of two findings that are equally bad, the first is kept.
+fn keep_worst(edit worst_by_tone: Map<Size, Finding>, findings: [Finding]) {
+  claim every tone, kept in worst_by_tone {
+    (old worst_by_tone).get(tone) == kept or (findings.has(kept) and kept.tone == tone)
+  }
+
+  claim every tone, before in old worst_by_tone {
+    worst_by_tone.get(tone) is some(kept) and kept.key() >= before.key()
+  }
+
+  claim every finding in findings {
+    worst_by_tone.get(finding.tone) is some(kept) and kept.key() >= finding.key()
+  }
+
+  for finding in findings {
+    if worst_by_tone.get(finding.tone) is some(worst) and not finding.is_worse_than(worst) {
+      continue
+    }
+
+    worst_by_tone[finding.tone] = finding
+  }
+}
+
+// Returns one tone for each component that a peak fits, so that no component cites a peak twice.
+fn nearest_tones(peak: Peak, drive: Drive, header: Header) -> List<Size> {
+  claim every tone in result { peak.fit.tones.has(tone) }
+  claim every tone in peak.fit.tones {
+    any kept in result {
+      drive.tones.get(kept)?.component == drive.tones.get(tone)?.component
+    }
+  }
+
+  var nearest = peak.fit.tones.sorted_by(at => {
+    tone = drive.tones[at]
+    (tone.component, tone.distance(peak.line.hz, header.speed.mean))
+  })
+
+  nearest.dedup_by(at => drive.tones[at].component)
+  nearest
+}
+
+// The rest of this file defines the terms that the claims of `rank` use.
+
+pub spec fn Standing.place(self) -> (Int, Int) { (@drive, @component) }
+
+spec fn Standing.goes_above(self, other: Standing) -> Bool {
+  @worst.key() > other.worst.key()
+    or (@worst.key() == other.worst.key() and @place() < other.place())
 }
 
 spec fn Standing.cited(self) -> [Finding] { [@worst] + @others }
@@ -93,6 +311,7 @@ pub spec fn Standing.is_sound(self, entries: [Entry], site: Plant, week: Week) -
   }
 }
 
+// The peak is from this week and this drive, and is rated by the limits of the component it fits.
 spec fn Finding.is_sound(
   self,
   entries: [Entry],
@@ -107,7 +326,7 @@ spec fn Finding.is_sound(
     and week.has(@header.date)
     and drive.sensors.has(@header.sensor)
     and @peak.fit.tones.has(@tone)
-    and history_for(@header, entries, week, settings).is_highest_median(@baseline, @peak.fit.tones)
+    and @baseline == history_for(@header, entries, week, settings).spec_baseline(@peak.fit.tones)
     and @rating == rating.rate(@peak.line.strength, @baseline?.strength, limits, settings)
 }
 
@@ -119,6 +338,11 @@ spec fn Finding.is_real(self, entries: [Entry]) -> Bool {
       and analysis.header == @header
       and analysis.peaks.has(@peak)
   }
+}
+
+spec fn history_for(header: Header, entries: [Entry], week: Week, settings: Settings) -> History {
+  all = survey.used_from(entries, header.sensor).map(each => each.analysis)
+  History.of(all, header, week, settings)
 }
 
 // The baseline is a strength that an earlier reading had, at the same sensor under similar load.
@@ -141,7 +365,7 @@ spec fn Finding.shows_no_false_growth(
   settings: Settings,
 ) -> Bool {
   every tone in @peak.fit.tones {
-    if history_for(@header, entries, week, settings).median(tone) is some(median)
+    if history_for(@header, entries, week, settings).spec_median(tone) is some(median)
         and @peak.line.strength <= median.strength {
       @rating.grade is not :growing
         and @baseline is some(before)
@@ -150,83 +374,56 @@ spec fn Finding.shows_no_false_growth(
   }
 }
 
-spec fn history_for(header: Header, entries: [Entry], week: Week, settings: Settings) -> History {
-  all = survey.used_from(entries, header.sensor).map(each => each.analysis)
-  History.of(all, header, week, settings)
+// A peak of some reading, and one of the tones that it fits.
+pub spec data Sighting { header: Header, peak: Peak, tone: Size }
+
+// It was seen on this drive, in one of the week's used readings.
+pub spec fn Sighting.is_in(self, entries: [Entry], drive: Drive, week: Week) -> Bool {
+  week.has(@header.date)
+    and drive.sensors.has(@header.sensor)
+    and @tone < drive.tones.size
+    and @peak.fit.tones.has(@tone)
+    and any entry in entries {
+      entry.outcome is :used(analysis) and analysis.header == @header and analysis.peaks.has(@peak)
+    }
 }
 
-// Returns the findings of all of a drive's sensors, worst first.
-fn findings_on(drive: Drive, entries: [Entry], week: Week, settings: Settings) -> List<Finding> {
-  claim every finding in result { finding.is_sound(entries, drive, week, settings) }
-
-  var findings = List<Finding>()
-  for sensor in drive.sensors {
-    invariant every finding in findings { finding.is_sound(entries, drive, week, settings) }
-
-    findings.append(findings_at(sensor, entries, drive, week, settings))
-  }
-
-  findings.sort_with((a, b) => a.is_worse_than(b))
-  findings
+pub spec fn Sighting.is_dangerous(self, drive: Drive) -> Bool {
+  drive.tones.get(@tone) is some(tone)
+    and @peak.line.strength >= drive.components[tone.component].limits.danger
 }
 
-// Returns the week's worst finding for each tone. Taking just the latest reading would hide a fault
-// that only shows under heavy load.
-fn findings_at(
-  sensor: Str,
+// The finding is about the sighting's component, and rates it no lower than the sighting does.
+spec fn Finding.speaks_for(
+  self,
+  seen: Sighting,
   entries: [Entry],
   drive: Drive,
   week: Week,
   settings: Settings,
-) -> List<Finding> {
-  proved require drive.sensors.has(sensor)
-  claim every finding in result { finding.is_sound(entries, drive, week, settings) }
+) -> Bool {
+  tone = drive.tones.get(seen.tone) else return false
+  baseline = history_for(seen.header, entries, week, settings).spec_baseline(seen.peak.fit.tones)
+  limits = drive.components[tone.component].limits
+  rated = rating.rate(seen.peak.line.strength, baseline?.strength, limits, settings)
+  drive.tones.get(@tone)?.component == tone.component
+    and @key() >= (rated.key(), seen.peak.fit.verdict is not :ambiguous)
+}
 
-  used = survey.used_from(entries, sensor)
-  analyses = used.map(each => each.analysis)
-  var worst_by_tone = Map<Size, Finding>()
-  for Used { file, analysis } in used {
-    invariant every _, kept in worst_by_tone { kept.is_sound(entries, drive, week, settings) }
-
-    if not week.has(analysis.header.date) { continue }
-    history = History.of(analyses, analysis.header, week, settings)
-    for peak in analysis.peaks {
-      invariant every _, kept in worst_by_tone { kept.is_sound(entries, drive, week, settings) }
-
-      baseline = history.baseline(peak.fit.tones)
-      for tone in nearest_tones(peak, drive, analysis.header) {
-        invariant every _, kept in worst_by_tone { kept.is_sound(entries, drive, week, settings) }
-
-        limits = drive.components[drive.tones[tone].component].limits
-        finding = Finding {
-          file,
-          header: analysis.header,
-          peak,
-          tone,
-          baseline,
-          rating: rating.rate(peak.line.strength, baseline?.strength, limits, settings),
-        }
-
-        prove finding.is_real(entries)
-        prove finding.is_sound(entries, drive, week, settings)
-        if worst_by_tone.get(tone) is some(worst) and not finding.is_worse_than(worst) { continue }
-        worst_by_tone[tone] = finding
+spec fn lists_all(
+  standings: [Standing],
+  drive_at: Int,
+  drive: Drive,
+  entries: [Entry],
+  week: Week,
+  settings: Settings,
+) -> Bool {
+  every seen: Sighting {
+    if seen.is_in(entries, drive, week) {
+      any standing in standings {
+        standing.drive == drive_at
+          and standing.worst.speaks_for(seen, entries, drive, week, settings)
       }
     }
   }
-
-  worst_by_tone.values()
-}
-
-// Returns one tone for each component that a peak fits, so that no component cites a peak twice.
-fn nearest_tones(peak: Peak, drive: Drive, header: Header) -> List<Size> {
-  claim every tone in result { peak.fit.tones.has(tone) }
-
-  var nearest = peak.fit.tones.sorted_by(at => {
-    tone = drive.tones[at]
-    (tone.component, tone.distance(peak.line.hz, header.speed.mean))
-  })
-
-  nearest.dedup_by(at => drive.tones[at].component)
-  nearest
 }

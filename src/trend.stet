@@ -56,10 +56,19 @@ pub fn History.of(
 // A tone's usual strength, and how many readings that comes from.
 pub data Baseline { strength: Strength, readings: Size }
 
+// Claims use this in place of `median`, which panics if a reading doesn't have the tone.
+pub spec fn History.spec_median(self, tone: Size) -> Baseline? {
+  opaque
+  seen = @analyses.filter_map(analysis => analysis.strengths.get(tone) else none)
+  if seen.is_empty() { return none }
+  Baseline { strength: seen.sorted()[(seen.size - 1) / 2], readings: seen.size }
+}
+
 // This is a median, so one knock in the past can't hide growth. Of two middle values it's the
 // lower, which errs toward a warning. A spectrum that didn't cover the tone says nothing about it.
 pub fn History.median(self, tone: Size) -> Baseline? {
   spec seen = @analyses.filter_map(analysis => analysis.strengths.get(tone) else none)
+  claim result == @spec_median(tone)
   claim (result is none) == seen.is_empty()
   claim if result is some(median) { seen.has(median.strength) and median.readings == seen.size }
 
@@ -94,18 +103,27 @@ proof fn position_counts(sorted: [Strength], at: Int) {
 // Says whether a baseline is the right one for a peak that fits these tones. Any of them could be
 // its cause, so the peak has only grown if it's above the median of each.
 pub spec fn History.is_highest_median(self, baseline: Baseline?, tones: [Size]) -> Bool {
-  chosen = baseline else return every tone in tones { @median(tone) is none }
-  (any tone in tones { @median(tone) == chosen }) and every tone in tones {
-    if @median(tone) is some(median) {
+  chosen = baseline else return every tone in tones { @spec_median(tone) is none }
+  (any tone in tones { @spec_median(tone) == chosen }) and every tone in tones {
+    if @spec_median(tone) is some(median) {
       median.strength < chosen.strength
         or (median.strength == chosen.strength and median.readings <= chosen.readings)
     }
   }
 }
 
+pub spec fn History.spec_baseline(self, tones: [Size]) -> Baseline? {
+  opaque
+
+  claim @is_highest_median(result, tones)
+
+  tones.filter_map(tone => @spec_median(tone)).max_by(median => (median.strength, median.readings))
+}
+
 // Returns the baseline of a peak that fits these tones, or none if no reading covered any of them.
 pub fn History.baseline(self, tones: [Size]) -> Baseline? {
   claim @is_highest_median(result, tones)
+  claim result == @spec_baseline(tones)
 
   tones.filter_map(tone => @median(tone)).max_by(median => (median.strength, median.readings))
 }

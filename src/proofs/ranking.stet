@@ -1,6 +1,38 @@
 // The lemmas behind the claims of ranking.stet.
 part of ranking
 
+spec fn is_in_plant_order(standings: [Standing]) -> Bool {
+  every at, standing in standings {
+    every earlier in 0..at { standings[earlier].place() < standing.place() }
+  }
+}
+
+spec fn Finding.is_rated_from(
+  self,
+  used: Used,
+  history: History,
+  drive: Drive,
+  settings: Settings,
+) -> Bool {
+  tone = drive.tones.get(@tone) else return false
+  limits = drive.components[tone.component].limits
+  @file == used.file
+    and @header == used.analysis.header
+    and used.analysis.peaks.has(@peak)
+    and @peak.fit.tones.has(@tone)
+    and @baseline == history.spec_baseline(@peak.fit.tones)
+    and @rating == rating.rate(@peak.line.strength, @baseline?.strength, limits, settings)
+}
+
+spec fn has_finding(findings: [Finding], peak: Peak, drive: Drive) -> Bool {
+  every tone in peak.fit.tones {
+    any finding in findings {
+      finding.peak == peak
+        and drive.tones.get(finding.tone)?.component == drive.tones.get(tone)?.component
+    }
+  }
+}
+
 proof fn sound_findings_agree(
   a: Finding,
   a_drive: Drive,
