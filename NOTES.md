@@ -1,7 +1,11 @@
 # Notes
 
 ## Open questions
-None.
+- Rule 5's two halves can clash. When a peak that two components share grows, both get worse, and it
+  may reach the lower one's danger level first, or lift its score faster. That one then passes the
+  other, which has got worse and moved down. The list has always done this, since danger has to come
+  first. So the second half is read as: only a component that got worse too can pass one that got
+  worse. Is that what's meant?
 
 ## Rules that must always hold
 1. Expected frequencies always scale with the speed recorded for that reading.

@@ -1,5 +1,5 @@
 // Ranks the components by the worst peak that each could have caused in a week.
-part proofs/ranking
+part proofs/ranking, proofs/worsening
 
 import ./outcome { Analysis, Peak }
 import ./plant { Drive, Plant, Settings }
@@ -200,9 +200,7 @@ fn findings_at(
     }
 
     invariant every seen: Sighting {
-      if seen.is_in(entries, drive, week) and any done in used[..at] {
-        done.analysis.header == seen.header and done.analysis.peaks.has(seen.peak)
-      } {
+      if seen.is_in(entries, drive, week) and used[..at].any(done => seen.is_from(done)) {
         any _, kept in worst_by_tone { kept.speaks_for(seen, entries, drive, week, settings) }
       }
     }
@@ -210,15 +208,7 @@ fn findings_at(
     if not week.has(each.analysis.header.date) { continue }
     history = History.of(analyses, each.analysis.header, week, settings)
     found = findings_in(each, history, drive, settings)
-    prove every finding in found { finding.is_sound(entries, drive, week, settings) }
-    prove every seen: Sighting {
-      if seen.is_in(entries, drive, week)
-          and each.analysis.header == seen.header
-          and each.analysis.peaks.has(seen.peak) {
-        any finding in found { finding.speaks_for(seen, entries, drive, week, settings) }
-      }
-    }
-
+    proof findings_account_for_reading(found, each, history, entries, drive, week, settings)
     keep_worst(edit worst_by_tone, found)
   }
 
@@ -326,7 +316,8 @@ spec fn Finding.is_sound(
     and week.has(@header.date)
     and drive.sensors.has(@header.sensor)
     and @peak.fit.tones.has(@tone)
-    and @baseline == history_for(@header, entries, week, settings).spec_baseline(@peak.fit.tones)
+    and @baseline
+      == trend.baseline_of(history_for(@header, entries, week, settings), @peak.fit.tones)
     and @rating == rating.rate(@peak.line.strength, @baseline?.strength, limits, settings)
 }
 
@@ -340,9 +331,14 @@ spec fn Finding.is_real(self, entries: [Entry]) -> Bool {
   }
 }
 
-spec fn history_for(header: Header, entries: [Entry], week: Week, settings: Settings) -> History {
-  all = survey.used_from(entries, header.sensor).map(each => each.analysis)
-  History.of(all, header, week, settings)
+spec fn history_for(
+  header: Header,
+  entries: [Entry],
+  week: Week,
+  settings: Settings,
+) -> [Analysis] {
+  opaque
+  trend.comparable_among(survey.analyses_from(entries, header.sensor), header, week, settings)
 }
 
 // The baseline is a strength that an earlier reading had, at the same sensor under similar load.
@@ -365,7 +361,7 @@ spec fn Finding.shows_no_false_growth(
   settings: Settings,
 ) -> Bool {
   every tone in @peak.fit.tones {
-    if history_for(@header, entries, week, settings).spec_median(tone) is some(median)
+    if trend.median_of(history_for(@header, entries, week, settings), tone) is some(median)
         and @peak.line.strength <= median.strength {
       @rating.grade is not :growing
         and @baseline is some(before)
@@ -403,7 +399,8 @@ spec fn Finding.speaks_for(
   settings: Settings,
 ) -> Bool {
   tone = drive.tones.get(seen.tone) else return false
-  baseline = history_for(seen.header, entries, week, settings).spec_baseline(seen.peak.fit.tones)
+  baseline =
+    trend.baseline_of(history_for(seen.header, entries, week, settings), seen.peak.fit.tones)
   limits = drive.components[tone.component].limits
   rated = rating.rate(seen.peak.line.strength, baseline?.strength, limits, settings)
   drive.tones.get(@tone)?.component == tone.component

@@ -186,3 +186,49 @@ test "two drives are ranked as the model says, and cite only their own peaks" (s
     expect Set.of(cited.map(finding => (finding.file, finding.peak.line.hz))).size == cited.size
   }
 }
+
+fn listed(all: [Taken]) -> List<Text> {
+  site = model.two_drives()
+  rank(model.entries_of(all), site, model.week).map(standing => standing.name(site))
+}
+
+test "when a peak grows, only a component that shares it can pass its own" (
+  seed: Int,
+  which: u8,
+  slot: u8,
+  growth: u8,
+) {
+  before = model.draw_readings(seed)
+  this_week = List.filled_by(before.size, at => at).filter(at => 10 <= before[at].day <= 16)
+  if this_week.is_empty() { return }
+
+  at = this_week[which % this_week.size]
+  var after = copy before
+  after[at].strengths[slot % before[at].strengths.size] += 10 + 2 * Int(growth)
+  worse =
+    model.parts.filter(part => part.evidence(before) != part.evidence(after)).map(part => part.name)
+  was = listed(before)
+  now = listed(after)
+  for was_at, name in was {
+    now_at = now.find(name) else panic("{name} has dropped off the list")
+    expect now[..now_at].all(above => was[..was_at].has(above) or worse.has(above))
+    if worse == [name] { expect now_at <= was_at }
+  }
+}
+
+// Both halves of rule 5 can't hold here, and the one about danger wins. See NOTES.md.
+test "a shared peak that grows puts first the component whose danger level it reaches" {
+  reading = Taken {
+    file: "0.csv",
+    sensor: "A",
+    day: 10,
+    rpm: 600,
+    is_steady: true,
+    load: 80,
+    top_hz: 110,
+    strengths: [0, 299],
+  }
+
+  expect listed([reading]) == ["SAG, inboard", "SAG, motor"]
+  expect listed([Taken { ..reading, strengths: [0, 300] }]) == ["SAG, motor", "SAG, inboard"]
+}

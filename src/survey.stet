@@ -88,7 +88,18 @@ pub spec fn Used.is_among(self, entries: [Entry]) -> Bool {
   }
 }
 
+pub spec fn analyses_from(entries: [Entry], sensor: Str) -> [Analysis] {
+  entries.filter_map(entry => {
+    if entry.outcome is :used(analysis) and analysis.header.sensor == sensor {
+      analysis
+    } else {
+      none
+    }
+  })
+}
+
 pub fn used_from(entries: [Entry], sensor: Str) -> List<Used> {
+  claim result.map(each => each.analysis) == analyses_from(entries, sensor)
   claim every each in result {
     each.analysis.header.sensor == sensor and each.is_among(entries)
   }
@@ -100,7 +111,9 @@ pub fn used_from(entries: [Entry], sensor: Str) -> List<Used> {
   }
 
   var used = List<Used>()
-  for entry in entries {
+  for at, entry in entries {
+    invariant used.map(each => each.analysis) == analyses_from(entries[..at], sensor)
+
     if entry.outcome is :used(analysis) and analysis.header.sensor == sensor {
       used.push(Used { file: entry.name, analysis })
     }

@@ -1,4 +1,6 @@
 // Works out how strong a peak used to be, under similar load.
+part proofs/trend
+
 import time
 import ./outcome { Analysis }
 import ./plant { Settings }
@@ -33,6 +35,15 @@ pub fn is_comparable(earlier: Header, current: Header, week: Week, settings: Set
     and earlier.sensor == current.sensor
 }
 
+pub spec fn comparable_among(
+  used: [Analysis],
+  current: Header,
+  week: Week,
+  settings: Settings,
+) -> [Analysis] {
+  used.filter(each => is_comparable(each.header, current, week, settings))
+}
+
 // The readings that one of this week's may be compared with.
 pub type History { pub readonly analyses: List<read Analysis> }
 
@@ -42,6 +53,7 @@ pub fn History.of(
   week: Week,
   settings: Settings,
 ) -> History {
+  claim result.analyses == comparable_among(used, current, week, settings)
   claim result.analyses.size
     == used.count(each => is_comparable(each.header, current, week, settings))
   claim every analysis in result.analyses {
@@ -56,74 +68,74 @@ pub fn History.of(
 // A tone's usual strength, and how many readings that comes from.
 pub data Baseline { strength: Strength, readings: Size }
 
-// Claims use this in place of `median`, which panics if a reading doesn't have the tone.
-pub spec fn History.spec_median(self, tone: Size) -> Baseline? {
+spec fn strengths_of(analyses: [Analysis], tone: Size) -> [Strength] {
+  analyses.filter_map(analysis => analysis.strengths.get(tone) else none)
+}
+
+// Fewer than half are below it, and no more than half are above it.
+spec fn is_middle(strength: Strength, all: [Strength]) -> Bool {
+  2 * all.count(each => each < strength) < all.size <= 2 * all.count(each => each <= strength)
+}
+
+// What a median is, with no sorting.
+pub spec fn median_of(analyses: [Analysis], tone: Size) -> Baseline? {
   opaque
-  seen = @analyses.filter_map(analysis => analysis.strengths.get(tone) else none)
-  if seen.is_empty() { return none }
-  Baseline { strength: seen.sorted()[(seen.size - 1) / 2], readings: seen.size }
+
+  claim if result is some(median) {
+    any analysis in analyses { (analysis.strengths.get(tone) else none) == median.strength }
+  }
+
+  seen = strengths_of(analyses, tone)
+  if seen.size > Size.max_items() { return none }
+  at = try seen.find_where(strength => is_middle(strength, seen))
+  Baseline { strength: seen[at], readings: seen.size }
 }
 
 // This is a median, so one knock in the past can't hide growth. Of two middle values it's the
 // lower, which errs toward a warning. A spectrum that didn't cover the tone says nothing about it.
 pub fn History.median(self, tone: Size) -> Baseline? {
-  spec seen = @analyses.filter_map(analysis => analysis.strengths.get(tone) else none)
-  claim result == @spec_median(tone)
+  spec seen = strengths_of(@analyses, tone)
+  claim result == median_of(@analyses, tone)
   claim (result is none) == seen.is_empty()
-  claim if result is some(median) { seen.has(median.strength) and median.readings == seen.size }
-
   claim if result is some(median) {
-    2 * seen.count(each => each < median.strength) < seen.size
-      and 2 * seen.count(each => each <= median.strength) >= seen.size
+    seen.has(median.strength) and is_middle(median.strength, seen) and median.readings == seen.size
   }
 
   var strengths = @analyses.filter_map(analysis => analysis.strengths[tone])
   if strengths.is_empty() { return none }
+  prove strengths == seen
   middle = (strengths.size - 1) / 2
   strengths.sort_by_int(strength => strength.units)
-  proof position_counts(strengths, middle)
+  proof sorting_finds_the_middle(strengths, seen)
   Baseline { strength: strengths[middle], readings: strengths.size }
-}
-
-proof fn position_counts(sorted: [Strength], at: Int) {
-  require 0 <= at < sorted.size
-  require every later, strength in sorted {
-    every earlier in 0..later { sorted[earlier] <= strength }
-  }
-
-  claim sorted.count(each => each < sorted[at]) <= at < sorted.count(each => each <= sorted[at])
-
-  prove sorted[at..].count(each => each < sorted[at]) == 0
-  prove sorted[..at + 1].count(each => each <= sorted[at]) == at + 1
-
-  count_join(sorted[..at], sorted[at..], each => each < sorted[at])
-  count_join(sorted[..at + 1], sorted[at + 1..], each => each <= sorted[at])
 }
 
 // Says whether a baseline is the right one for a peak that fits these tones. Any of them could be
 // its cause, so the peak has only grown if it's above the median of each.
-pub spec fn History.is_highest_median(self, baseline: Baseline?, tones: [Size]) -> Bool {
-  chosen = baseline else return every tone in tones { @spec_median(tone) is none }
-  (any tone in tones { @spec_median(tone) == chosen }) and every tone in tones {
-    if @spec_median(tone) is some(median) {
+pub spec fn is_highest_median(analyses: [Analysis], baseline: Baseline?, tones: [Size]) -> Bool {
+  chosen = baseline else return every tone in tones { median_of(analyses, tone) is none }
+  (any tone in tones { median_of(analyses, tone) == chosen }) and every tone in tones {
+    if median_of(analyses, tone) is some(median) {
       median.strength < chosen.strength
         or (median.strength == chosen.strength and median.readings <= chosen.readings)
     }
   }
 }
 
-pub spec fn History.spec_baseline(self, tones: [Size]) -> Baseline? {
+pub spec fn baseline_of(analyses: [Analysis], tones: [Size]) -> Baseline? {
   opaque
 
-  claim @is_highest_median(result, tones)
+  claim is_highest_median(analyses, result, tones)
 
-  tones.filter_map(tone => @spec_median(tone)).max_by(median => (median.strength, median.readings))
+  tones
+    .filter_map(tone => median_of(analyses, tone))
+    .max_by(median => (median.strength, median.readings))
 }
 
 // Returns the baseline of a peak that fits these tones, or none if no reading covered any of them.
 pub fn History.baseline(self, tones: [Size]) -> Baseline? {
-  claim @is_highest_median(result, tones)
-  claim result == @spec_baseline(tones)
+  claim is_highest_median(@analyses, result, tones)
+  claim result == baseline_of(@analyses, tones)
 
   tones.filter_map(tone => @median(tone)).max_by(median => (median.strength, median.readings))
 }

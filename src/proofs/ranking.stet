@@ -20,7 +20,7 @@ spec fn Finding.is_rated_from(
     and @header == used.analysis.header
     and used.analysis.peaks.has(@peak)
     and @peak.fit.tones.has(@tone)
-    and @baseline == history.spec_baseline(@peak.fit.tones)
+    and @baseline == trend.baseline_of(history.analyses, @peak.fit.tones)
     and @rating == rating.rate(@peak.line.strength, @baseline?.strength, limits, settings)
 }
 
@@ -63,6 +63,12 @@ proof fn sound_findings_are_fair(
   require finding.is_sound(entries, drive, week, settings)
 
   claim finding.is_compared_fairly(entries, week, settings)
+
+  history = history_for(finding.header, entries, week, settings)
+  prove every earlier in history {
+    trend.is_comparable(earlier.header, finding.header, week, settings)
+      and any entry in entries { entry.outcome is :used(analysis) and analysis == earlier }
+  }
 }
 
 proof fn sound_findings_show_no_false_growth(
@@ -78,4 +84,45 @@ proof fn sound_findings_show_no_false_growth(
   require finding.is_sound(entries, drive, week, settings)
 
   claim finding.shows_no_false_growth(entries, week, settings)
+}
+
+proof fn findings_account_for_reading(
+  found: [Finding],
+  used: Used,
+  history: History,
+  entries: [Entry],
+  drive: Drive,
+  week: Week,
+  settings: Settings,
+) {
+  require used.is_among(entries), week.has(used.analysis.header.date)
+  require drive.sensors.has(used.analysis.header.sensor)
+  require history.analyses == history_for(used.analysis.header, entries, week, settings)
+  require every finding in found { finding.is_rated_from(used, history, drive, settings) }
+  require every peak in used.analysis.peaks { has_finding(found, peak, drive) }
+  claim every finding in found { finding.is_sound(entries, drive, week, settings) }
+  claim every seen: Sighting {
+    if seen.is_in(entries, drive, week) and seen.is_from(used) {
+      any finding in found { finding.speaks_for(seen, entries, drive, week, settings) }
+    }
+  }
+
+  prove every finding in found { finding.is_sound(entries, drive, week, settings) }
+  prove every seen: Sighting {
+    if seen.is_in(entries, drive, week) and seen.is_from(used) {
+      any finding in found { finding.speaks_for(seen, entries, drive, week, settings) }
+    }
+  } by {
+    prove has_finding(found, seen.peak, drive)
+    prove every finding in found {
+      if finding.peak == seen.peak
+          and drive.tones.get(finding.tone)?.component == drive.tones.get(seen.tone)?.component {
+        finding.speaks_for(seen, entries, drive, week, settings)
+      }
+    }
+  }
+}
+
+spec fn Sighting.is_from(self, used: Used) -> Bool {
+  used.analysis.header == @header and used.analysis.peaks.has(@peak)
 }
