@@ -1,7 +1,8 @@
 // Finds what a week's ranking can't speak for, so that silence isn't taken for health.
 import time
 import ./matching { Source }
-import ./plant { Drive }
+import ./plant { Drive, Plant }
+import ./ranking { Sighting, Standing }
 import ./spectrum { Line }
 import ./survey { Entry, Used }
 import ./trend { Week }
@@ -9,7 +10,25 @@ import ./trend { Week }
 // What one sensor gave in a week.
 pub data SensorWeek { sensor: Str, used: List<Used>, last_used_before: time.Date? }
 
+// It has all of its sensor's used readings of the week, and no others.
+spec fn SensorWeek.is_from(self, entries: [Entry], week: Week) -> Bool {
+  (every each in @used {
+    each.is_among(entries)
+      and each.analysis.header.sensor == @sensor
+      and week.has(each.analysis.header.date)
+  })
+    and every entry in entries {
+      if entry.outcome is :used(analysis)
+          and analysis.header.sensor == @sensor
+          and week.has(analysis.header.date) {
+        any each in @used { each.analysis == analysis }
+      }
+    }
+}
+
 pub fn SensorWeek.of(sensor: Str, entries: [Entry], week: Week) -> SensorWeek {
+  claim result.sensor == sensor and result.is_from(entries, week)
+
   all = survey.used_from(entries, sensor)
   SensorWeek {
     sensor,
@@ -21,17 +40,121 @@ pub fn SensorWeek.of(sensor: Str, entries: [Entry], week: Week) -> SensorWeek {
   }
 }
 
+// One of the week's used readings from this drive had the tone inside its spectrum.
+spec fn is_measured(tone: Int, drive: Drive, entries: [Entry], week: Week) -> Bool {
+  any entry in entries {
+    entry.outcome is :used(analysis)
+      and drive.sensors.has(analysis.header.sensor)
+      and week.has(analysis.header.date)
+      and analysis.strengths.get(tone) is some(some(_))
+  }
+}
+
+spec fn is_missed(
+  source: Source,
+  component: Int,
+  drive: Drive,
+  entries: [Entry],
+  week: Week,
+) -> Bool {
+  any at, tone in drive.tones {
+    tone.component == component
+      and tone.source == source
+      and tone.multiple == 1
+      and not is_measured(at, drive, entries, week)
+  }
+}
+
+spec fn is_seen_by(tone: Int, sensors: [SensorWeek]) -> Bool {
+  any sensor in sensors {
+    any each in sensor.used { each.analysis.strengths.get(tone) is some(some(_)) }
+  }
+}
+
 // Returns a component's sources whose fundamental frequency was outside all of the week's spectra.
-pub fn unmeasured(drive: Drive, component: Size, sensors: [SensorWeek]) -> List<Source> {
+fn unmeasured(drive: Drive, component: Size, sensors: [SensorWeek]) -> List<Source> {
+  claim every source: Source {
+    result.has(source) == any at, tone in drive.tones {
+      tone.component == component
+        and tone.source == source
+        and tone.multiple == 1
+        and not is_seen_by(at, sensors)
+    }
+  }
+
   var sources = List<Source>()
   for at, tone in drive.tones {
     if tone.component != component or tone.multiple != 1 { continue }
     is_covered =
       sensors.any(sensor => sensor.used.any(each => each.analysis.strengths[at] is not none))
+    prove is_covered == is_seen_by(at, sensors)
     if not is_covered { sources.push(tone.source) }
   }
 
   sources
+}
+
+// What the list says of a component, besides any rank. One that's partly measured may be ranked
+// too.
+pub type Coverage = not_measured(List<Source>) | ranked | quiet
+
+// Returns an item for each of a drive's components.
+pub fn coverage(
+  drive_at: Size,
+  standings: [Standing],
+  entries: [Entry],
+  site: Plant,
+  week: Week,
+) -> List<Coverage> {
+  require drive_at < site.drives.size
+  proved require ranking.accounts_for_week(standings, entries, site, week)
+  spec own = site.drives[drive_at]
+  claim result.size == own.components.size
+
+  // "Not measured" names exactly the sources that were missed.
+  claim every component, item in result {
+    every source: Source {
+      is_missed(source, component, own, entries, week)
+        == (item is :not_measured(sources) and sources.has(source))
+    }
+  }
+
+  claim every component, item in result {
+    match item {
+      :not_measured(sources) => not sources.is_empty()
+      :ranked => any standing in standings { standing.place() == (drive_at, component) }
+      :quiet => every standing in standings { standing.place() != (drive_at, component) }
+    }
+  }
+
+  // A component is never called quiet if nobody listened to it, or if it had a peak.
+  claim every component, item in result {
+    if item is :quiet {
+      (any at, tone in own.tones {
+        tone.component == component and is_measured(at, own, entries, week)
+      })
+        and every seen: Sighting {
+          if seen.is_in(entries, own, week) { own.tones[seen.tone].component != component }
+        }
+    }
+  }
+
+  drive = site.drives[drive_at]
+  sensors = drive.sensors.map(sensor => SensorWeek.of(sensor, entries, week))
+  prove every at in 0..drive.tones.size {
+    is_seen_by(at, sensors) == is_measured(at, drive, entries, week)
+  }
+
+  List.filled_by(drive.components.size, component => {
+    missed = unmeasured(drive, component, sensors)
+    if not missed.is_empty() {
+      :not_measured(missed)
+    } else if standings.any(ranked => ranked.drive == drive_at and ranked.component == component) {
+      :ranked
+    } else {
+      :quiet
+    }
+  })
 }
 
 // The peaks of one reading that fit no component, strongest first.

@@ -293,7 +293,7 @@ spec fn Standing.goes_above(self, other: Standing) -> Bool {
 spec fn Standing.cited(self) -> [Finding] { [@worst] + @others }
 
 // A standing cites only sound findings of its own component.
-pub spec fn Standing.is_sound(self, entries: [Entry], site: Plant, week: Week) -> Bool {
+spec fn Standing.is_sound(self, entries: [Entry], site: Plant, week: Week) -> Bool {
   drive = site.drives.get(@drive) else return false
   every finding in @cited() {
     finding.is_sound(entries, drive, week, site.settings)
@@ -423,4 +423,17 @@ spec fn lists_all(
       }
     }
   }
+}
+
+// The standings cite nothing false, and leave out no component that had a peak.
+pub spec fn accounts_for_week(
+  standings: [Standing],
+  entries: [Entry],
+  site: Plant,
+  week: Week,
+) -> Bool {
+  (every standing in standings { standing.is_sound(entries, site, week) })
+    and every drive_at, drive in site.drives {
+      lists_all(standings, drive_at, drive, entries, week, site.settings)
+    }
 }

@@ -132,6 +132,8 @@ fn comparison(finding: Finding, settings: Settings) -> Text {
 
 // Every component that isn't ranked is named here, as either quiet or not measured.
 fn Page.add_remainder(edit self, standings: [Standing], entries: [Entry], site: Plant, week: Week) {
+  proved require ranking.accounts_for_week(standings, entries, site, week)
+
   var unmatched = List<Text>()
   var unmeasured = List<Text>()
   var silent = List<Text>()
@@ -143,16 +145,13 @@ fn Page.add_remainder(edit self, standings: [Standing], entries: [Entry], site: 
       if sensor.used.is_empty() { silent.push(silence(sensor)) }
     }
 
-    for component in 0..drive.components.size {
-      missed = blind_spots.unmeasured(drive, component, sensors)
-      if not missed.is_empty() {
-        unmeasured.push(
-          "{full_name(drive, component)}: {missed.map(source => source.label).join(", ")}"
-        )
-      } else if not standings.any(
-        ranked => ranked.drive == drive_at and ranked.component == component
-      ) {
-        quiet.push(full_name(drive, component))
+    for component, coverage in blind_spots.coverage(drive_at, standings, entries, site, week) {
+      name = full_name(drive, component)
+      match coverage {
+        :not_measured(sources) =>
+          unmeasured.push("{name}: {sources.map(source => source.label).join(", ")}")
+        :quiet => quiet.push(name)
+        :ranked => {}
       }
     }
   }

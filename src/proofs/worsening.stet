@@ -78,11 +78,7 @@ proof fn rates_no_lower(
 ) {
   require other_than_week(from, week) == other_than_week(to, week)
   require own.is_sound(from, site, week), own.is_no_weaker(from, to, site, week)
-  require every standing in standings { standing.is_sound(to, site, week) }
-  require every drive_at, drive in site.drives {
-    lists_all(standings, drive_at, drive, to, week, site.settings)
-  }
-
+  require accounts_for_week(standings, to, site, week)
   claim own.is_matched_in(standings)
 
   drive = site.drives[own.drive]
