@@ -103,7 +103,7 @@ fn Taken.fits(self, peak: PlantedPeak, order: Int) -> Bool {
   (@frequency(peak.order) - @frequency(order)).abs() <= 50
 }
 
-fn Taken.is_used(self) -> Bool {
+pub fn Taken.is_used(self) -> Bool {
   @is_steady and (@sensor != "C" or @rpm >= 700) and not @peaks().is_empty()
 }
 
@@ -193,4 +193,17 @@ pub fn ranked_parts(all: [Taken]) -> List<Part> {
   })
 
   ranked
+}
+
+// Returns the labels of the fundamental frequencies that none of the week's spectra covered.
+pub fn Part.missed(self, all: [Taken]) -> List<Text> {
+  labels: List<Text> = if @orders.size == 1 { ["rotation"] } else { ["outer race", "inner race"] }
+  var missed = List<Text>()
+  for at, order in @orders {
+    if not all.any(taken => taken.speaks_for(self) and taken.covers(order)) {
+      missed.push(labels[at])
+    }
+  }
+
+  missed
 }

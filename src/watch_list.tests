@@ -1,0 +1,66 @@
+// The claims stop before the wording, so these tests read the printed page.
+import ./model { Evidence, Part, Taken }
+
+fn page_for(all: [Taken]) -> Text { write(model.entries_of(all), model.two_drives(), model.week) }
+
+// Returns the lines under the title that begins this way, with single spaces between their words.
+fn section(page: Str, title: Str) -> List<Text> {
+  found = page.split_text("\n\n").first_where(block => block.starts_with(title)) else return []
+  found.lines()[1..].map(line => line.words().list().join(" "))
+}
+
+fn hundredths(number: Int) -> Text { "{number / 100}.{(number % 100).zero_pad(2)}" }
+
+fn Evidence.row(self, rank: Int, part: Part) -> Text {
+  (grade, score, is_certain) = @key
+  growth = if @baseline is some(before) {
+    percent = 100 * (@strength - max(before, 10)) / max(before, 10)
+    "{if percent >= 0 { "+" } else { "" }}{percent}%"
+  } else {
+    "unknown"
+  }
+
+  "{rank} {["normal", "growing", "alert", "danger"][grade]} {hundredths(score)} {part.name}"
+    + (if is_certain { " " } else { " (ambiguous) " })
+    + "{hundredths(@hz)}0 {hundredths(@strength)}0 {growth} {@file}"
+}
+
+test "each row shows one of its component's worst peaks, as the model rates it" (seed: Int) {
+  all = model.draw_readings(seed)
+  page = page_for(all)
+  rows = section(page, "Rank ")
+  expected = model.ranked_parts(all)
+  expect rows.size == expected.size
+
+  for at, part in expected {
+    worst = part.evidence(all).filter(evidence => evidence.key == part.worst_key(all))
+    shown = worst.first_where(evidence => evidence.row(at + 1, part) == rows[at])
+      else panic("the model has no row like {rows[at]}")
+
+    cited = section(page, "{at + 1}. {part.name}: ")
+    expect cited.is_empty() == (shown.key.0 == 0)
+    if cited.is_empty() { continue }
+
+    expect cited[0].starts_with("{hundredths(shown.strength)}0 mm/s at {hundredths(shown.hz)}0 Hz")
+    expect cited[1].starts_with("in {shown.file} (")
+    expect (cited.get(3) is some(line) and line.starts_with("ambiguous: ")) == not shown.key.2
+  }
+}
+
+test "the page names what wasn't measured, and calls only the rest quiet" (seed: Int) {
+  all = model.draw_readings(seed)
+  page = page_for(all)
+  expect section(page, "Not measured this week")
+    == model.parts
+      .filter(part => not part.missed(all).is_empty())
+      .map(part => "{part.name}: {part.missed(all).join(", ")}")
+  expect section(page, "Measured, with no peak")
+    == model.parts
+      .filter(part => part.missed(all).is_empty() and part.evidence(all).is_empty())
+      .map(part => part.name)
+
+  heard = all.filter(taken => taken.is_used() and 10 <= taken.day <= 16).map(taken => taken.sensor)
+  expect section(page, "Sensors with no used reading").map(line => line[..1])
+    == ["A", "B", "C"].filter(sensor => not heard.has(sensor))
+  expect section(page, "Readings")[0].starts_with("This week: {heard.size} used, ")
+}
