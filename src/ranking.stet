@@ -1,5 +1,5 @@
 // Ranks the components by the worst peak that each could have caused in a week.
-part proofs/ranking, proofs/worsening
+part proofs/danger, proofs/ranking, proofs/worsening
 
 import ./outcome { Analysis, Peak }
 import ./plant { Drive, Plant, Settings }
