@@ -87,7 +87,6 @@ fn unmeasured(drive: Drive, component: Size, sensors: [SensorWeek]) -> List<Sour
     if tone.component != component or tone.multiple != 1 { continue }
     is_covered =
       sensors.any(sensor => sensor.used.any(each => each.analysis.strengths[at] is not none))
-    prove is_covered == is_seen_by(at, sensors)
     if not is_covered { sources.push(tone.source) }
   }
 

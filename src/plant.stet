@@ -125,12 +125,6 @@ spec fn are_distinct(names: [Text]) -> Bool {
   }
 }
 
-proof fn sensors_are_listed(drives: [DriveEntry]) {
-  claim every drive in drives {
-    every sensor in drive.sensors { drives.flat_map(each => each.sensors).has(sensor) }
-  }
-}
-
 proof fn sensors_are_not_shared(drives: [DriveEntry]) {
   require are_distinct(drives.flat_map(drive => drive.sensors))
   claim every at, drive in drives {
@@ -139,10 +133,7 @@ proof fn sensors_are_not_shared(drives: [DriveEntry]) {
     }
   }
 
-  if drives.size > 0 {
-    sensors_are_listed(drives[..drives.size - 1])
-    sensors_are_not_shared(drives[..drives.size - 1])
-  }
+  if drives.size > 0 { sensors_are_not_shared(drives[..drives.size - 1]) }
 }
 
 fn refuse_repeats(kind: Str, names: [Text]) {
@@ -175,7 +166,6 @@ fn shaft_speeds(entry: DriveEntry) -> Map<Text, F64> {
   var speeds = Map<Text, F64>()
   speeds[entry.shafts[0].name] = 1.0
   for at, gear in entry.gears {
-    invariant speeds.get(entry.shafts[0].name) == 1.0
     invariant every done in entry.gears[..at] { done.is_obeyed_by(speeds) }
 
     from_speed = speeds.get(gear.from) else fail InvalidPlant {

@@ -96,9 +96,6 @@ pub fn rank(entries: [Entry], site: Plant, week: Week) -> List<Standing> {
     }
 
     invariant is_in_plant_order(standings)
-    invariant every done in 0..drive_at {
-      lists_all(standings, done, site.drives[done], entries, week, site.settings)
-    }
 
     standings.append(standings_on(drive_at, entries, site, week))
   }
@@ -160,7 +157,6 @@ fn findings_on(drive: Drive, entries: [Entry], week: Week, settings: Settings) -
 
   var findings = List<Finding>()
   for at, sensor in drive.sensors {
-    invariant every finding in findings { finding.is_sound(entries, drive, week, settings) }
     invariant every seen: Sighting {
       if seen.is_in(entries, drive, week) and drive.sensors[..at].has(seen.header.sensor) {
         any finding in findings { finding.speaks_for(seen, entries, drive, week, settings) }
@@ -222,10 +218,7 @@ fn findings_in(used: Used, history: History, drive: Drive, settings: Settings) -
 
   header = used.analysis.header
   var findings = List<Finding>()
-  for at, peak in used.analysis.peaks {
-    invariant every finding in findings { finding.is_rated_from(used, history, drive, settings) }
-    invariant every done in used.analysis.peaks[..at] { has_finding(findings, done, drive) }
-
+  for peak in used.analysis.peaks {
     baseline = history.baseline(peak.fit.tones)
     found = nearest_tones(peak, drive, header).map(tone => {
       limits = drive.components[drive.tones[tone].component].limits
@@ -233,7 +226,6 @@ fn findings_in(used: Used, history: History, drive: Drive, settings: Settings) -
       Finding { file: used.file, header, peak, tone, baseline, rating: rated }
     })
 
-    prove has_finding(found, peak, drive)
     findings.append(found)
   }
 

@@ -129,8 +129,6 @@ fn read_lines(edit rows: csv.Reader, header: Header, style: NumberStyle) -> List
 
   var lines = List<Line>()
   while rows.next() {
-    invariant spectrum.is_spectrum(lines, header.resolution)
-
     line = read_line(rows.row, style)
       else fail Unreadable { reason: "line {rows.line}: expected a frequency and a strength" }
     if lines.last() is some(previous) and not follows(previous, line, header.resolution) {

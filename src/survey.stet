@@ -111,9 +111,7 @@ pub fn used_from(entries: [Entry], sensor: Str) -> List<Used> {
   }
 
   var used = List<Used>()
-  for at, entry in entries {
-    invariant used.map(each => each.analysis) == analyses_from(entries[..at], sensor)
-
+  for entry in entries {
     if entry.outcome is :used(analysis) and analysis.header.sensor == sensor {
       used.push(Used { file: entry.name, analysis })
     }

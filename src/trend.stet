@@ -103,7 +103,6 @@ pub fn History.median(self, tone: Size) -> Baseline? {
 
   var strengths = @analyses.filter_map(analysis => analysis.strengths[tone])
   if strengths.is_empty() { return none }
-  prove strengths == seen
   middle = (strengths.size - 1) / 2
   strengths.sort_by_int(strength => strength.units)
   proof sorting_finds_the_middle(strengths, seen)

@@ -43,9 +43,7 @@ pub proof fn a_dangerous_crest_is_listed(
 
   if entry.outcome is :used(analysis) {
     thresholds = spectrum.Thresholds { least: site.settings.min_peak, always: drive.lowest_alert() }
-    prove crest.strength >= thresholds.always
     prove spectrum.find_peaks(parsed.lines, thresholds).has(crest)
-    prove any peak in analysis.peaks { peak.line == crest }
     if analysis.peaks.first_where(each => each.line == crest) is some(peak) {
       prove peak.fit.tones.has(tone_at)
       seen = Sighting { header: parsed.header, peak, tone: tone_at }

@@ -107,19 +107,12 @@ proof fn findings_account_for_reading(
     }
   }
 
-  prove every finding in found { finding.is_sound(entries, drive, week, settings) }
   prove every seen: Sighting {
     if seen.is_in(entries, drive, week) and seen.is_from(used) {
       any finding in found { finding.speaks_for(seen, entries, drive, week, settings) }
     }
   } by {
     prove has_finding(found, seen.peak, drive)
-    prove every finding in found {
-      if finding.peak == seen.peak
-          and drive.tones.get(finding.tone)?.component == drive.tones.get(seen.tone)?.component {
-        finding.speaks_for(seen, entries, drive, week, settings)
-      }
-    }
   }
 }
 

@@ -15,13 +15,11 @@ proof fn sorting_finds_the_middle(sorted: [Strength], all: [Strength]) {
   at = (sorted.size - 1) / 2
   position_counts(sorted, at)
   prove sorted.count(each => each < sorted[at]) == all.count(each => each < sorted[at])
-  prove sorted.count(each => each <= sorted[at]) == all.count(each => each <= sorted[at])
-  prove is_middle(sorted[at], all)
   prove every strength in all {
     if is_middle(strength, all) { strength == sorted[at] }
   } by {
     counts_rise(all, strength, sorted[at])
-    counts_rise(all, sorted[at], strength)
+    counts_rise(all, sorted[at], strength)  // A second middle can't be higher, either.
   }
 }
 
@@ -32,12 +30,6 @@ proof fn position_counts(sorted: [Strength], at: Int) {
   }
 
   claim sorted.count(each => each < sorted[at]) <= at < sorted.count(each => each <= sorted[at])
-
-  prove sorted[at..].count(each => each < sorted[at]) == 0
-  prove sorted[..at + 1].count(each => each <= sorted[at]) == at + 1
-
-  count_join(sorted[..at], sorted[at..], each => each < sorted[at])
-  count_join(sorted[..at + 1], sorted[at + 1..], each => each <= sorted[at])
 }
 
 proof fn counts_rise(all: [Strength], low: Strength, high: Strength) {

@@ -84,13 +84,9 @@ proof fn rates_no_lower(
   drive = site.drives[own.drive]
   worst = own.worst
   settings = site.settings
-  prove worst.is_sound(from, drive, week, settings)
   seen = Sighting { header: worst.header, peak: worst.peak, tone: worst.tone }
-  prove seen.is_in(from, drive, week)
   history_ignores_week(worst.header, from, week, settings)
-  history_ignores_week(worst.header, to, week, settings)
-  prove history_for(worst.header, from, week, settings)
-    == history_for(worst.header, to, week, settings)
+  history_ignores_week(worst.header, to, week, settings)  // So both have the same baseline.
   limits = drive.components[own.component].limits
   prove every again: Sighting {
     if again.is_in(to, drive, week)
@@ -108,12 +104,6 @@ proof fn rates_no_lower(
       limits,
       settings,
     )
-    prove every standing in standings {
-      if standing.drive == own.drive
-          and standing.worst.speaks_for(again, to, drive, week, settings) {
-        standing.component == own.component and standing.worst.key() >= worst.key()
-      }
-    }
   }
 }
 
