@@ -39,6 +39,7 @@ pub type Drive {
 
 pub fn Drive.lowest_alert(self) -> Level {
   claim every component in @components { result <= component.limits.alert }
+  claim any component in @components { result == component.limits.alert }
 
   @components.map(component => component.limits.alert).min() else panic("a drive has a shaft")
 }
@@ -187,7 +188,15 @@ fn shaft_speeds(entry: DriveEntry) -> Map<Text, F64> {
 }
 
 fn build_drive(entry: DriveEntry, multiples: Multiple) -> Drive {
-  claim if succeeds { result.sensors == entry.sensors }
+  claim if succeeds {
+    result.sensors == entry.sensors and result.stopped_below == entry.stopped_below_rpm
+  }
+
+  // Each component has the limits that the file gives it.
+  spec shafts = entry.shafts.map(shaft => Component { name: shaft.name, limits: shaft.limits })
+  spec gears = entry.gears.map(gear => Component { name: gear.name, limits: gear.limits })
+  spec bearings = entry.bearings.map(each => Component { name: each.name, limits: each.limits })
+  claim if succeeds { result.components == shafts + gears + bearings }
 
   refuse_repeats(
     "components",
@@ -202,20 +211,26 @@ fn build_drive(entry: DriveEntry, multiples: Multiple) -> Drive {
     sensors: entry.sensors,
   }
 
-  for shaft in entry.shafts {
+  for at, shaft in entry.shafts {
+    invariant drive.components == shafts[..at]
+
     speed = speeds.get(shaft.name)
       else fail InvalidPlant { message: "no gear leads to {shaft.name}" }
     drive.add(Component { name: shaft.name, limits: shaft.limits }, [(:rotation, speed)], multiples)
   }
 
   // Both gears of a pair mesh at one frequency, so the pair is one component.
-  for gear in entry.gears {
+  for at, gear in entry.gears {
+    invariant drive.components == shafts + gears[..at]
+
     speed = speeds.get(gear.from) else panic("shaft_speeds has checked each gear")
     mesh = speed * F64(gear.from_teeth)
     drive.add(Component { name: gear.name, limits: gear.limits }, [(:mesh, mesh)], multiples)
   }
 
-  for bearing in entry.bearings {
+  for at, bearing in entry.bearings {
+    invariant drive.components == shafts + gears + bearings[..at]
+
     speed = speeds.get(bearing.shaft)
       else fail InvalidPlant { message: "{bearing.name}: there's no shaft named {bearing.shaft}" }
     drive.add(
@@ -240,6 +255,7 @@ fn BearingEntry.faults(self, shaft_speed: F64) -> List<(Source, F64)> {
 
 fn Drive.add(edit self, take component: Component, orders: [(Source, F64)], multiples: Multiple) {
   proved require not orders.is_empty()
+  claim if succeeds { @components == old @components + [component] }
 
   var added = List<Tone>()
   for (source, exact) in orders {

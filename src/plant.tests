@@ -162,3 +162,25 @@ test "any gear train gives the tones that exact fractions do, to a billionth" (t
     }
   }
 }
+
+test "each setting is read from the file" {
+  settings = `"multiples": 2, "min_peak": 0.3, "max_speed_swing_percent": 4, `
+    + `"similar_load_percent": 7.5, "history_weeks": 9, "growing_percent": 20`
+  expect parse(plant_json.replace(`"multiples": 3`, settings)).settings == Settings {
+    multiples: 2,
+    min_peak: 0.3,
+    max_speed_swing_percent: 4,
+    similar_load_percent: 7.5,
+    history_weeks: 9,
+    growing_percent: 20,
+  }
+}
+
+test "the default limits are those that README.md gives" {
+  expect parse(plant_json).drives[0].components.map(component => component.limits) == [
+    Limits { alert: 4.5, danger: 7.1 },
+    Limits { alert: 4.5, danger: 7.1 },
+    Limits { alert: 2.8, danger: 7.1 },
+    Limits { alert: 1, danger: 2.8 },
+  ]
+}
