@@ -1,6 +1,7 @@
 // These tests run the real main on a simulated machine.
 import server/scenarios { CommandResult, run_command, write_file }
 import ./fixtures { Sample, plant_json }
+import ./model
 
 fn with_mill(scene: fn()) {
   scenarios.run(main, autostart: false, files: [("plant.json", plant_json)], scene)
@@ -61,6 +62,21 @@ test "peaks names all that each peak fits" with scenarios {
 
         """,
     }
+  })
+}
+
+test "peaks names the components of the reading's own drive" with scenarios {
+  with_mill(() => {
+    write_file("plant.json", model.two_drives_json)
+    write_file("c.csv", Sample { sensor: "C", rpm: 900, peaks: [(15.0, 1.0), (61.5, 2.0)] }.file())
+    expect run_command("peaks plant.json c.csv").stdout == """
+      used: C, 2025-03-12, 900 rpm, 80% load
+
+          Hz   mm/s  Verdict  Fits
+      15.000  1.000  matched  pinion: 1x rotation at 15.000
+      61.500  2.000  matched  inboard: 1x inner race at 61.500
+
+      """
   })
 }
 

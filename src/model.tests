@@ -8,7 +8,7 @@ import ./survey { Entry }
 import ./trend { Week }
 
 // The limits cross, so that of two components that share a peak, either may be the worse.
-const two_drives_json = """
+pub const two_drives_json = """
   \{
     "settings": \{"multiples": 2},
     "drives": [
@@ -206,4 +206,21 @@ pub fn Part.missed(self, all: [Taken]) -> List<Text> {
   }
 
   missed
+}
+
+// Returns the worst key at each sensor and expected frequency, worst first. No planted peak fits
+// two frequencies of one part.
+pub fn Part.cited_keys(self, all: [Taken]) -> List<(Int, Int, Bool)> {
+  var worst = Map<(Text, Int), (Int, Int, Bool)>()
+  for taken in all.filter(each => each.speaks_for(self)) {
+    for peak in taken.peaks() {
+      for order in @fitting_orders(peak, taken) {
+        key = @weigh(peak, taken, all).key
+        edit kept = worst.get_or_insert((taken.sensor, order), key)
+        if key > kept { kept = key }
+      }
+    }
+  }
+
+  worst.values().sorted().reversed()
 }

@@ -37,3 +37,9 @@ test "a strength is kept for each tone that the spectrum covers" {
   :used(analysis) = outcome_of(Sample { top_hz: 25 }) else panic("the sample is usable")
   expect analysis.strengths[..3] == [1, 0.01, none]
 }
+
+test "a clock may be up to exactly one day ahead" {
+  expect outcome_of(Sample { date: "2025-06-16", time: "15:06:40Z" }) is :used(_)
+  expect outcome_of(Sample { date: "2025-06-16", time: "15:06:41Z" })
+    == :unreadable("its time is in the future")
+}

@@ -1,5 +1,6 @@
 import time
 import ./fixtures { Sample, plant_json, surveyed }
+import ./matching { Source }
 import ./model { Evidence, Taken }
 
 const week = Week.of(time.Date { year: 2025, month: 3, day: 12 })
@@ -181,7 +182,7 @@ test "two drives are ranked as the model says, and cite only their own peaks" (s
     evidence = expected[at].evidence(all)
     expect standing.worst.as_evidence().key == expected[at].worst_key(all)
     expect cited.all(finding => evidence.has(finding.as_evidence()))
-    expect cited.map(finding => finding.key()).reversed().is_sorted()
+    expect cited.map(finding => finding.as_evidence().key) == expected[at].cited_keys(all)
     expect Set.of(cited.map(finding => (finding.header.sensor, finding.tone))).size == cited.size
     expect Set.of(cited.map(finding => (finding.file, finding.peak.line.hz))).size == cited.size
   }
@@ -231,4 +232,15 @@ test "a shared peak that grows puts first the component whose danger level it re
 
   expect listed([reading]) == ["SAG, inboard", "SAG, motor"]
   expect listed([Taken { ..reading, strengths: [0, 300] }]) == ["SAG, motor", "SAG, inboard"]
+}
+
+test "a peak that fits two of a component's frequencies is cited once, by the nearer" {
+  (hz, source) = each((72.0, Source.outer_race), (72.5, Source.inner_race))
+  plant_file = plant_json.replace("9.8", "7.25")
+  site = plant.parse(plant_file)
+  [standing] = rank(surveyed([Sample { peaks: [(hz, 2.0)] }], plant_file), site, week)
+    else panic("only the bearing has a peak")
+  expect standing.worst.peak.fit.tones.size == 2
+  expect site.drives[0].tones[standing.worst.tone].source == source
+  expect standing.others.is_empty()
 }

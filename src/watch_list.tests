@@ -1,4 +1,6 @@
 // The claims stop before the wording, so these tests read the printed page.
+import time
+import ./fixtures { Sample, plant_json, surveyed }
 import ./model { Evidence, Part, Taken }
 
 fn page_for(all: [Taken]) -> Text { write(model.entries_of(all), model.two_drives(), model.week) }
@@ -41,6 +43,10 @@ test "each row shows one of its component's worst peaks, as the model rates it" 
     expect cited.is_empty() == (shown.key.0 == 0)
     if cited.is_empty() { continue }
 
+    expect page.contains(
+      "\n{at + 1}. {part.name}: {rows[at].words().list()[1]} "
+        + "(alert at {F64(part.alert) / 100.0} mm/s, danger at {F64(part.danger) / 100.0})\n"
+    )
     expect cited[0].starts_with("{hundredths(shown.strength)}0 mm/s at {hundredths(shown.hz)}0 Hz")
     expect cited[1].starts_with("in {shown.file} (")
     expect (cited.get(3) is some(line) and line.starts_with("ambiguous: ")) == not shown.key.2
@@ -63,4 +69,18 @@ test "the page names what wasn't measured, and calls only the rest quiet" (seed:
   expect section(page, "Sensors with no used reading").map(line => line[..1])
     == ["A", "B", "C"].filter(sensor => not heard.has(sensor))
   expect section(page, "Readings")[0].starts_with("This week: {heard.size} used, ")
+}
+
+test "a peak that fits three components names the other two for each" {
+  plant_file = plant_json.replace("184", "69").replace("3.05", "1.05")
+  entries = surveyed([Sample { peaks: [(10.0, 9.0)] }], plant_file)
+  page = write(entries, plant.parse(plant_file), model.week)
+  expect section(page, "1. SAG 1, bearing").last() == "ambiguous: it also fits motor, mill"
+  expect section(page, "2. SAG 1, motor").last() == "ambiguous: it also fits mill, bearing"
+  expect section(page, "3. SAG 1, mill").last() == "ambiguous: it also fits motor, bearing"
+}
+
+test "the latest week goes by the readings' dates, and not by their files' order" {
+  entries = surveyed(["2025-03-04", "2025-03-23", "2025-03-12"].map(date => Sample { date }))
+  expect latest_week(entries)?.monday == time.Date { year: 2025, month: 3, day: 17 }
 }
