@@ -6,6 +6,10 @@
   other, which has got worse and moved down. The list has always done this, since danger has to come
   first. So the second half is read as: only a component that got worse too can pass one that got
   worse. Is that what's meant?
+- Rule 5 is kept for peaks, but wear can also raise the noise floor. Below the drive's lowest alert
+  level, a crest that no longer stands out isn't a peak. So a bearing that's `growing` at 0.6 mm/s
+  leaves the list at 0.7 if the floor has risen to 0.2, though it is worse. Should a rising floor be
+  listed too? For now it isn't, since the spec ranks by peaks.
 
 ## Rules that must always hold
 1. Expected frequencies always scale with the speed recorded for that reading.
@@ -14,7 +18,7 @@
 3. Every reading is counted once, as used, stopped, unsteady or unreadable.
 4. Growth is only measured against earlier readings from the same sensor under similar load.
 5. A component at its danger level is never ranked below one that isn't, and getting worse never
-   moves a component down the list.
+   moves a component down the list (see the open questions).
 6. Every ranked component cites peaks that are really in this week's used readings.
 7. A component that wasn't measured is never passed off as healthy.
 8. One peak shows the same growth wherever it's cited.

@@ -80,22 +80,46 @@ that the peak counts against. That has two limits:
   the stronger one's median. The alert and danger levels apply whatever the growth.
 
 ## What's proved, and what's tested
-Proved, for every input:
-- An expected frequency is in proportion to the speed, to a millionth of a Hz, and each reading's
-  peaks are matched at its own speed and resolution. Working out the gear ratios is only tested.
-- A peak is matched to every expected frequency within the resolution, and to no other. It's marked
-  ambiguous exactly when those belong to more than one component.
-- The four counts add up to the number of readings, and "stopped" and "unsteady" follow the limits
-  above. Of two copies of a reading, only the first stands. Listing and parsing the files is only tested.
-- The readings chosen for a comparison are earlier ones from the same sensor under similar load.
-  Taking their median is only tested.
-- A peak is rated against one baseline, whichever component it counts against: the highest median of
-  the frequencies that it fits. A peak that's no stronger than one of those medians is never graded
-  `growing`. Turning the baseline into the printed percentage is only tested.
-- A peak's grade follows the limits, and a stronger or faster-growing peak never rates lower.
-- The list is in order of grade and score, so a component graded danger is below no other grade.
-  The score's formula, and finding each component's worst peak, are only tested.
+Proved, for every input on which the program doesn't stop with a panic:
 
-Also only tested: finding peaks, noticing what wasn't measured, and all that's printed. The tests use
-made-up spectra, and none from a real mill. On four cores, a year of hourly readings from three
-sensors (26,280 files, 2.4 GB) took 12 s and 42 MB.
+**The plant**
+- A sensor is on one drive. Each component has a fundamental frequency, and the limits that its entry
+  gives. Decoding the file, with its settings and defaults, is only tested.
+- A driven shaft's speed is its driver's times the ratio of their teeth, in floating point. Turning
+  those speeds into expected frequencies is only tested, against exact fractions.
+- An expected frequency is in proportion to the speed, to a millionth of a Hz.
+
+**A reading**
+- A file that parses is judged by its own sensor's drive, and is "stopped" or "unsteady" by the limits
+  above. The four counts add up to the number of readings. Of two copies of a reading, only the first
+  stands. Listing and parsing the files, and refusing a time in the future, are only tested.
+- The peaks are exactly the crests that NOTES.md describes, and none is dropped before matching.
+- A peak is matched to every expected frequency of that drive within the resolution, and to no other,
+  at the reading's own speed and resolution. It's marked ambiguous exactly when those frequencies
+  belong to more than one component.
+- The strength that's kept for an expected frequency is the strongest line within the resolution.
+  None is kept exactly when the frequency isn't clear of the spectrum's end lines.
+
+**The list**
+- Every component that one of the week's peaks fits is listed once, by its worst peak, and no other
+  is. A crest in one of the week's used spectra that fits a component, and is at its danger level,
+  always lists it as `danger`.
+- Every cited peak is in the file that's named, which is a used reading of that week and that drive.
+  It fits the component, and is graded and scored by that component's limits. Which peaks are cited
+  beside the worst, and which frequency a citation names, are only tested.
+- A peak has one baseline wherever it's cited: the highest median of the frequencies that it fits,
+  over the earlier readings from the same sensor under similar load. A peak that's no stronger than
+  one of those medians is never graded `growing`, and its growth is never above 0%.
+- The order is by grade, score, certainty and then the plant file, so a component graded danger is
+  below no other grade.
+- If only the week's readings change, and none of a component's peaks weakens or is lost, it stays
+  listed and rates no lower. Only a component with a stronger or a new peak can pass it. That's about
+  peaks, and a rising noise floor can hide one that's below the alert level (see NOTES.md).
+- A component is "not measured" for exactly those fundamental frequencies that none of the week's
+  used spectra covered. It's "measured, with no peak" only if it has none of those, and no peak fit it.
+
+The proofs stop before the wording, and don't cover how main passes the files from one step to the
+next. So all that's printed is only tested, as are choosing the week and the peaks that fit no
+component. Drawn readings from two drives are checked against a plain model, in src/model.tests, as
+far as the printed rows. The tests use made-up spectra, and none from a real mill. On four cores, a
+year of hourly readings from three sensors (26,280 files, 2.4 GB) took 12 s and 42 MB.

@@ -61,3 +61,11 @@ test "the strength near a frequency is the strongest line within the resolution"
   expect strength_near(lines, 4, 1) == 8
   expect strength_near(lines, each(0.9, 5.1, 100), 1) is none
 }
+
+// NOTES.md has an open question about this.
+test "a rising floor hides a crest that's below the alert level" {
+  bearing = Thresholds { least: 0.1, always: 1 }
+  expect find_peaks(spectrum([0.01, 0.01, 0.6, 0.01, 0.01]), bearing).size == 1
+  expect find_peaks(spectrum([0.2, 0.2, 0.7, 0.2, 0.2]), bearing).is_empty()
+  expect find_peaks(spectrum([0.3, 0.3, 1, 0.3, 0.3]), bearing).size == 1
+}
