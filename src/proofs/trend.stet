@@ -18,8 +18,8 @@ proof fn sorting_finds_the_middle(sorted: [Strength], all: [Strength]) {
   prove every strength in all {
     if is_middle(strength, all) { strength == sorted[at] }
   } by {
-    counts_rise(all, strength, sorted[at])
-    counts_rise(all, sorted[at], strength)  // A second middle can't be higher, either.
+    counts_rise(all, strength, sorted[at])  // A second middle can't be lower.
+    counts_rise(all, sorted[at], strength)  // Nor can it be higher.
   }
 }
 
