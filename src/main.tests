@@ -441,3 +441,13 @@ test "a strong peak doesn't hide the growth of a separate one beside it" with sc
     }
   })
 }
+
+test "a second spectrum from the same sensor and time isn't dropped as a copy" with scenarios {
+  with_mill(() => {
+    write_file("in/horizontal.csv", Sample {}.file())
+    write_file("in/vertical.csv", Sample { peaks: [(72.0, 5.0)] }.file())
+    listed = run_command("list plant.json in").stdout
+    expect listed.contains("1  danger   5.00  SAG 1, bearing  72.000  5.000  unknown  vertical.csv")
+    expect listed.contains("2 readings: 2 used, 0 stopped, 0 unsteady, 0 unreadable")
+  })
+}
