@@ -1,5 +1,6 @@
 // Accounts for every reading in the folder, once each.
 import ./outcome { Analysis, Outcome }
+import ./reading { Header }
 import ./units { MeasuredHz }
 
 // One file, and what became of it.
@@ -25,6 +26,13 @@ spec fn is_repeat(entries: [Entry], at: Int) -> Bool {
     and any earlier in 0..at { entries[earlier].identity() == identity }
 }
 
+// Only the date may differ, since one moment can be written in several time zones.
+spec fn Entry.is_copy_of(self, other: Entry) -> Bool {
+  @outcome.header() is some(own)
+    and other.outcome.header() is some(original)
+    and Header { ..own, date: original.date } == original
+}
+
 // A reading that was exported twice would weigh double, so each later copy becomes unreadable.
 pub fn reject_repeats(edit entries: List<Entry>) {
   claim entries.size == (old entries).size
@@ -38,6 +46,15 @@ pub fn reject_repeats(edit entries: List<Entry>) {
   // Only a repeat is changed.
   claim every at, entry in old entries {
     identical(entries[at], entry) or is_repeat(old entries, at)
+  }
+
+  // A file is set aside exactly when an earlier one says all that it does.
+  claim every at, entry in old entries {
+    if any earlier in 0..at { entry.is_copy_of((old entries)[earlier]) } {
+      entries[at].outcome is :unreadable(_)
+    } else {
+      identical(entries[at], entry)
+    }
   }
 
   var first_names = Map<Identity, Text>()
