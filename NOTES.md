@@ -38,8 +38,8 @@
 - A damaged file is unreadable whatever its speed. After that, stopped comes before unsteady.
 - A reading is also unreadable if its sensor is unknown, its time is over a day in the future, its
   spectrum is flat while the drive runs steadily, or its lines are over 1.5 resolutions apart.
-- Readings with the same sensor, time, resolution and number of lines are copies. The first by file
-  name stands, and the others are unreadable. `peaks` sees one file, so it can't tell.
+- Readings with the same sensor, time, speeds, load, resolution and spectrum are copies. The first by
+  file name stands, and the others are unreadable. `peaks` sees one file, so it can't tell.
 - A number with a point, in a file with semicolons, is unreadable, since 1.200 may mean 1200.
 - Values are refused above 100,000 rpm, 1,000,000 Hz, 10,000 mm/s or 1000% load, and rounded to 3, 6,
   4 and 2 decimal places. At most 100 multiples are matched.

@@ -1,5 +1,6 @@
 // Reads one reading's file: rows of names and values, and then the spectrum under `hz,mm_s`.
 import csv
+import sha256
 import time
 import ./spectrum { Line }
 import ./units { Hz, Load, MeasuredHz, MmPerSecond, PerMinute, Percent, Rpm, Strength }
@@ -15,11 +16,13 @@ pub data Header {
   load: Load,
   resolution: MeasuredHz,
   line_count: Int,
+  digest: [u8; 32],  // of the spectrum, to tell a copy from another reading once the lines are gone
 }
 
 pub type Reading { pub readonly header: Header, pub readonly lines: List<Line> }
   claim spectrum.is_spectrum(@lines, @header.resolution)
   claim @lines.size == @header.line_count
+  claim @header.digest == digest_of(@lines)
 
 pub data Unreadable { reason: Text }
 
@@ -37,8 +40,8 @@ fn parse_text(text: Str) -> Reading {
   style = if separator == ';' { NumberStyle.decimal_comma } else { NumberStyle.decimal_point }
   var rows = csv.reader(text, separator)
   {
-    header = read_header(read_fields(edit rows, style))
-    Reading { header, lines: read_lines(edit rows, header, style) }
+    fields = read_fields(edit rows, style)
+    read_reading(fields, edit rows)
   } catch csv.ParseError(e) {
     fail Unreadable { reason: "{e}" }
   }
@@ -94,7 +97,7 @@ fn Fields.rpm(self, name: Str) -> Rpm {
   Rpm.of(@number<PerMinute>(name)) else fail out_of_range(name)
 }
 
-fn read_header(fields: Fields) -> Header {
+fn read_reading(fields: Fields, edit rows: csv.Reader) -> Reading {
   sensor = fields.text("sensor")
   written_time = fields.text("time")
   (stamp, offset_minutes) = time.Timestamp.parse_zoned(written_time) catch _ {
@@ -108,30 +111,53 @@ fn read_header(fields: Fields) -> Header {
     fail Unreadable { reason: "rpm isn't between rpm_min and rpm_max" }
   }
 
-  resolution = fields.number<Hz>("resolution_hz")
+  load = Load.of(fields.number<Percent>("load_percent")) else fail out_of_range("load_percent")
+  resolution =
+    MeasuredHz.of(fields.number<Hz>("resolution_hz")) else fail out_of_range("resolution_hz")
   if resolution == 0 { fail out_of_range("resolution_hz") }
 
-  Header {
+  line_count = fields.text("lines").to_int()
+    else fail Unreadable { reason: "lines isn't a whole number" }
+  lines = read_lines(edit rows, line_count, resolution, fields.style)
+  header = Header {
     sensor,
     taken: stamp.moment(),
     date: time.date(stamp.moment() + 1m * offset_minutes),
     speed: Speed { mean, low, high },
-    load: Load.of(fields.number<Percent>("load_percent")) else fail out_of_range("load_percent"),
-    resolution: MeasuredHz.of(resolution) else fail out_of_range("resolution_hz"),
-    line_count: fields.text("lines").to_int()
-      else fail Unreadable { reason: "lines isn't a whole number" },
+    load,
+    resolution,
+    line_count,
+    digest: digest_of(lines),
   }
+
+  Reading { header, lines }
 }
 
-fn read_lines(edit rows: csv.Reader, header: Header, style: NumberStyle) -> List<Line> {
-  claim if succeeds { spectrum.is_spectrum(result, header.resolution) }
-  claim if succeeds { result.size == header.line_count }
+// It goes by the numbers, so it's the same however they were written.
+fn digest_of(lines: [Line]) -> [u8; 32] {
+  var numbers = List<u8>()
+  for line in lines {
+    numbers.put_le64(u64(line.hz.units))
+    numbers.put_le32(u32(line.strength.units))
+  }
+
+  sha256.sha256(numbers)
+}
+
+fn read_lines(
+  edit rows: csv.Reader,
+  line_count: Int,
+  resolution: MeasuredHz,
+  style: NumberStyle,
+) -> List<Line> {
+  claim if succeeds { spectrum.is_spectrum(result, resolution) }
+  claim if succeeds { result.size == line_count }
 
   var lines = List<Line>()
   while rows.next() {
     line = read_line(rows.row, style)
       else fail Unreadable { reason: "line {rows.line}: expected a frequency and a strength" }
-    if lines.last() is some(previous) and not follows(previous, line, header.resolution) {
+    if lines.last() is some(previous) and not follows(previous, line, resolution) {
       fail Unreadable {
         reason: "line {rows.line}: frequencies have to rise, by no more than the resolution",
       }
@@ -141,8 +167,8 @@ fn read_lines(edit rows: csv.Reader, header: Header, style: NumberStyle) -> List
   }
 
   // A file that was cut short would otherwise pass for a quieter machine.
-  if lines.size != header.line_count {
-    fail Unreadable { reason: "the spectrum has {lines.size} lines, and not {header.line_count}" }
+  if lines.size != line_count {
+    fail Unreadable { reason: "the spectrum has {lines.size} lines, and not {line_count}" }
   }
 
   lines

@@ -14,6 +14,12 @@ const file = """
   0.5,2
   """
 
+const expected_lines: List<Line> = [
+  Line { hz: 0, strength: 0.01 },
+  Line { hz: 0.25, strength: 0.1235 },
+  Line { hz: 0.5, strength: 2 },
+]
+
 const expected = Reading {
   header: Header {
     sensor: "Piñón",
@@ -23,12 +29,9 @@ const expected = Reading {
     load: 81.5,
     resolution: 0.25,
     line_count: 3,
+    digest: digest_of(expected_lines),
   },
-  lines: [
-    Line { hz: 0, strength: 0.01 },
-    Line { hz: 0.25, strength: 0.1235 },
-    Line { hz: 0.5, strength: 2 },
-  ],
+  lines: expected_lines,
 }
 
 fn refusal(text: Str) -> Text {

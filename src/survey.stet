@@ -1,29 +1,16 @@
 // Accounts for every reading in the folder, once each.
+import time
 import ./outcome { Analysis, Outcome }
 import ./reading { Header }
-import ./units { MeasuredHz }
 
 // One file, and what became of it.
 pub data Entry { name: Text, outcome: Outcome }
 
-// An instrument may take a wide and a narrow spectrum at once, so the sensor and time aren't
-// enough.
-data Identity { sensor: Text, taken_ms: Int, resolution: MeasuredHz, line_count: Int }
-
-fn Entry.identity(self) -> Identity? {
+// The sensor and time aren't enough, since an instrument may take several bands or axes at once.
+// So it's the whole header, with a date that doesn't depend on the time zone.
+fn Entry.identity(self) -> Header? {
   header = try @outcome.header()
-  Identity {
-    sensor: header.sensor,
-    taken_ms: header.taken.ms(),
-    resolution: header.resolution,
-    line_count: header.line_count,
-  }
-}
-
-spec fn is_repeat(entries: [Entry], at: Int) -> Bool {
-  0 <= at < entries.size
-    and entries[at].identity() is some(identity)
-    and any earlier in 0..at { entries[earlier].identity() == identity }
+  Header { ..header, date: time.date(header.taken) }
 }
 
 // Only the date may differ, since one moment can be written in several time zones.
@@ -33,31 +20,28 @@ spec fn Entry.is_copy_of(self, other: Entry) -> Bool {
     and Header { ..own, date: original.date } == original
 }
 
+spec fn is_repeat(entries: [Entry], at: Int) -> Bool {
+  0 <= at < entries.size and any earlier in 0..at { entries[at].is_copy_of(entries[earlier]) }
+}
+
 // A reading that was exported twice would weigh double, so each later copy becomes unreadable.
 pub fn reject_repeats(edit entries: List<Entry>) {
   claim entries.size == (old entries).size
   claim every at, entry in entries { entry.name == (old entries)[at].name }
   claim every at, entry in entries {
-    every earlier in 0..at {
-      entry.identity() is none or entry.identity() != entries[earlier].identity()
-    }
-  }
-
-  // Only a repeat is changed.
-  claim every at, entry in old entries {
-    identical(entries[at], entry) or is_repeat(old entries, at)
+    every earlier in 0..at { not entry.is_copy_of(entries[earlier]) }
   }
 
   // A file is set aside exactly when an earlier one says all that it does.
   claim every at, entry in old entries {
-    if any earlier in 0..at { entry.is_copy_of((old entries)[earlier]) } {
+    if is_repeat(old entries, at) {
       entries[at].outcome is :unreadable(_)
     } else {
       identical(entries[at], entry)
     }
   }
 
-  var first_names = Map<Identity, Text>()
+  var first_names = Map<Header, Text>()
   for at in 0..entries.size {
     invariant every done in 0..at {
       if entries[done].identity() is some(seen) { first_names.has(seen) }
@@ -65,6 +49,10 @@ pub fn reject_repeats(edit entries: List<Entry>) {
 
     invariant every seen, _ in first_names {
       any earlier in 0..at { (old entries)[earlier].identity() == seen }
+    }
+
+    invariant every done in 0..at {
+      if (old entries)[done].identity() is some(seen) { first_names.has(seen) }
     }
 
     identity = entries[at].identity() else continue
