@@ -451,3 +451,13 @@ test "a second spectrum from the same sensor and time isn't dropped as a copy" w
     expect listed.contains("2 readings: 2 used, 0 stopped, 0 unsteady, 0 unreadable")
   })
 }
+
+// With 23 and 69 teeth at 900 rpm, the mill turns at exactly 5 Hz.
+test "a peak exactly one resolution from a geared shaft's frequency fits it too" with scenarios {
+  with_mill(() => {
+    write_file("plant.json", plant_json.replace("184", "69").replace("0.42", "0.4"))
+    write_file("a.csv", Sample { rpm: 900, peaks: [(5.5, 8.0)] }.file())
+    expect run_command("peaks plant.json a.csv").stdout.lines().last()
+      == "5.500  8.000  ambiguous  mill: 1x rotation at 5.000; bearing: 1x cage at 6.000"
+  })
+}
