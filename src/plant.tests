@@ -113,6 +113,12 @@ fn train_json(train: Train, multiples: Int) -> Text {
 // A fundamental frequency as an exact fraction of the first shaft's speed.
 data ExactOrder { component: Text, source: Source, over: Int, under: Int }
 
+fn ExactOrder.tones_in(self, drive: Drive) -> List<Tone> {
+  drive.tones.filter(
+    tone => drive.components[tone.component].name == @component and tone.source == @source
+  )
+}
+
 fn exact_orders(train: Train) -> List<ExactOrder> {
   var speeds: List<(Int, Int)> = [(1, 1)]
   var orders: List<ExactOrder> = [
@@ -151,14 +157,41 @@ test "any gear train gives the tones that exact fractions do, to a billionth" (t
   expected = exact_orders(train)
   expect drive.tones.size == expected.size * multiples
   for exact in expected {
-    tones = drive.tones.filter(
-      tone => drive.components[tone.component].name == exact.component
-        and tone.source == exact.source
-    )
+    tones = exact.tones_in(drive)
     expect tones.map(tone => Int(tone.multiple)) == List.filled_by(multiples, at => at + 1)
     for tone in tones {
       error = i128(tone.order.units) * exact.under - i128(exact.over) * 1_000_000_000
       expect -exact.under <= error <= exact.under
+    }
+  }
+}
+
+// In a real gearbox, many frequencies come out as round numbers, and so do the lines of a spectrum.
+data RoundStage { from: u8, from_tens: Tens, to_tens: Tens, tenths: FaultTenths }
+type Tens = Int where 2 <= it <= 15
+type RoundTrain = List<RoundStage> where 1 <= it.size <= 3
+
+test "any gear train's frequencies are the exact ones, to the nearest millionth of a Hz" (
+  stages: RoundTrain,
+) {
+  train = stages.map(stage => Stage {
+    from: stage.from,
+    from_teeth: 10 * stage.from_tens,
+    to_teeth: 10 * stage.to_tens,
+    tenths: stage.tenths,
+  })
+
+  drive = parse(train_json(train, 100)).drives[0]
+  rpm: Rpm = each(180, 900, 991.7, 99_000)
+  for exact in exact_orders(train) {
+    for tone in exact.tones_in(drive) {
+      if tone.frequency_at(rpm) > 2_000_000 { continue }  // No reading can have a peak that fits.
+
+      // Both sides are in millionths of a Hz, times `scale`. A near tie may go either way.
+      scale = 60 * exact.under
+      error = i128(tone.frequency_at(rpm).units) * scale
+        - i128(exact.over) * tone.multiple * rpm.units * 1000
+      expect -6 * scale <= 10 * error <= 6 * scale
     }
   }
 }
