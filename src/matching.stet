@@ -16,19 +16,23 @@ pub table Source | label: Str {
 pub data Tone { component: Size, source: Source, order: Order, multiple: Multiple }
 
 // An Order's units times an Rpm's, divided by this, gives a Hz's units.
-const units_per_microhertz = 60_000_000
+const units_per_microhertz = 60_000_000_000
 
 pub fn Tone.frequency_at(self, rpm: Rpm) -> Hz {
-  // It is multiple × order × rpm / 60, rounded down to a millionth of a Hz.
-  claim result.units
-    == @multiple * @order.units * rpm.units * 1_000_000 / (60 * 1000 * 1_000_000_000)
+  // It is multiple × order × rpm / 60, to the nearest millionth of a Hz.
+  spec tenths = @multiple * @order.units * rpm.units * 10_000_000 / (60 * 1000 * 1_000_000_000_000)
+  claim result.units == (tenths + 5) / 10
 
-  Hz.units(Int(i128(@multiple) * @order.units * rpm.units / units_per_microhertz))
+  // Rounding down would put a third of 15 Hz just under 5, and out of reach of a peak at the edge.
+  product = i128(@multiple) * @order.units * rpm.units
+  Hz.units(Int((product + units_per_microhertz / 2) / units_per_microhertz))
 }
 
 pub proof fn frequency_scales_with_speed(tone: Tone, slow: Rpm, fast: Rpm, factor: Int) {
   require factor >= 1, fast.units == factor * slow.units
-  claim 0 <= tone.frequency_at(fast).units - factor * tone.frequency_at(slow).units < factor
+
+  spec error = tone.frequency_at(fast).units - factor * tone.frequency_at(slow).units
+  claim -factor <= 2 * error <= factor
 }
 
 // How one reading was taken.

@@ -38,5 +38,5 @@ test "two tones of one component aren't ambiguous" {
 
 test "the largest numbers don't overflow" {
   tone = Tone { component: 0, source: :mesh, order: 100_000, multiple: 100 }
-  expect tone.frequency_at(100_000) == 16_666_666_666.666666
+  expect tone.frequency_at(100_000) == 16_666_666_666.666667
 }

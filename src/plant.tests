@@ -39,10 +39,10 @@ test "speeds carry through a gear train, to a second stage and to its bearing" {
       .replace(`"shaft": "motor"`, `"shaft": "idler"`)
   )
   expect fundamentals(plant.drives[0])[2..6] == [
-    "idler rotation 10.952380",
+    "idler rotation 10.952381",
     "girth gear tooth mesh 230.000000",
     "second tooth mesh 230.000000",
-    "bearing outer race 78.857142",
+    "bearing outer race 78.857143",
   ]
 }
 
@@ -160,8 +160,8 @@ test "any gear train gives the tones that exact fractions do, to a billionth" (t
     tones = exact.tones_in(drive)
     expect tones.map(tone => Int(tone.multiple)) == List.filled_by(multiples, at => at + 1)
     for tone in tones {
-      error = i128(tone.order.units) * exact.under - i128(exact.over) * 1_000_000_000
-      expect -exact.under <= error <= exact.under
+      error = i128(tone.order.units) * exact.under - i128(exact.over) * 1_000_000_000_000
+      expect -1000 * exact.under <= error <= 1000 * exact.under
     }
   }
 }

@@ -10,10 +10,12 @@ pub type MeasuredHz = Hz where 0 <= it <= 1_000_000
 pub type PerMinute = Decimal(3)
 pub type Rpm = PerMinute where 0 <= it <= 100_000
 
-pub type Ratio = Decimal(9)
+// With this many places, rounding an order moves no frequency by a tenth of a Hz's last place, at
+// any speed or multiple.
+pub type Ratio = Decimal(12)
 
 // A frequency as a multiple of the drive's recorded speed.
-pub type Order = Ratio where 0 < it <= 100_000
+pub type Order = Ratio where 0.000000001 <= it <= 100_000
 
 // 1 for a fundamental frequency, 2 for twice that, and so on.
 pub type Multiple = Int where 1 <= it <= 100
