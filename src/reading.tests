@@ -94,3 +94,8 @@ test "damage never causes a panic" (at: u8, removed: u8, inserted: List<u8>) {
   end = min(start + removed % 8, file.size)
   _ = parse(concat([file.bytes[..start], inserted, file.bytes[end..]])) catch _ {}
 }
+
+test "a long title, or a note with commas or quotes, is ignored" {
+  above = each("Informe\n".repeat(20), "Fecha: lunes, 3 de marzo\n".repeat(12), "nota;eje de 6\"\n")
+  expect parse(above + file.replace(",", ";").replace(".", ",")) == expected
+}
