@@ -99,3 +99,36 @@ test "a long title, or a note with commas or quotes, is ignored" {
   above = each("Informe\n".repeat(20), "Fecha: lunes, 3 de marzo\n".repeat(12), "nota;eje de 6\"\n")
   expect parse(above + file.replace(",", ";").replace(".", ",")) == expected
 }
+
+const notes = [
+  "Informe",
+  "",
+  "a, b",
+  "a; b; c",
+  "a\tb",
+  "a|b",
+  "hz; mm_s, peak",
+  `eje de 6"`,
+  `"SAG" 1`,
+  `a, "b"`,
+  `a; "b"`,
+  "\"two\nlines\"",
+]
+
+// A note that's written `times` times, above one of the rows of the header.
+data Note { which: u8, times: Int where 1 <= it <= 30, above: Int where 0 <= it < 10 }
+type Notes = List<Note> where it.size <= 6
+
+test "no other rows above the spectrum change what's read" (added: Notes) {
+  (separator, point) = each((",", "."), (";", ","), ("\t", "."), ("|", "."))
+  var rows = file.lines().map(row => row.replace(",", separator).replace(".", point))
+  if each(false, true) {
+    rows = rows.map(row => "\"{row.replace(separator, "\"{separator}\"")}\"")
+  }
+
+  for note in added {
+    rows[note.above] = "{notes[note.which % notes.size]}\n".repeat(note.times) + rows[note.above]
+  }
+
+  expect parse(rows.join(each("\n", "\r\n"))) == expected
+}
