@@ -40,6 +40,8 @@
   spectrum is flat while the drive runs steadily, or its lines are over 1.5 resolutions apart.
 - Readings with the same sensor, time, speeds, load, resolution and spectrum are copies. The first by
   file name stands, and the others are unreadable. `peaks` sees one file, so it can't tell.
+- A reading's separator is the one in its `hz,mm_s` row: a comma, a semicolon, a tab or a bar. Other
+  rows may have stray quotes, but a cell that opens with one has to close it.
 - A number with a point, in a file with semicolons, is unreadable, since 1.200 may mean 1200.
 - Values are refused above 100,000 rpm, 1,000,000 Hz, 10,000 mm/s or 1000% load, and rounded to 3, 6,
   4 and 2 decimal places. At most 100 multiples are matched.

@@ -36,9 +36,13 @@ pub fn parse(contents: [u8]) -> Reading {
 }
 
 fn parse_text(text: Str) -> Reading {
-  separator = csv.guess_separator(text)
+  separator = find_separator(text) else fail no_spectrum()
   style = if separator == ';' { NumberStyle.decimal_comma } else { NumberStyle.decimal_point }
-  var rows = csv.reader(text, separator)
+
+  // A note may have a quote in it, as in 6" shaft.
+  repaired =
+    csv.repair(text, separator, csv.Leniency { quotes: :allow_stray, trim_around_quotes: true })
+  var rows = csv.reader(repaired, separator)
   {
     fields = read_fields(edit rows, style)
     read_reading(fields, edit rows)
@@ -46,6 +50,25 @@ fn parse_text(text: Str) -> Reading {
     fail Unreadable { reason: "{e}" }
   }
 }
+
+const separators: List<csv.Separator> = [',', ';', '\t', '|']
+const padding = ascii_set(" \t\r\"")
+
+// The spectrum's heading decides, since the rows above it may hold anything.
+fn find_separator(text: Str) -> csv.Separator? {
+  for line in text.split('\n') {
+    for separator in separators {
+      (left, right) = line.cut(separator)
+      if left.trim_chars(padding) == "hz" and right?.trim_chars(padding) == "mm_s" {
+        return separator
+      }
+    }
+  }
+
+  none
+}
+
+fn no_spectrum() -> Unreadable { Unreadable { reason: "there's no spectrum under hz,mm_s" } }
 
 type NumberStyle = decimal_point | decimal_comma
 
@@ -76,7 +99,7 @@ fn read_fields(edit rows: csv.Reader, style: NumberStyle) -> Fields {
     fields.rows.push(rows.row)
   }
 
-  fail Unreadable { reason: "there's no spectrum under hz,mm_s" }
+  fail no_spectrum()
 }
 
 fn Fields.text(self, name: Str) -> Text {
