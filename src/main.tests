@@ -461,3 +461,12 @@ test "a peak exactly one resolution from a geared shaft's frequency fits it too"
       == "5.500  8.000  ambiguous  mill: 1x rotation at 5.000; bearing: 1x cage at 6.000"
   })
 }
+
+test "a dead sensor with an offset doesn't pass for a quiet machine" with scenarios {
+  with_mill(() => {
+    write_file("in/a.csv", Sample { peaks: [(0.5, 0.3), (1.0, 0.15)] }.file())
+    listed = run_command("list plant.json in").stdout
+    expect not listed.contains("Measured, with no peak")
+    expect listed.contains("1 reading: 0 used, 0 stopped, 0 unsteady, 1 unreadable")
+  })
+}
