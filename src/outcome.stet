@@ -43,6 +43,12 @@ pub fn of_file(contents: [u8], site: Plant, now: Moment) -> Outcome {
       and any drive in site.drives { drive.sensors.has(parsed.header.sensor) }
   }
 
+  // A running drive always gives crests, if only from noise. A spectrum with none vouches for
+  // nothing.
+  claim if result is :used(_) {
+    reading.parse(contents) returns parsed and spectrum.shows_a_crest(parsed.lines)
+  }
+
   parsed = reading.parse(contents) catch e { return :unreadable(e.reason) }
   sensor = parsed.header.sensor
   drive = site.drive_with(sensor) else return :unreadable("the plant has no sensor named {sensor}")

@@ -32,6 +32,12 @@ pub spec fn is_crest(lines: [Line], first: Int, last: Int) -> Bool {
     and every at in first..=last { lines[at].strength == lines[first].strength }
 }
 
+pub spec fn shows_a_crest(lines: [Line]) -> Bool {
+  any first in 0..lines.size {
+    any last in 0..lines.size { is_crest(lines, first, last) }
+  }
+}
+
 // The numbers are those of NOTES.md, so that a slip in a constant above is noticed.
 spec fn is_prominent(lines: [Line], at: Int, thresholds: Thresholds) -> Bool {
   line = lines.get(at) else return false
