@@ -37,7 +37,8 @@
 - Any component of a drive can cause a peak at any of its sensors. A pair of gears is one component.
 - A damaged file is unreadable whatever its speed. After that, stopped comes before unsteady.
 - A reading is also unreadable if its sensor is unknown, its time is over a day in the future, its
-  spectrum is flat while the drive runs steadily, or its lines are over 1.5 resolutions apart.
+  spectrum has no crest at all while the drive runs steadily, or its lines are over 1.5 resolutions
+  apart.
 - Readings with the same sensor, time, speeds, load, resolution and spectrum are copies. The first by
   file name stands, and the others are unreadable. `peaks` sees one file, so it can't tell.
 - A reading's separator is the one in its `hz,mm_s` row: a comma, a semicolon, a tab or a bar. Other

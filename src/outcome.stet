@@ -61,13 +61,13 @@ pub spec fn Outcome.is_outcome_of(self, parsed: Reading, drive: Drive, settings:
   is_running = speed.mean >= drive.stopped_below
   swing = speed.high.units - speed.low.units
   is_steady = swing * 100 * 100 <= speed.mean.units * settings.max_speed_swing_percent.units
-  is_flat = every line in parsed.lines { line.strength == parsed.lines[0].strength }
+  is_live = spectrum.shows_a_crest(parsed.lines)
   match self {
     :stopped(header) => not is_running and header == parsed.header
     :unsteady(header) => is_running and not is_steady and header == parsed.header
-    :unreadable(_) => is_running and is_steady and is_flat
+    :unreadable(_) => is_running and is_steady and not is_live
     :used(analysis) =>
-      is_running and is_steady and not is_flat and analysis.is_analysis_of(parsed, drive, settings)
+      is_running and is_steady and is_live and analysis.is_analysis_of(parsed, drive, settings)
   }
 }
 
@@ -79,8 +79,9 @@ fn of_reading(parsed: Reading, drive: Drive, settings: Settings) -> Outcome {
     return :unsteady(parsed.header)
   }
 
-  if not has_signal(parsed.lines) {
-    return :unreadable("the spectrum is flat, though the drive was running")
+  // A dead or unplugged sensor mustn't pass for a healthy machine.
+  if not spectrum.has_crest(parsed.lines) {
+    return :unreadable("the spectrum has no crest, though the drive was running")
   }
 
   :used(analyze(parsed, drive, settings))
@@ -91,9 +92,6 @@ fn is_stopped(speed: Speed, stopped_below: RunningRpm) -> Bool { speed.mean < st
 fn swings_too_far(speed: Speed, allowed: Tolerance) -> Bool {
   (speed.high - speed.low).units * 10_000 > speed.mean.units * allowed.units
 }
-
-// A dead or unplugged sensor gives a flat spectrum, which mustn't pass for a healthy machine.
-fn has_signal(lines: [Line]) -> Bool { lines.any(line => line.strength != lines[0].strength) }
 
 // No peak is dropped, and everything is matched at this reading's own speed and resolution.
 pub spec fn Analysis.is_analysis_of(

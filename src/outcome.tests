@@ -26,7 +26,7 @@ test "a speed that swings by more than 1% is unsteady" {
 
 test "a dead sensor, an unknown one, a broken clock and a damaged file are unreadable" {
   expect outcome_of(Sample { peaks: [], top_hz: each(0, 120) })
-    == :unreadable("the spectrum is flat, though the drive was running")
+    == :unreadable("the spectrum has no crest, though the drive was running")
   expect outcome_of(Sample { sensor: "C" }) == :unreadable("the plant has no sensor named C")
   expect outcome_of(Sample { date: "2025-06-17" }) == :unreadable("its time is in the future")
   expect outcome_of(Sample { date: "2025-06-16" }) is :used(_)

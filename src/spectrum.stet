@@ -93,6 +93,12 @@ pub fn find_peaks(lines: [Line], thresholds: Thresholds) -> List<Line> {
   peaks
 }
 
+pub fn has_crest(lines: [Line]) -> Bool {
+  claim result == shows_a_crest(lines)
+
+  not find_peaks(lines, Thresholds { least: 0.0001, always: 0.0001 }).is_empty()
+}
+
 // The spectrum rises at `start`, and stays level until just before `end`.
 spec fn rises_to_level(lines: [Line], start: Int, end: Int) -> Bool {
   0 < start < end <= lines.size
