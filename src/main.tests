@@ -470,3 +470,14 @@ test "a dead sensor with an offset doesn't pass for a quiet machine" with scenar
     expect listed.contains("1 reading: 0 used, 0 stopped, 0 unsteady, 1 unreadable")
   })
 }
+
+test "a peak that's at its alert level but under min_peak isn't shown as falling" with scenarios {
+  with_mill(() => {
+    write_file("plant.json", plant_json.replace(`"multiples": 3`, `"min_peak": 1.5`))
+    write_file("in/a.csv", Sample { date: "2025-03-05", peaks: [(72.0, 0.3)] }.file())
+    write_file("in/b.csv", Sample { peaks: [(72.0, 1.2)] }.file())
+    listed = run_command("list plant.json in").stdout
+    expect listed.contains("1  alert   1.20  SAG 1, bearing  72.000  1.200     +0%  b.csv")
+    expect listed.contains("+0% from under 1.500 mm/s")
+  })
+}
