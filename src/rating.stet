@@ -21,6 +21,12 @@ pub fn growth_base(baseline: Strength, settings: Settings) -> Level {
 // Returns the growth in whole percent, rounded toward zero.
 pub fn growth_percent(strength: Strength, baseline: Strength, settings: Settings) -> Int {
   claim if strength <= baseline { result <= 0 }
+  claim if strength >= baseline { result >= 0 }
+
+  // Clear of the noise, it's the true percentage.
+  claim if baseline >= settings.min_peak {
+    result == 100 * (strength.units - baseline.units) / baseline.units
+  }
 
   // The percentage that's shown agrees with the grade.
   claim (result >= settings.growing_percent)
