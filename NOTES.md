@@ -47,7 +47,8 @@
 - Values are refused above 100,000 rpm, 1,000,000 Hz, 10,000 mm/s or 1000% load, and rounded to 3, 6,
   4 and 2 decimal places. At most 100 multiples are matched.
 - A reading's week goes by the date as written in its file. An unreadable file belongs to no week.
-- Growth is measured from no lower than `min_peak`. One comparable reading is enough.
+- Growth is measured from no lower than `min_peak`, and is +0% if a peak and its baseline are both
+  under that. One comparable reading is enough.
 - A frequency that no comparable reading covered is left out of a peak's baseline. If that leaves
   none, growth is "unknown", and the peak is rated by severity alone.
 - A citation names its component's nearest frequency, though the median that it gives may be that of

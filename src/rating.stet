@@ -33,6 +33,9 @@ pub fn growth_percent(strength: Strength, baseline: Strength, settings: Settings
     == (100 * strength.units
       >= (100 + settings.growing_percent) * max(baseline, settings.min_peak).units)
 
+  // A peak can be under the least peak if an alert level is, and that mustn't look like a fall.
+  if max(strength, baseline) < settings.min_peak { return 0 }
+
   base = growth_base(baseline, settings)
   100 * (strength - base).units / base.units
 }
