@@ -26,7 +26,13 @@ pub fn Finding.is_ambiguous(self) -> Bool { @peak.fit.verdict is :ambiguous }
 // Of two findings with the same rating, the one that's sure of its component goes first.
 fn Finding.key(self) -> ((Int, Int), Bool) { (@rating.key(), not @is_ambiguous()) }
 
-fn Finding.is_worse_than(self, other: Finding) -> Bool { @key() > other.key() }
+fn Finding.is_worse_than(self, other: Finding) -> Bool {
+  claim if @rating == other.rating {
+    result == (@peak.fit.verdict is not :ambiguous and other.peak.fit.verdict is :ambiguous)
+  }
+
+  @key() > other.key()
+}
 
 // `drive` is a position in the plant, and `component` is one in that drive. `others` has the worst
 // finding of each other tone at each sensor, worst first.

@@ -106,6 +106,18 @@ pub proof fn more_growth_never_rates_lower(
   claim rate(strength, high, limits, settings).key() <= rate(strength, low, limits, settings).key()
 }
 
+// The list's claims and its code both go by `key`, so this says what that order means.
+pub proof fn grade_then_score_decides(a: Rating, b: Rating) {
+  spec is_worse_grade = match a.grade {
+    :danger => b.grade is :alert | :growing | :normal
+    :alert => b.grade is :growing | :normal
+    :growing => b.grade is :normal
+    :normal => false
+  }
+
+  claim (a.key() > b.key()) == (is_worse_grade or (a.grade == b.grade and a.score > b.score))
+}
+
 pub proof fn danger_outranks_all_else(a: Rating, b: Rating) {
   require a.grade is :danger, b.grade is not :danger
   claim a.key() > b.key()
