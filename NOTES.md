@@ -8,8 +8,22 @@
   worse. Is that what's meant?
 - Rule 5 is kept for peaks, but wear can also raise the noise floor. Below the drive's lowest alert
   level, a crest that no longer stands out isn't a peak. So a bearing that's `growing` at 0.6 mm/s
-  leaves the list at 0.7 if the floor has risen to 0.2, though it is worse. Should a rising floor be
-  listed too? For now it isn't, since the spec ranks by peaks.
+  is "Measured, with no peak" at 0.7 if the floor has risen to 0.2. So is one at its danger level, if
+  its line is on the side of a stronger crest that's over a resolution away. Should a component be
+  listed by the strength at its frequencies too? For now it isn't, since the spec ranks by peaks.
+- Any sensor of a drive counts as measuring all of its components. So if the sensor that showed a
+  bearing in danger goes silent, and one far from it doesn't, the bearing is "Measured, with no peak".
+  The silent sensor is named. For rule 7, should the plant file say which sensors hear which parts?
+- A dead sensor that still gives a little noise counts as measuring too. Is there a strength that a
+  running mill always passes, below which a reading should be unreadable?
+- With no `--week`, one reading just after midnight on Monday starts a new list, and Sunday's danger
+  isn't on it. Should the default be the last whole week, or the last seven days?
+- Readings are compared whatever their resolutions. A coarse one takes nearby peaks into a baseline,
+  so a bearing that went from 0.2 to 0.8 mm/s, beside a steady 2.0, can show -60%. Should compared
+  readings have the same resolution? Growth would then be unknown just after a change of instrument.
+- A file that's cut inside its last number is read with the digits that are left. That line is never
+  a peak, but it decides whether the one before it is. Do the instruments always end a file with a
+  line break? If so, a file without one could be refused.
 
 ## Rules that must always hold
 1. Expected frequencies always scale with the speed recorded for that reading.
@@ -40,7 +54,10 @@
   spectrum has no crest at all while the drive runs steadily, or its lines are over 1.5 resolutions
   apart.
 - Readings with the same sensor, time, speeds, load, resolution and spectrum are copies. The first by
-  file name stands, and the others are unreadable. `peaks` sees one file, so it can't tell.
+  file name stands, and the others are unreadable. `peaks` sees one file, so it can't tell. A
+  corrected export isn't a copy, so the wrong one counts until it's removed.
+- Spectra that share a sensor's name share its history, so each axis needs a name of its own.
+- Each file is read whole, so a large archive in the folder takes a few times its size in memory.
 - A reading's separator is the one in its `hz,mm_s` row: a comma, a semicolon, a tab or a bar. Other
   rows may have stray quotes, but a cell that opens with one has to close it.
 - A number with a point, in a file with semicolons, is unreadable, since 1.200 may mean 1200.

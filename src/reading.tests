@@ -75,8 +75,14 @@ test "a damaged spectrum is refused" {
   expect refusal(file.replace("\n0.5,2", "")) == "the spectrum has 2 lines, and not 3"
 }
 
-test "a file that's cut short anywhere is refused" {
+test "a file that's cut short anywhere before its last number is refused" {
   expect parse(file.bytes[..each(0..file.size)]) fails Unreadable { .. }
+}
+
+// NOTES.md has an open question about this.
+test "a file that's cut inside its last number passes for a whole one" {
+  whole = file + ".75\n"
+  expect parse(whole.bytes[..file.size + 2]).lines.last()?.strength == 2.7
 }
 
 test "times at the ends of the calendar keep their dates" {

@@ -2,6 +2,7 @@
 import time
 import ./fixtures { Sample, plant_json, surveyed }
 import ./model { Evidence, Part, Taken }
+import ./outcome
 
 fn page_for(all: [Taken]) -> Text { write(model.entries_of(all), model.two_drives(), model.week) }
 
@@ -83,4 +84,42 @@ test "a peak that fits three components names the other two for each" {
 test "the latest week goes by the readings' dates, and not by their files' order" {
   entries = surveyed(["2025-03-04", "2025-03-23", "2025-03-12"].map(date => Sample { date }))
   expect latest_week(entries)?.monday == time.Date { year: 2025, month: 3, day: 17 }
+}
+
+// The rest of these tests show what the list does in the cases that NOTES.md asks about.
+
+fn latest_page(samples: [Sample]) -> Text {
+  entries = surveyed(samples)
+  write(entries, plant.parse(plant_json), latest_week(entries) else panic("a sample has a date"))
+}
+
+test "a dangerous line on the side of a stronger peak is no peak" {
+  page = latest_page([Sample { peaks: [(72.0, 3.0), (72.5, 3.2), (73.0, 3.4)] }])
+  expect section(page, "Measured, with no peak").has("SAG 1, bearing")
+  expect section(page, "Peaks that fit no component").has("3.400 mm/s at 73.000 Hz")
+}
+
+test "one reading from another sensor starts a new week, and speaks for the whole drive" {
+  page = latest_page([
+    Sample { date: "2025-03-16", peaks: [(72.0, 5.0)] },
+    Sample { date: "2025-03-17", time: "00:10:00-03:00", sensor: "B" },
+  ])
+  expect section(page, "Measured, with no peak").has("SAG 1, bearing")
+  expect section(page, "Sensors with no used reading") == ["A: the last was on 2025-03-16"]
+}
+
+test "a dead sensor that gives a little noise counts as measuring" {
+  page = latest_page([Sample { peaks: [(50.0, 0.0101)] }])
+  expect section(page, "Measured, with no peak").has("SAG 1, bearing")
+}
+
+test "a coarser reading in the past takes a neighbor into the baseline" {
+  site = plant.parse(plant_json)
+  before = Sample { date: "2025-03-05", peaks: [(72.0, 0.2), (74.0, 2.0)] }.file()
+  after = Sample { peaks: [(72.0, 0.8), (74.0, 2.0)] }.file()
+  (resolution, shown) = each(("0.5", "+300%"), ("2", "-60%"))
+  entries = [before.replace("resolution_hz,0.5", "resolution_hz,{resolution}"), after].map(
+    file => Entry { name: "a.csv", outcome: outcome.of_file(file, site, fixtures.now) }
+  )
+  expect section(write(entries, site, model.week), "Rank ")[0].ends_with("0.800 {shown} a.csv")
 }
