@@ -87,12 +87,14 @@ Proved, for every input on which the program doesn't stop with a panic:
   gives. Decoding the file, with its settings and defaults, is only tested.
 - A driven shaft's speed is its driver's times the ratio of their teeth, in floating point. Turning
   those speeds into expected frequencies is only tested, against exact fractions.
-- An expected frequency is in proportion to the speed, to a millionth of a Hz.
+- An expected frequency is in proportion to the speed, to the nearest millionth of a Hz.
 
 **A reading**
 - A file that parses is judged by its own sensor's drive, and is "stopped" or "unsteady" by the limits
-  above. The four counts add up to the number of readings. Of two copies of a reading, only the first
-  stands. Listing and parsing the files, and refusing a time in the future, are only tested.
+  above. It's never used if its spectrum has no crest at all. The four counts add up to the
+  number of readings. Listing and parsing the files, and refusing a time in the future, are only tested.
+- A file is set aside as a copy exactly when an earlier one has the same sensor, time, speeds, load,
+  resolution and checksum of its spectrum. That the checksum tells spectra apart is only tested.
 - The peaks are exactly the crests that NOTES.md describes, and none is dropped before matching.
 - A peak is matched to every expected frequency of that drive within the resolution, and to no other,
   at the reading's own speed and resolution. It's marked ambiguous exactly when those frequencies
@@ -109,7 +111,8 @@ Proved, for every input on which the program doesn't stop with a panic:
   beside the worst, and which frequency a citation names, are only tested.
 - A peak has one baseline wherever it's cited: the highest median of the frequencies that it fits,
   over the earlier readings from the same sensor under similar load. A peak that's no stronger than
-  one of those medians is never graded `growing`, and its growth is never above 0%.
+  one of those medians is never graded `growing`, and its growth is never above 0%. One that's no
+  weaker than its baseline never shows growth below 0%.
 - The order is by grade, score, certainty and then the plant file, so a component graded danger is
   below no other grade.
 - If only the week's readings change, and none of a component's peaks weakens or is lost, it stays
@@ -122,4 +125,4 @@ The proofs stop before the wording, and don't cover how main passes the files fr
 next. So all that's printed is only tested, as are choosing the week and the peaks that fit no
 component. Drawn readings from two drives are checked against a plain model, in src/model.tests, as
 far as the printed rows. The tests use made-up spectra, and none from a real mill. On four cores, a
-year of hourly readings from three sensors (26,280 files, 2.4 GB) took 12 s and 42 MB.
+year of hourly readings from three sensors (26,280 files, 2.4 GB) took 6 s and 47 MB.
