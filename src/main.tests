@@ -481,3 +481,76 @@ test "a peak that's at its alert level but under min_peak isn't shown as falling
     expect listed.contains("+0% from under 1.500 mm/s")
   })
 }
+
+// At 600 rpm, this shaft turns at 10 Hz, and the bearing's races are at 12 and 14.
+fn sensors_json(sensors: [Text]) -> Text {
+  """
+    \{
+      "settings": \{"multiples": 2},
+      "drives": [\{
+        "name": "SAG 1",
+        "stopped_below_rpm": 50,
+        "sensors": ["{sensors.join(`", "`)}"],
+        "shafts": [\{"name": "pinion shaft"}],
+        "bearings": [
+          \{"name": "pinion bearing", "shaft": "pinion shaft", "outer_race": 1.2, "inner_race": 1.4}
+        ]
+      }]
+    }
+    """
+}
+
+fn with_sensors(sensors: [Text], scene: fn()) {
+  scenarios.run(main, autostart: false, files: [("plant.json", sensors_json(sensors))], scene)
+}
+
+// A narrow reading from a day in June 2025. `raised` has the lines that are above its floor.
+data Band {
+  sensor: Text = "P",
+  day: Int,
+  rpm: Int = 600,
+  from_hz: F64 = 9.0,
+  resolution: F64 = 0.5,
+  lines: Int = 13,
+  floor: F64 = 0.02,
+  raised: List<(F64, F64)> = [],
+}
+
+fn Band.write(self) {
+  var file = "sensor,{@sensor}\ntime,2025-06-{@day}T08:00:00-04:00\n"
+  file.add("rpm,{@rpm}\nrpm_min,{@rpm}\nrpm_max,{@rpm}\nload_percent,80\n")
+  file.add("resolution_hz,{@resolution}\nlines,{@lines}\nhz,mm_s\n")
+  for at in 0..@lines {
+    hz = @from_hz + F64(at) * @resolution
+    file.add("{hz},{@raised.first_where(line => line.0 == hz)?.1 else @floor}\n")
+  }
+
+  write_file("in/{@sensor.lower_ascii()}06{@day}.csv", file)
+}
+
+test "one sensor doesn't vouch for a drive whose other sensor is silent" with scenarios {
+  with_sensors(["P", "G"], () => {
+    Band { day: 18, raised: [(12.0, 4.0)] }.write()
+    Band { sensor: "G", day: 25, raised: [(10.0, 0.9)] }.write()
+    expect run_command("list plant.json in") == CommandResult {
+      stdout: """
+        Watch list for the week of Monday 2025-06-23
+
+        Rank  Grade   Score  Component                Hz   mm/s   Growth  Reading
+           1  normal   0.20  SAG 1, pinion shaft  10.000  0.900  unknown  g0625.csv
+
+        Not measured this week
+          SAG 1, pinion shaft: no used reading from P
+          SAG 1, pinion bearing: no used reading from P
+
+        Sensors with no used reading this week
+          P: the last was on 2025-06-18
+
+        Readings
+          This week: 1 used, 0 stopped, 0 unsteady
+          In all, 2 readings: 2 used, 0 stopped, 0 unsteady, 0 unreadable
+
+        """,
+    }
+  })
+}
