@@ -65,6 +65,14 @@ spec fn is_missed(
   }
 }
 
+spec fn is_silent(sensor: Str, entries: [Entry], week: Week) -> Bool {
+  every entry in entries {
+    if entry.outcome is :used(analysis) and analysis.header.sensor == sensor {
+      not week.has(analysis.header.date)
+    }
+  }
+}
+
 spec fn is_seen_by(tone: Int, sensors: [SensorWeek]) -> Bool {
   any sensor in sensors {
     any each in sensor.used { each.analysis.strengths.get(tone) is some(some(_)) }
@@ -135,6 +143,13 @@ pub fn coverage(
         and every seen: Sighting {
           if seen.is_in(entries, own, week) { own.tones[seen.tone].component != component }
         }
+    }
+  }
+
+  // Any of the sensors may be the only one that hears a component, so none may be missing.
+  claim every item in result {
+    if item is :ranked | :quiet {
+      every sensor in own.sensors { not is_silent(sensor, entries, week) }
     }
   }
 
