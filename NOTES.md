@@ -11,9 +11,6 @@
   is "Measured, with no peak" at 0.7 if the floor has risen to 0.2. So is one at its danger level, if
   its line is on the side of a stronger crest that's over a resolution away. Should a component be
   listed by the strength at its frequencies too? For now it isn't, since the spec ranks by peaks.
-- Any sensor of a drive counts as measuring all of its components. So if the sensor that showed a
-  bearing in danger goes silent, and one far from it doesn't, the bearing is "Measured, with no peak".
-  The silent sensor is named. For rule 7, should the plant file say which sensors hear which parts?
 - A dead sensor that still gives a little noise counts as measuring too. Is there a strength that a
   running mill always passes, below which a reading should be unreadable?
 - With no `--week`, one reading just after midnight on Monday starts a new list, and Sunday's danger
@@ -34,7 +31,8 @@
 5. A component at its danger level is never ranked below one that isn't, and getting worse never
    moves a component down the list (see the open questions).
 6. Every ranked component cites peaks that are really in this week's used readings.
-7. A component that wasn't measured is never passed off as healthy.
+7. A component that wasn't measured is never passed off as healthy. It's "Measured, with no peak"
+   only if every sensor of its drive had a used reading that week.
 8. One peak shows the same growth wherever it's cited.
 9. A peak that's no stronger than the median at one of the frequencies that it fits never shows
    growth above zero.
@@ -48,7 +46,8 @@
 - Sidebands and electrical frequencies aren't matched. They show as unmatched, or count against a
   component that they happen to fit.
 - Compared readings needn't have a similar speed, so running much faster can look like growth.
-- Any component of a drive can cause a peak at any of its sensors. A pair of gears is one component.
+- Any component of a drive can cause a peak at any of its sensors, and the plant file doesn't say
+  which sensor hears which part. A pair of gears is one component.
 - A damaged file is unreadable whatever its speed. After that, stopped comes before unsteady.
 - A reading is also unreadable if its sensor is unknown, its time is over a day in the future, its
   spectrum has no crest at all while the drive runs steadily, or its lines are over 1.5 resolutions
@@ -75,4 +74,5 @@
   expected frequency. A normal one cites its worst.
 - Each sensor shows up to five unmatched peaks, from the week's reading that has the strongest.
 - A component is "not measured" if one of its fundamental frequencies was outside all of the week's
-  used spectra. It can be ranked as well, by the peaks that were seen.
+  used spectra. Otherwise it is if any sensor of its drive had no used reading that week, and its
+  line names those sensors in the plant file's order. It can be ranked as well, by the peaks seen.

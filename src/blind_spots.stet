@@ -28,6 +28,7 @@ spec fn SensorWeek.is_from(self, entries: [Entry], week: Week) -> Bool {
 
 pub fn SensorWeek.of(sensor: Str, entries: [Entry], week: Week) -> SensorWeek {
   claim result.sensor == sensor and result.is_from(entries, week)
+  claim result.used.is_empty() == is_silent(sensor, entries, week)
 
   all = survey.used_from(entries, sensor)
   SensorWeek {
@@ -73,6 +74,12 @@ spec fn is_silent(sensor: Str, entries: [Entry], week: Week) -> Bool {
   }
 }
 
+fn silent_sensors(drive: Drive, entries: [Entry], week: Week) -> List<Text> {
+  claim result == drive.sensors.filter(sensor => is_silent(sensor, entries, week))
+
+  drive.sensors.filter(sensor => SensorWeek.of(sensor, entries, week).used.is_empty())
+}
+
 spec fn is_seen_by(tone: Int, sensors: [SensorWeek]) -> Bool {
   any sensor in sensors {
     any each in sensor.used { each.analysis.strengths.get(tone) is some(some(_)) }
@@ -102,8 +109,8 @@ fn unmeasured(drive: Drive, component: Size, sensors: [SensorWeek]) -> List<Sour
 }
 
 // What the list says of a component, besides any rank. One that's partly measured may be ranked
-// too.
-pub type Coverage = not_measured(List<Source>) | ranked | quiet
+// too. It's `unheard` if its frequencies were covered, but these sensors of its drive were silent.
+pub type Coverage = not_measured(List<Source>) | unheard(List<Text>) | ranked | quiet
 
 // Returns an item for each of a drive's components.
 pub fn coverage(
@@ -129,6 +136,8 @@ pub fn coverage(
   claim every component, item in result {
     match item {
       :not_measured(sources) => not sources.is_empty()
+      :unheard(names) => not names.is_empty()
+        and names == own.sensors.filter(sensor => is_silent(sensor, entries, week))
       :ranked => any standing in standings { standing.place() == (drive_at, component) }
       :quiet => every standing in standings { standing.place() != (drive_at, component) }
     }
@@ -159,10 +168,13 @@ pub fn coverage(
     is_seen_by(at, sensors) == is_measured(at, drive, entries, week)
   }
 
+  silent = silent_sensors(drive, entries, week)
   List.filled_by(drive.components.size, component => {
     missed = unmeasured(drive, component, sensors)
     if not missed.is_empty() {
       :not_measured(missed)
+    } else if not silent.is_empty() {
+      :unheard(silent)
     } else if standings.any(ranked => ranked.drive == drive_at and ranked.component == component) {
       :ranked
     } else {

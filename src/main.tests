@@ -136,13 +136,13 @@ test "list ranks the latest week, cites its peaks and says what it couldn't see"
             0.700 mm/s at 50.000 Hz
 
         Not measured this week
+          SAG 1, motor: no used reading from B
+          SAG 1, mill: no used reading from B
           SAG 1, girth gear: tooth mesh
+          SAG 1, bearing: no used reading from B
 
         Sensors with no used reading this week
           B: none earlier either
-
-        Measured, with no peak
-          SAG 1, mill
 
         Readings
           This week: 1 used, 1 stopped, 0 unsteady
@@ -465,9 +465,10 @@ test "a peak exactly one resolution from a geared shaft's frequency fits it too"
 test "a dead sensor with an offset doesn't pass for a quiet machine" with scenarios {
   with_mill(() => {
     write_file("in/a.csv", Sample { peaks: [(0.5, 0.3), (1.0, 0.15)] }.file())
+    write_file("in/b.csv", Sample { sensor: "B" }.file())
     listed = run_command("list plant.json in").stdout
     expect not listed.contains("Measured, with no peak")
-    expect listed.contains("1 reading: 0 used, 0 stopped, 0 unsteady, 1 unreadable")
+    expect listed.contains("2 readings: 1 used, 0 stopped, 0 unsteady, 1 unreadable")
   })
 }
 
@@ -552,5 +553,14 @@ test "one sensor doesn't vouch for a drive whose other sensor is silent" with sc
 
         """,
     }
+  })
+}
+
+test "silent sensors are named in the plant file's order" with scenarios {
+  with_sensors(["Q", "P", "G"], () => {
+    Band { day: 25, raised: [(12.0, 4.0)] }.write()
+    listed = run_command("list plant.json in").stdout
+    expect listed.contains("1  danger   4.00  SAG 1, pinion bearing")
+    expect listed.contains("\n  SAG 1, pinion bearing: no used reading from Q, G\n")
   })
 }

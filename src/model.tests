@@ -224,3 +224,7 @@ pub fn Part.cited_keys(self, all: [Taken]) -> List<(Int, Int, Bool)> {
 
   worst.values().sorted().reversed()
 }
+
+pub fn Part.silent_sensors(self, all: [Taken]) -> List<Text> {
+  @sensors.filter(sensor => not all.any(taken => taken.speaks_for(self) and taken.sensor == sensor))
+}

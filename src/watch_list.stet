@@ -150,6 +150,7 @@ fn Page.add_remainder(edit self, standings: [Standing], entries: [Entry], site: 
       match coverage {
         :not_measured(sources) =>
           unmeasured.push("{name}: {sources.map(source => source.label).join(", ")}")
+        :unheard(names) => unmeasured.push("{name}: no used reading from {names.join(", ")}")
         :quiet => quiet.push(name)
         :ranked => {}
       }

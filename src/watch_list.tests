@@ -54,16 +54,20 @@ test "each row shows one of its component's worst peaks, as the model rates it" 
   }
 }
 
+fn Part.why_not_measured(self, all: [Taken]) -> Text? {
+  if not @missed(all).is_empty() { return @missed(all).join(", ") }
+  if @silent_sensors(all).is_empty() { return none }
+  "no used reading from {@silent_sensors(all).join(", ")}"
+}
+
 test "the page names what wasn't measured, and calls only the rest quiet" (seed: Int) {
   all = model.draw_readings(seed)
   page = page_for(all)
   expect section(page, "Not measured this week")
-    == model.parts
-      .filter(part => not part.missed(all).is_empty())
-      .map(part => "{part.name}: {part.missed(all).join(", ")}")
+    == model.parts.filter_map(part => part.why_not_measured(all).map(why => "{part.name}: {why}"))
   expect section(page, "Measured, with no peak")
     == model.parts
-      .filter(part => part.missed(all).is_empty() and part.evidence(all).is_empty())
+      .filter(part => part.why_not_measured(all) is none and part.evidence(all).is_empty())
       .map(part => part.name)
 
   heard = all.filter(taken => taken.is_used() and 10 <= taken.day <= 16).map(taken => taken.sensor)
@@ -94,22 +98,24 @@ fn latest_page(samples: [Sample]) -> Text {
 }
 
 test "a dangerous line on the side of a stronger peak is no peak" {
-  page = latest_page([Sample { peaks: [(72.0, 3.0), (72.5, 3.2), (73.0, 3.4)] }])
+  page =
+    latest_page([Sample { peaks: [(72.0, 3.0), (72.5, 3.2), (73.0, 3.4)] }, Sample { sensor: "B" }])
   expect section(page, "Measured, with no peak").has("SAG 1, bearing")
   expect section(page, "Peaks that fit no component").has("3.400 mm/s at 73.000 Hz")
 }
 
-test "one reading from another sensor starts a new week, and speaks for the whole drive" {
+test "one reading from another sensor starts a new week, but doesn't speak for the whole drive" {
   page = latest_page([
     Sample { date: "2025-03-16", peaks: [(72.0, 5.0)] },
     Sample { date: "2025-03-17", time: "00:10:00-03:00", sensor: "B" },
   ])
-  expect section(page, "Measured, with no peak").has("SAG 1, bearing")
+  expect section(page, "Measured, with no peak").is_empty()
+  expect section(page, "Not measured this week").has("SAG 1, bearing: no used reading from A")
   expect section(page, "Sensors with no used reading") == ["A: the last was on 2025-03-16"]
 }
 
 test "a dead sensor that gives a little noise counts as measuring" {
-  page = latest_page([Sample { peaks: [(50.0, 0.0101)] }])
+  page = latest_page([Sample { peaks: [(50.0, 0.0101)] }, Sample { sensor: "B" }])
   expect section(page, "Measured, with no peak").has("SAG 1, bearing")
 }
 
