@@ -564,3 +564,71 @@ test "silent sensors are named in the plant file's order" with scenarios {
     expect listed.contains("\n  SAG 1, pinion bearing: no used reading from Q, G\n")
   })
 }
+
+test "a cut cable's noise doesn't vouch for a bearing" with scenarios {
+  with_sensors(["P", "G"], () => {
+    Band { day: 18, raised: [(12.0, 4.0)] }.write()
+    Band { day: 25, floor: 0.001, raised: [(10.5, 0.002), (12.5, 0.0099)] }.write()
+    Band { sensor: "G", day: 25, raised: [(10.5, 0.03)] }.write()
+    expect run_command("list plant.json in") == CommandResult {
+      stdout: """
+        Watch list for the week of Monday 2025-06-23
+
+        No component is ranked.
+
+        Not measured this week
+          SAG 1, pinion shaft: no used reading from P
+          SAG 1, pinion bearing: no used reading from P
+
+        Sensors with no used reading this week
+          P: the last was on 2025-06-18
+
+        Readings
+          This week: 1 used, 0 stopped, 0 unsteady
+          In all, 3 readings: 2 used, 0 stopped, 0 unsteady, 1 unreadable
+          Unreadable files may be from any week. The readings command gives the reasons.
+
+        """,
+    }
+  })
+}
+
+test "peaks says that a spectrum of faint noise is unreadable" with scenarios {
+  with_sensors(["P"], () => {
+    Band { day: 25, floor: 0.001, raised: [(10.5, 0.002), (12.5, 0.0099)] }.write()
+    expect run_command("peaks plant.json in/p0625.csv") == CommandResult {
+      stdout: "unreadable: the spectrum has no crest of 0.01 mm/s or more, "
+        + "though the drive was running\n",
+    }
+  })
+}
+
+test "a running drive's reading needs a peak, or else a crest of min_crest" with scenarios {
+  with_sensors(["P"], () => {
+    write_file(
+      "plant.json",
+      sensors_json(["P"]).replace(`"multiples"`, `"min_crest": 0.3, "multiples"`),
+    )
+    Band { day: 23, floor: 0.1, raised: [(13.0, 0.3)] }.write()
+    Band { day: 24, floor: 0.1, raised: [(13.0, 0.299)] }.write()
+    Band { day: 25, raised: [(10.0, 0.2)] }.write()
+    Band { day: 26, rpm: 0, floor: 0.001 }.write()
+    expect run_command("list plant.json in") == CommandResult {
+      stdout: """
+        Watch list for the week of Monday 2025-06-23
+
+        Rank  Grade   Score  Component                Hz   mm/s   Growth  Reading
+           1  normal   0.04  SAG 1, pinion shaft  10.000  0.200  unknown  p0625.csv
+
+        Measured, with no peak
+          SAG 1, pinion bearing
+
+        Readings
+          This week: 2 used, 1 stopped, 0 unsteady
+          In all, 4 readings: 2 used, 1 stopped, 0 unsteady, 1 unreadable
+          Unreadable files may be from any week. The readings command gives the reasons.
+
+        """,
+    }
+  })
+}
