@@ -43,10 +43,12 @@ pub fn of_file(contents: [u8], site: Plant, now: Moment) -> Outcome {
       and any drive in site.drives { drive.sensors.has(parsed.header.sensor) }
   }
 
-  // A running drive always gives crests, if only from noise. A spectrum with none vouches for
-  // nothing.
-  claim if result is :used(_) {
-    reading.parse(contents) returns parsed and spectrum.shows_a_crest(parsed.lines)
+  // A dead sensor may give faint noise, which vouches for nothing.
+  claim if result is :used(analysis) {
+    reading.parse(contents) returns parsed
+      and spectrum.shows_a_crest(parsed.lines, 0)
+      and (not analysis.peaks.is_empty()
+        or spectrum.shows_a_crest(parsed.lines, site.settings.min_crest))
   }
 
   parsed = reading.parse(contents) catch e { return :unreadable(e.reason) }
@@ -61,7 +63,7 @@ pub spec fn Outcome.is_outcome_of(self, parsed: Reading, drive: Drive, settings:
   is_running = speed.mean >= drive.stopped_below
   swing = speed.high.units - speed.low.units
   is_steady = swing * 100 * 100 <= speed.mean.units * settings.max_speed_swing_percent.units
-  is_live = spectrum.shows_a_crest(parsed.lines)
+  is_live = spectrum.shows_a_crest(parsed.lines, 0)
   match self {
     :stopped(header) => not is_running and header == parsed.header
     :unsteady(header) => is_running and not is_steady and header == parsed.header

@@ -6,6 +6,7 @@ import ./units { Level, Multiple, Order, Ratio, Rpm, Tolerance }
 pub data Settings {
   multiples: Multiple = 6,
   min_peak: Level = 0.1,
+  min_crest: Level = 0.01,
   max_speed_swing_percent: Tolerance = 1,
   similar_load_percent: Tolerance = 5,
   history_weeks: Weeks = 12,

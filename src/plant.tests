@@ -198,10 +198,11 @@ test "any gear train's frequencies are the exact ones, to the nearest millionth 
 
 test "each setting is read from the file" {
   settings = `"multiples": 2, "min_peak": 0.3, "max_speed_swing_percent": 4, `
-    + `"similar_load_percent": 7.5, "history_weeks": 9, "growing_percent": 20`
+    + `"similar_load_percent": 7.5, "history_weeks": 9, "growing_percent": 20, "min_crest": 0.05`
   expect parse(plant_json.replace(`"multiples": 3`, settings)).settings == Settings {
     multiples: 2,
     min_peak: 0.3,
+    min_crest: 0.05,
     max_speed_swing_percent: 4,
     similar_load_percent: 7.5,
     history_weeks: 9,
@@ -216,4 +217,11 @@ test "the default limits are those that README.md gives" {
     Limits { alert: 2.8, danger: 7.1 },
     Limits { alert: 1, danger: 2.8 },
   ]
+}
+
+test "min_crest has the same allowed values as min_peak" {
+  setting = each("min_peak", "min_crest")
+  expect refusal(`"multiples": 3`, "\"{setting}\": {each("0.0001", "10000")}") == "accepted"
+  expect refusal(`"multiples": 3`, "\"{setting}\": {each("0", "-1", "10000.0001")}")
+    .contains(setting)
 }

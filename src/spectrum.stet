@@ -32,9 +32,9 @@ pub spec fn is_crest(lines: [Line], first: Int, last: Int) -> Bool {
     and every at in first..=last { lines[at].strength == lines[first].strength }
 }
 
-pub spec fn shows_a_crest(lines: [Line]) -> Bool {
+pub spec fn shows_a_crest(lines: [Line], least: Strength) -> Bool {
   any first in 0..lines.size {
-    any last in 0..lines.size { is_crest(lines, first, last) }
+    any last in 0..lines.size { is_crest(lines, first, last) and lines[first].strength >= least }
   }
 }
 
@@ -94,7 +94,7 @@ pub fn find_peaks(lines: [Line], thresholds: Thresholds) -> List<Line> {
 }
 
 pub fn has_crest(lines: [Line]) -> Bool {
-  claim result == shows_a_crest(lines)
+  claim result == shows_a_crest(lines, 0)
 
   not find_peaks(lines, Thresholds { least: 0.0001, always: 0.0001 }).is_empty()
 }
