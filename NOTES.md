@@ -11,8 +11,6 @@
   is "Measured, with no peak" at 0.7 if the floor has risen to 0.2. So is one at its danger level, if
   its line is on the side of a stronger crest that's over a resolution away. Should a component be
   listed by the strength at its frequencies too? For now it isn't, since the spec ranks by peaks.
-- A dead sensor that still gives a little noise counts as measuring too. Is there a strength that a
-  running mill always passes, below which a reading should be unreadable?
 - With no `--week`, one reading just after midnight on Monday starts a new list, and Sunday's danger
   isn't on it. Should the default be the last whole week, or the last seven days?
 - Readings are compared whatever their resolutions. A coarse one takes nearby peaks into a baseline,
@@ -36,6 +34,7 @@
 8. One peak shows the same growth wherever it's cited.
 9. A peak that's no stronger than the median at one of the frequencies that it fits never shows
    growth above zero.
+10. `min_crest` never loses a peak.
 
 ## Other rules
 - A peak is a crest of at least `min_peak` that's four times the median of the 32 lines to each side.
@@ -49,9 +48,8 @@
 - Any component of a drive can cause a peak at any of its sensors, and the plant file doesn't say
   which sensor hears which part. A pair of gears is one component.
 - A damaged file is unreadable whatever its speed. After that, stopped comes before unsteady.
-- A reading is also unreadable if its sensor is unknown, its time is over a day in the future, its
-  spectrum has no crest at all while the drive runs steadily, or its lines are over 1.5 resolutions
-  apart.
+- A reading is also unreadable if its sensor is unknown, its time is over a day in the future, or
+  its lines are over 1.5 resolutions apart.
 - Readings with the same sensor, time, speeds, load, resolution and spectrum are copies. The first by
   file name stands, and the others are unreadable. `peaks` sees one file, so it can't tell. A
   corrected export isn't a copy, so the wrong one counts until it's removed.

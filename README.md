@@ -43,6 +43,7 @@ and danger are 4.5 and 7.1 for a shaft, 2.8 and 7.1 for gears, and 1 and 2.8 for
 |-|-|-|
 | `multiples` | 6 | How many multiples of each frequency are matched |
 | `min_peak` | 0.1 | The weakest peak, in mm/s |
+| `min_crest` | 0.01 | A running, steady reading is unreadable if it has no peak, and no crest of at least this, in mm/s |
 | `max_speed_swing_percent` | 1 | A reading is unsteady if `rpm_max` − `rpm_min` is more than this share of `rpm` |
 | `similar_load_percent` | 5 | Loads are similar if they're within this many points |
 | `history_weeks` | 12 | How many earlier weeks growth is measured against |

@@ -3,7 +3,7 @@ import ./matching { Capture, Match }
 import ./plant { Drive, Plant, RunningRpm, Settings }
 import ./reading { Header, Reading, Speed }
 import ./spectrum { Line, Thresholds }
-import ./units { Strength, Tolerance }
+import ./units { Level, Strength, Tolerance }
 
 pub data Peak { line: Line, fit: Match }
 
@@ -63,7 +63,9 @@ pub spec fn Outcome.is_outcome_of(self, parsed: Reading, drive: Drive, settings:
   is_running = speed.mean >= drive.stopped_below
   swing = speed.high.units - speed.low.units
   is_steady = swing * 100 * 100 <= speed.mean.units * settings.max_speed_swing_percent.units
-  is_live = spectrum.shows_a_crest(parsed.lines, 0)
+  thresholds = Thresholds { least: settings.min_peak, always: drive.lowest_alert() }
+  is_live = not spectrum.find_peaks(parsed.lines, thresholds).is_empty()
+    or spectrum.shows_a_crest(parsed.lines, settings.min_crest)
   match self {
     :stopped(header) => not is_running and header == parsed.header
     :unsteady(header) => is_running and not is_steady and header == parsed.header
@@ -82,11 +84,30 @@ fn of_reading(parsed: Reading, drive: Drive, settings: Settings) -> Outcome {
   }
 
   // A dead or unplugged sensor mustn't pass for a healthy machine.
-  if not spectrum.has_crest(parsed.lines) {
-    return :unreadable("the spectrum has no crest, though the drive was running")
+  analysis = analyze(parsed, drive, settings)
+  if analysis.peaks.is_empty() and not spectrum.has_crest(parsed.lines, settings.min_crest) {
+    least = settings.min_crest.text().without_trailing_zeros()
+    return :unreadable(
+      "the spectrum has no crest of {least} mm/s or more, though the drive was running"
+    )
   }
 
-  :used(analyze(parsed, drive, settings))
+  :used(analysis)
+}
+
+// A reading that has a peak is used, with the same peaks, however high min_crest is set.
+pub proof fn min_crest_never_loses_a_peak(
+  parsed: Reading,
+  drive: Drive,
+  settings: Settings,
+  min_crest: Level,
+) {
+  claim if of_reading(parsed, drive, settings) returns before
+      and of_reading(parsed, drive, Settings { ..settings, min_crest }) returns after
+      and before is :used(analysis)
+      and not analysis.peaks.is_empty() {
+    after is :used(again) and again.peaks == analysis.peaks
+  }
 }
 
 fn is_stopped(speed: Speed, stopped_below: RunningRpm) -> Bool { speed.mean < stopped_below }

@@ -26,7 +26,7 @@ test "a speed that swings by more than 1% is unsteady" {
 
 test "a dead sensor, an unknown one, a broken clock and a damaged file are unreadable" {
   expect outcome_of(Sample { peaks: [], top_hz: each(0, 120) })
-    == :unreadable("the spectrum has no crest, though the drive was running")
+    == :unreadable("the spectrum has no crest of 0.01 mm/s or more, though the drive was running")
   expect outcome_of(Sample { sensor: "C" }) == :unreadable("the plant has no sensor named C")
   expect outcome_of(Sample { date: "2025-06-17" }) == :unreadable("its time is in the future")
   expect outcome_of(Sample { date: "2025-06-16" }) is :used(_)
@@ -42,4 +42,21 @@ test "a clock may be up to exactly one day ahead" {
   expect outcome_of(Sample { date: "2025-06-16", time: "15:06:40Z" }) is :used(_)
   expect outcome_of(Sample { date: "2025-06-16", time: "15:06:41Z" })
     == :unreadable("its time is in the future")
+}
+
+fn outcome_with(settings: Str, sample: Sample) -> Outcome {
+  of_file(sample.file(), plant.parse(plant_json.replace(`"multiples": 3`, settings)), now)
+}
+
+test "the reason gives min_crest without trailing zeros" {
+  (written, shown) = each(("0.50", "0.5"), ("10", "10"), ("100.0", "100"), ("0.0201", "0.0201"))
+  expect outcome_with("\"min_crest\": {written}", Sample { peaks: [(50.0, 0.02)] }) == :unreadable(
+    "the spectrum has no crest of {shown} mm/s or more, though the drive was running"
+  )
+}
+
+test "a peak under min_crest is kept, even if only an alert level makes it one" {
+  settings = each(`"min_crest": 5`, `"min_crest": 5, "min_peak": 5`)
+  expect outcome_with(settings, Sample { peaks: [(72.0, 1.0)] }) is :used(analysis)
+    and analysis.peaks.size == 1
 }

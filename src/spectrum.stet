@@ -34,7 +34,9 @@ pub spec fn is_crest(lines: [Line], first: Int, last: Int) -> Bool {
 
 pub spec fn shows_a_crest(lines: [Line], least: Strength) -> Bool {
   any first in 0..lines.size {
-    any last in 0..lines.size { is_crest(lines, first, last) and lines[first].strength >= least }
+    any last in 0..lines.size {
+      is_crest(lines, first, last) and lines[first].strength >= least
+    }
   }
 }
 
@@ -55,6 +57,7 @@ spec fn is_peak(lines: [Line], first: Int, last: Int, thresholds: Thresholds) ->
 // The first and last lines can't be peaks, since what's beyond them is unknown.
 pub fn find_peaks(lines: [Line], thresholds: Thresholds) -> List<Line> {
   claim every peak in result { lines.has(peak) }
+  claim result.is_empty() or shows_a_crest(lines, 0)
   claim every peak in result {
     any first in 0..lines.size {
       any last in 0..lines.size {
@@ -93,10 +96,10 @@ pub fn find_peaks(lines: [Line], thresholds: Thresholds) -> List<Line> {
   peaks
 }
 
-pub fn has_crest(lines: [Line]) -> Bool {
-  claim result == shows_a_crest(lines, 0)
+pub fn has_crest(lines: [Line], least: Level) -> Bool {
+  claim result == shows_a_crest(lines, least)
 
-  not find_peaks(lines, Thresholds { least: 0.0001, always: 0.0001 }).is_empty()
+  not find_peaks(lines, Thresholds { least, always: least }).is_empty()
 }
 
 // The spectrum rises at `start`, and stays level until just before `end`.

@@ -114,7 +114,7 @@ test "one reading from another sensor starts a new week, but doesn't speak for t
   expect section(page, "Sensors with no used reading") == ["A: the last was on 2025-03-16"]
 }
 
-test "a dead sensor that gives a little noise counts as measuring" {
+test "a dead sensor whose noise is above min_crest counts as measuring" {
   page = latest_page([Sample { peaks: [(50.0, 0.0101)] }, Sample { sensor: "B" }])
   expect section(page, "Measured, with no peak").has("SAG 1, bearing")
 }
