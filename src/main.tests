@@ -632,3 +632,59 @@ test "a running drive's reading needs a peak, or else a crest of min_crest" with
     }
   })
 }
+
+test "a strong line on the side of a stronger crest is named" with scenarios {
+  with_sensors(["P"], () => {
+    Band { day: 25, raised: [(12.0, 3.0), (12.5, 3.2), (13.0, 3.4)] }.write()
+    expect run_command("list plant.json in") == CommandResult {
+      stdout: """
+        Watch list for the week of Monday 2025-06-23
+
+        No component is ranked.
+
+        Strong, with no peak
+          SAG 1, pinion bearing: 3.200 mm/s near 1x outer race at 12.000, in p0625.csv
+
+        Peaks that fit no component
+          P, in p0625.csv
+            3.400 mm/s at 13.000 Hz
+
+        Measured, with no peak
+          SAG 1, pinion shaft
+
+        Readings
+          This week: 1 used, 0 stopped, 0 unsteady
+          In all, 1 reading: 1 used, 0 stopped, 0 unsteady, 0 unreadable
+
+        """,
+    }
+  })
+}
+
+test "a line at half the alert level on a risen floor is named, beside a weaker peak's rank"
+    with scenarios {
+  with_sensors(["P"], () => {
+    Band { day: 24, raised: [(12.0, 0.4)] }.write()
+    Band { day: 25, floor: 0.2, raised: [(12.0, 0.5), (14.0, 0.5)] }.write()
+    Band { day: 26, floor: 0.2, raised: [(9.0, 2.3), (9.5, 2.249), (12.0, 0.5)] }.write()
+    expect run_command("list plant.json in") == CommandResult {
+      stdout: """
+        Watch list for the week of Monday 2025-06-23
+
+        Rank  Grade   Score  Component                  Hz   mm/s   Growth  Reading
+           1  normal   0.40  SAG 1, pinion bearing  12.000  0.400  unknown  p0624.csv
+
+        Strong, with no peak
+          SAG 1, pinion bearing: 0.500 mm/s near 1x outer race at 12.000, in p0625.csv
+
+        Measured, with no peak
+          SAG 1, pinion shaft
+
+        Readings
+          This week: 3 used, 0 stopped, 0 unsteady
+          In all, 3 readings: 3 used, 0 stopped, 0 unsteady, 0 unreadable
+
+        """,
+    }
+  })
+}
