@@ -108,6 +108,25 @@ fn unmeasured(drive: Drive, component: Size, sensors: [SensorWeek]) -> List<Sour
   sources
 }
 
+spec fn stayed_under_half_alert(
+  component: Int,
+  drive: Drive,
+  entries: [Entry],
+  week: Week,
+) -> Bool {
+  every entry in entries {
+    if entry.outcome is :used(analysis)
+        and drive.sensors.has(analysis.header.sensor)
+        and week.has(analysis.header.date) {
+      every at, tone in drive.tones {
+        if tone.component == component and analysis.strengths.get(at) is some(some(strength)) {
+          2 * strength.units < drive.components[tone.component].limits.alert.units
+        }
+      }
+    }
+  }
+}
+
 // What the list says of a component, besides any rank. One that's partly measured may be ranked
 // too. It's `unheard` if its frequencies were covered, but these sensors of its drive were silent.
 pub type Coverage = not_measured(List<Source>) | unheard(List<Text>) | ranked | quiet
@@ -160,6 +179,11 @@ pub fn coverage(
     if item is :ranked | :quiet {
       every sensor in own.sensors { not is_silent(sensor, entries, week) }
     }
+  }
+
+  // Nor is a component quiet if it reached half its alert level, with a peak or without.
+  claim every component, item in result {
+    if item is :quiet { stayed_under_half_alert(component, own, entries, week) }
   }
 
   drive = site.drives[drive_at]
