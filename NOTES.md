@@ -6,11 +6,6 @@
   other, which has got worse and moved down. The list has always done this, since danger has to come
   first. So the second half is read as: only a component that got worse too can pass one that got
   worse. Is that what's meant?
-- Rule 5 is kept for peaks, but wear can also raise the noise floor. Below the drive's lowest alert
-  level, a crest that no longer stands out isn't a peak. So a bearing that's `growing` at 0.6 mm/s
-  is "Measured, with no peak" at 0.7 if the floor has risen to 0.2. So is one at its danger level, if
-  its line is on the side of a stronger crest that's over a resolution away. Should a component be
-  listed by the strength at its frequencies too? For now it isn't, since the spec ranks by peaks.
 - With no `--week`, one reading just after midnight on Monday starts a new list, and Sunday's danger
   isn't on it. Should the default be the last whole week, or the last seven days?
 - Readings are compared whatever their resolutions. A coarse one takes nearby peaks into a baseline,
@@ -30,7 +25,8 @@
    moves a component down the list (see the open questions).
 6. Every ranked component cites peaks that are really in this week's used readings.
 7. A component that wasn't measured is never passed off as healthy. It's "Measured, with no peak"
-   only if every sensor of its drive had a used reading that week.
+   only if every sensor of its drive had a used reading that week, and no line near its covered
+   frequencies reached half its alert level.
 8. One peak shows the same growth wherever it's cited.
 9. A peak that's no stronger than the median at one of the frequencies that it fits never shows
    growth above zero.
@@ -74,3 +70,6 @@
 - A component is "not measured" if one of its fundamental frequencies was outside all of the week's
   used spectra. Otherwise it is if any sensor of its drive had no used reading that week, and its
   line names those sensors in the plant file's order. It can be ranked as well, by the peaks seen.
+- Of equally strong lines, "Strong, with no peak" names the one in the first file by name, and then
+  at the lowest expected frequency. A line that's near two components' frequencies is named for each
+  that it's strong for, and isn't marked ambiguous.

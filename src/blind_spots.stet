@@ -1,9 +1,12 @@
 // Finds what a week's ranking can't speak for, so that silence isn't taken for health.
+part proofs/quiet
+
 import time
 import ./matching { Source }
 import ./plant { Drive, Plant }
 import ./ranking { Sighting, Standing }
 import ./spectrum { Line }
+import ./strong_lines { StrongLine }
 import ./survey { Entry, Used }
 import ./trend { Week }
 
@@ -129,7 +132,8 @@ spec fn stayed_under_half_alert(
 
 // What the list says of a component, besides any rank. One that's partly measured may be ranked
 // too. It's `unheard` if its frequencies were covered, but these sensors of its drive were silent.
-pub type Coverage = not_measured(List<Source>) | unheard(List<Text>) | ranked | quiet
+// It's `strong` if it was measured and had no peak, but has a strong line.
+pub type Coverage = not_measured(List<Source>) | unheard(List<Text>) | ranked | strong | quiet
 
 // Returns an item for each of a drive's components.
 pub fn coverage(
@@ -158,7 +162,7 @@ pub fn coverage(
       :unheard(names) => not names.is_empty()
         and names == own.sensors.filter(sensor => is_silent(sensor, entries, week))
       :ranked => any standing in standings { standing.place() == (drive_at, component) }
-      :quiet => every standing in standings { standing.place() != (drive_at, component) }
+      :strong | :quiet => every standing in standings { standing.place() != (drive_at, component) }
     }
   }
 
@@ -176,14 +180,16 @@ pub fn coverage(
 
   // Any of the sensors may be the only one that hears a component, so none may be missing.
   claim every item in result {
-    if item is :ranked | :quiet {
+    if item is :ranked | :strong | :quiet {
       every sensor in own.sensors { not is_silent(sensor, entries, week) }
     }
   }
 
   // Nor is a component quiet if it reached half its alert level, with a peak or without.
   claim every component, item in result {
-    if item is :quiet { stayed_under_half_alert(component, own, entries, week) }
+    if item is :strong | :quiet {
+      (item is :quiet) == stayed_under_half_alert(component, own, entries, week)
+    }
   }
 
   drive = site.drives[drive_at]
@@ -193,7 +199,9 @@ pub fn coverage(
   }
 
   silent = silent_sensors(drive, entries, week)
+  strong = strong_lines.find(drive, entries, week)
   List.filled_by(drive.components.size, component => {
+    proof without_peaks_any_strong_line_is_found(strong[component], component, drive, entries, week)
     missed = unmeasured(drive, component, sensors)
     if not missed.is_empty() {
       :not_measured(missed)
@@ -201,6 +209,8 @@ pub fn coverage(
       :unheard(silent)
     } else if standings.any(ranked => ranked.drive == drive_at and ranked.component == component) {
       :ranked
+    } else if strong[component] is not none {
+      :strong
     } else {
       :quiet
     }

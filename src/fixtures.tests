@@ -20,7 +20,7 @@ pub const plant_json = """
   }
   """
 
-// A reading with lines every 0.5 Hz up to `top_hz`, and a floor of 0.01 mm/s under its peaks.
+// A reading with lines every 0.5 Hz up to `top_hz`, and a level floor under its peaks.
 pub data Sample {
   sensor: Text = "A",
   date: Text = "2025-03-12",
@@ -29,6 +29,7 @@ pub data Sample {
   swing: Int = 0,
   load: F64 = 80.0,
   top_hz: Int = 120,
+  floor: F64 = 0.01,
   peaks: List<(F64, F64)> = [(10.0, 1.0)],
 }
 
@@ -38,7 +39,7 @@ pub fn Sample.file(self) -> Text {
   file.add("resolution_hz,0.5\nlines,{2 * @top_hz}\nhz,mm_s\n")
   for line in 1..=2 * @top_hz {
     hz = F64(line) / 2.0
-    file.add("{hz},{@peaks.first_where(peak => peak.0 == hz)?.1 else 0.01}\n")
+    file.add("{hz},{@peaks.first_where(peak => peak.0 == hz)?.1 else @floor}\n")
   }
 
   file

@@ -56,7 +56,8 @@ pub data Taken {
   is_steady: Bool,
   load: Int,
   top_hz: Int,
-  strengths: List<Int>,  // at each planted order, or 0 for no peak
+  floor: Int = 1,
+  strengths: List<Int>,  // at each planted order, where that's above the floor
 }
 
 // Few values are drawn, so that ties, limits that are just met and similar loads are all common.
@@ -76,6 +77,7 @@ pub fn draw_readings(seed: Int) -> List<Taken> {
       is_steady: rng.below(8) > 0,
       load: [75, 80, 80, 85][rng.below(4)],
       top_hz: [28, 48, 110, 110][rng.below(4)],
+      floor: [1, 1, 1, 1, 49, 50, 100][rng.below(7)],
       strengths,
     })
   }
@@ -88,13 +90,22 @@ fn Taken.frequency(self, order: Int) -> Int { order * @rpm / 60 }
 
 pub data PlantedPeak { order: Int, strength: Int }
 
-fn Taken.peaks(self) -> List<PlantedPeak> {
+fn Taken.crests(self) -> List<PlantedPeak> {
   List
     .filled_by(@strengths.size, at => PlantedPeak {
       order: planted_orders[at],
       strength: @strengths[at],
     })
-    .filter(peak => peak.strength > 0 and @covers(peak.order))
+    .filter(peak => peak.strength > @floor and @covers(peak.order))
+}
+
+// On both drives, the lowest alert level is 1 mm/s.
+fn Taken.peaks(self) -> List<PlantedPeak> {
+  @crests().filter(crest => crest.strength >= min(4 * @floor, 100))
+}
+
+fn Taken.strength_near(self, order: Int) -> Int {
+  @crests().first_where(crest => @fits(crest, order))?.strength else @floor
 }
 
 fn Taken.covers(self, order: Int) -> Bool { @frequency(order) < 100 * @top_hz }
@@ -104,7 +115,7 @@ fn Taken.fits(self, peak: PlantedPeak, order: Int) -> Bool {
 }
 
 pub fn Taken.is_used(self) -> Bool {
-  @is_steady and (@sensor != "C" or @rpm >= 700) and not @peaks().is_empty()
+  @is_steady and (@sensor != "C" or @rpm >= 700) and not @crests().is_empty()
 }
 
 fn Taken.speaks_for(self, part: Part) -> Bool {
@@ -122,7 +133,8 @@ pub fn entries_of(all: [Taken]) -> List<Entry> {
       swing: if taken.is_steady { 0 } else { 30 },
       load: F64(taken.load),
       top_hz: taken.top_hz,
-      peaks: taken.peaks()
+      floor: F64(taken.floor) / 100.0,
+      peaks: taken.crests()
         .map(peak => (F64(taken.frequency(peak.order)) / 100.0, F64(peak.strength) / 100.0)),
     }
   })
@@ -134,7 +146,7 @@ fn median(order: Int, current: Taken, all: [Taken]) -> Int? {
   earlier = all
     .filter(other => other.is_used() and other.day < 10 and other.sensor == current.sensor)
     .filter(other => (other.load - current.load).abs() <= 5 and other.covers(order))
-    .map(other => other.peaks().first_where(peak => other.fits(peak, order))?.strength else 1)
+    .map(other => other.strength_near(order))
     .sorted()
   if earlier.is_empty() { none } else { earlier[(earlier.size - 1) / 2] }
 }
@@ -195,13 +207,16 @@ pub fn ranked_parts(all: [Taken]) -> List<Part> {
   ranked
 }
 
+fn Part.labels(self) -> List<Text> {
+  if @orders.size == 1 { ["rotation"] } else { ["outer race", "inner race"] }
+}
+
 // Returns the labels of the fundamental frequencies that none of the week's spectra covered.
 pub fn Part.missed(self, all: [Taken]) -> List<Text> {
-  labels: List<Text> = if @orders.size == 1 { ["rotation"] } else { ["outer race", "inner race"] }
   var missed = List<Text>()
   for at, order in @orders {
     if not all.any(taken => taken.speaks_for(self) and taken.covers(order)) {
-      missed.push(labels[at])
+      missed.push(@labels()[at])
     }
   }
 
@@ -227,4 +242,31 @@ pub fn Part.cited_keys(self, all: [Taken]) -> List<(Int, Int, Bool)> {
 
 pub fn Part.silent_sensors(self, all: [Taken]) -> List<Text> {
   @sensors.filter(sensor => not all.any(taken => taken.speaks_for(self) and taken.sensor == sensor))
+}
+
+// `hz` is the expected frequency.
+pub data NearLine { strength: Int, file: Text, hz: Int, multiple: Int, source: Text }
+
+// Returns the line that's named under "Strong, with no peak".
+pub fn Part.strong_line(self, all: [Taken]) -> NearLine? {
+  var lines = List<NearLine>()
+  for taken in all.filter(each => each.speaks_for(self)) {
+    for at, fundamental in @orders {
+      for multiple in 1..=2 {
+        order = multiple * fundamental
+        if not taken.covers(order) { continue }
+        lines.push(NearLine {
+          strength: taken.strength_near(order),
+          file: taken.file,
+          hz: taken.frequency(order),
+          multiple,
+          source: @labels()[at],
+        })
+      }
+    }
+  }
+
+  most = try lines.map(line => line.strength).max()
+  if 2 * most < @alert or @evidence(all).any(peak => peak.strength >= most) { return none }
+  lines.filter(line => line.strength == most).sorted_by(line => (line.file[..], line.hz))[0]
 }

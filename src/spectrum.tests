@@ -62,7 +62,6 @@ test "the strength near a frequency is the strongest line within the resolution"
   expect strength_near(lines, each(0.9, 5.1, 100), 1) is none
 }
 
-// NOTES.md has an open question about this.
 test "a rising floor hides a crest that's below the alert level" {
   bearing = Thresholds { least: 0.1, always: 1 }
   expect find_peaks(spectrum([0.01, 0.01, 0.6, 0.01, 0.01]), bearing).size == 1

@@ -7,6 +7,7 @@ import ./ranking { Finding, Standing }
 import ./rating
 import ./report { hz, plain, strength }
 import ./spectrum { Line }
+import ./strong_lines { StrongLine }
 import ./survey { Entry }
 import ./trend { Week }
 
@@ -130,15 +131,22 @@ fn comparison(finding: Finding, settings: Settings) -> Text {
   "{growth(finding, settings)} from {usual} mm/s, the median of {readings} under similar load"
 }
 
-// Every component that isn't ranked is named here, as either quiet or not measured.
+// Every component that isn't ranked is named here, as strong, not measured or quiet.
 fn Page.add_remainder(edit self, standings: [Standing], entries: [Entry], site: Plant, week: Week) {
   proved require ranking.accounts_for_week(standings, entries, site, week)
 
+  var strong = List<Text>()
   var unmatched = List<Text>()
   var unmeasured = List<Text>()
   var silent = List<Text>()
   var quiet = List<Text>()
   for drive_at, drive in site.drives {
+    for component, found in strong_lines.find(drive, entries, week) {
+      if found is some(line) {
+        strong.push("{full_name(drive, component)}: {strong_line(line, drive)}")
+      }
+    }
+
     sensors = drive.sensors.map(sensor => SensorWeek.of(sensor, entries, week))
     for sensor in sensors {
       unmatched.append(unmatched_lines(sensor))
@@ -152,15 +160,21 @@ fn Page.add_remainder(edit self, standings: [Standing], entries: [Entry], site: 
           unmeasured.push("{name}: {sources.map(source => source.label).join(", ")}")
         :unheard(names) => unmeasured.push("{name}: no used reading from {names.join(", ")}")
         :quiet => quiet.push(name)
-        :ranked => {}
+        :ranked | :strong => {}
       }
     }
   }
 
+  @section("Strong, with no peak", strong)
   @section("Peaks that fit no component", unmatched)
   @section("Not measured this week", unmeasured)
   @section("Sensors with no used reading this week", silent)
   @section("Measured, with no peak", quiet)
+}
+
+fn strong_line(line: StrongLine, drive: Drive) -> Text {
+  expected = report.tone_at(drive.tones[line.tone], line.rpm)
+  "{strength(line.strength)} mm/s near {expected}, in {line.file}"
 }
 
 fn unmatched_lines(sensor: SensorWeek) -> List<Text> {

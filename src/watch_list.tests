@@ -68,12 +68,42 @@ test "the page names what wasn't measured, and calls only the rest quiet" (seed:
   expect section(page, "Measured, with no peak")
     == model.parts
       .filter(part => part.why_not_measured(all) is none and part.evidence(all).is_empty())
+      .filter(part => part.strong_line(all) is none)
       .map(part => part.name)
 
   heard = all.filter(taken => taken.is_used() and 10 <= taken.day <= 16).map(taken => taken.sensor)
   expect section(page, "Sensors with no used reading").map(line => line[..1])
     == ["A", "B", "C"].filter(sensor => not heard.has(sensor))
   expect section(page, "Readings")[0].starts_with("This week: {heard.size} used, ")
+}
+
+test "the page names each component's strong line, as the model finds it" (seed: Int) {
+  all = model.draw_readings(seed)
+  expect section(page_for(all), "Strong, with no peak") == model.parts.filter_map(part => {
+    line = try part.strong_line(all)
+    "{part.name}: {hundredths(line.strength)}0 mm/s near {line.multiple}x {line.source} "
+      + "at {hundredths(line.hz)}0, in {line.file}"
+  })
+}
+
+// The bearing's cage is its last source, and has its lowest frequency.
+test "of equal lines, the first file by name is named, and then the lowest frequency" {
+  var entries = surveyed(["A", "B"].map(sensor => Sample { sensor, floor: 0.5 }))
+  entries[each(0, 1)].name = "0-first.csv"
+  expect section(write(entries, plant.parse(plant_json), model.week), "Strong, with no peak")
+    == ["SAG 1, bearing: 0.500 mm/s near 1x cage at 4.200, in 0-first.csv"]
+}
+
+test "a strong line has to pass every peak that fits, and not just the one that's cited" {
+  (steady, is_named) = each((0.8999, true), (0.9, false))
+  page = latest_page([
+    Sample { date: "2025-03-05", peaks: [(72.0, 0.1)] },
+    Sample { date: "2025-03-10", peaks: [(72.0, 0.4)] },
+    Sample { date: "2025-03-11", load: 50.0, peaks: [(72.0, steady)] },
+    Sample { floor: 0.3, peaks: [(98.0, 0.9)] },
+  ])
+  expect section(page, "Rank ") == ["1 growing 1.60 SAG 1, bearing 72.000 0.400 +300% 1.csv"]
+  expect page.contains("Strong, with no peak") == is_named
 }
 
 test "a peak that fits three components names the other two for each" {
@@ -97,10 +127,13 @@ fn latest_page(samples: [Sample]) -> Text {
   write(entries, plant.parse(plant_json), latest_week(entries) else panic("a sample has a date"))
 }
 
-test "a dangerous line on the side of a stronger peak is no peak" {
+test "a dangerous line on the side of a stronger peak is named, but not ranked" {
   page =
     latest_page([Sample { peaks: [(72.0, 3.0), (72.5, 3.2), (73.0, 3.4)] }, Sample { sensor: "B" }])
-  expect section(page, "Measured, with no peak").has("SAG 1, bearing")
+  expect section(page, "Strong, with no peak")
+    == ["SAG 1, bearing: 3.200 mm/s near 1x outer race at 72.000, in 0.csv"]
+  expect not section(page, "Measured, with no peak").has("SAG 1, bearing")
+  expect not section(page, "Rank ").any(row => row.contains("bearing"))
   expect section(page, "Peaks that fit no component").has("3.400 mm/s at 73.000 Hz")
 }
 
