@@ -1,6 +1,47 @@
 // The lemmas about what's called quiet.
 part of blind_spots
 
+import ../reading { Reading }
+
+// If a used reading of the week has any line at half a component's alert level, within the
+// resolution of one of its tones that the spectrum covers, the component isn't called quiet.
+pub proof fn a_strong_line_is_never_quiet(
+  standings: [Standing],
+  entries: [Entry],
+  site: Plant,
+  week: Week,
+  entry: Entry,
+  parsed: Reading,
+  drive_at: Size,
+  tone_at: Size,
+  line: Line,
+) {
+  require drive_at < site.drives.size, tone_at < site.drives[drive_at].tones.size
+  require ranking.accounts_for_week(standings, entries, site, week)
+
+  spec drive = site.drives[drive_at]
+  spec tone = drive.tones[tone_at]
+  spec expected = tone.frequency_at(parsed.header.speed.mean)
+
+  require entries.has(entry), entry.outcome is :used(_)
+  require entry.outcome.is_outcome_of(parsed, drive, site.settings)
+  require drive.sensors.has(parsed.header.sensor), week.has(parsed.header.date)
+  require spectrum.covers(parsed.lines, expected), parsed.lines.has(line)
+  require (line.hz.units - expected.units).abs() <= parsed.header.resolution.units
+  require 2 * line.strength.units >= drive.components[tone.component].limits.alert.units
+
+  claim if spectrum.strength_near(parsed.lines, expected, parsed.header.resolution) returns _
+      and coverage(drive_at, standings, entries, site, week) returns items {
+    items[tone.component] is not :quiet
+  }
+
+  if entry.outcome is :used(analysis)
+      and spectrum.strength_near(parsed.lines, expected, parsed.header.resolution) returns _ {
+    prove analysis.strengths[tone_at] is some(strength) and strength >= line.strength
+    prove not stayed_under_half_alert(tone.component, drive, entries, week)
+  }
+}
+
 proof fn without_peaks_any_strong_line_is_found(
   found: StrongLine?,
   component: Int,
