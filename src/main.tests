@@ -688,3 +688,72 @@ test "a line at half the alert level on a risen floor is named, beside a weaker 
     }
   })
 }
+
+test "coarser readings in the history don't hide a bearing's growth" with scenarios {
+  with_sensors(["P"], () => {
+    Band { day: 16, resolution: 1.0, lines: 7, raised: [(12.0, 0.2), (13.0, 2.0)] }.write()
+    Band { day: 17, resolution: 1.0, lines: 7, raised: [(12.0, 0.2), (13.0, 2.0)] }.write()
+    Band { day: 18, resolution: 0.625, lines: 10, raised: [(12.125, 0.2)] }.write()
+    Band { day: 25, raised: [(12.0, 0.8), (13.0, 2.0)] }.write()
+    expect run_command("list plant.json in") == CommandResult {
+      stdout: """
+        Watch list for the week of Monday 2025-06-23
+
+        Rank  Grade    Score  Component                  Hz   mm/s  Growth  Reading
+           1  growing   3.20  SAG 1, pinion bearing  12.000  0.800   +300%  p0625.csv
+
+        1. SAG 1, pinion bearing: growing (alert at 1 mm/s, danger at 2.8)
+          0.800 mm/s at 12.000 Hz fits 1x outer race at 12.000
+            in p0625.csv (P, 2025-06-25, 600 rpm, 80% load)
+            +300% from 0.200 mm/s, the median of 1 earlier reading under similar load
+
+        Peaks that fit no component
+          P, in p0625.csv
+            2.000 mm/s at 13.000 Hz
+
+        Measured, with no peak
+          SAG 1, pinion shaft
+
+        Readings
+          This week: 1 used, 0 stopped, 0 unsteady
+          In all, 4 readings: 4 used, 0 stopped, 0 unsteady, 0 unreadable
+
+        """,
+    }
+  })
+}
+
+test "a coarser reading this week doesn't make a steady machine look growing" with scenarios {
+  with_sensors(["Q", "P", "G"], () => {
+    Band { day: 18, from_hz: 11.0, lines: 11, raised: [(12.0, 0.2), (13.0, 0.9)] }.write()
+    Band {
+      day: 25,
+      from_hz: 11.0,
+      resolution: 1.0,
+      lines: 6,
+      raised: [(12.0, 0.2), (13.0, 0.9)],
+    }.write()
+
+    expect run_command("list plant.json in") == CommandResult {
+      stdout: """
+        Watch list for the week of Monday 2025-06-23
+
+        Rank  Grade   Score  Component                  Hz   mm/s   Growth  Reading
+           1  normal   0.90  SAG 1, pinion bearing  13.000  0.900  unknown  p0625.csv
+
+        Not measured this week
+          SAG 1, pinion shaft: rotation
+          SAG 1, pinion bearing: no used reading from Q, G
+
+        Sensors with no used reading this week
+          Q: none earlier either
+          G: none earlier either
+
+        Readings
+          This week: 1 used, 0 stopped, 0 unsteady
+          In all, 2 readings: 2 used, 0 stopped, 0 unsteady, 0 unreadable
+
+        """,
+    }
+  })
+}
