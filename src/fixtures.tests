@@ -28,6 +28,7 @@ pub data Sample {
   rpm: Int = 600,
   swing: Int = 0,
   load: F64 = 80.0,
+  resolution: F64 = 0.5,
   top_hz: Int = 120,
   floor: F64 = 0.01,
   peaks: List<(F64, F64)> = [(10.0, 1.0)],
@@ -36,7 +37,7 @@ pub data Sample {
 pub fn Sample.file(self) -> Text {
   var file = "sensor,{@sensor}\ntime,{@date}T{@time}\n"
   file.add("rpm,{@rpm}\nrpm_min,{@rpm}\nrpm_max,{@rpm + @swing}\nload_percent,{@load}\n")
-  file.add("resolution_hz,0.5\nlines,{2 * @top_hz}\nhz,mm_s\n")
+  file.add("resolution_hz,{@resolution}\nlines,{2 * @top_hz}\nhz,mm_s\n")
   for line in 1..=2 * @top_hz {
     hz = F64(line) / 2.0
     file.add("{hz},{@peaks.first_where(peak => peak.0 == hz)?.1 else @floor}\n")

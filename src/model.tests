@@ -55,6 +55,7 @@ pub data Taken {
   rpm: Int,
   is_steady: Bool,
   load: Int,
+  resolution: Int = 50,  // in hundredths of a Hz
   top_hz: Int,
   floor: Int = 1,
   strengths: List<Int>,  // at each planted order, where that's above the floor
@@ -76,6 +77,7 @@ pub fn draw_readings(seed: Int) -> List<Taken> {
       rpm: [600, 900, 900][rng.below(3)],
       is_steady: rng.below(8) > 0,
       load: [75, 80, 80, 85][rng.below(4)],
+      resolution: [40, 50, 50, 50, 50, 51, 75][rng.below(7)],
       top_hz: [28, 48, 110, 110][rng.below(4)],
       floor: [1, 1, 1, 1, 49, 50, 100][rng.below(7)],
       strengths,
@@ -111,7 +113,7 @@ fn Taken.strength_near(self, order: Int) -> Int {
 fn Taken.covers(self, order: Int) -> Bool { @frequency(order) < 100 * @top_hz }
 
 fn Taken.fits(self, peak: PlantedPeak, order: Int) -> Bool {
-  (@frequency(peak.order) - @frequency(order)).abs() <= 50
+  (@frequency(peak.order) - @frequency(order)).abs() <= @resolution
 }
 
 pub fn Taken.is_used(self) -> Bool {
@@ -132,6 +134,7 @@ pub fn entries_of(all: [Taken]) -> List<Entry> {
       rpm: taken.rpm,
       swing: if taken.is_steady { 0 } else { 30 },
       load: F64(taken.load),
+      resolution: F64(taken.resolution) / 100.0,
       top_hz: taken.top_hz,
       floor: F64(taken.floor) / 100.0,
       peaks: taken.crests()
@@ -146,6 +149,8 @@ fn median(order: Int, current: Taken, all: [Taken]) -> Int? {
   earlier = all
     .filter(other => other.is_used() and other.day < 10 and other.sensor == current.sensor)
     .filter(other => (other.load - current.load).abs() <= 5 and other.covers(order))
+    .filter(other => 4 * other.resolution <= 5 * current.resolution)
+    .filter(other => 4 * current.resolution <= 5 * other.resolution)
     .map(other => other.strength_near(order))
     .sorted()
   if earlier.is_empty() { none } else { earlier[(earlier.size - 1) / 2] }

@@ -70,6 +70,15 @@ pub fn rank(entries: [Entry], site: Plant, week: Week) -> List<Standing> {
     }
   }
 
+  // No reading of another resolution has any part in a baseline.
+  claim every standing in result {
+    every finding in standing.cited() {
+      every earlier in history_for(finding.header, entries, week, site.settings) {
+        trend.has_similar_resolution(earlier.header, finding.header)
+      }
+    }
+  }
+
   // Each component that one of the week's peaks fits is listed, by that peak or a worse one.
   claim every drive_at, drive in site.drives {
     lists_all(result, drive_at, drive, entries, week, site.settings)
@@ -336,6 +345,9 @@ spec fn history_for(
   settings: Settings,
 ) -> [Analysis] {
   opaque
+
+  claim every earlier in result { trend.has_similar_resolution(earlier.header, header) }
+
   trend.comparable_among(survey.analyses_from(entries, header.sensor), header, week, settings)
 }
 

@@ -20,13 +20,21 @@ pub fn Week.has(self, date: time.Date) -> Bool {
   date.monday() == @monday
 }
 
+// Neither is over 1.25 times the other.
+pub spec fn has_similar_resolution(a: Header, b: Header) -> Bool {
+  100 * a.resolution.units <= 125 * b.resolution.units
+    and 100 * b.resolution.units <= 125 * a.resolution.units
+}
+
 pub fn is_comparable(earlier: Header, current: Header, week: Week, settings: Settings) -> Bool {
-  // Another place or a change of load never passes for wear, and a week isn't compared with itself.
+  // Another place, or a change of load or resolution, never passes for wear, and a week isn't
+  // compared with itself.
   spec allowed = settings.similar_load_percent.units
   spec start = week.monday.day_number()
   claim result
     == (earlier.sensor == current.sensor
       and current.load.units - allowed <= earlier.load.units <= current.load.units + allowed
+      and has_similar_resolution(earlier, current)
       and start - 7 * settings.history_weeks <= earlier.date.day_number() < start)
 
   days_before = time.days_between(earlier.date, week.monday)
