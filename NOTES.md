@@ -8,9 +8,6 @@
   worse. Is that what's meant?
 - With no `--week`, one reading just after midnight on Monday starts a new list, and Sunday's danger
   isn't on it. Should the default be the last whole week, or the last seven days?
-- Readings are compared whatever their resolutions. A coarse one takes nearby peaks into a baseline,
-  so a bearing that went from 0.2 to 0.8 mm/s, beside a steady 2.0, can show -60%. Should compared
-  readings have the same resolution? Growth would then be unknown just after a change of instrument.
 - A file that's cut inside its last number is read with the digits that are left. That line is never
   a peak, but it decides whether the one before it is. Do the instruments always end a file with a
   line break? If so, a file without one could be refused.
@@ -20,7 +17,8 @@
 2. A peak that fits two components within the instrument's resolution is marked ambiguous, and is
    never blamed on one of them alone.
 3. Every reading is counted once, as used, stopped, unsteady or unreadable.
-4. Growth is only measured against earlier readings from the same sensor under similar load.
+4. Growth is only measured against earlier readings from the same sensor under similar load, and
+   of similar resolution: the coarser is at most 1.25 times the finer.
 5. A component at its danger level is never ranked below one that isn't, and getting worse never
    moves a component down the list (see the open questions).
 6. Every ranked component cites peaks that are really in this week's used readings.

@@ -167,7 +167,7 @@ test "a week of shutdown ranks nothing, and --week goes back to an earlier one" 
     earlier = run_command("list plant.json in --week 2025-03-09").stdout
     expect earlier.starts_with("Watch list for the week of Monday 2025-03-03")
     expect earlier.contains("1  danger   3.00  SAG 1, bearing  72.000  3.000  unknown  a.csv")
-    expect earlier.contains("no earlier reading under similar load to compare with")
+    expect earlier.contains("no earlier reading with similar load and resolution to compare with")
     expect run_command("list plant.json in --week March").exit_code == 2
   })
 }

@@ -1,4 +1,4 @@
-// Works out how strong a peak used to be, under similar load.
+// Works out how strong a peak used to be, under similar load and at a similar resolution.
 part proofs/trend
 
 import time
@@ -38,7 +38,10 @@ pub fn is_comparable(earlier: Header, current: Header, week: Week, settings: Set
       and start - 7 * settings.history_weeks <= earlier.date.day_number() < start)
 
   days_before = time.days_between(earlier.date, week.monday)
+  coarser = max(earlier.resolution, current.resolution)
+  finer = min(earlier.resolution, current.resolution)
   (earlier.load - current.load).abs() <= settings.similar_load_percent
+    and coarser * 4 <= finer * 5
     and 1 <= days_before <= 7 * settings.history_weeks
     and earlier.sensor == current.sensor
 }

@@ -39,6 +39,11 @@ test "only the same sensor under similar load is compared" {
   expect baseline_from([Sample { ..earlier(), sensor: "B" }]) is none
 }
 
+test "only resolutions within 1.25 times each other are compared" {
+  expect baseline_from([Sample { ..earlier(), resolution: each(0.4, 0.625) }]) is not none
+  expect baseline_from([Sample { ..earlier(), resolution: each(0.399999, 0.625001) }]) is none
+}
+
 test "only the twelve weeks before are compared" {
   expect baseline_from([Sample { date: each("2024-12-16", "2025-03-09") }]) is not none
   expect baseline_from([Sample { date: each("2024-12-15", "2025-03-10", "2025-04-01") }]) is none

@@ -124,7 +124,8 @@ fn citation(finding: Finding, drive: Drive, settings: Settings) -> List<Text> {
 fn describe(peak: Line) -> Text { "{strength(peak.strength)} mm/s at {hz(peak.hz)} Hz" }
 
 fn comparison(finding: Finding, settings: Settings) -> Text {
-  baseline = finding.baseline else return "no earlier reading under similar load to compare with"
+  baseline = finding.baseline
+    else return "no earlier reading with similar load and resolution to compare with"
   base = strength(rating.growth_base(baseline.strength, settings))
   usual = if baseline.strength < settings.min_peak { "under {base}" } else { base }
   readings = baseline.readings.with_noun("earlier reading", "earlier readings")

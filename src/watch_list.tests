@@ -152,11 +152,11 @@ test "a dead sensor whose noise is above min_crest counts as measuring" {
   expect section(page, "Measured, with no peak").has("SAG 1, bearing")
 }
 
-test "a coarser reading in the past takes a neighbor into the baseline" {
+test "a coarser reading in the past doesn't take a neighbor into the baseline" {
   site = plant.parse(plant_json)
   before = Sample { date: "2025-03-05", peaks: [(72.0, 0.2), (74.0, 2.0)] }.file()
   after = Sample { peaks: [(72.0, 0.8), (74.0, 2.0)] }.file()
-  (resolution, shown) = each(("0.5", "+300%"), ("2", "-60%"))
+  (resolution, shown) = each(("0.5", "+300%"), ("2", "unknown"))
   entries = [before.replace("resolution_hz,0.5", "resolution_hz,{resolution}"), after].map(
     file => Entry { name: "a.csv", outcome: outcome.of_file(file, site, fixtures.now) }
   )
