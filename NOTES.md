@@ -1,16 +1,10 @@
 # Notes
 
 ## Open questions
-- Rule 5's two halves can clash. When a peak that two components share grows, both get worse, and it
-  may reach the lower one's danger level first, or lift its score faster. That one then passes the
-  other, which has got worse and moved down. The list has always done this, since danger has to come
-  first. So the second half is read as: only a component that got worse too can pass one that got
-  worse. Is that what's meant?
-- With no `--week`, one reading just after midnight on Monday starts a new list, and Sunday's danger
-  isn't on it. Should the default be the last whole week, or the last seven days?
-- A file that's cut inside its last number is read with the digits that are left. That line is never
-  a peak, but it decides whether the one before it is. Do the instruments always end a file with a
-  line break? If so, a file without one could be refused.
+- A sensor isn't silent if it has any used reading in the week, even of a narrow band. So if the
+  sensor that showed a bearing in danger now stops short of its frequencies, and another on the drive
+  covers them, the bearing is "Measured, with no peak". Should each sensor have to cover them? A
+  drive with a sensor for low frequencies alone would then never count as measured.
 
 ## Rules that must always hold
 1. Expected frequencies always scale with the speed recorded for that reading.
@@ -19,8 +13,8 @@
 3. Every reading is counted once, as used, stopped, unsteady or unreadable.
 4. Growth is only measured against earlier readings from the same sensor under similar load, and
    of similar resolution: the coarser is at most 1.25 times the finer.
-5. A component at its danger level is never ranked below one that isn't, and getting worse never
-   moves a component down the list (see the open questions).
+5. A component at its danger level is never ranked below one that isn't. A component that got
+   worse can be passed, but only by another that did. Ranks go by peaks alone.
 6. Every ranked component cites peaks that are really in this week's used readings.
 7. A component that wasn't measured is never passed off as healthy. It's "Measured, with no peak"
    only if every sensor of its drive had a used reading that week, and no line near its covered
@@ -51,6 +45,8 @@
 - Each file is read whole, so a large archive in the folder takes a few times its size in memory.
 - A reading's separator is the one in its `hz,mm_s` row: a comma, a semicolon, a tab or a bar. Other
   rows may have stray quotes, but a cell that opens with one has to close it.
+- A file needn't end with a line break, so one that's cut inside its last number is read with the
+  digits that are left.
 - A number with a point, in a file with semicolons, is unreadable, since 1.200 may mean 1200.
 - Values are refused above 100,000 rpm, 1,000,000 Hz, 10,000 mm/s or 1000% load, and rounded to 3, 6,
   4 and 2 decimal places. At most 100 multiples are matched.

@@ -217,7 +217,7 @@ test "when a peak grows, only a component that shares it can pass its own" (
   }
 }
 
-// Both halves of rule 5 can't hold here, and the one about danger wins. See NOTES.md.
+// Both components get worse here, so rule 5 of NOTES.md lets one pass the other.
 test "a shared peak that grows puts first the component whose danger level it reaches" {
   reading = Taken {
     file: "0.csv",

@@ -79,7 +79,7 @@ test "a file that's cut short anywhere before its last number is refused" {
   expect parse(file.bytes[..each(0..file.size)]) fails Unreadable { .. }
 }
 
-// NOTES.md has an open question about this.
+// A file needn't end with a line break, so nothing shows the cut.
 test "a file that's cut inside its last number passes for a whole one" {
   whole = file + ".75\n"
   expect parse(whole.bytes[..file.size + 2]).lines.last()?.strength == 2.7

@@ -6,6 +6,11 @@ import ./outcome
 
 fn page_for(all: [Taken]) -> Text { write(model.entries_of(all), model.two_drives(), model.week) }
 
+fn latest_page(samples: [Sample]) -> Text {
+  entries = surveyed(samples)
+  write(entries, plant.parse(plant_json), latest_week(entries) else panic("a sample has a date"))
+}
+
 // Returns the lines under the title that begins this way, with single spaces between their words.
 fn section(page: Str, title: Str) -> List<Text> {
   found = page.split_text("\n\n").first_where(block => block.starts_with(title)) else return []
@@ -120,13 +125,6 @@ test "the latest week goes by the readings' dates, and not by their files' order
   expect latest_week(entries)?.monday == time.Date { year: 2025, month: 3, day: 17 }
 }
 
-// The rest of these tests show what the list does in the cases that NOTES.md asks about.
-
-fn latest_page(samples: [Sample]) -> Text {
-  entries = surveyed(samples)
-  write(entries, plant.parse(plant_json), latest_week(entries) else panic("a sample has a date"))
-}
-
 test "a dangerous line on the side of a stronger peak is named, but not ranked" {
   page =
     latest_page([Sample { peaks: [(72.0, 3.0), (72.5, 3.2), (73.0, 3.4)] }, Sample { sensor: "B" }])
@@ -161,4 +159,14 @@ test "a coarser reading in the past doesn't take a neighbor into the baseline" {
     file => Entry { name: "a.csv", outcome: outcome.of_file(file, site, fixtures.now) }
   )
   expect section(write(entries, site, model.week), "Rank ")[0].ends_with("0.800 {shown} a.csv")
+}
+
+// NOTES.md has an open question about this.
+test "a sensor whose spectrum stops short of a bearing isn't silent" {
+  page = latest_page([
+    Sample { date: "2025-03-05", peaks: [(72.0, 5.0)] },
+    Sample { top_hz: 20 },
+    Sample { sensor: "B" },
+  ])
+  expect section(page, "Measured, with no peak").has("SAG 1, bearing")
 }
