@@ -14,7 +14,9 @@ This builds the program, makes up three months of readings, and tries each comma
     tmp/main peaks example/plant.json tmp/readings/sag1-pinion/20250629-0000.csv
 
 - `list` ranks a week, Monday to Sunday: that of `--week`, or else of the latest reading. It cites
-  the peaks, and names what fits no component and what wasn't measured.
+  the peaks, and names strong lines that aren't peaks, what fits no component and what wasn't
+  measured. **For a list made on a Monday, give `--week` a day of the week before.** Otherwise one
+  reading just after midnight starts a new week, without Sunday's danger.
 - `readings` says whether each file was used, stopped, unsteady or unreadable.
 - `peaks` shows what each peak of one reading fits.
 
@@ -73,12 +75,28 @@ component takes its worst peak of the week. The list goes by grade (danger, aler
 and then by score.
 
 Each expected frequency that a peak fits has a median strength in earlier weeks, from the same sensor
-under similar load. The baseline is the highest of those medians, and is the same for every component
-that the peak counts against. That has two limits:
+under similar load, and at a similar resolution: the coarser is at most 1.25 times the finer. The
+baseline is the highest of those medians, and is the same for every component that the peak counts
+against. That has three limits:
+- After a change of resolution, growth is unknown until an earlier week has a reading like the new ones.
 - A steady peak from something that the plant file doesn't list, such as mains hum, may still look
   like growth when the speed changes, and brings a quiet expected frequency onto it.
 - While a weak fault shares a peak with something stronger, it shows no growth until that peak passes
   the stronger one's median. The alert and danger levels apply whatever the growth.
+
+## What a rank doesn't show
+These sections change no rank or grade. A component may be ranked, and in both of the first two.
+- **Strong, with no peak** names a component's strongest line of the week, within one resolution of
+  any of its expected frequencies that the spectrum covers. The line has to be at least half the
+  alert level, and stronger than each of the week's peaks that fit the component. It may be on the
+  side of a stronger crest, or in a risen noise floor.
+- **Not measured this week** names a component if one of its fundamental frequencies was outside all
+  of the week's used spectra, or if any sensor of its drive had no used reading.
+- **Measured, with no peak** names each component that's neither ranked nor in those sections.
+
+The last has two limits:
+- Noise above `min_crest` passes for a live sensor.
+- A noise floor can hide a crest that's under half the alert level.
 
 ## What's proved, and what's tested
 Proved, for every input on which the program doesn't stop with a panic:
@@ -92,8 +110,9 @@ Proved, for every input on which the program doesn't stop with a panic:
 
 **A reading**
 - A file that parses is judged by its own sensor's drive, and is "stopped" or "unsteady" by the limits
-  above. It's never used if its spectrum has no crest at all. The four counts add up to the
-  number of readings. Listing and parsing the files, and refusing a time in the future, are only tested.
+  above. Otherwise it's used exactly when it has a peak, or a crest of at least `min_crest`, so that
+  setting never loses a peak. The four counts add up to the number of readings. Listing and parsing
+  the files, and refusing a time in the future, are only tested.
 - A file is set aside as a copy exactly when an earlier one has the same sensor, time, speeds, load,
   resolution and checksum of its spectrum. That the checksum tells spectra apart is only tested.
 - The peaks are exactly the crests that NOTES.md describes, and none is dropped before matching.
@@ -111,16 +130,22 @@ Proved, for every input on which the program doesn't stop with a panic:
   It fits the component, and is graded and scored by that component's limits. Which peaks are cited
   beside the worst, and which frequency a citation names, are only tested.
 - A peak has one baseline wherever it's cited: the highest median of the frequencies that it fits,
-  over the earlier readings from the same sensor under similar load. A peak that's no stronger than
-  one of those medians is never graded `growing`, and its growth is never above 0%. One that's no
-  weaker than its baseline never shows growth below 0%.
+  over the earlier readings from the same sensor with similar load and resolution. A peak that's no
+  stronger than one of those medians is never graded `growing`, and its growth is never above 0%. One
+  that's no weaker than its baseline never shows growth below 0%.
 - The order is by grade, score, certainty and then the plant file, so a component graded danger is
   below no other grade.
 - If only the week's readings change, and none of a component's peaks weakens or is lost, it stays
   listed and rates no lower. Only a component with a stronger or a new peak can pass it. That's about
-  peaks, and a rising noise floor can hide one that's below the alert level (see NOTES.md).
+  peaks, and a rising noise floor can hide one that's below the alert level.
 - A component is "not measured" for exactly those fundamental frequencies that none of the week's
-  used spectra covered. It's "measured, with no peak" only if it has none of those, and no peak fit it.
+  used spectra covered. If it has none of those, it's "not measured" exactly when a sensor of its drive
+  had no used reading, and those sensors are named in the plant file's order.
+- A component is "strong, with no peak" exactly when the rule above says so, with its strongest line,
+  which is in the file that's named. Which of several equal lines is named is only tested.
+- A component is "measured, with no peak" only if its fundamental frequencies were covered, every
+  sensor of its drive had a used reading that week, no peak fit it, and no line near its covered
+  frequencies reached half its alert level.
 
 The proofs stop before the wording, and don't cover how main passes the files from one step to the
 next. So all that's printed is only tested, as are choosing the week and the peaks that fit no
