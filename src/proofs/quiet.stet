@@ -37,7 +37,6 @@ pub proof fn a_strong_line_is_never_quiet(
 
   if entry.outcome is :used(analysis)
       and spectrum.strength_near(parsed.lines, expected, parsed.header.resolution) returns _ {
-    prove analysis.strengths[tone_at] is some(strength) and strength >= line.strength
     prove not stayed_under_half_alert(tone.component, drive, entries, week)
   }
 }
