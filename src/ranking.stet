@@ -70,15 +70,6 @@ pub fn rank(entries: [Entry], site: Plant, week: Week) -> List<Standing> {
     }
   }
 
-  // No reading of another resolution has any part in a baseline.
-  claim every standing in result {
-    every finding in standing.cited() {
-      every earlier in history_for(finding.header, entries, week, site.settings) {
-        trend.has_similar_resolution(earlier.header, finding.header)
-      }
-    }
-  }
-
   // Each component that one of the week's peaks fits is listed, by that peak or a worse one.
   claim every drive_at, drive in site.drives {
     lists_all(result, drive_at, drive, entries, week, site.settings)
@@ -351,12 +342,14 @@ spec fn history_for(
   trend.comparable_among(survey.analyses_from(entries, header.sensor), header, week, settings)
 }
 
-// The baseline is a strength that an earlier reading had, at the same sensor under similar load.
+// The baseline is a strength that an earlier reading had, at the same sensor, with similar load and
+// resolution.
 spec fn Finding.is_compared_fairly(self, entries: [Entry], week: Week, settings: Settings) -> Bool {
   baseline = @baseline else return true
   any entry in entries {
     entry.outcome is :used(earlier)
       and trend.is_comparable(earlier.header, @header, week, settings)
+      and trend.has_similar_resolution(earlier.header, @header)
       and any tone in @peak.fit.tones {
         (earlier.strengths.get(tone) else none) == baseline.strength
       }
