@@ -185,7 +185,7 @@ pub fn coverage(
     }
   }
 
-  // Nor is a component quiet if it reached half its alert level, with a peak or without.
+  // A component that reached half its alert level is never quiet, even if that was no peak.
   claim every component, item in result {
     if item is :strong | :quiet {
       (item is :quiet) == stayed_under_half_alert(component, own, entries, week)
