@@ -1,10 +1,7 @@
 # Notes
 
 ## Open questions
-- A sensor isn't silent if it has any used reading in the week, even of a narrow band. So if the
-  sensor that showed a bearing in danger now stops short of its frequencies, and another on the drive
-  covers them, the bearing is "Measured, with no peak". Should each sensor have to cover them? A
-  drive with a sensor for low frequencies alone would then never count as measured.
+None.
 
 ## Rules that must always hold
 1. Expected frequencies always scale with the speed recorded for that reading.
@@ -18,20 +15,30 @@
 6. Every ranked component cites peaks that are really in this week's used readings.
 7. A component that wasn't measured is never passed off as healthy. It's "Measured, with no peak"
    only if every sensor of its drive had a used reading that week, and no line near its covered
-   frequencies reached half its alert level.
+   frequencies reached half the alert level of its `limits`.
 8. One peak shows the same growth wherever it's cited.
 9. A peak that's no stronger than the median at one of the frequencies that it fits never shows
    growth above zero.
 10. `min_crest` never loses a peak.
+11. In a given week, asking for sidebands never lowers any component's `alert` or `danger` grade.
+12. A peak that fits a pair's mesh is always rated, for that pair, by its `limits`.
+13. A family's count and total are exactly those of its peaks in the named reading, which resolves
+    that wheel.
 
 ## Other rules
 - A peak is a crest of at least `min_peak` that's four times the median of the 32 lines to each side.
   A crest at the drive's lowest alert level is always a peak. A spectrum's end lines never are.
+  The sideband alert level of a pair that has sidebands counts toward that lowest level.
 - A peak exactly one resolution away still fits, and none further does. A recorded speed that's 0.1%
   out moves a 500 Hz frequency by 0.5 Hz, and may leave its peak unmatched.
 - An ambiguous peak counts against each component that it fits, by that component's own limits.
-- Sidebands and electrical frequencies aren't matched. They show as unmatched, or count against a
-  component that they happen to fit.
+- Electrical frequencies aren't matched, and nor are any sidebands but those that a gear pair asks
+  for. They show as unmatched, or count against a component that they happen to fit.
+- A pair with 0 sidebands may give `sideband_limits`, which are checked and have no effect.
+- A sideband's frequency is rounded once, as a sum, to a millionth of a Hz. Whether a wheel is
+  resolved goes by its shaft's rotation frequency, rounded in the same way.
+- `peaks` lists a pair's fits in this order: mesh, the `from` shaft's sidebands, the `to` shaft's,
+  each from the lowest up.
 - Compared readings needn't have a similar speed, so running much faster can look like growth.
 - Any component of a drive can cause a peak at any of its sensors, and the plant file doesn't say
   which sensor hears which part. A pair of gears is one component.
@@ -57,6 +64,9 @@
   none, growth is "unknown", and the peak is rated by severity alone.
 - A citation names its component's nearest frequency, though the median that it gives may be that of
   another which the peak fits. Of equal medians, it gives the one from more readings.
+- A pair's citation names the mesh if the peak fits it, and otherwise the nearest sideband, with the
+  order of `peaks` settling a tie. So it may name an unresolved wheel's sideband for a peak that's
+  rated by `sideband_limits`, because it fits the other wheel's too.
 - In a tie, a peak that isn't ambiguous goes first, and then the plant file's order decides.
 - A component that's above normal cites up to five peaks, with at most one for each sensor and
   expected frequency. A normal one cites its worst.
@@ -64,6 +74,11 @@
 - A component is "not measured" if one of its fundamental frequencies was outside all of the week's
   used spectra. Otherwise it is if any sensor of its drive had no used reading that week, and its
   line names those sensors in the plant file's order. It can be ranked as well, by the peaks seen.
+  Sidebands aren't fundamental frequencies.
 - Of equally strong lines, "Strong, with no peak" names the one in the first file by name, and then
   at the lowest expected frequency. A line that's near two components' frequencies is named for each
   that it's strong for, and isn't marked ambiguous.
+- A family counts peaks, so two that fit one sideband make a family. A peak that fits both wheels of
+  a pair counts for both, and is only ambiguous if it fits another component.
+- Families are compared by their exact totals, which are rounded down when they're shown. Of equal
+  ones, "Sidebands" names the one in the first file by name, and then about the lowest multiple.
