@@ -94,9 +94,11 @@ These sections change no rank or grade. A component may be ranked, and in both o
   of the week's used spectra, or if any sensor of its drive had no used reading.
 - **Measured, with no peak** names each component that's neither ranked nor in those sections.
 
-The last has two limits:
+The last has three limits:
 - Noise above `min_crest` passes for a live sensor.
 - A noise floor can hide a crest that's under half the alert level.
+- Each sensor needn't cover a component's frequencies. If the one that hears a bearing stops short of
+  them, and another on the drive covers them, the bearing still counts as measured.
 
 ## What's proved, and what's tested
 Proved, for every input on which the program doesn't stop with a panic:

@@ -161,7 +161,7 @@ test "a coarser reading in the past doesn't take a neighbor into the baseline" {
   expect section(write(entries, site, model.week), "Rank ")[0].ends_with("0.800 {shown} a.csv")
 }
 
-// NOTES.md has an open question about this.
+// README.md gives this limit.
 test "a sensor whose spectrum stops short of a bearing isn't silent" {
   page = latest_page([
     Sample { date: "2025-03-05", peaks: [(72.0, 5.0)] },
