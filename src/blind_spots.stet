@@ -65,6 +65,7 @@ spec fn is_missed(
     tone.component == component
       and tone.source == source
       and tone.multiple == 1
+      and tone.sideband is none
       and not is_measured(at, drive, entries, week)
   }
 }
@@ -96,13 +97,14 @@ fn unmeasured(drive: Drive, component: Size, sensors: [SensorWeek]) -> List<Sour
       tone.component == component
         and tone.source == source
         and tone.multiple == 1
+        and tone.sideband is none
         and not is_seen_by(at, sensors)
     }
   }
 
   var sources = List<Source>()
   for at, tone in drive.tones {
-    if tone.component != component or tone.multiple != 1 { continue }
+    if tone.component != component or not tone.is_fundamental() { continue }
     is_covered =
       sensors.any(sensor => sensor.used.any(each => each.analysis.strengths[at] is not none))
     if not is_covered { sources.push(tone.source) }

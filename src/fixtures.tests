@@ -20,6 +20,9 @@ pub const plant_json = """
   }
   """
 
+// The same plant, with more fields in its gear pair's entry.
+pub fn plant_with_gear(fields: Str) -> Text { plant_json.replace("184", "184, {fields}") }
+
 // A reading with lines every 0.5 Hz up to `top_hz`, and a level floor under its peaks.
 pub data Sample {
   sensor: Text = "A",

@@ -757,3 +757,63 @@ test "a coarser reading this week doesn't make a steady machine look growing" wi
     }
   })
 }
+
+// The pinion has 10 teeth, so at 120 rpm it turns at 2 Hz and meshes at 20. The bearing's outer
+// race is then at 17.8 Hz, beside the first lower sideband.
+data Geared {
+  multiples: Int = 1,
+  mill_teeth: Int = 40,
+  gear_fields: Text = `"sidebands": 2`,
+  has_bearing: Bool = false,
+}
+
+fn with_gears(geared: Geared, scene: fn()) {
+  bearing =
+    `{"name": "pinion bearing", "shaft": "pinion shaft", "outer_race": 8.9, "inner_race": 12.6}`
+  plant_file = """
+    \{
+      "settings": \{"multiples": {geared.multiples}},
+      "drives": [\{
+        "name": "SAG 1",
+        "stopped_below_rpm": 50,
+        "sensors": ["P"],
+        "shafts": [\{"name": "pinion shaft"}, \{"name": "mill"}],
+        "gears": [\{
+          "name": "girth gear", "from": "pinion shaft", "from_teeth": 10,
+          "to": "mill", "to_teeth": {geared.mill_teeth}, {geared.gear_fields}
+        }],
+        "bearings": [{if geared.has_bearing { bearing } else { "" }}]
+      }]
+    }
+    """
+  scenarios.run(main, autostart: false, files: [("plant.json", plant_file)], scene)
+}
+
+test "peaks names each sideband that a peak fits, as the pair's" with scenarios {
+  with_gears(Geared { multiples: 2, mill_teeth: 16, has_bearing: true }, () => {
+    raised = [(22.5, 1.2), (25.0, 1.8), (26.5, 0.4), (28.0, 0.9), (35.0, 0.2), (45.0, 0.3)]
+    Band { day: 25, rpm: 150, from_hz: 19.0, lines: 55, raised }.write()
+    expect run_command("peaks plant.json in/p0625.csv") == CommandResult {
+      stdout: """
+        used: P, 2025-06-25, 150 rpm, 80% load
+
+            Hz   mm/s  Verdict    Fits
+        22.500  1.200  ambiguous  girth gear: 1x tooth mesh - 1x pinion shaft at 22.500; pinion bearing: 1x outer race at 22.250
+        25.000  1.800  matched    girth gear: 1x tooth mesh at 25.000
+        26.500  0.400  matched    girth gear: 1x tooth mesh + 1x mill at 26.563
+        28.000  0.900  matched    girth gear: 1x tooth mesh + 1x pinion shaft at 27.500; girth gear: 1x tooth mesh + 2x mill at 28.125
+        35.000  0.200  unmatched
+        45.000  0.300  ambiguous  girth gear: 2x tooth mesh - 2x pinion shaft at 45.000; pinion bearing: 2x outer race at 44.500
+
+        """,
+    }
+  })
+}
+
+test "too many sidebands for a wheel make a bad plant file" with scenarios {
+  with_gears(Geared { gear_fields: `"sidebands": 5` }, () => {
+    Band { day: 25, rpm: 120, from_hz: 19.0, lines: 5, raised: [(20.0, 1.8)] }.write()
+    refused = run_command("list plant.json in")
+    expect refused.exit_code == 2 and refused.stdout == "" and refused.stderr.contains("sidebands")
+  })
+}

@@ -11,21 +11,41 @@ pub table Source | label: Str {
   cage           | "cage"
 }
 
+// One gear of a pair: the name of its shaft, and how fast that turns.
+pub data Wheel { shaft: Text, order: Order }
+
+// A frequency beside a multiple of a pair's mesh, `offset` times a wheel's speed above it.
+pub data Sideband { wheel: Wheel, offset: Int where -10 <= it <= 10 }
+
 // One frequency that a component can cause. It holds an order and no Hz, so it can't be used
 // without a speed. `component` is a position in the drive's list of components.
-pub data Tone { component: Size, source: Source, order: Order, multiple: Multiple }
+pub data Tone {
+  component: Size,
+  source: Source,
+  order: Order,
+  multiple: Multiple,
+  sideband: Sideband? = none,
+}
+
+pub fn Tone.is_fundamental(self) -> Bool { @multiple == 1 and @sideband is none }
 
 // An Order's units times an Rpm's, divided by this, gives a Hz's units.
 const units_per_microhertz = 60_000_000_000
 
 pub fn Tone.frequency_at(self, rpm: Rpm) -> Hz {
-  // It is multiple × order × rpm / 60, to the nearest millionth of a Hz.
-  spec tenths = @multiple * @order.units * rpm.units * 10_000_000 / (60 * 1000 * 1_000_000_000_000)
-  claim result.units == (tenths + 5) / 10
+  // It is (multiple × order + offset × the wheel's order) × rpm / 60, to the nearest millionth of a
+  // Hz. Only the sum is rounded.
+  spec beside = if @sideband is some(band) { band.offset * band.wheel.order.units } else { 0 }
+  spec exact = (@multiple * @order.units + beside) * rpm.units
+  spec tenths = (exact * 10_000_000).floor_div(60 * 1000 * 1_000_000_000_000)
+  claim result.units == (tenths + 5).floor_div(10)
+
+  var order = i128(@multiple) * @order.units
+  if @sideband is some(band) { order += band.offset * band.wheel.order.units }
 
   // Rounding down would put a third of 15 Hz just under 5, and out of reach of a peak at the edge.
-  product = i128(@multiple) * @order.units * rpm.units
-  Hz.units(Int((product + units_per_microhertz / 2) / units_per_microhertz))
+  product = order * rpm.units
+  Hz.units(Int((product + units_per_microhertz / 2).floor_div(units_per_microhertz)))
 }
 
 pub proof fn frequency_scales_with_speed(tone: Tone, slow: Rpm, fast: Rpm, factor: Int) {

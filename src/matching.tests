@@ -40,3 +40,16 @@ test "the largest numbers don't overflow" {
   tone = Tone { component: 0, source: :mesh, order: 100_000, multiple: 100 }
   expect tone.frequency_at(100_000) == 16_666_666_666.666667
 }
+
+// At 20 rpm the mesh is at 3.333333… Hz, and the wheel turns at 0.333333…
+test "a sideband is rounded once, as a sum" {
+  sideband = Sideband { wheel: Wheel { shaft: "pinion", order: 1 }, offset: 1 }
+  tone = Tone { component: 0, source: :mesh, order: 10, multiple: 1, sideband }
+  expect tone.frequency_at(20) == 3.666667
+}
+
+test "the highest sideband doesn't overflow" {
+  sideband = Sideband { wheel: Wheel { shaft: "pinion", order: 100_000 }, offset: 10 }
+  tone = Tone { component: 0, source: :mesh, order: 100_000, multiple: 100, sideband }
+  expect tone.frequency_at(100_000) == 18_333_333_333.333333
+}

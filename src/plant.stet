@@ -1,6 +1,6 @@
 // Reads the plant file, and works out every tone that each drive's components can cause.
 import json { Json }
-import ./matching { Source, Tone }
+import ./matching { Sideband, Source, Tone, Wheel }
 import ./units { Level, Multiple, Order, Ratio, Rpm, Tolerance }
 
 pub data Settings {
@@ -35,7 +35,9 @@ pub type Drive {
 
   // A component with no fundamental frequency would count as measured in any week.
   claim every component in 0..@components.size {
-    any tone in @tones { tone.component == component and tone.multiple == 1 }
+    any tone in @tones {
+      tone.component == component and tone.multiple == 1 and tone.sideband is none
+    }
   }
 
 pub fn Drive.lowest_alert(self) -> Level {
@@ -85,7 +87,10 @@ data GearEntry {
   to: Name,
   to_teeth: Teeth,
   limits: Limits = gear_limits,
+  sidebands: SidebandCount = 0,
 }
+  where 2 * sidebands < min(from_teeth, to_teeth),
+    "sidebands must be under half of each wheel's teeth"
 
 // The fault frequencies are multiples of the speed of the bearing's own shaft.
 data BearingEntry {
@@ -103,6 +108,7 @@ type Name = Text
 
 type Several<T> = List<T> where not it.is_empty(), "can't be empty"
 type Teeth = Int where it >= 1
+type SidebandCount = Int where 0 <= it <= 10
 type FaultOrder = F64 where it > 0, "must be above 0"
 
 PlantFile is Json
@@ -227,6 +233,10 @@ fn build_drive(entry: DriveEntry, multiples: Multiple) -> Drive {
     speed = speeds.get(gear.from) else panic("shaft_speeds has checked each gear")
     mesh = speed * F64(gear.from_teeth)
     drive.add(Component { name: gear.name, limits: gear.limits }, [(:mesh, mesh)], multiples)
+    for shaft in [gear.from, gear.to] {
+      order = to_order(speeds[shaft]) else panic("each shaft's own order was in range")
+      drive.add_sidebands(drive.components.size - 1, Wheel { shaft, order }, gear.sidebands)
+    }
   }
 
   for at, bearing in entry.bearings {
@@ -271,6 +281,18 @@ fn Drive.add(edit self, take component: Component, orders: [(Source, F64)], mult
 
   @tones.append(added)
   @components.push(component)
+}
+
+// Adds a wheel's sidebands about each multiple of its pair's mesh, from the lowest up. The order of
+// the tones is the one in which a peak's fits are listed.
+fn Drive.add_sidebands(edit self, pair: Size, wheel: Wheel, count: SidebandCount) {
+  for mesh in @tones.filter(tone => tone.component == pair and tone.sideband is none) {
+    for offset in -count..=count {
+      if offset != 0 {
+        @tones.push(Tone { ..mesh, sideband: Sideband { wheel, offset } })
+      }
+    }
+  }
 }
 
 fn to_order(exact: F64) -> Order? { Order.of(try Ratio.from_float(exact, :half_even)) }

@@ -1,8 +1,8 @@
-import ./fixtures { plant_json }
+import ./fixtures { plant_json, plant_with_gear }
 
 fn fundamentals(drive: Drive) -> List<Text> {
   drive.tones
-    .filter(tone => tone.multiple == 1)
+    .filter(tone => tone.is_fundamental())
     .map(
       tone => "{drive.components[tone.component].name} {tone.source.label} {tone.frequency_at(600)}"
     )
@@ -224,4 +224,27 @@ test "min_crest has the same allowed values as min_peak" {
   expect refusal(`"multiples": 3`, "\"{setting}\": {each("0.0001", "10000")}") == "accepted"
   expect refusal(`"multiples": 3`, "\"{setting}\": {each("0", "-1", "10000.0001")}")
     .contains(setting)
+}
+
+test "sidebands follow the mesh, with the from wheel's first, each from the lowest up" {
+  drive = parse(plant_with_gear(`"sidebands": 1`)).drives[0]
+  tones = drive.tones.filter(tone => tone.component == 2).map(tone => tone.frequency_at(600))
+  expect tones[..3] == [230, 460, 690]
+  expect tones[3..9] == [220, 240, 450, 470, 680, 700]
+  expect tones[9..] == [228.75, 231.25, 458.75, 461.25, 688.75, 691.25]
+  expect fundamentals(drive) == fundamentals(parse(plant_json).drives[0])
+}
+
+test "sidebands is a whole number from 0 to 10" {
+  expect parse(plant_with_gear(`"sidebands": 0`)) == parse(plant_json)
+  expect refusal("184", `184, "sidebands": 10`) == "accepted"
+
+  value = each("-1", "11", "2.5", `"2"`, "true", "null", "[]", "1e30")
+  expect refusal("184", "184, \"sidebands\": {value}").contains("sidebands")
+}
+
+test "sidebands must be under half of each wheel's teeth" {
+  teeth = each("23", "184")
+  expect refusal(teeth, each("1", `7, "sidebands": 3`)) == "accepted"
+  expect refusal(teeth, `6, "sidebands": 3`).contains("sidebands must be under half")
 }

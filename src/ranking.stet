@@ -262,6 +262,7 @@ fn keep_worst(edit worst_by_tone: Map<Size, Finding>, findings: [Finding]) {
 }
 
 // Returns one tone for each component that a peak fits, so that no component cites a peak twice.
+// A pair's mesh goes before any sideband, however near.
 fn nearest_tones(peak: Peak, drive: Drive, header: Header) -> List<Size> {
   claim every tone in result { peak.fit.tones.has(tone) }
   claim every tone in peak.fit.tones {
@@ -272,7 +273,7 @@ fn nearest_tones(peak: Peak, drive: Drive, header: Header) -> List<Size> {
 
   var nearest = peak.fit.tones.sorted_by(at => {
     tone = drive.tones[at]
-    (tone.component, tone.distance(peak.line.hz, header.speed.mean))
+    (tone.component, tone.sideband is not none, tone.distance(peak.line.hz, header.speed.mean))
   })
 
   nearest.dedup_by(at => drive.tones[at].component)

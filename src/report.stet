@@ -43,7 +43,12 @@ fn causes(peak: Peak, drive: Drive, rpm: Rpm) -> Text {
 }
 
 pub fn tone_at(tone: Tone, rpm: Rpm) -> Text {
-  "{tone.multiple}x {tone.source.label} at {hz(tone.frequency_at(rpm))}"
+  var name = "{tone.multiple}x {tone.source.label}"
+  if tone.sideband is some(band) {
+    name.add(" {if band.offset < 0 { "-" } else { "+" }} {band.offset.abs()}x {band.wheel.shaft}")
+  }
+
+  "{name} at {hz(tone.frequency_at(rpm))}"
 }
 
 fn describe(result: Outcome) -> Text {

@@ -1,14 +1,14 @@
 // The claims stop before the wording, so these tests read the printed page.
 import time
-import ./fixtures { Sample, plant_json, surveyed }
+import ./fixtures { Sample, plant_json, plant_with_gear, surveyed }
 import ./model { Evidence, Part, Taken }
 import ./outcome
 
 fn page_for(all: [Taken]) -> Text { write(model.entries_of(all), model.two_drives(), model.week) }
 
-fn latest_page(samples: [Sample]) -> Text {
-  entries = surveyed(samples)
-  write(entries, plant.parse(plant_json), latest_week(entries) else panic("a sample has a date"))
+fn latest_page(samples: [Sample], plant_file: Str = plant_json) -> Text {
+  entries = surveyed(samples, plant_file)
+  write(entries, plant.parse(plant_file), latest_week(entries) else panic("a sample has a date"))
 }
 
 // Returns the lines under the title that begins this way, with single spaces between their words.
@@ -169,4 +169,24 @@ test "a sensor whose spectrum stops short of a bearing isn't silent" {
     Sample { sensor: "B" },
   ])
   expect section(page, "Measured, with no peak").has("SAG 1, bearing")
+}
+
+test "a citation names the mesh, or else the nearest sideband, or else the first that's listed" {
+  (peak, resolution, named) = each(
+    (231.0, 1.0, "1x tooth mesh at 230.000"),
+    (232.0, 1.0, "1x tooth mesh + 2x mill at 232.500"),
+    (239.0, 1.0, "1x tooth mesh + 7x mill at 238.750"),
+    (240.0, 0.5, "1x tooth mesh + 1x motor at 240.000"),
+  )
+  sample = Sample { top_hz: 250, resolution, peaks: [(peak, 3.0)] }
+  page = latest_page([sample], plant_with_gear(`"sidebands": 8`))
+  expect section(page, "1. SAG 1, girth gear")[0].ends_with(" fits {named}")
+}
+
+test "a strong line at a sideband is named, and one outside the spectrum isn't missed" {
+  slope = Sample { top_hz: 235, peaks: [(220.5, 1.4), (221.0, 1.6)] }
+  page = latest_page([slope, Sample { sensor: "B" }], plant_with_gear(`"sidebands": 1`))
+  expect section(page, "Strong, with no peak")
+    == ["SAG 1, girth gear: 1.400 mm/s near 1x tooth mesh - 1x motor at 220.000, in 0.csv"]
+  expect section(page, "Not measured this week").is_empty()
 }
