@@ -42,9 +42,12 @@ pub fn Tone.frequency_at(self, rpm: Rpm) -> Hz {
 
   var order = i128(@multiple) * @order.units
   if @sideband is some(band) { order += band.offset * band.wheel.order.units }
+  to_hz(order, rpm)
+}
 
+fn to_hz(order_units: i128, rpm: Rpm) -> Hz {
   // Rounding down would put a third of 15 Hz just under 5, and out of reach of a peak at the edge.
-  product = order * rpm.units
+  product = order_units * rpm.units
   Hz.units(Int((product + units_per_microhertz / 2).floor_div(units_per_microhertz)))
 }
 
@@ -57,6 +60,15 @@ pub proof fn frequency_scales_with_speed(tone: Tone, slow: Rpm, fast: Rpm, facto
 
 // How one reading was taken.
 pub data Capture { rpm: Rpm, resolution: MeasuredHz }
+
+// Sidebands that are any closer together can't be told from the mesh, or from each other.
+pub fn Capture.resolves(self, wheel: Wheel) -> Bool {
+  // The wheel's rotation frequency, to the nearest millionth of a Hz, is three resolutions or more.
+  spec tenths = wheel.order.units * @rpm.units * 10_000_000 / (60 * 1000 * 1_000_000_000_000)
+  claim result == ((tenths + 5) / 10 >= 3 * @resolution.units)
+
+  to_hz(wheel.order.units, @rpm) >= @resolution * 3
+}
 
 pub fn Tone.distance(self, peak: MeasuredHz, rpm: Rpm) -> Hz { (peak - @frequency_at(rpm)).abs() }
 

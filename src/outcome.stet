@@ -140,7 +140,7 @@ pub spec fn Analysis.is_analysis_of(
 fn analyze(parsed: Reading, drive: Drive, settings: Settings) -> Analysis {
   claim result.is_analysis_of(parsed, drive, settings)
 
-  capture = Capture { rpm: parsed.header.speed.mean, resolution: parsed.header.resolution }
+  capture = parsed.header.capture()
   thresholds = Thresholds { least: settings.min_peak, always: drive.lowest_alert() }
   Analysis {
     header: parsed.header,

@@ -20,9 +20,15 @@ pub data Limits { alert: Level, danger: Level } where alert <= danger, "alert ca
 
 const shaft_limits = Limits { alert: 4.5, danger: 7.1 }
 const gear_limits = Limits { alert: 2.8, danger: 7.1 }
+const gear_sideband_limits = Limits { alert: 1, danger: 2.8 }
 const bearing_limits = Limits { alert: 1, danger: 2.8 }
 
-pub data Component { name: Text, limits: Limits }
+// Only a gear pair that has sidebands has `sideband_limits`.
+pub data Component { name: Text, limits: Limits, sideband_limits: Limits? = none }
+
+fn Component.lowest_alert(self) -> Level {
+  if @sideband_limits is some(beside) { min(@limits.alert, beside.alert) } else { @limits.alert }
+}
 
 pub type Drive {
   pub readonly name: Text,
@@ -42,9 +48,15 @@ pub type Drive {
 
 pub fn Drive.lowest_alert(self) -> Level {
   claim every component in @components { result <= component.limits.alert }
-  claim any component in @components { result == component.limits.alert }
+  claim every component in @components {
+    if component.sideband_limits is some(beside) { result <= beside.alert }
+  }
 
-  @components.map(component => component.limits.alert).min() else panic("a drive has a shaft")
+  claim any component in @components {
+    result == component.limits.alert or result == component.sideband_limits?.alert
+  }
+
+  @components.map(component => component.lowest_alert()).min() else panic("a drive has a shaft")
 }
 
 pub type RunningRpm = Rpm where it > 0
@@ -88,6 +100,7 @@ data GearEntry {
   to_teeth: Teeth,
   limits: Limits = gear_limits,
   sidebands: SidebandCount = 0,
+  sideband_limits: Limits = gear_sideband_limits,
 }
   where 2 * sidebands < min(from_teeth, to_teeth),
     "sidebands must be under half of each wheel's teeth"
@@ -201,7 +214,12 @@ fn build_drive(entry: DriveEntry, multiples: Multiple) -> Drive {
 
   // Each component has the limits that the file gives it.
   spec shafts = entry.shafts.map(shaft => Component { name: shaft.name, limits: shaft.limits })
-  spec gears = entry.gears.map(gear => Component { name: gear.name, limits: gear.limits })
+  spec gears = entry.gears.map(gear => Component {
+    name: gear.name,
+    limits: gear.limits,
+    sideband_limits: if gear.sidebands == 0 { none } else { gear.sideband_limits },
+  })
+
   spec bearings = entry.bearings.map(each => Component { name: each.name, limits: each.limits })
   claim if succeeds { result.components == shafts + gears + bearings }
 
@@ -232,7 +250,13 @@ fn build_drive(entry: DriveEntry, multiples: Multiple) -> Drive {
 
     speed = speeds.get(gear.from) else panic("shaft_speeds has checked each gear")
     mesh = speed * F64(gear.from_teeth)
-    drive.add(Component { name: gear.name, limits: gear.limits }, [(:mesh, mesh)], multiples)
+    pair = Component {
+      name: gear.name,
+      limits: gear.limits,
+      sideband_limits: if gear.sidebands > 0 { gear.sideband_limits } else { none },
+    }
+
+    drive.add(pair, [(:mesh, mesh)], multiples)
     for shaft in [gear.from, gear.to] {
       order = to_order(speeds[shaft]) else panic("each shaft's own order was in range")
       drive.add_sidebands(drive.components.size - 1, Wheel { shaft, order }, gear.sidebands)

@@ -248,3 +248,15 @@ test "sidebands must be under half of each wheel's teeth" {
   expect refusal(teeth, each("1", `7, "sidebands": 3`)) == "accepted"
   expect refusal(teeth, `6, "sidebands": 3`).contains("sidebands must be under half")
 }
+
+test "sideband_limits are checked like limits, even with no sidebands" {
+  limits = each(`{"alert": 3, "danger": 2}`, `{"alert": 0, "danger": 2}`, `{"alert": 1}`)
+  expect refusal("184", "184, \"sidebands\": {each(0, 1)}, \"sideband_limits\": {limits}")
+    .contains("sideband_limits")
+}
+
+test "the sideband alert level is a drive's lowest only if the pair has sidebands" {
+  (count, lowest) = each((0, 1.0), (1, 0.5))
+  fields = "\"sidebands\": {count}, " + `"sideband_limits": {"alert": 0.5, "danger": 2}`
+  expect F64(parse(plant_with_gear(fields)).drives[0].lowest_alert()) == lowest
+}

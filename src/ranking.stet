@@ -2,7 +2,7 @@
 part proofs/danger, proofs/ranking, proofs/worsening
 
 import ./outcome { Analysis, Peak }
-import ./plant { Drive, Plant, Settings }
+import ./plant { Drive, Limits, Plant, Settings }
 import ./rating { Rating }
 import ./reading { Header }
 import ./survey { Entry, Used }
@@ -227,7 +227,7 @@ fn findings_in(used: Used, history: History, drive: Drive, settings: Settings) -
   for peak in used.analysis.peaks {
     baseline = history.baseline(peak.fit.tones)
     found = nearest_tones(peak, drive, header).map(tone => {
-      limits = drive.components[drive.tones[tone].component].limits
+      limits = limits_for(drive.tones[tone].component, peak, header, drive)
       rated = rating.rate(peak.line.strength, baseline?.strength, limits, settings)
       Finding { file: used.file, header, peak, tone, baseline, rating: rated }
     })
@@ -236,6 +236,25 @@ fn findings_in(used: Used, history: History, drive: Drive, settings: Settings) -
   }
 
   findings
+}
+
+// Returns the limits by which a peak counts against one component that it fits. They go by all that
+// it fits, and not by the tone that's cited, which may be a sideband of the unresolved wheel.
+fn limits_for(component: Size, peak: Peak, header: Header, drive: Drive) -> Limits {
+  require component < drive.components.size
+  claim result == limits_of(component, peak.fit.tones, header, drive)
+
+  own = drive.components[component]
+  sideband_limits = own.sideband_limits else return own.limits
+  var fits_resolved = false
+  for at in peak.fit.tones {
+    tone = drive.tones[at]
+    if tone.component != component { continue }
+    band = tone.sideband else return own.limits
+    if header.capture().resolves(band.wheel) { fits_resolved = true }
+  }
+
+  if fits_resolved { sideband_limits } else { own.limits }
 }
 
 // Of two findings that are equally bad, the first is kept.
@@ -291,6 +310,27 @@ spec fn Standing.goes_above(self, other: Standing) -> Bool {
 
 spec fn Standing.cited(self) -> [Finding] { [@worst] + @others }
 
+// A peak goes by a pair's sideband limits if it fits a sideband of a resolved wheel, and no
+// multiple of the mesh.
+spec fn limits_of(component: Size, fit: [Size], header: Header, drive: Drive) -> Limits {
+  require component < drive.components.size
+
+  own = drive.components[component]
+  capture = matching.Capture { rpm: header.speed.mean, resolution: header.resolution }
+  fits_mesh = any at in fit {
+    drive.tones.get(at) is some(tone) and tone.component == component and tone.sideband is none
+  }
+
+  fits_resolved = any at in fit {
+    drive.tones.get(at) is some(tone)
+      and tone.component == component
+      and tone.sideband is some(band)
+      and capture.resolves(band.wheel)
+  }
+
+  if fits_resolved and not fits_mesh { own.sideband_limits else own.limits } else { own.limits }
+}
+
 // A standing cites only sound findings of its own component.
 spec fn Standing.is_sound(self, entries: [Entry], site: Plant, week: Week) -> Bool {
   drive = site.drives.get(@drive) else return false
@@ -310,7 +350,7 @@ spec fn Finding.is_sound(
 ) -> Bool {
   opaque
   tone = drive.tones.get(@tone) else return false
-  limits = drive.components[tone.component].limits
+  limits = limits_of(tone.component, @peak.fit.tones, @header, drive)
   @is_real(entries)
     and week.has(@header.date)
     and drive.sensors.has(@header.sensor)
@@ -390,7 +430,7 @@ pub spec fn Sighting.is_in(self, entries: [Entry], drive: Drive, week: Week) -> 
 
 pub spec fn Sighting.is_dangerous(self, drive: Drive) -> Bool {
   drive.tones.get(@tone) is some(tone)
-    and @peak.line.strength >= drive.components[tone.component].limits.danger
+    and @peak.line.strength >= limits_of(tone.component, @peak.fit.tones, @header, drive).danger
 }
 
 // The finding is about the sighting's component, and rates it no lower than the sighting does.
@@ -405,7 +445,7 @@ spec fn Finding.speaks_for(
   tone = drive.tones.get(seen.tone) else return false
   baseline =
     trend.baseline_of(history_for(seen.header, entries, week, settings), seen.peak.fit.tones)
-  limits = drive.components[tone.component].limits
+  limits = limits_of(tone.component, seen.peak.fit.tones, seen.header, drive)
   rated = rating.rate(seen.peak.line.strength, baseline?.strength, limits, settings)
   drive.tones.get(@tone)?.component == tone.component
     and @key() >= (rated.key(), seen.peak.fit.verdict is not :ambiguous)

@@ -2,6 +2,7 @@
 import csv
 import sha256
 import time
+import ./matching { Capture }
 import ./spectrum { Line }
 import ./units { Hz, Load, MeasuredHz, MmPerSecond, PerMinute, Percent, Rpm, Strength }
 
@@ -18,6 +19,8 @@ pub data Header {
   line_count: Int,
   digest: [u8; 32],  // of the spectrum, to tell a copy from another reading once the lines are gone
 }
+
+pub fn Header.capture(self) -> Capture { Capture { rpm: @speed.mean, resolution: @resolution } }
 
 pub type Reading { pub readonly header: Header, pub readonly lines: List<Line> }
   claim spectrum.is_spectrum(@lines, @header.resolution)

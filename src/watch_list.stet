@@ -2,7 +2,7 @@
 import printf
 import unicode
 import ./blind_spots { SensorWeek }
-import ./plant { Drive, Plant, Settings }
+import ./plant { Component, Drive, Plant, Settings }
 import ./ranking { Finding, Standing }
 import ./rating
 import ./report { hz, plain, strength }
@@ -93,12 +93,17 @@ fn Page.add_evidence(edit self, rank: Int, standing: Standing, site: Plant) {
     lines.push("and {left_out.with_noun("more peak", "more peaks")}")
   }
 
-  limits = drive.components[standing.component].limits
   @section(
     "{rank}. {full_name(drive, standing.component)}: {standing.worst.rating.grade.name} "
-      + "(alert at {plain(limits.alert)} mm/s, danger at {plain(limits.danger)})",
+      + "({levels(drive.components[standing.component])})",
     lines,
   )
+}
+
+fn levels(component: Component) -> Text {
+  own = "alert at {plain(component.limits.alert)} mm/s, danger at {plain(component.limits.danger)}"
+  beside = component.sideband_limits else return own
+  "{own}; sidebands at {plain(beside.alert)} and {plain(beside.danger)}"
 }
 
 fn citation(finding: Finding, drive: Drive, settings: Settings) -> List<Text> {

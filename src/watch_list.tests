@@ -190,3 +190,39 @@ test "a strong line at a sideband is named, and one outside the spectrum isn't m
     == ["SAG 1, girth gear: 1.400 mm/s near 1x tooth mesh - 1x motor at 220.000, in 0.csv"]
   expect section(page, "Not measured this week").is_empty()
 }
+
+// At 600 rpm the mill turns at 1.25 Hz, which a resolution of 0.416666 Hz only just resolves.
+test "only a resolved wheel's sideband goes by the sideband limits" {
+  (peak, resolution, rated) = each(
+    (220.0, 0.5, "danger 3.00"),
+    (230.0, 0.4, "alert 1.07"),
+    (232.5, 0.416666, "danger 3.00"),
+    (232.5, 0.416667, "alert 1.07"),
+  )
+  sample = Sample { top_hz: 250, resolution, peaks: [(peak, 3.0)] }
+  page = latest_page([sample], plant_with_gear(`"sidebands": 2`))
+  expect section(page, "Rank ")[0].starts_with("1 {rated} SAG 1, girth gear ")
+  expect page.contains("(alert at 2.8 mm/s, danger at 7.1; sidebands at 1 and 2.8)\n")
+}
+
+// With 23 and 69 teeth at 270 rpm, the mill turns at exactly 1.5 Hz.
+test "a wheel at exactly three resolutions is resolved, though its ratio is a third" {
+  sample = Sample { rpm: 270, peaks: [(105.0, 3.0)] }
+  page = latest_page([sample], plant_with_gear(`"sidebands": 1`).replace("184", "69"))
+  expect section(page, "Rank ")[0].starts_with("1 danger 3.00 SAG 1, girth gear ")
+}
+
+test "a peak that fits a resolved wheel goes by the sideband limits, though the other is nearer" {
+  sample = Sample { top_hz: 250, resolution: 1.0, peaks: [(239.0, 3.0)] }
+  page = latest_page([sample], plant_with_gear(`"sidebands": 7`))
+  expect section(page, "1. SAG 1, girth gear: danger")[0]
+    == "3.000 mm/s at 239.000 Hz fits 1x tooth mesh + 7x mill at 238.750"
+}
+
+test "lenient sideband limits apply to a sideband, and never to the mesh" {
+  fields = `"sidebands": 2, "sideband_limits": {"alert": 20, "danger": 30}`
+  (peak, grade) = each((220.0, "normal"), (231.0, "danger"))
+  sample = Sample { top_hz: 250, resolution: 1.0, peaks: [(peak, 8.0)] }
+  expect section(latest_page([sample], plant_with_gear(fields)), "Rank ")[0]
+    .starts_with("1 {grade}")
+}

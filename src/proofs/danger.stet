@@ -6,7 +6,8 @@ import ../matching
 
 // If a used reading of the week has a crest at a component's danger level, within the resolution of
 // one of its tones at that reading's speed, the component is listed as in danger. No noise floor,
-// setting, history or other peak can hide it.
+// setting, history or other peak can hide it. Only at a sideband may that level be the pair's
+// sideband one.
 pub proof fn a_dangerous_crest_is_listed(
   entries: [Entry],
   site: Plant,
@@ -33,7 +34,15 @@ pub proof fn a_dangerous_crest_is_listed(
   require entry.outcome.is_outcome_of(parsed, drive, site.settings)
   require drive.sensors.has(parsed.header.sensor), week.has(parsed.header.date)
   require matching.is_within_resolution(tone, crest.hz, own)
-  require crest.strength >= drive.components[tone.component].limits.danger
+
+  spec fit = matching.classify(drive.tones, crest.hz, own).tones
+  spec limits = if tone.sideband is none {
+    drive.components[tone.component].limits
+  } else {
+    limits_of(tone.component, fit, parsed.header, drive)
+  }
+
+  require crest.strength >= limits.danger
 
   claim if rank(entries, site, week) returns standings {
     any standing in standings {

@@ -15,7 +15,7 @@ spec fn Finding.is_rated_from(
   settings: Settings,
 ) -> Bool {
   tone = drive.tones.get(@tone) else return false
-  limits = drive.components[tone.component].limits
+  limits = limits_of(tone.component, @peak.fit.tones, @header, drive)
   @file == used.file
     and @header == used.analysis.header
     and used.analysis.peaks.has(@peak)

@@ -87,7 +87,7 @@ proof fn rates_no_lower(
   seen = Sighting { header: worst.header, peak: worst.peak, tone: worst.tone }
   history_ignores_week(worst.header, from, week, settings)
   history_ignores_week(worst.header, to, week, settings)  // So both have the same baseline.
-  limits = drive.components[own.component].limits
+  limits = limits_of(own.component, worst.peak.fit.tones, worst.header, drive)
   prove every again: Sighting {
     if again.is_in(to, drive, week)
         and again.header == seen.header
