@@ -17,7 +17,7 @@ pub fn find(drive: Drive, entries: [Entry], week: Week) -> List<StrongLine?> {
   claim result.size == drive.components.size
   claim every component, found in result { is_answer(found, component, drive, entries, week) }
 
-  used = used_in_week(drive, entries, week)
+  used = survey.used_in_week(drive, entries, week)
   List.filled_by(drive.components.size, component => {
     found = find_for(component, drive, used)
     proof answers_agree(found, component, drive, used, entries, week)
@@ -32,14 +32,6 @@ fn find_for(component: Size, drive: Drive, used: [Used]) -> StrongLine? {
     line => (-line.strength.units, line.file, drive.tones[line.tone].frequency_at(line.rpm).units)
   )
   if has_peak_of(strongest.strength, component, drive, used) { none } else { strongest }
-}
-
-fn used_in_week(drive: Drive, entries: [Entry], week: Week) -> List<Used> {
-  claim is_week_of(result, drive, entries, week)
-
-  drive.sensors
-    .flat_map(sensor => survey.used_from(entries, sensor))
-    .filter(each => week.has(each.analysis.header.date))
 }
 
 fn at_half_alert(component: Size, drive: Drive, used: [Used]) -> List<StrongLine> {

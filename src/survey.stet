@@ -1,7 +1,9 @@
 // Accounts for every reading in the folder, once each.
 import time
 import ./outcome { Analysis, Outcome }
+import ./plant { Drive }
 import ./reading { Header }
+import ./trend { Week }
 
 // One file, and what became of it.
 pub data Entry { name: Text, outcome: Outcome }
@@ -123,4 +125,27 @@ pub fn used_from(entries: [Entry], sensor: Str) -> List<Used> {
   }
 
   used
+}
+
+pub fn used_in_week(drive: Drive, entries: [Entry], week: Week) -> List<Used> {
+  claim is_week_of(result, drive, entries, week)
+
+  drive.sensors
+    .flat_map(sensor => used_from(entries, sensor))
+    .filter(each => week.has(each.analysis.header.date))
+}
+
+pub spec fn is_week_of(used: [Used], drive: Drive, entries: [Entry], week: Week) -> Bool {
+  (every each in used {
+    each.is_among(entries)
+      and drive.sensors.has(each.analysis.header.sensor)
+      and week.has(each.analysis.header.date)
+  })
+    and every entry in entries {
+      if entry.outcome is :used(analysis)
+          and drive.sensors.has(analysis.header.sensor)
+          and week.has(analysis.header.date) {
+        any each in used { each.file == entry.name and each.analysis == analysis }
+      }
+    }
 }

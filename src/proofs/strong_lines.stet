@@ -1,21 +1,6 @@
 // The lemmas behind the claims of strong_lines.stet.
 part of strong_lines
 
-spec fn is_week_of(used: [Used], drive: Drive, entries: [Entry], week: Week) -> Bool {
-  (every each in used {
-    each.is_among(entries)
-      and drive.sensors.has(each.analysis.header.sensor)
-      and week.has(each.analysis.header.date)
-  })
-    and every entry in entries {
-      if entry.outcome is :used(analysis)
-          and drive.sensors.has(analysis.header.sensor)
-          and week.has(analysis.header.date) {
-        any each in used { each.file == entry.name and each.analysis == analysis }
-      }
-    }
-}
-
 spec fn StrongLine.is_among(self, component: Int, drive: Drive, used: [Used]) -> Bool {
   drive.tones.get(@tone) is some(tone)
     and tone.component == component
@@ -61,7 +46,8 @@ proof fn answers_agree(
   entries: [Entry],
   week: Week,
 ) {
-  require is_week_of(used, drive, entries, week), is_answer_among(found, component, drive, used)
+  require survey.is_week_of(used, drive, entries, week),
+    is_answer_among(found, component, drive, used)
   claim is_answer(found, component, drive, entries, week)
 
   prove every line: StrongLine {
@@ -81,7 +67,7 @@ proof fn terms_agree(
   entries: [Entry],
   week: Week,
 ) {
-  require is_week_of(used, drive, entries, week)
+  require survey.is_week_of(used, drive, entries, week)
   claim line.is_among(component, drive, used) == line.is_in(component, drive, entries, week)
   claim shows_peak_of(line.strength, component, drive, used)
     == line.is_matched_by_a_peak(component, drive, entries, week)
