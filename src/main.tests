@@ -2,6 +2,7 @@
 import server/scenarios { CommandResult, run_command, write_file }
 import ./fixtures { Sample, plant_json }
 import ./model
+import ./units { Rpm }
 
 fn with_mill(scene: fn()) {
   scenarios.run(main, autostart: false, files: [("plant.json", plant_json)], scene)
@@ -509,7 +510,7 @@ fn with_sensors(sensors: [Text], scene: fn()) {
 data Band {
   sensor: Text = "P",
   day: Int,
-  rpm: Int = 600,
+  rpm: Rpm = 600,
   from_hz: F64 = 9.0,
   resolution: F64 = 0.5,
   lines: Int = 13,
@@ -815,5 +816,327 @@ test "too many sidebands for a wheel make a bad plant file" with scenarios {
     Band { day: 25, rpm: 120, from_hz: 19.0, lines: 5, raised: [(20.0, 1.8)] }.write()
     refused = run_command("list plant.json in")
     expect refused.exit_code == 2 and refused.stdout == "" and refused.stderr.contains("sidebands")
+  })
+}
+
+test "grown sidebands beside a steady mesh put the pair in danger, and name the wheel"
+    with scenarios {
+  with_gears(Geared {}, () => {
+    Band {
+      day: 18,
+      rpm: 150,
+      from_hz: 19.0,
+      lines: 25,
+      raised: [(22.5, 0.5), (25.0, 1.8), (27.5, 0.4)],
+    }.write()
+
+    Band {
+      day: 25,
+      rpm: 120,
+      from_hz: 13.0,
+      lines: 29,
+      raised: [(14.0, 0.3), (16.0, 0.6), (18.0, 2.5), (20.0, 1.8), (22.0, 2.8)],
+    }.write()
+
+    expect run_command("list plant.json in") == CommandResult {
+      stdout: """
+        Watch list for the week of Monday 2025-06-23
+
+        Rank  Grade   Score  Component              Hz   mm/s  Growth  Reading
+           1  danger  19.60  SAG 1, girth gear  22.000  2.800   +600%  p0625.csv
+
+        1. SAG 1, girth gear: danger (alert at 2.8 mm/s, danger at 7.1; sidebands at 1 and 2.8)
+          2.800 mm/s at 22.000 Hz fits 1x tooth mesh + 1x pinion shaft at 22.000
+            in p0625.csv (P, 2025-06-25, 120 rpm, 80% load)
+            +600% from 0.400 mm/s, the median of 1 earlier reading under similar load
+          2.500 mm/s at 18.000 Hz fits 1x tooth mesh - 1x pinion shaft at 18.000
+            in p0625.csv (P, 2025-06-25, 120 rpm, 80% load)
+            +400% from 0.500 mm/s, the median of 1 earlier reading under similar load
+          0.600 mm/s at 16.000 Hz fits 1x tooth mesh - 2x pinion shaft at 16.000
+            in p0625.csv (P, 2025-06-25, 120 rpm, 80% load)
+            +500% from under 0.100 mm/s, the median of 1 earlier reading under similar load
+          1.800 mm/s at 20.000 Hz fits 1x tooth mesh at 20.000
+            in p0625.csv (P, 2025-06-25, 120 rpm, 80% load)
+            +0% from 1.800 mm/s, the median of 1 earlier reading under similar load
+
+        Sidebands
+          SAG 1, girth gear, wheel on pinion shaft: 3 peaks about 1x tooth mesh, 5.900 mm/s in all, in p0625.csv
+          SAG 1, girth gear, wheel on mill: not measured
+
+        Peaks that fit no component
+          P, in p0625.csv
+            0.300 mm/s at 14.000 Hz
+
+        Not measured this week
+          SAG 1, pinion shaft: rotation
+          SAG 1, mill: rotation
+
+        Readings
+          This week: 1 used, 0 stopped, 0 unsteady
+          In all, 2 readings: 2 used, 0 stopped, 0 unsteady, 0 unreadable
+
+        """,
+    }
+  })
+}
+
+test "a reading that's just too slow to resolve a wheel gives it no family" with scenarios {
+  with_gears(Geared {}, () => {
+    Band {
+      day: 18,
+      rpm: 89.9,
+      from_hz: 11.0,
+      lines: 17,
+      raised: [(13.5, 1.2), (15.0, 1.8)],
+    }.write()
+
+    Band {
+      day: 24,
+      rpm: 89.9,
+      from_hz: 11.0,
+      lines: 17,
+      raised: [(12.0, 2.7), (15.0, 1.7), (16.5, 0.5)],
+    }.write()
+
+    Band {
+      day: 25,
+      rpm: 90,
+      from_hz: 11.0,
+      lines: 17,
+      raised: [(13.5, 1.2), (15.0, 1.8), (16.5, 0.7)],
+    }.write()
+
+    expect run_command("list plant.json in") == CommandResult {
+      stdout: """
+        Watch list for the week of Monday 2025-06-23
+
+        Rank  Grade  Score  Component              Hz   mm/s  Growth  Reading
+           1  alert   1.20  SAG 1, girth gear  13.500  1.200     +0%  p0625.csv
+
+        1. SAG 1, girth gear: alert (alert at 2.8 mm/s, danger at 7.1; sidebands at 1 and 2.8)
+          1.200 mm/s at 13.500 Hz fits 1x tooth mesh - 1x pinion shaft at 13.500
+            in p0625.csv (P, 2025-06-25, 90 rpm, 80% load)
+            +0% from 1.200 mm/s, the median of 1 earlier reading under similar load
+          2.700 mm/s at 12.000 Hz fits 1x tooth mesh - 2x pinion shaft at 11.987
+            in p0624.csv (P, 2025-06-24, 89.9 rpm, 80% load)
+            +2600% from under 0.100 mm/s, the median of 1 earlier reading under similar load
+          0.700 mm/s at 16.500 Hz fits 1x tooth mesh + 1x pinion shaft at 16.500
+            in p0625.csv (P, 2025-06-25, 90 rpm, 80% load)
+            +600% from under 0.100 mm/s, the median of 1 earlier reading under similar load
+          1.800 mm/s at 15.000 Hz fits 1x tooth mesh at 15.000
+            in p0625.csv (P, 2025-06-25, 90 rpm, 80% load)
+            +0% from 1.800 mm/s, the median of 1 earlier reading under similar load
+
+        Sidebands
+          SAG 1, girth gear, wheel on pinion shaft: 2 peaks about 1x tooth mesh, 1.900 mm/s in all, in p0625.csv
+          SAG 1, girth gear, wheel on mill: not measured
+
+        Not measured this week
+          SAG 1, pinion shaft: rotation
+          SAG 1, mill: rotation
+
+        Readings
+          This week: 2 used, 0 stopped, 0 unsteady
+          In all, 3 readings: 3 used, 0 stopped, 0 unsteady, 0 unreadable
+
+        """,
+    }
+  })
+}
+
+test "a sideband that a bearing shares goes by each one's limits, and counts as ambiguous"
+    with scenarios {
+  gear_fields = `"sidebands": 2, "sideband_limits": {"alert": 2, "danger": 4}`
+  with_gears(Geared { gear_fields, has_bearing: true }, () => {
+    Band {
+      day: 18,
+      rpm: 120,
+      from_hz: 13.0,
+      lines: 29,
+      raised: [(18.0, 1.5), (20.0, 1.8), (22.0, 0.3)],
+    }.write()
+
+    Band {
+      day: 25,
+      rpm: 120,
+      from_hz: 13.0,
+      lines: 29,
+      raised: [(18.0, 3.0), (20.5, 2.1), (22.0, 0.3)],
+    }.write()
+
+    expect run_command("list plant.json in") == CommandResult {
+      stdout: """
+        Watch list for the week of Monday 2025-06-23
+
+        Rank  Grade   Score  Component                              Hz   mm/s  Growth  Reading
+           1  danger   6.00  SAG 1, pinion bearing (ambiguous)  18.000  3.000   +100%  p0625.csv
+           2  alert    3.00  SAG 1, girth gear (ambiguous)      18.000  3.000   +100%  p0625.csv
+
+        1. SAG 1, pinion bearing: danger (alert at 1 mm/s, danger at 2.8)
+          3.000 mm/s at 18.000 Hz fits 1x outer race at 17.800
+            in p0625.csv (P, 2025-06-25, 120 rpm, 80% load)
+            +100% from 1.500 mm/s, the median of 1 earlier reading under similar load
+            ambiguous: it also fits girth gear
+
+        2. SAG 1, girth gear: alert (alert at 2.8 mm/s, danger at 7.1; sidebands at 2 and 4)
+          3.000 mm/s at 18.000 Hz fits 1x tooth mesh - 1x pinion shaft at 18.000
+            in p0625.csv (P, 2025-06-25, 120 rpm, 80% load)
+            +100% from 1.500 mm/s, the median of 1 earlier reading under similar load
+            ambiguous: it also fits pinion bearing
+          2.100 mm/s at 20.500 Hz fits 1x tooth mesh at 20.000
+            in p0625.csv (P, 2025-06-25, 120 rpm, 80% load)
+            +16% from 1.800 mm/s, the median of 1 earlier reading under similar load
+          0.300 mm/s at 22.000 Hz fits 1x tooth mesh + 1x pinion shaft at 22.000
+            in p0625.csv (P, 2025-06-25, 120 rpm, 80% load)
+            +0% from 0.300 mm/s, the median of 1 earlier reading under similar load
+
+        Sidebands
+          SAG 1, girth gear, wheel on pinion shaft: 2 peaks (1 ambiguous) about 1x tooth mesh, 3.300 mm/s in all, in p0625.csv
+          SAG 1, girth gear, wheel on mill: not measured
+
+        Not measured this week
+          SAG 1, pinion shaft: rotation
+          SAG 1, mill: rotation
+
+        Readings
+          This week: 1 used, 0 stopped, 0 unsteady
+          In all, 2 readings: 2 used, 0 stopped, 0 unsteady, 0 unreadable
+
+        """,
+    }
+  })
+}
+
+test "of equal families, the first file's is shown, and then the lowest multiple's" with scenarios {
+  with_gears(Geared { multiples: 2, mill_teeth: 8, gear_fields: `"sidebands": 3` }, () => {
+    Band {
+      day: 23,
+      rpm: 120,
+      from_hz: 13.0,
+      lines: 29,
+      raised: [(14.0, 0.2), (16.0, 0.2), (24.0, 0.2)],
+    }.write()
+
+    Band {
+      day: 24,
+      rpm: 120,
+      from_hz: 15.0,
+      lines: 61,
+      raised: [(17.5, 0.3), (24.0, 0.5), (25.0, 0.15), (36.0, 0.35), (44.0, 0.45)],
+    }.write()
+
+    Band { day: 25, rpm: 120, from_hz: 15.0, lines: 21, raised: [(16.0, 0.7), (24.0, 0.1)] }.write()
+    expect run_command("list plant.json in") == CommandResult {
+      stdout: """
+        Watch list for the week of Monday 2025-06-23
+
+        Rank  Grade   Score  Component              Hz   mm/s   Growth  Reading
+           1  normal   0.70  SAG 1, girth gear  16.000  0.700  unknown  p0625.csv
+
+        Sidebands
+          SAG 1, girth gear, wheel on pinion shaft: 2 peaks about 1x tooth mesh, 0.800 mm/s in all, in p0624.csv
+          SAG 1, girth gear, wheel on mill: 2 peaks about 1x tooth mesh, 0.450 mm/s in all, in p0624.csv
+
+        Not measured this week
+          SAG 1, pinion shaft: rotation
+          SAG 1, mill: rotation
+
+        Readings
+          This week: 3 used, 0 stopped, 0 unsteady
+          In all, 3 readings: 3 used, 0 stopped, 0 unsteady, 0 unreadable
+
+        """,
+    }
+  })
+}
+
+test "a crest at the sideband alert level is a peak, and a strong line goes by limits"
+    with scenarios {
+  with_gears(Geared {}, () => {
+    Band {
+      day: 25,
+      rpm: 120,
+      from_hz: 13.0,
+      lines: 29,
+      floor: 0.4,
+      raised: [(16.0, 0.999), (18.0, 1.0), (24.0, 1.2), (24.5, 1.4), (25.0, 1.6)],
+    }.write()
+
+    expect run_command("list plant.json in") == CommandResult {
+      stdout: """
+        Watch list for the week of Monday 2025-06-23
+
+        Rank  Grade  Score  Component              Hz   mm/s   Growth  Reading
+           1  alert   1.00  SAG 1, girth gear  18.000  1.000  unknown  p0625.csv
+
+        1. SAG 1, girth gear: alert (alert at 2.8 mm/s, danger at 7.1; sidebands at 1 and 2.8)
+          1.000 mm/s at 18.000 Hz fits 1x tooth mesh - 1x pinion shaft at 18.000
+            in p0625.csv (P, 2025-06-25, 120 rpm, 80% load)
+            no earlier reading with similar load and resolution to compare with
+
+        Sidebands
+          SAG 1, girth gear, wheel on mill: not measured
+
+        Strong, with no peak
+          SAG 1, girth gear: 1.400 mm/s near 1x tooth mesh + 2x pinion shaft at 24.000, in p0625.csv
+
+        Peaks that fit no component
+          P, in p0625.csv
+            1.600 mm/s at 25.000 Hz
+
+        Not measured this week
+          SAG 1, pinion shaft: rotation
+          SAG 1, mill: rotation
+
+        Readings
+          This week: 1 used, 0 stopped, 0 unsteady
+          In all, 1 reading: 1 used, 0 stopped, 0 unsteady, 0 unreadable
+
+        """,
+    }
+  })
+}
+
+test "a wheel is measured only if one reading both resolves and covers it" with scenarios {
+  with_gears(Geared {}, () => {
+    Band {
+      day: 24,
+      rpm: 120,
+      from_hz: 13.0,
+      resolution: 1.0,
+      lines: 15,
+      raised: [(20.0, 0.05)],
+    }.write()
+
+    Band {
+      day: 25,
+      rpm: 120,
+      from_hz: 0.0,
+      resolution: 0.125,
+      lines: 25,
+      raised: [(2.0, 0.9)],
+    }.write()
+
+    expect run_command("list plant.json in") == CommandResult {
+      stdout: """
+        Watch list for the week of Monday 2025-06-23
+
+        Rank  Grade   Score  Component               Hz   mm/s   Growth  Reading
+           1  normal   0.20  SAG 1, pinion shaft  2.000  0.900  unknown  p0625.csv
+
+        Sidebands
+          SAG 1, girth gear, wheel on pinion shaft: not measured
+          SAG 1, girth gear, wheel on mill: not measured
+
+        Measured, with no peak
+          SAG 1, mill
+          SAG 1, girth gear
+
+        Readings
+          This week: 2 used, 0 stopped, 0 unsteady
+          In all, 2 readings: 2 used, 0 stopped, 0 unsteady, 0 unreadable
+
+        """,
+    }
   })
 }

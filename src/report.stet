@@ -6,7 +6,7 @@ import ./outcome { Outcome, Peak }
 import ./plant { Drive, Plant }
 import ./reading { Header }
 import ./survey { Entry }
-import ./units { Hz, Rpm, Strength }
+import ./units { Hz, MmPerSecond, Rpm }
 
 pub fn readings(entries: [Entry]) -> Text {
   var rows: List<List<Text>> = [["File", "Outcome"]]
@@ -80,6 +80,6 @@ pub fn hz(frequency: Hz) -> Text {
 }
 
 // This rounds down, so that a peak is never shown at a limit that it hasn't reached.
-pub fn strength(value: Strength) -> Text {
+pub fn strength(value: MmPerSecond) -> Text {
   (Thousandths.from_decimal(value, :down) else panic("fewer places always fit")).text()
 }

@@ -2,6 +2,7 @@
 import printf
 import unicode
 import ./blind_spots { SensorWeek }
+import ./families { Family }
 import ./plant { Component, Drive, Plant, Settings }
 import ./ranking { Finding, Standing }
 import ./rating
@@ -29,6 +30,7 @@ pub fn write(entries: [Entry], site: Plant, week: Week) -> Text {
     if standing.worst.rating.grade is not :normal { page.add_evidence(at + 1, standing, site) }
   }
 
+  page.add_sidebands(entries, site, week)
   page.add_remainder(standings, entries, site, week)
   page.add_counts(entries, week)
   page.text
@@ -135,6 +137,30 @@ fn comparison(finding: Finding, settings: Settings) -> Text {
   usual = if baseline.strength < settings.min_peak { "under {base}" } else { base }
   readings = baseline.readings.with_noun("earlier reading", "earlier readings")
   "{growth(finding, settings)} from {usual} mm/s, the median of {readings} under similar load"
+}
+
+fn Page.add_sidebands(edit self, entries: [Entry], site: Plant, week: Week) {
+  var lines = List<Text>()
+  for drive in site.drives {
+    for pair in 0..drive.components.size {
+      for wheel in families.wheels_of(pair, drive) {
+        name = "{full_name(drive, pair)}, wheel on {wheel.shaft}"
+        match families.find(pair, wheel, drive, entries, week) {
+          :family(family) => lines.push("{name}: {family_line(family)}")
+          :not_measured => lines.push("{name}: not measured")
+          :quiet => {}
+        }
+      }
+    }
+  }
+
+  @section("Sidebands", lines)
+}
+
+fn family_line(family: Family) -> Text {
+  doubt = if family.ambiguous > 0 { " ({family.ambiguous} ambiguous)" } else { "" }
+  "{family.peaks} peaks{doubt} about {family.multiple}x tooth mesh, "
+    + "{strength(family.total)} mm/s in all, in {family.file}"
 }
 
 // Every component that isn't ranked is named here, as strong, not measured or quiet.

@@ -226,3 +226,37 @@ test "lenient sideband limits apply to a sideband, and never to the mesh" {
   expect section(latest_page([sample], plant_with_gear(fields)), "Rank ")[0]
     .starts_with("1 {grade}")
 }
+
+fn sidebands_of(
+  peaks: List<(F64, F64)>,
+  plant_file: Str = plant_with_gear(`"sidebands": 8`),
+) -> List<Text> {
+  section(latest_page([Sample { top_hz: 250, resolution: 0.4, peaks }], plant_file), "Sidebands")
+}
+
+test "a wheel that was measured has no line for one peak, or for its mesh" {
+  expect sidebands_of([(220.0, 5.0), (230.0, 5.0)]).is_empty()
+}
+
+test "a peak that fits both wheels counts for both, and isn't ambiguous" {
+  expect sidebands_of([(220.0, 0.5), (232.5, 0.2), (240.0, 0.4)]) == [
+    "SAG 1, girth gear, wheel on motor: 2 peaks about 1x tooth mesh, 0.900 mm/s in all, in 0.csv",
+    "SAG 1, girth gear, wheel on mill: 3 peaks about 1x tooth mesh, 1.100 mm/s in all, in 0.csv",
+  ]
+}
+
+test "a total is rounded down once, and may pass the strongest that a line can be" {
+  (each_peak, total) = each((0.4999, "0.999"), (0.5005, "1.001"), (10_000.0, "20000.000"))
+  expect sidebands_of([(220.0, each_peak), (240.0, each_peak)])[0].contains(" {total} mm/s in all")
+}
+
+// The second pair meshes at 110 Hz, and its pump turns at 1 Hz, which isn't resolved.
+test "two pairs on one shaft each have their own wheel there" {
+  second = `{"name": "pump gear", "from": "motor", "from_teeth": 11, "to": "pump", "to_teeth": 110`
+  plant_file = plant_with_gear(`"sidebands": 1}, ` + second + `, "sidebands": 1`)
+    .replace(`{"name": "mill"}`, `{"name": "mill"}, {"name": "pump"}`)
+  expect sidebands_of([(100.0, 0.5), (120.0, 0.4), (220.0, 0.3)], plant_file) == [
+    "SAG 1, pump gear, wheel on motor: 2 peaks about 1x tooth mesh, 0.900 mm/s in all, in 0.csv",
+    "SAG 1, pump gear, wheel on pump: not measured",
+  ]
+}
