@@ -14,7 +14,12 @@ pub const two_drives_json = """
     "drives": [
       \{
         "name": "SAG", "stopped_below_rpm": 100, "sensors": ["A", "B"],
-        "shafts": [\{"name": "motor", "limits": \{"alert": 2, "danger": 3}}],
+        "shafts": [\{"name": "motor", "limits": \{"alert": 2, "danger": 3}}, \{"name": "mill"}],
+        "gears": [
+          \{"name": "gear", "from": "motor", "from_teeth": 5, "to": "mill", "to_teeth": 50,
+           "limits": \{"alert": 2, "danger": 3},
+           "sidebands": 2, "sideband_limits": \{"alert": 0.9, "danger": 4.5}}
+        ],
         "bearings": [
           \{"name": "inboard", "shaft": "motor", "outer_race": 2.05, "inner_race": 5,
            "limits": \{"alert": 1, "danger": 4}},
@@ -32,11 +37,35 @@ pub const two_drives_json = """
 
 pub fn two_drives() -> Plant { plant.parse(two_drives_json) }
 
-// Strengths and orders are in hundredths. `orders` has the rotation, or the outer and inner races.
-pub data Part { name: Text, sensors: List<Text>, alert: Int, danger: Int, orders: List<Int> }
+// Strengths and orders are in hundredths. `orders` has the rotation, the mesh, or the outer and
+// inner races.
+pub data Part {
+  name: Text,
+  sensors: List<Text>,
+  alert: Int,
+  danger: Int,
+  orders: List<Int>,
+  wheels: List<GearWheel> = [],
+}
+
+pub data GearWheel { shaft: Text, order: Int }
+
+pub const gear = Part {
+  name: "SAG, gear",
+  sensors: ["A", "B"],
+  alert: 200,
+  danger: 300,
+  orders: [500],
+  wheels: [GearWheel { shaft: "motor", order: 100 }, GearWheel { shaft: "mill", order: 10 }],
+}
+
+const sideband_alert = 90
+const sideband_danger = 450
 
 pub const parts: List<Part> = [
   Part { name: "SAG, motor", sensors: ["A", "B"], alert: 200, danger: 300, orders: [100] },
+  Part { name: "SAG, mill", sensors: ["A", "B"], alert: 450, danger: 710, orders: [10] },
+  gear,
   Part { name: "SAG, inboard", sensors: ["A", "B"], alert: 100, danger: 400, orders: [205, 500] },
   Part { name: "SAG, outboard", sensors: ["A", "B"], alert: 100, danger: 280, orders: [300, 250] },
   Part { name: "Ball, pinion", sensors: ["C"], alert: 450, danger: 710, orders: [100] },
@@ -44,7 +73,7 @@ pub const parts: List<Part> = [
 ]
 
 // Peaks are planted at these orders. Some fit two parts, some only at one speed, and one fits none.
-const planted_orders = [100, 200, 300, 410, 500, 600, 700]
+const planted_orders = [100, 200, 250, 300, 410, 490, 500, 520, 600, 700, 750, 800, 900]
 
 pub const week = Week.of(time.Date { year: 2025, month: 3, day: 10 })
 
@@ -77,7 +106,7 @@ pub fn draw_readings(seed: Int) -> List<Taken> {
       rpm: [600, 900, 900][rng.below(3)],
       is_steady: rng.below(8) > 0,
       load: [75, 80, 80, 85][rng.below(4)],
-      resolution: [40, 50, 50, 50, 50, 51, 75][rng.below(7)],
+      resolution: [40, 50, 50, 50, 50, 51, 75, 100][rng.below(8)],
       top_hz: [28, 48, 110, 110][rng.below(4)],
       floor: [1, 1, 1, 1, 49, 50, 100][rng.below(7)],
       strengths,
@@ -101,13 +130,13 @@ fn Taken.crests(self) -> List<PlantedPeak> {
     .filter(peak => peak.strength > @floor and @covers(peak.order))
 }
 
-// On both drives, the lowest alert level is 1 mm/s.
 fn Taken.peaks(self) -> List<PlantedPeak> {
-  @crests().filter(crest => crest.strength >= min(4 * @floor, 100))
+  lowest_alert = if @sensor == "C" { 100 } else { sideband_alert }
+  @crests().filter(crest => crest.strength >= min(4 * @floor, lowest_alert))
 }
 
 fn Taken.strength_near(self, order: Int) -> Int {
-  @crests().first_where(crest => @fits(crest, order))?.strength else @floor
+  @crests().filter(crest => @fits(crest, order)).map(crest => crest.strength).max() else @floor
 }
 
 fn Taken.covers(self, order: Int) -> Bool { @frequency(order) < 100 * @top_hz }
@@ -115,6 +144,8 @@ fn Taken.covers(self, order: Int) -> Bool { @frequency(order) < 100 * @top_hz }
 fn Taken.fits(self, peak: PlantedPeak, order: Int) -> Bool {
   (@frequency(peak.order) - @frequency(order)).abs() <= @resolution
 }
+
+fn Taken.resolves(self, wheel: GearWheel) -> Bool { @frequency(wheel.order) >= 3 * @resolution }
 
 pub fn Taken.is_used(self) -> Bool {
   @is_steady and (@sensor != "C" or @rpm >= 700) and not @crests().is_empty()
@@ -124,7 +155,7 @@ fn Taken.speaks_for(self, part: Part) -> Bool {
   @is_used() and 10 <= @day <= 16 and part.sensors.has(@sensor)
 }
 
-pub fn entries_of(all: [Taken]) -> List<Entry> {
+pub fn entries_of(all: [Taken], plant_file: Str = two_drives_json) -> List<Entry> {
   samples = List.filled_by(all.size, at => {
     taken = all[at]
     Sample {
@@ -142,7 +173,7 @@ pub fn entries_of(all: [Taken]) -> List<Entry> {
     }
   })
 
-  surveyed(samples, two_drives_json)
+  surveyed(samples, plant_file)
 }
 
 fn median(order: Int, current: Taken, all: [Taken]) -> Int? {
@@ -156,9 +187,49 @@ fn median(order: Int, current: Taken, all: [Taken]) -> Int? {
   if earlier.is_empty() { none } else { earlier[(earlier.size - 1) / 2] }
 }
 
-fn Part.fitting_orders(self, peak: PlantedPeak, taken: Taken) -> List<Int> {
+// An expected frequency. Only a sideband has a wheel.
+data Expected { order: Int, name: Text, multiple: Int, wheel: GearWheel? = none }
+
+// These are in the order in which `peaks` lists them.
+fn Part.expected(self) -> List<Expected> {
+  var all = List<Expected>()
+  for at, order in @orders {
+    for multiple in 1..=2 {
+      all.push(Expected { order: multiple * order, name: "{multiple}x {@labels()[at]}", multiple })
+    }
+  }
+
+  for wheel in @wheels {
+    for multiple in 1..=2 {
+      for (times, words) in [(-2, "- 2x"), (-1, "- 1x"), (1, "+ 1x"), (2, "+ 2x")] {
+        order = multiple * @orders[0] + times * wheel.order
+        name = "{multiple}x tooth mesh {words} {wheel.shaft}"
+        all.push(Expected { order, name, multiple, wheel })
+      }
+    }
+  }
+
+  all
+}
+
+fn Part.fitting(self, peak: PlantedPeak, taken: Taken) -> List<Expected> {
   if not @sensors.has(taken.sensor) { return [] }
-  (@orders + @orders.map(order => 2 * order)).filter(order => taken.fits(peak, order))
+  @expected().filter(expected => taken.fits(peak, expected.order))
+}
+
+// Returns the alert and danger levels that a peak goes by.
+fn Part.levels(self, peak: PlantedPeak, taken: Taken) -> (Int, Int) {
+  if @fitting(peak, taken).any(fit => fit.wheel is some(wheel) and taken.resolves(wheel)) {
+    (sideband_alert, sideband_danger)
+  } else {
+    (@alert, @danger)
+  }
+}
+
+// Returns the frequency that a citation names.
+fn Part.named(self, peak: PlantedPeak, taken: Taken) -> Expected? {
+  fits = @fitting(peak, taken)
+  fits.first_where(fit => fit.wheel is none) else fits.min_by(fit => (fit.order - peak.order).abs())
 }
 
 // A peak as it counts against one part. `key` has the grade, the score and whether it's certain.
@@ -166,14 +237,15 @@ pub data Evidence { file: Text, hz: Int, strength: Int, baseline: Int?, key: (In
 
 fn Part.weigh(self, peak: PlantedPeak, taken: Taken, all: [Taken]) -> Evidence {
   baseline = parts
-    .flat_map(part => part.fitting_orders(peak, taken))
-    .filter_map(order => median(order, taken, all))
+    .flat_map(part => part.fitting(peak, taken))
+    .filter_map(fit => median(fit.order, taken, all))
     .max()
   strength = peak.strength
   base = max(baseline else strength, 10)
-  grade = if strength >= @danger {
+  (alert, danger) = @levels(peak, taken)
+  grade = if strength >= danger {
     3
-  } else if strength >= @alert {
+  } else if strength >= alert {
     2
   } else if 2 * strength >= 3 * base {
     1
@@ -181,8 +253,8 @@ fn Part.weigh(self, peak: PlantedPeak, taken: Taken, all: [Taken]) -> Evidence {
     0
   }
 
-  score = 100 * strength * max(strength, base) / (@alert * base)
-  is_certain = parts.count(part => not part.fitting_orders(peak, taken).is_empty()) == 1
+  score = 100 * strength * max(strength, base) / (alert * base)
+  is_certain = parts.count(part => not part.fitting(peak, taken).is_empty()) == 1
   hz = taken.frequency(peak.order)
   Evidence { file: taken.file, hz, strength, baseline, key: (grade, score, is_certain) }
 }
@@ -192,7 +264,7 @@ pub fn Part.evidence(self, all: [Taken]) -> List<Evidence> {
     .filter(taken => taken.speaks_for(self))
     .flat_map(
       taken => taken.peaks()
-        .filter(peak => not @fitting_orders(peak, taken).is_empty())
+        .filter(peak => not @fitting(peak, taken).is_empty())
         .map(peak => @weigh(peak, taken, all))
     )
 }
@@ -213,6 +285,7 @@ pub fn ranked_parts(all: [Taken]) -> List<Part> {
 }
 
 fn Part.labels(self) -> List<Text> {
+  if not @wheels.is_empty() { return ["tooth mesh"] }
   if @orders.size == 1 { ["rotation"] } else { ["outer race", "inner race"] }
 }
 
@@ -228,17 +301,15 @@ pub fn Part.missed(self, all: [Taken]) -> List<Text> {
   missed
 }
 
-// Returns the worst key at each sensor and expected frequency, worst first. No planted peak fits
-// two frequencies of one part.
+// Returns the worst key at each sensor and expected frequency, worst first.
 pub fn Part.cited_keys(self, all: [Taken]) -> List<(Int, Int, Bool)> {
   var worst = Map<(Text, Int), (Int, Int, Bool)>()
   for taken in all.filter(each => each.speaks_for(self)) {
     for peak in taken.peaks() {
-      for order in @fitting_orders(peak, taken) {
-        key = @weigh(peak, taken, all).key
-        edit kept = worst.get_or_insert((taken.sensor, order), key)
-        if key > kept { kept = key }
-      }
+      named = @named(peak, taken) else continue
+      key = @weigh(peak, taken, all).key
+      edit kept = worst.get_or_insert((taken.sensor, named.order), key)
+      if key > kept { kept = key }
     }
   }
 
@@ -250,28 +321,57 @@ pub fn Part.silent_sensors(self, all: [Taken]) -> List<Text> {
 }
 
 // `hz` is the expected frequency.
-pub data NearLine { strength: Int, file: Text, hz: Int, multiple: Int, source: Text }
+pub data NearLine { strength: Int, file: Text, hz: Int, name: Text }
 
 // Returns the line that's named under "Strong, with no peak".
 pub fn Part.strong_line(self, all: [Taken]) -> NearLine? {
   var lines = List<NearLine>()
   for taken in all.filter(each => each.speaks_for(self)) {
-    for at, fundamental in @orders {
-      for multiple in 1..=2 {
-        order = multiple * fundamental
-        if not taken.covers(order) { continue }
-        lines.push(NearLine {
-          strength: taken.strength_near(order),
-          file: taken.file,
-          hz: taken.frequency(order),
-          multiple,
-          source: @labels()[at],
-        })
-      }
+    for expected in @expected().filter(each => taken.covers(each.order)) {
+      lines.push(NearLine {
+        strength: taken.strength_near(expected.order),
+        file: taken.file,
+        hz: taken.frequency(expected.order),
+        name: expected.name,
+      })
     }
   }
 
   most = try lines.map(line => line.strength).max()
   if 2 * most < @alert or @evidence(all).any(peak => peak.strength >= most) { return none }
   lines.filter(line => line.strength == most).sorted_by(line => (line.file[..], line.hz))[0]
+}
+
+pub data PlantedFamily { file: Text, multiple: Int, peaks: List<Evidence> }
+
+pub fn PlantedFamily.total(self) -> Int { @peaks.sum(peak => peak.strength) }
+
+// Returns the family that's named under "Sidebands".
+pub fn GearWheel.family(self, all: [Taken]) -> PlantedFamily? {
+  var found = List<PlantedFamily>()
+  for taken in all.filter(each => each.speaks_for(gear) and each.resolves(self)) {
+    for multiple in 1..=2 {
+      peaks = taken.peaks()
+        .filter(
+          peak => gear.fitting(peak, taken)
+            .any(fit => fit.wheel == self and fit.multiple == multiple)
+        )
+        .map(peak => gear.weigh(peak, taken, all))
+      if peaks.size >= 2 {
+        found.push(PlantedFamily { file: taken.file, multiple, peaks })
+      }
+    }
+  }
+
+  most = try found.map(family => family.total()).max()
+  found
+    .filter(family => family.total() == most)
+    .sorted_by(family => (family.file[..], family.multiple))[0]
+}
+
+pub fn GearWheel.is_measured(self, all: [Taken]) -> Bool {
+  sidebands = gear.expected().filter(expected => expected.wheel == self)
+  all
+    .filter(taken => taken.speaks_for(gear) and taken.resolves(self))
+    .any(taken => sidebands.any(sideband => taken.covers(sideband.order)))
 }

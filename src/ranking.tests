@@ -217,6 +217,22 @@ test "when a peak grows, only a component that shares it can pass its own" (
   }
 }
 
+fn grades_with(sidebands: Int, all: [Taken]) -> Map<Text, rating.Grade> {
+  plant_file = model.two_drives_json.replace(`"sidebands": 2`, "\"sidebands\": {sidebands}")
+  site = plant.parse(plant_file)
+  standings = rank(model.entries_of(all, plant_file), site, model.week)
+  Map.of(standings, standing => (standing.name(site), standing.worst.rating.grade))
+}
+
+test "asking for sidebands, or for more of them, lowers no alert or danger grade" (seed: Int) {
+  all = model.draw_readings(seed)
+  after = grades_with(2, all)
+  for name, grade in grades_with(each(0, 1), all) {
+    if grade is :danger { expect after[name] is :danger }
+    if grade is :alert { expect after[name] is :alert | :danger }
+  }
+}
+
 // Both components get worse here, so rule 5 of NOTES.md lets one pass the other.
 test "a shared peak that grows puts first the component whose danger level it reaches" {
   reading = Taken {

@@ -49,9 +49,10 @@ test "each row shows one of its component's worst peaks, as the model rates it" 
     expect cited.is_empty() == (shown.key.0 == 0)
     if cited.is_empty() { continue }
 
+    beside = if part.wheels.is_empty() { "" } else { "; sidebands at 0.9 and 4.5" }
     expect page.contains(
       "\n{at + 1}. {part.name}: {rows[at].words().list()[1]} "
-        + "(alert at {F64(part.alert) / 100.0} mm/s, danger at {F64(part.danger) / 100.0})\n"
+        + "(alert at {F64(part.alert) / 100.0} mm/s, danger at {F64(part.danger) / 100.0}{beside})\n"
     )
     expect cited[0].starts_with("{hundredths(shown.strength)}0 mm/s at {hundredths(shown.hz)}0 Hz")
     expect cited[1].starts_with("in {shown.file} (")
@@ -86,8 +87,25 @@ test "the page names each component's strong line, as the model finds it" (seed:
   all = model.draw_readings(seed)
   expect section(page_for(all), "Strong, with no peak") == model.parts.filter_map(part => {
     line = try part.strong_line(all)
-    "{part.name}: {hundredths(line.strength)}0 mm/s near {line.multiple}x {line.source} "
+    "{part.name}: {hundredths(line.strength)}0 mm/s near {line.name} "
       + "at {hundredths(line.hz)}0, in {line.file}"
+  })
+}
+
+test "the page gives each wheel's family, or says that it wasn't measured, as the model does" (
+  seed: Int,
+) {
+  all = model.draw_readings(seed)
+  expect section(page_for(all), "Sidebands") == model.gear.wheels.filter_map(wheel => {
+    name = "SAG, gear, wheel on {wheel.shaft}"
+    family = wheel.family(all) else {
+      return if wheel.is_measured(all) { none } else { "{name}: not measured" }
+    }
+
+    ambiguous = family.peaks.count(peak => not peak.key.2)
+    "{name}: {family.peaks.size} peaks ({ambiguous} ambiguous) ".replace("(0 ambiguous) ", "")
+      + "about {family.multiple}x tooth mesh, {hundredths(family.total())}0 mm/s in all, "
+      + "in {family.file}"
   })
 }
 
