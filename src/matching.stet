@@ -26,6 +26,12 @@ pub data Tone {
   multiple: Multiple,
   sideband: Sideband? = none,
 }
+  // A sideband is above 0 Hz, since a wheel has more teeth than sidebands.
+  where if sideband is some(band) {
+    order.units + band.offset * band.wheel.order.units > 0
+  } else {
+    true
+  }
 
 pub fn Tone.is_fundamental(self) -> Bool { @multiple == 1 and @sideband is none }
 
@@ -37,8 +43,8 @@ pub fn Tone.frequency_at(self, rpm: Rpm) -> Hz {
   // Hz. Only the sum is rounded.
   spec beside = if @sideband is some(band) { band.offset * band.wheel.order.units } else { 0 }
   spec exact = (@multiple * @order.units + beside) * rpm.units
-  spec tenths = (exact * 10_000_000).floor_div(60 * 1000 * 1_000_000_000_000)
-  claim result.units == (tenths + 5).floor_div(10)
+  spec tenths = exact * 10_000_000 / (60 * 1000 * 1_000_000_000_000)
+  claim result.units == (tenths + 5) / 10
 
   var order = i128(@multiple) * @order.units
   if @sideband is some(band) { order += band.offset * band.wheel.order.units }
@@ -48,7 +54,7 @@ pub fn Tone.frequency_at(self, rpm: Rpm) -> Hz {
 fn to_hz(order_units: i128, rpm: Rpm) -> Hz {
   // Rounding down would put a third of 15 Hz just under 5, and out of reach of a peak at the edge.
   product = order_units * rpm.units
-  Hz.units(Int((product + units_per_microhertz / 2).floor_div(units_per_microhertz)))
+  Hz.units(Int((product + units_per_microhertz / 2) / units_per_microhertz))
 }
 
 pub proof fn frequency_scales_with_speed(tone: Tone, slow: Rpm, fast: Rpm, factor: Int) {
