@@ -34,7 +34,8 @@ It exits with 0 once it has printed its report, even if some readings were unrea
 Start from [example/plant.json](example/plant.json). Each drive has:
 - `sensors`, the names that its readings go by, and `stopped_below_rpm`.
 - `shafts`. The first is the one whose speed the readings record.
-- `gears`, each a meshing pair, in order outward from the first shaft.
+- `gears`, each a meshing pair, in order outward from the first shaft. A pair may ask for
+  [`sidebands`](#sidebands).
 - `bearings`, with fault frequencies as multiples of their own shaft's speed, as catalogs give them:
   `outer_race` (BPFO), `inner_race` (BPFI), and optionally `roller` (BSF) and `cage` (FTF).
 
@@ -83,6 +84,28 @@ against. That has three limits:
   like growth when the speed changes, and brings a quiet expected frequency onto it.
 - While a weak fault shares a peak with something stronger, it shows no growth until that peak passes
   the stronger one's median. The alert and danger levels apply whatever the growth.
+
+## Sidebands
+A cracked tooth leaves the mesh peak steady, and raises *sidebands* beside it, spaced at the damaged
+wheel's speed. To look for them, give a gear pair `sidebands`, a whole number from 0 (the default) to
+10 that's under half of each wheel's teeth. The example's girth gears have 3. So they also expect
+each multiple of their mesh, plus and minus 1 to 3 times the rotation frequency of each of their two
+shafts, such as `1x tooth mesh - 2x pinion shaft`. Those belong to the pair, and not to the shaft.
+
+A reading *resolves* a wheel if its shaft's rotation frequency is at least three times the
+resolution. A peak that fits a resolved wheel's sideband is rated by the pair's `sideband_limits`,
+which are written like `limits`, and are 1 and 2.8 by default. The pair's other peaks go by `limits`,
+and so does "Strong, with no peak".
+
+The list's "Sidebands" section says which wheel to look at, and changes no rank:
+
+    SAG 1, girth gear, wheel on pinion shaft: 2 peaks (1 ambiguous) about 1x tooth mesh, 3.300 mm/s in all, in p0625.csv
+    SAG 1, girth gear, wheel on mill: not measured
+
+A *family* is all the peaks of one reading that fit one resolved wheel's sidebands about one multiple
+of the mesh, if there are two or more. Each wheel shows the week's family with the highest total. One
+with no family has no line if one of the week's used readings both resolves it and covers one of its
+sidebands, and is otherwise "not measured". A mill at 10 rpm needs a resolution of 0.055 Hz or finer.
 
 ## What a rank doesn't show
 These sections change no rank or grade. A component may be ranked, and in both of the first two.
@@ -153,4 +176,4 @@ The proofs stop before the wording, and don't cover how main passes the files fr
 next. So all that's printed is only tested, as are choosing the week and the peaks that fit no
 component. Drawn readings from two drives are checked against a plain model, in src/model.tests, as
 far as the printed rows. The tests use made-up spectra, and none from a real mill. On four cores, a
-year of hourly readings from three sensors (26,280 files, 2.4 GB) took 6 s and 47 MB.
+year of hourly readings from three sensors (26,280 files, 2.4 GB) took 6 s and 65 MB.

@@ -8,7 +8,10 @@
       "shafts": [{"name": "motor shaft"}, {"name": "pinion shaft"}, {"name": "mill"}],
       "gears": [
         {"name": "gearbox", "from": "motor shaft", "from_teeth": 23, "to": "pinion shaft", "to_teeth": 127},
-        {"name": "girth gear", "from": "pinion shaft", "from_teeth": 19, "to": "mill", "to_teeth": 326}
+        {
+          "name": "girth gear", "from": "pinion shaft", "from_teeth": 19, "to": "mill", "to_teeth": 326,
+          "sidebands": 3
+        }
       ],
       "bearings": [
         {"name": "motor bearing", "shaft": "motor shaft", "outer_race": 3.58, "inner_race": 5.42},
@@ -25,7 +28,10 @@
       "sensors": ["BALL2-PINION"],
       "shafts": [{"name": "pinion shaft"}, {"name": "mill"}],
       "gears": [
-        {"name": "girth gear", "from": "pinion shaft", "from_teeth": 21, "to": "mill", "to_teeth": 298}
+        {
+          "name": "girth gear", "from": "pinion shaft", "from_teeth": 21, "to": "mill", "to_teeth": 298,
+          "sidebands": 3
+        }
       ],
       "bearings": [
         {"name": "inboard bearing", "shaft": "pinion shaft", "outer_race": 9.23, "inner_race": 11.77},

@@ -14,6 +14,8 @@ expect_line '^ +2  alert .* SAG 1, girth gear  '
 expect_line '^ +3  growing .* Ball 2, inboard bearing \(ambiguous\)'
 expect_line '^ +4  growing .* Ball 2, outboard bearing \(ambiguous\)'
 expect_line '^ +5  normal '
+expect_line 'girth gear: alert .*; sidebands at 1 and 2.8\)$'
+expect_line '^  SAG 1, girth gear, wheel on mill: not measured$'
 expect_line '273 readings: 243 used, 15 stopped, 12 unsteady, 3 unreadable$'
 
 # Two months before, nothing had grown, though the speed and the load were changing just as much.
