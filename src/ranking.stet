@@ -70,6 +70,12 @@ pub fn rank(entries: [Entry], site: Plant, week: Week) -> List<Standing> {
     }
   }
 
+  claim every standing in result {
+    every finding in standing.cited() {
+      finding.keeps_limits_at_mesh(site.drives[standing.drive], site.settings)
+    }
+  }
+
   // Each component that one of the week's peaks fits is listed, by that peak or a worse one.
   claim every drive_at, drive in site.drives {
     lists_all(result, drive_at, drive, entries, week, site.settings)
@@ -410,6 +416,19 @@ spec fn Finding.shows_no_false_growth(
       @rating.grade is not :growing
         and @baseline is some(before)
         and rating.growth_percent(@peak.line.strength, before.strength, settings) <= 0
+    }
+  }
+}
+
+// A peak that fits a pair's mesh goes by its `limits`, whatever sidebands it fits too.
+spec fn Finding.keeps_limits_at_mesh(self, drive: Drive, settings: Settings) -> Bool {
+  cited = drive.tones.get(@tone) else return false
+  limits = drive.components[cited.component].limits
+  every at in @peak.fit.tones {
+    if drive.tones.get(at) is some(tone)
+        and tone.component == cited.component
+        and tone.sideband is none {
+      @rating == rating.rate(@peak.line.strength, @baseline?.strength, limits, settings)
     }
   }
 }

@@ -86,6 +86,21 @@ proof fn sound_findings_show_no_false_growth(
   claim finding.shows_no_false_growth(entries, week, settings)
 }
 
+proof fn sound_findings_keep_limits_at_mesh(
+  finding: Finding,
+  entries: [Entry],
+  drive: Drive,
+  week: Week,
+  settings: Settings,
+) {
+  about finding.is_sound(entries, drive, week, settings),
+    finding.keeps_limits_at_mesh(drive, settings)
+
+  require finding.is_sound(entries, drive, week, settings)
+
+  claim finding.keeps_limits_at_mesh(drive, settings)
+}
+
 proof fn findings_account_for_reading(
   found: [Finding],
   used: Used,
