@@ -260,3 +260,19 @@ test "the sideband alert level is a drive's lowest only if the pair has sideband
   fields = "\"sidebands\": {count}, " + `"sideband_limits": {"alert": 0.5, "danger": 2}`
   expect F64(parse(plant_with_gear(fields)).drives[0].lowest_alert()) == lowest
 }
+
+// The proof that sidebands never lower a grade starts from two drives that differ in this way.
+test "asking for sidebands adds them and their limits to the pair, and changes nothing else" (
+  train: Train,
+) {
+  source = train_json(train, 2)
+  plain = parse(source).drives[0]
+  asking = parse(source.replace(`"gear 1"`, `"gear 1", "sidebands": 9`)).drives[0]
+  pair = train.size + 1
+
+  var components = copy plain.components
+  components[pair].sideband_limits = Limits { alert: 1, danger: 2.8 }
+  expect Drive { ..plain, components, tones: asking.tones } == asking
+  expect asking.tones.filter(tone => tone.component != pair or tone.sideband is none) == plain.tones
+  expect asking.tones.size == plain.tones.size + 2 * 4 * 9
+}

@@ -1,5 +1,5 @@
 // Ranks the components by the worst peak that each could have caused in a week.
-part proofs/danger, proofs/ranking, proofs/worsening
+part proofs/danger, proofs/ranking, proofs/sidebands, proofs/worsening
 
 import ./outcome { Analysis, Peak }
 import ./plant { Drive, Limits, Plant, Settings }
