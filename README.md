@@ -14,9 +14,9 @@ This builds the program, makes up three months of readings, and tries each comma
     tmp/main peaks example/plant.json tmp/readings/sag1-pinion/20250629-0000.csv
 
 - `list` ranks a week, Monday to Sunday: that of `--week`, or else of the latest reading. It cites
-  the peaks, and names strong lines that aren't peaks, what fits no component and what wasn't
-  measured. **For a list made on a Monday, give `--week` a day of the week before.** Otherwise one
-  reading just after midnight starts a new week, without Sunday's danger.
+  the peaks, and names gear wheels with sidebands, strong lines that aren't peaks, what fits no
+  component and what wasn't measured. **For a list made on a Monday, give `--week` a day of the week
+  before.** Otherwise one reading just after midnight starts a new week, without Sunday's danger.
 - `readings` says whether each file was used, stopped, unsteady or unreadable.
 - `peaks` shows what each peak of one reading fits.
 
@@ -107,6 +107,9 @@ of the mesh, if there are two or more. Each wheel shows the week's family with t
 with no family has no line if one of the week's used readings both resolves it and covers one of its
 sidebands, and is otherwise "not measured". A mill at 10 rpm needs a resolution of 0.055 Hz or finer.
 
+Asking for sidebands never lowers an `alert` or `danger` grade. But a peak that they fit may become
+ambiguous, or take a higher baseline, and so lose some of its score or a `growing` grade.
+
 ## What a rank doesn't show
 These sections change no rank or grade. A component may be ranked, and in both of the first two.
 - **Strong, with no peak** names a component's strongest line of the week, within one resolution of
@@ -130,8 +133,10 @@ Proved, for every input on which the program doesn't stop with a panic:
 - A sensor is on one drive. Each component has a fundamental frequency, and the limits that its entry
   gives. Decoding the file, with its settings and defaults, is only tested.
 - A driven shaft's speed is its driver's times the ratio of their teeth, in floating point. Turning
-  those speeds into expected frequencies is only tested, against exact fractions.
-- An expected frequency is in proportion to the speed, to the nearest millionth of a Hz.
+  those speeds into expected frequencies is only tested, against exact fractions. Which sidebands a
+  pair gets, and their order, are only tested too.
+- An expected frequency is in proportion to the speed, to the nearest millionth of a Hz. A sideband's
+  is rounded once, as a sum.
 
 **A reading**
 - A file that parses is judged by its own sensor's drive, and is "stopped" or "unsteady" by the limits
@@ -149,11 +154,20 @@ Proved, for every input on which the program doesn't stop with a panic:
 
 **The list**
 - Every component that one of the week's peaks fits is listed once, by its worst peak, and no other
-  is. A crest in one of the week's used spectra that fits a component, and is at its danger level,
-  always lists it as `danger`.
+  is. A crest in one of the week's used spectra that fits a component, and is at the danger level
+  that applies to it, always lists it as `danger`.
 - Every cited peak is in the file that's named, which is a used reading of that week and that drive.
   It fits the component, and is graded and scored by that component's limits. Which peaks are cited
   beside the worst, and which frequency a citation names, are only tested.
+- A peak that fits a pair's mesh is rated, for that pair, by its `limits`. Any other goes by its
+  `sideband_limits` exactly when it fits a resolved wheel's sideband.
+- If pairs that had no sidebands gain some, and the readings and the week are the same, no component's
+  `alert` or `danger` grade falls. That `sidebands` in the plant file changes nothing else about a
+  drive is only tested, and so is raising it from 1 to 2.
+- A family's count, ambiguous count and total are exactly those of its peaks in the named file, which
+  is a used reading of that week and drive that resolves the wheel. A wheel that has a family is
+  shown with one of the highest total, and any other is "not measured" by the rule above. The order of
+  the wheels, and which of several equal families is named, are only tested.
 - A peak has one baseline wherever it's cited: the highest median of the frequencies that it fits,
   over the earlier readings from the same sensor with similar load and resolution. A peak that's no
   stronger than one of those medians is never graded `growing`, and its growth is never above 0%. One
