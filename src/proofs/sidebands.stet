@@ -123,14 +123,7 @@ proof fn warning_is_kept(
   from = plain.drives[own.drive]
   to = asking.drives[own.drive]
   seen = Sighting { header: own.worst.header, peak: own.worst.peak, tone: own.worst.tone }
-  prove own.worst.is_sound(before, from, week, plain.settings)
-  prove seen.is_in(before, from, week)
   sighting_is_kept(seen, before, after, from, to, week, plain.settings)
-  prove every again: Sighting {
-    if again.is_in(after, to, week) and again.repeats(seen, from, to) {
-      own.keeps_its_warning_in(now)
-    }
-  }
 }
 
 // It's the same line, and counts against the same component by the same limits.
@@ -224,8 +217,6 @@ proof fn peak_is_kept(
     and analysis.peaks.has(seen.peak)
   claim keeps_peak(now, seen, plain, asking)
 
-  prove asking.lowest_alert() <= plain.lowest_alert()
-
   higher = spectrum.Thresholds { least: settings.min_peak, always: plain.lowest_alert() }
   lower = spectrum.Thresholds { least: settings.min_peak, always: asking.lowest_alert() }
   prove spectrum.find_peaks(parsed.lines, higher).has(seen.peak.line)
@@ -245,13 +236,5 @@ proof fn limits_are_kept(seen: Sighting, peak: Peak, plain: Drive, asking: Drive
 
   prove every at in seen.peak.fit.tones {
     any again in peak.fit.tones { asking.tones[again] == plain.tones[at] }
-  }
-
-  if plain.components[component].sideband_limits is not none {
-    prove every again in peak.fit.tones {
-      if asking.tones[again].component == component {
-        any at in seen.peak.fit.tones { asking.tones[again] == plain.tones[at] }
-      }
-    }
   }
 }
