@@ -166,8 +166,8 @@ Proved, for every input on which the program doesn't stop with a panic:
   drive is only tested, and so is raising it from 1 to 2.
 - A family's count, ambiguous count and total are exactly those of its peaks in the named file, which
   is a used reading of that week and drive that resolves the wheel. A wheel that has a family is
-  shown with one of the highest total, and any other is "not measured" by the rule above. The order of
-  the wheels, and which of several equal families is named, are only tested.
+  shown with one of the highest total. One that has none is "not measured" exactly when the rule above
+  says so. The order of the wheels, and which of several equal families is named, are only tested.
 - A peak has one baseline wherever it's cited: the highest median of the frequencies that it fits,
   over the earlier readings from the same sensor with similar load and resolution. A peak that's no
   stronger than one of those medians is never graded `growing`, and its growth is never above 0%. One
