@@ -191,3 +191,4 @@ next. So all that's printed is only tested, as are choosing the week and the pea
 component. Drawn readings from two drives are checked against a plain model, in src/model.tests, as
 far as the printed rows. The tests use made-up spectra, and none from a real mill. On four cores, a
 year of hourly readings from three sensors (26,280 files, 2.4 GB) took 6 s and 65 MB.
+With 100 multiples, and the most sidebands that each pair allows, it took 10 s and 1.7 GB.
