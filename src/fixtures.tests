@@ -23,6 +23,13 @@ pub const plant_json = """
 // The same plant, with more fields in its gear pair's entry.
 pub fn plant_with_gear(fields: Str) -> Text { plant_json.replace("184", "184, {fields}") }
 
+// Gives the first component of that name a day of replacement.
+pub fn with_replaced(component: Str, day: Str, plant_file: Str = plant_json) -> Text {
+  name = "\"name\": \"{component}\""
+  (before, some(after)) = plant_file.cut_text(name) else panic("the plant has no {component}")
+  "{before}{name}, \"replaced\": \"{day}\"{after}"
+}
+
 // A reading with lines every 0.5 Hz up to `top_hz`, and a level floor under its peaks.
 pub data Sample {
   sensor: Text = "A",

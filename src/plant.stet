@@ -1,5 +1,6 @@
 // Reads the plant file, and works out every tone that each drive's components can cause.
 import json { Json }
+import time
 import ./matching { Sideband, Source, Tone, Wheel }
 import ./units { Level, Multiple, Order, Ratio, Rpm, Tolerance }
 
@@ -23,8 +24,13 @@ const gear_limits = Limits { alert: 2.8, danger: 7.1 }
 const gear_sideband_limits = Limits { alert: 1, danger: 2.8 }
 const bearing_limits = Limits { alert: 1, danger: 2.8 }
 
-// Only a gear pair that has sidebands has `sideband_limits`.
-pub data Component { name: Text, limits: Limits, sideband_limits: Limits? = none }
+// Only a gear pair that has sidebands has `sideband_limits`. `replaced` is the old part's last day.
+pub data Component {
+  name: Text,
+  limits: Limits,
+  sideband_limits: Limits? = none,
+  replaced: time.Date? = none,
+}
 
 fn Component.lowest_alert(self) -> Level {
   if @sideband_limits is some(beside) { min(@limits.alert, beside.alert) } else { @limits.alert }
@@ -90,7 +96,7 @@ data DriveEntry {
   bearings: List<BearingEntry> = [],
 }
 
-data ShaftEntry { name: Name, limits: Limits = shaft_limits }
+data ShaftEntry { name: Name, limits: Limits = shaft_limits, replaced: time.Date? = none }
 
 data GearEntry {
   name: Name,
@@ -101,6 +107,7 @@ data GearEntry {
   limits: Limits = gear_limits,
   sidebands: SidebandCount = 0,
   sideband_limits: Limits = gear_sideband_limits,
+  replaced: time.Date? = none,
 }
   where 2 * sidebands < min(from_teeth, to_teeth),
     "sidebands must be under half of each wheel's teeth"
@@ -111,9 +118,10 @@ data BearingEntry {
   shaft: Name,
   outer_race: FaultOrder,
   inner_race: FaultOrder,
-  roller: FaultOrder? = none,
-  cage: FaultOrder? = none,
+  roller: FaultOrder?? = none,
+  cage: FaultOrder?? = none,
   limits: Limits = bearing_limits,
+  replaced: time.Date? = none,
 }
 
 type Name = Text
@@ -125,6 +133,11 @@ type SidebandCount = Int where 0 <= it <= 10
 type FaultOrder = F64 where it > 0, "must be above 0"
 
 PlantFile is Json
+
+// `replaced` may be left out, but can't be null. `roller` and `cage` can, so they have two levels.
+ShaftEntry is Json { null_is_none = false }
+GearEntry is Json { null_is_none = false }
+BearingEntry is Json { null_is_none = false }
 
 pub data InvalidPlant { message: Text }
 
@@ -212,15 +225,26 @@ fn build_drive(entry: DriveEntry, multiples: Multiple) -> Drive {
     result.sensors == entry.sensors and result.stopped_below == entry.stopped_below_rpm
   }
 
-  // Each component has the limits that the file gives it.
-  spec shafts = entry.shafts.map(shaft => Component { name: shaft.name, limits: shaft.limits })
+  // Each component has the limits and the day of replacement that the file gives it.
+  spec shafts = entry.shafts.map(shaft => Component {
+    name: shaft.name,
+    limits: shaft.limits,
+    replaced: shaft.replaced,
+  })
+
   spec gears = entry.gears.map(gear => Component {
     name: gear.name,
     limits: gear.limits,
     sideband_limits: if gear.sidebands == 0 { none } else { gear.sideband_limits },
+    replaced: gear.replaced,
   })
 
-  spec bearings = entry.bearings.map(each => Component { name: each.name, limits: each.limits })
+  spec bearings = entry.bearings.map(each => Component {
+    name: each.name,
+    limits: each.limits,
+    replaced: each.replaced,
+  })
+
   claim if succeeds { result.components == shafts + gears + bearings }
 
   refuse_repeats(
@@ -241,7 +265,11 @@ fn build_drive(entry: DriveEntry, multiples: Multiple) -> Drive {
 
     speed = speeds.get(shaft.name)
       else fail InvalidPlant { message: "no gear leads to {shaft.name}" }
-    drive.add(Component { name: shaft.name, limits: shaft.limits }, [(:rotation, speed)], multiples)
+    drive.add(
+      Component { name: shaft.name, limits: shaft.limits, replaced: shaft.replaced },
+      [(:rotation, speed)],
+      multiples,
+    )
   }
 
   // Both gears of a pair mesh at one frequency, so the pair is one component.
@@ -254,6 +282,7 @@ fn build_drive(entry: DriveEntry, multiples: Multiple) -> Drive {
       name: gear.name,
       limits: gear.limits,
       sideband_limits: if gear.sidebands > 0 { gear.sideband_limits } else { none },
+      replaced: gear.replaced,
     }
 
     drive.add(pair, [(:mesh, mesh)], multiples)
@@ -269,7 +298,7 @@ fn build_drive(entry: DriveEntry, multiples: Multiple) -> Drive {
     speed = speeds.get(bearing.shaft)
       else fail InvalidPlant { message: "{bearing.name}: there's no shaft named {bearing.shaft}" }
     drive.add(
-      Component { name: bearing.name, limits: bearing.limits },
+      Component { name: bearing.name, limits: bearing.limits, replaced: bearing.replaced },
       bearing.faults(speed),
       multiples,
     )
@@ -283,8 +312,8 @@ fn BearingEntry.faults(self, shaft_speed: F64) -> List<(Source, F64)> {
     (:outer_race, @outer_race * shaft_speed),
     (:inner_race, @inner_race * shaft_speed),
   ]
-  if @roller is some(roller) { faults.push((:roller, roller * shaft_speed)) }
-  if @cage is some(cage) { faults.push((:cage, cage * shaft_speed)) }
+  if @roller is some(some(roller)) { faults.push((:roller, roller * shaft_speed)) }
+  if @cage is some(some(cage)) { faults.push((:cage, cage * shaft_speed)) }
   faults
 }
 

@@ -1,4 +1,4 @@
-import ./fixtures { plant_json, plant_with_gear }
+import ./fixtures { plant_json, plant_with_gear, with_replaced }
 
 fn fundamentals(drive: Drive) -> List<Text> {
   drive.tones
@@ -275,4 +275,43 @@ test "asking for sidebands adds them and their limits to the pair, and changes n
   expect Drive { ..plain, components, tones: asking.tones } == asking
   expect asking.tones.filter(tone => tone.component != pair or tone.sideband is none) == plain.tones
   expect asking.tones.size == plain.tones.size + 2 * 4 * 9
+}
+
+test "any component may give the day it was replaced, which changes nothing else" {
+  at = each(0..4)
+  day = each("2025-06-10", "2024-02-29", "0001-01-01", "9999-12-31")
+  plain = parse(plant_json).drives[0]
+  dated = parse(with_replaced(plain.components[at].name, day)).drives[0]
+  expect plain.components.all(component => component.replaced is none)
+  expect dated.components[at].replaced is some(date) and "{date}" == day
+
+  var components = copy dated.components
+  components[at].replaced = none
+  expect Drive { ..dated, components } == plain
+}
+
+test "replaced has to be a real date, written as YYYY-MM-DD" {
+  name = "\"name\": \"{each("mill", "girth gear", "bearing")}\""
+  not_real: List<Text> = ["2025-02-29", "2100-02-29", "2025-06-31", "2025-13-01", "2025-06-00"]
+  misshapen: List<Text> = ["", "10/06/2025", "2025-6-10", "20250610", "25-06-10", "2025-06"]
+  padded: List<Text> = [" 2025-06-10", "2025-06-10 ", "2025-06-10T08:00:00Z"]
+  long_years: List<Text> = ["+2025-06-10", "-2025-06-10", "12025-06-10", "+012025-06-10"]
+  for text in not_real + misshapen + padded + long_years {
+    expect refusal(name, "{name}, \"replaced\": \"{text}\"").contains("replaced")
+  }
+
+  for value in [
+    "null",
+    "true",
+    "20249",
+    "20250610",
+    `["2025-06-10"]`,
+    `{"year": 2025, "month": 6, "day": 10}`,
+  ] {
+    expect refusal(name, "{name}, \"replaced\": {value}").contains("replaced")
+  }
+}
+
+test "a bearing's roller and cage may be null" {
+  expect refusal(each("3.05", "0.42"), "null") == "accepted"
 }
