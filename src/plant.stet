@@ -36,6 +36,11 @@ fn Component.lowest_alert(self) -> Level {
   if @sideband_limits is some(beside) { min(@limits.alert, beside.alert) } else { @limits.alert }
 }
 
+// Says whether a reading on the earlier date is of the old part, and one on the later of the new.
+pub fn Component.was_replaced_between(self, earlier: time.Date, later: time.Date) -> Bool {
+  @replaced is some(day) and earlier <= day < later
+}
+
 pub type Drive {
   pub readonly name: Text,
   pub readonly stopped_below: RunningRpm,

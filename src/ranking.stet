@@ -66,7 +66,7 @@ pub fn rank(entries: [Entry], site: Plant, week: Week) -> List<Standing> {
   claim every standing in result {
     every finding in standing.cited() {
       finding.is_compared_fairly(entries, week, site.settings)
-        and finding.shows_no_false_growth(entries, week, site.settings)
+        and finding.shows_no_false_growth(entries, site.drives[standing.drive], week, site.settings)
     }
   }
 
@@ -231,7 +231,7 @@ fn findings_in(used: Used, history: History, drive: Drive, settings: Settings) -
   header = used.analysis.header
   var findings = List<Finding>()
   for peak in used.analysis.peaks {
-    baseline = history.baseline(peak.fit.tones)
+    baseline = history.baseline(peak.fit.tones, drive)
     found = nearest_tones(peak, drive, header).map(tone => {
       limits = limits_for(drive.tones[tone].component, peak, header, drive)
       rated = rating.rate(peak.line.strength, baseline?.strength, limits, settings)
@@ -357,12 +357,12 @@ spec fn Finding.is_sound(
   opaque
   tone = drive.tones.get(@tone) else return false
   limits = limits_of(tone.component, @peak.fit.tones, @header, drive)
+  history = history_for(@header, entries, week, settings)
   @is_real(entries)
     and week.has(@header.date)
     and drive.sensors.has(@header.sensor)
     and @peak.fit.tones.has(@tone)
-    and @baseline
-      == trend.baseline_of(history_for(@header, entries, week, settings), @peak.fit.tones)
+    and @baseline == trend.baseline_of(history, @peak.fit.tones, drive, @header.date)
     and @rating == rating.rate(@peak.line.strength, @baseline?.strength, limits, settings)
 }
 
@@ -407,11 +407,13 @@ spec fn Finding.is_compared_fairly(self, entries: [Entry], week: Week, settings:
 spec fn Finding.shows_no_false_growth(
   self,
   entries: [Entry],
+  drive: Drive,
   week: Week,
   settings: Settings,
 ) -> Bool {
+  history = history_for(@header, entries, week, settings)
   every tone in @peak.fit.tones {
-    if trend.median_of(history_for(@header, entries, week, settings), tone) is some(median)
+    if trend.median_of(history, tone, drive, @header.date) is some(median)
         and @peak.line.strength <= median.strength {
       @rating.grade is not :growing
         and @baseline is some(before)
@@ -462,8 +464,8 @@ spec fn Finding.speaks_for(
   settings: Settings,
 ) -> Bool {
   tone = drive.tones.get(seen.tone) else return false
-  baseline =
-    trend.baseline_of(history_for(seen.header, entries, week, settings), seen.peak.fit.tones)
+  history = history_for(seen.header, entries, week, settings)
+  baseline = trend.baseline_of(history, seen.peak.fit.tones, drive, seen.header.date)
   limits = limits_of(tone.component, seen.peak.fit.tones, seen.header, drive)
   rated = rating.rate(seen.peak.line.strength, baseline?.strength, limits, settings)
   drive.tones.get(@tone)?.component == tone.component

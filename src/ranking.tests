@@ -1,13 +1,13 @@
 import time
-import ./fixtures { Sample, plant_json, surveyed }
+import ./fixtures { Sample, plant_json, surveyed, with_replaced }
 import ./matching { Source }
 import ./model { Evidence, Taken }
 
 const week = Week.of(time.Date { year: 2025, month: 3, day: 12 })
 
-fn ranked(samples: [Sample]) -> List<Text> {
-  site = plant.parse(plant_json)
-  rank(surveyed(samples), site, week).map(standing => {
+fn ranked(samples: [Sample], plant_file: Str = plant_json) -> List<Text> {
+  site = plant.parse(plant_file)
+  rank(surveyed(samples, plant_file), site, week).map(standing => {
     worst = standing.worst
     name = site.drives[0].components[standing.component].name
     "{name} {worst.rating.grade.name} {worst.rating.score} {worst.file}{if worst.is_ambiguous() { "?" } else { "" }}"
@@ -259,4 +259,41 @@ test "a peak that fits two of a component's frequencies is cited once, by the ne
   expect standing.worst.peak.fit.tones.size == 2
   expect site.drives[0].tones[standing.worst.tone].source == source
   expect standing.others.is_empty()
+}
+
+// A peak that fell after 2025-03-04, and has grown again.
+fn repaired_at(hz: F64) -> List<Sample> {
+  [("03", 2.4), ("04", 2.4), ("05", 0.15), ("12", 0.8)].map(((day, strength)) => Sample {
+    date: "2025-03-{day}",
+    peaks: [(hz, strength)],
+  })
+}
+
+test "the old part's fault doesn't hide the new part's growth" {
+  expect ranked(repaired_at(72.0)) == ["bearing normal 0.80 3.csv"]
+  expect ranked(repaired_at(72.0), with_replaced("bearing", "2025-03-04"))
+    == ["bearing growing 4.26 3.csv"]
+}
+
+// NOTES.md asks about this. 30 Hz fits both the motor and the bearing.
+test "a shared peak goes by the whole history of a component that wasn't replaced" {
+  plant_file = with_replaced(each("bearing", "motor"), each("2025-03-04", "2025-03-11"))
+  expect ranked(repaired_at(30.0), plant_file)
+    == ["bearing normal 0.80 3.csv?", "motor normal 0.17 3.csv?"]
+}
+
+test "a shared peak starts afresh once both of its components are replaced" {
+  plant_file = with_replaced("motor", "2025-03-04", with_replaced("bearing", "2025-03-04"))
+  expect ranked(repaired_at(30.0), plant_file)
+    == ["bearing growing 4.26 3.csv?", "motor growing 0.94 3.csv?"]
+}
+
+test "a shared peak that the new part always gave hasn't grown for the other component" {
+  samples = [("03", 0.2), ("04", 0.2), ("05", 0.8), ("12", 0.8)].map(((day, strength)) => Sample {
+    date: "2025-03-{day}",
+    peaks: [(30.0, strength)],
+  })
+
+  expect ranked(samples, with_replaced("bearing", "2025-03-04"))
+    == ["bearing normal 0.80 3.csv?", "motor normal 0.17 3.csv?"]
 }

@@ -3,7 +3,7 @@ part proofs/trend
 
 import time
 import ./outcome { Analysis }
-import ./plant { Settings }
+import ./plant { Drive, Settings }
 import ./reading { Header }
 import ./units { Strength }
 
@@ -55,8 +55,8 @@ pub spec fn comparable_among(
   used.filter(each => is_comparable(each.header, current, week, settings))
 }
 
-// The readings that one of this week's may be compared with.
-pub type History { pub readonly analyses: List<read Analysis> }
+// The readings that one of this week's, from `date`, may be compared with.
+pub type History { pub readonly analyses: List<read Analysis>, pub readonly date: time.Date }
 
 pub fn History.of(
   used: [read Analysis],
@@ -64,6 +64,7 @@ pub fn History.of(
   week: Week,
   settings: Settings,
 ) -> History {
+  claim result.date == current.date
   claim result.analyses == comparable_among(used, current, week, settings)
   claim result.analyses.size
     == used.count(each => is_comparable(each.header, current, week, settings))
@@ -73,14 +74,32 @@ pub fn History.of(
 
   History {
     analyses: used.filter(analysis => is_comparable(analysis.header, current, week, settings)),
+    date: current.date,
   }
 }
 
 // A tone's usual strength, and how many readings that comes from.
 pub data Baseline { strength: Strength, readings: Size }
 
-spec fn strengths_of(analyses: [Analysis], tone: Size) -> [Strength] {
-  analyses.filter_map(analysis => analysis.strengths.get(tone) else none)
+// What an earlier reading says of a tone, for the part that its component was on `date`.
+pub spec fn own_strength(
+  earlier: Analysis,
+  tone: Size,
+  drive: Drive,
+  date: time.Date,
+) -> Strength? {
+  component = drive.components[(try drive.tones.get(tone)).component]
+  if component.replaced is some(day) and date > day and earlier.header.date <= day { return none }
+  earlier.strengths.get(tone) else none
+}
+
+spec fn strengths_of(
+  analyses: [Analysis],
+  tone: Size,
+  drive: Drive,
+  date: time.Date,
+) -> [Strength] {
+  analyses.filter_map(analysis => own_strength(analysis, tone, drive, date))
 }
 
 // Fewer than half are below it, and no more than half are above it.
@@ -89,30 +108,41 @@ spec fn is_middle(strength: Strength, all: [Strength]) -> Bool {
 }
 
 // What a median is, with no sorting.
-pub spec fn median_of(analyses: [Analysis], tone: Size) -> Baseline? {
+pub spec fn median_of(
+  analyses: [Analysis],
+  tone: Size,
+  drive: Drive,
+  date: time.Date,
+) -> Baseline? {
   opaque
 
   claim if result is some(median) {
-    any analysis in analyses { (analysis.strengths.get(tone) else none) == median.strength }
+    any analysis in analyses { own_strength(analysis, tone, drive, date) == median.strength }
   }
 
-  seen = strengths_of(analyses, tone)
+  seen = strengths_of(analyses, tone, drive, date)
   if seen.size > Size.max_items() { return none }
   at = try seen.find_where(strength => is_middle(strength, seen))
   Baseline { strength: seen[at], readings: seen.size }
 }
 
 // This is a median, so one knock in the past can't hide growth. Of two middle values it's the
-// lower, which errs toward a warning. A spectrum that didn't cover the tone says nothing about it.
-pub fn History.median(self, tone: Size) -> Baseline? {
-  spec seen = strengths_of(@analyses, tone)
-  claim result == median_of(@analyses, tone)
+// lower, which errs toward a warning. A spectrum that didn't cover the tone says nothing about it,
+// and nor does a reading of the part that a new one replaced.
+pub fn History.median(self, tone: Size, drive: Drive) -> Baseline? {
+  spec seen = strengths_of(@analyses, tone, drive, @date)
+  claim result == median_of(@analyses, tone, drive, @date)
   claim (result is none) == seen.is_empty()
   claim if result is some(median) {
     seen.has(median.strength) and is_middle(median.strength, seen) and median.readings == seen.size
   }
 
-  var strengths = @analyses.filter_map(analysis => analysis.strengths[tone])
+  component = drive.components[drive.tones[tone].component]
+  var strengths = @analyses.filter_map(analysis => {
+    if component.was_replaced_between(analysis.header.date, @date) { return none }
+    analysis.strengths[tone]
+  })
+
   if strengths.is_empty() { return none }
   middle = (strengths.size - 1) / 2
   strengths.sort_by_int(strength => strength.units)
@@ -122,30 +152,45 @@ pub fn History.median(self, tone: Size) -> Baseline? {
 
 // Says whether a baseline is the right one for a peak that fits these tones. Any of them could be
 // its cause, so the peak has only grown if it's above the median of each.
-pub spec fn is_highest_median(analyses: [Analysis], baseline: Baseline?, tones: [Size]) -> Bool {
-  chosen = baseline else return every tone in tones { median_of(analyses, tone) is none }
-  (any tone in tones { median_of(analyses, tone) == chosen }) and every tone in tones {
-    if median_of(analyses, tone) is some(median) {
+pub spec fn is_highest_median(
+  analyses: [Analysis],
+  baseline: Baseline?,
+  tones: [Size],
+  drive: Drive,
+  date: time.Date,
+) -> Bool {
+  chosen = baseline
+    else return every tone in tones { median_of(analyses, tone, drive, date) is none }
+  (any tone in tones { median_of(analyses, tone, drive, date) == chosen }) and every tone in tones {
+    if median_of(analyses, tone, drive, date) is some(median) {
       median.strength < chosen.strength
         or (median.strength == chosen.strength and median.readings <= chosen.readings)
     }
   }
 }
 
-pub spec fn baseline_of(analyses: [Analysis], tones: [Size]) -> Baseline? {
+pub spec fn baseline_of(
+  analyses: [Analysis],
+  tones: [Size],
+  drive: Drive,
+  date: time.Date,
+) -> Baseline? {
   opaque
 
-  claim is_highest_median(analyses, result, tones)
+  claim is_highest_median(analyses, result, tones, drive, date)
 
   tones
-    .filter_map(tone => median_of(analyses, tone))
+    .filter_map(tone => median_of(analyses, tone, drive, date))
     .max_by(median => (median.strength, median.readings))
 }
 
 // Returns the baseline of a peak that fits these tones, or none if no reading covered any of them.
-pub fn History.baseline(self, tones: [Size]) -> Baseline? {
-  claim is_highest_median(@analyses, result, tones)
-  claim result == baseline_of(@analyses, tones)
+// Each tone goes by its own component's history, so a peak that's shared still has one baseline.
+pub fn History.baseline(self, tones: [Size], drive: Drive) -> Baseline? {
+  claim is_highest_median(@analyses, result, tones, drive, @date)
+  claim result == baseline_of(@analyses, tones, drive, @date)
 
-  tones.filter_map(tone => @median(tone)).max_by(median => (median.strength, median.readings))
+  tones
+    .filter_map(tone => @median(tone, drive))
+    .max_by(median => (median.strength, median.readings))
 }

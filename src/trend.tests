@@ -1,4 +1,4 @@
-import ./fixtures { Sample, now, plant_json }
+import ./fixtures { Sample, now, plant_json, with_replaced }
 
 const week = Week.of(time.Date { year: 2025, month: 3, day: 12 })
 const motor_rotation = 0
@@ -10,11 +10,16 @@ fn analyzed(sample: Sample) -> Analysis {
   analysis
 }
 
-fn baseline_from(samples: [Sample], tones: List<Size> = [motor_rotation]) -> Baseline? {
+fn baseline_from(
+  samples: [Sample],
+  tones: List<Size> = [motor_rotation],
+  plant_file: Str = plant_json,
+) -> Baseline? {
   analyses = samples.map(sample => analyzed(sample))
   var used = List<read Analysis>()
   for analysis in analyses { used.push(analysis) }
-  History.of(used, analyzed(Sample {}).header, week, Settings {}).baseline(tones)
+  drive = plant.parse(plant_file).drives[0]
+  History.of(used, analyzed(Sample {}).header, week, Settings {}).baseline(tones, drive)
 }
 
 fn earlier(strength: F64 = 1.0) -> Sample {
@@ -69,4 +74,28 @@ test "several tones give their highest median, in whichever order they come" {
   expect baseline_from([short, equal], tones) == Baseline { strength: 2, readings: 2 }
   expect baseline_from([short], tones) == Baseline { strength: 2, readings: 1 }
   expect baseline_from([Sample { ..earlier(), top_hz: 8, peaks: [(4.0, 1.0)] }], tones) is none
+}
+
+// The reading that's compared is from 2025-03-12.
+test "a new part's history starts the day after the change, and the old part keeps all of its own" {
+  samples = [
+    Sample { ..earlier(3.0), date: "2025-03-04" },
+    Sample { ..earlier(2.0), date: "2025-03-05", time: "23:59:59-12:00" },
+    Sample { ..earlier(1.0), date: "2025-03-06", time: "00:00:00+14:00" },
+  ]
+  whole = Baseline { strength: 2, readings: 3 }
+  cases: List<(Text, Baseline?)> = [
+    ("0001-01-01", whole),
+    ("2025-03-03", whole),
+    ("2025-03-04", Baseline { strength: 1, readings: 2 }),
+    ("2025-03-05", Baseline { strength: 1, readings: 1 }),
+    ("2025-03-06", none),
+    ("2025-03-11", none),
+    ("2025-03-12", whole),
+    ("9999-12-31", whole),
+  ]
+  for (day, expected) in cases {
+    expect baseline_from(samples, plant_file: with_replaced("motor", day)) == expected
+    expect baseline_from(samples, plant_file: with_replaced("bearing", day)) == whole
+  }
 }

@@ -20,7 +20,7 @@ spec fn Finding.is_rated_from(
     and @header == used.analysis.header
     and used.analysis.peaks.has(@peak)
     and @peak.fit.tones.has(@tone)
-    and @baseline == trend.baseline_of(history.analyses, @peak.fit.tones)
+    and @baseline == trend.baseline_of(history.analyses, @peak.fit.tones, drive, history.date)
     and @rating == rating.rate(@peak.line.strength, @baseline?.strength, limits, settings)
 }
 
@@ -79,11 +79,11 @@ proof fn sound_findings_show_no_false_growth(
   settings: Settings,
 ) {
   about finding.is_sound(entries, drive, week, settings),
-    finding.shows_no_false_growth(entries, week, settings)
+    finding.shows_no_false_growth(entries, drive, week, settings)
 
   require finding.is_sound(entries, drive, week, settings)
 
-  claim finding.shows_no_false_growth(entries, week, settings)
+  claim finding.shows_no_false_growth(entries, drive, week, settings)
 }
 
 proof fn sound_findings_keep_limits_at_mesh(
@@ -112,6 +112,7 @@ proof fn findings_account_for_reading(
 ) {
   require used.is_among(entries), week.has(used.analysis.header.date)
   require drive.sensors.has(used.analysis.header.sensor)
+  require history.date == used.analysis.header.date
   require history.analyses == history_for(used.analysis.header, entries, week, settings)
   require every finding in found { finding.is_rated_from(used, history, drive, settings) }
   require every peak in used.analysis.peaks { has_finding(found, peak, drive) }
