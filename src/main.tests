@@ -1,6 +1,6 @@
 // These tests run the real main on a simulated machine.
 import server/scenarios { CommandResult, run_command, write_file }
-import ./fixtures { Sample, plant_json }
+import ./fixtures { Sample, plant_json, with_replaced }
 import ./model
 import ./units { Rpm }
 
@@ -510,7 +510,9 @@ fn with_sensors(sensors: [Text], scene: fn()) {
 data Band {
   sensor: Text = "P",
   day: Int,
+  hour: Int = 8,
   rpm: Rpm = 600,
+  load: Int = 80,
   from_hz: F64 = 9.0,
   resolution: F64 = 0.5,
   lines: Int = 13,
@@ -519,15 +521,15 @@ data Band {
 }
 
 fn Band.write(self) {
-  var file = "sensor,{@sensor}\ntime,2025-06-{@day}T08:00:00-04:00\n"
-  file.add("rpm,{@rpm}\nrpm_min,{@rpm}\nrpm_max,{@rpm}\nload_percent,80\n")
+  var file = "sensor,{@sensor}\ntime,2025-06-{@day.zero_pad(2)}T{@hour.zero_pad(2)}:00:00-04:00\n"
+  file.add("rpm,{@rpm}\nrpm_min,{@rpm}\nrpm_max,{@rpm}\nload_percent,{@load}\n")
   file.add("resolution_hz,{@resolution}\nlines,{@lines}\nhz,mm_s\n")
   for at in 0..@lines {
     hz = @from_hz + F64(at) * @resolution
     file.add("{hz},{@raised.first_where(line => line.0 == hz)?.1 else @floor}\n")
   }
 
-  write_file("in/{@sensor.lower_ascii()}06{@day}.csv", file)
+  write_file("in/{@sensor.lower_ascii()}06{@day.zero_pad(2)}.csv", file)
 }
 
 test "one sensor doesn't vouch for a drive whose other sensor is silent" with scenarios {
@@ -763,17 +765,19 @@ test "a coarser reading this week doesn't make a steady machine look growing" wi
 // race is then at 17.8 Hz, beside the first lower sideband.
 data Geared {
   multiples: Int = 1,
+  history_weeks: Int = 12,
   mill_teeth: Int = 40,
   gear_fields: Text = `"sidebands": 2`,
   has_bearing: Bool = false,
+  replaced: List<(Text, Text)> = [],  // components, with their days
 }
 
 fn with_gears(geared: Geared, scene: fn()) {
   bearing =
     `{"name": "pinion bearing", "shaft": "pinion shaft", "outer_race": 8.9, "inner_race": 12.6}`
-  plant_file = """
+  var plant_file = """
     \{
-      "settings": \{"multiples": {geared.multiples}},
+      "settings": \{"multiples": {geared.multiples}, "history_weeks": {geared.history_weeks}},
       "drives": [\{
         "name": "SAG 1",
         "stopped_below_rpm": 50,
@@ -787,6 +791,7 @@ fn with_gears(geared: Geared, scene: fn()) {
       }]
     }
     """
+  for (name, day) in geared.replaced { plant_file = with_replaced(name, day, plant_file) }
   scenarios.run(main, autostart: false, files: [("plant.json", plant_file)], scene)
 }
 
@@ -1138,5 +1143,266 @@ test "a wheel is measured only if one reading both resolves and covers it" with 
 
         """,
     }
+  })
+}
+
+fn with_new_bearing(day: Str, scene: fn()) {
+  replaced: List<(Text, Text)> = [("pinion bearing", day)]
+  with_gears(Geared { gear_fields: `"sidebands": 0`, has_bearing: true, replaced }, scene)
+}
+
+// It covers the mesh, its sidebands and the bearing's races.
+fn mesh_band(day: Int, raised: List<(F64, F64)>) -> Band {
+  Band { day, rpm: 120, from_hz: 15.0, lines: 25, raised }
+}
+
+test "a new bearing grows from its own readings, and the gear keeps its history" with scenarios {
+  with_new_bearing("2025-06-10", () => {
+    for day in [3, 5, 9] { mesh_band(day, [(18.0, 2.4), (20.0, 1.2)]).write() }
+    mesh_band(12, [(18.0, 0.15), (20.0, 1.8)]).write()
+    mesh_band(18, [(18.0, 0.16), (20.0, 1.8)]).write()
+    mesh_band(25, [(18.0, 0.8), (20.0, 1.8)]).write()
+    expect run_command("list plant.json in") == CommandResult {
+      stdout: """
+        Watch list for the week of Monday 2025-06-23
+
+        Rank  Grade    Score  Component                  Hz   mm/s  Growth  Reading
+           1  growing   4.26  SAG 1, pinion bearing  18.000  0.800   +433%  p0625.csv
+           2  growing   0.96  SAG 1, girth gear      20.000  1.800    +50%  p0625.csv
+
+        1. SAG 1, pinion bearing: growing (alert at 1 mm/s, danger at 2.8; replaced on 2025-06-10)
+          0.800 mm/s at 18.000 Hz fits 1x outer race at 17.800
+            in p0625.csv (P, 2025-06-25, 120 rpm, 80% load)
+            +433% from 0.150 mm/s, the median of 2 earlier readings under similar load
+
+        2. SAG 1, girth gear: growing (alert at 2.8 mm/s, danger at 7.1)
+          1.800 mm/s at 20.000 Hz fits 1x tooth mesh at 20.000
+            in p0625.csv (P, 2025-06-25, 120 rpm, 80% load)
+            +50% from 1.200 mm/s, the median of 5 earlier readings under similar load
+
+        Not measured this week
+          SAG 1, pinion shaft: rotation
+          SAG 1, mill: rotation
+
+        Readings
+          This week: 1 used, 0 stopped, 0 unsteady
+          In all, 6 readings: 6 used, 0 stopped, 0 unsteady, 0 unreadable
+
+        """,
+    }
+  })
+}
+
+test "a reading late on the day of the change is of the old part" with scenarios {
+  with_new_bearing("2025-06-17", () => {
+    Band { ..mesh_band(17, [(18.0, 0.12)]), hour: 23 }.write()
+    Band { ..mesh_band(18, [(18.0, 0.3)]), hour: 0 }.write()
+    mesh_band(25, [(18.0, 0.6)]).write()
+    expect run_command("list plant.json in") == CommandResult {
+      stdout: """
+        Watch list for the week of Monday 2025-06-23
+
+        Rank  Grade    Score  Component                  Hz   mm/s  Growth  Reading
+           1  growing   1.20  SAG 1, pinion bearing  18.000  0.600   +100%  p0625.csv
+
+        1. SAG 1, pinion bearing: growing (alert at 1 mm/s, danger at 2.8; replaced on 2025-06-17)
+          0.600 mm/s at 18.000 Hz fits 1x outer race at 17.800
+            in p0625.csv (P, 2025-06-25, 120 rpm, 80% load)
+            +100% from 0.300 mm/s, the median of 1 earlier reading under similar load
+
+        Not measured this week
+          SAG 1, pinion shaft: rotation
+          SAG 1, mill: rotation
+
+        Measured, with no peak
+          SAG 1, girth gear
+
+        Readings
+          This week: 1 used, 0 stopped, 0 unsteady
+          In all, 3 readings: 3 used, 0 stopped, 0 unsteady, 0 unreadable
+
+        """,
+    }
+  })
+}
+
+test "in the week of the change, both parts count, and only the old has a history" with scenarios {
+  with_new_bearing("2025-06-25", () => {
+    mesh_band(18, [(18.0, 1.5), (25.0, 0.2)]).write()
+    mesh_band(25, [(18.0, 3.0)]).write()
+    mesh_band(26, [(25.0, 0.3)]).write()
+    mesh_band(27, [(25.0, 1.2)]).write()
+    expect run_command("list plant.json in") == CommandResult {
+      stdout: """
+        Watch list for the week of Monday 2025-06-23
+
+        Rank  Grade   Score  Component                  Hz   mm/s  Growth  Reading
+           1  danger   6.00  SAG 1, pinion bearing  18.000  3.000   +100%  p0625.csv
+
+        1. SAG 1, pinion bearing: danger (alert at 1 mm/s, danger at 2.8; replaced on 2025-06-25)
+          3.000 mm/s at 18.000 Hz fits 1x outer race at 17.800
+            in p0625.csv (P, 2025-06-25, 120 rpm, 80% load)
+            +100% from 1.500 mm/s, the median of 1 earlier reading under similar load
+          1.200 mm/s at 25.000 Hz fits 1x inner race at 25.200
+            in p0627.csv (P, 2025-06-27, 120 rpm, 80% load)
+            no earlier reading with similar load and resolution to compare with
+
+        Not measured this week
+          SAG 1, pinion shaft: rotation
+          SAG 1, mill: rotation
+
+        Measured, with no peak
+          SAG 1, girth gear
+
+        Readings
+          This week: 3 used, 0 stopped, 0 unsteady
+          In all, 4 readings: 4 used, 0 stopped, 0 unsteady, 0 unreadable
+
+        """,
+    }
+  })
+}
+
+test "a week that ended the day before the change doesn't mention it" with scenarios {
+  with_new_bearing("2025-06-23", () => {
+    mesh_band(11, [(18.0, 1.5)]).write()
+    mesh_band(22, [(18.0, 3.0)]).write()
+    mesh_band(25, [(18.0, 0.15)]).write()
+    expect run_command("list plant.json in --week 2025-06-18") == CommandResult {
+      stdout: """
+        Watch list for the week of Monday 2025-06-16
+
+        Rank  Grade   Score  Component                  Hz   mm/s  Growth  Reading
+           1  danger   6.00  SAG 1, pinion bearing  18.000  3.000   +100%  p0622.csv
+
+        1. SAG 1, pinion bearing: danger (alert at 1 mm/s, danger at 2.8)
+          3.000 mm/s at 18.000 Hz fits 1x outer race at 17.800
+            in p0622.csv (P, 2025-06-22, 120 rpm, 80% load)
+            +100% from 1.500 mm/s, the median of 1 earlier reading under similar load
+
+        Not measured this week
+          SAG 1, pinion shaft: rotation
+          SAG 1, mill: rotation
+
+        Measured, with no peak
+          SAG 1, girth gear
+
+        Readings
+          This week: 1 used, 0 stopped, 0 unsteady
+          In all, 3 readings: 3 used, 0 stopped, 0 unsteady, 0 unreadable
+
+        """,
+    }
+  })
+}
+
+test "a new pair's sidebands start afresh with its mesh" with scenarios {
+  with_gears(Geared { replaced: [("girth gear", "2025-06-10")] }, () => {
+    for day in [4, 9] {
+      mesh_band(day, [(18.0, 2.5), (20.0, 3.0), (22.0, 2.5)]).write()
+    }
+
+    mesh_band(18, [(18.0, 0.2), (20.0, 1.5), (22.0, 0.25)]).write()
+    mesh_band(25, [(18.0, 0.6), (20.0, 1.8), (22.0, 0.5)]).write()
+    expect run_command("list plant.json in") == CommandResult {
+      stdout: """
+        Watch list for the week of Monday 2025-06-23
+
+        Rank  Grade    Score  Component              Hz   mm/s  Growth  Reading
+           1  growing   1.80  SAG 1, girth gear  18.000  0.600   +200%  p0625.csv
+
+        1. SAG 1, girth gear: growing (alert at 2.8 mm/s, danger at 7.1; sidebands at 1 and 2.8; replaced on 2025-06-10)
+          0.600 mm/s at 18.000 Hz fits 1x tooth mesh - 1x pinion shaft at 18.000
+            in p0625.csv (P, 2025-06-25, 120 rpm, 80% load)
+            +200% from 0.200 mm/s, the median of 1 earlier reading under similar load
+          0.500 mm/s at 22.000 Hz fits 1x tooth mesh + 1x pinion shaft at 22.000
+            in p0625.csv (P, 2025-06-25, 120 rpm, 80% load)
+            +100% from 0.250 mm/s, the median of 1 earlier reading under similar load
+          1.800 mm/s at 20.000 Hz fits 1x tooth mesh at 20.000
+            in p0625.csv (P, 2025-06-25, 120 rpm, 80% load)
+            +20% from 1.500 mm/s, the median of 1 earlier reading under similar load
+
+        Sidebands
+          SAG 1, girth gear, wheel on pinion shaft: 2 peaks about 1x tooth mesh, 1.100 mm/s in all, in p0625.csv
+          SAG 1, girth gear, wheel on mill: not measured
+
+        Not measured this week
+          SAG 1, pinion shaft: rotation
+          SAG 1, mill: rotation
+
+        Readings
+          This week: 1 used, 0 stopped, 0 unsteady
+          In all, 4 readings: 4 used, 0 stopped, 0 unsteady, 0 unreadable
+
+        """,
+    }
+  })
+}
+
+test "a new part's readings must still be comparable, and a change on Sunday is named"
+    with scenarios {
+  geared = Geared {
+    history_weeks: 1,
+    gear_fields: `"sidebands": 0`,
+    has_bearing: true,
+    replaced: [("pinion shaft", "2025-06-03"), ("girth gear", "2025-06-29")],
+  }
+
+  with_gears(geared, () => {
+    low = Band { day: 11, rpm: 120, from_hz: 1.0, lines: 7, raised: [(2.0, 0.2)] }
+    low.write()
+    Band { ..low, day: 16, load: 60, raised: [(2.0, 0.3)] }.write()
+    Band { ..low, day: 17, resolution: 0.25, lines: 13, raised: [(2.0, 0.4)] }.write()
+    Band { ..low, day: 18, lines: 41, raised: [(2.0, 1.0), (20.0, 2.0)] }.write()
+    Band { ..low, day: 25, lines: 41, raised: [(2.0, 2.0), (20.0, 3.0)] }.write()
+    expect run_command("list plant.json in") == CommandResult {
+      stdout: """
+        Watch list for the week of Monday 2025-06-23
+
+        Rank  Grade    Score  Component                Hz   mm/s  Growth  Reading
+           1  alert     1.60  SAG 1, girth gear    20.000  3.000    +50%  p0625.csv
+           2  growing   0.88  SAG 1, pinion shaft   2.000  2.000   +100%  p0625.csv
+
+        1. SAG 1, girth gear: alert (alert at 2.8 mm/s, danger at 7.1; replaced on 2025-06-29)
+          3.000 mm/s at 20.000 Hz fits 1x tooth mesh at 20.000
+            in p0625.csv (P, 2025-06-25, 120 rpm, 80% load)
+            +50% from 2.000 mm/s, the median of 1 earlier reading under similar load
+
+        2. SAG 1, pinion shaft: growing (alert at 4.5 mm/s, danger at 7.1; replaced on 2025-06-03)
+          2.000 mm/s at 2.000 Hz fits 1x rotation at 2.000
+            in p0625.csv (P, 2025-06-25, 120 rpm, 80% load)
+            +100% from 1.000 mm/s, the median of 1 earlier reading under similar load
+
+        Not measured this week
+          SAG 1, mill: rotation
+          SAG 1, pinion bearing: inner race
+
+        Readings
+          This week: 1 used, 0 stopped, 0 unsteady
+          In all, 5 readings: 5 used, 0 stopped, 0 unsteady, 0 unreadable
+
+        """,
+    }
+  })
+}
+
+test "a day of replacement that's no date makes a bad plant file" with scenarios {
+  wrong: (Text, Text) = each(("pinion bearing", "2025-02-29"), ("pinion shaft", "10/06/2025"))
+  with_gears(Geared { gear_fields: `"sidebands": 0`, has_bearing: true, replaced: [wrong] }, () => {
+    mesh_band(25, [(20.0, 1.8)]).write()
+    refused = run_command("list plant.json in")
+    expect refused.exit_code == 2 and refused.stdout == ""
+    expect refused.stderr.starts_with("millwatch: the plant file: ")
+    expect refused.stderr.contains("replaced")
+  })
+}
+
+test "a replacement changes neither peaks nor readings" with scenarios {
+  with_mill(() => {
+    write_one_of_each()
+    command = each("readings plant.json in", "peaks plant.json in/march/a.csv")
+    before = run_command(command).stdout
+    write_file("plant.json", with_replaced("motor", each("2025-03-11", "2025-03-12")))
+    expect run_command(command) == CommandResult { stdout: before }
   })
 }

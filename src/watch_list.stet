@@ -27,7 +27,9 @@ pub fn write(entries: [Entry], site: Plant, week: Week) -> Text {
   page.line("Watch list for the week of Monday {week.monday}")
   page.add_ranking(standings, site)
   for at, standing in standings {
-    if standing.worst.rating.grade is not :normal { page.add_evidence(at + 1, standing, site) }
+    if standing.worst.rating.grade is not :normal {
+      page.add_evidence(at + 1, standing, site, week)
+    }
   }
 
   page.add_sidebands(entries, site, week)
@@ -83,7 +85,7 @@ fn growth(finding: Finding, settings: Settings) -> Text {
   if percent >= 0 { "+{percent}%" } else { "{percent}%" }
 }
 
-fn Page.add_evidence(edit self, rank: Int, standing: Standing, site: Plant) {
+fn Page.add_evidence(edit self, rank: Int, standing: Standing, site: Plant, week: Week) {
   drive = site.drives[standing.drive]
   var lines = citation(standing.worst, drive, site.settings)
   for finding in standing.others.first_items(max_cited - 1) {
@@ -95,9 +97,10 @@ fn Page.add_evidence(edit self, rank: Int, standing: Standing, site: Plant) {
     lines.push("and {left_out.with_noun("more peak", "more peaks")}")
   }
 
+  component = drive.components[standing.component]
   @section(
     "{rank}. {full_name(drive, standing.component)}: {standing.worst.rating.grade.name} "
-      + "({levels(drive.components[standing.component])})",
+      + "({levels(component)}{replacement(component, week)})",
     lines,
   )
 }
@@ -106,6 +109,11 @@ fn levels(component: Component) -> Text {
   own = "alert at {plain(component.limits.alert)} mm/s, danger at {plain(component.limits.danger)}"
   beside = component.sideband_limits else return own
   "{own}; sidebands at {plain(beside.alert)} and {plain(beside.danger)}"
+}
+
+fn replacement(component: Component, week: Week) -> Text {
+  day = component.replaced else return ""
+  if week.ends_before(day) { "" } else { "; replaced on {day}" }
 }
 
 fn citation(finding: Finding, drive: Drive, settings: Settings) -> List<Text> {
