@@ -2,7 +2,7 @@
 // It knows which peaks were planted, and calls none of the code that it checks.
 import random
 import time
-import ./fixtures { Sample, surveyed }
+import ./fixtures { Sample, surveyed, with_replaced }
 import ./plant { Plant }
 import ./survey { Entry }
 import ./trend { Week }
@@ -116,6 +116,32 @@ pub fn draw_readings(seed: Int) -> List<Taken> {
   all
 }
 
+// The day of March 2025 on which a part was replaced, by the part's name.
+pub type Replacements = Map<Text, Int>
+
+// Readings are drawn on most of these days, or on the day after.
+pub fn draw_replacements(seed: Int) -> Replacements {
+  var rng = random.new(seed), replaced = Map<Text, Int>()
+  for part in parts {
+    if rng.below(3) > 0 {
+      replaced[part.name] = [2, 3, 3, 8, 9, 10, 15, 16, 17][rng.below(9)]
+    }
+  }
+
+  replaced
+}
+
+pub fn plant_file_with(replaced: Replacements) -> Text {
+  var file: Text = two_drives_json
+  for name, day in replaced {
+    (drive, some(component)) = name.cut_text(", ") else panic("a part's name has its drive's")
+    (before, some(rest)) = file.cut_text(drive) else panic("the plant has no {drive}")
+    file = "{before}{drive}{with_replaced(component, "2025-03-{day.zero_pad(2)}", rest)}"
+  }
+
+  file
+}
+
 // This is in hundredths of a Hz.
 fn Taken.frequency(self, order: Int) -> Int { order * @rpm / 60 }
 
@@ -187,6 +213,12 @@ fn median(order: Int, current: Taken, all: [Taken]) -> Int? {
   if earlier.is_empty() { none } else { earlier[(earlier.size - 1) / 2] }
 }
 
+// Returns the readings that a part's growth may be measured against, if they're comparable.
+fn Part.history(self, current: Taken, all: [Taken], replaced: Replacements) -> List<Taken> {
+  last_old_day = replaced.get(@name) else return all
+  if current.day > last_old_day { all.filter(other => other.day > last_old_day) } else { all }
+}
+
 // An expected frequency. Only a sideband has a wheel.
 data Expected { order: Int, name: Text, multiple: Int, wheel: GearWheel? = none }
 
@@ -235,10 +267,18 @@ fn Part.named(self, peak: PlantedPeak, taken: Taken) -> Expected? {
 // A peak as it counts against one part. `key` has the grade, the score and whether it's certain.
 pub data Evidence { file: Text, hz: Int, strength: Int, baseline: Int?, key: (Int, Int, Bool) }
 
-fn Part.weigh(self, peak: PlantedPeak, taken: Taken, all: [Taken]) -> Evidence {
+fn Part.weigh(
+  self,
+  peak: PlantedPeak,
+  taken: Taken,
+  all: [Taken],
+  replaced: Replacements = Map(),
+) -> Evidence {
   baseline = parts
-    .flat_map(part => part.fitting(peak, taken))
-    .filter_map(fit => median(fit.order, taken, all))
+    .flat_map(part => {
+      history = part.history(taken, all, replaced)
+      part.fitting(peak, taken).filter_map(fit => median(fit.order, taken, history))
+    })
     .max()
   strength = peak.strength
   base = max(baseline else strength, 10)
@@ -259,25 +299,25 @@ fn Part.weigh(self, peak: PlantedPeak, taken: Taken, all: [Taken]) -> Evidence {
   Evidence { file: taken.file, hz, strength, baseline, key: (grade, score, is_certain) }
 }
 
-pub fn Part.evidence(self, all: [Taken]) -> List<Evidence> {
+pub fn Part.evidence(self, all: [Taken], replaced: Replacements = Map()) -> List<Evidence> {
   all
     .filter(taken => taken.speaks_for(self))
     .flat_map(
       taken => taken.peaks()
         .filter(peak => not @fitting(peak, taken).is_empty())
-        .map(peak => @weigh(peak, taken, all))
+        .map(peak => @weigh(peak, taken, all, replaced))
     )
 }
 
-pub fn Part.worst_key(self, all: [Taken]) -> (Int, Int, Bool)? {
-  @evidence(all).map(evidence => evidence.key).max()
+pub fn Part.worst_key(self, all: [Taken], replaced: Replacements) -> (Int, Int, Bool)? {
+  @evidence(all, replaced).map(evidence => evidence.key).max()
 }
 
 // Worst first, and in a tie, in the plant file's order.
-pub fn ranked_parts(all: [Taken]) -> List<Part> {
-  var ranked = parts.filter(part => part.worst_key(all) is not none)
+pub fn ranked_parts(all: [Taken], replaced: Replacements) -> List<Part> {
+  var ranked = parts.filter(part => part.worst_key(all, replaced) is not none)
   ranked.sort_by(part => {
-    (grade, score, is_certain) = part.worst_key(all) else panic("it has evidence")
+    (grade, score, is_certain) = part.worst_key(all, replaced) else panic("it has evidence")
     (-grade, -score, not is_certain)
   })
 
@@ -302,12 +342,12 @@ pub fn Part.missed(self, all: [Taken]) -> List<Text> {
 }
 
 // Returns the worst key at each sensor and expected frequency, worst first.
-pub fn Part.cited_keys(self, all: [Taken]) -> List<(Int, Int, Bool)> {
+pub fn Part.cited_keys(self, all: [Taken], replaced: Replacements) -> List<(Int, Int, Bool)> {
   var worst = Map<(Text, Int), (Int, Int, Bool)>()
   for taken in all.filter(each => each.speaks_for(self)) {
     for peak in taken.peaks() {
       named = @named(peak, taken) else continue
-      key = @weigh(peak, taken, all).key
+      key = @weigh(peak, taken, all, replaced).key
       edit kept = worst.get_or_insert((taken.sensor, named.order), key)
       if key > kept { kept = key }
     }

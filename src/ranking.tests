@@ -1,7 +1,7 @@
 import time
 import ./fixtures { Sample, plant_json, surveyed, with_replaced }
 import ./matching { Source }
-import ./model { Evidence, Taken }
+import ./model { Evidence, Replacements, Taken }
 
 const week = Week.of(time.Date { year: 2025, month: 3, day: 12 })
 
@@ -170,19 +170,24 @@ fn Finding.as_evidence(self) -> Evidence {
   }
 }
 
-test "two drives are ranked as the model says, and cite only their own peaks" (seed: Int) {
+test "two drives are ranked as the model says, and cite only their own peaks" (
+  seed: Int,
+  days_seed: Int,
+) {
   all = model.draw_readings(seed)
-  site = model.two_drives()
-  standings = rank(model.entries_of(all), site, model.week)
-  expected = model.ranked_parts(all)
+  replaced: Replacements = each(Map(), model.draw_replacements(days_seed))
+  plant_file = model.plant_file_with(replaced)
+  site = plant.parse(plant_file)
+  standings = rank(model.entries_of(all, plant_file), site, model.week)
+  expected = model.ranked_parts(all, replaced)
   expect standings.map(standing => standing.name(site)) == expected.map(part => part.name)
 
   for at, standing in standings {
     cited = [standing.worst] + standing.others
-    evidence = expected[at].evidence(all)
-    expect standing.worst.as_evidence().key == expected[at].worst_key(all)
+    evidence = expected[at].evidence(all, replaced)
+    expect standing.worst.as_evidence().key == expected[at].worst_key(all, replaced)
     expect cited.all(finding => evidence.has(finding.as_evidence()))
-    expect cited.map(finding => finding.as_evidence().key) == expected[at].cited_keys(all)
+    expect cited.map(finding => finding.as_evidence().key) == expected[at].cited_keys(all, replaced)
     expect Set.of(cited.map(finding => (finding.header.sensor, finding.tone))).size == cited.size
     expect Set.of(cited.map(finding => (finding.file, finding.peak.line.hz))).size == cited.size
   }

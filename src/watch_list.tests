@@ -1,10 +1,13 @@
 // The claims stop before the wording, so these tests read the printed page.
 import time
 import ./fixtures { Sample, plant_json, plant_with_gear, surveyed }
-import ./model { Evidence, Part, Taken }
+import ./model { Evidence, Part, Replacements, Taken }
 import ./outcome
 
-fn page_for(all: [Taken]) -> Text { write(model.entries_of(all), model.two_drives(), model.week) }
+fn page_for(all: [Taken], replaced: Replacements = Map()) -> Text {
+  plant_file = model.plant_file_with(replaced)
+  write(model.entries_of(all, plant_file), plant.parse(plant_file), model.week)
+}
 
 fn latest_page(samples: [Sample], plant_file: Str = plant_json) -> Text {
   entries = surveyed(samples, plant_file)
@@ -33,15 +36,20 @@ fn Evidence.row(self, rank: Int, part: Part) -> Text {
     + "{hundredths(@hz)}0 {hundredths(@strength)}0 {growth} {@file}"
 }
 
-test "each row shows one of its component's worst peaks, as the model rates it" (seed: Int) {
+test "each row shows one of its component's worst peaks, as the model rates it" (
+  seed: Int,
+  days_seed: Int,
+) {
   all = model.draw_readings(seed)
-  page = page_for(all)
+  replaced: Replacements = each(Map(), model.draw_replacements(days_seed))
+  page = page_for(all, replaced)
   rows = section(page, "Rank ")
-  expected = model.ranked_parts(all)
+  expected = model.ranked_parts(all, replaced)
   expect rows.size == expected.size
 
   for at, part in expected {
-    worst = part.evidence(all).filter(evidence => evidence.key == part.worst_key(all))
+    worst =
+      part.evidence(all, replaced).filter(evidence => evidence.key == part.worst_key(all, replaced))
     shown = worst.first_where(evidence => evidence.row(at + 1, part) == rows[at])
       else panic("the model has no row like {rows[at]}")
 
@@ -49,7 +57,11 @@ test "each row shows one of its component's worst peaks, as the model rates it" 
     expect cited.is_empty() == (shown.key.0 == 0)
     if cited.is_empty() { continue }
 
-    beside = if part.wheels.is_empty() { "" } else { "; sidebands at 0.9 and 4.5" }
+    var beside: Text = if part.wheels.is_empty() { "" } else { "; sidebands at 0.9 and 4.5" }
+    if replaced.get(part.name) is some(day) and day <= 16 {
+      beside.add("; replaced on 2025-03-{day.zero_pad(2)}")
+    }
+
     expect page.contains(
       "\n{at + 1}. {part.name}: {rows[at].words().list()[1]} "
         + "(alert at {F64(part.alert) / 100.0} mm/s, danger at {F64(part.danger) / 100.0}{beside})\n"
@@ -58,6 +70,35 @@ test "each row shows one of its component's worst peaks, as the model rates it" 
     expect cited[1].starts_with("in {shown.file} (")
     expect (cited.get(3) is some(line) and line.starts_with("ambiguous: ")) == not shown.key.2
   }
+}
+
+// Returns the grade and the name of each component that's at its alert level or above.
+fn warnings_on(page: Str) -> Set<Text> {
+  Set.of(section(page, "Rank ").filter_map(row => {
+    [_, grade, _, drive, component, ..] = row.words().list() else panic("a row is short: {row}")
+    if grade is "alert" | "danger" { "{grade} {drive} {component}" } else { none }
+  }))
+}
+
+test "replacements change no alert or danger grade, and no section below the citations" (
+  seed: Int,
+  days_seed: Int,
+) {
+  all = model.draw_readings(seed)
+  plain = page_for(all)
+  dated = page_for(all, model.draw_replacements(days_seed))
+  expect warnings_on(dated) == warnings_on(plain)
+  for title in ["Sidebands", "Strong", "Peaks", "Not measured", "Sensors", "Measured", "Readings"] {
+    expect section(dated, title) == section(plain, title)
+  }
+}
+
+test "replacements after the week leave its whole page as it was" (seed: Int, days_seed: Int) {
+  all = model.draw_readings(seed)
+  replaced = model.draw_replacements(days_seed)
+  day = each(17, 31)
+  with_later = Map.of(model.parts, part => (part.name, replaced.get(part.name) else day))
+  expect page_for(all, with_later) == page_for(all, replaced)
 }
 
 fn Part.why_not_measured(self, all: [Taken]) -> Text? {
