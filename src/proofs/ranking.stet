@@ -33,21 +33,29 @@ spec fn has_finding(findings: [Finding], peak: Peak, drive: Drive) -> Bool {
   }
 }
 
-proof fn sound_findings_agree(
-  a: Finding,
-  a_drive: Drive,
-  b: Finding,
-  b_drive: Drive,
+// A baseline goes by the drive's replacements, but a reading's sensor is on only one drive.
+proof fn sound_standings_agree(
+  one: Standing,
+  another: Standing,
   entries: [Entry],
+  site: Plant,
   week: Week,
-  settings: Settings,
 ) {
-  about a.is_sound(entries, a_drive, week, settings), b.is_sound(entries, b_drive, week, settings)
+  about one.is_sound(entries, site, week), another.is_sound(entries, site, week)
 
-  require a.is_sound(entries, a_drive, week, settings), b.is_sound(entries, b_drive, week, settings)
-  require a.header == b.header, a.peak == b.peak
+  require one.is_sound(entries, site, week), another.is_sound(entries, site, week)
 
-  claim a.baseline == b.baseline
+  claim every a in one.cited() {
+    every b in another.cited() {
+      if a.header == b.header and a.peak == b.peak { a.baseline == b.baseline }
+    }
+  }
+
+  prove every a in one.cited() {
+    every b in another.cited() {
+      if a.header == b.header { one.drive == another.drive }
+    }
+  }
 }
 
 proof fn sound_findings_are_fair(
