@@ -1,5 +1,5 @@
 // Ranks the components by the worst peak that each could have caused in a week.
-part proofs/danger, proofs/ranking, proofs/sidebands, proofs/worsening
+part proofs/danger, proofs/ranking, proofs/replacement, proofs/sidebands, proofs/worsening
 
 import ./outcome { Analysis, Peak }
 import ./plant { Drive, Limits, Plant, Settings }
@@ -73,6 +73,12 @@ pub fn rank(entries: [Entry], site: Plant, week: Week) -> List<Standing> {
   claim every standing in result {
     every finding in standing.cited() {
       finding.keeps_limits_at_mesh(site.drives[standing.drive], site.settings)
+    }
+  }
+
+  claim every standing in result {
+    every finding in standing.cited() {
+      finding.forgets_the_old_part(entries, site.drives[standing.drive])
     }
   }
 
@@ -418,6 +424,19 @@ spec fn Finding.shows_no_false_growth(
       @rating.grade is not :growing
         and @baseline is some(before)
         and rating.growth_percent(@peak.line.strength, before.strength, settings) <= 0
+    }
+  }
+}
+
+// A peak that only a new part could cause is never measured from a strength that only the old had.
+spec fn Finding.forgets_the_old_part(self, entries: [Entry], drive: Drive) -> Bool {
+  cited = drive.tones.get(@tone) else return false
+  day = drive.components[cited.component].replaced else return true
+  baseline = @baseline else return true
+  is_shared = any at in @peak.fit.tones { drive.tones.get(at)?.component != cited.component }
+  @header.date <= day or is_shared or any entry in entries {
+    entry.outcome is :used(earlier) and earlier.header.date > day and any tone in @peak.fit.tones {
+      (earlier.strengths.get(tone) else none) == baseline.strength
     }
   }
 }

@@ -94,6 +94,25 @@ proof fn sound_findings_show_no_false_growth(
   claim finding.shows_no_false_growth(entries, drive, week, settings)
 }
 
+proof fn sound_findings_forget_the_old_part(
+  finding: Finding,
+  entries: [Entry],
+  drive: Drive,
+  week: Week,
+  settings: Settings,
+) {
+  about finding.is_sound(entries, drive, week, settings),
+    finding.forgets_the_old_part(entries, drive)
+
+  require finding.is_sound(entries, drive, week, settings)
+
+  claim finding.forgets_the_old_part(entries, drive)
+
+  prove every earlier in history_for(finding.header, entries, week, settings) {
+    any entry in entries { entry.outcome is :used(analysis) and analysis == earlier }
+  }
+}
+
 proof fn sound_findings_keep_limits_at_mesh(
   finding: Finding,
   entries: [Entry],
