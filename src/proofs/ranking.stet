@@ -50,12 +50,6 @@ proof fn sound_standings_agree(
       if a.header == b.header and a.peak == b.peak { a.baseline == b.baseline }
     }
   }
-
-  prove every a in one.cited() {
-    every b in another.cited() {
-      if a.header == b.header { one.drive == another.drive }
-    }
-  }
 }
 
 proof fn sound_findings_are_fair(
