@@ -25,3 +25,17 @@ start=$(date +%s)
 echo "With the most sidebands, they took $(($(date +%s) - start)) s"
 grep -qE '^ +[0-9]+  danger .* SAG 1, pinion bearing ' out
 grep -qE '^  SAG 1, girth gear, wheel on mill: not measured$' out
+
+# The same, with every component replaced three weeks before the end.
+python3 - largest.json > replaced.json <<'END'
+import json, sys
+plant = json.load(open(sys.argv[1]))
+for drive in plant["drives"]:
+    for component in drive["shafts"] + drive["gears"] + drive["bearings"]:
+        component["replaced"] = "2025-06-08"
+json.dump(plant, sys.stdout)
+END
+start=$(date +%s)
+"$PROGRAM" list replaced.json in > out
+echo "With every part replaced, they took $(($(date +%s) - start)) s"
+grep -qE ' SAG 1, pinion bearing: danger .*; replaced on 2025-06-08\)$' out
