@@ -41,6 +41,7 @@ Start from [example/plant.json](example/plant.json). Each drive has:
 
 Any component may have `limits`, in mm/s. **The defaults are placeholders, so set your own.** Alert
 and danger are 4.5 and 7.1 for a shaft, 2.8 and 7.1 for gears, and 1 and 2.8 for a bearing.
+Any component may also give the day on which it was last [`replaced`](#replaced-parts).
 
 | In `settings` | Default | Meaning |
 |-|-|-|
@@ -84,6 +85,34 @@ against. That has three limits:
   like growth when the speed changes, and brings a quiet expected frequency onto it.
 - While a weak fault shares a peak with something stronger, it shows no growth until that peak passes
   the stronger one's median. The alert and danger levels apply whatever the growth.
+
+## Replaced parts
+A worn part's readings would hide the growth of the one that replaces it. So give any shaft, gear pair
+or bearing the day on which it was last replaced. It has to be a real date in this form, and may be in
+the future:
+
+    "replaced": "2025-06-10"
+
+A reading dated after that day is of the new part, and one dated on or before it is of the old. That
+goes by the date as written in the reading.
+- The new part's growth, at its sidebands too, is measured only against readings of the new part. They
+  still have to be from earlier weeks, with similar load and resolution. If there are none, as in the
+  week of the change, growth is `unknown`.
+- The old part's peaks still count in their own week, even the week of the change, and are compared as
+  before. So that week's list may grade the component by a part that's gone.
+- The drive's other components keep their whole history.
+
+If the day is in the listed week or before it, the heading over the component's citations gives it:
+
+    1. SAG 1, pinion bearing: growing (alert at 1 mm/s, danger at 2.8; replaced on 2025-06-10)
+
+A day of replacement never changes which components are graded `alert` or `danger`, or the list of a
+week that ended before it.
+
+**An ambiguous peak starts afresh only if every component that it fits was replaced.** Each
+frequency's median goes by its own component's history, and the peak's one baseline is still the
+highest. So the old part's fault can live on in the other component's median, and hide the new part's
+growth at that peak.
 
 ## Sidebands
 A cracked tooth leaves the mesh peak steady, and raises *sidebands* beside it, spaced at the damaged
@@ -130,8 +159,9 @@ The last has three limits:
 Proved, for every input on which the program doesn't stop with a panic:
 
 **The plant**
-- A sensor is on one drive. Each component has a fundamental frequency, and the limits that its entry
-  gives. Decoding the file, with its settings and defaults, is only tested.
+- A sensor is on one drive. Each component has a fundamental frequency, and the limits and the day of
+  replacement that its entry gives. Decoding the file, with its settings, dates and defaults, is only
+  tested.
 - A driven shaft's speed is its driver's times the ratio of their teeth, in floating point. Turning
   those speeds into expected frequencies is only tested, against exact fractions. Which sidebands a
   pair gets, and their order, are only tested too.
@@ -169,9 +199,16 @@ Proved, for every input on which the program doesn't stop with a panic:
   shown with one of the highest total. One that has none is "not measured" exactly when the rule above
   says so. The order of the wheels, and which of several equal families is named, are only tested.
 - A peak has one baseline wherever it's cited: the highest median of the frequencies that it fits,
-  over the earlier readings from the same sensor with similar load and resolution. A peak that's no
-  stronger than one of those medians is never graded `growing`, and its growth is never above 0%. One
-  that's no weaker than its baseline never shows growth below 0%.
+  over the earlier readings from the same sensor with similar load and resolution. A new part's
+  frequencies leave out the readings of the old part, and no others. A peak that's no stronger than
+  one of those medians is never graded `growing`, and its growth is never above 0%. One that's no
+  weaker than its baseline never shows growth below 0%.
+- If a peak fits only a new part, its baseline is never a strength that only the old part had.
+- If two plants differ only in days of replacement, their drives judge and match a reading alike, and
+  they grade the same components `alert`, and the same `danger`. If the days that differ are all after
+  the listed week, every rank, grade and score is the same, and so is each peak's baseline. That the
+  rest of that week's list is the same is only tested, and so is that `replaced` in the plant file
+  changes nothing else about a drive.
 - The order is by grade, score, certainty and then the plant file, so a component graded danger is
   below no other grade.
 - If only the week's readings change, and none of a component's peaks weakens or is lost, it stays
