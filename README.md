@@ -112,7 +112,8 @@ week that ended before it.
 **An ambiguous peak starts afresh only if every component that it fits was replaced.** Each
 frequency's median goes by its own component's history, and the peak's one baseline is still the
 highest. So the old part's fault can live on in the other component's median, and hide the new part's
-growth at that peak.
+growth at that peak. It works the other way too: if the wrong part was replaced, the new part's median
+holds the fault, and can take a `growing` grade off the component that's still failing.
 
 ## Sidebands
 A cracked tooth leaves the mesh peak steady, and raises *sidebands* beside it, spaced at the damaged
@@ -168,19 +169,25 @@ Proved, for every input on which the program doesn't stop with a panic:
 - An expected frequency is in proportion to the speed, to the nearest millionth of a Hz. A sideband's
   is rounded once, as a sum.
 
+The rules below about `sidebands` and `replaced` assume that adding either to the plant file changes
+nothing else about a drive. That's only tested.
+
 **A reading**
 - A file that parses is judged by its own sensor's drive, and is "stopped" or "unsteady" by the limits
   above. Otherwise it's used exactly when it has a peak, or a crest of at least `min_crest`, so that
   setting never loses a peak. The four counts add up to the number of readings. Listing and parsing
   the files, and refusing a time in the future, are only tested.
-- A file is set aside as a copy exactly when an earlier one has the same sensor, time, speeds, load,
-  resolution and checksum of its spectrum. That the checksum tells spectra apart is only tested.
-- The peaks are exactly the crests that NOTES.md describes, and none is dropped before matching.
+- A file is set aside as a copy exactly when one before it in the folder has the same sensor, time,
+  speeds, load, resolution and checksum of its spectrum. That the checksum tells spectra apart is only
+  tested.
+- The peaks are exactly the crests that NOTES.md describes, and none is dropped before matching. A
+  crest with a flat top is one peak, and fits only what its middle line does.
 - A peak is matched to every expected frequency of that drive within the resolution, and to no other,
   at the reading's own speed and resolution. It's marked ambiguous exactly when those frequencies
   belong to more than one component.
-- The strength that's kept for an expected frequency is the strongest line within the resolution.
-  None is kept exactly when the frequency isn't clear of the spectrum's end lines.
+- A spectrum *covers* the frequencies from its second line to its last but one. Its strength at an
+  expected frequency that it covers is that of the strongest line within the resolution. It has none at
+  any other.
 
 **The list**
 - Every component that one of the week's peaks fits is listed once, by its worst peak, and no other
@@ -189,31 +196,31 @@ Proved, for every input on which the program doesn't stop with a panic:
 - Every cited peak is in the file that's named, which is a used reading of that week and that drive.
   It fits the component, and is graded and scored by that component's limits. Which peaks are cited
   beside the worst, and which frequency a citation names, are only tested.
-- A peak that fits a pair's mesh is rated, for that pair, by its `limits`. Any other goes by its
-  `sideband_limits` exactly when it fits a resolved wheel's sideband.
-- If pairs that had no sidebands gain some, and the readings and the week are the same, no component's
-  `alert` or `danger` grade falls. That `sidebands` in the plant file changes nothing else about a
-  drive is only tested, and so is raising it from 1 to 2.
+- A peak that fits a pair's mesh is rated, for that pair, by its `limits`. Any other peak goes by the
+  pair's `sideband_limits` exactly when it fits a resolved wheel's sideband.
+- Giving sidebands to a pair that had none lowers no component's `alert` or `danger` grade. Giving more
+  to a pair that has some is only tested.
 - A family's count, ambiguous count and total are exactly those of its peaks in the named file, which
   is a used reading of that week and drive that resolves the wheel. A wheel that has a family is
   shown with one of the highest total. One that has none is "not measured" exactly when the rule above
   says so. The order of the wheels, and which of several equal families is named, are only tested.
 - A peak has one baseline wherever it's cited: the highest median of the frequencies that it fits,
-  over the earlier readings from the same sensor with similar load and resolution. A new part's
-  frequencies leave out the readings of the old part, and no others. A peak that's no stronger than
-  one of those medians is never graded `growing`, and its growth is never above 0%. One that's no
-  weaker than its baseline never shows growth below 0%.
-- If a peak fits only a new part, its baseline is never a strength that only the old part had.
-- If two plants differ only in days of replacement, their drives judge and match a reading alike, and
-  they grade the same components `alert`, and the same `danger`. If the days that differ are all after
-  the listed week, every rank, grade and score is the same, and so is each peak's baseline. That the
-  rest of that week's list is the same is only tested, and so is that `replaced` in the plant file
-  changes nothing else about a drive.
-- The order is by grade, score, certainty and then the plant file, so a component graded danger is
-  below no other grade.
-- If only the week's readings change, and none of a component's peaks weakens or is lost, it stays
-  listed and rates no lower. Only a component with a stronger or a new peak can pass it. That's about
-  peaks, and a rising noise floor can hide one that's below the alert level.
+  over the earlier readings from the same sensor with similar load and resolution.
+- A peak that's no stronger than one of those medians is never graded `growing`, and its growth is never
+  above 0%. One that's no weaker than its baseline never shows growth below 0%.
+- A new part's medians leave out the old part's readings, and no others. So a peak that fits only the
+  new part is measured only against its readings. That doesn't hold for an
+  [ambiguous peak](#replaced-parts).
+- A day of replacement doesn't change how a reading is judged or matched, or which components are
+  graded `alert` or `danger`. A day after the listed week changes no rank, grade, score or baseline.
+  That the rest of that week's list stays the same is only tested.
+- The list goes by grade, and then by score, so nothing is above a component in danger but another in
+  danger. In a tie, a peak that isn't ambiguous goes first, and then the plant file's order decides.
+- Adding readings to the week never takes a component off the list, or lowers its grade. Only a
+  component with a peak in the added readings can pass it.
+- With the same baseline and limits, a stronger peak never rates lower. If a peak grows within a
+  reading, its component should be passed only by another that got worse, but that's only tested. Both
+  are about peaks, and a rising noise floor can hide one that's below the alert level.
 - A component is "not measured" for exactly those fundamental frequencies that none of the week's
   used spectra covered. If it has none of those, it's "not measured" exactly when a sensor of its drive
   had no used reading, and those sensors are named in the plant file's order.
