@@ -506,12 +506,14 @@ fn with_sensors(sensors: [Text], scene: fn()) {
   scenarios.run(main, autostart: false, files: [("plant.json", sensors_json(sensors))], scene)
 }
 
-// A narrow reading from a day in June 2025. `raised` has the lines that are above its floor.
+// A narrow reading from a day in 2025. `raised` has the lines that are above its floor.
 data Band {
   sensor: Text = "P",
+  month: Int = 6,
   day: Int,
   hour: Int = 8,
   rpm: Rpm = 600,
+  is_whole_rpm: Bool = false,
   load: Int = 80,
   from_hz: F64 = 9.0,
   resolution: F64 = 0.5,
@@ -521,15 +523,17 @@ data Band {
 }
 
 fn Band.write(self) {
-  var file = "sensor,{@sensor}\ntime,2025-06-{@day.zero_pad(2)}T{@hour.zero_pad(2)}:00:00-04:00\n"
-  file.add("rpm,{@rpm}\nrpm_min,{@rpm}\nrpm_max,{@rpm}\nload_percent,{@load}\n")
+  (month, day) = (@month.zero_pad(2), @day.zero_pad(2))
+  rpm = if @is_whole_rpm { @rpm.text().without_trailing_zeros() } else { @rpm.text() }
+  var file = "sensor,{@sensor}\ntime,2025-{month}-{day}T{@hour.zero_pad(2)}:00:00-04:00\n"
+  file.add("rpm,{rpm}\nrpm_min,{@rpm}\nrpm_max,{@rpm}\nload_percent,{@load}\n")
   file.add("resolution_hz,{@resolution}\nlines,{@lines}\nhz,mm_s\n")
   for at in 0..@lines {
     hz = @from_hz + F64(at) * @resolution
     file.add("{hz},{@raised.first_where(line => line.0 == hz)?.1 else @floor}\n")
   }
 
-  write_file("in/{@sensor.lower_ascii()}06{@day.zero_pad(2)}.csv", file)
+  write_file("in/{@sensor.lower_ascii()}{month}{day}.csv", file)
 }
 
 test "one sensor doesn't vouch for a drive whose other sensor is silent" with scenarios {
@@ -1404,5 +1408,97 @@ test "a replacement changes neither peaks nor readings" with scenarios {
     before = run_command(command).stdout
     write_file("plant.json", with_replaced("motor", each("2025-03-11", "2025-03-12")))
     expect run_command(command) == CommandResult { stdout: before }
+  })
+}
+
+// `components` has the fields of the drive's entry that list them.
+fn with_ball_mill(components: Str, multiples: Int, scene: fn()) {
+  plant_file = """
+    \{
+      "settings": \{"multiples": {multiples}},
+      "drives": [\{"name": "Ball 2", "stopped_below_rpm": 50, "sensors": ["P"], {components}}]
+    }
+    """
+  scenarios.run(main, autostart: false, files: [("plant.json", plant_file)], scene)
+}
+
+// At 180 rpm the mesh is at 63 Hz, and the mill turns at 0.211.
+fn girth_gear(sidebands: Int) -> Text {
+  """
+    "shafts": [\{"name": "pinion shaft"}, \{"name": "mill"}],
+    "gears": [\{
+      "name": "girth gear", "from": "pinion shaft", "from_teeth": 21,
+      "to": "mill", "to_teeth": 298, "sidebands": {sidebands}
+    }]
+    """
+}
+
+fn ball_band(day: Int, raised: List<(F64, F64)>, month: Int = 6) -> Band {
+  Band { month, day, rpm: 180, is_whole_rpm: true, from_hz: 26.0, lines: 29, raised }
+}
+
+test "a steady mesh isn't taken for a sideband when the speed is in whole rpm" with scenarios {
+  with_ball_mill(girth_gear(3), 1, () => {
+    for (day, mesh) in [(11, 62.875), (18, 62.875), (25, 63.1875)] {
+      band = ball_band(day, [(62.375, 0.3), (mesh, 1.5), (63.625, 0.3)])
+      Band { ..band, from_hz: 62.0, resolution: 0.0625, lines: 33 }.write()
+    }
+
+    expect run_command("list plant.json in") == CommandResult {
+      stdout: """
+        Watch list for the week of Monday 2025-06-23
+
+        Rank  Grade   Score  Component               Hz   mm/s  Growth  Reading
+           1  normal   0.53  Ball 2, girth gear  63.188  1.500     +0%  p0625.csv
+
+        Sidebands
+          Ball 2, girth gear, wheel on pinion shaft: not measured
+          Ball 2, girth gear, wheel on mill: 2 peaks about 1x tooth mesh, 0.600 mm/s in all, in p0625.csv
+
+        Not measured this week
+          Ball 2, pinion shaft: rotation
+          Ball 2, mill: rotation
+
+        Readings
+          This week: 1 used, 0 stopped, 0 unsteady
+          In all, 3 readings: 3 used, 0 stopped, 0 unsteady, 0 unreadable
+
+        """,
+    }
+  })
+}
+
+test "only a speed that's written with no point allows for half an rpm" with scenarios {
+  with_ball_mill(girth_gear(0), 1, () => {
+    fine = Band { day: 18, rpm: 180, from_hz: 62.0, resolution: 0.025, lines: 81 }
+    Band { ..fine, raised: [(63.0, 1.0), (63.2, 2.0)] }.write()
+    Band { ..fine, day: 24, raised: [(63.2, 9.0)] }.write()
+    Band { ..fine, day: 25, is_whole_rpm: true, raised: [(62.775, 8.0), (63.2, 3.0)] }.write()
+    expect run_command("list plant.json in") == CommandResult {
+      stdout: """
+        Watch list for the week of Monday 2025-06-23
+
+        Rank  Grade  Score  Component               Hz   mm/s  Growth  Reading
+           1  alert   3.21  Ball 2, girth gear  63.200  3.000   +200%  p0625.csv
+
+        1. Ball 2, girth gear: alert (alert at 2.8 mm/s, danger at 7.1)
+          3.000 mm/s at 63.200 Hz fits 1x tooth mesh at 63.000
+            in p0625.csv (P, 2025-06-25, 180 rpm, 80% load)
+            +200% from 1.000 mm/s, the median of 1 earlier reading under similar load
+
+        Peaks that fit no component
+          P, in p0624.csv
+            9.000 mm/s at 63.200 Hz
+
+        Not measured this week
+          Ball 2, pinion shaft: rotation
+          Ball 2, mill: rotation
+
+        Readings
+          This week: 2 used, 0 stopped, 0 unsteady
+          In all, 3 readings: 3 used, 0 stopped, 0 unsteady, 0 unreadable
+
+        """,
+    }
   })
 }
