@@ -30,15 +30,17 @@ pub fn with_replaced(component: Str, day: Str, plant_file: Str = plant_json) -> 
   "{before}{name}, \"replaced\": \"{day}\"{after}"
 }
 
-// A reading with lines every 0.5 Hz up to `top_hz`, and a level floor under its peaks.
+// A reading with evenly spaced lines up to `top_hz`, and a level floor under its peaks.
 pub data Sample {
   sensor: Text = "A",
   date: Text = "2025-03-12",
   time: Text = "08:00:00-03:00",
   rpm: Int = 600,
+  is_whole_rpm: Bool = true,
   swing: Int = 0,
   load: F64 = 80.0,
   resolution: F64 = 0.5,
+  lines_per_hz: Int = 2,
   top_hz: Int = 120,
   floor: F64 = 0.01,
   peaks: List<(F64, F64)> = [(10.0, 1.0)],
@@ -46,10 +48,11 @@ pub data Sample {
 
 pub fn Sample.file(self) -> Text {
   var file = "sensor,{@sensor}\ntime,{@date}T{@time}\n"
-  file.add("rpm,{@rpm}\nrpm_min,{@rpm}\nrpm_max,{@rpm + @swing}\nload_percent,{@load}\n")
-  file.add("resolution_hz,{@resolution}\nlines,{2 * @top_hz}\nhz,mm_s\n")
-  for line in 1..=2 * @top_hz {
-    hz = F64(line) / 2.0
+  file.add("rpm,{@rpm}{if @is_whole_rpm { "" } else { ".0" }}\n")
+  file.add("rpm_min,{@rpm}\nrpm_max,{@rpm + @swing}\nload_percent,{@load}\n")
+  file.add("resolution_hz,{@resolution}\nlines,{@lines_per_hz * @top_hz}\nhz,mm_s\n")
+  for line in 1..=@lines_per_hz * @top_hz {
+    hz = F64(line) / F64(@lines_per_hz)
     file.add("{hz},{@peaks.first_where(peak => peak.0 == hz)?.1 else @floor}\n")
   }
 

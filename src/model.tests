@@ -82,6 +82,7 @@ pub data Taken {
   sensor: Text,
   day: Int,  // of March 2025, so the listed week is 10 to 16
   rpm: Int,
+  is_whole_rpm: Bool = false,
   is_steady: Bool,
   load: Int,
   resolution: Int = 50,  // in hundredths of a Hz
@@ -104,9 +105,10 @@ pub fn draw_readings(seed: Int) -> List<Taken> {
       sensor: ["A", "A", "B", "C", "C"][rng.below(5)],
       day: [3, 9, 9, 10, 10, 16, 17][rng.below(7)],
       rpm: [600, 900, 900][rng.below(3)],
+      is_whole_rpm: rng.below(2) > 0,
       is_steady: rng.below(8) > 0,
       load: [75, 80, 80, 85][rng.below(4)],
-      resolution: [40, 50, 50, 50, 50, 51, 75, 100][rng.below(8)],
+      resolution: [40, 49, 50, 50, 50, 50, 51, 75, 96, 100][rng.below(10)],
       top_hz: [28, 48, 110, 110][rng.below(4)],
       floor: [1, 1, 1, 1, 49, 50, 100][rng.below(7)],
       strengths,
@@ -167,8 +169,10 @@ fn Taken.strength_near(self, order: Int) -> Int {
 
 fn Taken.covers(self, order: Int) -> Bool { @frequency(order) < 100 * @top_hz }
 
+// At half an rpm, an order's frequency is a 120th of it.
 fn Taken.fits(self, peak: PlantedPeak, order: Int) -> Bool {
-  (@frequency(peak.order) - @frequency(order)).abs() <= @resolution
+  beyond = (@frequency(peak.order) - @frequency(order)).abs() - @resolution
+  beyond <= 0 or (@is_whole_rpm and 120 * beyond <= order)
 }
 
 fn Taken.resolves(self, wheel: GearWheel) -> Bool { @frequency(wheel.order) >= 3 * @resolution }
@@ -189,6 +193,7 @@ pub fn entries_of(all: [Taken], plant_file: Str = two_drives_json) -> List<Entry
       date: "2025-03-{taken.day.zero_pad(2)}",
       time: "23:{at.zero_pad(2)}:00-03:00",
       rpm: taken.rpm,
+      is_whole_rpm: taken.is_whole_rpm,
       swing: if taken.is_steady { 0 } else { 30 },
       load: F64(taken.load),
       resolution: F64(taken.resolution) / 100.0,
@@ -392,6 +397,7 @@ pub fn GearWheel.family(self, all: [Taken]) -> PlantedFamily? {
   for taken in all.filter(each => each.speaks_for(gear) and each.resolves(self)) {
     for multiple in 1..=2 {
       peaks = taken.peaks()
+        .filter(peak => gear.fitting(peak, taken).all(fit => fit.wheel is not none))
         .filter(
           peak => gear.fitting(peak, taken)
             .any(fit => fit.wheel == self and fit.multiple == multiple)

@@ -60,3 +60,28 @@ test "a peak under min_crest is kept, even if only an alert level makes it one" 
   expect outcome_with(settings, Sample { peaks: [(72.0, 1.0)] }) is :used(analysis)
     and analysis.peaks.size == 1
 }
+
+type WholeRpm = Int where 101 <= it <= 700
+type Hundredths = Int where -50 <= it <= 50
+
+test "whole rpm misses no fit, and no strong line, of any true speed within half an rpm" (
+  rpm: WholeRpm,
+  error: Hundredths,
+) {
+  site = plant.parse(fixtures.plant_with_gear(`"sidebands": 2`))
+  peaks = List.filled_by(48, at => (2.5 * F64(at), 1.0 + F64(at % 7)))
+  file = Sample { rpm, swing: 1, peaks }.file()
+    .replace("rpm_min,{rpm}\nrpm_max,{rpm + 1}", "rpm_min,{rpm - 1}.5\nrpm_max,{rpm}.5")
+  true_speed = (F64(rpm) + F64(error) / 100.0).to_fixed(2)
+  :used(whole) = of_file(file, site, fixtures.now) else panic("the sample is usable")
+  :used(exact) = of_file(file.replace("rpm,{rpm}", "rpm,{true_speed}"), site, fixtures.now)
+    else panic("the sample is usable")
+
+  for at, peak in exact.peaks {
+    expect peak.fit.tones.all(tone => whole.peaks[at].fit.tones.has(tone))
+  }
+
+  for at, strength in exact.strengths {
+    if strength is some(least) and whole.strengths[at] is some(found) { expect found >= least }
+  }
+}

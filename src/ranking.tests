@@ -156,6 +156,32 @@ test "a steady cage peak that slows onto the motor's frequency hasn't grown" {
     == ["bearing normal 0.90 1.csv?", "motor normal 0.20 1.csv?"]
 }
 
+// How far the true speed is from the recorded one, in hundredths of an rpm.
+type SpeedError = Int where -50 <= it <= 50
+type SpeedErrors = List<SpeedError> where 2 <= it.size <= 4
+
+test "a gear that never changes is normal at any true speeds that round to its whole rpm" (
+  rpm: Speed,
+  errors: SpeedErrors,
+) {
+  lines_per_hz = each(4, 16)
+  samples = List.filled_by(errors.size, at => {
+    mesh_line = 23.0 * (F64(rpm) + F64(errors[at]) / 100.0) / 60.0 * F64(lines_per_hz)
+    Sample {
+      date: "2025-03-{(10 - at).zero_pad(2)}",
+      rpm,
+      resolution: 1.0 / F64(lines_per_hz),
+      lines_per_hz,
+      top_hz: rpm,
+      peaks: [1.0, 2.0].map(times => ((times * mesh_line).round() / F64(lines_per_hz), 1.5)),
+    }
+  })
+
+  plant_file = fixtures.plant_with_gear("\"sidebands\": {each(0, 3)}")
+  expect ranked(samples, plant_file).filter(row => row.starts_with("girth gear"))
+    == ["girth gear normal 0.53 0.csv"]
+}
+
 fn Standing.name(self, site: Plant) -> Text {
   "{site.drives[@drive].name}, {site.drives[@drive].components[@component].name}"
 }
