@@ -9,8 +9,8 @@
 
 ## Rules that must always hold
 1. Expected frequencies always scale with the speed recorded for that reading.
-2. A peak that fits two components within the instrument's resolution is marked ambiguous, and is
-   never blamed on one of them alone.
+2. A peak that fits two components, within the instrument's resolution or the wider reach of whole
+   rpm, is marked ambiguous, and is never blamed on one of them alone.
 3. Every reading is counted once, as used, stopped, unsteady or unreadable.
 4. Growth is only measured against earlier readings from the same sensor under similar load, and
    of similar resolution: the coarser is at most 1.25 times the finer.
@@ -34,13 +34,15 @@
 15. A date of replacement never changes which components are graded `alert`, or which are graded
     `danger`.
 16. A date of replacement never changes the list of a week that ended before that day.
+17. With whole rpm, a peak fits whatever it would at any true speed within half an rpm, rounding aside.
 
 ## Other rules
 - A peak is a crest of at least `min_peak` that's four times the median of the 32 lines to each side.
   A crest at the drive's lowest alert level is always a peak. A spectrum's end lines never are.
   The sideband alert level of a pair that has sidebands counts toward that lowest level.
-- A peak exactly one resolution away still fits, and none further does. A recorded speed that's 0.1%
-  out moves a 500 Hz frequency by 0.5 Hz, and may leave its peak unmatched.
+- A peak at the very edge of a frequency's reach still fits, and none further does. A recorded speed
+  that's 0.1% out moves a 500 Hz frequency by 0.5 Hz, and may leave its peak unmatched.
+- Only the `rpm` row decides whether a speed is whole. `rpm_min` and `rpm_max` don't.
 - An ambiguous peak counts against each component that it fits, by that component's own limits.
 - Electrical frequencies aren't matched, and nor are any sidebands but those that a gear pair asks
   for. They show as unmatched, or count against a component that they happen to fit.
@@ -57,7 +59,8 @@
   its lines are over 1.5 resolutions apart.
 - Readings with the same sensor, time, speeds, load, resolution and spectrum are copies. The first by
   file name stands, and the others are unreadable. `peaks` sees one file, so it can't tell. A
-  corrected export isn't a copy, so the wrong one counts until it's removed.
+  corrected export isn't a copy, so the wrong one counts until it's removed. `180` and `180.0` are
+  the same speed here, so the copy that stands decides the reach.
 - Spectra that share a sensor's name share its history, so each axis needs a name of its own.
 - Each file is read whole, so a large archive in the folder takes a few times its size in memory.
 - A reading's separator is the one in its `hz,mm_s` row: a comma, a semicolon, a tab or a bar. Other

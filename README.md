@@ -59,9 +59,9 @@ file with semicolons has decimal commas. `rpm` is the mean speed, and `lines` co
 
     sensor,SAG1-PINION
     time,2025-06-29T08:00:00-04:00
-    rpm,960
-    rpm_min,959
-    rpm_max,961
+    rpm,960.3
+    rpm_min,959.1
+    rpm_max,961.0
     load_percent,82
     resolution_hz,0.25
     lines,3
@@ -69,6 +69,11 @@ file with semicolons has decimal commas. `rpm` is the mean speed, and `lines` co
     23.75,0.02
     24.00,1.40
     24.25,0.03
+
+A peak *fits* an expected frequency if it's within *reach*, which is one resolution. Where `rpm` is
+written with no decimal point or comma, the true speed may be half an rpm away, so the reach grows by
+that frequency's value at 0.5 rpm. **Record tenths of an rpm,** even in `180.0`, since whole rpm can
+make a close sideband pass for the mesh.
 
 ## How components are ranked
 A peak's *severity* is its strength over the component's alert level. Its *growth* is its strength
@@ -133,16 +138,17 @@ The list's "Sidebands" section says which wheel to look at, and changes no rank:
     SAG 1, girth gear, wheel on mill: not measured
 
 A *family* is all the peaks of one reading that fit one resolved wheel's sidebands about one multiple
-of the mesh, if there are two or more. Each wheel shows the week's family with the highest total. One
-with no family has no line if one of the week's used readings both resolves it and covers one of its
-sidebands, and is otherwise "not measured". A mill at 10 rpm needs a resolution of 0.055 Hz or finer.
+of the mesh, if there are two or more. A peak that fits the pair's mesh is in none of its families.
+Each wheel shows the week's family with the highest total. One with no family has no line if one of
+the week's used readings both resolves it and covers one of its sidebands, and is otherwise "not
+measured". A mill at 10 rpm needs a resolution of 0.055 Hz or finer.
 
 Asking for sidebands never lowers an `alert` or `danger` grade. But a peak that they fit may become
 ambiguous, or take a higher baseline, and so lose some of its score or a `growing` grade.
 
 ## What a rank doesn't show
 These sections change no rank or grade. A component may be ranked, and in both of the first two.
-- **Strong, with no peak** names a component's strongest line of the week, within one resolution of
+- **Strong, with no peak** names a component's strongest line of the week, within reach of
   any of its expected frequencies that the spectrum covers. The line has to be at least half the
   alert level, and stronger than each of the week's peaks that fit the component. It may be on the
   side of a stronger crest, or in a risen noise floor.
@@ -182,11 +188,13 @@ nothing else about a drive. That's only tested.
   tested.
 - The peaks are exactly the crests that NOTES.md describes, and none is dropped before matching. A
   crest with a flat top is one peak, and fits only what its middle line does.
-- A peak is matched to every expected frequency of that drive within the resolution, and to no other,
+- A peak is matched to every expected frequency of that drive within reach, and to no other,
   at the reading's own speed and resolution. It's marked ambiguous exactly when those frequencies
   belong to more than one component.
+- With whole rpm, a peak fits each frequency that it would be less than one resolution from, at any
+  true speed within half an rpm. Telling how a speed was written is only tested.
 - A spectrum *covers* the frequencies from its second line to its last but one. Its strength at an
-  expected frequency that it covers is that of the strongest line within the resolution. It has none at
+  expected frequency that it covers is that of the strongest line within reach. It has none at
   any other.
 
 **The list**

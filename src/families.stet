@@ -1,5 +1,5 @@
 // Finds which wheel of a gear pair is damaged. Its sidebands are spaced at its own speed.
-import ./matching { Capture, Tone, Wheel }
+import ./matching { Tone, Wheel }
 import ./outcome { Analysis, Peak }
 import ./plant { Drive }
 import ./survey { Entry, Used }
@@ -7,7 +7,7 @@ import ./trend { Week }
 import ./units { MmPerSecond, Multiple }
 
 // All the peaks of one reading that fit a resolved wheel's sidebands about one multiple of the
-// mesh.
+// mesh, and not the mesh itself.
 pub data Family { file: Str, multiple: Multiple, peaks: Size, ambiguous: Size, total: MmPerSecond }
 
 // What a week's readings show of a wheel. It's `quiet` if it was measured, and had no family.
@@ -118,7 +118,7 @@ fn family_about(multiple: Multiple, used: Used, pair: Size, wheel: Wheel, drive:
   peaks = used.analysis.peaks.filter(
     peak => peak.fit.tones.any(
       at => drive.tones[at].multiple == multiple and is_sideband_of(drive.tones[at], pair, wheel)
-    )
+    ) and not fits_mesh(peak, pair, drive)
   )
   if peaks.size < 2 { return none }
   Family {
@@ -128,6 +128,11 @@ fn family_about(multiple: Multiple, used: Used, pair: Size, wheel: Wheel, drive:
     ambiguous: peaks.count(peak => peak.fit.verdict is :ambiguous),
     total: MmPerSecond.units(peaks.sum(peak => peak.line.strength.units)),
   }
+}
+
+// With whole rpm, a mesh peak may be within reach of a resolved wheel's sideband.
+fn fits_mesh(peak: Peak, pair: Size, drive: Drive) -> Bool {
+  peak.fit.tones.any(at => drive.tones[at].component == pair and drive.tones[at].sideband is none)
 }
 
 fn covers_a_sideband(used: Used, pair: Size, wheel: Wheel, drive: Drive) -> Bool {
@@ -150,9 +155,7 @@ fn is_sideband_of(tone: Tone, pair: Size, wheel: Wheel) -> Bool {
 // The reading is from this week and this drive, and resolves the wheel.
 spec fn can_show(analysis: Analysis, wheel: Wheel, drive: Drive, week: Week) -> Bool {
   header = analysis.header
-  drive.sensors.has(header.sensor)
-    and week.has(header.date)
-    and Capture { rpm: header.speed.mean, resolution: header.resolution }.resolves(wheel)
+  drive.sensors.has(header.sensor) and week.has(header.date) and header.capture().resolves(wheel)
 }
 
 spec fn members(
@@ -170,12 +173,19 @@ spec fn members(
     }
   }
 
-  analysis.peaks.filter(peak => any at in peak.fit.tones {
-    drive.tones.get(at) is some(tone)
-      and tone.component == pair
-      and tone.multiple == multiple
-      and tone.sideband?.wheel == wheel
-  })
+  analysis.peaks.filter(
+    peak => (any at in peak.fit.tones {
+      drive.tones.get(at) is some(tone)
+        and tone.component == pair
+        and tone.multiple == multiple
+        and tone.sideband?.wheel == wheel
+    })
+      and every at in peak.fit.tones {
+        if drive.tones.get(at) is some(tone) and tone.component == pair {
+          tone.sideband is not none
+        }
+      }
+  )
 }
 
 spec fn total_of(peaks: [Peak]) -> Int { peaks.sum(peak => peak.line.strength.units) }

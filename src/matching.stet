@@ -64,8 +64,8 @@ pub proof fn frequency_scales_with_speed(tone: Tone, slow: Rpm, fast: Rpm, facto
   claim -factor <= 2 * error <= factor
 }
 
-// How one reading was taken.
-pub data Capture { rpm: Rpm, resolution: MeasuredHz }
+// How one reading was taken. A speed that's recorded in whole rpm may be half an rpm out.
+pub data Capture { rpm: Rpm, is_whole_rpm: Bool, resolution: MeasuredHz }
 
 // Sidebands that are any closer together can't be told from the mesh, or from each other.
 pub fn Capture.resolves(self, wheel: Wheel) -> Bool {
@@ -78,24 +78,42 @@ pub fn Capture.resolves(self, wheel: Wheel) -> Bool {
 
 pub fn Tone.distance(self, peak: MeasuredHz, rpm: Rpm) -> Hz { (peak - @frequency_at(rpm)).abs() }
 
-pub spec fn is_within_resolution(tone: Tone, peak: MeasuredHz, capture: Capture) -> Bool {
+// How far a line may be from the tone's expected frequency, and still be taken for it.
+pub fn Tone.reach(self, capture: Capture) -> Hz {
+  spec allowance = if capture.is_whole_rpm { @frequency_at(0.5).units } else { 0 }
+  claim result.units == capture.resolution.units + allowance
+  claim result >= capture.resolution
+
+  if capture.is_whole_rpm { capture.resolution + @frequency_at(0.5) } else { capture.resolution }
+}
+
+pub spec fn is_within_reach(tone: Tone, peak: MeasuredHz, capture: Capture) -> Bool {
   expected = tone.frequency_at(capture.rpm).units
-  expected - capture.resolution.units <= peak.units <= expected + capture.resolution.units
+  reach = tone.reach(capture).units
+  expected - reach <= peak.units <= expected + reach
+}
+
+// With whole rpm, a peak fits whatever it would at any true speed within half an rpm. Rounding can
+// cost a millionth of a Hz, so this leaves out a peak that's exactly one resolution away.
+pub proof fn whole_rpm_misses_no_fit(tone: Tone, peak: MeasuredHz, capture: Capture, truth: Rpm) {
+  require capture.is_whole_rpm, (truth - capture.rpm).abs() <= 0.5
+  require tone.distance(peak, truth) < capture.resolution
+  claim is_within_reach(tone, peak, capture)
 }
 
 // Returns the positions of the tones that a peak fits.
 pub fn fitting_tones(tones: [Tone], peak: MeasuredHz, capture: Capture) -> List<Size> {
   claim every at in result {
-    at < tones.size and is_within_resolution(tones[at], peak, capture)
+    at < tones.size and is_within_reach(tones[at], peak, capture)
   }
 
   claim every at, tone in tones {
-    if is_within_resolution(tone, peak, capture) { result.has(at) }
+    if is_within_reach(tone, peak, capture) { result.has(at) }
   }
 
   var fitting = List<Size>()
   for at, tone in tones {
-    if tone.distance(peak, capture.rpm) <= capture.resolution { fitting.push(at) }
+    if tone.distance(peak, capture.rpm) <= tone.reach(capture) { fitting.push(at) }
   }
 
   fitting
@@ -108,11 +126,11 @@ pub data Match { verdict: Verdict, tones: List<Size> }
 
 pub fn classify(tones: [Tone], peak: MeasuredHz, capture: Capture) -> Match {
   claim every at in result.tones {
-    at < tones.size and is_within_resolution(tones[at], peak, capture)
+    at < tones.size and is_within_reach(tones[at], peak, capture)
   }
 
   claim every at, tone in tones {
-    if is_within_resolution(tone, peak, capture) { result.tones.has(at) }
+    if is_within_reach(tone, peak, capture) { result.tones.has(at) }
   }
 
   claim (result.verdict is :unmatched) == result.tones.is_empty()
@@ -123,7 +141,7 @@ pub fn classify(tones: [Tone], peak: MeasuredHz, capture: Capture) -> Match {
   // One component never takes the blame alone for a peak that another could have caused.
   claim every a in tones {
     every b in tones {
-      if is_within_resolution(a, peak, capture) and is_within_resolution(b, peak, capture) {
+      if is_within_reach(a, peak, capture) and is_within_reach(b, peak, capture) {
         a.component == b.component or result.verdict is :ambiguous
       }
     }

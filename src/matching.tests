@@ -7,7 +7,7 @@ const tones: List<Tone> = [
 ]
 
 fn classify_at(peak: MeasuredHz, rpm: Rpm = 600, resolution: MeasuredHz = 0.25) -> Match {
-  classify(tones, peak, Capture { rpm, resolution })
+  classify(tones, peak, Capture { rpm, is_whole_rpm: false, resolution })
 }
 
 test "a tone's frequency follows the speed" {
@@ -24,6 +24,15 @@ test "a peak fits up to exactly one resolution away" {
   expect classify_at(10.25).verdict == :matched
   expect classify_at(9.749999).verdict == :unmatched
   expect classify_at(10.250001).verdict == :unmatched
+}
+
+// At half an rpm, the shaft turns at 0.008333… Hz.
+test "whole rpm adds the frequency's value at half an rpm, and no more" {
+  whole = Capture { rpm: 600, is_whole_rpm: true, resolution: 0.25 }
+  expect classify(tones, each(9.741667, 10.258333), whole).verdict == :matched
+  expect classify(tones, each(9.741666, 10.258334), whole).verdict == :unmatched
+  expect classify(tones, each(30.224583, 30.275), whole).verdict == :ambiguous
+  expect classify(tones, each(30.224582, 30.275001), whole).verdict == :matched
 }
 
 test "a peak that fits two components is ambiguous, even if it's exactly on one" {

@@ -1,5 +1,5 @@
 // Decides whether a reading can be used, and if so, matches its peaks.
-import ./matching { Capture, Match }
+import ./matching { Match }
 import ./plant { Drive, Plant, RunningRpm, Settings }
 import ./reading { Header, Reading, Speed }
 import ./spectrum { Line, Thresholds }
@@ -123,7 +123,7 @@ pub spec fn Analysis.is_analysis_of(
   drive: Drive,
   settings: Settings,
 ) -> Bool {
-  own = Capture { rpm: parsed.header.speed.mean, resolution: parsed.header.resolution }
+  own = parsed.header.capture()
   thresholds = Thresholds { least: settings.min_peak, always: drive.lowest_alert() }
   @header == parsed.header
     and @peaks.map(peak => peak.line) == spectrum.find_peaks(parsed.lines, thresholds)
@@ -133,7 +133,7 @@ pub spec fn Analysis.is_analysis_of(
     and @strengths.size == drive.tones.size
     and every at, tone in drive.tones {
       @strengths[at]
-        == spectrum.strength_near(parsed.lines, tone.frequency_at(own.rpm), own.resolution)
+        == spectrum.strength_near(parsed.lines, tone.frequency_at(own.rpm), tone.reach(own))
     }
 }
 
@@ -150,7 +150,7 @@ fn analyze(parsed: Reading, drive: Drive, settings: Settings) -> Analysis {
       tone => spectrum.strength_near(
         parsed.lines,
         tone.frequency_at(capture.rpm),
-        capture.resolution,
+        tone.reach(capture),
       )
     ),
   }

@@ -328,7 +328,7 @@ spec fn limits_of(component: Size, fit: [Size], header: Header, drive: Drive) ->
   require component < drive.components.size
 
   own = drive.components[component]
-  capture = matching.Capture { rpm: header.speed.mean, resolution: header.resolution }
+  capture = header.capture()
   fits_mesh = any at in fit {
     drive.tones.get(at) is some(tone) and tone.component == component and tone.sideband is none
   }

@@ -14,13 +14,19 @@ pub data Header {
   taken: Moment,
   date: time.Date,  // by the mine's own clock, as it was written
   speed: Speed,
+  is_whole_rpm: Bool,  // the mean speed was written with no decimal point or comma
   load: Load,
   resolution: MeasuredHz,
   line_count: Int,
   digest: [u8; 32],  // of the spectrum, to tell a copy from another reading once the lines are gone
 }
 
-pub fn Header.capture(self) -> Capture { Capture { rpm: @speed.mean, resolution: @resolution } }
+pub fn Header.capture(self) -> Capture {
+  claim result.rpm == @speed.mean and result.resolution == @resolution
+  claim result.is_whole_rpm == @is_whole_rpm
+
+  Capture { rpm: @speed.mean, is_whole_rpm: @is_whole_rpm, resolution: @resolution }
+}
 
 pub type Reading { pub readonly header: Header, pub readonly lines: List<Line> }
   claim spectrum.is_spectrum(@lines, @header.resolution)
@@ -72,6 +78,8 @@ fn find_separator(text: Str) -> csv.Separator? {
 }
 
 fn no_spectrum() -> Unreadable { Unreadable { reason: "there's no spectrum under hz,mm_s" } }
+
+const decimal_marks = ascii_set(".,")
 
 type NumberStyle = decimal_point | decimal_comma
 
@@ -150,6 +158,7 @@ fn read_reading(fields: Fields, edit rows: csv.Reader) -> Reading {
     taken: stamp.moment(),
     date: time.date(stamp.moment() + 1m * offset_minutes),
     speed: Speed { mean, low, high },
+    is_whole_rpm: fields.text("rpm").find_in(decimal_marks) is none,
     load,
     resolution,
     line_count,

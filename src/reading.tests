@@ -26,6 +26,7 @@ const expected = Reading {
     taken: Moment.from_seconds(1_741_573_800),
     date: time.Date { year: 2025, month: 3, day: 9 },
     speed: Speed { mean: 600.5, low: 599, high: 602 },
+    is_whole_rpm: false,
     load: 81.5,
     resolution: 0.25,
     line_count: 3,
@@ -48,6 +49,13 @@ test "a Chilean spreadsheet's semicolons, decimal commas and Latin-1 are read" {
   chilean = file.replace(",", ";").replace(".", ",")
   expect parse(chilean.char_list().map(letter => u8(Int(letter)))) == expected
   expect refusal(chilean.replace("602", "1.200")) == "rpm_max isn't a number"
+}
+
+test "a speed is in whole rpm if it's written with no decimal point or comma" {
+  (written, is_whole) = each(("600", true), (`" 600"`, true), ("600.0", false), ("6.0e2", false))
+  plain = file.replace("600.5", written).replace("599", each("599", "599.5"))
+  chilean = plain.replace(",", ";").replace(".", ",")
+  expect parse(each(plain, chilean)).header.is_whole_rpm == is_whole
 }
 
 test "a damaged header is refused" {

@@ -4,7 +4,7 @@ import ./units { Hz, Level, MeasuredHz, Strength }
 pub data Line { hz: MeasuredHz, strength: Strength }
 
 // The frequencies rise, by steps of at most one and a half resolutions.
-pub spec fn is_spectrum(lines: [Line], resolution: MeasuredHz) -> Bool {
+pub spec fn is_spectrum(lines: [Line], resolution: Hz) -> Bool {
   (every at, line in lines {
     every earlier in 0..at { lines[earlier].hz < line.hz }
   })
@@ -124,24 +124,25 @@ pub spec fn covers(lines: [Line], hz: Hz) -> Bool {
   lines.size >= 3 and lines[1].hz <= hz <= lines[lines.size - 2].hz
 }
 
-spec fn Line.is_near(self, hz: Hz, resolution: MeasuredHz) -> Bool {
-  hz.units - resolution.units <= @hz.units <= hz.units + resolution.units
+spec fn Line.is_near(self, hz: Hz, reach: Hz) -> Bool {
+  hz.units - reach.units <= @hz.units <= hz.units + reach.units
 }
 
-// Returns the strongest line within one resolution of a frequency, whether or not it's a peak. It's
-// none if the spectrum couldn't have shown a peak there.
-pub fn strength_near(lines: [Line], hz: Hz, resolution: MeasuredHz) -> Strength? {
-  proved require is_spectrum(lines, resolution)
+// Returns the strongest line within reach of a frequency, whether or not it's a peak. It's none if
+// the spectrum couldn't have shown a peak there.
+pub fn strength_near(lines: [Line], hz: Hz, reach: Hz) -> Strength? {
+  proved require is_spectrum(lines, reach)
   claim (result is not none) == covers(lines, hz)
   claim if result is some(strongest) {
-    (any line in lines { line.is_near(hz, resolution) and line.strength == strongest })
+    (any line in lines { line.is_near(hz, reach) and line.strength == strongest })
       and every line in lines {
-        if line.is_near(hz, resolution) { line.strength <= strongest }
+        if line.is_near(hz, reach) { line.strength <= strongest }
       }
   }
 
   if lines.size < 3 or hz < lines[1].hz or hz > lines[lines.size - 2].hz { return none }
-  start = lines.partition_point(line => line.hz < hz - resolution)
-  end = lines.partition_point(line => line.hz <= hz + resolution)
+  (lowest, highest) = (hz - reach, hz + reach)
+  start = lines.partition_point(line => line.hz < lowest)
+  end = lines.partition_point(line => line.hz <= highest)
   lines[start..end].max_by(line => line.strength)?.strength
 }

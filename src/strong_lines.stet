@@ -8,7 +8,7 @@ import ./survey { Entry, Used }
 import ./trend { Week }
 import ./units { Rpm, Strength }
 
-// The strongest line within the resolution of one of a drive's tones, in one reading.
+// The strongest line within reach of one of a drive's tones, in one reading.
 pub data StrongLine { file: Str, rpm: Rpm, tone: Size, strength: Strength }
 
 // Returns an item for each of a drive's components: its strongest line of the week, if that's at

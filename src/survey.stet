@@ -9,17 +9,17 @@ import ./trend { Week }
 pub data Entry { name: Text, outcome: Outcome }
 
 // The sensor and time aren't enough, since an instrument may take several bands or axes at once.
-// So it's the whole header, with a date that doesn't depend on the time zone.
+// So it's the whole header, apart from how its time and speed were written.
 fn Entry.identity(self) -> Header? {
   header = try @outcome.header()
-  Header { ..header, date: time.date(header.taken) }
+  Header { ..header, date: time.date(header.taken), is_whole_rpm: false }
 }
 
-// Only the date may differ, since one moment can be written in several time zones.
+// One moment can be written in several time zones, and one speed as 180 or 180.0.
 spec fn Entry.is_copy_of(self, other: Entry) -> Bool {
   @outcome.header() is some(own)
     and other.outcome.header() is some(original)
-    and Header { ..own, date: original.date } == original
+    and Header { ..own, date: original.date, is_whole_rpm: original.is_whole_rpm } == original
 }
 
 spec fn is_repeat(entries: [Entry], at: Int) -> Bool {

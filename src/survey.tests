@@ -1,10 +1,11 @@
 import ./fixtures { Sample, surveyed }
 import ./plant
 
-test "a second copy of a reading is rejected, however its time is written" {
-  entries = surveyed([Sample {}, Sample { time: "11:00:00Z" }, Sample {}])
+test "a second copy of a reading is rejected, however its time or speed is written" {
+  entries =
+    surveyed([Sample {}, Sample { time: "11:00:00Z" }, Sample {}, Sample { is_whole_rpm: false }])
   expect entries[0].outcome is :used(_)
-  expect entries[each(1, 2)].outcome == :unreadable("it repeats 0.csv")
+  expect entries[each(1, 2, 3)].outcome == :unreadable("it repeats 0.csv")
 }
 
 test "another sensor, time or range is another reading" {

@@ -297,6 +297,15 @@ test "a wheel that was measured has no line for one peak, or for its mesh" {
   expect sidebands_of([(220.0, 5.0), (230.0, 5.0)]).is_empty()
 }
 
+// At 120 rpm the mesh is at 46 Hz, and the mill turns at 0.25. Half an rpm moves the mesh by 0.19.
+test "a peak that fits the mesh makes no family with a sideband" {
+  (is_whole_rpm, lines) = each((true, 0), (false, 1))
+  peaks: List<(F64, F64)> = [(45.5, 0.3), (46.1875, 1.5)]
+  sample = Sample { rpm: 120, is_whole_rpm, resolution: 0.0625, lines_per_hz: 16, peaks }
+  expect section(latest_page([sample], plant_with_gear(`"sidebands": 2`)), "Sidebands").size
+    == lines
+}
+
 test "a peak that fits both wheels counts for both, and isn't ambiguous" {
   expect sidebands_of([(220.0, 0.5), (232.5, 0.2), (240.0, 0.4)]) == [
     "SAG 1, girth gear, wheel on motor: 2 peaks about 1x tooth mesh, 0.900 mm/s in all, in 0.csv",

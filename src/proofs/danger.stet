@@ -4,7 +4,7 @@ part of ranking
 import ../spectrum
 import ../matching
 
-// If a used reading of the week has a crest at a component's danger level, within the resolution of
+// If a used reading of the week has a crest at a component's danger level, within reach of
 // one of its tones at that reading's speed, the component is listed as in danger. No noise floor,
 // setting, history or other peak can hide it. Only at a sideband may that level be the pair's
 // sideband one.
@@ -25,15 +25,12 @@ pub proof fn a_dangerous_crest_is_listed(
   spec drive = site.drives[drive_at]
   spec tone = drive.tones[tone_at]
   spec crest = parsed.lines[(first + last) / 2]
-  spec own = matching.Capture {
-    rpm: parsed.header.speed.mean,
-    resolution: parsed.header.resolution,
-  }
+  spec own = parsed.header.capture()
 
   require entries.has(entry), entry.outcome is :used(_)
   require entry.outcome.is_outcome_of(parsed, drive, site.settings)
   require drive.sensors.has(parsed.header.sensor), week.has(parsed.header.date)
-  require matching.is_within_resolution(tone, crest.hz, own)
+  require matching.is_within_reach(tone, crest.hz, own)
 
   spec fit = matching.classify(drive.tones, crest.hz, own).tones
   spec limits = if tone.sideband is none {

@@ -3,8 +3,8 @@ part of blind_spots
 
 import ../reading { Reading }
 
-// If a used reading of the week has any line at half a component's alert level, within the
-// resolution of one of its tones that the spectrum covers, the component isn't called quiet.
+// If a used reading of the week has any line at half a component's alert level, within reach
+// of one of its tones that the spectrum covers, the component isn't called quiet.
 pub proof fn a_strong_line_is_never_quiet(
   standings: [Standing],
   entries: [Entry],
@@ -22,21 +22,22 @@ pub proof fn a_strong_line_is_never_quiet(
   spec drive = site.drives[drive_at]
   spec tone = drive.tones[tone_at]
   spec expected = tone.frequency_at(parsed.header.speed.mean)
+  spec reach = tone.reach(parsed.header.capture())
 
   require entries.has(entry), entry.outcome is :used(_)
   require entry.outcome.is_outcome_of(parsed, drive, site.settings)
   require drive.sensors.has(parsed.header.sensor), week.has(parsed.header.date)
   require spectrum.covers(parsed.lines, expected), parsed.lines.has(line)
-  require (line.hz.units - expected.units).abs() <= parsed.header.resolution.units
+  require (line.hz.units - expected.units).abs() <= reach.units
   require 2 * line.strength.units >= drive.components[tone.component].limits.alert.units
 
-  claim if spectrum.strength_near(parsed.lines, expected, parsed.header.resolution) returns _
+  claim if spectrum.strength_near(parsed.lines, expected, reach) returns _
       and coverage(drive_at, standings, entries, site, week) returns items {
     items[tone.component] is not :quiet
   }
 
   if entry.outcome is :used(analysis)
-      and spectrum.strength_near(parsed.lines, expected, parsed.header.resolution) returns _ {
+      and spectrum.strength_near(parsed.lines, expected, reach) returns _ {
     prove not stayed_under_half_alert(tone.component, drive, entries, week)
   }
 }

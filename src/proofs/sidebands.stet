@@ -184,10 +184,10 @@ proof fn sighting_is_kept(
   prove again.is_in(after, asking, week) and again.repeats(seen, plain, asking)
 }
 
-// The peak's fits are just the drive's tones that are within the resolution.
+// The peak's fits are just the drive's tones that are within reach.
 spec fn is_matched(peak: Peak, header: Header, drive: Drive) -> Bool {
   (every at in peak.fit.tones { at < drive.tones.size }) and every at, tone in drive.tones {
-    peak.fit.tones.has(at) == matching.is_within_resolution(tone, peak.line.hz, header.capture())
+    peak.fit.tones.has(at) == matching.is_within_reach(tone, peak.line.hz, header.capture())
   }
 }
 
