@@ -1502,3 +1502,43 @@ test "only a speed that's written with no point allows for half an rpm" with sce
     }
   })
 }
+
+// At 180 rpm, a peak at 27.5 Hz fits this outer race.
+const inboard =
+  `{"name": "inboard bearing", "shaft": "pinion shaft", "outer_race": 9.23, "inner_race": 11.77}`
+
+fn bearings(entries: [Text]) -> Text {
+  "\"shafts\": [\{\"name\": \"pinion shaft\"}], \"bearings\": [{entries.join(", ")}]"
+}
+
+test "a week that's read often counts once in the baseline" with scenarios {
+  with_ball_mill(bearings([inboard]), 1, () => {
+    ball_band(28, [(27.5, 0.3)], month: 5).write()
+    for (day, strength) in [(2, 0.2), (8, 0.7), (9, 0.25), (25, 0.85)] {
+      ball_band(day, [(27.5, strength)]).write()
+    }
+
+    for day in [16, 18, 20, 22] { ball_band(day, [(27.5, 0.6)]).write() }
+    expect run_command("list plant.json in") == CommandResult {
+      stdout: """
+        Watch list for the week of Monday 2025-06-23
+
+        Rank  Grade    Score  Component                    Hz   mm/s  Growth  Reading
+           1  growing   2.89  Ball 2, inboard bearing  27.500  0.850   +240%  p0625.csv
+
+        1. Ball 2, inboard bearing: growing (alert at 1 mm/s, danger at 2.8)
+          0.850 mm/s at 27.500 Hz fits 1x outer race at 27.690
+            in p0625.csv (P, 2025-06-25, 180 rpm, 80% load)
+            +240% from 0.250 mm/s, the median of 8 earlier readings under similar load
+
+        Not measured this week
+          Ball 2, pinion shaft: rotation
+
+        Readings
+          This week: 1 used, 0 stopped, 0 unsteady
+          In all, 9 readings: 9 used, 0 stopped, 0 unsteady, 0 unreadable
+
+        """,
+    }
+  })
+}
