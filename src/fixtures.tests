@@ -1,3 +1,4 @@
+import time
 import ./outcome
 import ./plant
 import ./survey { Entry }
@@ -57,6 +58,12 @@ pub fn Sample.file(self) -> Text {
   }
 
   file
+}
+
+// Day 0 is the last of February, and so on back.
+pub fn march(day: Int) -> Text {
+  first = time.Date { year: 2025, month: 3, day: 1 }
+  "{first.plus_days(day - 1) else panic("the day is in the calendar")}"
 }
 
 // 2025-06-15, which is after every sample.

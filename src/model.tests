@@ -2,7 +2,7 @@
 // It knows which peaks were planted, and calls none of the code that it checks.
 import random
 import time
-import ./fixtures { Sample, surveyed, with_replaced }
+import ./fixtures { Sample, march, surveyed, with_replaced }
 import ./plant { Plant }
 import ./survey { Entry }
 import ./trend { Week }
@@ -94,7 +94,7 @@ pub data Taken {
 // Few values are drawn, so that ties, limits that are just met and similar loads are all common.
 pub fn draw_readings(seed: Int) -> List<Taken> {
   var rng = random.new(seed), all = List<Taken>()
-  for at in 0..rng.below(16) {
+  for at in 0..rng.below(24) {
     var strengths = List<Int>()
     for _ in planted_orders {
       strengths.push([0, 0, 0, 0, 0, 10, 20, 30, 60, 90, 100, 200, 280, 300, 450][rng.below(15)])
@@ -103,7 +103,7 @@ pub fn draw_readings(seed: Int) -> List<Taken> {
     all.push(Taken {
       file: "{at}.csv",
       sensor: ["A", "A", "B", "C", "C"][rng.below(5)],
-      day: [3, 9, 9, 10, 10, 16, 17][rng.below(7)],
+      day: [-5, 2, 3, 9, 9, 10, 10, 16, 17][rng.below(9)],
       rpm: [600, 900, 900][rng.below(3)],
       is_whole_rpm: rng.below(2) > 0,
       is_steady: rng.below(8) > 0,
@@ -190,7 +190,7 @@ pub fn entries_of(all: [Taken], plant_file: Str = two_drives_json) -> List<Entry
     taken = all[at]
     Sample {
       sensor: taken.sensor,
-      date: "2025-03-{taken.day.zero_pad(2)}",
+      date: march(taken.day),
       time: "23:{at.zero_pad(2)}:00-03:00",
       rpm: taken.rpm,
       is_whole_rpm: taken.is_whole_rpm,
@@ -207,15 +207,18 @@ pub fn entries_of(all: [Taken], plant_file: Str = two_drives_json) -> List<Entry
   surveyed(samples, plant_file)
 }
 
+pub fn lower_middle(values: [Int]) -> Int? { values.sorted().get((values.size - 1) / 2) }
+
 fn median(order: Int, current: Taken, all: [Taken]) -> Int? {
   earlier = all
     .filter(other => other.is_used() and other.day < 10 and other.sensor == current.sensor)
     .filter(other => (other.load - current.load).abs() <= 5 and other.covers(order))
     .filter(other => 4 * other.resolution <= 5 * current.resolution)
     .filter(other => 4 * current.resolution <= 5 * other.resolution)
-    .map(other => other.strength_near(order))
-    .sorted()
-  if earlier.is_empty() { none } else { earlier[(earlier.size - 1) / 2] }
+  lower_middle([-11, -4, 3].filter_map(monday => {
+    in_week = earlier.filter(other => monday <= other.day < monday + 7)
+    lower_middle(in_week.map(other => other.strength_near(order)))
+  }))
 }
 
 // Returns the readings that a part's growth may be measured against, if they're comparable.

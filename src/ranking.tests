@@ -1,5 +1,5 @@
 import time
-import ./fixtures { Sample, plant_json, surveyed, with_replaced }
+import ./fixtures { Sample, march, plant_json, surveyed, with_replaced }
 import ./matching { Source }
 import ./model { Evidence, Replacements, Taken }
 
@@ -58,7 +58,7 @@ test "other weeks, and stopped and unsteady readings, rank nothing" {
 // The model knows which peaks were planted, so it needs no spectrum and no matching.
 data Planted {
   is_sensor_b: Bool,
-  day: Int where 0 <= it < 21,  // from Monday 2025-03-03, so the ranked week is 7 to 13
+  day: Int where -21 <= it < 21,  // from Monday 2025-03-03, so the ranked week is 7 to 13
   is_fast: Bool,
   load_step: Int where 0 <= it < 4,
   is_unsteady: Bool,
@@ -70,7 +70,7 @@ type Campaign = List<Planted> where it.size <= 16
 fn Planted.sample(self, minute: Int) -> Sample {
   Sample {
     sensor: if @is_sensor_b { "B" } else { "A" },
-    date: "2025-03-{(3 + @day).zero_pad(2)}",
+    date: march(3 + @day),
     time: "08:{minute.zero_pad(2)}:00-03:00",
     rpm: if @is_fast { 750 } else { 600 },
     swing: if @is_unsteady { 30 } else { 0 },
@@ -84,10 +84,13 @@ fn model_rating(current: Planted, all: [Planted]) -> (Int, Int) {
     .filter(other => other.day < 7 and not other.is_unsteady)
     .filter(other => other.is_sensor_b == current.is_sensor_b)
     .filter(other => (other.load_step - current.load_step).abs() <= 1)
-    .map(other => other.tenths)
-    .sorted()
+  weekly = [-3, -2, -1, 0].filter_map(number => {
+    in_week = earlier.filter(other => other.day.floor_div(7) == number)
+    model.lower_middle(in_week.map(other => other.tenths))
+  })
+
   strength = current.tenths
-  before = if earlier.is_empty() { strength } else { earlier[(earlier.size - 1) / 2] }
+  before = model.lower_middle(weekly) else strength
   grade = if strength >= 28 {
     3
   } else if strength >= 10 {
@@ -114,6 +117,26 @@ test "the ranking agrees with a plain model, and cites a real peak" (all: Campai
   cited = all[entries.find_where(entry => entry.name == worst.file) else panic("the file exists")]
   expect this_week.has(cited) and model_rating(cited, all) == expected
   expect (F64(worst.peak.line.hz), F64(worst.peak.line.strength)) == cited.sample(0).peaks[0]
+}
+
+// A week in which the bearing stayed at one strength, and how many times it was read.
+data Watched { tenths: Int where 1 <= it <= 9, times: Int where 1 <= it <= 7 }
+type WatchedWeeks = List<Watched> where it.size <= 12
+
+test "how often each week was read changes no grade or score" (weeks: WatchedWeeks) {
+  var weekly: List<Sample> = [Sample { peaks: [(72.0, 0.9)] }]
+  var often = copy weekly
+  for back, watched in weeks {
+    samples = List.filled_by(watched.times, day => Sample {
+      date: march(3 - 7 * back + day),
+      peaks: [(72.0, F64(watched.tenths) / 10.0)],
+    })
+
+    weekly.push(samples[0])
+    often.append(samples)
+  }
+
+  expect ranked(often) == ranked(weekly)
 }
 
 // The orders of the motor's and the bearing's tones that a sample covers at any Speed. The slower
@@ -168,7 +191,7 @@ test "a gear that never changes is normal at any true speeds that round to its w
   samples = List.filled_by(errors.size, at => {
     mesh_line = 23.0 * (F64(rpm) + F64(errors[at]) / 100.0) / 60.0 * F64(lines_per_hz)
     Sample {
-      date: "2025-03-{(10 - at).zero_pad(2)}",
+      date: march(10 - at),
       rpm,
       resolution: 1.0 / F64(lines_per_hz),
       lines_per_hz,
