@@ -82,8 +82,11 @@ component takes its worst peak of the week. The list goes by grade (danger, aler
 and then by score.
 
 Each expected frequency that a peak fits has a median strength in earlier weeks, from the same sensor
-under similar load, and at a similar resolution: the coarser is at most 1.25 times the finer. The
-baseline is the highest of those medians, and is the same for every component that the peak counts
+under similar load, and at a similar resolution: the coarser is at most 1.25 times the finer. It's the
+median of the weeks' own medians, so a week counts once however often it was read. A week with no such
+reading is skipped, both steps take the lower of two middle values, and a citation counts the readings.
+
+The baseline is the highest of those medians, and is the same for every component that the peak counts
 against. That has three limits:
 - After a change of resolution, growth is unknown until an earlier week has a reading like the new ones.
 - A steady peak from something that the plant file doesn't list, such as mains hum, may still look

@@ -110,6 +110,35 @@ spec fn is_middle(strength: Strength, all: [Strength]) -> Bool {
 }
 
 // What a median is, with no sorting.
+spec fn middle_of(all: [Strength]) -> Strength? {
+  opaque
+
+  claim if result is some(middle) { all.has(middle) and is_middle(middle, all) }
+
+  all[try all.find_where(strength => is_middle(strength, all))]
+}
+
+// Of two middle values it's the lower, which errs toward a warning.
+fn middle(strengths: [Strength]) -> Strength? {
+  claim result == middle_of(strengths)
+  claim (result is none) == strengths.is_empty()
+
+  if strengths.is_empty() { return none }
+  var sorted = copy strengths
+  sorted.sort_by_int(strength => strength.units)
+  proof sorting_finds_the_middle(sorted, strengths)
+  sorted[(sorted.size - 1) / 2]
+}
+
+// Each week that has a reading, once.
+spec fn weeks_of(analyses: [Analysis]) -> [Week] {
+  last = analyses.last() else return []
+  before = weeks_of(analyses[..analyses.size - 1])
+  week = Week.of(last.header.date)
+  if before.has(week) { before } else { before + [week] }
+}
+
+// A tone's median is the median of its weeks' medians.
 pub spec fn median_of(
   analyses: [Analysis],
   tone: Size,
@@ -124,32 +153,34 @@ pub spec fn median_of(
 
   seen = strengths_of(analyses, tone, drive, date)
   if seen.size > Size.max_items() { return none }
-  at = try seen.find_where(strength => is_middle(strength, seen))
-  Baseline { strength: seen[at], readings: seen.size }
+  weekly = weeks_of(analyses).filter_map(week => {
+    in_week = analyses.filter(analysis => Week.of(analysis.header.date) == week)
+    middle_of(strengths_of(in_week, tone, drive, date))
+  })
+
+  Baseline { strength: try middle_of(weekly), readings: seen.size }
 }
 
-// This is a median, so one knock in the past can't hide growth. Of two middle values it's the
-// lower, which errs toward a warning. A spectrum that didn't cover the tone says nothing about it,
-// and nor does a reading of the part that a new one replaced.
+// This is a median, so one knock in the past can't hide growth. Each week counts once, so nor can
+// watching a bad week closely. A spectrum that didn't cover the tone says nothing about it, and nor
+// does a reading of the part that a new one replaced.
 pub fn History.median(self, tone: Size, drive: Drive) -> Baseline? {
   spec seen = strengths_of(@analyses, tone, drive, @date)
   claim result == median_of(@analyses, tone, drive, @date)
   claim (result is none) == seen.is_empty()
-  claim if result is some(median) {
-    seen.has(median.strength) and is_middle(median.strength, seen) and median.readings == seen.size
-  }
+  claim if result is some(median) { seen.has(median.strength) and median.readings == seen.size }
 
   component = drive.components[drive.tones[tone].component]
-  var strengths = @analyses.filter_map(analysis => {
-    if component.was_replaced_between(analysis.header.date, @date) { return none }
-    analysis.strengths[tone]
-  })
+  var by_week = Map<Week, List<Strength>>(), readings = 0
+  for analysis in @analyses {
+    if component.was_replaced_between(analysis.header.date, @date) { continue }
+    strength = analysis.strengths[tone] else continue
+    by_week.get_or_insert(Week.of(analysis.header.date), []).push(strength)
+    readings += 1
+  }
 
-  if strengths.is_empty() { return none }
-  middle = (strengths.size - 1) / 2
-  strengths.sort_by_int(strength => strength.units)
-  proof sorting_finds_the_middle(strengths, seen)
-  Baseline { strength: strengths[middle], readings: strengths.size }
+  weekly = by_week.filter_map((_, strengths) => middle(strengths))
+  Baseline { strength: try middle(weekly), readings }
 }
 
 // Says whether a baseline is the right one for a peak that fits these tones. Any of them could be
