@@ -1503,9 +1503,12 @@ test "only a speed that's written with no point allows for half an rpm" with sce
   })
 }
 
-// At 180 rpm, a peak at 27.5 Hz fits this outer race.
+// At 180 rpm, a peak at 27.5 Hz fits both of these outer races.
 const inboard =
   `{"name": "inboard bearing", "shaft": "pinion shaft", "outer_race": 9.23, "inner_race": 11.77}`
+
+const outboard =
+  `{"name": "outboard bearing", "shaft": "pinion shaft", "outer_race": 9.24, "inner_race": 12.76}`
 
 fn bearings(entries: [Text]) -> Text {
   "\"shafts\": [\{\"name\": \"pinion shaft\"}], \"bearings\": [{entries.join(", ")}]"
@@ -1537,6 +1540,138 @@ test "a week that's read often counts once in the baseline" with scenarios {
         Readings
           This week: 1 used, 0 stopped, 0 unsteady
           In all, 9 readings: 9 used, 0 stopped, 0 unsteady, 0 unreadable
+
+        """,
+    }
+  })
+}
+
+fn new_inboard(day: Str) -> Text {
+  with_replaced("inboard bearing", day, bearings([inboard, outboard]))
+}
+
+test "the old part's fault doesn't hide growth on a peak that the new part shares" with scenarios {
+  with_ball_mill(new_inboard("2025-06-10"), 1, () => {
+    for day in [21, 28] { ball_band(day, [(27.5, 2.4)], month: 5).write() }
+    for (day, strength) in [(4, 2.4), (11, 0.15), (18, 0.15), (25, 0.8)] {
+      ball_band(day, [(27.5, strength)]).write()
+    }
+
+    expect run_command("list plant.json in") == CommandResult {
+      stdout: """
+        Watch list for the week of Monday 2025-06-23
+
+        Rank  Grade    Score  Component                                 Hz   mm/s  Growth  Reading
+           1  growing   4.26  Ball 2, inboard bearing (ambiguous)   27.500  0.800   +433%  p0625.csv
+           2  growing   4.26  Ball 2, outboard bearing (ambiguous)  27.500  0.800   +433%  p0625.csv
+
+        1. Ball 2, inboard bearing: growing (alert at 1 mm/s, danger at 2.8; replaced on 2025-06-10)
+          0.800 mm/s at 27.500 Hz fits 1x outer race at 27.690
+            in p0625.csv (P, 2025-06-25, 180 rpm, 80% load)
+            +433% from 0.150 mm/s, the median of 2 earlier readings under similar load
+            ambiguous: it also fits outboard bearing
+
+        2. Ball 2, outboard bearing: growing (alert at 1 mm/s, danger at 2.8)
+          0.800 mm/s at 27.500 Hz fits 1x outer race at 27.720
+            in p0625.csv (P, 2025-06-25, 180 rpm, 80% load)
+            +433% from 0.150 mm/s, the median of 2 earlier readings under similar load
+            ambiguous: it also fits inboard bearing
+
+        Not measured this week
+          Ball 2, pinion shaft: rotation
+
+        Readings
+          This week: 1 used, 0 stopped, 0 unsteady
+          In all, 6 readings: 6 used, 0 stopped, 0 unsteady, 0 unreadable
+
+        """,
+    }
+  })
+}
+
+test "replacing the wrong bearing doesn't clear the one that's failing" with scenarios {
+  with_ball_mill(new_inboard("2025-06-10"), 1, () => {
+    for day in [14, 21, 28] { ball_band(day, [(27.5, 0.2)], month: 5).write() }
+    for (day, strength) in [(4, 0.2), (11, 0.6), (18, 0.7), (25, 0.85)] {
+      ball_band(day, [(27.5, strength)]).write()
+    }
+
+    expect run_command("list plant.json in") == CommandResult {
+      stdout: """
+        Watch list for the week of Monday 2025-06-23
+
+        Rank  Grade    Score  Component                                 Hz   mm/s  Growth  Reading
+           1  growing   3.61  Ball 2, inboard bearing (ambiguous)   27.500  0.850   +325%  p0625.csv
+           2  growing   3.61  Ball 2, outboard bearing (ambiguous)  27.500  0.850   +325%  p0625.csv
+
+        1. Ball 2, inboard bearing: growing (alert at 1 mm/s, danger at 2.8; replaced on 2025-06-10)
+          0.850 mm/s at 27.500 Hz fits 1x outer race at 27.690
+            in p0625.csv (P, 2025-06-25, 180 rpm, 80% load)
+            +325% from 0.200 mm/s, the median of 6 earlier readings under similar load
+            ambiguous: it also fits outboard bearing
+
+        2. Ball 2, outboard bearing: growing (alert at 1 mm/s, danger at 2.8)
+          0.850 mm/s at 27.500 Hz fits 1x outer race at 27.720
+            in p0625.csv (P, 2025-06-25, 180 rpm, 80% load)
+            +325% from 0.200 mm/s, the median of 6 earlier readings under similar load
+            ambiguous: it also fits inboard bearing
+
+        Not measured this week
+          Ball 2, pinion shaft: rotation
+
+        Readings
+          This week: 1 used, 0 stopped, 0 unsteady
+          In all, 7 readings: 7 used, 0 stopped, 0 unsteady, 0 unreadable
+
+        """,
+    }
+  })
+}
+
+test "a history with no median is skipped, and of equal ones, the longer is cited" with scenarios {
+  with_ball_mill(new_inboard("2025-06-12"), 2, () => {
+    for (day, strength) in [(10, 0.2), (24, 0.4)] {
+      Band { ..ball_band(day, [(55.5, strength)]), load: 60, lines: 63 }.write()
+    }
+
+    for (day, strength) in [(11, 0.3), (18, 0.3), (25, 0.6)] {
+      ball_band(day, [(27.5, strength)]).write()
+    }
+
+    expect run_command("list plant.json in") == CommandResult {
+      stdout: """
+        Watch list for the week of Monday 2025-06-23
+
+        Rank  Grade    Score  Component                                 Hz   mm/s  Growth  Reading
+           1  growing   1.20  Ball 2, inboard bearing (ambiguous)   27.500  0.600   +100%  p0625.csv
+           2  growing   1.20  Ball 2, outboard bearing (ambiguous)  27.500  0.600   +100%  p0625.csv
+
+        1. Ball 2, inboard bearing: growing (alert at 1 mm/s, danger at 2.8; replaced on 2025-06-12)
+          0.600 mm/s at 27.500 Hz fits 1x outer race at 27.690
+            in p0625.csv (P, 2025-06-25, 180 rpm, 80% load)
+            +100% from 0.300 mm/s, the median of 2 earlier readings under similar load
+            ambiguous: it also fits outboard bearing
+          0.400 mm/s at 55.500 Hz fits 2x outer race at 55.380
+            in p0624.csv (P, 2025-06-24, 180 rpm, 60% load)
+            +100% from 0.200 mm/s, the median of 1 earlier reading under similar load
+            ambiguous: it also fits outboard bearing
+
+        2. Ball 2, outboard bearing: growing (alert at 1 mm/s, danger at 2.8)
+          0.600 mm/s at 27.500 Hz fits 1x outer race at 27.720
+            in p0625.csv (P, 2025-06-25, 180 rpm, 80% load)
+            +100% from 0.300 mm/s, the median of 2 earlier readings under similar load
+            ambiguous: it also fits inboard bearing
+          0.400 mm/s at 55.500 Hz fits 2x outer race at 55.440
+            in p0624.csv (P, 2025-06-24, 180 rpm, 60% load)
+            +100% from 0.200 mm/s, the median of 1 earlier reading under similar load
+            ambiguous: it also fits inboard bearing
+
+        Not measured this week
+          Ball 2, pinion shaft: rotation
+
+        Readings
+          This week: 2 used, 0 stopped, 0 unsteady
+          In all, 5 readings: 5 used, 0 stopped, 0 unsteady, 0 unreadable
 
         """,
     }
