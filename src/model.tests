@@ -282,12 +282,14 @@ fn Part.weigh(
   all: [Taken],
   replaced: Replacements = Map(),
 ) -> Evidence {
+  fits = parts.flat_map(part => part.fitting(peak, taken))
   baseline = parts
-    .flat_map(part => {
+    .filter(part => not part.fitting(peak, taken).is_empty())
+    .filter_map(part => {
       history = part.history(taken, all, replaced)
-      part.fitting(peak, taken).filter_map(fit => median(fit.order, taken, history))
+      fits.filter_map(fit => median(fit.order, taken, history)).max()
     })
-    .max()
+    .min()
   strength = peak.strength
   base = max(baseline else strength, 10)
   (alert, danger) = @levels(peak, taken)

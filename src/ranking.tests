@@ -351,3 +351,30 @@ test "a shared peak that the new part always gave hasn't grown for the other com
   expect ranked(samples, with_replaced("bearing", "2025-03-04"))
     == ["bearing normal 0.80 3.csv?", "motor normal 0.17 3.csv?"]
 }
+
+type Tenths = Int where 1 <= it <= 9
+type WeeklyTenths = List<Tenths> where 2 <= it.size <= 8
+
+fn rating_of(name: Str, samples: [Sample], plant_file: Str = plant_json) -> (Int, Int) {
+  site = plant.parse(plant_file)
+  standings = rank(surveyed(samples, plant_file), site, week)
+  standing = standings.first_where(each => each.name(site) == name) else panic("{name} has a peak")
+  standing.worst.rating.key()
+}
+
+// The samples go back a week at a time from the listed one.
+test "on a shared peak, neither history hides growth that the other shows" (
+  strengths: WeeklyTenths,
+) {
+  samples = List.filled_by(strengths.size, back => Sample {
+    date: march(12 - 7 * back),
+    peaks: [(30.0, F64(strengths[back]) / 10.0)],
+  })
+
+  for new_weeks in 1..samples.size {
+    dated = with_replaced("bearing", march(12 - 7 * new_weeks))
+    expect rating_of("SAG 1, motor", samples, dated) >= rating_of("SAG 1, motor", samples)
+    expect rating_of("SAG 1, bearing", samples, dated)
+      >= rating_of("SAG 1, bearing", samples[..new_weeks])
+  }
+}

@@ -43,6 +43,22 @@ pub proof fn replacement_changes_no_warning(
   }
 }
 
+// Entering days for some components never lowers the grade of one that has none.
+pub proof fn replacement_lowers_no_other_grade(
+  entries: [Entry],
+  before: Plant,
+  after: Plant,
+  week: Week,
+) {
+  require plants_differ_only_in_days(before, after)
+  require every at, drive in before.drives { keeps_days(drive, after.drives[at]) }
+  claim if rank(entries, before, week) returns was and rank(entries, after, week) returns now {
+    every own in was {
+      if own.has_no_day_in(after) { own.is_matched_in(now) }
+    }
+  }
+}
+
 // If the days that differ are all after the week, each component keeps its rank, grade and score.
 pub proof fn later_replacement_changes_no_rank(
   entries: [Entry],
@@ -84,6 +100,18 @@ spec fn plants_differ_only_in_days(a: Plant, b: Plant) -> Bool {
   a.settings == b.settings
     and a.drives.size == b.drives.size
     and every at, drive in a.drives { drives_differ_only_in_days(drive, b.drives[at]) }
+}
+
+spec fn keeps_days(before: Drive, after: Drive) -> Bool {
+  every at, own in before.components {
+    own.replaced is none or after.components.get(at)?.replaced == own.replaced
+  }
+}
+
+spec fn Standing.has_no_day_in(self, site: Plant) -> Bool {
+  site.drives.get(@drive) is some(drive)
+    and drive.components.get(@component) is some(component)
+    and component.replaced is none
 }
 
 spec fn is_due_by(day: time.Date?, week: Week) -> Bool {
