@@ -1,12 +1,5 @@
 # Notes
 
-## Open questions
-- What should a peak show if it fits both a new part and a component that kept its history? The new
-  part is to be measured only against its own readings, and the other against all of them, but rule 8
-  allows one growth. For now each frequency's median goes by its own component's history, and the peak
-  takes the highest, which keeps rules 8 and 9. So on a shared peak, a new part may be measured against
-  readings from before its change, which may hold the old part's fault and hide the new one's growth.
-
 ## Rules that must always hold
 1. Expected frequencies always scale with the speed recorded for that reading.
 2. A peak that fits two components, within the instrument's resolution or the wider reach of whole
@@ -21,20 +14,21 @@
    only if every sensor of its drive had a used reading that week, and no line near its covered
    frequencies reached half the alert level of its `limits`.
 8. One peak shows the same growth wherever it's cited.
-9. A peak that's no stronger than the median at one of the frequencies that it fits never shows
-   growth above zero. A new part's medians are those of its own readings.
+9. A peak never shows growth above zero if it's no stronger than the median at one of its frequencies,
+   in each of its components' histories that gives one. A new part's history is its own readings.
 10. `min_crest` never loses a peak.
 11. In a given week, asking for sidebands never lowers any component's `alert` or `danger` grade.
 12. A peak that fits a pair's mesh is always rated, for that pair, by its `limits`.
 13. A family's count and total are exactly those of its peaks in the named reading, which resolves
     that wheel.
 14. A new part's growth, at its sidebands too, is measured only against readings dated after the day
-    it was `replaced`. The one exception is a peak that fits another component too, by rules 8 and 9.
+    it was `replaced`. The one exception is a peak that fits another component too, by rule 8.
     The old part, and the drive's other components, keep their whole history.
 15. A date of replacement never changes which components are graded `alert`, or which are graded
     `danger`.
 16. A date of replacement never changes the list of a week that ended before that day.
 17. With whole rpm, a peak fits whatever it would at any true speed within half an rpm, rounding aside.
+18. A date of replacement never lowers the grade of a component that has none.
 
 ## Other rules
 - A peak is a crest of at least `min_peak` that's four times the median of the 32 lines to each side.
@@ -78,9 +72,10 @@
 - `replaced` can't be `null`. Replacing a shaft doesn't replace its bearings or gears.
 - In the week of a change, the old and the new part are one component, with one rank. Of their peaks
   at one sensor and expected frequency, only the worst is cited.
-- A replacement may change the growth of another component, on a peak that the two share.
+- A replacement may raise the growth of another component, on a peak that the two share. Moving or
+  removing the date may take that back.
 - A citation names its component's nearest frequency, though the median that it gives may be that of
-  another which the peak fits. Of equal medians, it gives the one from more readings.
+  another which the peak fits.
 - A pair's citation names the mesh if the peak fits it, and otherwise the nearest sideband, with the
   order of `peaks` settling a tie. So it may name an unresolved wheel's sideband for a peak that's
   rated by `sideband_limits`, because it fits the other wheel's too.

@@ -86,8 +86,8 @@ under similar load, and at a similar resolution: the coarser is at most 1.25 tim
 median of the weeks' own medians, so a week counts once however often it was read. A week with no such
 reading is skipped, both steps take the lower of two middle values, and a citation counts the readings.
 
-The baseline is the highest of those medians, and is the same for every component that the peak counts
-against. That has three limits:
+The baseline is the highest of those medians, or of equal ones, that from more readings. It's the same
+for every component that the peak counts against. That has three limits:
 - After a change of resolution, growth is unknown until an earlier week has a reading like the new ones.
 - A steady peak from something that the plant file doesn't list, such as mains hum, may still look
   like growth when the speed changes, and brings a quiet expected frequency onto it.
@@ -117,11 +117,11 @@ If the day is in the listed week or before it, the heading over the component's 
 A day of replacement never changes which components are graded `alert` or `danger`, or the list of a
 week that ended before it.
 
-**An ambiguous peak starts afresh only if every component that it fits was replaced.** Each
-frequency's median goes by its own component's history, and the peak's one baseline is still the
-highest. So the old part's fault can live on in the other component's median, and hide the new part's
-growth at that peak. It works the other way too: if the wrong part was replaced, the new part's median
-holds the fault, and can take a `growing` grade off the component that's still failing.
+**An ambiguous peak has grown if it has in the history of any component that it fits.** Each of those
+histories gives the highest median of all the peak's frequencies, including other components'. The
+peak's one baseline is the lowest of those, or of equal ones, that from more readings. A history that
+gives none is skipped, so until a new part has a history, a peak that it shares goes by the other's. A
+day of replacement never lowers the grade of a component that has none.
 
 ## Sidebands
 A cracked tooth leaves the mesh peak steady, and raises *sidebands* beside it, spaced at the damaged
@@ -215,16 +215,18 @@ nothing else about a drive. That's only tested.
   is a used reading of that week and drive that resolves the wheel. A wheel that has a family is
   shown with one of the highest total. One that has none is "not measured" exactly when the rule above
   says so. The order of the wheels, and which of several equal families is named, are only tested.
-- A peak has one baseline wherever it's cited: the highest median of the frequencies that it fits,
-  over the earlier readings from the same sensor with similar load and resolution.
-- A peak that's no stronger than one of those medians is never graded `growing`, and its growth is never
-  above 0%. One that's no weaker than its baseline never shows growth below 0%.
+- A peak has one baseline wherever it's cited: the lowest, among its components' histories, of the
+  highest median of the frequencies that it fits. Each is the median of its weeks' medians, over the
+  earlier readings from the same sensor with similar load and resolution.
+- A peak that's no stronger than a median in each history that gives one is never graded `growing`, and
+  its growth is never above 0%. One that's no weaker than its baseline never shows growth below 0%.
 - A new part's medians leave out the old part's readings, and no others. So a peak that fits only the
   new part is measured only against its readings. That doesn't hold for an
   [ambiguous peak](#replaced-parts).
 - A day of replacement doesn't change how a reading is judged or matched, or which components are
   graded `alert` or `danger`. A day after the listed week changes no rank, grade, score or baseline.
   That the rest of that week's list stays the same is only tested.
+- Giving days of replacement to some components never lowers the grade of one that has none.
 - The list goes by grade, and then by score, so nothing is above a component in danger but another in
   danger. In a tie, a peak that isn't ambiguous goes first, and then the plant file's order decides.
 - Adding readings to the week never takes a component off the list, or lowers its grade. Only a

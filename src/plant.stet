@@ -36,11 +36,6 @@ fn Component.lowest_alert(self) -> Level {
   if @sideband_limits is some(beside) { min(@limits.alert, beside.alert) } else { @limits.alert }
 }
 
-// Says whether a reading on the earlier date is of the old part, and one on the later of the new.
-pub fn Component.was_replaced_between(self, earlier: time.Date, later: time.Date) -> Bool {
-  @replaced is some(day) and earlier <= day < later
-}
-
 pub type Drive {
   pub readonly name: Text,
   pub readonly stopped_below: RunningRpm,
@@ -68,6 +63,13 @@ pub fn Drive.lowest_alert(self) -> Level {
   }
 
   @components.map(component => component.lowest_alert()).min() else panic("a drive has a shaft")
+}
+
+// Returns the day on which a tone's component was replaced, if a reading on `date` is of the new
+// part. Its history then has only the readings after that day.
+pub fn Drive.new_since(self, tone: Size, date: time.Date) -> time.Date? {
+  day = try @components[(try @tones.get(tone)).component].replaced
+  if date > day { day } else { none }
 }
 
 pub type RunningRpm = Rpm where it > 0

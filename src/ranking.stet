@@ -409,7 +409,8 @@ spec fn Finding.is_compared_fairly(self, entries: [Entry], week: Week, settings:
   }
 }
 
-// Nobody is sent to a machine for the growth of a peak that one of its causes always gave.
+// Nobody is sent to a machine for the growth of a peak that one of its causes always gave, in each
+// history that has a median.
 spec fn Finding.shows_no_false_growth(
   self,
   entries: [Entry],
@@ -418,14 +419,23 @@ spec fn Finding.shows_no_false_growth(
   settings: Settings,
 ) -> Bool {
   history = history_for(@header, entries, week, settings)
-  every tone in @peak.fit.tones {
-    if trend.median_of(history, tone, drive, @header.date) is some(median)
-        and @peak.line.strength <= median.strength {
-      @rating.grade is not :growing
-        and @baseline is some(before)
-        and rating.growth_percent(@peak.line.strength, before.strength, settings) <= 0
+  tones = @peak.fit.tones
+  is_usual = every owner in tones {
+    since = drive.new_since(owner, @header.date)
+    (every tone in tones { trend.median_of(history, tone, since) is none }) or any tone in tones {
+      trend.median_of(history, tone, since) is some(median)
+        and @peak.line.strength <= median.strength
     }
   }
+
+  before = @baseline else return every owner in tones {
+    every tone in tones {
+      trend.median_of(history, tone, drive.new_since(owner, @header.date)) is none
+    }
+  }
+
+  growth = rating.growth_percent(@peak.line.strength, before.strength, settings)
+  not is_usual or (@rating.grade is not :growing and growth <= 0)
 }
 
 // A peak that only a new part could cause is never measured from a strength that only the old had.

@@ -329,10 +329,14 @@ test "the old part's fault doesn't hide the new part's growth" {
     == ["bearing growing 4.26 3.csv"]
 }
 
-// NOTES.md asks about this. 30 Hz fits both the motor and the bearing.
-test "a shared peak goes by the whole history of a component that wasn't replaced" {
-  plant_file = with_replaced(each("bearing", "motor"), each("2025-03-04", "2025-03-11"))
-  expect ranked(repaired_at(30.0), plant_file)
+// 30 Hz fits both the motor and the bearing.
+test "a shared peak starts afresh once either of its components is replaced" {
+  expect ranked(repaired_at(30.0), with_replaced(each("bearing", "motor"), "2025-03-04"))
+    == ["bearing growing 4.26 3.csv?", "motor growing 0.94 3.csv?"]
+}
+
+test "a shared peak goes by the other component's history until the new part has one" {
+  expect ranked(repaired_at(30.0), with_replaced(each("bearing", "motor"), "2025-03-11"))
     == ["bearing normal 0.80 3.csv?", "motor normal 0.17 3.csv?"]
 }
 
@@ -342,14 +346,21 @@ test "a shared peak starts afresh once both of its components are replaced" {
     == ["bearing growing 4.26 3.csv?", "motor growing 0.94 3.csv?"]
 }
 
-test "a shared peak that the new part always gave hasn't grown for the other component" {
+test "a shared peak that the new part always gave has still grown in the other's history" {
   samples = [("03", 0.2), ("04", 0.2), ("05", 0.8), ("12", 0.8)].map(((day, strength)) => Sample {
     date: "2025-03-{day}",
     peaks: [(30.0, strength)],
   })
 
   expect ranked(samples, with_replaced("bearing", "2025-03-04"))
-    == ["bearing normal 0.80 3.csv?", "motor normal 0.17 3.csv?"]
+    == ["bearing growing 3.20 3.csv?", "motor growing 0.71 3.csv?"]
+}
+
+test "a new part's history has the medians of the other component's frequencies too" {
+  cage = [SteadyTone { order_at: 0, tenths: 9 }]
+  plant_file = with_replaced(each("bearing", "motor"), "2025-03-02")
+  expect ranked([steady_sample(cage, 3, 211), steady_sample(cage, 10, 100)], plant_file)
+    == ["bearing normal 0.90 1.csv?", "motor normal 0.20 1.csv?"]
 }
 
 type Tenths = Int where 1 <= it <= 9

@@ -95,14 +95,15 @@ pub proof fn stronger_never_rates_lower(
     <= rate(strong, baseline, limits, settings).key()
 }
 
+// Any baseline rates a peak no lower than none does.
 pub proof fn more_growth_never_rates_lower(
   strength: Strength,
-  high: Strength,
-  low: Strength,
+  high: Strength?,
+  low: Strength?,
   limits: Limits,
   settings: Settings,
 ) {
-  require low <= high
+  require if high is some(above) { low is some(below) and below <= above }
   claim rate(strength, high, limits, settings).key() <= rate(strength, low, limits, settings).key()
 }
 

@@ -83,25 +83,14 @@ pub fn History.of(
 // A tone's usual strength, and how many readings that comes from.
 pub data Baseline { strength: Strength, readings: Size }
 
-// What an earlier reading says of a tone, for the part that its component was on `date`.
-pub spec fn own_strength(
-  earlier: Analysis,
-  tone: Size,
-  drive: Drive,
-  date: time.Date,
-) -> Strength? {
-  component = drive.components[(try drive.tones.get(tone)).component]
-  if component.replaced is some(day) and date > day and earlier.header.date <= day { return none }
+// What an earlier reading says of a tone, in a history that may start after the day `since`.
+pub spec fn own_strength(earlier: Analysis, tone: Size, since: time.Date?) -> Strength? {
+  if since is some(day) and earlier.header.date <= day { return none }
   earlier.strengths.get(tone) else none
 }
 
-spec fn strengths_of(
-  analyses: [Analysis],
-  tone: Size,
-  drive: Drive,
-  date: time.Date,
-) -> [Strength] {
-  analyses.filter_map(analysis => own_strength(analysis, tone, drive, date))
+spec fn strengths_of(analyses: [Analysis], tone: Size, since: time.Date?) -> [Strength] {
+  analyses.filter_map(analysis => own_strength(analysis, tone, since))
 }
 
 // Fewer than half are below it, and no more than half are above it.
@@ -139,23 +128,18 @@ spec fn weeks_of(analyses: [Analysis]) -> [Week] {
 }
 
 // A tone's median is the median of its weeks' medians.
-pub spec fn median_of(
-  analyses: [Analysis],
-  tone: Size,
-  drive: Drive,
-  date: time.Date,
-) -> Baseline? {
+pub spec fn median_of(analyses: [Analysis], tone: Size, since: time.Date?) -> Baseline? {
   opaque
 
   claim if result is some(median) {
-    any analysis in analyses { own_strength(analysis, tone, drive, date) == median.strength }
+    any analysis in analyses { own_strength(analysis, tone, since) == median.strength }
   }
 
-  seen = strengths_of(analyses, tone, drive, date)
+  seen = strengths_of(analyses, tone, since)
   if seen.size > Size.max_items() { return none }
   weekly = weeks_of(analyses).filter_map(week => {
     in_week = analyses.filter(analysis => Week.of(analysis.header.date) == week)
-    middle_of(strengths_of(in_week, tone, drive, date))
+    middle_of(strengths_of(in_week, tone, since))
   })
 
   Baseline { strength: try middle_of(weekly), readings: seen.size }
@@ -164,16 +148,15 @@ pub spec fn median_of(
 // This is a median, so one knock in the past can't hide growth. Each week counts once, so nor can
 // watching a bad week closely. A spectrum that didn't cover the tone says nothing about it, and nor
 // does a reading of the part that a new one replaced.
-pub fn History.median(self, tone: Size, drive: Drive) -> Baseline? {
-  spec seen = strengths_of(@analyses, tone, drive, @date)
-  claim result == median_of(@analyses, tone, drive, @date)
+fn History.median(self, tone: Size, since: time.Date?) -> Baseline? {
+  spec seen = strengths_of(@analyses, tone, since)
+  claim result == median_of(@analyses, tone, since)
   claim (result is none) == seen.is_empty()
   claim if result is some(median) { seen.has(median.strength) and median.readings == seen.size }
 
-  component = drive.components[drive.tones[tone].component]
   var by_week = Map<Week, List<Strength>>(), readings = 0
   for analysis in @analyses {
-    if component.was_replaced_between(analysis.header.date, @date) { continue }
+    if since is some(day) and analysis.header.date <= day { continue }
     strength = analysis.strengths[tone] else continue
     by_week.get_or_insert(Week.of(analysis.header.date), []).push(strength)
     readings += 1
@@ -183,25 +166,30 @@ pub fn History.median(self, tone: Size, drive: Drive) -> Baseline? {
   Baseline { strength: try middle(weekly), readings }
 }
 
-// Says whether a baseline is the right one for a peak that fits these tones. Any of them could be
-// its cause, so the peak has only grown if it's above the median of each.
-pub spec fn is_highest_median(
-  analyses: [Analysis],
-  baseline: Baseline?,
-  tones: [Size],
-  drive: Drive,
-  date: time.Date,
-) -> Bool {
-  chosen = baseline
-    else return every tone in tones { median_of(analyses, tone, drive, date) is none }
-  (any tone in tones { median_of(analyses, tone, drive, date) == chosen }) and every tone in tones {
-    if median_of(analyses, tone, drive, date) is some(median) {
-      median.strength < chosen.strength
-        or (median.strength == chosen.strength and median.readings <= chosen.readings)
+// Any of a peak's tones could be its cause, so it has only grown in a history if it's above the
+// median of each.
+pub spec fn highest_of(analyses: [Analysis], tones: [Size], since: time.Date?) -> Baseline? {
+  opaque
+
+  claim if result is some(highest) {
+    any tone in tones { median_of(analyses, tone, since) == highest }
+  }
+
+  claim every tone in tones {
+    if median_of(analyses, tone, since) is some(median) {
+      result is some(highest)
+        and (median.strength < highest.strength
+          or (median.strength == highest.strength and median.readings <= highest.readings))
     }
   }
+
+  tones
+    .filter_map(tone => median_of(analyses, tone, since))
+    .max_by(median => (median.strength, median.readings))
 }
 
+// A peak has grown if it has in the history of any component that it fits, so that neither an old
+// part's fault nor a new part's short history can hide that.
 pub spec fn baseline_of(
   analyses: [Analysis],
   tones: [Size],
@@ -210,20 +198,50 @@ pub spec fn baseline_of(
 ) -> Baseline? {
   opaque
 
-  claim is_highest_median(analyses, result, tones, drive, date)
+  claim if result is some(lowest) {
+    any tone in tones {
+      highest_of(analyses, tones, drive.new_since(tone, date)) == lowest
+    }
+  }
+
+  claim every tone in tones {
+    if highest_of(analyses, tones, drive.new_since(tone, date)) is some(highest) {
+      result is some(lowest)
+        and (lowest.strength < highest.strength
+          or (lowest.strength == highest.strength and lowest.readings >= highest.readings))
+    }
+  }
 
   tones
-    .filter_map(tone => median_of(analyses, tone, drive, date))
+    .filter_map(tone => highest_of(analyses, tones, drive.new_since(tone, date)))
+    .min_by(highest => (highest.strength, -highest.readings))
+}
+
+fn History.highest(self, tones: [Size], since: time.Date?) -> Baseline? {
+  claim result == highest_of(@analyses, tones, since)
+
+  tones
+    .filter_map(tone => @median(tone, since))
     .max_by(median => (median.strength, median.readings))
 }
 
-// Returns the baseline of a peak that fits these tones, or none if no reading covered any of them.
-// Each tone goes by its own component's history, so a peak that's shared still has one baseline.
+// Returns the one baseline of a peak that fits these tones, or none if no history has a median.
 pub fn History.baseline(self, tones: [Size], drive: Drive) -> Baseline? {
-  claim is_highest_median(@analyses, result, tones, drive, @date)
   claim result == baseline_of(@analyses, tones, drive, @date)
 
-  tones
-    .filter_map(tone => @median(tone, drive))
-    .max_by(median => (median.strength, median.readings))
+  history_starts(tones, drive, @date)
+    .filter_map(since => @highest(tones, since))
+    .min_by(highest => (highest.strength, -highest.readings))
+}
+
+// Most components have the same history, so each start is given once.
+fn history_starts(tones: [Size], drive: Drive, date: time.Date) -> List<time.Date?> {
+  claim every tone in tones { result.has(drive.new_since(tone, date)) }
+  claim every since in result {
+    any tone in tones { drive.new_since(tone, date) == since }
+  }
+
+  var starts = List<time.Date?>()
+  for tone in tones { starts.push_unique(drive.new_since(tone, date)) }
+  starts
 }

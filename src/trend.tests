@@ -76,6 +76,18 @@ test "several tones give their highest median, in whichever order they come" {
   expect baseline_from([Sample { ..earlier(), top_hz: 8, peaks: [(4.0, 1.0)] }], tones) is none
 }
 
+test "several histories give the lowest of their highest medians, in whichever order they come" {
+  var tones: List<Size> = [motor_rotation, outer_race]
+  if each(false, true) { tones.reverse() }
+  (last, expected) = each(
+    (1.0, Baseline { strength: 1, readings: 1 }),
+    (2.0, Baseline { strength: 2, readings: 3 }),
+    (3.0, Baseline { strength: 2, readings: 3 }),
+  )
+  samples = [earlier(2.0), earlier(2.0), Sample { ..earlier(last), date: "2025-03-06" }]
+  expect baseline_from(samples, tones, with_replaced("bearing", "2025-03-05")) == expected
+}
+
 // The reading that's compared is from 2025-03-12.
 test "a new part's history starts the day after the change, and the old part keeps all of its own" {
   samples = [

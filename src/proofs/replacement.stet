@@ -57,6 +57,14 @@ pub proof fn replacement_lowers_no_other_grade(
       if own.has_no_day_in(after) { own.is_matched_in(now) }
     }
   }
+
+  if rank(entries, before, week) returns was and rank(entries, after, week) returns now {
+    prove every own in was {
+      if own.has_no_day_in(after) { own.is_matched_in(now) }
+    } by {
+      undated_rates_no_lower(own, now, entries, before, after, week)
+    }
+  }
 }
 
 // If the days that differ are all after the week, each component keeps its rank, grade and score.
@@ -151,6 +159,43 @@ proof fn warning_ignores_days(
     == limits_of(own.component, seen.peak.fit.tones, seen.header, to.drives[own.drive])
 }
 
+proof fn undated_rates_no_lower(
+  own: Standing,
+  standings: [Standing],
+  entries: [Entry],
+  from: Plant,
+  to: Plant,
+  week: Week,
+) {
+  require plants_differ_only_in_days(from, to), own.has_no_day_in(to)
+  require keeps_days(from.drives[own.drive], to.drives[own.drive])
+  require own.is_sound(entries, from, week), accounts_for_week(standings, entries, to, week)
+  claim own.is_matched_in(standings)
+
+  (before, after) = (from.drives[own.drive], to.drives[own.drive])
+  seen = Sighting { header: own.worst.header, peak: own.worst.peak, tone: own.worst.tone }
+  (tones, date) = (seen.peak.fit.tones, seen.header.date)
+  prove seen.is_in(entries, after, week)
+  limits = limits_of(own.component, tones, seen.header, before)
+  prove limits == limits_of(own.component, tones, seen.header, after)
+
+  // The peak keeps each history that it had, since this component still has the whole one.
+  prove after.new_since(seen.tone, date) is none
+  prove every tone in tones {
+    before.new_since(tone, date) is none
+      or before.new_since(tone, date) == after.new_since(tone, date)
+  }
+
+  history = history_for(seen.header, entries, week, from.settings)
+  rating.more_growth_never_rates_lower(
+    seen.peak.line.strength,
+    trend.baseline_of(history, tones, before, date)?.strength,
+    trend.baseline_of(history, tones, after, date)?.strength,
+    limits,
+    from.settings,
+  )
+}
+
 proof fn rating_ignores_later_days(
   own: Standing,
   standings: [Standing],
@@ -192,7 +237,7 @@ pub proof fn later_replacement_changes_no_baseline(
   claim trend.baseline_of(history, tones, before, date)
     == trend.baseline_of(history, tones, after, date)
 
-  trend.baseline_goes_by_own_strengths(history, tones, before, after, date)
+  trend.baseline_goes_by_histories(history, tones, before, after, date)
 }
 
 spec fn is_in_rank_order(standings: [Standing]) -> Bool {

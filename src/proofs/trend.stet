@@ -38,24 +38,13 @@ proof fn counts_rise(all: [Strength], low: Strength, high: Strength) {
   }
 }
 
-pub proof fn baseline_goes_by_own_strengths(
+pub proof fn baseline_goes_by_histories(
   analyses: [Analysis],
   tones: [Size],
   a: Drive,
   b: Drive,
   date: time.Date,
 ) {
-  require every tone in tones {
-    every each in analyses {
-      own_strength(each, tone, a, date) == own_strength(each, tone, b, date)
-    }
-  }
-
+  require every tone in tones { a.new_since(tone, date) == b.new_since(tone, date) }
   claim baseline_of(analyses, tones, a, date) == baseline_of(analyses, tones, b, date)
-
-  prove every tone in tones {
-    median_of(analyses, tone, a, date) == median_of(analyses, tone, b, date)
-  } by {
-    prove strengths_of(analyses, tone, a, date) == strengths_of(analyses, tone, b, date)
-  }
 }
