@@ -72,6 +72,27 @@ test "each row shows one of its component's worst peaks, as the model rates it" 
   }
 }
 
+test "a component above normal cites its strongest peak, and adds it only if it has to" (
+  seed: Int,
+) {
+  all = model.draw_readings(seed)
+  page = page_for(all)
+  for at, part in model.ranked_parts(all, Map()) {
+    lines = section(page, "{at + 1}. {part.name}: ")
+    if lines.is_empty() { continue }
+
+    strongest = part.evidence(all).sorted_by(peak => (-peak.strength, peak.file[..], peak.hz))[0]
+    strength = "{hundredths(strongest.strength)}0 mm/s at "
+    added = lines[(lines.find_where(line => line.starts_with("strongest: ")) else lines.size)..]
+    expect added.is_empty() == lines.any(line => line.starts_with(strength))
+    if added.is_empty() { continue }
+
+    expect added[0].starts_with("strongest: {strength}{hundredths(strongest.hz)}0 Hz fits ")
+    expect added[1].starts_with("in {strongest.file} (")
+    expect added.size == if strongest.key.2 { 3 } else { 4 }
+  }
+}
+
 // Returns the grade and the name of each component that's at its alert level or above.
 fn warnings_on(page: Str) -> Set<Text> {
   Set.of(section(page, "Rank ").filter_map(row => {
