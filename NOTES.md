@@ -29,6 +29,7 @@
 16. A date of replacement never changes the list of a week that ended before that day.
 17. With whole rpm, a peak fits whatever it would at any true speed within half an rpm, rounding aside.
 18. A date of replacement never lowers the grade of a component that has none.
+19. A component above `normal` always cites a peak as strong as any that fits it that week.
 
 ## Other rules
 - A peak is a crest of at least `min_peak` that's four times the median of the 32 lines to each side.
@@ -71,7 +72,7 @@
   none, growth is "unknown", and the peak is rated by severity alone.
 - `replaced` can't be `null`. Replacing a shaft doesn't replace its bearings or gears.
 - In the week of a change, the old and the new part are one component, with one rank. Of their peaks
-  at one sensor and expected frequency, only the worst is cited.
+  at one sensor and expected frequency, only the worst is cited, besides the week's strongest.
 - A replacement may raise the growth of another component, on a peak that the two share. Moving or
   removing the date may take that back.
 - A citation names its component's nearest frequency, though the median that it gives may be that of
@@ -81,7 +82,8 @@
   rated by `sideband_limits`, because it fits the other wheel's too.
 - In a tie, a peak that isn't ambiguous goes first, and then the plant file's order decides.
 - A component that's above normal cites up to five peaks, with at most one for each sensor and
-  expected frequency. A normal one cites its worst.
+  expected frequency, and then perhaps its strongest. That goes by exact strengths, so it may be shown
+  with the same figure as another. A normal component cites its worst.
 - Each sensor shows up to five unmatched peaks, from the week's reading that has the strongest.
 - A component is "not measured" if one of its fundamental frequencies was outside all of the week's
   used spectra. Otherwise it is if any sensor of its drive had no used reading that week, and its

@@ -81,6 +81,12 @@ over its *baseline*. Its score is the two multiplied, or the severity alone if i
 component takes its worst peak of the week. The list goes by grade (danger, alert, growing, normal),
 and then by score.
 
+A component above `normal` cites its worst peaks. If it had a peak that week that's stronger than all
+of those, its section ends with a full citation of its strongest, which changes no rank or row. Of equal
+peaks, that's the one in the first file by name, and then at the lowest frequency:
+
+    strongest: 15.000 mm/s at 27.500 Hz fits 1x outer race at 27.690
+
 Each expected frequency that a peak fits has a median strength in earlier weeks, from the same sensor
 under similar load, and at a similar resolution: the coarser is at most 1.25 times the finer. It's the
 median of the weeks' own medians, so a week counts once however often it was read. A week with no such
@@ -205,8 +211,10 @@ nothing else about a drive. That's only tested.
   is. A crest in one of the week's used spectra that fits a component, and is at the danger level
   that applies to it, always lists it as `danger`.
 - Every cited peak is in the file that's named, which is a used reading of that week and that drive.
-  It fits the component, and is graded and scored by that component's limits. Which peaks are cited
-  beside the worst, and which frequency a citation names, are only tested.
+  It fits the component, and is graded and scored by that component's limits. Which frequency a
+  citation names is only tested.
+- The peaks that are chosen for a component's section include its worst, and one as strong as any that
+  fits it that week. Which others are chosen, and which of several equal ones, are only tested.
 - A peak that fits a pair's mesh is rated, for that pair, by its `limits`. Any other peak goes by the
   pair's `sideband_limits` exactly when it fits a resolved wheel's sideband.
 - Giving sidebands to a pair that had none lowers no component's `alert` or `danger` grade. Giving more

@@ -34,9 +34,20 @@ fn Finding.is_worse_than(self, other: Finding) -> Bool {
   @key() > other.key()
 }
 
+// Of equal peaks, the first file by name goes first, and then the lowest frequency.
+fn Finding.strongest_first(self) -> (Int, Str, Int) {
+  (-@peak.line.strength.units, @file, @peak.line.hz.units)
+}
+
 // `drive` is a position in the plant, and `component` is one in that drive. `others` has the worst
-// finding of each other tone at each sensor, worst first.
-pub data Standing { drive: Size, component: Size, worst: Finding, others: List<Finding> }
+// finding of each other tone at each sensor, worst first. `strongest` needn't be among those.
+pub data Standing {
+  drive: Size,
+  component: Size,
+  worst: Finding,
+  others: List<Finding>,
+  strongest: Finding,
+}
 
 pub fn rank(entries: [Entry], site: Plant, week: Week) -> List<Standing> {
   claim every at in 1..result.size {
@@ -87,6 +98,9 @@ pub fn rank(entries: [Entry], site: Plant, week: Week) -> List<Standing> {
     lists_all(result, drive_at, drive, entries, week, site.settings)
   }
 
+  // None of the week's peaks that fit a component is stronger than its `strongest`.
+  claim every standing in result { standing.has_strongest(entries, site, week) }
+
   // A peak at a component's danger level always puts it on the list, as in danger.
   claim every drive_at, drive in site.drives {
     every seen: Sighting {
@@ -113,6 +127,7 @@ pub fn rank(entries: [Entry], site: Plant, week: Week) -> List<Standing> {
       standing.is_sound(entries, site, week) and standing.drive < drive_at
     }
 
+    invariant every standing in standings { standing.has_strongest(entries, site, week) }
     invariant is_in_plant_order(standings)
 
     standings.append(standings_on(drive_at, entries, site, week))
@@ -129,6 +144,7 @@ fn standings_on(drive_at: Size, entries: [Entry], site: Plant, week: Week) -> Li
     standing.is_sound(entries, site, week) and standing.drive == drive_at
   }
 
+  claim every standing in result { standing.has_strongest(entries, site, week) }
   claim is_in_plant_order(result)
   claim lists_all(result, drive_at, site.drives[drive_at], entries, week, site.settings)
 
@@ -143,7 +159,8 @@ fn standings_on(drive_at: Size, entries: [Entry], site: Plant, week: Week) -> Li
     }
 
     invariant is_in_plant_order(standings)
-    invariant every finding in findings {
+    invariant every standing in standings { standing.has_strongest(entries, site, week) }
+    invariant every finding in findings.worst {
       if drive.tones.get(finding.tone) is some(tone) and tone.component < component {
         any standing in standings {
           standing.component == tone.component and standing.worst.key() >= finding.key()
@@ -151,65 +168,76 @@ fn standings_on(drive_at: Size, entries: [Entry], site: Plant, week: Week) -> Li
       }
     }
 
-    own = findings.filter(finding => drive.tones[finding.tone].component == component)
+    own = findings.worst.filter(finding => drive.tones[finding.tone].component == component)
     worst = own.first() else continue
     prove every finding in own { worst.key() >= finding.key() }
-    standings.push(Standing { drive: drive_at, component, worst, others: own[1..] })
+    strongest = findings.strongest
+        .filter(finding => drive.tones[finding.tone].component == component)
+        .min_by(finding => finding.strongest_first())
+      else panic("a component with a worst peak has a strongest")
+    standings.push(Standing { drive: drive_at, component, worst, others: own[1..], strongest })
   }
 
   standings
 }
 
+// The week's worst finding for each sensor and tone, and its strongest.
+data Findings { worst: List<Finding> = [], strongest: List<Finding> = [] }
+
 // Returns the findings of all of a drive's sensors, worst first.
-fn findings_on(drive: Drive, entries: [Entry], week: Week, settings: Settings) -> List<Finding> {
-  claim every finding in result { finding.is_sound(entries, drive, week, settings) }
-  claim every at, finding in result {
-    every earlier in 0..at { result[earlier].key() >= finding.key() }
+fn findings_on(drive: Drive, entries: [Entry], week: Week, settings: Settings) -> Findings {
+  claim result.are_sound(entries, drive, week, settings)
+  claim every at, finding in result.worst {
+    every earlier in 0..at { result.worst[earlier].key() >= finding.key() }
   }
 
   claim every seen: Sighting {
-    if seen.is_in(entries, drive, week) {
-      any finding in result { finding.speaks_for(seen, entries, drive, week, settings) }
-    }
+    if seen.is_in(entries, drive, week) { result.speak_for(seen, entries, drive, week, settings) }
   }
 
-  var findings = List<Finding>()
+  var findings = Findings {}
   for at, sensor in drive.sensors {
+    invariant findings.are_sound(entries, drive, week, settings)
     invariant every seen: Sighting {
       if seen.is_in(entries, drive, week) and drive.sensors[..at].has(seen.header.sensor) {
-        any finding in findings { finding.speaks_for(seen, entries, drive, week, settings) }
+        findings.speak_for(seen, entries, drive, week, settings)
       }
     }
 
-    findings.append(findings_at(sensor, entries, drive, week, settings))
+    found = findings_at(sensor, entries, drive, week, settings)
+    findings.worst.append(found.worst)
+    findings.strongest.append(found.strongest)
   }
 
-  findings.sort_with((a, b) => a.is_worse_than(b))
+  findings.worst.sort_with((a, b) => a.is_worse_than(b))
   findings
 }
 
-// Returns the week's worst finding for each tone. Taking just the latest reading would hide a fault
-// that only shows under heavy load.
+// Taking just the week's latest reading would hide a fault that only shows under heavy load.
 fn findings_at(
   sensor: Str,
   entries: [Entry],
   drive: Drive,
   week: Week,
   settings: Settings,
-) -> List<Finding> {
+) -> Findings {
   proved require drive.sensors.has(sensor)
-  claim every finding in result { finding.is_sound(entries, drive, week, settings) }
+  claim result.are_sound(entries, drive, week, settings)
   claim every seen: Sighting {
     if seen.is_in(entries, drive, week) and seen.header.sensor == sensor {
-      any finding in result { finding.speaks_for(seen, entries, drive, week, settings) }
+      result.speak_for(seen, entries, drive, week, settings)
     }
   }
 
   used = survey.used_from(entries, sensor)
   analyses = used.map(each => each.analysis)
-  var worst_by_tone = Map<Size, Finding>()
+  var worst_by_tone = Map<Size, Finding>(), strongest_by_tone = Map<Size, Finding>()
   for at, each in used {
     invariant every tone, kept in worst_by_tone {
+      kept.tone == tone and kept.is_sound(entries, drive, week, settings)
+    }
+
+    invariant every tone, kept in strongest_by_tone {
       kept.tone == tone and kept.is_sound(entries, drive, week, settings)
     }
 
@@ -219,14 +247,21 @@ fn findings_at(
       }
     }
 
+    invariant every seen: Sighting {
+      if seen.is_in(entries, drive, week) and used[..at].any(done => seen.is_from(done)) {
+        any _, kept in strongest_by_tone { kept.is_as_strong_as(seen, drive) }
+      }
+    }
+
     if not week.has(each.analysis.header.date) { continue }
     history = History.of(analyses, each.analysis.header, week, settings)
     found = findings_in(each, history, drive, settings)
     proof findings_account_for_reading(found, each, history, entries, drive, week, settings)
     keep_worst(edit worst_by_tone, found)
+    keep_strongest(edit strongest_by_tone, found)
   }
 
-  worst_by_tone.values()
+  Findings { worst: worst_by_tone.values(), strongest: strongest_by_tone.values() }
 }
 
 // Rates each peak of one reading against each component that it fits.
@@ -292,6 +327,31 @@ fn keep_worst(edit worst_by_tone: Map<Size, Finding>, findings: [Finding]) {
   }
 }
 
+fn keep_strongest(edit strongest_by_tone: Map<Size, Finding>, findings: [Finding]) {
+  claim every tone, kept in strongest_by_tone {
+    (old strongest_by_tone).get(tone) == kept or (findings.has(kept) and kept.tone == tone)
+  }
+
+  claim every tone, before in old strongest_by_tone {
+    strongest_by_tone.get(tone) is some(kept)
+      and kept.peak.line.strength >= before.peak.line.strength
+  }
+
+  claim every finding in findings {
+    strongest_by_tone.get(finding.tone) is some(kept)
+      and kept.peak.line.strength >= finding.peak.line.strength
+  }
+
+  for finding in findings {
+    if strongest_by_tone.get(finding.tone) is some(kept)
+        and kept.strongest_first() <= finding.strongest_first() {
+      continue
+    }
+
+    strongest_by_tone[finding.tone] = finding
+  }
+}
+
 // Returns one tone for each component that a peak fits, so that no component cites a peak twice.
 // A pair's mesh goes before any sideband, however near.
 fn nearest_tones(peak: Peak, drive: Drive, header: Header) -> List<Size> {
@@ -320,7 +380,16 @@ spec fn Standing.goes_above(self, other: Standing) -> Bool {
     or (@worst.key() == other.worst.key() and @place() < other.place())
 }
 
-spec fn Standing.cited(self) -> [Finding] { [@worst] + @others }
+spec fn Standing.cited(self) -> [Finding] { [@worst] + @others + [@strongest] }
+
+pub spec fn Standing.has_strongest(self, entries: [Entry], site: Plant, week: Week) -> Bool {
+  drive = site.drives.get(@drive) else return false
+  every seen: Sighting {
+    if seen.is_in(entries, drive, week) and drive.tones[seen.tone].component == @component {
+      seen.peak.line.strength <= @strongest.peak.line.strength
+    }
+  }
+}
 
 // A peak goes by a pair's sideband limits if it fits a sideband of a resolved wheel, and no
 // multiple of the mesh.

@@ -236,6 +236,8 @@ test "two drives are ranked as the model says, and cite only their own peaks" (
     evidence = expected[at].evidence(all, replaced)
     expect standing.worst.as_evidence().key == expected[at].worst_key(all, replaced)
     expect cited.all(finding => evidence.has(finding.as_evidence()))
+    expect standing.strongest.as_evidence()
+      == evidence.sorted_by(peak => (-peak.strength, peak.file[..], peak.hz))[0]
     expect cited.map(finding => finding.as_evidence().key) == expected[at].cited_keys(all, replaced)
     expect Set.of(cited.map(finding => (finding.header.sensor, finding.tone))).size == cited.size
     expect Set.of(cited.map(finding => (finding.file, finding.peak.line.hz))).size == cited.size

@@ -85,16 +85,36 @@ fn growth(finding: Finding, settings: Settings) -> Text {
   if percent >= 0 { "+{percent}%" } else { "{percent}%" }
 }
 
-fn Page.add_evidence(edit self, rank: Int, standing: Standing, site: Plant, week: Week) {
-  drive = site.drives[standing.drive]
-  var lines = citation(standing.worst, drive, site.settings)
-  for finding in standing.others.first_items(max_cited - 1) {
-    lines.append(citation(finding, drive, site.settings))
+// What a component's section cites: its worst findings, a count of the rest, and its strongest peak
+// if that's stronger than all of those worst.
+data Selection { worst: List<Finding>, left_out: Size, strongest: Finding? }
+
+fn Selection.of(standing: Standing) -> Selection {
+  claim result.worst.first() == standing.worst
+  claim result.strongest == standing.strongest or any cited in result.worst {
+    cited.peak.line.strength >= standing.strongest.peak.line.strength
   }
 
-  left_out = standing.others.size - (max_cited - 1)
-  if left_out > 0 {
-    lines.push("and {left_out.with_noun("more peak", "more peaks")}")
+  others = standing.others.first_items(max_cited - 1)
+  worst = [standing.worst] + others
+  is_cited = worst.any(cited => cited.peak.line.strength >= standing.strongest.peak.line.strength)
+  Selection {
+    worst,
+    left_out: standing.others.size - others.size,
+    strongest: if is_cited { none } else { standing.strongest },
+  }
+}
+
+fn Page.add_evidence(edit self, rank: Int, standing: Standing, site: Plant, week: Week) {
+  drive = site.drives[standing.drive]
+  cited = Selection.of(standing)
+  var lines = cited.worst.flat_map(finding => citation(finding, drive, site.settings))
+  if cited.left_out > 0 {
+    lines.push("and {cited.left_out.with_noun("more peak", "more peaks")}")
+  }
+
+  if cited.strongest is some(finding) {
+    lines.append(citation(finding, drive, site.settings, label: "strongest: "))
   }
 
   component = drive.components[standing.component]
@@ -116,10 +136,10 @@ fn replacement(component: Component, week: Week) -> Text {
   if week.ends_before(day) { "" } else { "; replaced on {day}" }
 }
 
-fn citation(finding: Finding, drive: Drive, settings: Settings) -> List<Text> {
+fn citation(finding: Finding, drive: Drive, settings: Settings, label: Str = "") -> List<Text> {
   tone = drive.tones[finding.tone]
   var lines: List<Text> = [
-    "{describe(finding.peak.line)} fits {report.tone_at(tone, finding.header.speed.mean)}",
+    "{label}{describe(finding.peak.line)} fits {report.tone_at(tone, finding.header.speed.mean)}",
     "  in {finding.file} ({report.conditions(finding.header)})",
     "  {comparison(finding, settings)}",
   ]

@@ -7,6 +7,34 @@ spec fn is_in_plant_order(standings: [Standing]) -> Bool {
   }
 }
 
+spec fn Findings.are_sound(
+  self,
+  entries: [Entry],
+  drive: Drive,
+  week: Week,
+  settings: Settings,
+) -> Bool {
+  (every finding in @worst { finding.is_sound(entries, drive, week, settings) })
+    and every finding in @strongest { finding.is_sound(entries, drive, week, settings) }
+}
+
+spec fn Findings.speak_for(
+  self,
+  seen: Sighting,
+  entries: [Entry],
+  drive: Drive,
+  week: Week,
+  settings: Settings,
+) -> Bool {
+  (any finding in @worst { finding.speaks_for(seen, entries, drive, week, settings) })
+    and any finding in @strongest { finding.is_as_strong_as(seen, drive) }
+}
+
+spec fn Finding.is_as_strong_as(self, seen: Sighting, drive: Drive) -> Bool {
+  drive.tones.get(@tone)?.component == drive.tones.get(seen.tone)?.component
+    and @peak.line.strength >= seen.peak.line.strength
+}
+
 spec fn Finding.is_rated_from(
   self,
   used: Used,
@@ -144,9 +172,16 @@ proof fn findings_account_for_reading(
     }
   }
 
+  claim every seen: Sighting {
+    if seen.is_in(entries, drive, week) and seen.is_from(used) {
+      any finding in found { finding.is_as_strong_as(seen, drive) }
+    }
+  }
+
   prove every seen: Sighting {
     if seen.is_in(entries, drive, week) and seen.is_from(used) {
-      any finding in found { finding.speaks_for(seen, entries, drive, week, settings) }
+      (any finding in found { finding.speaks_for(seen, entries, drive, week, settings) })
+        and any finding in found { finding.is_as_strong_as(seen, drive) }
     }
   } by {
     prove has_finding(found, seen.peak, drive)
