@@ -230,7 +230,7 @@ fn findings_at(
   }
 
   used = survey.used_from(entries, sensor)
-  analyses = used.map(each => each.analysis)
+  history = History.of(used.map(each => each.analysis), drive, week, settings)
   var worst_by_tone = Map<Size, Finding>(), strongest_by_tone = Map<Size, Finding>()
   for at, each in used {
     invariant every tone, kept in worst_by_tone {
@@ -254,7 +254,6 @@ fn findings_at(
     }
 
     if not week.has(each.analysis.header.date) { continue }
-    history = History.of(analyses, each.analysis.header, week, settings)
     found = findings_in(each, history, drive, settings)
     proof findings_account_for_reading(found, each, history, entries, drive, week, settings)
     keep_worst(edit worst_by_tone, found)
@@ -266,13 +265,14 @@ fn findings_at(
 
 // Rates each peak of one reading against each component that it fits.
 fn findings_in(used: Used, history: History, drive: Drive, settings: Settings) -> List<Finding> {
+  proved require every each in history.used { each.header.sensor == used.analysis.header.sensor }
   claim every finding in result { finding.is_rated_from(used, history, drive, settings) }
   claim every peak in used.analysis.peaks { has_finding(result, peak, drive) }
 
   header = used.analysis.header
   var findings = List<Finding>()
   for peak in used.analysis.peaks {
-    baseline = history.baseline(peak.fit.tones, drive)
+    baseline = history.baseline(peak.fit.tones, header, drive)
     found = nearest_tones(peak, drive, header).map(tone => {
       limits = limits_for(drive.tones[tone].component, peak, header, drive)
       rated = rating.rate(peak.line.strength, baseline?.strength, limits, settings)

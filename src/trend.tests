@@ -1,4 +1,5 @@
 import ./fixtures { Sample, now, plant_json, with_replaced }
+import ./survey { Entry }
 
 const week = Week.of(time.Date { year: 2025, month: 3, day: 12 })
 const motor_rotation = 0
@@ -15,11 +16,16 @@ fn baseline_from(
   tones: List<Size> = [motor_rotation],
   plant_file: Str = plant_json,
 ) -> Baseline? {
-  analyses = samples.map(sample => analyzed(sample))
-  var used = List<read Analysis>()
-  for analysis in analyses { used.push(analysis) }
+  var current = analyzed(Sample {})
+  current.peaks[0].fit.tones = tones
+  entries = (samples.map(sample => analyzed(sample)) + [current]).map(analysis => Entry {
+    name: "a.csv",
+    outcome: :used(analysis),
+  })
+
+  used = survey.used_from(entries, current.header.sensor).map(each => each.analysis)
   drive = plant.parse(plant_file).drives[0]
-  History.of(used, analyzed(Sample {}).header, week, Settings {}).baseline(tones, drive)
+  History.of(used, drive, week, Settings {}).baseline(tones, current.header, drive)
 }
 
 fn earlier(strength: F64 = 1.0) -> Sample {

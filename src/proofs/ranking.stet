@@ -44,11 +44,12 @@ spec fn Finding.is_rated_from(
 ) -> Bool {
   tone = drive.tones.get(@tone) else return false
   limits = limits_of(tone.component, @peak.fit.tones, @header, drive)
+  earlier = trend.comparable_among(history.used, @header, history.week, history.settings)
   @file == used.file
     and @header == used.analysis.header
     and used.analysis.peaks.has(@peak)
     and @peak.fit.tones.has(@tone)
-    and @baseline == trend.baseline_of(history.analyses, @peak.fit.tones, drive, history.date)
+    and @baseline == trend.baseline_of(earlier, @peak.fit.tones, drive, @header.date)
     and @rating == rating.rate(@peak.line.strength, @baseline?.strength, limits, settings)
 }
 
@@ -161,8 +162,8 @@ proof fn findings_account_for_reading(
 ) {
   require used.is_among(entries), week.has(used.analysis.header.date)
   require drive.sensors.has(used.analysis.header.sensor)
-  require history.date == used.analysis.header.date
-  require history.analyses == history_for(used.analysis.header, entries, week, settings)
+  require trend.comparable_among(history.used, used.analysis.header, history.week, history.settings)
+    == history_for(used.analysis.header, entries, week, settings)
   require every finding in found { finding.is_rated_from(used, history, drive, settings) }
   require every peak in used.analysis.peaks { has_finding(found, peak, drive) }
   claim every finding in found { finding.is_sound(entries, drive, week, settings) }
