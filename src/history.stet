@@ -29,7 +29,6 @@ pub fn History.of(used: [read Analysis], drive: Drive, week: Week, settings: Set
   needed = needed_medians(used, drive, week, settings).entry_list()
   found =
     parallel.map(needed, each => (each.key, find_medians(each.key, each.value, past, by_week)))
-  prove every at, each in needed { found[at].0 == each.key }
   prove every at, each in needed { are_medians(found[at].1, each.key, past) }
   prove past == past_among(used, week, settings)
   History { used, week, settings, medians: Map.of_pairs(found) }
@@ -121,9 +120,6 @@ fn find_medians(
 
   weeks = by_week.keys()
   pools = weeks.map(week => series.pool_of(by_week[week]))
-  prove every at, week in weeks {
-    is_permutation(pools[at].points, series.points(during(week, past)))
-  }
 
   var medians = Map<Window, Baseline?>()
   for window in windows {

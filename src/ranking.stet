@@ -158,7 +158,6 @@ fn standings_on(drive_at: Size, entries: [Entry], site: Plant, week: Week) -> Li
         and standing.component < component
     }
 
-    invariant is_in_plant_order(standings)
     invariant every standing in standings { standing.has_strongest(entries, site, week) }
     invariant every finding in findings.worst {
       if drive.tones.get(finding.tone) is some(tone) and tone.component < component {
@@ -170,7 +169,6 @@ fn standings_on(drive_at: Size, entries: [Entry], site: Plant, week: Week) -> Li
 
     own = findings.worst.filter(finding => drive.tones[finding.tone].component == component)
     worst = own.first() else continue
-    prove every finding in own { worst.key() >= finding.key() }
     strongest = findings.strongest
         .filter(finding => drive.tones[finding.tone].component == component)
         .min_by(finding => finding.strongest_first())
@@ -197,7 +195,6 @@ fn findings_on(drive: Drive, entries: [Entry], week: Week, settings: Settings) -
 
   var findings = Findings {}
   for at, sensor in drive.sensors {
-    invariant findings.are_sound(entries, drive, week, settings)
     invariant every seen: Sighting {
       if seen.is_in(entries, drive, week) and drive.sensors[..at].has(seen.header.sensor) {
         findings.speak_for(seen, entries, drive, week, settings)

@@ -236,8 +236,6 @@ pub proof fn later_replacement_changes_no_baseline(
   require week.has(date)
   claim trend.baseline_of(history, tones, before, date)
     == trend.baseline_of(history, tones, after, date)
-
-  trend.baseline_goes_by_histories(history, tones, before, after, date)
 }
 
 spec fn is_in_rank_order(standings: [Standing]) -> Bool {

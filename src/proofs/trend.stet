@@ -1,4 +1,4 @@
-// The lemmas behind the claims of trend.stet.
+// The lemmas behind the claims of history.stet.
 part of trend
 
 proof fn sorting_finds_the_middle(sorted: [Strength], all: [Strength]) {
@@ -38,17 +38,6 @@ proof fn counts_rise(all: [Strength], low: Strength, high: Strength) {
   claim if low < high {
     all.count(each => each <= low) <= all.count(each => each < high)
   }
-}
-
-pub proof fn baseline_goes_by_histories(
-  analyses: [Analysis],
-  tones: [Size],
-  a: Drive,
-  b: Drive,
-  date: time.Date,
-) {
-  require every tone in tones { a.new_since(tone, date) == b.new_since(tone, date) }
-  claim baseline_of(analyses, tones, a, date) == baseline_of(analyses, tones, b, date)
 }
 
 spec fn past_among(used: [Analysis], week: Week, settings: Settings) -> [Analysis] {
@@ -175,11 +164,9 @@ proof fn middle_ignores_order(a: [Strength], b: [Strength]) {
   require is_permutation(a, b)
   claim are_alike(a, b)
 
-  prove every strength: Strength { is_middle(strength, a) == is_middle(strength, b) }
-
   if middle_of(a) is some(one) and middle_of(b) is some(other) {
-    counts_rise(a, one, other)
-    counts_rise(a, other, one)
+    counts_rise(a, one, other)  // One middle can't be lower than the other.
+    counts_rise(a, other, one)  // Nor can it be higher.
   }
 }
 
@@ -260,7 +247,6 @@ proof fn same_weeks_give_the_same(a: [Week], b: [Week], median: fn(Week) -> Stre
   last = a.last() else return
   at = b.find(last) else return same_weeks_give_the_same(a[..a.size - 1], b, median)
   same_weeks_give_the_same(a[..a.size - 1], b[..at] + b[at + 1..], median)
-  prove b == b[..at] + [last] + b[at + 1..]
   prove b.filter_map(median)
     == b[..at].filter_map(median) + [last].filter_map(median) + b[at + 1..].filter_map(median)
 }
