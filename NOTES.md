@@ -1,5 +1,9 @@
 # Notes
 
+## Open questions
+- Should a reading in tenths of an rpm be compared with earlier ones in whole rpm? For now it is. Their
+  wider reach can put the mesh into a close sideband's baseline, and hide its growth for some weeks.
+
 ## Rules that must always hold
 1. Expected frequencies always scale with the speed recorded for that reading.
 2. A peak that fits two components, within the instrument's resolution or the wider reach of whole

@@ -81,24 +81,26 @@ over its *baseline*. Its score is the two multiplied, or the severity alone if i
 component takes its worst peak of the week. The list goes by grade (danger, alert, growing, normal),
 and then by score.
 
-A component above `normal` cites its worst peaks. If it had a peak that week that's stronger than all
-of those, its section ends with a full citation of its strongest, which changes no rank or row. Of equal
-peaks, that's the one in the first file by name, and then at the lowest frequency:
-
-    strongest: 15.000 mm/s at 27.500 Hz fits 1x outer race at 27.690
-
 Each expected frequency that a peak fits has a median strength in earlier weeks, from the same sensor
 under similar load, and at a similar resolution: the coarser is at most 1.25 times the finer. It's the
 median of the weeks' own medians, so a week counts once however often it was read. A week with no such
 reading is skipped, both steps take the lower of two middle values, and a citation counts the readings.
 
 The baseline is the highest of those medians, or of equal ones, that from more readings. It's the same
-for every component that the peak counts against. That has three limits:
+for every component that the peak counts against. That has four limits:
 - After a change of resolution, growth is unknown until an earlier week has a reading like the new ones.
 - A steady peak from something that the plant file doesn't list, such as mains hum, may still look
   like growth when the speed changes, and brings a quiet expected frequency onto it.
 - While a weak fault shares a peak with something stronger, it shows no growth until that peak passes
   the stronger one's median. The alert and danger levels apply whatever the growth.
+- In a reading with whole rpm, a close sideband's strength may be the mesh's. After a change to tenths,
+  such readings can hide that sideband's growth while they make up most of its weeks.
+
+A component above `normal` cites its worst peaks. If it had a peak that week that's stronger than all
+of those, its section ends with a full citation of its strongest, which changes no rank or row. Of equal
+peaks, that's the one in the first file by name, and then at the lowest frequency:
+
+    strongest: 15.000 mm/s at 27.500 Hz fits 1x outer race at 27.690
 
 ## Replaced parts
 A worn part's readings would hide the growth of the one that replaces it. So give any shaft, gear pair
@@ -111,7 +113,7 @@ A reading dated after that day is of the new part, and one dated on or before it
 goes by the date as written in the reading.
 - The new part's growth, at its sidebands too, is measured only against readings of the new part. They
   still have to be from earlier weeks, with similar load and resolution. If there are none, as in the
-  week of the change, growth is `unknown`.
+  week of the change, growth is `unknown`. An ambiguous peak is the exception, as below.
 - The old part's peaks still count in their own week, even the week of the change, and are compared as
   before. So that week's list may grade the component by a part that's gone.
 - The drive's other components keep their whole history.
@@ -257,3 +259,5 @@ component. Drawn readings from two drives are checked against a plain model, in 
 far as the printed rows. The tests use made-up spectra, and none from a real mill. On four cores, a
 year of hourly readings from three sensors (26,280 files, 2.4 GB) took 6 s and 65 MB.
 With 100 multiples, and the most sidebands that each pair allows, it took 10 s and 1.7 GB.
+Thirteen weeks from one sensor, read every two minutes (65,520 files of 1,600 lines), took 7 s and
+400 MB, with a steady load or with loads from 30 to 110%.
