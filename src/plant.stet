@@ -68,6 +68,15 @@ pub fn Drive.lowest_alert(self) -> Level {
 // Returns the day on which a tone's component was replaced, if a reading on `date` is of the new
 // part. Its history then has only the readings after that day.
 pub fn Drive.new_since(self, tone: Size, date: time.Date) -> time.Date? {
+  spec replaced = if @tones.get(tone) is some(own) {
+    @components[own.component].replaced
+  } else {
+    none
+  }
+
+  claim result is none or result == replaced
+  claim (result is not none) == (replaced is some(last) and last.day_number() < date.day_number())
+
   day = try @components[(try @tones.get(tone)).component].replaced
   if date > day { day } else { none }
 }

@@ -11,7 +11,11 @@ import ./units { Strength }
 // Monday to Sunday, by the dates that the readings were stamped with.
 pub data Week { monday: time.Date }
 
-pub fn Week.of(date: time.Date) -> Week { Week { monday: date.monday() } }
+pub fn Week.of(date: time.Date) -> Week {
+  claim result.has(date)
+
+  Week { monday: date.monday() }
+}
 
 pub fn Week.has(self, date: time.Date) -> Bool {
   spec days_in = date.day_number() - @monday.day_number()

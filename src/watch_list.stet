@@ -91,7 +91,9 @@ data Selection { worst: List<Finding>, left_out: Size, strongest: Finding? }
 
 fn Selection.of(standing: Standing) -> Selection {
   claim result.worst.first() == standing.worst
-  claim result.strongest == standing.strongest or any cited in result.worst {
+  claim every cited in result.worst[1..] { standing.others.has(cited) }
+  claim result.strongest is none or result.strongest == standing.strongest
+  claim result.strongest is not none or any cited in result.worst {
     cited.peak.line.strength >= standing.strongest.peak.line.strength
   }
 
