@@ -1,8 +1,7 @@
 # Notes
 
 ## Open questions
-- Should a reading in tenths of an rpm be compared with earlier ones in whole rpm? For now it is. Their
-  wider reach can put the mesh into a close sideband's baseline, and hide its growth for some weeks.
+None.
 
 ## Rules that must always hold
 1. Expected frequencies always scale with the speed recorded for that reading.

@@ -93,8 +93,8 @@ for every component that the peak counts against. That has four limits:
   like growth when the speed changes, and brings a quiet expected frequency onto it.
 - While a weak fault shares a peak with something stronger, it shows no growth until that peak passes
   the stronger one's median. The alert and danger levels apply whatever the growth.
-- In a reading with whole rpm, a close sideband's strength may be the mesh's. After a change to tenths,
-  such readings can hide that sideband's growth while they make up most of its weeks.
+- In a reading with whole rpm, a close sideband's strength may be the mesh's. Readings in tenths are
+  compared with those too, which can hide that sideband's growth while they make up most of its weeks.
 
 A component above `normal` cites its worst peaks. If it had a peak that week that's stronger than all
 of those, its section ends with a full citation of its strongest, which changes no rank or row. Of equal
