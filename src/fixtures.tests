@@ -32,12 +32,14 @@ pub fn with_replaced(component: Str, day: Str, plant_file: Str = plant_json) -> 
 }
 
 // A reading with evenly spaced lines up to `top_hz`, and a level floor under its peaks.
+// Its speed has a point unless a test asks otherwise, since whole rpm widens the reach, and a peak
+// that's one resolution away would no longer be at its edge.
 pub data Sample {
   sensor: Text = "A",
   date: Text = "2025-03-12",
   time: Text = "08:00:00-03:00",
   rpm: Int = 600,
-  is_whole_rpm: Bool = true,
+  is_whole_rpm: Bool = false,
   swing: Int = 0,
   load: F64 = 80.0,
   resolution: F64 = 0.5,

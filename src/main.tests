@@ -213,10 +213,11 @@ fn with_pinion(scene: fn()) {
   scenarios.run(main, autostart: false, files: [("plant.json", pinion_json)], scene)
 }
 
-// Writes a reading from a day in June 2025, with a line every 0.25 Hz.
+// Writes a reading from a day in June 2025, with a line every 0.25 Hz. It tries both kinds of
+// speed.
 fn write_pinion(day: Int, rpm: Int, from_hz: F64, strengths: [F64], load: Int = 80) {
   var file = "sensor,P\ntime,2025-06-{day}T08:00:00-04:00\n"
-  file.add("rpm,{rpm}\nrpm_min,{rpm}\nrpm_max,{rpm}\nload_percent,{load}\n")
+  file.add("rpm,{rpm}{each("", ".0")}\nrpm_min,{rpm}\nrpm_max,{rpm}\nload_percent,{load}\n")
   file.add("resolution_hz,0.25\nlines,{strengths.size}\nhz,mm_s\n")
   for at, strength in strengths { file.add("{from_hz + F64(at) / 4.0},{strength}\n") }
   write_file("in/06{day}.csv", file)

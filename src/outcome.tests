@@ -70,7 +70,7 @@ test "whole rpm misses no fit, and no strong line, of any true speed within half
 ) {
   site = plant.parse(fixtures.plant_with_gear(`"sidebands": 2`))
   peaks = List.filled_by(48, at => (2.5 * F64(at), 1.0 + F64(at % 7)))
-  file = Sample { rpm, swing: 1, peaks }.file()
+  file = Sample { rpm, is_whole_rpm: true, swing: 1, peaks }.file()
     .replace("rpm_min,{rpm}\nrpm_max,{rpm + 1}", "rpm_min,{rpm - 1}.5\nrpm_max,{rpm}.5")
   true_speed = (F64(rpm) + F64(error) / 100.0).to_fixed(2)
   :used(whole) = of_file(file, site, fixtures.now) else panic("the sample is usable")

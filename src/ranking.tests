@@ -144,16 +144,17 @@ test "how often each week was read changes no grade or score" (weeks: WatchedWee
 const orders = [0.84, 1.0, 1.26, 2.0, 3.0, 3.05, 6.1, 7.2, 9.15, 9.8]
 
 type Speed = Int where 100 <= it <= 700
-type Speeds = List<Speed> where 1 <= it.size <= 4
+data RecordedSpeed { rpm: Speed, is_whole: Bool }
+type Speeds = List<RecordedSpeed> where 1 <= it.size <= 4
 data SteadyTone { order_at: Int where 0 <= it < 10, tenths: Int where 1 <= it <= 40 }
 type SteadyTones = List<SteadyTone> where 1 <= it.size <= 6
 
 // Each tone shows on its nearest line, and of two on one line, the stronger does.
-fn steady_sample(tones: [SteadyTone], day: Int, rpm: Speed) -> Sample {
+fn steady_sample(tones: [SteadyTone], day: Int, rpm: Speed, is_whole_rpm: Bool = false) -> Sample {
   peaks = tones
     .sorted_by(tone => -tone.tenths)
     .map(tone => ((orders[tone.order_at] * F64(rpm) / 30.0).round() / 2.0, F64(tone.tenths) / 10.0))
-  Sample { date: "2025-03-{day.zero_pad(2)}", rpm, peaks }
+  Sample { date: "2025-03-{day.zero_pad(2)}", rpm, is_whole_rpm, peaks }
 }
 
 test "a machine that never changes shows no growth at any speeds" (
@@ -162,8 +163,13 @@ test "a machine that never changes shows no growth at any speeds" (
   this_week: Speeds,
 ) {
   var samples = List<Sample>()
-  for at, rpm in last_week { samples.push(steady_sample(tones, 3 + at, rpm)) }
-  for at, rpm in this_week { samples.push(steady_sample(tones, 10 + at, rpm)) }
+  for at, speed in last_week {
+    samples.push(steady_sample(tones, 3 + at, speed.rpm, speed.is_whole))
+  }
+
+  for at, speed in this_week {
+    samples.push(steady_sample(tones, 10 + at, speed.rpm, speed.is_whole))
+  }
 
   standings = rank(surveyed(samples), plant.parse(plant_json), week)
   expect not standings.is_empty()
@@ -193,6 +199,7 @@ test "a gear that never changes is normal at any true speeds that round to its w
     Sample {
       date: march(10 - at),
       rpm,
+      is_whole_rpm: true,
       resolution: 1.0 / F64(lines_per_hz),
       lines_per_hz,
       top_hz: rpm,

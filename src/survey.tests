@@ -3,7 +3,7 @@ import ./plant
 
 test "a second copy of a reading is rejected, however its time or speed is written" {
   entries =
-    surveyed([Sample {}, Sample { time: "11:00:00Z" }, Sample {}, Sample { is_whole_rpm: false }])
+    surveyed([Sample {}, Sample { time: "11:00:00Z" }, Sample {}, Sample { is_whole_rpm: true }])
   expect entries[0].outcome is :used(_)
   expect entries[each(1, 2, 3)].outcome == :unreadable("it repeats 0.csv")
 }
