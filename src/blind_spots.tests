@@ -11,8 +11,8 @@ fn missed(samples: [Sample]) -> List<Source> {
 
 test "a source is measured if any of the week's spectra covers it" {
   expect missed([Sample {}]) == []
-  expect missed([Sample { top_hz: 80 }]) == [:inner_race]
-  expect missed([Sample { top_hz: 80 }, Sample { sensor: "B" }]) == []
+  expect missed([Sample { top_hz: 80.0 }]) == [:inner_race]
+  expect missed([Sample { top_hz: 80.0 }, Sample { sensor: "B" }]) == []
   expect missed([Sample { rpm: 900 }]) == [:inner_race]
 }
 

@@ -2,6 +2,7 @@ import time
 import ./outcome
 import ./plant
 import ./survey { Entry }
+import ./units { PerMinute }
 
 // A small plant for the tests. At 600 rpm, the motor turns at 10 Hz and the mill at 1.25 Hz, the
 // gears mesh at 230 Hz, and the bearing's faults are at 72, 98, 30.5 and 4.2 Hz.
@@ -31,31 +32,38 @@ pub fn with_replaced(component: Str, day: Str, plant_file: Str = plant_json) -> 
   "{before}{name}, \"replaced\": \"{day}\"{after}"
 }
 
-// A reading with evenly spaced lines up to `top_hz`, and a level floor under its peaks.
+// A reading with evenly spaced lines from `from_hz` to `top_hz`, and a level floor under its peaks.
 // Its speed has a point unless a test asks otherwise, since whole rpm widens the reach, and a peak
 // that's one resolution away would no longer be at its edge.
 pub data Sample {
   sensor: Text = "A",
   date: Text = "2025-03-12",
   time: Text = "08:00:00-03:00",
-  rpm: Int = 600,
+  rpm: PerMinute = 600,
   is_whole_rpm: Bool = false,
-  swing: Int = 0,
+  swing: PerMinute = 0,
   load: F64 = 80.0,
   resolution: F64 = 0.5,
-  lines_per_hz: Int = 2,
-  top_hz: Int = 120,
+  spacing: F64? = none,  // of the lines, if they aren't one resolution apart
+  from_hz: F64 = 0.5,
+  top_hz: F64 = 120.0,
   floor: F64 = 0.01,
-  peaks: List<(F64, F64)> = [(10.0, 1.0)],
+  peaks: Peaks = [(10.0, 1.0)],
 }
 
+// The frequency and strength of each line that isn't at the floor.
+pub type Peaks = List<(F64, F64)>
+
 pub fn Sample.file(self) -> Text {
+  (low, high) =
+    (@rpm.text().without_trailing_zeros(), (@rpm + @swing).text().without_trailing_zeros())
+  spacing = @spacing else @resolution
+  lines = ((@top_hz - @from_hz) / spacing + 1.0).round().to_int() else panic("the band is finite")
   var file = "sensor,{@sensor}\ntime,{@date}T{@time}\n"
-  file.add("rpm,{@rpm}{if @is_whole_rpm { "" } else { ".0" }}\n")
-  file.add("rpm_min,{@rpm}\nrpm_max,{@rpm + @swing}\nload_percent,{@load}\n")
-  file.add("resolution_hz,{@resolution}\nlines,{@lines_per_hz * @top_hz}\nhz,mm_s\n")
-  for line in 1..=@lines_per_hz * @top_hz {
-    hz = F64(line) / F64(@lines_per_hz)
+  file.add("rpm,{if @is_whole_rpm { low } else { @rpm.text() }}\nrpm_min,{low}\nrpm_max,{high}\n")
+  file.add("load_percent,{@load}\nresolution_hz,{@resolution}\nlines,{lines}\nhz,mm_s\n")
+  for line in 0..lines {
+    hz = @from_hz + F64(line) * spacing
     file.add("{hz},{@peaks.first_where(peak => peak.0 == hz)?.1 else @floor}\n")
   }
 

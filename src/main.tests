@@ -1,11 +1,19 @@
 // These tests run the real main on a simulated machine.
 import server/scenarios { CommandResult, run_command, write_file }
-import ./fixtures { Sample, plant_json, with_replaced }
+import ./fixtures { Peaks, Sample, plant_json, with_replaced }
 import ./model
 import ./units { Rpm }
 
 fn with_mill(scene: fn()) {
   scenarios.run(main, autostart: false, files: [("plant.json", plant_json)], scene)
+}
+
+// The file is named for its sensor, month and day, as in in/p0625.csv.
+fn write_reading(sample: Sample) {
+  write_file(
+    "in/{sample.sensor.lower_ascii()}{sample.date[5..].replace("-", "")}.csv",
+    sample.file(),
+  )
 }
 
 fn write_one_of_each() {
@@ -213,27 +221,31 @@ fn with_pinion(scene: fn()) {
   scenarios.run(main, autostart: false, files: [("plant.json", pinion_json)], scene)
 }
 
-// Writes a reading from a day in June 2025, with a line every 0.25 Hz. It tries both kinds of
-// speed.
-fn write_pinion(day: Int, rpm: Int, from_hz: F64, strengths: [F64], load: Int = 80) {
-  var file = "sensor,P\ntime,2025-06-{day}T08:00:00-04:00\n"
-  file.add("rpm,{rpm}{each("", ".0")}\nrpm_min,{rpm}\nrpm_max,{rpm}\nload_percent,{load}\n")
-  file.add("resolution_hz,0.25\nlines,{strengths.size}\nhz,mm_s\n")
-  for at, strength in strengths { file.add("{from_hz + F64(at) / 4.0},{strength}\n") }
-  write_file("in/06{day}.csv", file)
+// It has a line every 0.25 Hz, and the test is run with both kinds of speed.
+fn slow_band(day: Int, rpm: Rpm, from_hz: F64, strengths: [F64], load: F64 = 80.0) -> Sample {
+  lines = List.filled_by(strengths.size, at => (from_hz + F64(at) / 4.0, strengths[at]))
+  Sample {
+    ..narrow_band(day, lines),
+    rpm,
+    is_whole_rpm: each(false, true),
+    load,
+    resolution: 0.25,
+    from_hz,
+    top_hz: lines[lines.size - 1].0,
+  }
 }
 
 test "a peak that never changed isn't growing for any component that it fits" with scenarios {
   with_pinion(() => {
-    write_pinion(18, 180, 2.0, [0.02, 0.02, 0.02, 0.45, 0.9, 0.45, 0.02])
-    write_pinion(25, 172, 2.0, [0.02, 0.02, 0.45, 0.9, 0.45, 0.02, 0.02])
+    write_reading(slow_band(18, 180, 2.0, [0.02, 0.02, 0.02, 0.45, 0.9, 0.45, 0.02]))
+    write_reading(slow_band(25, 172, 2.0, [0.02, 0.02, 0.45, 0.9, 0.45, 0.02, 0.02]))
     expect run_command("list plant.json in") == CommandResult {
       stdout: """
         Watch list for the week of Monday 2025-06-23
 
         Rank  Grade   Score  Component                             Hz   mm/s  Growth  Reading
-           1  normal   0.90  SAG 1, pinion bearing (ambiguous)  2.750  0.900     +0%  0625.csv
-           2  normal   0.20  SAG 1, pinion shaft (ambiguous)    2.750  0.900     +0%  0625.csv
+           1  normal   0.90  SAG 1, pinion bearing (ambiguous)  2.750  0.900     +0%  p0625.csv
+           2  normal   0.20  SAG 1, pinion shaft (ambiguous)    2.750  0.900     +0%  p0625.csv
 
         Not measured this week
           SAG 1, pinion bearing: outer race, inner race, cage
@@ -249,25 +261,25 @@ test "a peak that never changed isn't growing for any component that it fits" wi
 
 test "an ambiguous peak that grew shows the same growth for both components" with scenarios {
   with_pinion(() => {
-    write_pinion(18, 180, 2.0, [0.02, 0.02, 0.02, 0.3, 0.6, 0.3, 0.02])
-    write_pinion(25, 172, 2.0, [0.02, 0.02, 0.45, 0.9, 0.45, 0.02, 0.02])
+    write_reading(slow_band(18, 180, 2.0, [0.02, 0.02, 0.02, 0.3, 0.6, 0.3, 0.02]))
+    write_reading(slow_band(25, 172, 2.0, [0.02, 0.02, 0.45, 0.9, 0.45, 0.02, 0.02]))
     expect run_command("list plant.json in") == CommandResult {
       stdout: """
         Watch list for the week of Monday 2025-06-23
 
         Rank  Grade    Score  Component                             Hz   mm/s  Growth  Reading
-           1  growing   1.35  SAG 1, pinion bearing (ambiguous)  2.750  0.900    +50%  0625.csv
-           2  growing   0.30  SAG 1, pinion shaft (ambiguous)    2.750  0.900    +50%  0625.csv
+           1  growing   1.35  SAG 1, pinion bearing (ambiguous)  2.750  0.900    +50%  p0625.csv
+           2  growing   0.30  SAG 1, pinion shaft (ambiguous)    2.750  0.900    +50%  p0625.csv
 
         1. SAG 1, pinion bearing: growing (alert at 1 mm/s, danger at 2.8)
           0.900 mm/s at 2.750 Hz fits 2x cage at 2.505
-            in 0625.csv (P, 2025-06-25, 172 rpm, 80% load)
+            in p0625.csv (P, 2025-06-25, 172 rpm, 80% load)
             +50% from 0.600 mm/s, the median of 1 earlier reading under similar load
             ambiguous: it also fits pinion shaft
 
         2. SAG 1, pinion shaft: growing (alert at 4.5 mm/s, danger at 7.1)
           0.900 mm/s at 2.750 Hz fits 1x rotation at 2.867
-            in 0625.csv (P, 2025-06-25, 172 rpm, 80% load)
+            in p0625.csv (P, 2025-06-25, 172 rpm, 80% load)
             +50% from 0.600 mm/s, the median of 1 earlier reading under similar load
             ambiguous: it also fits pinion bearing
 
@@ -286,14 +298,14 @@ test "an ambiguous peak that grew shows the same growth for both components" wit
 test "a peak that fits two frequencies of one component takes the higher median" with scenarios {
   with_pinion(() => {
     write_file("plant.json", pinion_json.replace(`"cage": 0.437`, `"roller": 4.2`))
-    write_pinion(18, 180, 24.25, [0.02, 0.02, 0.8, 0.02, 0.02, 0.02, 0.02, 0.02])
-    write_pinion(25, 172, 23.25, [0.02, 0.02, 0.02, 0.8, 0.02, 0.02, 0.02])
+    write_reading(slow_band(18, 180, 24.25, [0.02, 0.02, 0.8, 0.02, 0.02, 0.02, 0.02, 0.02]))
+    write_reading(slow_band(25, 172, 23.25, [0.02, 0.02, 0.02, 0.8, 0.02, 0.02, 0.02]))
     expect run_command("list plant.json in") == CommandResult {
       stdout: """
         Watch list for the week of Monday 2025-06-23
 
         Rank  Grade   Score  Component                  Hz   mm/s  Growth  Reading
-           1  normal   0.80  SAG 1, pinion bearing  24.000  0.800     +0%  0625.csv
+           1  normal   0.80  SAG 1, pinion bearing  24.000  0.800     +0%  p0625.csv
 
         Not measured this week
           SAG 1, pinion shaft: rotation
@@ -311,28 +323,28 @@ test "a peak that fits two frequencies of one component takes the higher median"
 test "the baseline is the highest median, and not the median of each reading's highest"
     with scenarios {
   with_pinion(() => {
-    write_pinion(16, 180, 2.0, [0.02, 0.02, 0.9, 0.02, 0.2, 0.02, 0.02])
-    write_pinion(17, 180, 2.0, [0.02, 0.02, 0.2, 0.02, 0.9, 0.02, 0.02])
-    write_pinion(18, 180, 2.0, [0.02, 0.02, 0.3, 0.02, 0.5, 0.02, 0.02])
-    write_pinion(19, 180, 2.0, [0.02, 0.02, 0.02, 0.02, 0.2, 0.02, 0.02], load: 60)
-    write_pinion(25, 172, 2.0, [0.02, 0.02, 0.45, 0.9, 0.45, 0.02, 0.02])
+    write_reading(slow_band(16, 180, 2.0, [0.02, 0.02, 0.9, 0.02, 0.2, 0.02, 0.02]))
+    write_reading(slow_band(17, 180, 2.0, [0.02, 0.02, 0.2, 0.02, 0.9, 0.02, 0.02]))
+    write_reading(slow_band(18, 180, 2.0, [0.02, 0.02, 0.3, 0.02, 0.5, 0.02, 0.02]))
+    write_reading(slow_band(19, 180, 2.0, [0.02, 0.02, 0.02, 0.02, 0.2, 0.02, 0.02], load: 60.0))
+    write_reading(slow_band(25, 172, 2.0, [0.02, 0.02, 0.45, 0.9, 0.45, 0.02, 0.02]))
     expect run_command("list plant.json in") == CommandResult {
       stdout: """
         Watch list for the week of Monday 2025-06-23
 
         Rank  Grade    Score  Component                             Hz   mm/s  Growth  Reading
-           1  growing   1.62  SAG 1, pinion bearing (ambiguous)  2.750  0.900    +80%  0625.csv
-           2  growing   0.36  SAG 1, pinion shaft (ambiguous)    2.750  0.900    +80%  0625.csv
+           1  growing   1.62  SAG 1, pinion bearing (ambiguous)  2.750  0.900    +80%  p0625.csv
+           2  growing   0.36  SAG 1, pinion shaft (ambiguous)    2.750  0.900    +80%  p0625.csv
 
         1. SAG 1, pinion bearing: growing (alert at 1 mm/s, danger at 2.8)
           0.900 mm/s at 2.750 Hz fits 2x cage at 2.505
-            in 0625.csv (P, 2025-06-25, 172 rpm, 80% load)
+            in p0625.csv (P, 2025-06-25, 172 rpm, 80% load)
             +80% from 0.500 mm/s, the median of 3 earlier readings under similar load
             ambiguous: it also fits pinion shaft
 
         2. SAG 1, pinion shaft: growing (alert at 4.5 mm/s, danger at 7.1)
           0.900 mm/s at 2.750 Hz fits 1x rotation at 2.867
-            in 0625.csv (P, 2025-06-25, 172 rpm, 80% load)
+            in p0625.csv (P, 2025-06-25, 172 rpm, 80% load)
             +80% from 0.500 mm/s, the median of 3 earlier readings under similar load
             ambiguous: it also fits pinion bearing
 
@@ -350,25 +362,25 @@ test "the baseline is the highest median, and not the median of each reading's h
 
 test "a frequency that no comparable reading covered is left out of the baseline" with scenarios {
   with_pinion(() => {
-    write_pinion(18, 180, 2.5, [0.02, 0.3, 0.6, 0.3, 0.02])
-    write_pinion(25, 172, 2.0, [0.02, 0.02, 0.45, 0.9, 0.45, 0.02, 0.02])
+    write_reading(slow_band(18, 180, 2.5, [0.02, 0.3, 0.6, 0.3, 0.02]))
+    write_reading(slow_band(25, 172, 2.0, [0.02, 0.02, 0.45, 0.9, 0.45, 0.02, 0.02]))
     expect run_command("list plant.json in") == CommandResult {
       stdout: """
         Watch list for the week of Monday 2025-06-23
 
         Rank  Grade    Score  Component                             Hz   mm/s  Growth  Reading
-           1  growing   1.35  SAG 1, pinion bearing (ambiguous)  2.750  0.900    +50%  0625.csv
-           2  growing   0.30  SAG 1, pinion shaft (ambiguous)    2.750  0.900    +50%  0625.csv
+           1  growing   1.35  SAG 1, pinion bearing (ambiguous)  2.750  0.900    +50%  p0625.csv
+           2  growing   0.30  SAG 1, pinion shaft (ambiguous)    2.750  0.900    +50%  p0625.csv
 
         1. SAG 1, pinion bearing: growing (alert at 1 mm/s, danger at 2.8)
           0.900 mm/s at 2.750 Hz fits 2x cage at 2.505
-            in 0625.csv (P, 2025-06-25, 172 rpm, 80% load)
+            in p0625.csv (P, 2025-06-25, 172 rpm, 80% load)
             +50% from 0.600 mm/s, the median of 1 earlier reading under similar load
             ambiguous: it also fits pinion shaft
 
         2. SAG 1, pinion shaft: growing (alert at 4.5 mm/s, danger at 7.1)
           0.900 mm/s at 2.750 Hz fits 1x rotation at 2.867
-            in 0625.csv (P, 2025-06-25, 172 rpm, 80% load)
+            in p0625.csv (P, 2025-06-25, 172 rpm, 80% load)
             +50% from 0.600 mm/s, the median of 1 earlier reading under similar load
             ambiguous: it also fits pinion bearing
 
@@ -386,20 +398,20 @@ test "a frequency that no comparable reading covered is left out of the baseline
 
 test "of equal medians, the one from more readings is cited" with scenarios {
   with_pinion(() => {
-    write_pinion(17, 180, 2.5, [0.02, 1.5, 3.0, 1.5, 0.02])
-    write_pinion(18, 172, 2.0, [0.02, 0.02, 1.5, 3.0, 1.5, 0.02, 0.02])
-    write_pinion(25, 172, 2.0, [0.02, 0.02, 1.5, 3.0, 1.5, 0.02, 0.02])
+    write_reading(slow_band(17, 180, 2.5, [0.02, 1.5, 3.0, 1.5, 0.02]))
+    write_reading(slow_band(18, 172, 2.0, [0.02, 0.02, 1.5, 3.0, 1.5, 0.02, 0.02]))
+    write_reading(slow_band(25, 172, 2.0, [0.02, 0.02, 1.5, 3.0, 1.5, 0.02, 0.02]))
     expect run_command("list plant.json in") == CommandResult {
       stdout: """
         Watch list for the week of Monday 2025-06-23
 
         Rank  Grade   Score  Component                             Hz   mm/s  Growth  Reading
-           1  danger   3.00  SAG 1, pinion bearing (ambiguous)  2.750  3.000     +0%  0625.csv
-           2  normal   0.66  SAG 1, pinion shaft (ambiguous)    2.750  3.000     +0%  0625.csv
+           1  danger   3.00  SAG 1, pinion bearing (ambiguous)  2.750  3.000     +0%  p0625.csv
+           2  normal   0.66  SAG 1, pinion shaft (ambiguous)    2.750  3.000     +0%  p0625.csv
 
         1. SAG 1, pinion bearing: danger (alert at 1 mm/s, danger at 2.8)
           3.000 mm/s at 2.750 Hz fits 2x cage at 2.505
-            in 0625.csv (P, 2025-06-25, 172 rpm, 80% load)
+            in p0625.csv (P, 2025-06-25, 172 rpm, 80% load)
             +0% from 3.000 mm/s, the median of 2 earlier readings under similar load
             ambiguous: it also fits pinion shaft
 
@@ -417,19 +429,19 @@ test "of equal medians, the one from more readings is cited" with scenarios {
 
 test "a strong peak doesn't hide the growth of a separate one beside it" with scenarios {
   with_pinion(() => {
-    write_pinion(18, 180, 2.0, [0.02, 0.02, 0.2, 0.02, 0.9, 0.02, 0.02])
-    write_pinion(25, 180, 2.0, [0.02, 0.02, 0.6, 0.02, 0.9, 0.02, 0.02])
+    write_reading(slow_band(18, 180, 2.0, [0.02, 0.02, 0.2, 0.02, 0.9, 0.02, 0.02]))
+    write_reading(slow_band(25, 180, 2.0, [0.02, 0.02, 0.6, 0.02, 0.9, 0.02, 0.02]))
     expect run_command("list plant.json in") == CommandResult {
       stdout: """
         Watch list for the week of Monday 2025-06-23
 
         Rank  Grade    Score  Component                 Hz   mm/s  Growth  Reading
-           1  growing   1.80  SAG 1, pinion bearing  2.500  0.600   +200%  0625.csv
-           2  normal    0.20  SAG 1, pinion shaft    3.000  0.900     +0%  0625.csv
+           1  growing   1.80  SAG 1, pinion bearing  2.500  0.600   +200%  p0625.csv
+           2  normal    0.20  SAG 1, pinion shaft    3.000  0.900     +0%  p0625.csv
 
         1. SAG 1, pinion bearing: growing (alert at 1 mm/s, danger at 2.8)
           0.600 mm/s at 2.500 Hz fits 2x cage at 2.622
-            in 0625.csv (P, 2025-06-25, 180 rpm, 80% load)
+            in p0625.csv (P, 2025-06-25, 180 rpm, 80% load)
             +200% from 0.200 mm/s, the median of 1 earlier reading under similar load
 
         Not measured this week
@@ -507,40 +519,22 @@ fn with_sensors(sensors: [Text], scene: fn()) {
   scenarios.run(main, autostart: false, files: [("plant.json", sensors_json(sensors))], scene)
 }
 
-// A narrow reading from a day in 2025. `raised` has the lines that are above its floor.
-data Band {
-  sensor: Text = "P",
-  month: Int = 6,
-  day: Int,
-  hour: Int = 8,
-  rpm: Rpm = 600,
-  is_whole_rpm: Bool = false,
-  load: Int = 80,
-  from_hz: F64 = 9.0,
-  resolution: F64 = 0.5,
-  lines: Int = 13,
-  floor: F64 = 0.02,
-  raised: List<(F64, F64)> = [],
-}
-
-fn Band.write(self) {
-  (month, day) = (@month.zero_pad(2), @day.zero_pad(2))
-  rpm = if @is_whole_rpm { @rpm.text().without_trailing_zeros() } else { @rpm.text() }
-  var file = "sensor,{@sensor}\ntime,2025-{month}-{day}T{@hour.zero_pad(2)}:00:00-04:00\n"
-  file.add("rpm,{rpm}\nrpm_min,{@rpm}\nrpm_max,{@rpm}\nload_percent,{@load}\n")
-  file.add("resolution_hz,{@resolution}\nlines,{@lines}\nhz,mm_s\n")
-  for at in 0..@lines {
-    hz = @from_hz + F64(at) * @resolution
-    file.add("{hz},{@raised.first_where(line => line.0 == hz)?.1 else @floor}\n")
+// A reading from a day in June 2025, which covers the shaft and both races.
+fn narrow_band(day: Int, peaks: Peaks) -> Sample {
+  Sample {
+    sensor: "P",
+    date: "2025-06-{day.zero_pad(2)}",
+    from_hz: 9.0,
+    top_hz: 15.0,
+    floor: 0.02,
+    peaks,
   }
-
-  write_file("in/{@sensor.lower_ascii()}{month}{day}.csv", file)
 }
 
 test "one sensor doesn't vouch for a drive whose other sensor is silent" with scenarios {
   with_sensors(["P", "G"], () => {
-    Band { day: 18, raised: [(12.0, 4.0)] }.write()
-    Band { sensor: "G", day: 25, raised: [(10.0, 0.9)] }.write()
+    write_reading(narrow_band(18, [(12.0, 4.0)]))
+    write_reading(Sample { ..narrow_band(25, [(10.0, 0.9)]), sensor: "G" })
     expect run_command("list plant.json in") == CommandResult {
       stdout: """
         Watch list for the week of Monday 2025-06-23
@@ -566,7 +560,7 @@ test "one sensor doesn't vouch for a drive whose other sensor is silent" with sc
 
 test "silent sensors are named in the plant file's order" with scenarios {
   with_sensors(["Q", "P", "G"], () => {
-    Band { day: 25, raised: [(12.0, 4.0)] }.write()
+    write_reading(narrow_band(25, [(12.0, 4.0)]))
     listed = run_command("list plant.json in").stdout
     expect listed.contains("1  danger   4.00  SAG 1, pinion bearing")
     expect listed.contains("\n  SAG 1, pinion bearing: no used reading from Q, G\n")
@@ -575,9 +569,9 @@ test "silent sensors are named in the plant file's order" with scenarios {
 
 test "a cut cable's noise doesn't vouch for a bearing" with scenarios {
   with_sensors(["P", "G"], () => {
-    Band { day: 18, raised: [(12.0, 4.0)] }.write()
-    Band { day: 25, floor: 0.001, raised: [(10.5, 0.002), (12.5, 0.0099)] }.write()
-    Band { sensor: "G", day: 25, raised: [(10.5, 0.03)] }.write()
+    write_reading(narrow_band(18, [(12.0, 4.0)]))
+    write_reading(Sample { ..narrow_band(25, [(10.5, 0.002), (12.5, 0.0099)]), floor: 0.001 })
+    write_reading(Sample { ..narrow_band(25, [(10.5, 0.03)]), sensor: "G" })
     expect run_command("list plant.json in") == CommandResult {
       stdout: """
         Watch list for the week of Monday 2025-06-23
@@ -603,7 +597,7 @@ test "a cut cable's noise doesn't vouch for a bearing" with scenarios {
 
 test "peaks says that a spectrum of faint noise is unreadable" with scenarios {
   with_sensors(["P"], () => {
-    Band { day: 25, floor: 0.001, raised: [(10.5, 0.002), (12.5, 0.0099)] }.write()
+    write_reading(Sample { ..narrow_band(25, [(10.5, 0.002), (12.5, 0.0099)]), floor: 0.001 })
     expect run_command("peaks plant.json in/p0625.csv") == CommandResult {
       stdout: "unreadable: the spectrum has no crest of 0.01 mm/s or more, "
         + "though the drive was running\n",
@@ -617,10 +611,10 @@ test "a running drive's reading needs a peak, or else a crest of min_crest" with
       "plant.json",
       sensors_json(["P"]).replace(`"multiples"`, `"min_crest": 0.3, "multiples"`),
     )
-    Band { day: 23, floor: 0.1, raised: [(13.0, 0.3)] }.write()
-    Band { day: 24, floor: 0.1, raised: [(13.0, 0.299)] }.write()
-    Band { day: 25, raised: [(10.0, 0.2)] }.write()
-    Band { day: 26, rpm: 0, floor: 0.001 }.write()
+    write_reading(Sample { ..narrow_band(23, [(13.0, 0.3)]), floor: 0.1 })
+    write_reading(Sample { ..narrow_band(24, [(13.0, 0.299)]), floor: 0.1 })
+    write_reading(narrow_band(25, [(10.0, 0.2)]))
+    write_reading(Sample { ..narrow_band(26, []), rpm: 0, floor: 0.001 })
     expect run_command("list plant.json in") == CommandResult {
       stdout: """
         Watch list for the week of Monday 2025-06-23
@@ -643,7 +637,7 @@ test "a running drive's reading needs a peak, or else a crest of min_crest" with
 
 test "a strong line on the side of a stronger crest is named" with scenarios {
   with_sensors(["P"], () => {
-    Band { day: 25, raised: [(12.0, 3.0), (12.5, 3.2), (13.0, 3.4)] }.write()
+    write_reading(narrow_band(25, [(12.0, 3.0), (12.5, 3.2), (13.0, 3.4)]))
     expect run_command("list plant.json in") == CommandResult {
       stdout: """
         Watch list for the week of Monday 2025-06-23
@@ -672,9 +666,9 @@ test "a strong line on the side of a stronger crest is named" with scenarios {
 test "a line at half the alert level on a risen floor is named, beside a weaker peak's rank"
     with scenarios {
   with_sensors(["P"], () => {
-    Band { day: 24, raised: [(12.0, 0.4)] }.write()
-    Band { day: 25, floor: 0.2, raised: [(12.0, 0.5), (14.0, 0.5)] }.write()
-    Band { day: 26, floor: 0.2, raised: [(9.0, 2.3), (9.5, 2.249), (12.0, 0.5)] }.write()
+    write_reading(narrow_band(24, [(12.0, 0.4)]))
+    write_reading(Sample { ..narrow_band(25, [(12.0, 0.5), (14.0, 0.5)]), floor: 0.2 })
+    write_reading(Sample { ..narrow_band(26, [(9.0, 2.3), (9.5, 2.249), (12.0, 0.5)]), floor: 0.2 })
     expect run_command("list plant.json in") == CommandResult {
       stdout: """
         Watch list for the week of Monday 2025-06-23
@@ -699,10 +693,10 @@ test "a line at half the alert level on a risen floor is named, beside a weaker 
 
 test "coarser readings in the history don't hide a bearing's growth" with scenarios {
   with_sensors(["P"], () => {
-    Band { day: 16, resolution: 1.0, lines: 7, raised: [(12.0, 0.2), (13.0, 2.0)] }.write()
-    Band { day: 17, resolution: 1.0, lines: 7, raised: [(12.0, 0.2), (13.0, 2.0)] }.write()
-    Band { day: 18, resolution: 0.625, lines: 10, raised: [(12.125, 0.2)] }.write()
-    Band { day: 25, raised: [(12.0, 0.8), (13.0, 2.0)] }.write()
+    write_reading(Sample { ..narrow_band(16, [(12.0, 0.2), (13.0, 2.0)]), resolution: 1.0 })
+    write_reading(Sample { ..narrow_band(17, [(12.0, 0.2), (13.0, 2.0)]), resolution: 1.0 })
+    write_reading(Sample { ..narrow_band(18, [(12.125, 0.2)]), resolution: 0.625, top_hz: 14.625 })
+    write_reading(narrow_band(25, [(12.0, 0.8), (13.0, 2.0)]))
     expect run_command("list plant.json in") == CommandResult {
       stdout: """
         Watch list for the week of Monday 2025-06-23
@@ -733,14 +727,18 @@ test "coarser readings in the history don't hide a bearing's growth" with scenar
 
 test "a coarser reading this week doesn't make a steady machine look growing" with scenarios {
   with_sensors(["Q", "P", "G"], () => {
-    Band { day: 18, from_hz: 11.0, lines: 11, raised: [(12.0, 0.2), (13.0, 0.9)] }.write()
-    Band {
-      day: 25,
+    write_reading(Sample {
+      ..narrow_band(18, [(12.0, 0.2), (13.0, 0.9)]),
       from_hz: 11.0,
+      top_hz: 16.0,
+    })
+
+    write_reading(Sample {
+      ..narrow_band(25, [(12.0, 0.2), (13.0, 0.9)]),
       resolution: 1.0,
-      lines: 6,
-      raised: [(12.0, 0.2), (13.0, 0.9)],
-    }.write()
+      from_hz: 11.0,
+      top_hz: 16.0,
+    })
 
     expect run_command("list plant.json in") == CommandResult {
       stdout: """
@@ -802,8 +800,8 @@ fn with_gears(geared: Geared, scene: fn()) {
 
 test "peaks names each sideband that a peak fits, as the pair's" with scenarios {
   with_gears(Geared { multiples: 2, mill_teeth: 16, has_bearing: true }, () => {
-    raised = [(22.5, 1.2), (25.0, 1.8), (26.5, 0.4), (28.0, 0.9), (35.0, 0.2), (45.0, 0.3)]
-    Band { day: 25, rpm: 150, from_hz: 19.0, lines: 55, raised }.write()
+    peaks = [(22.5, 1.2), (25.0, 1.8), (26.5, 0.4), (28.0, 0.9), (35.0, 0.2), (45.0, 0.3)]
+    write_reading(Sample { ..mesh_band(25, peaks), rpm: 150, from_hz: 19.0, top_hz: 46.0 })
     expect run_command("peaks plant.json in/p0625.csv") == CommandResult {
       stdout: """
         used: P, 2025-06-25, 150 rpm, 80% load
@@ -823,7 +821,7 @@ test "peaks names each sideband that a peak fits, as the pair's" with scenarios 
 
 test "too many sidebands for a wheel make a bad plant file" with scenarios {
   with_gears(Geared { gear_fields: `"sidebands": 5` }, () => {
-    Band { day: 25, rpm: 120, from_hz: 19.0, lines: 5, raised: [(20.0, 1.8)] }.write()
+    write_reading(Sample { ..mesh_band(25, [(20.0, 1.8)]), from_hz: 19.0, top_hz: 21.0 })
     refused = run_command("list plant.json in")
     expect refused.exit_code == 2 and refused.stdout == "" and refused.stderr.contains("sidebands")
   })
@@ -832,21 +830,17 @@ test "too many sidebands for a wheel make a bad plant file" with scenarios {
 test "grown sidebands beside a steady mesh put the pair in danger, and name the wheel"
     with scenarios {
   with_gears(Geared {}, () => {
-    Band {
-      day: 18,
+    write_reading(Sample {
+      ..mesh_band(18, [(22.5, 0.5), (25.0, 1.8), (27.5, 0.4)]),
       rpm: 150,
       from_hz: 19.0,
-      lines: 25,
-      raised: [(22.5, 0.5), (25.0, 1.8), (27.5, 0.4)],
-    }.write()
+      top_hz: 31.0,
+    })
 
-    Band {
-      day: 25,
-      rpm: 120,
+    write_reading(Sample {
+      ..mesh_band(25, [(14.0, 0.3), (16.0, 0.6), (18.0, 2.5), (20.0, 1.8), (22.0, 2.8)]),
       from_hz: 13.0,
-      lines: 29,
-      raised: [(14.0, 0.3), (16.0, 0.6), (18.0, 2.5), (20.0, 1.8), (22.0, 2.8)],
-    }.write()
+    })
 
     expect run_command("list plant.json in") == CommandResult {
       stdout: """
@@ -892,29 +886,26 @@ test "grown sidebands beside a steady mesh put the pair in danger, and name the 
 
 test "a reading that's just too slow to resolve a wheel gives it no family" with scenarios {
   with_gears(Geared {}, () => {
-    Band {
-      day: 18,
+    write_reading(Sample {
+      ..mesh_band(18, [(13.5, 1.2), (15.0, 1.8)]),
       rpm: 89.9,
       from_hz: 11.0,
-      lines: 17,
-      raised: [(13.5, 1.2), (15.0, 1.8)],
-    }.write()
+      top_hz: 19.0,
+    })
 
-    Band {
-      day: 24,
+    write_reading(Sample {
+      ..mesh_band(24, [(12.0, 2.7), (15.0, 1.7), (16.5, 0.5)]),
       rpm: 89.9,
       from_hz: 11.0,
-      lines: 17,
-      raised: [(12.0, 2.7), (15.0, 1.7), (16.5, 0.5)],
-    }.write()
+      top_hz: 19.0,
+    })
 
-    Band {
-      day: 25,
+    write_reading(Sample {
+      ..mesh_band(25, [(13.5, 1.2), (15.0, 1.8), (16.5, 0.7)]),
       rpm: 90,
       from_hz: 11.0,
-      lines: 17,
-      raised: [(13.5, 1.2), (15.0, 1.8), (16.5, 0.7)],
-    }.write()
+      top_hz: 19.0,
+    })
 
     expect run_command("list plant.json in") == CommandResult {
       stdout: """
@@ -958,21 +949,15 @@ test "a sideband that a bearing shares goes by each one's limits, and counts as 
     with scenarios {
   gear_fields = `"sidebands": 2, "sideband_limits": {"alert": 2, "danger": 4}`
   with_gears(Geared { gear_fields, has_bearing: true }, () => {
-    Band {
-      day: 18,
-      rpm: 120,
+    write_reading(Sample {
+      ..mesh_band(18, [(18.0, 1.5), (20.0, 1.8), (22.0, 0.3)]),
       from_hz: 13.0,
-      lines: 29,
-      raised: [(18.0, 1.5), (20.0, 1.8), (22.0, 0.3)],
-    }.write()
+    })
 
-    Band {
-      day: 25,
-      rpm: 120,
+    write_reading(Sample {
+      ..mesh_band(25, [(18.0, 3.0), (20.5, 2.1), (22.0, 0.3)]),
       from_hz: 13.0,
-      lines: 29,
-      raised: [(18.0, 3.0), (20.5, 2.1), (22.0, 0.3)],
-    }.write()
+    })
 
     expect run_command("list plant.json in") == CommandResult {
       stdout: """
@@ -1019,23 +1004,17 @@ test "a sideband that a bearing shares goes by each one's limits, and counts as 
 
 test "of equal families, the first file's is shown, and then the lowest multiple's" with scenarios {
   with_gears(Geared { multiples: 2, mill_teeth: 8, gear_fields: `"sidebands": 3` }, () => {
-    Band {
-      day: 23,
-      rpm: 120,
+    write_reading(Sample {
+      ..mesh_band(23, [(14.0, 0.2), (16.0, 0.2), (24.0, 0.2)]),
       from_hz: 13.0,
-      lines: 29,
-      raised: [(14.0, 0.2), (16.0, 0.2), (24.0, 0.2)],
-    }.write()
+    })
 
-    Band {
-      day: 24,
-      rpm: 120,
-      from_hz: 15.0,
-      lines: 61,
-      raised: [(17.5, 0.3), (24.0, 0.5), (25.0, 0.15), (36.0, 0.35), (44.0, 0.45)],
-    }.write()
+    write_reading(Sample {
+      ..mesh_band(24, [(17.5, 0.3), (24.0, 0.5), (25.0, 0.15), (36.0, 0.35), (44.0, 0.45)]),
+      top_hz: 45.0,
+    })
 
-    Band { day: 25, rpm: 120, from_hz: 15.0, lines: 21, raised: [(16.0, 0.7), (24.0, 0.1)] }.write()
+    write_reading(Sample { ..mesh_band(25, [(16.0, 0.7), (24.0, 0.1)]), top_hz: 25.0 })
     expect run_command("list plant.json in") == CommandResult {
       stdout: """
         Watch list for the week of Monday 2025-06-23
@@ -1063,14 +1042,11 @@ test "of equal families, the first file's is shown, and then the lowest multiple
 test "a crest at the sideband alert level is a peak, and a strong line goes by limits"
     with scenarios {
   with_gears(Geared {}, () => {
-    Band {
-      day: 25,
-      rpm: 120,
+    write_reading(Sample {
+      ..mesh_band(25, [(16.0, 0.999), (18.0, 1.0), (24.0, 1.2), (24.5, 1.4), (25.0, 1.6)]),
       from_hz: 13.0,
-      lines: 29,
       floor: 0.4,
-      raised: [(16.0, 0.999), (18.0, 1.0), (24.0, 1.2), (24.5, 1.4), (25.0, 1.6)],
-    }.write()
+    })
 
     expect run_command("list plant.json in") == CommandResult {
       stdout: """
@@ -1109,23 +1085,14 @@ test "a crest at the sideband alert level is a peak, and a strong line goes by l
 
 test "a wheel is measured only if one reading both resolves and covers it" with scenarios {
   with_gears(Geared {}, () => {
-    Band {
-      day: 24,
-      rpm: 120,
-      from_hz: 13.0,
-      resolution: 1.0,
-      lines: 15,
-      raised: [(20.0, 0.05)],
-    }.write()
+    write_reading(Sample { ..mesh_band(24, [(20.0, 0.05)]), resolution: 1.0, from_hz: 13.0 })
 
-    Band {
-      day: 25,
-      rpm: 120,
-      from_hz: 0.0,
+    write_reading(Sample {
+      ..mesh_band(25, [(2.0, 0.9)]),
       resolution: 0.125,
-      lines: 25,
-      raised: [(2.0, 0.9)],
-    }.write()
+      from_hz: 0.0,
+      top_hz: 3.0,
+    })
 
     expect run_command("list plant.json in") == CommandResult {
       stdout: """
@@ -1157,16 +1124,16 @@ fn with_new_bearing(day: Str, scene: fn()) {
 }
 
 // It covers the mesh, its sidebands and the bearing's races.
-fn mesh_band(day: Int, raised: List<(F64, F64)>) -> Band {
-  Band { day, rpm: 120, from_hz: 15.0, lines: 25, raised }
+fn mesh_band(day: Int, peaks: Peaks) -> Sample {
+  Sample { ..narrow_band(day, peaks), rpm: 120, from_hz: 15.0, top_hz: 27.0 }
 }
 
 test "a new bearing grows from its own readings, and the gear keeps its history" with scenarios {
   with_new_bearing("2025-06-10", () => {
-    for day in [3, 5, 9] { mesh_band(day, [(18.0, 2.4), (20.0, 1.2)]).write() }
-    mesh_band(12, [(18.0, 0.15), (20.0, 1.8)]).write()
-    mesh_band(18, [(18.0, 0.16), (20.0, 1.8)]).write()
-    mesh_band(25, [(18.0, 0.8), (20.0, 1.8)]).write()
+    for day in [3, 5, 9] { write_reading(mesh_band(day, [(18.0, 2.4), (20.0, 1.2)])) }
+    write_reading(mesh_band(12, [(18.0, 0.15), (20.0, 1.8)]))
+    write_reading(mesh_band(18, [(18.0, 0.16), (20.0, 1.8)]))
+    write_reading(mesh_band(25, [(18.0, 0.8), (20.0, 1.8)]))
     expect run_command("list plant.json in") == CommandResult {
       stdout: """
         Watch list for the week of Monday 2025-06-23
@@ -1200,9 +1167,9 @@ test "a new bearing grows from its own readings, and the gear keeps its history"
 
 test "a reading late on the day of the change is of the old part" with scenarios {
   with_new_bearing("2025-06-17", () => {
-    Band { ..mesh_band(17, [(18.0, 0.12)]), hour: 23 }.write()
-    Band { ..mesh_band(18, [(18.0, 0.3)]), hour: 0 }.write()
-    mesh_band(25, [(18.0, 0.6)]).write()
+    write_reading(Sample { ..mesh_band(17, [(18.0, 0.12)]), time: "23:00:00-04:00" })
+    write_reading(Sample { ..mesh_band(18, [(18.0, 0.3)]), time: "00:00:00-04:00" })
+    write_reading(mesh_band(25, [(18.0, 0.6)]))
     expect run_command("list plant.json in") == CommandResult {
       stdout: """
         Watch list for the week of Monday 2025-06-23
@@ -1233,10 +1200,10 @@ test "a reading late on the day of the change is of the old part" with scenarios
 
 test "in the week of the change, both parts count, and only the old has a history" with scenarios {
   with_new_bearing("2025-06-25", () => {
-    mesh_band(18, [(18.0, 1.5), (25.0, 0.2)]).write()
-    mesh_band(25, [(18.0, 3.0)]).write()
-    mesh_band(26, [(25.0, 0.3)]).write()
-    mesh_band(27, [(25.0, 1.2)]).write()
+    write_reading(mesh_band(18, [(18.0, 1.5), (25.0, 0.2)]))
+    write_reading(mesh_band(25, [(18.0, 3.0)]))
+    write_reading(mesh_band(26, [(25.0, 0.3)]))
+    write_reading(mesh_band(27, [(25.0, 1.2)]))
     expect run_command("list plant.json in") == CommandResult {
       stdout: """
         Watch list for the week of Monday 2025-06-23
@@ -1270,9 +1237,9 @@ test "in the week of the change, both parts count, and only the old has a histor
 
 test "a week that ended the day before the change doesn't mention it" with scenarios {
   with_new_bearing("2025-06-23", () => {
-    mesh_band(11, [(18.0, 1.5)]).write()
-    mesh_band(22, [(18.0, 3.0)]).write()
-    mesh_band(25, [(18.0, 0.15)]).write()
+    write_reading(mesh_band(11, [(18.0, 1.5)]))
+    write_reading(mesh_band(22, [(18.0, 3.0)]))
+    write_reading(mesh_band(25, [(18.0, 0.15)]))
     expect run_command("list plant.json in --week 2025-06-18") == CommandResult {
       stdout: """
         Watch list for the week of Monday 2025-06-16
@@ -1304,11 +1271,11 @@ test "a week that ended the day before the change doesn't mention it" with scena
 test "a new pair's sidebands start afresh with its mesh" with scenarios {
   with_gears(Geared { replaced: [("girth gear", "2025-06-10")] }, () => {
     for day in [4, 9] {
-      mesh_band(day, [(18.0, 2.5), (20.0, 3.0), (22.0, 2.5)]).write()
+      write_reading(mesh_band(day, [(18.0, 2.5), (20.0, 3.0), (22.0, 2.5)]))
     }
 
-    mesh_band(18, [(18.0, 0.2), (20.0, 1.5), (22.0, 0.25)]).write()
-    mesh_band(25, [(18.0, 0.6), (20.0, 1.8), (22.0, 0.5)]).write()
+    write_reading(mesh_band(18, [(18.0, 0.2), (20.0, 1.5), (22.0, 0.25)]))
+    write_reading(mesh_band(25, [(18.0, 0.6), (20.0, 1.8), (22.0, 0.5)]))
     expect run_command("list plant.json in") == CommandResult {
       stdout: """
         Watch list for the week of Monday 2025-06-23
@@ -1354,12 +1321,17 @@ test "a new part's readings must still be comparable, and a change on Sunday is 
   }
 
   with_gears(geared, () => {
-    low = Band { day: 11, rpm: 120, from_hz: 1.0, lines: 7, raised: [(2.0, 0.2)] }
-    low.write()
-    Band { ..low, day: 16, load: 60, raised: [(2.0, 0.3)] }.write()
-    Band { ..low, day: 17, resolution: 0.25, lines: 13, raised: [(2.0, 0.4)] }.write()
-    Band { ..low, day: 18, lines: 41, raised: [(2.0, 1.0), (20.0, 2.0)] }.write()
-    Band { ..low, day: 25, lines: 41, raised: [(2.0, 2.0), (20.0, 3.0)] }.write()
+    write_reading(Sample { ..mesh_band(11, [(2.0, 0.2)]), from_hz: 1.0, top_hz: 4.0 })
+    write_reading(Sample { ..mesh_band(16, [(2.0, 0.3)]), load: 60.0, from_hz: 1.0, top_hz: 4.0 })
+    write_reading(Sample {
+      ..mesh_band(17, [(2.0, 0.4)]),
+      resolution: 0.25,
+      from_hz: 1.0,
+      top_hz: 4.0,
+    })
+
+    write_reading(Sample { ..mesh_band(18, [(2.0, 1.0), (20.0, 2.0)]), from_hz: 1.0, top_hz: 21.0 })
+    write_reading(Sample { ..mesh_band(25, [(2.0, 2.0), (20.0, 3.0)]), from_hz: 1.0, top_hz: 21.0 })
     expect run_command("list plant.json in") == CommandResult {
       stdout: """
         Watch list for the week of Monday 2025-06-23
@@ -1394,7 +1366,7 @@ test "a new part's readings must still be comparable, and a change on Sunday is 
 test "a day of replacement that's no date makes a bad plant file" with scenarios {
   wrong: (Text, Text) = each(("pinion bearing", "2025-02-29"), ("pinion shaft", "10/06/2025"))
   with_gears(Geared { gear_fields: `"sidebands": 0`, has_bearing: true, replaced: [wrong] }, () => {
-    mesh_band(25, [(20.0, 1.8)]).write()
+    write_reading(mesh_band(25, [(20.0, 1.8)]))
     refused = run_command("list plant.json in")
     expect refused.exit_code == 2 and refused.stdout == ""
     expect refused.stderr.starts_with("millwatch: the plant file: ")
@@ -1434,15 +1406,28 @@ fn girth_gear(sidebands: Int) -> Text {
     """
 }
 
-fn ball_band(day: Int, raised: List<(F64, F64)>, month: Int = 6) -> Band {
-  Band { month, day, rpm: 180, is_whole_rpm: true, from_hz: 26.0, lines: 29, raised }
+// It covers that mesh, and the mill's sidebands about it.
+fn fine_band(day: Int, resolution: F64, peaks: Peaks) -> Sample {
+  Sample { ..narrow_band(day, peaks), rpm: 180, resolution, from_hz: 62.0, top_hz: 64.0 }
+}
+
+fn ball_band(day: Int, peaks: Peaks, month: Int = 6) -> Sample {
+  date = "2025-{month.zero_pad(2)}-{day.zero_pad(2)}"
+  Sample {
+    ..narrow_band(day, peaks),
+    date,
+    rpm: 180,
+    is_whole_rpm: true,
+    from_hz: 26.0,
+    top_hz: 40.0,
+  }
 }
 
 test "a steady mesh isn't taken for a sideband when the speed is in whole rpm" with scenarios {
   with_ball_mill(girth_gear(3), 1, () => {
     for (day, mesh) in [(11, 62.875), (18, 62.875), (25, 63.1875)] {
-      band = ball_band(day, [(62.375, 0.3), (mesh, 1.5), (63.625, 0.3)])
-      Band { ..band, from_hz: 62.0, resolution: 0.0625, lines: 33 }.write()
+      band = fine_band(day, 0.0625, [(62.375, 0.3), (mesh, 1.5), (63.625, 0.3)])
+      write_reading(Sample { ..band, is_whole_rpm: true })
     }
 
     expect run_command("list plant.json in") == CommandResult {
@@ -1471,10 +1456,10 @@ test "a steady mesh isn't taken for a sideband when the speed is in whole rpm" w
 
 test "only a speed that's written with no point allows for half an rpm" with scenarios {
   with_ball_mill(girth_gear(0), 1, () => {
-    fine = Band { day: 18, rpm: 180, from_hz: 62.0, resolution: 0.025, lines: 81 }
-    Band { ..fine, raised: [(63.0, 1.0), (63.2, 2.0)] }.write()
-    Band { ..fine, day: 24, raised: [(63.2, 9.0)] }.write()
-    Band { ..fine, day: 25, is_whole_rpm: true, raised: [(62.775, 8.0), (63.2, 3.0)] }.write()
+    write_reading(fine_band(18, 0.025, [(63.0, 1.0), (63.2, 2.0)]))
+    write_reading(fine_band(24, 0.025, [(63.2, 9.0)]))
+    last = fine_band(25, 0.025, [(62.775, 8.0), (63.2, 3.0)])
+    write_reading(Sample { ..last, is_whole_rpm: true })
     expect run_command("list plant.json in") == CommandResult {
       stdout: """
         Watch list for the week of Monday 2025-06-23
@@ -1517,12 +1502,12 @@ fn bearings(entries: [Text]) -> Text {
 
 test "a week that's read often counts once in the baseline" with scenarios {
   with_ball_mill(bearings([inboard]), 1, () => {
-    ball_band(28, [(27.5, 0.3)], month: 5).write()
+    write_reading(ball_band(28, [(27.5, 0.3)], month: 5))
     for (day, strength) in [(2, 0.2), (8, 0.7), (9, 0.25), (25, 0.85)] {
-      ball_band(day, [(27.5, strength)]).write()
+      write_reading(ball_band(day, [(27.5, strength)]))
     }
 
-    for day in [16, 18, 20, 22] { ball_band(day, [(27.5, 0.6)]).write() }
+    for day in [16, 18, 20, 22] { write_reading(ball_band(day, [(27.5, 0.6)])) }
     expect run_command("list plant.json in") == CommandResult {
       stdout: """
         Watch list for the week of Monday 2025-06-23
@@ -1553,9 +1538,9 @@ fn new_inboard(day: Str) -> Text {
 
 test "the old part's fault doesn't hide growth on a peak that the new part shares" with scenarios {
   with_ball_mill(new_inboard("2025-06-10"), 1, () => {
-    for day in [21, 28] { ball_band(day, [(27.5, 2.4)], month: 5).write() }
+    for day in [21, 28] { write_reading(ball_band(day, [(27.5, 2.4)], month: 5)) }
     for (day, strength) in [(4, 2.4), (11, 0.15), (18, 0.15), (25, 0.8)] {
-      ball_band(day, [(27.5, strength)]).write()
+      write_reading(ball_band(day, [(27.5, strength)]))
     }
 
     expect run_command("list plant.json in") == CommandResult {
@@ -1592,9 +1577,9 @@ test "the old part's fault doesn't hide growth on a peak that the new part share
 
 test "replacing the wrong bearing doesn't clear the one that's failing" with scenarios {
   with_ball_mill(new_inboard("2025-06-10"), 1, () => {
-    for day in [14, 21, 28] { ball_band(day, [(27.5, 0.2)], month: 5).write() }
+    for day in [14, 21, 28] { write_reading(ball_band(day, [(27.5, 0.2)], month: 5)) }
     for (day, strength) in [(4, 0.2), (11, 0.6), (18, 0.7), (25, 0.85)] {
-      ball_band(day, [(27.5, strength)]).write()
+      write_reading(ball_band(day, [(27.5, strength)]))
     }
 
     expect run_command("list plant.json in") == CommandResult {
@@ -1632,11 +1617,11 @@ test "replacing the wrong bearing doesn't clear the one that's failing" with sce
 test "a history with no median is skipped, and of equal ones, the longer is cited" with scenarios {
   with_ball_mill(new_inboard("2025-06-12"), 2, () => {
     for (day, strength) in [(10, 0.2), (24, 0.4)] {
-      Band { ..ball_band(day, [(55.5, strength)]), load: 60, lines: 63 }.write()
+      write_reading(Sample { ..ball_band(day, [(55.5, strength)]), load: 60.0, top_hz: 57.0 })
     }
 
     for (day, strength) in [(11, 0.3), (18, 0.3), (25, 0.6)] {
-      ball_band(day, [(27.5, strength)]).write()
+      write_reading(ball_band(day, [(27.5, strength)]))
     }
 
     expect run_command("list plant.json in") == CommandResult {
@@ -1681,10 +1666,10 @@ test "a history with no median is skipped, and of equal ones, the longer is cite
 
 test "the week's strongest peak is cited, though it has no history" with scenarios {
   with_ball_mill(bearings([inboard]), 1, () => {
-    Band { ..ball_band(18, [(27.5, 0.3), (35.5, 0.3)]), load: 60 }.write()
-    Band { ..ball_band(23, [(27.5, 2.9), (35.5, 2.8)]), load: 60 }.write()
-    Band { ..ball_band(26, [(27.5, 15.0), (35.5, 15.0)]), load: 85 }.write()
-    Band { ..ball_band(27, [(27.5, 15.0)]), load: 85 }.write()
+    write_reading(Sample { ..ball_band(18, [(27.5, 0.3), (35.5, 0.3)]), load: 60.0 })
+    write_reading(Sample { ..ball_band(23, [(27.5, 2.9), (35.5, 2.8)]), load: 60.0 })
+    write_reading(Sample { ..ball_band(26, [(27.5, 15.0), (35.5, 15.0)]), load: 85.0 })
+    write_reading(Sample { ..ball_band(27, [(27.5, 15.0)]), load: 85.0 })
     expect run_command("list plant.json in") == CommandResult {
       stdout: """
         Watch list for the week of Monday 2025-06-23
@@ -1718,9 +1703,9 @@ test "the week's strongest peak is cited, though it has no history" with scenari
 test "the strongest peak comes after the count of the rest, unless it's cited already"
     with scenarios {
   with_ball_mill(bearings([inboard, outboard]), 3, () => {
-    raised = [(27.5, 0.6), (35.5, 0.5), (55.5, 0.4), (70.5, 0.3), (83.0, 0.9), (106.0, 0.2)]
-    Band { ..ball_band(18, [(83.0, 0.9)]), lines: 165 }.write()
-    Band { ..ball_band(25, raised), lines: 165 }.write()
+    peaks = [(27.5, 0.6), (35.5, 0.5), (55.5, 0.4), (70.5, 0.3), (83.0, 0.9), (106.0, 0.2)]
+    write_reading(Sample { ..ball_band(18, [(83.0, 0.9)]), top_hz: 108.0 })
+    write_reading(Sample { ..ball_band(25, peaks), top_hz: 108.0 })
     expect run_command("list plant.json in") == CommandResult {
       stdout: """
         Watch list for the week of Monday 2025-06-23

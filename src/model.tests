@@ -6,6 +6,7 @@ import ./fixtures { Sample, march, surveyed, with_replaced }
 import ./plant { Plant }
 import ./survey { Entry }
 import ./trend { Week }
+import ./units { PerMinute }
 
 // The limits cross, so that of two components that share a peak, either may be the worse.
 pub const two_drives_json = """
@@ -192,12 +193,13 @@ pub fn entries_of(all: [Taken], plant_file: Str = two_drives_json) -> List<Entry
       sensor: taken.sensor,
       date: march(taken.day),
       time: "23:{at.zero_pad(2)}:00-03:00",
-      rpm: taken.rpm,
+      rpm: PerMinute(taken.rpm),
       is_whole_rpm: taken.is_whole_rpm,
       swing: if taken.is_steady { 0 } else { 30 },
       load: F64(taken.load),
       resolution: F64(taken.resolution) / 100.0,
-      top_hz: taken.top_hz,
+      spacing: 0.5,
+      top_hz: F64(taken.top_hz),
       floor: F64(taken.floor) / 100.0,
       peaks: taken.crests()
         .map(peak => (F64(taken.frequency(peak.order)) / 100.0, F64(peak.strength) / 100.0)),

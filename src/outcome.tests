@@ -1,4 +1,5 @@
 import ./fixtures { Sample, now, plant_json }
+import ./units { PerMinute }
 
 fn outcome_of(sample: Sample) -> Outcome { of_file(sample.file(), plant.parse(plant_json), now) }
 
@@ -25,7 +26,7 @@ test "a speed that swings by more than 1% is unsteady" {
 }
 
 test "a dead sensor, an unknown one, a broken clock and a damaged file are unreadable" {
-  expect outcome_of(Sample { peaks: [], top_hz: each(0, 120) })
+  expect outcome_of(Sample { peaks: [], top_hz: each(0.0, 120.0) })
     == :unreadable("the spectrum has no crest of 0.01 mm/s or more, though the drive was running")
   expect outcome_of(Sample { sensor: "C" }) == :unreadable("the plant has no sensor named C")
   expect outcome_of(Sample { date: "2025-06-17" }) == :unreadable("its time is in the future")
@@ -34,7 +35,7 @@ test "a dead sensor, an unknown one, a broken clock and a damaged file are unrea
 }
 
 test "a strength is kept for each tone that the spectrum covers" {
-  :used(analysis) = outcome_of(Sample { top_hz: 25 }) else panic("the sample is usable")
+  :used(analysis) = outcome_of(Sample { top_hz: 25.0 }) else panic("the sample is usable")
   expect analysis.strengths[..3] == [1, 0.01, none]
 }
 
@@ -70,7 +71,7 @@ test "whole rpm misses no fit, and no strong line, of any true speed within half
 ) {
   site = plant.parse(fixtures.plant_with_gear(`"sidebands": 2`))
   peaks = List.filled_by(48, at => (2.5 * F64(at), 1.0 + F64(at % 7)))
-  file = Sample { rpm, is_whole_rpm: true, swing: 1, peaks }.file()
+  file = Sample { rpm: PerMinute(rpm), is_whole_rpm: true, swing: 1, peaks }.file()
     .replace("rpm_min,{rpm}\nrpm_max,{rpm + 1}", "rpm_min,{rpm - 1}.5\nrpm_max,{rpm}.5")
   true_speed = (F64(rpm) + F64(error) / 100.0).to_fixed(2)
   :used(whole) = of_file(file, site, fixtures.now) else panic("the sample is usable")

@@ -2,6 +2,7 @@ import time
 import ./fixtures { Sample, march, plant_json, surveyed, with_replaced }
 import ./matching { Source }
 import ./model { Evidence, Replacements, Taken }
+import ./units { PerMinute }
 
 const week = Week.of(time.Date { year: 2025, month: 3, day: 12 })
 
@@ -154,7 +155,7 @@ fn steady_sample(tones: [SteadyTone], day: Int, rpm: Speed, is_whole_rpm: Bool =
   peaks = tones
     .sorted_by(tone => -tone.tenths)
     .map(tone => ((orders[tone.order_at] * F64(rpm) / 30.0).round() / 2.0, F64(tone.tenths) / 10.0))
-  Sample { date: "2025-03-{day.zero_pad(2)}", rpm, is_whole_rpm, peaks }
+  Sample { date: "2025-03-{day.zero_pad(2)}", rpm: PerMinute(rpm), is_whole_rpm, peaks }
 }
 
 test "a machine that never changes shows no growth at any speeds" (
@@ -193,17 +194,17 @@ test "a gear that never changes is normal at any true speeds that round to its w
   rpm: Speed,
   errors: SpeedErrors,
 ) {
-  lines_per_hz = each(4, 16)
+  resolution = each(0.25, 0.0625)
   samples = List.filled_by(errors.size, at => {
-    mesh_line = 23.0 * (F64(rpm) + F64(errors[at]) / 100.0) / 60.0 * F64(lines_per_hz)
+    mesh_line = 23.0 * (F64(rpm) + F64(errors[at]) / 100.0) / 60.0 / resolution
     Sample {
       date: march(10 - at),
-      rpm,
+      rpm: PerMinute(rpm),
       is_whole_rpm: true,
-      resolution: 1.0 / F64(lines_per_hz),
-      lines_per_hz,
-      top_hz: rpm,
-      peaks: [1.0, 2.0].map(times => ((times * mesh_line).round() / F64(lines_per_hz), 1.5)),
+      resolution,
+      from_hz: resolution,
+      top_hz: F64(rpm),
+      peaks: [1.0, 2.0].map(times => ((times * mesh_line).round() * resolution, 1.5)),
     }
   })
 

@@ -13,7 +13,7 @@ test "another sensor, time or range is another reading" {
     Sample {},
     Sample { sensor: "B" },
     Sample { time: "08:00:01-03:00" },
-    Sample { top_hz: 60 },
+    Sample { top_hz: 60.0 },
   ])
   expect count(entries) == Counts { used: 4 }
 }

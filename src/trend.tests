@@ -51,8 +51,9 @@ test "only the same sensor under similar load is compared" {
 }
 
 test "only resolutions within 1.25 times each other are compared" {
-  expect baseline_from([Sample { ..earlier(), resolution: each(0.4, 0.625) }]) is not none
-  expect baseline_from([Sample { ..earlier(), resolution: each(0.399999, 0.625001) }]) is none
+  spaced = Sample { ..earlier(), spacing: 0.5 }
+  expect baseline_from([Sample { ..spaced, resolution: each(0.4, 0.625) }]) is not none
+  expect baseline_from([Sample { ..spaced, resolution: each(0.399999, 0.625001) }]) is none
 }
 
 test "only the twelve weeks before are compared" {
@@ -66,20 +67,20 @@ test "an earlier reading is read at its own speed" {
 }
 
 test "a spectrum that stops short of a tone doesn't count as silence" {
-  expect baseline_from([Sample { ..earlier(), top_hz: 50 }], [outer_race]) is none
+  expect baseline_from([Sample { ..earlier(), top_hz: 50.0 }], [outer_race]) is none
   expect baseline_from([earlier()], [outer_race]) == Baseline { strength: 0.01, readings: 1 }
 }
 
 test "several tones give their highest median, in whichever order they come" {
   var tones: List<Size> = [motor_rotation, outer_race]
   if each(false, true) { tones.reverse() }
-  short = Sample { ..earlier(2.0), top_hz: 50 }
+  short = Sample { ..earlier(2.0), top_hz: 50.0 }
   equal = Sample { ..earlier(), peaks: [(10.0, 2.0), (72.0, 2.0)] }
   unequal = Sample { ..earlier(), peaks: [(10.0, 2.0), (72.0, 3.0)] }
   expect baseline_from([short, unequal], tones) == Baseline { strength: 3, readings: 1 }
   expect baseline_from([short, equal], tones) == Baseline { strength: 2, readings: 2 }
   expect baseline_from([short], tones) == Baseline { strength: 2, readings: 1 }
-  expect baseline_from([Sample { ..earlier(), top_hz: 8, peaks: [(4.0, 1.0)] }], tones) is none
+  expect baseline_from([Sample { ..earlier(), top_hz: 8.0, peaks: [(4.0, 1.0)] }], tones) is none
 }
 
 test "several histories give the lowest of their highest medians, in whichever order they come" {

@@ -1,6 +1,6 @@
 // The claims stop before the wording, so these tests read the printed page.
 import time
-import ./fixtures { Sample, plant_json, plant_with_gear, surveyed }
+import ./fixtures { Peaks, Sample, plant_json, plant_with_gear, surveyed }
 import ./model { Evidence, Part, Replacements, Taken }
 import ./outcome
 
@@ -245,10 +245,15 @@ test "a coarser reading in the past doesn't take a neighbor into the baseline" {
 test "a sensor whose spectrum stops short of a bearing isn't silent" {
   page = latest_page([
     Sample { date: "2025-03-05", peaks: [(72.0, 5.0)] },
-    Sample { top_hz: 20 },
+    Sample { top_hz: 20.0 },
     Sample { sensor: "B" },
   ])
   expect section(page, "Measured, with no peak").has("SAG 1, bearing")
+}
+
+// It covers the sidebands about the mesh at 230 Hz, and has the same lines at any resolution.
+fn past_the_mesh(resolution: F64, peaks: Peaks) -> Sample {
+  Sample { resolution, spacing: 0.5, top_hz: 250.0, peaks }
 }
 
 test "a citation names the mesh, or else the nearest sideband, or else the first that's listed" {
@@ -258,13 +263,13 @@ test "a citation names the mesh, or else the nearest sideband, or else the first
     (239.0, 1.0, "1x tooth mesh + 7x mill at 238.750"),
     (240.0, 0.5, "1x tooth mesh + 1x motor at 240.000"),
   )
-  sample = Sample { top_hz: 250, resolution, peaks: [(peak, 3.0)] }
+  sample = past_the_mesh(resolution, [(peak, 3.0)])
   page = latest_page([sample], plant_with_gear(`"sidebands": 8`))
   expect section(page, "1. SAG 1, girth gear")[0].ends_with(" fits {named}")
 }
 
 test "a strong line at a sideband is named, and one outside the spectrum isn't missed" {
-  slope = Sample { top_hz: 235, peaks: [(220.5, 1.4), (221.0, 1.6)] }
+  slope = Sample { top_hz: 235.0, peaks: [(220.5, 1.4), (221.0, 1.6)] }
   page = latest_page([slope, Sample { sensor: "B" }], plant_with_gear(`"sidebands": 1`))
   expect section(page, "Strong, with no peak")
     == ["SAG 1, girth gear: 1.400 mm/s near 1x tooth mesh - 1x motor at 220.000, in 0.csv"]
@@ -279,7 +284,7 @@ test "only a resolved wheel's sideband goes by the sideband limits" {
     (232.5, 0.416666, "danger 3.00"),
     (232.5, 0.416667, "alert 1.07"),
   )
-  sample = Sample { top_hz: 250, resolution, peaks: [(peak, 3.0)] }
+  sample = past_the_mesh(resolution, [(peak, 3.0)])
   page = latest_page([sample], plant_with_gear(`"sidebands": 2`))
   expect section(page, "Rank ")[0].starts_with("1 {rated} SAG 1, girth gear ")
   expect page.contains("(alert at 2.8 mm/s, danger at 7.1; sidebands at 1 and 2.8)\n")
@@ -293,7 +298,7 @@ test "a wheel at exactly three resolutions is resolved, though its ratio is a th
 }
 
 test "a peak that fits a resolved wheel goes by the sideband limits, though the other is nearer" {
-  sample = Sample { top_hz: 250, resolution: 1.0, peaks: [(239.0, 3.0)] }
+  sample = past_the_mesh(1.0, [(239.0, 3.0)])
   page = latest_page([sample], plant_with_gear(`"sidebands": 7`))
   expect section(page, "1. SAG 1, girth gear: danger")[0]
     == "3.000 mm/s at 239.000 Hz fits 1x tooth mesh + 7x mill at 238.750"
@@ -302,16 +307,13 @@ test "a peak that fits a resolved wheel goes by the sideband limits, though the 
 test "lenient sideband limits apply to a sideband, and never to the mesh" {
   fields = `"sidebands": 2, "sideband_limits": {"alert": 20, "danger": 30}`
   (peak, grade) = each((220.0, "normal"), (231.0, "danger"))
-  sample = Sample { top_hz: 250, resolution: 1.0, peaks: [(peak, 8.0)] }
+  sample = past_the_mesh(1.0, [(peak, 8.0)])
   expect section(latest_page([sample], plant_with_gear(fields)), "Rank ")[0]
     .starts_with("1 {grade}")
 }
 
-fn sidebands_of(
-  peaks: List<(F64, F64)>,
-  plant_file: Str = plant_with_gear(`"sidebands": 8`),
-) -> List<Text> {
-  section(latest_page([Sample { top_hz: 250, resolution: 0.4, peaks }], plant_file), "Sidebands")
+fn sidebands_of(peaks: Peaks, plant_file: Str = plant_with_gear(`"sidebands": 8`)) -> List<Text> {
+  section(latest_page([past_the_mesh(0.4, peaks)], plant_file), "Sidebands")
 }
 
 test "a wheel that was measured has no line for one peak, or for its mesh" {
@@ -321,8 +323,8 @@ test "a wheel that was measured has no line for one peak, or for its mesh" {
 // At 120 rpm the mesh is at 46 Hz, and the mill turns at 0.25. Half an rpm moves the mesh by 0.19.
 test "a peak that fits the mesh makes no family with a sideband" {
   (is_whole_rpm, lines) = each((true, 0), (false, 1))
-  peaks: List<(F64, F64)> = [(45.5, 0.3), (46.1875, 1.5)]
-  sample = Sample { rpm: 120, is_whole_rpm, resolution: 0.0625, lines_per_hz: 16, peaks }
+  peaks: Peaks = [(45.5, 0.3), (46.1875, 1.5)]
+  sample = Sample { rpm: 120, is_whole_rpm, resolution: 0.0625, from_hz: 0.0625, peaks }
   expect section(latest_page([sample], plant_with_gear(`"sidebands": 2`)), "Sidebands").size
     == lines
 }
