@@ -2,10 +2,13 @@
 import server/scenarios { CommandResult, run_command, write_file }
 import ./fixtures { Peaks, Sample, plant_json, with_replaced }
 import ./model
-import ./units { Rpm }
+import ./scenes/plants {
+  Gear, OneDrive, ball_band, ball_gears, caged, fine_band, geared, mesh_band, narrow_band,
+  near_sideband, one_bearing, simple, slow_band, two_bearings,
+}
 
-fn with_mill(scene: fn()) {
-  scenarios.run(main, autostart: false, files: [("plant.json", plant_json)], scene)
+fn with_plant(plant_file: Str, scene: fn()) {
+  scenarios.run(main, autostart: false, files: [("plant.json", plant_file)], scene)
 }
 
 // The file is named for its sensor, month and day, as in in/p0625.csv.
@@ -25,7 +28,7 @@ fn write_one_of_each() {
 }
 
 test "readings accounts for each file once" with scenarios {
-  with_mill(() => {
+  with_plant(plant_json, () => {
     write_one_of_each()
     expect run_command("readings plant.json in") == CommandResult {
       stdout: """
@@ -44,7 +47,7 @@ test "readings accounts for each file once" with scenarios {
 }
 
 test "a bad plant file or a missing folder stops the command" with scenarios {
-  with_mill(() => {
+  with_plant(plant_json, () => {
     write_file("bad.json", plant_json.replace(`"B"`, `"A"`))
     expect run_command("readings bad.json in") == CommandResult {
       exit_code: 2,
@@ -58,7 +61,7 @@ test "a bad plant file or a missing folder stops the command" with scenarios {
 }
 
 test "peaks names all that each peak fits" with scenarios {
-  with_mill(() => {
+  with_plant(plant_json, () => {
     write_file("a.csv", Sample { peaks: [(30.0, 0.9999), (50.0, 2.0), (72.5, 0.4)] }.file())
     expect run_command("peaks plant.json a.csv") == CommandResult {
       stdout: """
@@ -75,8 +78,7 @@ test "peaks names all that each peak fits" with scenarios {
 }
 
 test "peaks names the components of the reading's own drive" with scenarios {
-  with_mill(() => {
-    write_file("plant.json", model.two_drives_json)
+  with_plant(model.two_drives_json, () => {
     write_file("c.csv", Sample { sensor: "C", rpm: 900, peaks: [(15.0, 1.0), (61.5, 2.0)] }.file())
     expect run_command("peaks plant.json c.csv").stdout == """
       used: C, 2025-03-12, 900 rpm, 80% load
@@ -90,7 +92,7 @@ test "peaks names the components of the reading's own drive" with scenarios {
 }
 
 test "peaks says why there's nothing to match" with scenarios {
-  with_mill(() => {
+  with_plant(plant_json, () => {
     write_file("unsteady.csv", Sample { swing: 40 }.file())
     write_file("quiet.csv", Sample { peaks: [(10.0, 0.02)] }.file())
     write_file("escape.csv", Sample { sensor: "\u{1b}[2J" }.file())
@@ -103,7 +105,7 @@ test "peaks says why there's nothing to match" with scenarios {
 }
 
 test "list ranks the latest week, cites its peaks and says what it couldn't see" with scenarios {
-  with_mill(() => {
+  with_plant(plant_json, () => {
     write_file(
       "in/feb.csv",
       Sample { date: "2025-02-20", rpm: 750, peaks: [(12.5, 2.0), (90.0, 1.0)] }.file(),
@@ -164,7 +166,7 @@ test "list ranks the latest week, cites its peaks and says what it couldn't see"
 }
 
 test "a week of shutdown ranks nothing, and --week goes back to an earlier one" with scenarios {
-  with_mill(() => {
+  with_plant(plant_json, () => {
     write_file("in/a.csv", Sample { date: "2025-03-05", peaks: [(72.0, 3.0)] }.file())
     write_file("in/b.csv", Sample { rpm: 0 }.file())
     latest = run_command("list plant.json in").stdout
@@ -182,7 +184,7 @@ test "a week of shutdown ranks nothing, and --week goes back to an earlier one" 
 }
 
 test "peaks past the fifth are counted" with scenarios {
-  with_mill(() => {
+  with_plant(plant_json, () => {
     frequencies = [4.0, 8.5, 12.5, 61.0, 72.0, 98.0, 40.0, 42.0, 44.0, 46.0, 48.0, 50.0, 52.0]
     write_file("in/a.csv", Sample { peaks: frequencies.map(hz => (hz, 1.5)) }.file())
     listed = run_command("list plant.json in").stdout
@@ -191,7 +193,7 @@ test "peaks past the fifth are counted" with scenarios {
 }
 
 test "a folder with nothing readable still gives an honest list" with scenarios {
-  with_mill(() => {
+  with_plant(plant_json, () => {
     write_file("in/junk.csv", "")
     listed = run_command("list plant.json in").stdout
     expect listed.contains("No component is ranked.") and listed.contains("Not measured this week")
@@ -199,44 +201,8 @@ test "a folder with nothing readable still gives an honest list" with scenarios 
   })
 }
 
-// At 180 rpm, this shaft turns at 3 Hz and 2x cage is at 2.622. At 172 rpm they're at 2.867 and
-// 2.505, so a peak at 2.75 Hz fits both.
-const pinion_json = """
-  \{
-    "settings": \{"multiples": 2},
-    "drives": [\{
-      "name": "SAG 1",
-      "stopped_below_rpm": 50,
-      "sensors": ["P"],
-      "shafts": [\{"name": "pinion shaft"}],
-      "bearings": [\{
-        "name": "pinion bearing", "shaft": "pinion shaft",
-        "outer_race": 8.31, "inner_race": 10.69, "cage": 0.437
-      }]
-    }]
-  }
-  """
-
-fn with_pinion(scene: fn()) {
-  scenarios.run(main, autostart: false, files: [("plant.json", pinion_json)], scene)
-}
-
-// It has a line every 0.25 Hz, and the test is run with both kinds of speed.
-fn slow_band(day: Int, rpm: Rpm, from_hz: F64, strengths: [F64], load: F64 = 80.0) -> Sample {
-  lines = List.filled_by(strengths.size, at => (from_hz + F64(at) / 4.0, strengths[at]))
-  Sample {
-    ..narrow_band(day, lines),
-    rpm,
-    is_whole_rpm: each(false, true),
-    load,
-    resolution: 0.25,
-    from_hz,
-    top_hz: lines[lines.size - 1].0,
-  }
-}
-
 test "a peak that never changed isn't growing for any component that it fits" with scenarios {
-  with_pinion(() => {
+  with_plant(caged.file(), () => {
     write_reading(slow_band(18, 180, 2.0, [0.02, 0.02, 0.02, 0.45, 0.9, 0.45, 0.02]))
     write_reading(slow_band(25, 172, 2.0, [0.02, 0.02, 0.45, 0.9, 0.45, 0.02, 0.02]))
     expect run_command("list plant.json in") == CommandResult {
@@ -260,7 +226,7 @@ test "a peak that never changed isn't growing for any component that it fits" wi
 }
 
 test "an ambiguous peak that grew shows the same growth for both components" with scenarios {
-  with_pinion(() => {
+  with_plant(caged.file(), () => {
     write_reading(slow_band(18, 180, 2.0, [0.02, 0.02, 0.02, 0.3, 0.6, 0.3, 0.02]))
     write_reading(slow_band(25, 172, 2.0, [0.02, 0.02, 0.45, 0.9, 0.45, 0.02, 0.02]))
     expect run_command("list plant.json in") == CommandResult {
@@ -296,8 +262,7 @@ test "an ambiguous peak that grew shows the same growth for both components" wit
 }
 
 test "a peak that fits two frequencies of one component takes the higher median" with scenarios {
-  with_pinion(() => {
-    write_file("plant.json", pinion_json.replace(`"cage": 0.437`, `"roller": 4.2`))
+  with_plant(caged.file().replace(`"cage": 0.437`, `"roller": 4.2`), () => {
     write_reading(slow_band(18, 180, 24.25, [0.02, 0.02, 0.8, 0.02, 0.02, 0.02, 0.02, 0.02]))
     write_reading(slow_band(25, 172, 23.25, [0.02, 0.02, 0.02, 0.8, 0.02, 0.02, 0.02]))
     expect run_command("list plant.json in") == CommandResult {
@@ -322,7 +287,7 @@ test "a peak that fits two frequencies of one component takes the higher median"
 
 test "the baseline is the highest median, and not the median of each reading's highest"
     with scenarios {
-  with_pinion(() => {
+  with_plant(caged.file(), () => {
     write_reading(slow_band(16, 180, 2.0, [0.02, 0.02, 0.9, 0.02, 0.2, 0.02, 0.02]))
     write_reading(slow_band(17, 180, 2.0, [0.02, 0.02, 0.2, 0.02, 0.9, 0.02, 0.02]))
     write_reading(slow_band(18, 180, 2.0, [0.02, 0.02, 0.3, 0.02, 0.5, 0.02, 0.02]))
@@ -361,7 +326,7 @@ test "the baseline is the highest median, and not the median of each reading's h
 }
 
 test "a frequency that no comparable reading covered is left out of the baseline" with scenarios {
-  with_pinion(() => {
+  with_plant(caged.file(), () => {
     write_reading(slow_band(18, 180, 2.5, [0.02, 0.3, 0.6, 0.3, 0.02]))
     write_reading(slow_band(25, 172, 2.0, [0.02, 0.02, 0.45, 0.9, 0.45, 0.02, 0.02]))
     expect run_command("list plant.json in") == CommandResult {
@@ -397,7 +362,7 @@ test "a frequency that no comparable reading covered is left out of the baseline
 }
 
 test "of equal medians, the one from more readings is cited" with scenarios {
-  with_pinion(() => {
+  with_plant(caged.file(), () => {
     write_reading(slow_band(17, 180, 2.5, [0.02, 1.5, 3.0, 1.5, 0.02]))
     write_reading(slow_band(18, 172, 2.0, [0.02, 0.02, 1.5, 3.0, 1.5, 0.02, 0.02]))
     write_reading(slow_band(25, 172, 2.0, [0.02, 0.02, 1.5, 3.0, 1.5, 0.02, 0.02]))
@@ -428,7 +393,7 @@ test "of equal medians, the one from more readings is cited" with scenarios {
 }
 
 test "a strong peak doesn't hide the growth of a separate one beside it" with scenarios {
-  with_pinion(() => {
+  with_plant(caged.file(), () => {
     write_reading(slow_band(18, 180, 2.0, [0.02, 0.02, 0.2, 0.02, 0.9, 0.02, 0.02]))
     write_reading(slow_band(25, 180, 2.0, [0.02, 0.02, 0.6, 0.02, 0.9, 0.02, 0.02]))
     expect run_command("list plant.json in") == CommandResult {
@@ -457,7 +422,7 @@ test "a strong peak doesn't hide the growth of a separate one beside it" with sc
 }
 
 test "a second spectrum from the same sensor and time isn't dropped as a copy" with scenarios {
-  with_mill(() => {
+  with_plant(plant_json, () => {
     write_file("in/horizontal.csv", Sample {}.file())
     write_file("in/vertical.csv", Sample { peaks: [(72.0, 5.0)] }.file())
     listed = run_command("list plant.json in").stdout
@@ -468,8 +433,7 @@ test "a second spectrum from the same sensor and time isn't dropped as a copy" w
 
 // With 23 and 69 teeth at 900 rpm, the mill turns at exactly 5 Hz.
 test "a peak exactly one resolution from a geared shaft's frequency fits it too" with scenarios {
-  with_mill(() => {
-    write_file("plant.json", plant_json.replace("184", "69").replace("0.42", "0.4"))
+  with_plant(plant_json.replace("184", "69").replace("0.42", "0.4"), () => {
     write_file("a.csv", Sample { rpm: 900, peaks: [(5.5, 8.0)] }.file())
     expect run_command("peaks plant.json a.csv").stdout.lines().last()
       == "5.500  8.000  ambiguous  mill: 1x rotation at 5.000; bearing: 1x cage at 6.000"
@@ -477,7 +441,7 @@ test "a peak exactly one resolution from a geared shaft's frequency fits it too"
 }
 
 test "a dead sensor with an offset doesn't pass for a quiet machine" with scenarios {
-  with_mill(() => {
+  with_plant(plant_json, () => {
     write_file("in/a.csv", Sample { peaks: [(0.5, 0.3), (1.0, 0.15)] }.file())
     write_file("in/b.csv", Sample { sensor: "B" }.file())
     listed = run_command("list plant.json in").stdout
@@ -487,8 +451,7 @@ test "a dead sensor with an offset doesn't pass for a quiet machine" with scenar
 }
 
 test "a peak that's at its alert level but under min_peak isn't shown as falling" with scenarios {
-  with_mill(() => {
-    write_file("plant.json", plant_json.replace(`"multiples": 3`, `"min_peak": 1.5`))
+  with_plant(plant_json.replace(`"multiples": 3`, `"min_peak": 1.5`), () => {
     write_file("in/a.csv", Sample { date: "2025-03-05", peaks: [(72.0, 0.3)] }.file())
     write_file("in/b.csv", Sample { peaks: [(72.0, 1.2)] }.file())
     listed = run_command("list plant.json in").stdout
@@ -497,42 +460,8 @@ test "a peak that's at its alert level but under min_peak isn't shown as falling
   })
 }
 
-// At 600 rpm, this shaft turns at 10 Hz, and the bearing's races are at 12 and 14.
-fn sensors_json(sensors: [Text]) -> Text {
-  """
-    \{
-      "settings": \{"multiples": 2},
-      "drives": [\{
-        "name": "SAG 1",
-        "stopped_below_rpm": 50,
-        "sensors": ["{sensors.join(`", "`)}"],
-        "shafts": [\{"name": "pinion shaft"}],
-        "bearings": [
-          \{"name": "pinion bearing", "shaft": "pinion shaft", "outer_race": 1.2, "inner_race": 1.4}
-        ]
-      }]
-    }
-    """
-}
-
-fn with_sensors(sensors: [Text], scene: fn()) {
-  scenarios.run(main, autostart: false, files: [("plant.json", sensors_json(sensors))], scene)
-}
-
-// A reading from a day in June 2025, which covers the shaft and both races.
-fn narrow_band(day: Int, peaks: Peaks) -> Sample {
-  Sample {
-    sensor: "P",
-    date: "2025-06-{day.zero_pad(2)}",
-    from_hz: 9.0,
-    top_hz: 15.0,
-    floor: 0.02,
-    peaks,
-  }
-}
-
 test "one sensor doesn't vouch for a drive whose other sensor is silent" with scenarios {
-  with_sensors(["P", "G"], () => {
+  with_plant(OneDrive { ..simple, sensors: ["P", "G"] }.file(), () => {
     write_reading(narrow_band(18, [(12.0, 4.0)]))
     write_reading(Sample { ..narrow_band(25, [(10.0, 0.9)]), sensor: "G" })
     expect run_command("list plant.json in") == CommandResult {
@@ -559,7 +488,7 @@ test "one sensor doesn't vouch for a drive whose other sensor is silent" with sc
 }
 
 test "silent sensors are named in the plant file's order" with scenarios {
-  with_sensors(["Q", "P", "G"], () => {
+  with_plant(OneDrive { ..simple, sensors: ["Q", "P", "G"] }.file(), () => {
     write_reading(narrow_band(25, [(12.0, 4.0)]))
     listed = run_command("list plant.json in").stdout
     expect listed.contains("1  danger   4.00  SAG 1, pinion bearing")
@@ -568,7 +497,7 @@ test "silent sensors are named in the plant file's order" with scenarios {
 }
 
 test "a cut cable's noise doesn't vouch for a bearing" with scenarios {
-  with_sensors(["P", "G"], () => {
+  with_plant(OneDrive { ..simple, sensors: ["P", "G"] }.file(), () => {
     write_reading(narrow_band(18, [(12.0, 4.0)]))
     write_reading(Sample { ..narrow_band(25, [(10.5, 0.002), (12.5, 0.0099)]), floor: 0.001 })
     write_reading(Sample { ..narrow_band(25, [(10.5, 0.03)]), sensor: "G" })
@@ -596,7 +525,7 @@ test "a cut cable's noise doesn't vouch for a bearing" with scenarios {
 }
 
 test "peaks says that a spectrum of faint noise is unreadable" with scenarios {
-  with_sensors(["P"], () => {
+  with_plant(simple.file(), () => {
     write_reading(Sample { ..narrow_band(25, [(10.5, 0.002), (12.5, 0.0099)]), floor: 0.001 })
     expect run_command("peaks plant.json in/p0625.csv") == CommandResult {
       stdout: "unreadable: the spectrum has no crest of 0.01 mm/s or more, "
@@ -606,11 +535,7 @@ test "peaks says that a spectrum of faint noise is unreadable" with scenarios {
 }
 
 test "a running drive's reading needs a peak, or else a crest of min_crest" with scenarios {
-  with_sensors(["P"], () => {
-    write_file(
-      "plant.json",
-      sensors_json(["P"]).replace(`"multiples"`, `"min_crest": 0.3, "multiples"`),
-    )
+  with_plant(OneDrive { ..simple, settings: `"min_crest": 0.3, "multiples": 2` }.file(), () => {
     write_reading(Sample { ..narrow_band(23, [(13.0, 0.3)]), floor: 0.1 })
     write_reading(Sample { ..narrow_band(24, [(13.0, 0.299)]), floor: 0.1 })
     write_reading(narrow_band(25, [(10.0, 0.2)]))
@@ -636,7 +561,7 @@ test "a running drive's reading needs a peak, or else a crest of min_crest" with
 }
 
 test "a strong line on the side of a stronger crest is named" with scenarios {
-  with_sensors(["P"], () => {
+  with_plant(simple.file(), () => {
     write_reading(narrow_band(25, [(12.0, 3.0), (12.5, 3.2), (13.0, 3.4)]))
     expect run_command("list plant.json in") == CommandResult {
       stdout: """
@@ -665,7 +590,7 @@ test "a strong line on the side of a stronger crest is named" with scenarios {
 
 test "a line at half the alert level on a risen floor is named, beside a weaker peak's rank"
     with scenarios {
-  with_sensors(["P"], () => {
+  with_plant(simple.file(), () => {
     write_reading(narrow_band(24, [(12.0, 0.4)]))
     write_reading(Sample { ..narrow_band(25, [(12.0, 0.5), (14.0, 0.5)]), floor: 0.2 })
     write_reading(Sample { ..narrow_band(26, [(9.0, 2.3), (9.5, 2.249), (12.0, 0.5)]), floor: 0.2 })
@@ -692,7 +617,7 @@ test "a line at half the alert level on a risen floor is named, beside a weaker 
 }
 
 test "coarser readings in the history don't hide a bearing's growth" with scenarios {
-  with_sensors(["P"], () => {
+  with_plant(simple.file(), () => {
     write_reading(Sample { ..narrow_band(16, [(12.0, 0.2), (13.0, 2.0)]), resolution: 1.0 })
     write_reading(Sample { ..narrow_band(17, [(12.0, 0.2), (13.0, 2.0)]), resolution: 1.0 })
     write_reading(Sample { ..narrow_band(18, [(12.125, 0.2)]), resolution: 0.625, top_hz: 14.625 })
@@ -726,7 +651,7 @@ test "coarser readings in the history don't hide a bearing's growth" with scenar
 }
 
 test "a coarser reading this week doesn't make a steady machine look growing" with scenarios {
-  with_sensors(["Q", "P", "G"], () => {
+  with_plant(OneDrive { ..simple, sensors: ["Q", "P", "G"] }.file(), () => {
     write_reading(Sample {
       ..narrow_band(18, [(12.0, 0.2), (13.0, 0.9)]),
       from_hz: 11.0,
@@ -764,42 +689,14 @@ test "a coarser reading this week doesn't make a steady machine look growing" wi
   })
 }
 
-// The pinion has 10 teeth, so at 120 rpm it turns at 2 Hz and meshes at 20. The bearing's outer
-// race is then at 17.8 Hz, beside the first lower sideband.
-data Geared {
-  multiples: Int = 1,
-  history_weeks: Int = 12,
-  mill_teeth: Int = 40,
-  gear_fields: Text = `"sidebands": 2`,
-  has_bearing: Bool = false,
-  replaced: List<(Text, Text)> = [],  // components, with their days
-}
-
-fn with_gears(geared: Geared, scene: fn()) {
-  bearing =
-    `{"name": "pinion bearing", "shaft": "pinion shaft", "outer_race": 8.9, "inner_race": 12.6}`
-  var plant_file = """
-    \{
-      "settings": \{"multiples": {geared.multiples}, "history_weeks": {geared.history_weeks}},
-      "drives": [\{
-        "name": "SAG 1",
-        "stopped_below_rpm": 50,
-        "sensors": ["P"],
-        "shafts": [\{"name": "pinion shaft"}, \{"name": "mill"}],
-        "gears": [\{
-          "name": "girth gear", "from": "pinion shaft", "from_teeth": 10,
-          "to": "mill", "to_teeth": {geared.mill_teeth}, {geared.gear_fields}
-        }],
-        "bearings": [{if geared.has_bearing { bearing } else { "" }}]
-      }]
-    }
-    """
-  for (name, day) in geared.replaced { plant_file = with_replaced(name, day, plant_file) }
-  scenarios.run(main, autostart: false, files: [("plant.json", plant_file)], scene)
-}
-
 test "peaks names each sideband that a peak fits, as the pair's" with scenarios {
-  with_gears(Geared { multiples: 2, mill_teeth: 16, has_bearing: true }, () => {
+  drive = OneDrive {
+    settings: `"multiples": 2`,
+    gear: Gear { mill_teeth: 16 },
+    bearings: [near_sideband],
+  }
+
+  with_plant(drive.file(), () => {
     peaks = [(22.5, 1.2), (25.0, 1.8), (26.5, 0.4), (28.0, 0.9), (35.0, 0.2), (45.0, 0.3)]
     write_reading(Sample { ..mesh_band(25, peaks), rpm: 150, from_hz: 19.0, top_hz: 46.0 })
     expect run_command("peaks plant.json in/p0625.csv") == CommandResult {
@@ -820,7 +717,7 @@ test "peaks names each sideband that a peak fits, as the pair's" with scenarios 
 }
 
 test "too many sidebands for a wheel make a bad plant file" with scenarios {
-  with_gears(Geared { gear_fields: `"sidebands": 5` }, () => {
+  with_plant(OneDrive { gear: Gear { fields: `"sidebands": 5` } }.file(), () => {
     write_reading(Sample { ..mesh_band(25, [(20.0, 1.8)]), from_hz: 19.0, top_hz: 21.0 })
     refused = run_command("list plant.json in")
     expect refused.exit_code == 2 and refused.stdout == "" and refused.stderr.contains("sidebands")
@@ -829,7 +726,7 @@ test "too many sidebands for a wheel make a bad plant file" with scenarios {
 
 test "grown sidebands beside a steady mesh put the pair in danger, and name the wheel"
     with scenarios {
-  with_gears(Geared {}, () => {
+  with_plant(geared.file(), () => {
     write_reading(Sample {
       ..mesh_band(18, [(22.5, 0.5), (25.0, 1.8), (27.5, 0.4)]),
       rpm: 150,
@@ -885,7 +782,7 @@ test "grown sidebands beside a steady mesh put the pair in danger, and name the 
 }
 
 test "a reading that's just too slow to resolve a wheel gives it no family" with scenarios {
-  with_gears(Geared {}, () => {
+  with_plant(geared.file(), () => {
     write_reading(Sample {
       ..mesh_band(18, [(13.5, 1.2), (15.0, 1.8)]),
       rpm: 89.9,
@@ -947,8 +844,8 @@ test "a reading that's just too slow to resolve a wheel gives it no family" with
 
 test "a sideband that a bearing shares goes by each one's limits, and counts as ambiguous"
     with scenarios {
-  gear_fields = `"sidebands": 2, "sideband_limits": {"alert": 2, "danger": 4}`
-  with_gears(Geared { gear_fields, has_bearing: true }, () => {
+  fields = `"sidebands": 2, "sideband_limits": {"alert": 2, "danger": 4}`
+  with_plant(OneDrive { gear: Gear { fields }, bearings: [near_sideband] }.file(), () => {
     write_reading(Sample {
       ..mesh_band(18, [(18.0, 1.5), (20.0, 1.8), (22.0, 0.3)]),
       from_hz: 13.0,
@@ -1003,7 +900,8 @@ test "a sideband that a bearing shares goes by each one's limits, and counts as 
 }
 
 test "of equal families, the first file's is shown, and then the lowest multiple's" with scenarios {
-  with_gears(Geared { multiples: 2, mill_teeth: 8, gear_fields: `"sidebands": 3` }, () => {
+  gear = Gear { mill_teeth: 8, fields: `"sidebands": 3` }
+  with_plant(OneDrive { settings: `"multiples": 2`, gear }.file(), () => {
     write_reading(Sample {
       ..mesh_band(23, [(14.0, 0.2), (16.0, 0.2), (24.0, 0.2)]),
       from_hz: 13.0,
@@ -1041,7 +939,7 @@ test "of equal families, the first file's is shown, and then the lowest multiple
 
 test "a crest at the sideband alert level is a peak, and a strong line goes by limits"
     with scenarios {
-  with_gears(Geared {}, () => {
+  with_plant(geared.file(), () => {
     write_reading(Sample {
       ..mesh_band(25, [(16.0, 0.999), (18.0, 1.0), (24.0, 1.2), (24.5, 1.4), (25.0, 1.6)]),
       from_hz: 13.0,
@@ -1084,7 +982,7 @@ test "a crest at the sideband alert level is a peak, and a strong line goes by l
 }
 
 test "a wheel is measured only if one reading both resolves and covers it" with scenarios {
-  with_gears(Geared {}, () => {
+  with_plant(geared.file(), () => {
     write_reading(Sample { ..mesh_band(24, [(20.0, 0.05)]), resolution: 1.0, from_hz: 13.0 })
 
     write_reading(Sample {
@@ -1118,18 +1016,17 @@ test "a wheel is measured only if one reading both resolves and covers it" with 
   })
 }
 
-fn with_new_bearing(day: Str, scene: fn()) {
-  replaced: List<(Text, Text)> = [("pinion bearing", day)]
-  with_gears(Geared { gear_fields: `"sidebands": 0`, has_bearing: true, replaced }, scene)
+const mesh_and_bearing = OneDrive {
+  gear: Gear { fields: `"sidebands": 0` },
+  bearings: [near_sideband],
 }
 
-// It covers the mesh, its sidebands and the bearing's races.
-fn mesh_band(day: Int, peaks: Peaks) -> Sample {
-  Sample { ..narrow_band(day, peaks), rpm: 120, from_hz: 15.0, top_hz: 27.0 }
+fn new_bearing(day: Str) -> Text {
+  with_replaced("pinion bearing", day, mesh_and_bearing.file())
 }
 
 test "a new bearing grows from its own readings, and the gear keeps its history" with scenarios {
-  with_new_bearing("2025-06-10", () => {
+  with_plant(new_bearing("2025-06-10"), () => {
     for day in [3, 5, 9] { write_reading(mesh_band(day, [(18.0, 2.4), (20.0, 1.2)])) }
     write_reading(mesh_band(12, [(18.0, 0.15), (20.0, 1.8)]))
     write_reading(mesh_band(18, [(18.0, 0.16), (20.0, 1.8)]))
@@ -1166,7 +1063,7 @@ test "a new bearing grows from its own readings, and the gear keeps its history"
 }
 
 test "a reading late on the day of the change is of the old part" with scenarios {
-  with_new_bearing("2025-06-17", () => {
+  with_plant(new_bearing("2025-06-17"), () => {
     write_reading(Sample { ..mesh_band(17, [(18.0, 0.12)]), time: "23:00:00-04:00" })
     write_reading(Sample { ..mesh_band(18, [(18.0, 0.3)]), time: "00:00:00-04:00" })
     write_reading(mesh_band(25, [(18.0, 0.6)]))
@@ -1199,7 +1096,7 @@ test "a reading late on the day of the change is of the old part" with scenarios
 }
 
 test "in the week of the change, both parts count, and only the old has a history" with scenarios {
-  with_new_bearing("2025-06-25", () => {
+  with_plant(new_bearing("2025-06-25"), () => {
     write_reading(mesh_band(18, [(18.0, 1.5), (25.0, 0.2)]))
     write_reading(mesh_band(25, [(18.0, 3.0)]))
     write_reading(mesh_band(26, [(25.0, 0.3)]))
@@ -1236,7 +1133,7 @@ test "in the week of the change, both parts count, and only the old has a histor
 }
 
 test "a week that ended the day before the change doesn't mention it" with scenarios {
-  with_new_bearing("2025-06-23", () => {
+  with_plant(new_bearing("2025-06-23"), () => {
     write_reading(mesh_band(11, [(18.0, 1.5)]))
     write_reading(mesh_band(22, [(18.0, 3.0)]))
     write_reading(mesh_band(25, [(18.0, 0.15)]))
@@ -1269,7 +1166,7 @@ test "a week that ended the day before the change doesn't mention it" with scena
 }
 
 test "a new pair's sidebands start afresh with its mesh" with scenarios {
-  with_gears(Geared { replaced: [("girth gear", "2025-06-10")] }, () => {
+  with_plant(with_replaced("girth gear", "2025-06-10", geared.file()), () => {
     for day in [4, 9] {
       write_reading(mesh_band(day, [(18.0, 2.5), (20.0, 3.0), (22.0, 2.5)]))
     }
@@ -1313,14 +1210,9 @@ test "a new pair's sidebands start afresh with its mesh" with scenarios {
 
 test "a new part's readings must still be comparable, and a change on Sunday is named"
     with scenarios {
-  geared = Geared {
-    history_weeks: 1,
-    gear_fields: `"sidebands": 0`,
-    has_bearing: true,
-    replaced: [("pinion shaft", "2025-06-03"), ("girth gear", "2025-06-29")],
-  }
-
-  with_gears(geared, () => {
+  drive = OneDrive { ..mesh_and_bearing, settings: `"multiples": 1, "history_weeks": 1` }
+  new_shaft = with_replaced("pinion shaft", "2025-06-03", drive.file())
+  with_plant(with_replaced("girth gear", "2025-06-29", new_shaft), () => {
     write_reading(Sample { ..mesh_band(11, [(2.0, 0.2)]), from_hz: 1.0, top_hz: 4.0 })
     write_reading(Sample { ..mesh_band(16, [(2.0, 0.3)]), load: 60.0, from_hz: 1.0, top_hz: 4.0 })
     write_reading(Sample {
@@ -1364,8 +1256,8 @@ test "a new part's readings must still be comparable, and a change on Sunday is 
 }
 
 test "a day of replacement that's no date makes a bad plant file" with scenarios {
-  wrong: (Text, Text) = each(("pinion bearing", "2025-02-29"), ("pinion shaft", "10/06/2025"))
-  with_gears(Geared { gear_fields: `"sidebands": 0`, has_bearing: true, replaced: [wrong] }, () => {
+  (name, day) = each(("pinion bearing", "2025-02-29"), ("pinion shaft", "10/06/2025"))
+  with_plant(with_replaced(name, day, mesh_and_bearing.file()), () => {
     write_reading(mesh_band(25, [(20.0, 1.8)]))
     refused = run_command("list plant.json in")
     expect refused.exit_code == 2 and refused.stdout == ""
@@ -1375,7 +1267,7 @@ test "a day of replacement that's no date makes a bad plant file" with scenarios
 }
 
 test "a replacement changes neither peaks nor readings" with scenarios {
-  with_mill(() => {
+  with_plant(plant_json, () => {
     write_one_of_each()
     command = each("readings plant.json in", "peaks plant.json in/march/a.csv")
     before = run_command(command).stdout
@@ -1384,47 +1276,8 @@ test "a replacement changes neither peaks nor readings" with scenarios {
   })
 }
 
-// `components` has the fields of the drive's entry that list them.
-fn with_ball_mill(components: Str, multiples: Int, scene: fn()) {
-  plant_file = """
-    \{
-      "settings": \{"multiples": {multiples}},
-      "drives": [\{"name": "Ball 2", "stopped_below_rpm": 50, "sensors": ["P"], {components}}]
-    }
-    """
-  scenarios.run(main, autostart: false, files: [("plant.json", plant_file)], scene)
-}
-
-// At 180 rpm the mesh is at 63 Hz, and the mill turns at 0.211.
-fn girth_gear(sidebands: Int) -> Text {
-  """
-    "shafts": [\{"name": "pinion shaft"}, \{"name": "mill"}],
-    "gears": [\{
-      "name": "girth gear", "from": "pinion shaft", "from_teeth": 21,
-      "to": "mill", "to_teeth": 298, "sidebands": {sidebands}
-    }]
-    """
-}
-
-// It covers that mesh, and the mill's sidebands about it.
-fn fine_band(day: Int, resolution: F64, peaks: Peaks) -> Sample {
-  Sample { ..narrow_band(day, peaks), rpm: 180, resolution, from_hz: 62.0, top_hz: 64.0 }
-}
-
-fn ball_band(day: Int, peaks: Peaks, month: Int = 6) -> Sample {
-  date = "2025-{month.zero_pad(2)}-{day.zero_pad(2)}"
-  Sample {
-    ..narrow_band(day, peaks),
-    date,
-    rpm: 180,
-    is_whole_rpm: true,
-    from_hz: 26.0,
-    top_hz: 40.0,
-  }
-}
-
 test "a steady mesh isn't taken for a sideband when the speed is in whole rpm" with scenarios {
-  with_ball_mill(girth_gear(3), 1, () => {
+  with_plant(ball_gears(3).file(), () => {
     for (day, mesh) in [(11, 62.875), (18, 62.875), (25, 63.1875)] {
       band = fine_band(day, 0.0625, [(62.375, 0.3), (mesh, 1.5), (63.625, 0.3)])
       write_reading(Sample { ..band, is_whole_rpm: true })
@@ -1455,7 +1308,7 @@ test "a steady mesh isn't taken for a sideband when the speed is in whole rpm" w
 }
 
 test "only a speed that's written with no point allows for half an rpm" with scenarios {
-  with_ball_mill(girth_gear(0), 1, () => {
+  with_plant(ball_gears(0).file(), () => {
     write_reading(fine_band(18, 0.025, [(63.0, 1.0), (63.2, 2.0)]))
     write_reading(fine_band(24, 0.025, [(63.2, 9.0)]))
     last = fine_band(25, 0.025, [(62.775, 8.0), (63.2, 3.0)])
@@ -1489,19 +1342,8 @@ test "only a speed that's written with no point allows for half an rpm" with sce
   })
 }
 
-// At 180 rpm, a peak at 27.5 Hz fits both of these outer races.
-const inboard =
-  `{"name": "inboard bearing", "shaft": "pinion shaft", "outer_race": 9.23, "inner_race": 11.77}`
-
-const outboard =
-  `{"name": "outboard bearing", "shaft": "pinion shaft", "outer_race": 9.24, "inner_race": 12.76}`
-
-fn bearings(entries: [Text]) -> Text {
-  "\"shafts\": [\{\"name\": \"pinion shaft\"}], \"bearings\": [{entries.join(", ")}]"
-}
-
 test "a week that's read often counts once in the baseline" with scenarios {
-  with_ball_mill(bearings([inboard]), 1, () => {
+  with_plant(one_bearing.file(), () => {
     write_reading(ball_band(28, [(27.5, 0.3)], month: 5))
     for (day, strength) in [(2, 0.2), (8, 0.7), (9, 0.25), (25, 0.85)] {
       write_reading(ball_band(day, [(27.5, strength)]))
@@ -1532,12 +1374,8 @@ test "a week that's read often counts once in the baseline" with scenarios {
   })
 }
 
-fn new_inboard(day: Str) -> Text {
-  with_replaced("inboard bearing", day, bearings([inboard, outboard]))
-}
-
 test "the old part's fault doesn't hide growth on a peak that the new part shares" with scenarios {
-  with_ball_mill(new_inboard("2025-06-10"), 1, () => {
+  with_plant(with_replaced("inboard bearing", "2025-06-10", two_bearings.file()), () => {
     for day in [21, 28] { write_reading(ball_band(day, [(27.5, 2.4)], month: 5)) }
     for (day, strength) in [(4, 2.4), (11, 0.15), (18, 0.15), (25, 0.8)] {
       write_reading(ball_band(day, [(27.5, strength)]))
@@ -1576,7 +1414,7 @@ test "the old part's fault doesn't hide growth on a peak that the new part share
 }
 
 test "replacing the wrong bearing doesn't clear the one that's failing" with scenarios {
-  with_ball_mill(new_inboard("2025-06-10"), 1, () => {
+  with_plant(with_replaced("inboard bearing", "2025-06-10", two_bearings.file()), () => {
     for day in [14, 21, 28] { write_reading(ball_band(day, [(27.5, 0.2)], month: 5)) }
     for (day, strength) in [(4, 0.2), (11, 0.6), (18, 0.7), (25, 0.85)] {
       write_reading(ball_band(day, [(27.5, strength)]))
@@ -1615,7 +1453,8 @@ test "replacing the wrong bearing doesn't clear the one that's failing" with sce
 }
 
 test "a history with no median is skipped, and of equal ones, the longer is cited" with scenarios {
-  with_ball_mill(new_inboard("2025-06-12"), 2, () => {
+  drive = OneDrive { ..two_bearings, settings: `"multiples": 2` }
+  with_plant(with_replaced("inboard bearing", "2025-06-12", drive.file()), () => {
     for (day, strength) in [(10, 0.2), (24, 0.4)] {
       write_reading(Sample { ..ball_band(day, [(55.5, strength)]), load: 60.0, top_hz: 57.0 })
     }
@@ -1665,7 +1504,7 @@ test "a history with no median is skipped, and of equal ones, the longer is cite
 }
 
 test "the week's strongest peak is cited, though it has no history" with scenarios {
-  with_ball_mill(bearings([inboard]), 1, () => {
+  with_plant(one_bearing.file(), () => {
     write_reading(Sample { ..ball_band(18, [(27.5, 0.3), (35.5, 0.3)]), load: 60.0 })
     write_reading(Sample { ..ball_band(23, [(27.5, 2.9), (35.5, 2.8)]), load: 60.0 })
     write_reading(Sample { ..ball_band(26, [(27.5, 15.0), (35.5, 15.0)]), load: 85.0 })
@@ -1702,7 +1541,7 @@ test "the week's strongest peak is cited, though it has no history" with scenari
 
 test "the strongest peak comes after the count of the rest, unless it's cited already"
     with scenarios {
-  with_ball_mill(bearings([inboard, outboard]), 3, () => {
+  with_plant(OneDrive { ..two_bearings, settings: `"multiples": 3` }.file(), () => {
     peaks = [(27.5, 0.6), (35.5, 0.5), (55.5, 0.4), (70.5, 0.3), (83.0, 0.9), (106.0, 0.2)]
     write_reading(Sample { ..ball_band(18, [(83.0, 0.9)]), top_hz: 108.0 })
     write_reading(Sample { ..ball_band(25, peaks), top_hz: 108.0 })
