@@ -1,49 +1,30 @@
-// These tests run the real main on a simulated machine.
+// These tests run the real main on a simulated machine. They cover the command line and the choice
+// of a week. Each other subject has a file in scenes/, which uses the helpers here.
 import server/scenarios { CommandResult, run_command, write_file }
-import ./fixtures { Peaks, Sample, plant_json, with_replaced }
-import ./model
+import ./fixtures { Sample, plant_json, with_replaced }
 import ./scenes/plants {
-  Gear, OneDrive, ball_band, ball_gears, caged, fine_band, geared, mesh_band, narrow_band,
-  near_sideband, one_bearing, simple, slow_band, two_bearings,
+  Gear, OneDrive, ball_band, caged, geared, mesh_band, narrow_band, near_sideband, one_bearing,
+  simple, slow_band, two_bearings,
 }
 
-fn with_plant(plant_file: Str, scene: fn()) {
+pub fn with_plant(plant_file: Str, scene: fn()) {
   scenarios.run(main, autostart: false, files: [("plant.json", plant_file)], scene)
 }
 
 // The file is named for its sensor, month and day, as in in/p0625.csv.
-fn write_reading(sample: Sample) {
+pub fn write_reading(sample: Sample) {
   write_file(
     "in/{sample.sensor.lower_ascii()}{sample.date[5..].replace("-", "")}.csv",
     sample.file(),
   )
 }
 
-fn write_one_of_each() {
+pub fn write_one_of_each() {
   write_file("in/march/a.csv", Sample {}.file())
   write_file("in/march/b.csv", Sample { date: "2025-03-13", rpm: 0 }.file())
   write_file("in/march/c.csv", Sample { date: "2025-03-14", swing: 40 }.file())
   write_file("in/notes.txt", "Check the pinion.")
   write_file("in/second-a.csv", Sample {}.file())
-}
-
-test "readings accounts for each file once" with scenarios {
-  with_plant(plant_json, () => {
-    write_one_of_each()
-    expect run_command("readings plant.json in") == CommandResult {
-      stdout: """
-        File          Outcome
-        march/a.csv   used: A, 2025-03-12, 600 rpm, 80% load
-        march/b.csv   stopped: 0 rpm
-        march/c.csv   unsteady: 600 to 640 rpm
-        notes.txt     unreadable: there's no spectrum under hz,mm_s
-        second-a.csv  unreadable: it repeats march/a.csv
-
-        5 readings: 1 used, 1 stopped, 1 unsteady, 2 unreadable
-
-        """,
-    }
-  })
 }
 
 test "a bad plant file or a missing folder stops the command" with scenarios {
@@ -57,50 +38,6 @@ test "a bad plant file or a missing folder stops the command" with scenarios {
     expect run_command("readings plant.json in")
       == CommandResult { exit_code: 2, stderr: "millwatch: \"in\": no such file or folder\n" }
     expect run_command("readings plant.json").exit_code == 2
-  })
-}
-
-test "peaks names all that each peak fits" with scenarios {
-  with_plant(plant_json, () => {
-    write_file("a.csv", Sample { peaks: [(30.0, 0.9999), (50.0, 2.0), (72.5, 0.4)] }.file())
-    expect run_command("peaks plant.json a.csv") == CommandResult {
-      stdout: """
-        used: A, 2025-03-12, 600 rpm, 80% load
-
-            Hz   mm/s  Verdict    Fits
-        30.000  0.999  ambiguous  motor: 3x rotation at 30.000; bearing: 1x roller at 30.500
-        50.000  2.000  unmatched
-        72.500  0.400  matched    bearing: 1x outer race at 72.000
-
-        """,
-    }
-  })
-}
-
-test "peaks names the components of the reading's own drive" with scenarios {
-  with_plant(model.two_drives_json, () => {
-    write_file("c.csv", Sample { sensor: "C", rpm: 900, peaks: [(15.0, 1.0), (61.5, 2.0)] }.file())
-    expect run_command("peaks plant.json c.csv").stdout == """
-      used: C, 2025-03-12, 900 rpm, 80% load
-
-          Hz   mm/s  Verdict  Fits
-      15.000  1.000  matched  pinion: 1x rotation at 15.000
-      61.500  2.000  matched  inboard: 1x inner race at 61.500
-
-      """
-  })
-}
-
-test "peaks says why there's nothing to match" with scenarios {
-  with_plant(plant_json, () => {
-    write_file("unsteady.csv", Sample { swing: 40 }.file())
-    write_file("quiet.csv", Sample { peaks: [(10.0, 0.02)] }.file())
-    write_file("escape.csv", Sample { sensor: "\u{1b}[2J" }.file())
-    expect run_command("peaks plant.json unsteady.csv").stdout == "unsteady: 600 to 640 rpm\n"
-    expect run_command("peaks plant.json quiet.csv").stdout.ends_with("\n\nIt has no peaks.\n")
-    expect run_command("peaks plant.json escape.csv").stdout
-      == "unreadable: the plant has no sensor named \u{fffd}[2J\n"
-    expect run_command("peaks plant.json missing.csv").exit_code == 2
   })
 }
 
@@ -421,35 +358,6 @@ test "a strong peak doesn't hide the growth of a separate one beside it" with sc
   })
 }
 
-test "a second spectrum from the same sensor and time isn't dropped as a copy" with scenarios {
-  with_plant(plant_json, () => {
-    write_file("in/horizontal.csv", Sample {}.file())
-    write_file("in/vertical.csv", Sample { peaks: [(72.0, 5.0)] }.file())
-    listed = run_command("list plant.json in").stdout
-    expect listed.contains("1  danger   5.00  SAG 1, bearing  72.000  5.000  unknown  vertical.csv")
-    expect listed.contains("2 readings: 2 used, 0 stopped, 0 unsteady, 0 unreadable")
-  })
-}
-
-// With 23 and 69 teeth at 900 rpm, the mill turns at exactly 5 Hz.
-test "a peak exactly one resolution from a geared shaft's frequency fits it too" with scenarios {
-  with_plant(plant_json.replace("184", "69").replace("0.42", "0.4"), () => {
-    write_file("a.csv", Sample { rpm: 900, peaks: [(5.5, 8.0)] }.file())
-    expect run_command("peaks plant.json a.csv").stdout.lines().last()
-      == "5.500  8.000  ambiguous  mill: 1x rotation at 5.000; bearing: 1x cage at 6.000"
-  })
-}
-
-test "a dead sensor with an offset doesn't pass for a quiet machine" with scenarios {
-  with_plant(plant_json, () => {
-    write_file("in/a.csv", Sample { peaks: [(0.5, 0.3), (1.0, 0.15)] }.file())
-    write_file("in/b.csv", Sample { sensor: "B" }.file())
-    listed = run_command("list plant.json in").stdout
-    expect not listed.contains("Measured, with no peak")
-    expect listed.contains("2 readings: 1 used, 0 stopped, 0 unsteady, 1 unreadable")
-  })
-}
-
 test "a peak that's at its alert level but under min_peak isn't shown as falling" with scenarios {
   with_plant(plant_json.replace(`"multiples": 3`, `"min_peak": 1.5`), () => {
     write_file("in/a.csv", Sample { date: "2025-03-05", peaks: [(72.0, 0.3)] }.file())
@@ -517,42 +425,6 @@ test "a cut cable's noise doesn't vouch for a bearing" with scenarios {
         Readings
           This week: 1 used, 0 stopped, 0 unsteady
           In all, 3 readings: 2 used, 0 stopped, 0 unsteady, 1 unreadable
-          Unreadable files may be from any week. The readings command gives the reasons.
-
-        """,
-    }
-  })
-}
-
-test "peaks says that a spectrum of faint noise is unreadable" with scenarios {
-  with_plant(simple.file(), () => {
-    write_reading(Sample { ..narrow_band(25, [(10.5, 0.002), (12.5, 0.0099)]), floor: 0.001 })
-    expect run_command("peaks plant.json in/p0625.csv") == CommandResult {
-      stdout: "unreadable: the spectrum has no crest of 0.01 mm/s or more, "
-        + "though the drive was running\n",
-    }
-  })
-}
-
-test "a running drive's reading needs a peak, or else a crest of min_crest" with scenarios {
-  with_plant(OneDrive { ..simple, settings: `"min_crest": 0.3, "multiples": 2` }.file(), () => {
-    write_reading(Sample { ..narrow_band(23, [(13.0, 0.3)]), floor: 0.1 })
-    write_reading(Sample { ..narrow_band(24, [(13.0, 0.299)]), floor: 0.1 })
-    write_reading(narrow_band(25, [(10.0, 0.2)]))
-    write_reading(Sample { ..narrow_band(26, []), rpm: 0, floor: 0.001 })
-    expect run_command("list plant.json in") == CommandResult {
-      stdout: """
-        Watch list for the week of Monday 2025-06-23
-
-        Rank  Grade   Score  Component                Hz   mm/s   Growth  Reading
-           1  normal   0.04  SAG 1, pinion shaft  10.000  0.200  unknown  p0625.csv
-
-        Measured, with no peak
-          SAG 1, pinion bearing
-
-        Readings
-          This week: 2 used, 1 stopped, 0 unsteady
-          In all, 4 readings: 2 used, 1 stopped, 0 unsteady, 1 unreadable
           Unreadable files may be from any week. The readings command gives the reasons.
 
         """,
@@ -1273,72 +1145,6 @@ test "a replacement changes neither peaks nor readings" with scenarios {
     before = run_command(command).stdout
     write_file("plant.json", with_replaced("motor", each("2025-03-11", "2025-03-12")))
     expect run_command(command) == CommandResult { stdout: before }
-  })
-}
-
-test "a steady mesh isn't taken for a sideband when the speed is in whole rpm" with scenarios {
-  with_plant(ball_gears(3).file(), () => {
-    for (day, mesh) in [(11, 62.875), (18, 62.875), (25, 63.1875)] {
-      band = fine_band(day, 0.0625, [(62.375, 0.3), (mesh, 1.5), (63.625, 0.3)])
-      write_reading(Sample { ..band, is_whole_rpm: true })
-    }
-
-    expect run_command("list plant.json in") == CommandResult {
-      stdout: """
-        Watch list for the week of Monday 2025-06-23
-
-        Rank  Grade   Score  Component               Hz   mm/s  Growth  Reading
-           1  normal   0.53  Ball 2, girth gear  63.188  1.500     +0%  p0625.csv
-
-        Sidebands
-          Ball 2, girth gear, wheel on pinion shaft: not measured
-          Ball 2, girth gear, wheel on mill: 2 peaks about 1x tooth mesh, 0.600 mm/s in all, in p0625.csv
-
-        Not measured this week
-          Ball 2, pinion shaft: rotation
-          Ball 2, mill: rotation
-
-        Readings
-          This week: 1 used, 0 stopped, 0 unsteady
-          In all, 3 readings: 3 used, 0 stopped, 0 unsteady, 0 unreadable
-
-        """,
-    }
-  })
-}
-
-test "only a speed that's written with no point allows for half an rpm" with scenarios {
-  with_plant(ball_gears(0).file(), () => {
-    write_reading(fine_band(18, 0.025, [(63.0, 1.0), (63.2, 2.0)]))
-    write_reading(fine_band(24, 0.025, [(63.2, 9.0)]))
-    last = fine_band(25, 0.025, [(62.775, 8.0), (63.2, 3.0)])
-    write_reading(Sample { ..last, is_whole_rpm: true })
-    expect run_command("list plant.json in") == CommandResult {
-      stdout: """
-        Watch list for the week of Monday 2025-06-23
-
-        Rank  Grade  Score  Component               Hz   mm/s  Growth  Reading
-           1  alert   3.21  Ball 2, girth gear  63.200  3.000   +200%  p0625.csv
-
-        1. Ball 2, girth gear: alert (alert at 2.8 mm/s, danger at 7.1)
-          3.000 mm/s at 63.200 Hz fits 1x tooth mesh at 63.000
-            in p0625.csv (P, 2025-06-25, 180 rpm, 80% load)
-            +200% from 1.000 mm/s, the median of 1 earlier reading under similar load
-
-        Peaks that fit no component
-          P, in p0624.csv
-            9.000 mm/s at 63.200 Hz
-
-        Not measured this week
-          Ball 2, pinion shaft: rotation
-          Ball 2, mill: rotation
-
-        Readings
-          This week: 2 used, 0 stopped, 0 unsteady
-          In all, 3 readings: 3 used, 0 stopped, 0 unsteady, 0 unreadable
-
-        """,
-    }
   })
 }
 
