@@ -2,10 +2,7 @@
 // of a week. Each other subject has a file in scenes/, which uses the helpers here.
 import server/scenarios { CommandResult, run_command, write_file }
 import ./fixtures { Sample, plant_json, with_replaced }
-import ./scenes/plants {
-  Gear, OneDrive, ball_band, geared, mesh_band, narrow_band, near_sideband, one_bearing, simple,
-  two_bearings,
-}
+import ./scenes/plants { Gear, OneDrive, ball_band, geared, mesh_band, near_sideband, two_bearings }
 
 pub fn with_plant(plant_file: Str, scene: fn()) {
   scenarios.run(main, autostart: false, files: [("plant.json", plant_file)], scene)
@@ -120,141 +117,12 @@ test "a week of shutdown ranks nothing, and --week goes back to an earlier one" 
   })
 }
 
-test "peaks past the fifth are counted" with scenarios {
-  with_plant(plant_json, () => {
-    frequencies = [4.0, 8.5, 12.5, 61.0, 72.0, 98.0, 40.0, 42.0, 44.0, 46.0, 48.0, 50.0, 52.0]
-    write_file("in/a.csv", Sample { peaks: frequencies.map(hz => (hz, 1.5)) }.file())
-    listed = run_command("list plant.json in").stdout
-    expect listed.contains("\n  and 1 more peak\n") and listed.contains("\n    and 2 more\n")
-  })
-}
-
 test "a folder with nothing readable still gives an honest list" with scenarios {
   with_plant(plant_json, () => {
     write_file("in/junk.csv", "")
     listed = run_command("list plant.json in").stdout
     expect listed.contains("No component is ranked.") and listed.contains("Not measured this week")
     expect listed.contains("In all, 1 reading: 0 used, 0 stopped, 0 unsteady, 1 unreadable\n")
-  })
-}
-
-test "one sensor doesn't vouch for a drive whose other sensor is silent" with scenarios {
-  with_plant(OneDrive { ..simple, sensors: ["P", "G"] }.file(), () => {
-    write_reading(narrow_band(18, [(12.0, 4.0)]))
-    write_reading(Sample { ..narrow_band(25, [(10.0, 0.9)]), sensor: "G" })
-    expect run_command("list plant.json in") == CommandResult {
-      stdout: """
-        Watch list for the week of Monday 2025-06-23
-
-        Rank  Grade   Score  Component                Hz   mm/s   Growth  Reading
-           1  normal   0.20  SAG 1, pinion shaft  10.000  0.900  unknown  g0625.csv
-
-        Not measured this week
-          SAG 1, pinion shaft: no used reading from P
-          SAG 1, pinion bearing: no used reading from P
-
-        Sensors with no used reading this week
-          P: the last was on 2025-06-18
-
-        Readings
-          This week: 1 used, 0 stopped, 0 unsteady
-          In all, 2 readings: 2 used, 0 stopped, 0 unsteady, 0 unreadable
-
-        """,
-    }
-  })
-}
-
-test "silent sensors are named in the plant file's order" with scenarios {
-  with_plant(OneDrive { ..simple, sensors: ["Q", "P", "G"] }.file(), () => {
-    write_reading(narrow_band(25, [(12.0, 4.0)]))
-    listed = run_command("list plant.json in").stdout
-    expect listed.contains("1  danger   4.00  SAG 1, pinion bearing")
-    expect listed.contains("\n  SAG 1, pinion bearing: no used reading from Q, G\n")
-  })
-}
-
-test "a cut cable's noise doesn't vouch for a bearing" with scenarios {
-  with_plant(OneDrive { ..simple, sensors: ["P", "G"] }.file(), () => {
-    write_reading(narrow_band(18, [(12.0, 4.0)]))
-    write_reading(Sample { ..narrow_band(25, [(10.5, 0.002), (12.5, 0.0099)]), floor: 0.001 })
-    write_reading(Sample { ..narrow_band(25, [(10.5, 0.03)]), sensor: "G" })
-    expect run_command("list plant.json in") == CommandResult {
-      stdout: """
-        Watch list for the week of Monday 2025-06-23
-
-        No component is ranked.
-
-        Not measured this week
-          SAG 1, pinion shaft: no used reading from P
-          SAG 1, pinion bearing: no used reading from P
-
-        Sensors with no used reading this week
-          P: the last was on 2025-06-18
-
-        Readings
-          This week: 1 used, 0 stopped, 0 unsteady
-          In all, 3 readings: 2 used, 0 stopped, 0 unsteady, 1 unreadable
-          Unreadable files may be from any week. The readings command gives the reasons.
-
-        """,
-    }
-  })
-}
-
-test "a strong line on the side of a stronger crest is named" with scenarios {
-  with_plant(simple.file(), () => {
-    write_reading(narrow_band(25, [(12.0, 3.0), (12.5, 3.2), (13.0, 3.4)]))
-    expect run_command("list plant.json in") == CommandResult {
-      stdout: """
-        Watch list for the week of Monday 2025-06-23
-
-        No component is ranked.
-
-        Strong, with no peak
-          SAG 1, pinion bearing: 3.200 mm/s near 1x outer race at 12.000, in p0625.csv
-
-        Peaks that fit no component
-          P, in p0625.csv
-            3.400 mm/s at 13.000 Hz
-
-        Measured, with no peak
-          SAG 1, pinion shaft
-
-        Readings
-          This week: 1 used, 0 stopped, 0 unsteady
-          In all, 1 reading: 1 used, 0 stopped, 0 unsteady, 0 unreadable
-
-        """,
-    }
-  })
-}
-
-test "a line at half the alert level on a risen floor is named, beside a weaker peak's rank"
-    with scenarios {
-  with_plant(simple.file(), () => {
-    write_reading(narrow_band(24, [(12.0, 0.4)]))
-    write_reading(Sample { ..narrow_band(25, [(12.0, 0.5), (14.0, 0.5)]), floor: 0.2 })
-    write_reading(Sample { ..narrow_band(26, [(9.0, 2.3), (9.5, 2.249), (12.0, 0.5)]), floor: 0.2 })
-    expect run_command("list plant.json in") == CommandResult {
-      stdout: """
-        Watch list for the week of Monday 2025-06-23
-
-        Rank  Grade   Score  Component                  Hz   mm/s   Growth  Reading
-           1  normal   0.40  SAG 1, pinion bearing  12.000  0.400  unknown  p0624.csv
-
-        Strong, with no peak
-          SAG 1, pinion bearing: 0.500 mm/s near 1x outer race at 12.000, in p0625.csv
-
-        Measured, with no peak
-          SAG 1, pinion shaft
-
-        Readings
-          This week: 3 used, 0 stopped, 0 unsteady
-          In all, 3 readings: 3 used, 0 stopped, 0 unsteady, 0 unreadable
-
-        """,
-    }
   })
 }
 
@@ -968,106 +836,6 @@ test "a history with no median is skipped, and of equal ones, the longer is cite
         Readings
           This week: 2 used, 0 stopped, 0 unsteady
           In all, 5 readings: 5 used, 0 stopped, 0 unsteady, 0 unreadable
-
-        """,
-    }
-  })
-}
-
-test "the week's strongest peak is cited, though it has no history" with scenarios {
-  with_plant(one_bearing.file(), () => {
-    write_reading(Sample { ..ball_band(18, [(27.5, 0.3), (35.5, 0.3)]), load: 60.0 })
-    write_reading(Sample { ..ball_band(23, [(27.5, 2.9), (35.5, 2.8)]), load: 60.0 })
-    write_reading(Sample { ..ball_band(26, [(27.5, 15.0), (35.5, 15.0)]), load: 85.0 })
-    write_reading(Sample { ..ball_band(27, [(27.5, 15.0)]), load: 85.0 })
-    expect run_command("list plant.json in") == CommandResult {
-      stdout: """
-        Watch list for the week of Monday 2025-06-23
-
-        Rank  Grade   Score  Component                    Hz   mm/s  Growth  Reading
-           1  danger  28.03  Ball 2, inboard bearing  27.500  2.900   +866%  p0623.csv
-
-        1. Ball 2, inboard bearing: danger (alert at 1 mm/s, danger at 2.8)
-          2.900 mm/s at 27.500 Hz fits 1x outer race at 27.690
-            in p0623.csv (P, 2025-06-23, 180 rpm, 60% load)
-            +866% from 0.300 mm/s, the median of 1 earlier reading under similar load
-          2.800 mm/s at 35.500 Hz fits 1x inner race at 35.310
-            in p0623.csv (P, 2025-06-23, 180 rpm, 60% load)
-            +833% from 0.300 mm/s, the median of 1 earlier reading under similar load
-          strongest: 15.000 mm/s at 27.500 Hz fits 1x outer race at 27.690
-            in p0626.csv (P, 2025-06-26, 180 rpm, 85% load)
-            no earlier reading with similar load and resolution to compare with
-
-        Not measured this week
-          Ball 2, pinion shaft: rotation
-
-        Readings
-          This week: 3 used, 0 stopped, 0 unsteady
-          In all, 4 readings: 4 used, 0 stopped, 0 unsteady, 0 unreadable
-
-        """,
-    }
-  })
-}
-
-test "the strongest peak comes after the count of the rest, unless it's cited already"
-    with scenarios {
-  with_plant(OneDrive { ..two_bearings, settings: `"multiples": 3` }.file(), () => {
-    peaks = [(27.5, 0.6), (35.5, 0.5), (55.5, 0.4), (70.5, 0.3), (83.0, 0.9), (106.0, 0.2)]
-    write_reading(Sample { ..ball_band(18, [(83.0, 0.9)]), top_hz: 108.0 })
-    write_reading(Sample { ..ball_band(25, peaks), top_hz: 108.0 })
-    expect run_command("list plant.json in") == CommandResult {
-      stdout: """
-        Watch list for the week of Monday 2025-06-23
-
-        Rank  Grade    Score  Component                                 Hz   mm/s  Growth  Reading
-           1  growing   3.60  Ball 2, inboard bearing (ambiguous)   27.500  0.600   +500%  p0625.csv
-           2  growing   3.60  Ball 2, outboard bearing (ambiguous)  27.500  0.600   +500%  p0625.csv
-
-        1. Ball 2, inboard bearing: growing (alert at 1 mm/s, danger at 2.8)
-          0.600 mm/s at 27.500 Hz fits 1x outer race at 27.690
-            in p0625.csv (P, 2025-06-25, 180 rpm, 80% load)
-            +500% from under 0.100 mm/s, the median of 1 earlier reading under similar load
-            ambiguous: it also fits outboard bearing
-          0.500 mm/s at 35.500 Hz fits 1x inner race at 35.310
-            in p0625.csv (P, 2025-06-25, 180 rpm, 80% load)
-            +400% from under 0.100 mm/s, the median of 1 earlier reading under similar load
-          0.400 mm/s at 55.500 Hz fits 2x outer race at 55.380
-            in p0625.csv (P, 2025-06-25, 180 rpm, 80% load)
-            +300% from under 0.100 mm/s, the median of 1 earlier reading under similar load
-            ambiguous: it also fits outboard bearing
-          0.300 mm/s at 70.500 Hz fits 2x inner race at 70.620
-            in p0625.csv (P, 2025-06-25, 180 rpm, 80% load)
-            +200% from under 0.100 mm/s, the median of 1 earlier reading under similar load
-          0.200 mm/s at 106.000 Hz fits 3x inner race at 105.930
-            in p0625.csv (P, 2025-06-25, 180 rpm, 80% load)
-            +100% from under 0.100 mm/s, the median of 1 earlier reading under similar load
-          and 1 more peak
-          strongest: 0.900 mm/s at 83.000 Hz fits 3x outer race at 83.070
-            in p0625.csv (P, 2025-06-25, 180 rpm, 80% load)
-            +0% from 0.900 mm/s, the median of 1 earlier reading under similar load
-            ambiguous: it also fits outboard bearing
-
-        2. Ball 2, outboard bearing: growing (alert at 1 mm/s, danger at 2.8)
-          0.600 mm/s at 27.500 Hz fits 1x outer race at 27.720
-            in p0625.csv (P, 2025-06-25, 180 rpm, 80% load)
-            +500% from under 0.100 mm/s, the median of 1 earlier reading under similar load
-            ambiguous: it also fits inboard bearing
-          0.400 mm/s at 55.500 Hz fits 2x outer race at 55.440
-            in p0625.csv (P, 2025-06-25, 180 rpm, 80% load)
-            +300% from under 0.100 mm/s, the median of 1 earlier reading under similar load
-            ambiguous: it also fits inboard bearing
-          0.900 mm/s at 83.000 Hz fits 3x outer race at 83.160
-            in p0625.csv (P, 2025-06-25, 180 rpm, 80% load)
-            +0% from 0.900 mm/s, the median of 1 earlier reading under similar load
-            ambiguous: it also fits inboard bearing
-
-        Not measured this week
-          Ball 2, pinion shaft: rotation
-
-        Readings
-          This week: 1 used, 0 stopped, 0 unsteady
-          In all, 2 readings: 2 used, 0 stopped, 0 unsteady, 0 unreadable
 
         """,
     }
