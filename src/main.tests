@@ -2,6 +2,7 @@
 // of a week. Each other subject has a file in scenes/, which uses the helpers here.
 import server/scenarios { CommandResult, run_command, write_file }
 import ./fixtures { Sample, plant_json }
+import ./scenes/plants { ball_band, one_bearing }
 
 pub fn with_plant(plant_file: Str, scene: fn()) {
   scenarios.run(main, autostart: false, files: [("plant.json", plant_file)], scene)
@@ -122,5 +123,37 @@ test "a folder with nothing readable still gives an honest list" with scenarios 
     listed = run_command("list plant.json in").stdout
     expect listed.contains("No component is ranked.") and listed.contains("Not measured this week")
     expect listed.contains("In all, 1 reading: 0 used, 0 stopped, 0 unsteady, 1 unreadable\n")
+  })
+}
+
+// README.md gives both limits.
+test "neither a week of unreadable files nor a reset clock decides which week is listed"
+    with scenarios {
+  with_plant(one_bearing.file(), () => {
+    write_reading(ball_band(18, [(27.5, 3.0)]))
+    write_reading(Sample { ..ball_band(24, [(27.5, 3.0)]), swing: 20 })
+    write_reading(Sample { ..ball_band(25, []), rpm: 0 })
+    write_reading(ball_band(2, [], month: 7))
+    write_reading(Sample { ..ball_band(1, [(27.5, 5.0)]), date: "2000-01-01" })
+    expect run_command("list plant.json in") == CommandResult {
+      stdout: """
+        Watch list for the week of Monday 2025-06-23
+
+        No component is ranked.
+
+        Not measured this week
+          Ball 2, pinion shaft: rotation
+          Ball 2, inboard bearing: outer race, inner race
+
+        Sensors with no used reading this week
+          P: the last was on 2025-06-18
+
+        Readings
+          This week: 0 used, 1 stopped, 1 unsteady
+          In all, 5 readings: 2 used, 1 stopped, 1 unsteady, 1 unreadable
+          Unreadable files may be from any week. The readings command gives the reasons.
+
+        """,
+    }
   })
 }

@@ -3,7 +3,7 @@ import server/scenarios { CommandResult, run_command, write_file }
 import ../fixtures { Sample, plant_json }
 import ../main { with_plant, write_reading }
 import ../model
-import ./plants { ball_gears, fine_band }
+import ./plants { Gear, OneDrive, ball_gears, fine_band, narrow_band }
 
 test "peaks names all that each peak fits" with scenarios {
   with_plant(plant_json, () => {
@@ -55,6 +55,30 @@ test "a peak exactly one resolution from a geared shaft's frequency fits it too"
     write_file("a.csv", Sample { rpm: 900, peaks: [(5.5, 8.0)] }.file())
     expect run_command("peaks plant.json a.csv").stdout.lines().last()
       == "5.500  8.000  ambiguous  mill: 1x rotation at 5.000; bearing: 1x cage at 6.000"
+  })
+}
+
+test "a peak fits at one resolution, and not a millionth of a Hz further" with scenarios {
+  drive = OneDrive {
+    settings: `"multiples": 2`,
+    gear: Gear { pinion_teeth: 23, mill_teeth: 69, fields: `"sidebands": 0` },
+  }
+
+  with_plant(drive.file().replace("pinion shaft", "motor"), () => {
+    peaks = [(5.5, 8.0), (10.5, 2.0), (14.5, 1.0), (15.0, 1.0), (15.5, 1.0)]
+    sample = Sample { ..narrow_band(25, peaks), rpm: 900, from_hz: 3.0, top_hz: 18.0 }
+    write_file("in/p0625.csv", sample.file().replace("10.5,", "10.500001,"))
+    expect run_command("peaks plant.json in/p0625.csv") == CommandResult {
+      stdout: """
+        used: P, 2025-06-25, 900 rpm, 80% load
+
+            Hz   mm/s  Verdict    Fits
+         5.500  8.000  matched    mill: 1x rotation at 5.000
+        10.500  2.000  unmatched
+        15.000  1.000  matched    motor: 1x rotation at 15.000
+
+        """,
+    }
   })
 }
 
@@ -118,6 +142,38 @@ test "a steady mesh isn't taken for a sideband when the speed is in whole rpm" w
         Readings
           This week: 1 used, 0 stopped, 0 unsteady
           In all, 3 readings: 3 used, 0 stopped, 0 unsteady, 0 unreadable
+
+        """,
+    }
+  })
+}
+
+test "of two copies written as 180.0 and 180, the first by name decides the reach" with scenarios {
+  with_plant(ball_gears(0).file(), () => {
+    sample = fine_band(25, 0.025, [(63.2, 3.0)])
+    write_file("in/a.csv", sample.file())
+    write_file("in/b.csv", Sample { ..sample, is_whole_rpm: true }.file())
+    expect run_command("list plant.json in") == CommandResult {
+      stdout: """
+        Watch list for the week of Monday 2025-06-23
+
+        No component is ranked.
+
+        Peaks that fit no component
+          P, in a.csv
+            3.000 mm/s at 63.200 Hz
+
+        Not measured this week
+          Ball 2, pinion shaft: rotation
+          Ball 2, mill: rotation
+
+        Measured, with no peak
+          Ball 2, girth gear
+
+        Readings
+          This week: 1 used, 0 stopped, 0 unsteady
+          In all, 2 readings: 1 used, 0 stopped, 0 unsteady, 1 unreadable
+          Unreadable files may be from any week. The readings command gives the reasons.
 
         """,
     }

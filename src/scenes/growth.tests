@@ -2,7 +2,9 @@
 import server/scenarios { CommandResult, run_command, write_file }
 import ../fixtures { Sample, plant_json }
 import ../main { with_plant, write_reading }
-import ./plants { OneDrive, ball_band, caged, narrow_band, one_bearing, simple, slow_band }
+import ./plants {
+  OneDrive, ball_band, ball_gears, caged, fine_band, narrow_band, one_bearing, simple, slow_band,
+}
 
 test "a peak that never changed isn't growing for any component that it fits" with scenarios {
   with_plant(caged.file(), () => {
@@ -333,6 +335,49 @@ test "a week that's read often counts once in the baseline" with scenarios {
         Readings
           This week: 1 used, 0 stopped, 0 unsteady
           In all, 9 readings: 9 used, 0 stopped, 0 unsteady, 0 unreadable
+
+        """,
+    }
+  })
+}
+
+// README.md gives this limit.
+test "earlier readings in whole rpm put the mesh into a close sideband's baseline" with scenarios {
+  with_plant(ball_gears(3).file(), () => {
+    for day in [11, 18] {
+      write_reading(Sample { ..fine_band(day, 0.0625, [(63.0, 1.5)]), is_whole_rpm: true })
+    }
+
+    write_reading(fine_band(25, 0.0625, [(62.8125, 0.8), (63.0, 1.5), (63.1875, 1.2)]))
+    expect run_command("list plant.json in") == CommandResult {
+      stdout: """
+        Watch list for the week of Monday 2025-06-23
+
+        Rank  Grade  Score  Component               Hz   mm/s  Growth  Reading
+           1  alert   1.20  Ball 2, girth gear  63.188  1.200    -20%  p0625.csv
+
+        1. Ball 2, girth gear: alert (alert at 2.8 mm/s, danger at 7.1; sidebands at 1 and 2.8)
+          1.200 mm/s at 63.188 Hz fits 1x tooth mesh + 1x mill at 63.211
+            in p0625.csv (P, 2025-06-25, 180 rpm, 80% load)
+            -20% from 1.500 mm/s, the median of 2 earlier readings under similar load
+          0.800 mm/s at 62.813 Hz fits 1x tooth mesh - 1x mill at 62.789
+            in p0625.csv (P, 2025-06-25, 180 rpm, 80% load)
+            -46% from 1.500 mm/s, the median of 2 earlier readings under similar load
+          1.500 mm/s at 63.000 Hz fits 1x tooth mesh at 63.000
+            in p0625.csv (P, 2025-06-25, 180 rpm, 80% load)
+            +0% from 1.500 mm/s, the median of 2 earlier readings under similar load
+
+        Sidebands
+          Ball 2, girth gear, wheel on pinion shaft: not measured
+          Ball 2, girth gear, wheel on mill: 2 peaks about 1x tooth mesh, 2.000 mm/s in all, in p0625.csv
+
+        Not measured this week
+          Ball 2, pinion shaft: rotation
+          Ball 2, mill: rotation
+
+        Readings
+          This week: 1 used, 0 stopped, 0 unsteady
+          In all, 3 readings: 3 used, 0 stopped, 0 unsteady, 0 unreadable
 
         """,
     }

@@ -6,6 +6,7 @@ import ../units { Rpm }
 pub data OneDrive {
   name: Text = "SAG 1",
   settings: Text = `"multiples": 1`,
+  stopped_below: Int = 50,
   sensors: List<Text> = ["P"],
   gear: Gear? = none,
   bearings: List<Bearing> = [],
@@ -14,19 +15,26 @@ pub data OneDrive {
 pub data Gear { pinion_teeth: Int = 10, mill_teeth: Int = 40, fields: Text = `"sidebands": 2` }
 pub data Bearing { name: Text = "pinion bearing", faults: Text }
 
-pub fn OneDrive.file(self) -> Text {
+pub fn OneDrive.file(self) -> Text { plant_of([self]) }
+
+// Returns the file of a plant with all of these drives, and the first one's settings.
+pub fn plant_of(drives: [OneDrive]) -> Text {
+  entries = drives.map(drive => drive.entry())
+  """
+    \{"settings": \{{drives[0].settings}}, "drives": [{entries.join(", ")}]}
+    """
+}
+
+fn OneDrive.entry(self) -> Text {
   mill = if @gear is none { "" } else { `, {"name": "mill"}` }
   """
     \{
-      "settings": \{{@settings}},
-      "drives": [\{
-        "name": "{@name}",
-        "stopped_below_rpm": 50,
-        "sensors": ["{@sensors.join(`", "`)}"],
-        "shafts": [\{"name": "pinion shaft"}{mill}],
-        "gears": [{@gear?.entry() else ""}],
-        "bearings": [{@bearings.map(bearing => bearing.entry()).join(", ")}]
-      }]
+      "name": "{@name}",
+      "stopped_below_rpm": {@stopped_below},
+      "sensors": ["{@sensors.join(`", "`)}"],
+      "shafts": [\{"name": "pinion shaft"}{mill}],
+      "gears": [{@gear?.entry() else ""}],
+      "bearings": [{@bearings.map(bearing => bearing.entry()).join(", ")}]
     }
     """
 }

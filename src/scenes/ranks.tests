@@ -2,7 +2,77 @@
 import server/scenarios { CommandResult, run_command, write_file }
 import ../fixtures { Sample, plant_json }
 import ../main { with_plant, write_reading }
-import ./plants { OneDrive, ball_band, one_bearing, two_bearings }
+import ./plants { OneDrive, ball_band, one_bearing, plant_of, two_bearings }
+
+test "the list goes by grade, score, certainty and the plant file's order, across drives"
+    with scenarios {
+  drives = [
+    two_bearings,
+    OneDrive { ..one_bearing, name: "Ball 1", stopped_below: 100, sensors: ["Q"] },
+    OneDrive { ..one_bearing, name: "Ball 3", sensors: ["R"] },
+  ]
+  with_plant(plant_of(drives), () => {
+    write_reading(ball_band(25, [(27.5, 1.5)]))
+    write_reading(Sample { ..ball_band(25, [(27.5, 1.5)]), sensor: "Q" })
+    write_reading(Sample { ..ball_band(26, [(27.5, 9.0)]), sensor: "Q", rpm: 99 })
+    for (day, race) in [(18, 0.2), (25, 2.0)] {
+      write_reading(Sample {
+        ..ball_band(day, [(3.0, 7.1), (27.5, race)]),
+        sensor: "R",
+        from_hz: 2.0,
+      })
+    }
+
+    expect run_command("list plant.json in") == CommandResult {
+      stdout: """
+        Watch list for the week of Monday 2025-06-23
+
+        Rank  Grade   Score  Component                                 Hz   mm/s   Growth  Reading
+           1  danger   1.57  Ball 3, pinion shaft                   3.000  7.100      +0%  r0625.csv
+           2  alert   20.00  Ball 3, inboard bearing               27.500  2.000    +900%  r0625.csv
+           3  alert    1.50  Ball 1, inboard bearing               27.500  1.500  unknown  q0625.csv
+           4  alert    1.50  Ball 2, inboard bearing (ambiguous)   27.500  1.500  unknown  p0625.csv
+           5  alert    1.50  Ball 2, outboard bearing (ambiguous)  27.500  1.500  unknown  p0625.csv
+
+        1. Ball 3, pinion shaft: danger (alert at 4.5 mm/s, danger at 7.1)
+          7.100 mm/s at 3.000 Hz fits 1x rotation at 3.000
+            in r0625.csv (R, 2025-06-25, 180 rpm, 80% load)
+            +0% from 7.100 mm/s, the median of 1 earlier reading under similar load
+
+        2. Ball 3, inboard bearing: alert (alert at 1 mm/s, danger at 2.8)
+          2.000 mm/s at 27.500 Hz fits 1x outer race at 27.690
+            in r0625.csv (R, 2025-06-25, 180 rpm, 80% load)
+            +900% from 0.200 mm/s, the median of 1 earlier reading under similar load
+
+        3. Ball 1, inboard bearing: alert (alert at 1 mm/s, danger at 2.8)
+          1.500 mm/s at 27.500 Hz fits 1x outer race at 27.690
+            in q0625.csv (Q, 2025-06-25, 180 rpm, 80% load)
+            no earlier reading with similar load and resolution to compare with
+
+        4. Ball 2, inboard bearing: alert (alert at 1 mm/s, danger at 2.8)
+          1.500 mm/s at 27.500 Hz fits 1x outer race at 27.690
+            in p0625.csv (P, 2025-06-25, 180 rpm, 80% load)
+            no earlier reading with similar load and resolution to compare with
+            ambiguous: it also fits outboard bearing
+
+        5. Ball 2, outboard bearing: alert (alert at 1 mm/s, danger at 2.8)
+          1.500 mm/s at 27.500 Hz fits 1x outer race at 27.720
+            in p0625.csv (P, 2025-06-25, 180 rpm, 80% load)
+            no earlier reading with similar load and resolution to compare with
+            ambiguous: it also fits inboard bearing
+
+        Not measured this week
+          Ball 2, pinion shaft: rotation
+          Ball 1, pinion shaft: rotation
+
+        Readings
+          This week: 3 used, 1 stopped, 0 unsteady
+          In all, 5 readings: 4 used, 1 stopped, 0 unsteady, 0 unreadable
+
+        """,
+    }
+  })
+}
 
 test "peaks past the fifth are counted" with scenarios {
   with_plant(plant_json, () => {

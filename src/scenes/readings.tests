@@ -2,7 +2,7 @@
 import server/scenarios { CommandResult, run_command, write_file }
 import ../fixtures { Sample, plant_json }
 import ../main { with_plant, write_one_of_each, write_reading }
-import ./plants { OneDrive, narrow_band, simple }
+import ./plants { OneDrive, ball_band, narrow_band, one_bearing, simple }
 
 test "readings accounts for each file once" with scenarios {
   with_plant(plant_json, () => {
@@ -17,6 +17,62 @@ test "readings accounts for each file once" with scenarios {
         second-a.csv  unreadable: it repeats march/a.csv
 
         5 readings: 1 used, 1 stopped, 1 unsteady, 2 unreadable
+
+        """,
+    }
+  })
+}
+
+test "a reading at a limit is used, and damage comes before stopped, and that before unsteady"
+    with scenarios {
+  with_plant(one_bearing.file(), () => {
+    running = ball_band(24, [(27.5, 1.0)])
+    coasting = Sample { ..ball_band(23, []), rpm: 49.9, is_whole_rpm: false, swing: 20 }
+    write_file("in/a.csv", Sample { ..running, date: "2025-06-23", rpm: 50 }.file())
+    write_file("in/b.csv", coasting.file())
+    write_file("in/c.csv", Sample { ..running, swing: 1.8 }.file())
+    write_file("in/d.csv", Sample { ..running, swing: 1.801 }.file())
+    write_file("in/e.csv", Sample { ..ball_band(25, []), rpm: 0 }.file().trim_suffix("40,0.02\n"))
+    write_file("in/old/f.csv", Sample { ..running, sensor: "X", date: "2025-06-25" }.file())
+    expect run_command("readings plant.json in") == CommandResult {
+      stdout: """
+        File       Outcome
+        a.csv      used: P, 2025-06-23, 50 rpm, 80% load
+        b.csv      stopped: 49.9 rpm
+        c.csv      used: P, 2025-06-24, 180 rpm, 80% load
+        d.csv      unsteady: 180 to 181.801 rpm
+        e.csv      unreadable: the spectrum has 28 lines, and not 29
+        old/f.csv  unreadable: the plant has no sensor named X
+
+        6 readings: 2 used, 1 stopped, 1 unsteady, 2 unreadable
+
+        """,
+    }
+  })
+}
+
+test "a reading is a copy whatever its separator, notes or time zone" with scenarios {
+  with_plant(one_bearing.file(), () => {
+    sample = Sample { ..ball_band(25, [(27.5, 1.0)]), load: 80.5 }
+    in_utc = Sample { ..sample, time: "11:00:00+00:00" }.file()
+    chilean = in_utc.replace(",", ";").replace(".", ",").replace("\n", "\r\n")
+    write_file("in/a.csv", sample.file())
+    write_file("in/b.csv", chilean)
+    write_file("in/c.csv", "note\t6\" shaft\n" + sample.file().replace(",", "\t"))
+    write_file("in/d.csv", sample.file().replace(",", "|"))
+    write_file("in/e.csv", chilean.replace("80,5", "81,5"))
+    write_file("in/f.csv", chilean.replace("80,5", "80.5"))
+    expect run_command("readings plant.json in") == CommandResult {
+      stdout: """
+        File   Outcome
+        a.csv  used: P, 2025-06-25, 180 rpm, 80.5% load
+        b.csv  unreadable: it repeats a.csv
+        c.csv  unreadable: it repeats a.csv
+        d.csv  unreadable: it repeats a.csv
+        e.csv  used: P, 2025-06-25, 180 rpm, 81.5% load
+        f.csv  unreadable: load_percent isn't a number
+
+        6 readings: 2 used, 0 stopped, 0 unsteady, 4 unreadable
 
         """,
     }
