@@ -149,7 +149,7 @@ fn standings_on(drive_at: Size, entries: [Entry], site: Plant, week: Week) -> Li
   claim lists_all(result, drive_at, site.drives[drive_at], entries, week, site.settings)
 
   drive = site.drives[drive_at]
-  findings = findings_on(drive, entries, week, site.settings)
+  chosen = extremes_on(drive, entries, week, site.settings)
   var standings = List<Standing>()
   for component in 0..drive.components.size {
     invariant every standing in standings {
@@ -159,105 +159,90 @@ fn standings_on(drive_at: Size, entries: [Entry], site: Plant, week: Week) -> Li
     }
 
     invariant every standing in standings { standing.has_strongest(entries, site, week) }
-    invariant every finding in findings.worst {
-      if drive.tones.get(finding.tone) is some(tone) and tone.component < component {
+    invariant every each in chosen {
+      if drive.tones.get(each.tone()) is some(tone) and tone.component < component {
         any standing in standings {
-          standing.component == tone.component and standing.worst.key() >= finding.key()
+          standing.component == tone.component and standing.worst.key() >= each.worst.key()
         }
       }
     }
 
-    own = findings.worst.filter(finding => drive.tones[finding.tone].component == component)
-    worst = own.first() else continue
-    strongest = findings.strongest
-        .filter(finding => drive.tones[finding.tone].component == component)
-        .min_by(finding => finding.strongest_first())
-      else panic("a component with a worst peak has a strongest")
-    standings.push(Standing { drive: drive_at, component, worst, others: own[1..], strongest })
+    own = chosen.filter(each => drive.tones[each.tone()].component == component)
+    if Standing.of(drive_at, component, own) is some(standing) { standings.push(standing) }
   }
 
   standings
 }
 
-// The week's worst finding for each sensor and tone, and its strongest.
-data Findings { worst: List<Finding> = [], strongest: List<Finding> = [] }
-
-// Returns the findings of all of a drive's sensors, worst first.
-fn findings_on(drive: Drive, entries: [Entry], week: Week, settings: Settings) -> Findings {
-  claim result.are_sound(entries, drive, week, settings)
-  claim every at, finding in result.worst {
-    every earlier in 0..at { result.worst[earlier].key() >= finding.key() }
+// Returns none for a component that had no peak.
+fn Standing.of(drive: Size, component: Size, own: [Extremes]) -> Standing? {
+  claim (result is none) == own.is_empty()
+  claim if result is some(standing) {
+    standing.place() == (drive, component) and standing.sums_up(own)
   }
 
+  strongest = (try own.min_by(each => each.strongest.strongest_first())).strongest
+  var worst_first = own.map(each => each.worst)
+  worst_first.sort_with((a, b) => a.is_worse_than(b))
+  Standing { drive, component, worst: worst_first[0], others: worst_first[1..], strongest }
+}
+
+// The week's worst finding of one tone at one sensor, and its strongest. They may differ, since a
+// rating goes by growth too.
+data Extremes { worst: Finding, strongest: Finding } where worst.tone == strongest.tone
+
+fn Extremes.tone(self) -> Size { @worst.tone }
+
+// Returns an item for each sensor and tone that had a peak. They're in the order of the drive's
+// sensors, and then of each tone's first finding.
+fn extremes_on(drive: Drive, entries: [Entry], week: Week, settings: Settings) -> List<Extremes> {
+  claim every each in result { each.are_sound(entries, drive, week, settings) }
   claim every seen: Sighting {
-    if seen.is_in(entries, drive, week) { result.speak_for(seen, entries, drive, week, settings) }
-  }
-
-  var findings = Findings {}
-  for at, sensor in drive.sensors {
-    invariant every seen: Sighting {
-      if seen.is_in(entries, drive, week) and drive.sensors[..at].has(seen.header.sensor) {
-        findings.speak_for(seen, entries, drive, week, settings)
-      }
+    if seen.is_in(entries, drive, week) {
+      any each in result { each.speak_for(seen, entries, drive, week, settings) }
     }
-
-    found = findings_at(sensor, entries, drive, week, settings)
-    findings.worst.append(found.worst)
-    findings.strongest.append(found.strongest)
   }
 
-  findings.worst.sort_with((a, b) => a.is_worse_than(b))
-  findings
+  drive.sensors.flat_map(sensor => extremes_at(sensor, entries, drive, week, settings))
 }
 
 // Taking just the week's latest reading would hide a fault that only shows under heavy load.
-fn findings_at(
+fn extremes_at(
   sensor: Str,
   entries: [Entry],
   drive: Drive,
   week: Week,
   settings: Settings,
-) -> Findings {
+) -> List<Extremes> {
   proved require drive.sensors.has(sensor)
-  claim result.are_sound(entries, drive, week, settings)
+  claim every each in result { each.are_sound(entries, drive, week, settings) }
   claim every seen: Sighting {
     if seen.is_in(entries, drive, week) and seen.header.sensor == sensor {
-      result.speak_for(seen, entries, drive, week, settings)
+      any each in result { each.speak_for(seen, entries, drive, week, settings) }
     }
   }
 
   used = survey.used_from(entries, sensor)
   history = History.of(used.map(each => each.analysis), drive, week, settings)
-  var worst_by_tone = Map<Size, Finding>(), strongest_by_tone = Map<Size, Finding>()
+  var by_tone = Map<Size, Extremes>()
   for at, each in used {
-    invariant every tone, kept in worst_by_tone {
-      kept.tone == tone and kept.is_sound(entries, drive, week, settings)
-    }
-
-    invariant every tone, kept in strongest_by_tone {
-      kept.tone == tone and kept.is_sound(entries, drive, week, settings)
+    invariant every tone, kept in by_tone {
+      kept.tone() == tone and kept.are_sound(entries, drive, week, settings)
     }
 
     invariant every seen: Sighting {
       if seen.is_in(entries, drive, week) and used[..at].any(done => seen.is_from(done)) {
-        any _, kept in worst_by_tone { kept.speaks_for(seen, entries, drive, week, settings) }
-      }
-    }
-
-    invariant every seen: Sighting {
-      if seen.is_in(entries, drive, week) and used[..at].any(done => seen.is_from(done)) {
-        any _, kept in strongest_by_tone { kept.is_as_strong_as(seen, drive) }
+        any _, kept in by_tone { kept.speak_for(seen, entries, drive, week, settings) }
       }
     }
 
     if not week.has(each.analysis.header.date) { continue }
     found = findings_in(each, history, drive, settings)
     proof findings_account_for_reading(found, each, history, entries, drive, week, settings)
-    keep_worst(edit worst_by_tone, found)
-    keep_strongest(edit strongest_by_tone, found)
+    keep_extremes(edit by_tone, found)
   }
 
-  Findings { worst: worst_by_tone.values(), strongest: strongest_by_tone.values() }
+  by_tone.values()
 }
 
 // Rates each peak of one reading against each component that it fits.
@@ -301,51 +286,34 @@ fn limits_for(component: Size, peak: Peak, header: Header, drive: Drive) -> Limi
   if fits_resolved { sideband_limits } else { own.limits }
 }
 
-// Of two findings that are equally bad, the first is kept.
-fn keep_worst(edit worst_by_tone: Map<Size, Finding>, findings: [Finding]) {
-  claim every tone, kept in worst_by_tone {
-    (old worst_by_tone).get(tone) == kept or (findings.has(kept) and kept.tone == tone)
+// In a tie, the finding that came first is kept.
+fn keep_extremes(edit by_tone: Map<Size, Extremes>, found: [Finding]) {
+  proved require every tone, kept in by_tone { kept.tone() == tone }
+  claim every tone, kept in by_tone {
+    kept.tone() == tone
+      and ((old by_tone).get(tone)?.worst == kept.worst or found.has(kept.worst))
+      and ((old by_tone).get(tone)?.strongest == kept.strongest or found.has(kept.strongest))
   }
 
-  claim every tone, before in old worst_by_tone {
-    worst_by_tone.get(tone) is some(kept) and kept.key() >= before.key()
+  claim every tone, before in old by_tone {
+    by_tone.get(tone) is some(kept) and kept.are_at_least(before.worst, before.strongest)
   }
 
-  claim every finding in findings {
-    worst_by_tone.get(finding.tone) is some(kept) and kept.key() >= finding.key()
+  claim every finding in found {
+    by_tone.get(finding.tone) is some(kept) and kept.are_at_least(finding, finding)
   }
 
-  for finding in findings {
-    if worst_by_tone.get(finding.tone) is some(worst) and not finding.is_worse_than(worst) {
-      continue
+  for at, finding in found {
+    invariant every done in found[..at] {
+      by_tone.get(done.tone) is some(kept) and kept.are_at_least(done, done)
     }
 
-    worst_by_tone[finding.tone] = finding
-  }
-}
-
-fn keep_strongest(edit strongest_by_tone: Map<Size, Finding>, findings: [Finding]) {
-  claim every tone, kept in strongest_by_tone {
-    (old strongest_by_tone).get(tone) == kept or (findings.has(kept) and kept.tone == tone)
-  }
-
-  claim every tone, before in old strongest_by_tone {
-    strongest_by_tone.get(tone) is some(kept)
-      and kept.peak.line.strength >= before.peak.line.strength
-  }
-
-  claim every finding in findings {
-    strongest_by_tone.get(finding.tone) is some(kept)
-      and kept.peak.line.strength >= finding.peak.line.strength
-  }
-
-  for finding in findings {
-    if strongest_by_tone.get(finding.tone) is some(kept)
-        and kept.strongest_first() <= finding.strongest_first() {
-      continue
+    if edit by_tone.get(finding.tone) is some(kept) {
+      if finding.is_worse_than(kept.worst) { kept.worst = finding }
+      if finding.strongest_first() < kept.strongest.strongest_first() { kept.strongest = finding }
+    } else {
+      by_tone[finding.tone] = Extremes { worst: finding, strongest: finding }
     }
-
-    strongest_by_tone[finding.tone] = finding
   }
 }
 

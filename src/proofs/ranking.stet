@@ -7,18 +7,33 @@ spec fn is_in_plant_order(standings: [Standing]) -> Bool {
   }
 }
 
-spec fn Findings.are_sound(
+// It cites only these findings, and has the worst and the strongest of them.
+spec fn Standing.sums_up(self, own: [Extremes]) -> Bool {
+  (every finding in @cited() {
+    any each in own { finding == each.worst or finding == each.strongest }
+  })
+    and every each in own {
+      @worst.key() >= each.worst.key()
+        and @strongest.peak.line.strength >= each.strongest.peak.line.strength
+    }
+}
+
+spec fn Extremes.are_at_least(self, worst: Finding, strongest: Finding) -> Bool {
+  @worst.key() >= worst.key() and @strongest.peak.line.strength >= strongest.peak.line.strength
+}
+
+spec fn Extremes.are_sound(
   self,
   entries: [Entry],
   drive: Drive,
   week: Week,
   settings: Settings,
 ) -> Bool {
-  (every finding in @worst { finding.is_sound(entries, drive, week, settings) })
-    and every finding in @strongest { finding.is_sound(entries, drive, week, settings) }
+  @worst.is_sound(entries, drive, week, settings)
+    and @strongest.is_sound(entries, drive, week, settings)
 }
 
-spec fn Findings.speak_for(
+spec fn Extremes.speak_for(
   self,
   seen: Sighting,
   entries: [Entry],
@@ -26,13 +41,8 @@ spec fn Findings.speak_for(
   week: Week,
   settings: Settings,
 ) -> Bool {
-  (any finding in @worst { finding.speaks_for(seen, entries, drive, week, settings) })
-    and any finding in @strongest { finding.is_as_strong_as(seen, drive) }
-}
-
-spec fn Finding.is_as_strong_as(self, seen: Sighting, drive: Drive) -> Bool {
-  drive.tones.get(@tone)?.component == drive.tones.get(seen.tone)?.component
-    and @peak.line.strength >= seen.peak.line.strength
+  @worst.speaks_for(seen, entries, drive, week, settings)
+    and @strongest.peak.line.strength >= seen.peak.line.strength
 }
 
 spec fn Finding.is_rated_from(
@@ -169,20 +179,9 @@ proof fn findings_account_for_reading(
   claim every finding in found { finding.is_sound(entries, drive, week, settings) }
   claim every seen: Sighting {
     if seen.is_in(entries, drive, week) and seen.is_from(used) {
-      any finding in found { finding.speaks_for(seen, entries, drive, week, settings) }
-    }
-  }
-
-  claim every seen: Sighting {
-    if seen.is_in(entries, drive, week) and seen.is_from(used) {
-      any finding in found { finding.is_as_strong_as(seen, drive) }
-    }
-  }
-
-  prove every seen: Sighting {
-    if seen.is_in(entries, drive, week) and seen.is_from(used) {
-      (any finding in found { finding.speaks_for(seen, entries, drive, week, settings) })
-        and any finding in found { finding.is_as_strong_as(seen, drive) }
+      any finding in found {
+        finding.peak == seen.peak and finding.speaks_for(seen, entries, drive, week, settings)
+      }
     }
   } by {
     prove has_finding(found, seen.peak, drive)
