@@ -2,9 +2,10 @@
 part proofs/quiet
 
 import time
+import ./findings { Sighting }
 import ./matching { Source }
 import ./plant { Drive, Plant }
-import ./ranking { Sighting, Standing }
+import ./ranking { Standing }
 import ./spectrum { Line }
 import ./strong_lines { StrongLine }
 import ./survey { Entry, Used }

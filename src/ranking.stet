@@ -1,43 +1,13 @@
 // Ranks the components by the worst peak that each could have caused in a week.
 part proofs/danger, proofs/ranking, proofs/replacement, proofs/sidebands, proofs/worsening
 
+import ./findings { Finding, Sighting }
 import ./outcome { Analysis, Peak }
-import ./plant { Drive, Limits, Plant, Settings }
-import ./rating { Rating }
+import ./plant { Drive, Plant, Settings }
+import ./rating
 import ./reading { Header }
 import ./survey { Entry, Used }
-import ./trend { Baseline, History, Week }
-
-// A peak in one of the week's readings, taken as one of the drive's tones.
-pub type Finding {
-  pub readonly file: Text,
-  pub readonly header: Header,
-  pub readonly peak: Peak,
-  pub readonly tone: Size,
-  pub readonly baseline: Baseline?,
-  pub readonly rating: Rating,
-}
-  claim if @rating.grade is :growing {
-    @baseline is some(before) and @peak.line.strength > before.strength
-  }
-
-pub fn Finding.is_ambiguous(self) -> Bool { @peak.fit.verdict is :ambiguous }
-
-// Of two findings with the same rating, the one that's sure of its component goes first.
-fn Finding.key(self) -> ((Int, Int), Bool) { (@rating.key(), not @is_ambiguous()) }
-
-fn Finding.is_worse_than(self, other: Finding) -> Bool {
-  claim if @rating == other.rating {
-    result == (@peak.fit.verdict is not :ambiguous and other.peak.fit.verdict is :ambiguous)
-  }
-
-  @key() > other.key()
-}
-
-// Of equal peaks, the first file by name goes first, and then the lowest frequency.
-fn Finding.strongest_first(self) -> (Int, Str, Int) {
-  (-@peak.line.strength.units, @file, @peak.line.hz.units)
-}
+import ./trend { History, Week }
 
 // `drive` is a position in the plant, and `component` is one in that drive. `others` has the worst
 // finding of each other tone at each sensor, worst first. `strongest` needn't be among those.
@@ -237,53 +207,12 @@ fn extremes_at(
     }
 
     if not week.has(each.analysis.header.date) { continue }
-    found = findings_in(each, history, drive, settings)
-    proof findings_account_for_reading(found, each, history, entries, drive, week, settings)
+    found = findings.in_reading(each, history, drive, settings)
+    proof findings.account_for_reading(found, each, history, entries, drive, week, settings)
     keep_extremes(edit by_tone, found)
   }
 
   by_tone.values()
-}
-
-// Rates each peak of one reading against each component that it fits.
-fn findings_in(used: Used, history: History, drive: Drive, settings: Settings) -> List<Finding> {
-  proved require every each in history.used { each.header.sensor == used.analysis.header.sensor }
-  claim every finding in result { finding.is_rated_from(used, history, drive, settings) }
-  claim every peak in used.analysis.peaks { has_finding(result, peak, drive) }
-
-  header = used.analysis.header
-  var findings = List<Finding>()
-  for peak in used.analysis.peaks {
-    baseline = history.baseline(peak.fit.tones, header, drive)
-    found = nearest_tones(peak, drive, header).map(tone => {
-      limits = limits_for(drive.tones[tone].component, peak, header, drive)
-      rated = rating.rate(peak.line.strength, baseline?.strength, limits, settings)
-      Finding { file: used.file, header, peak, tone, baseline, rating: rated }
-    })
-
-    findings.append(found)
-  }
-
-  findings
-}
-
-// Returns the limits by which a peak counts against one component that it fits. They go by all that
-// it fits, and not by the tone that's cited, which may be a sideband of the unresolved wheel.
-fn limits_for(component: Size, peak: Peak, header: Header, drive: Drive) -> Limits {
-  require component < drive.components.size
-  claim result == limits_of(component, peak.fit.tones, header, drive)
-
-  own = drive.components[component]
-  sideband_limits = own.sideband_limits else return own.limits
-  var fits_resolved = false
-  for at in peak.fit.tones {
-    tone = drive.tones[at]
-    if tone.component != component { continue }
-    band = tone.sideband else return own.limits
-    if header.capture().resolves(band.wheel) { fits_resolved = true }
-  }
-
-  if fits_resolved { sideband_limits } else { own.limits }
 }
 
 // In a tie, the finding that came first is kept.
@@ -317,25 +246,6 @@ fn keep_extremes(edit by_tone: Map<Size, Extremes>, found: [Finding]) {
   }
 }
 
-// Returns one tone for each component that a peak fits, so that no component cites a peak twice.
-// A pair's mesh goes before any sideband, however near.
-fn nearest_tones(peak: Peak, drive: Drive, header: Header) -> List<Size> {
-  claim every tone in result { peak.fit.tones.has(tone) }
-  claim every tone in peak.fit.tones {
-    any kept in result {
-      drive.tones.get(kept)?.component == drive.tones.get(tone)?.component
-    }
-  }
-
-  var nearest = peak.fit.tones.sorted_by(at => {
-    tone = drive.tones[at]
-    (tone.component, tone.sideband is not none, tone.distance(peak.line.hz, header.speed.mean))
-  })
-
-  nearest.dedup_by(at => drive.tones[at].component)
-  nearest
-}
-
 // The rest of this file defines the terms that the claims of `rank` use.
 
 pub spec fn Standing.place(self) -> (Int, Int) { (@drive, @component) }
@@ -356,27 +266,6 @@ pub spec fn Standing.has_strongest(self, entries: [Entry], site: Plant, week: We
   }
 }
 
-// A peak goes by a pair's sideband limits if it fits a sideband of a resolved wheel, and no
-// multiple of the mesh.
-spec fn limits_of(component: Size, fit: [Size], header: Header, drive: Drive) -> Limits {
-  require component < drive.components.size
-
-  own = drive.components[component]
-  capture = header.capture()
-  fits_mesh = any at in fit {
-    drive.tones.get(at) is some(tone) and tone.component == component and tone.sideband is none
-  }
-
-  fits_resolved = any at in fit {
-    drive.tones.get(at) is some(tone)
-      and tone.component == component
-      and tone.sideband is some(band)
-      and capture.resolves(band.wheel)
-  }
-
-  if fits_resolved and not fits_mesh { own.sideband_limits else own.limits } else { own.limits }
-}
-
 // A standing cites only sound findings of its own component.
 spec fn Standing.is_sound(self, entries: [Entry], site: Plant, week: Week) -> Bool {
   drive = site.drives.get(@drive) else return false
@@ -384,155 +273,6 @@ spec fn Standing.is_sound(self, entries: [Entry], site: Plant, week: Week) -> Bo
     finding.is_sound(entries, drive, week, site.settings)
       and drive.tones.get(finding.tone)?.component == @component
   }
-}
-
-// The peak is from this week and this drive, and is rated by the limits of the component it fits.
-spec fn Finding.is_sound(
-  self,
-  entries: [Entry],
-  drive: Drive,
-  week: Week,
-  settings: Settings,
-) -> Bool {
-  opaque
-  tone = drive.tones.get(@tone) else return false
-  limits = limits_of(tone.component, @peak.fit.tones, @header, drive)
-  history = history_for(@header, entries, week, settings)
-  @is_real(entries)
-    and week.has(@header.date)
-    and drive.sensors.has(@header.sensor)
-    and @peak.fit.tones.has(@tone)
-    and @baseline == trend.baseline_of(history, @peak.fit.tones, drive, @header.date)
-    and @rating == rating.rate(@peak.line.strength, @baseline?.strength, limits, settings)
-}
-
-// The file that it names is a used reading, and has that peak.
-spec fn Finding.is_real(self, entries: [Entry]) -> Bool {
-  any entry in entries {
-    entry.name == @file
-      and entry.outcome is :used(analysis)
-      and analysis.header == @header
-      and analysis.peaks.has(@peak)
-  }
-}
-
-spec fn history_for(
-  header: Header,
-  entries: [Entry],
-  week: Week,
-  settings: Settings,
-) -> [Analysis] {
-  opaque
-
-  claim every earlier in result { trend.has_similar_resolution(earlier.header, header) }
-
-  trend.comparable_among(survey.analyses_from(entries, header.sensor), header, week, settings)
-}
-
-// The baseline is a strength that an earlier reading had, at the same sensor, with similar load and
-// resolution.
-spec fn Finding.is_compared_fairly(self, entries: [Entry], week: Week, settings: Settings) -> Bool {
-  baseline = @baseline else return true
-  any entry in entries {
-    entry.outcome is :used(earlier)
-      and trend.is_comparable(earlier.header, @header, week, settings)
-      and trend.has_similar_resolution(earlier.header, @header)
-      and any tone in @peak.fit.tones {
-        (earlier.strengths.get(tone) else none) == baseline.strength
-      }
-  }
-}
-
-// Nobody is sent to a machine for the growth of a peak that one of its causes always gave, in each
-// history that has a median.
-spec fn Finding.shows_no_false_growth(
-  self,
-  entries: [Entry],
-  drive: Drive,
-  week: Week,
-  settings: Settings,
-) -> Bool {
-  history = history_for(@header, entries, week, settings)
-  tones = @peak.fit.tones
-  is_usual = every owner in tones {
-    since = drive.new_since(owner, @header.date)
-    (every tone in tones { trend.median_of(history, tone, since) is none }) or any tone in tones {
-      trend.median_of(history, tone, since) is some(median)
-        and @peak.line.strength <= median.strength
-    }
-  }
-
-  before = @baseline else return every owner in tones {
-    every tone in tones {
-      trend.median_of(history, tone, drive.new_since(owner, @header.date)) is none
-    }
-  }
-
-  growth = rating.growth_percent(@peak.line.strength, before.strength, settings)
-  not is_usual or (@rating.grade is not :growing and growth <= 0)
-}
-
-// A peak that only a new part could cause is never measured from a strength that only the old had.
-spec fn Finding.forgets_the_old_part(self, entries: [Entry], drive: Drive) -> Bool {
-  cited = drive.tones.get(@tone) else return false
-  day = drive.components[cited.component].replaced else return true
-  baseline = @baseline else return true
-  is_shared = any at in @peak.fit.tones { drive.tones.get(at)?.component != cited.component }
-  @header.date <= day or is_shared or any entry in entries {
-    entry.outcome is :used(earlier) and earlier.header.date > day and any tone in @peak.fit.tones {
-      (earlier.strengths.get(tone) else none) == baseline.strength
-    }
-  }
-}
-
-// A peak that fits a pair's mesh goes by its `limits`, whatever sidebands it fits too.
-spec fn Finding.keeps_limits_at_mesh(self, drive: Drive, settings: Settings) -> Bool {
-  cited = drive.tones.get(@tone) else return false
-  limits = drive.components[cited.component].limits
-  every at in @peak.fit.tones {
-    if drive.tones.get(at) is some(tone)
-        and tone.component == cited.component
-        and tone.sideband is none {
-      @rating == rating.rate(@peak.line.strength, @baseline?.strength, limits, settings)
-    }
-  }
-}
-
-// A peak of some reading, and one of the tones that it fits.
-pub spec data Sighting { header: Header, peak: Peak, tone: Size }
-
-// It was seen on this drive, in one of the week's used readings.
-pub spec fn Sighting.is_in(self, entries: [Entry], drive: Drive, week: Week) -> Bool {
-  week.has(@header.date)
-    and drive.sensors.has(@header.sensor)
-    and @tone < drive.tones.size
-    and @peak.fit.tones.has(@tone)
-    and any entry in entries {
-      entry.outcome is :used(analysis) and analysis.header == @header and analysis.peaks.has(@peak)
-    }
-}
-
-pub spec fn Sighting.is_dangerous(self, drive: Drive) -> Bool {
-  drive.tones.get(@tone) is some(tone)
-    and @peak.line.strength >= limits_of(tone.component, @peak.fit.tones, @header, drive).danger
-}
-
-// The finding is about the sighting's component, and rates it no lower than the sighting does.
-spec fn Finding.speaks_for(
-  self,
-  seen: Sighting,
-  entries: [Entry],
-  drive: Drive,
-  week: Week,
-  settings: Settings,
-) -> Bool {
-  tone = drive.tones.get(seen.tone) else return false
-  history = history_for(seen.header, entries, week, settings)
-  baseline = trend.baseline_of(history, seen.peak.fit.tones, drive, seen.header.date)
-  limits = limits_of(tone.component, seen.peak.fit.tones, seen.header, drive)
-  rated = rating.rate(seen.peak.line.strength, baseline?.strength, limits, settings)
-  drive.tones.get(@tone)?.component == tone.component
-    and @key() >= (rated.key(), seen.peak.fit.verdict is not :ambiguous)
 }
 
 spec fn lists_all(

@@ -217,13 +217,13 @@ fn Standing.name(self, site: Plant) -> Text {
   "{site.drives[@drive].name}, {site.drives[@drive].components[@component].name}"
 }
 
-fn Finding.as_evidence(self) -> Evidence {
+fn evidence_of(finding: Finding) -> Evidence {
   Evidence {
-    file: @file,
-    hz: @peak.line.hz.units / 10_000,
-    strength: @peak.line.strength.units / 100,
-    baseline: @baseline.map(baseline => baseline.strength.units / 100),
-    key: (Int(@rating.grade), @rating.score.units, not @is_ambiguous()),
+    file: finding.file,
+    hz: finding.peak.line.hz.units / 10_000,
+    strength: finding.peak.line.strength.units / 100,
+    baseline: finding.baseline.map(baseline => baseline.strength.units / 100),
+    key: (Int(finding.rating.grade), finding.rating.score.units, not finding.is_ambiguous()),
   }
 }
 
@@ -242,11 +242,11 @@ test "two drives are ranked as the model says, and cite only their own peaks" (
   for at, standing in standings {
     cited = [standing.worst] + standing.others
     evidence = expected[at].evidence(all, replaced)
-    expect standing.worst.as_evidence().key == expected[at].worst_key(all, replaced)
-    expect cited.all(finding => evidence.has(finding.as_evidence()))
-    expect standing.strongest.as_evidence()
+    expect evidence_of(standing.worst).key == expected[at].worst_key(all, replaced)
+    expect cited.all(finding => evidence.has(evidence_of(finding)))
+    expect evidence_of(standing.strongest)
       == evidence.sorted_by(peak => (-peak.strength, peak.file[..], peak.hz))[0]
-    expect cited.map(finding => finding.as_evidence().key) == expected[at].cited_keys(all, replaced)
+    expect cited.map(finding => evidence_of(finding).key) == expected[at].cited_keys(all, replaced)
     expect Set.of(cited.map(finding => (finding.header.sensor, finding.tone))).size == cited.size
     expect Set.of(cited.map(finding => (finding.file, finding.peak.line.hz))).size == cited.size
   }

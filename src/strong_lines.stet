@@ -2,8 +2,8 @@
 // a stronger crest, or in a risen noise floor.
 part proofs/strong_lines
 
+import ./findings { Sighting }
 import ./plant { Drive }
-import ./ranking { Sighting }
 import ./survey { Entry, Used }
 import ./trend { Week }
 import ./units { Rpm, Strength }

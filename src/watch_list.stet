@@ -3,8 +3,9 @@ import printf
 import unicode
 import ./blind_spots { SensorWeek }
 import ./families { Family }
+import ./findings { Finding }
 import ./plant { Component, Drive, Plant, Settings }
-import ./ranking { Finding, Standing }
+import ./ranking { Standing }
 import ./rating
 import ./report { hz, plain, strength }
 import ./spectrum { Line }

@@ -36,7 +36,7 @@ pub proof fn a_dangerous_crest_is_listed(
   spec limits = if tone.sideband is none {
     drive.components[tone.component].limits
   } else {
-    limits_of(tone.component, fit, parsed.header, drive)
+    findings.limits_of(tone.component, fit, parsed.header, drive)
   }
 
   require crest.strength >= limits.danger

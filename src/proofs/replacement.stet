@@ -155,8 +155,8 @@ proof fn warning_ignores_days(
 
   seen = Sighting { header: own.worst.header, peak: own.worst.peak, tone: own.worst.tone }
   prove seen.is_in(entries, to.drives[own.drive], week)
-  prove limits_of(own.component, seen.peak.fit.tones, seen.header, from.drives[own.drive])
-    == limits_of(own.component, seen.peak.fit.tones, seen.header, to.drives[own.drive])
+  prove findings.limits_of(own.component, seen.peak.fit.tones, seen.header, from.drives[own.drive])
+    == findings.limits_of(own.component, seen.peak.fit.tones, seen.header, to.drives[own.drive])
 }
 
 proof fn undated_rates_no_lower(
@@ -176,8 +176,8 @@ proof fn undated_rates_no_lower(
   seen = Sighting { header: own.worst.header, peak: own.worst.peak, tone: own.worst.tone }
   (tones, date) = (seen.peak.fit.tones, seen.header.date)
   prove seen.is_in(entries, after, week)
-  limits = limits_of(own.component, tones, seen.header, before)
-  prove limits == limits_of(own.component, tones, seen.header, after)
+  limits = findings.limits_of(own.component, tones, seen.header, before)
+  prove limits == findings.limits_of(own.component, tones, seen.header, after)
 
   // The peak keeps each history that it had, since this component still has the whole one.
   prove after.new_since(seen.tone, date) is none
@@ -186,7 +186,7 @@ proof fn undated_rates_no_lower(
       or before.new_since(tone, date) == after.new_since(tone, date)
   }
 
-  history = history_for(seen.header, entries, week, from.settings)
+  history = findings.history_for(seen.header, entries, week, from.settings)
   rating.more_growth_never_rates_lower(
     seen.peak.line.strength,
     trend.baseline_of(history, tones, before, date)?.strength,
@@ -210,9 +210,9 @@ proof fn rating_ignores_later_days(
 
   seen = Sighting { header: own.worst.header, peak: own.worst.peak, tone: own.worst.tone }
   prove seen.is_in(entries, to.drives[own.drive], week)
-  prove limits_of(own.component, seen.peak.fit.tones, seen.header, from.drives[own.drive])
-    == limits_of(own.component, seen.peak.fit.tones, seen.header, to.drives[own.drive])
-  history = history_for(seen.header, entries, week, from.settings)
+  prove findings.limits_of(own.component, seen.peak.fit.tones, seen.header, from.drives[own.drive])
+    == findings.limits_of(own.component, seen.peak.fit.tones, seen.header, to.drives[own.drive])
+  history = findings.history_for(seen.header, entries, week, from.settings)
   later_replacement_changes_no_baseline(
     history,
     seen.peak.fit.tones,

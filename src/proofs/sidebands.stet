@@ -127,13 +127,13 @@ proof fn warning_is_kept(
 }
 
 // It's the same line, and counts against the same component by the same limits.
-spec fn Sighting.repeats(self, seen: Sighting, plain: Drive, asking: Drive) -> Bool {
+spec fn repeats(again: Sighting, seen: Sighting, plain: Drive, asking: Drive) -> Bool {
   tone = plain.tones.get(seen.tone) else return false
-  @header == seen.header
-    and @peak.line == seen.peak.line
-    and asking.tones.get(@tone) == tone
-    and limits_of(tone.component, @peak.fit.tones, @header, asking)
-      == limits_of(tone.component, seen.peak.fit.tones, seen.header, plain)
+  again.header == seen.header
+    and again.peak.line == seen.peak.line
+    and asking.tones.get(again.tone) == tone
+    and findings.limits_of(tone.component, again.peak.fit.tones, again.header, asking)
+      == findings.limits_of(tone.component, seen.peak.fit.tones, seen.header, plain)
 }
 
 proof fn sighting_is_kept(
@@ -148,7 +148,7 @@ proof fn sighting_is_kept(
   require adds_sidebands(plain, asking), are_read_again(before, after, plain, asking, settings)
   require seen.is_in(before, plain, week)
   claim any again: Sighting {
-    again.is_in(after, asking, week) and again.repeats(seen, plain, asking)
+    again.is_in(after, asking, week) and repeats(again, seen, plain, asking)
   }
 
   was = before.first_where(
@@ -181,7 +181,7 @@ proof fn sighting_is_kept(
   tone = asking.tones.find(plain.tones[seen.tone]) else return
   limits_are_kept(seen, peak, plain, asking)
   again = Sighting { header: seen.header, peak, tone }
-  prove again.is_in(after, asking, week) and again.repeats(seen, plain, asking)
+  prove again.is_in(after, asking, week) and repeats(again, seen, plain, asking)
 }
 
 // The peak's fits are just the drive's tones that are within reach.
@@ -231,8 +231,8 @@ proof fn limits_are_kept(seen: Sighting, peak: Peak, plain: Drive, asking: Drive
   require is_matched(seen.peak, seen.header, plain), is_matched(peak, seen.header, asking)
 
   spec component = plain.tones[seen.tone].component
-  claim limits_of(component, peak.fit.tones, seen.header, asking)
-    == limits_of(component, seen.peak.fit.tones, seen.header, plain)
+  claim findings.limits_of(component, peak.fit.tones, seen.header, asking)
+    == findings.limits_of(component, seen.peak.fit.tones, seen.header, plain)
 
   prove every at in seen.peak.fit.tones {
     any again in peak.fit.tones { asking.tones[again] == plain.tones[at] }

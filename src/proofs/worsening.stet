@@ -87,7 +87,7 @@ proof fn rates_no_lower(
   seen = Sighting { header: worst.header, peak: worst.peak, tone: worst.tone }
   history_ignores_week(worst.header, from, week, settings)
   history_ignores_week(worst.header, to, week, settings)  // So both have the same baseline.
-  limits = limits_of(own.component, worst.peak.fit.tones, worst.header, drive)
+  limits = findings.limits_of(own.component, worst.peak.fit.tones, worst.header, drive)
   prove every again: Sighting {
     if again.is_in(to, drive, week)
         and again.header == seen.header
@@ -108,6 +108,6 @@ proof fn rates_no_lower(
 }
 
 proof fn history_ignores_week(header: Header, entries: [Entry], week: Week, settings: Settings) {
-  claim history_for(header, entries, week, settings)
-    == history_for(header, other_than_week(entries, week), week, settings)
+  claim findings.history_for(header, entries, week, settings)
+    == findings.history_for(header, other_than_week(entries, week), week, settings)
 }
