@@ -1,13 +1,14 @@
 // Ranks the components by the worst peak that each could have caused in a week.
 part proofs/danger, proofs/ranking, proofs/replacement, proofs/sidebands, proofs/worsening
 
+import ./extremes { Extremes }
 import ./findings { Finding, Sighting }
 import ./outcome { Analysis, Peak }
 import ./plant { Drive, Plant, Settings }
 import ./rating
 import ./reading { Header }
-import ./survey { Entry, Used }
-import ./trend { History, Week }
+import ./survey { Entry }
+import ./trend { Week }
 
 // `drive` is a position in the plant, and `component` is one in that drive. `others` has the worst
 // finding of each other tone at each sensor, worst first. `strongest` needn't be among those.
@@ -119,7 +120,7 @@ fn standings_on(drive_at: Size, entries: [Entry], site: Plant, week: Week) -> Li
   claim lists_all(result, drive_at, site.drives[drive_at], entries, week, site.settings)
 
   drive = site.drives[drive_at]
-  chosen = extremes_on(drive, entries, week, site.settings)
+  chosen = extremes.on_drive(drive, entries, week, site.settings)
   var standings = List<Standing>()
   for component in 0..drive.components.size {
     invariant every standing in standings {
@@ -155,95 +156,6 @@ fn Standing.of(drive: Size, component: Size, own: [Extremes]) -> Standing? {
   var worst_first = own.map(each => each.worst)
   worst_first.sort_with((a, b) => a.is_worse_than(b))
   Standing { drive, component, worst: worst_first[0], others: worst_first[1..], strongest }
-}
-
-// The week's worst finding of one tone at one sensor, and its strongest. They may differ, since a
-// rating goes by growth too.
-data Extremes { worst: Finding, strongest: Finding } where worst.tone == strongest.tone
-
-fn Extremes.tone(self) -> Size { @worst.tone }
-
-// Returns an item for each sensor and tone that had a peak. They're in the order of the drive's
-// sensors, and then of each tone's first finding.
-fn extremes_on(drive: Drive, entries: [Entry], week: Week, settings: Settings) -> List<Extremes> {
-  claim every each in result { each.are_sound(entries, drive, week, settings) }
-  claim every seen: Sighting {
-    if seen.is_in(entries, drive, week) {
-      any each in result { each.speak_for(seen, entries, drive, week, settings) }
-    }
-  }
-
-  drive.sensors.flat_map(sensor => extremes_at(sensor, entries, drive, week, settings))
-}
-
-// Taking just the week's latest reading would hide a fault that only shows under heavy load.
-fn extremes_at(
-  sensor: Str,
-  entries: [Entry],
-  drive: Drive,
-  week: Week,
-  settings: Settings,
-) -> List<Extremes> {
-  proved require drive.sensors.has(sensor)
-  claim every each in result { each.are_sound(entries, drive, week, settings) }
-  claim every seen: Sighting {
-    if seen.is_in(entries, drive, week) and seen.header.sensor == sensor {
-      any each in result { each.speak_for(seen, entries, drive, week, settings) }
-    }
-  }
-
-  used = survey.used_from(entries, sensor)
-  history = History.of(used.map(each => each.analysis), drive, week, settings)
-  var by_tone = Map<Size, Extremes>()
-  for at, each in used {
-    invariant every tone, kept in by_tone {
-      kept.tone() == tone and kept.are_sound(entries, drive, week, settings)
-    }
-
-    invariant every seen: Sighting {
-      if seen.is_in(entries, drive, week) and used[..at].any(done => seen.is_from(done)) {
-        any _, kept in by_tone { kept.speak_for(seen, entries, drive, week, settings) }
-      }
-    }
-
-    if not week.has(each.analysis.header.date) { continue }
-    found = findings.in_reading(each, history, drive, settings)
-    proof findings.account_for_reading(found, each, history, entries, drive, week, settings)
-    keep_extremes(edit by_tone, found)
-  }
-
-  by_tone.values()
-}
-
-// In a tie, the finding that came first is kept.
-fn keep_extremes(edit by_tone: Map<Size, Extremes>, found: [Finding]) {
-  proved require every tone, kept in by_tone { kept.tone() == tone }
-  claim every tone, kept in by_tone {
-    kept.tone() == tone
-      and ((old by_tone).get(tone)?.worst == kept.worst or found.has(kept.worst))
-      and ((old by_tone).get(tone)?.strongest == kept.strongest or found.has(kept.strongest))
-  }
-
-  claim every tone, before in old by_tone {
-    by_tone.get(tone) is some(kept) and kept.are_at_least(before.worst, before.strongest)
-  }
-
-  claim every finding in found {
-    by_tone.get(finding.tone) is some(kept) and kept.are_at_least(finding, finding)
-  }
-
-  for at, finding in found {
-    invariant every done in found[..at] {
-      by_tone.get(done.tone) is some(kept) and kept.are_at_least(done, done)
-    }
-
-    if edit by_tone.get(finding.tone) is some(kept) {
-      if finding.is_worse_than(kept.worst) { kept.worst = finding }
-      if finding.strongest_first() < kept.strongest.strongest_first() { kept.strongest = finding }
-    } else {
-      by_tone[finding.tone] = Extremes { worst: finding, strongest: finding }
-    }
-  }
 }
 
 // The rest of this file defines the terms that the claims of `rank` use.

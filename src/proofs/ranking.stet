@@ -18,33 +18,6 @@ spec fn Standing.sums_up(self, own: [Extremes]) -> Bool {
     }
 }
 
-spec fn Extremes.are_at_least(self, worst: Finding, strongest: Finding) -> Bool {
-  @worst.key() >= worst.key() and @strongest.peak.line.strength >= strongest.peak.line.strength
-}
-
-spec fn Extremes.are_sound(
-  self,
-  entries: [Entry],
-  drive: Drive,
-  week: Week,
-  settings: Settings,
-) -> Bool {
-  @worst.is_sound(entries, drive, week, settings)
-    and @strongest.is_sound(entries, drive, week, settings)
-}
-
-spec fn Extremes.speak_for(
-  self,
-  seen: Sighting,
-  entries: [Entry],
-  drive: Drive,
-  week: Week,
-  settings: Settings,
-) -> Bool {
-  @worst.speaks_for(seen, entries, drive, week, settings)
-    and @strongest.peak.line.strength >= seen.peak.line.strength
-}
-
 // A baseline goes by the drive's replacements, but a reading's sensor is on only one drive.
 proof fn sound_standings_agree(
   one: Standing,
