@@ -1,12 +1,10 @@
 // Ranks the components by the worst peak that each could have caused in a week.
+part terms/ranking
 part proofs/danger, proofs/ranking, proofs/replacement, proofs/sidebands, proofs/worsening
 
 import ./extremes { Extremes }
 import ./findings { Finding, Sighting }
-import ./outcome { Analysis, Peak }
 import ./plant { Drive, Plant, Settings }
-import ./rating
-import ./reading { Header }
 import ./survey { Entry }
 import ./trend { Week }
 
@@ -156,64 +154,4 @@ fn Standing.of(drive: Size, component: Size, own: [Extremes]) -> Standing? {
   var worst_first = own.map(each => each.worst)
   worst_first.sort_with((a, b) => a.is_worse_than(b))
   Standing { drive, component, worst: worst_first[0], others: worst_first[1..], strongest }
-}
-
-// The rest of this file defines the terms that the claims of `rank` use.
-
-pub spec fn Standing.place(self) -> (Int, Int) { (@drive, @component) }
-
-spec fn Standing.goes_above(self, other: Standing) -> Bool {
-  @worst.key() > other.worst.key()
-    or (@worst.key() == other.worst.key() and @place() < other.place())
-}
-
-spec fn Standing.cited(self) -> [Finding] { [@worst] + @others + [@strongest] }
-
-pub spec fn Standing.has_strongest(self, entries: [Entry], site: Plant, week: Week) -> Bool {
-  drive = site.drives.get(@drive) else return false
-  every seen: Sighting {
-    if seen.is_in(entries, drive, week) and drive.tones[seen.tone].component == @component {
-      seen.peak.line.strength <= @strongest.peak.line.strength
-    }
-  }
-}
-
-// A standing cites only sound findings of its own component.
-spec fn Standing.is_sound(self, entries: [Entry], site: Plant, week: Week) -> Bool {
-  drive = site.drives.get(@drive) else return false
-  every finding in @cited() {
-    finding.is_sound(entries, drive, week, site.settings)
-      and drive.tones.get(finding.tone)?.component == @component
-  }
-}
-
-spec fn lists_all(
-  standings: [Standing],
-  drive_at: Int,
-  drive: Drive,
-  entries: [Entry],
-  week: Week,
-  settings: Settings,
-) -> Bool {
-  every seen: Sighting {
-    if seen.is_in(entries, drive, week) {
-      any standing in standings {
-        standing.drive == drive_at
-          and standing.worst.speaks_for(seen, entries, drive, week, settings)
-      }
-    }
-  }
-}
-
-// The standings cite nothing false, and leave out no component that had a peak.
-pub spec fn accounts_for_week(
-  standings: [Standing],
-  entries: [Entry],
-  site: Plant,
-  week: Week,
-) -> Bool {
-  (every standing in standings { standing.is_sound(entries, site, week) })
-    and every drive_at, drive in site.drives {
-      lists_all(standings, drive_at, drive, entries, week, site.settings)
-    }
 }

@@ -1,8 +1,9 @@
 // Follows a dangerous crest from a reading's spectrum to the list, through each module's claims.
 part of ranking
 
-import ../spectrum
 import ../matching
+import ../reading
+import ../spectrum
 
 // If a used reading of the week has a crest at a component's danger level, within reach of
 // one of its tones at that reading's speed, the component is listed as in danger. No noise floor,

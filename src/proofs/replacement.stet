@@ -2,8 +2,9 @@
 part of ranking
 
 import time
-import ../outcome { Outcome }
+import ../outcome { Analysis, Outcome }
 import ../plant { Component }
+import ../rating
 import ../reading { Reading }
 
 // A reading is judged and matched as it was, so the rules below can take the same entries.
@@ -241,12 +242,6 @@ pub proof fn later_replacement_changes_no_baseline(
 spec fn is_in_rank_order(standings: [Standing]) -> Bool {
   every at, standing in standings {
     every earlier in 0..at { standings[earlier].goes_above(standing) }
-  }
-}
-
-spec fn Standing.has_same_grade_in(self, standings: [Standing]) -> Bool {
-  any same in standings {
-    same.place() == @place() and same.worst.rating.grade == @worst.rating.grade
   }
 }
 

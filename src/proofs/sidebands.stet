@@ -2,8 +2,8 @@
 part of ranking
 
 import ../matching
-import ../outcome { Outcome }
-import ../reading { Reading }
+import ../outcome { Outcome, Peak }
+import ../reading { Header, Reading }
 import ../spectrum
 
 // `before` and `after` are the same readings, judged by a plant before and after some of a drive's
@@ -87,14 +87,6 @@ spec fn are_of_one_reading(
   opaque
   any parsed: Reading {
     was.is_outcome_of(parsed, plain, settings) and now.is_outcome_of(parsed, asking, settings)
-  }
-}
-
-spec fn Standing.keeps_its_warning_in(self, standings: [Standing]) -> Bool {
-  grade = @worst.rating.grade
-  grade is :normal | :growing or any same in standings {
-    same.place() == @place()
-      and (same.worst.rating.grade == grade or same.worst.rating.grade is :danger)
   }
 }
 

@@ -1,6 +1,9 @@
 // Proves that getting worse never moves a component down the list.
 part of ranking
 
+import ../rating
+import ../reading { Header }
+
 // `before` and `after` differ only in the week's used readings. A component whose peaks are no
 // weaker stays on the list, and whatever passes it has got worse too. That can't be left out, since
 // a peak that two components share may reach one's danger level first.
@@ -59,12 +62,6 @@ spec fn Standing.is_no_weaker(self, from: [Entry], to: [Entry], site: Plant, wee
           and again.peak.line.strength >= seen.peak.line.strength
       }
     }
-  }
-}
-
-spec fn Standing.is_matched_in(self, standings: [Standing]) -> Bool {
-  any same in standings {
-    same.place() == @place() and same.worst.key() >= @worst.key()
   }
 }
 
