@@ -94,7 +94,7 @@ pub spec fn StrongLine.is_in(
     }
 }
 
-spec fn StrongLine.is_matched_by_a_peak(
+spec fn StrongLine.has_as_strong_a_peak(
   self,
   component: Int,
   drive: Drive,
@@ -117,14 +117,14 @@ pub spec fn is_answer(
 ) -> Bool {
   if found is some(line) {
     line.is_in(component, drive, entries, week)
-      and not line.is_matched_by_a_peak(component, drive, entries, week)
+      and not line.has_as_strong_a_peak(component, drive, entries, week)
       and every other: StrongLine {
         if other.is_in(component, drive, entries, week) { other.strength <= line.strength }
       }
   } else {
     every line: StrongLine {
       if line.is_in(component, drive, entries, week) {
-        line.is_matched_by_a_peak(component, drive, entries, week)
+        line.has_as_strong_a_peak(component, drive, entries, week)
       }
     }
   }

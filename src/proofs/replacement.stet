@@ -55,13 +55,13 @@ pub proof fn replacement_lowers_no_other_grade(
   require every at, drive in before.drives { keeps_days(drive, after.drives[at]) }
   claim if rank(entries, before, week) returns was and rank(entries, after, week) returns now {
     every own in was {
-      if own.has_no_day_in(after) { own.is_matched_in(now) }
+      if own.has_no_day_in(after) { own.rates_no_lower_in(now) }
     }
   }
 
   if rank(entries, before, week) returns was and rank(entries, after, week) returns now {
     prove every own in was {
-      if own.has_no_day_in(after) { own.is_matched_in(now) }
+      if own.has_no_day_in(after) { own.rates_no_lower_in(now) }
     } by {
       undated_rates_no_lower(own, now, entries, before, after, week)
     }
@@ -83,11 +83,11 @@ pub proof fn later_replacement_changes_no_rank(
   }
 
   if rank(entries, before, week) returns was and rank(entries, after, week) returns now {
-    prove every own in was { own.is_matched_in(now) } by {
+    prove every own in was { own.rates_no_lower_in(now) } by {
       rating_ignores_later_days(own, now, entries, before, after, week)
     }
 
-    prove every own in now { own.is_matched_in(was) } by {
+    prove every own in now { own.rates_no_lower_in(was) } by {
       rating_ignores_later_days(own, was, entries, after, before, week)
     }
 
@@ -154,7 +154,7 @@ proof fn warning_ignores_days(
   require own.is_sound(entries, from, week), accounts_for_week(standings, entries, to, week)
   claim own.keeps_its_warning_in(standings)
 
-  seen = Sighting { header: own.worst.header, peak: own.worst.peak, tone: own.worst.tone }
+  seen = own.worst.sighting()
   prove seen.is_in(entries, to.drives[own.drive], week)
   prove findings.limits_of(own.component, seen.peak.fit.tones, seen.header, from.drives[own.drive])
     == findings.limits_of(own.component, seen.peak.fit.tones, seen.header, to.drives[own.drive])
@@ -171,10 +171,10 @@ proof fn undated_rates_no_lower(
   require plants_differ_only_in_days(from, to), own.has_no_day_in(to)
   require keeps_days(from.drives[own.drive], to.drives[own.drive])
   require own.is_sound(entries, from, week), accounts_for_week(standings, entries, to, week)
-  claim own.is_matched_in(standings)
+  claim own.rates_no_lower_in(standings)
 
   (before, after) = (from.drives[own.drive], to.drives[own.drive])
-  seen = Sighting { header: own.worst.header, peak: own.worst.peak, tone: own.worst.tone }
+  seen = own.worst.sighting()
   (tones, date) = (seen.peak.fit.tones, seen.header.date)
   prove seen.is_in(entries, after, week)
   limits = findings.limits_of(own.component, tones, seen.header, before)
@@ -207,9 +207,9 @@ proof fn rating_ignores_later_days(
 ) {
   require plants_differ_only_in_days(from, to), plants_agree_until(week, from, to)
   require own.is_sound(entries, from, week), accounts_for_week(standings, entries, to, week)
-  claim own.is_matched_in(standings)
+  claim own.rates_no_lower_in(standings)
 
-  seen = Sighting { header: own.worst.header, peak: own.worst.peak, tone: own.worst.tone }
+  seen = own.worst.sighting()
   prove seen.is_in(entries, to.drives[own.drive], week)
   prove findings.limits_of(own.component, seen.peak.fit.tones, seen.header, from.drives[own.drive])
     == findings.limits_of(own.component, seen.peak.fit.tones, seen.header, to.drives[own.drive])

@@ -114,7 +114,7 @@ proof fn warning_is_kept(
 
   from = plain.drives[own.drive]
   to = asking.drives[own.drive]
-  seen = Sighting { header: own.worst.header, peak: own.worst.peak, tone: own.worst.tone }
+  seen = own.worst.sighting()
   sighting_is_kept(seen, before, after, from, to, week, plain.settings)
 }
 
@@ -168,7 +168,7 @@ proof fn sighting_is_kept(
   now = after.first_where(entry => keeps_peak(entry.outcome, seen, plain, asking)) else return
   :used(analysis) = now.outcome else return
   peak = analysis.peaks.first_where(
-    each => each.line == seen.peak.line and is_matched(each, seen.header, asking)
+    each => each.line == seen.peak.line and has_exact_fits(each, seen.header, asking)
   ) else return
   tone = asking.tones.find(plain.tones[seen.tone]) else return
   limits_are_kept(seen, peak, plain, asking)
@@ -177,18 +177,18 @@ proof fn sighting_is_kept(
 }
 
 // The peak's fits are just the drive's tones that are within reach.
-spec fn is_matched(peak: Peak, header: Header, drive: Drive) -> Bool {
+spec fn has_exact_fits(peak: Peak, header: Header, drive: Drive) -> Bool {
   (every at in peak.fit.tones { at < drive.tones.size }) and every at, tone in drive.tones {
     peak.fit.tones.has(at) == matching.is_within_reach(tone, peak.line.hz, header.capture())
   }
 }
 
 spec fn keeps_peak(now: Outcome, seen: Sighting, plain: Drive, asking: Drive) -> Bool {
-  is_matched(seen.peak, seen.header, plain)
+  has_exact_fits(seen.peak, seen.header, plain)
     and now is :used(analysis)
     and analysis.header == seen.header
     and any peak in analysis.peaks {
-      peak.line == seen.peak.line and is_matched(peak, seen.header, asking)
+      peak.line == seen.peak.line and has_exact_fits(peak, seen.header, asking)
     }
 }
 
@@ -220,7 +220,7 @@ proof fn peak_is_kept(
 proof fn limits_are_kept(seen: Sighting, peak: Peak, plain: Drive, asking: Drive) {
   require adds_sidebands(plain, asking), peak.line == seen.peak.line
   require seen.tone < plain.tones.size, seen.peak.fit.tones.has(seen.tone)
-  require is_matched(seen.peak, seen.header, plain), is_matched(peak, seen.header, asking)
+  require has_exact_fits(seen.peak, seen.header, plain), has_exact_fits(peak, seen.header, asking)
 
   spec component = plain.tones[seen.tone].component
   claim findings.limits_of(component, peak.fit.tones, seen.header, asking)

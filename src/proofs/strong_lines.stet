@@ -53,7 +53,7 @@ proof fn answers_agree(
   prove every line: StrongLine {
     line.is_among(component, drive, used) == line.is_in(component, drive, entries, week)
       and shows_peak_of(line.strength, component, drive, used)
-        == line.is_matched_by_a_peak(component, drive, entries, week)
+        == line.has_as_strong_a_peak(component, drive, entries, week)
   } by {
     terms_agree(line, component, drive, used, entries, week)
   }
@@ -70,7 +70,7 @@ proof fn terms_agree(
   require survey.is_week_of(used, drive, entries, week)
   claim line.is_among(component, drive, used) == line.is_in(component, drive, entries, week)
   claim shows_peak_of(line.strength, component, drive, used)
-    == line.is_matched_by_a_peak(component, drive, entries, week)
+    == line.has_as_strong_a_peak(component, drive, entries, week)
 
   prove every each in used {
     every peak in each.analysis.peaks {

@@ -31,15 +31,15 @@ pub proof fn getting_worse_never_moves_down(
 
   if rank(before, site, week) returns was and rank(after, site, week) returns now {
     prove every own in was {
-      if own.is_no_weaker(before, after, site, week) { own.is_matched_in(now) }
+      if own.is_no_weaker(before, after, site, week) { own.rates_no_lower_in(now) }
     } by {
-      rates_no_lower(own, before, after, now, site, week)
+      no_weaker_rates_no_lower(own, before, after, now, site, week)
     }
 
     prove every above in now {
-      if above.is_no_weaker(after, before, site, week) { above.is_matched_in(was) }
+      if above.is_no_weaker(after, before, site, week) { above.rates_no_lower_in(was) }
     } by {
-      rates_no_lower(above, after, before, was, site, week)
+      no_weaker_rates_no_lower(above, after, before, was, site, week)
     }
   }
 }
@@ -65,7 +65,7 @@ spec fn Standing.is_no_weaker(self, from: [Entry], to: [Entry], site: Plant, wee
   }
 }
 
-proof fn rates_no_lower(
+proof fn no_weaker_rates_no_lower(
   own: Standing,
   from: [Entry],
   to: [Entry],
@@ -76,12 +76,12 @@ proof fn rates_no_lower(
   require other_than_week(from, week) == other_than_week(to, week)
   require own.is_sound(from, site, week), own.is_no_weaker(from, to, site, week)
   require accounts_for_week(standings, to, site, week)
-  claim own.is_matched_in(standings)
+  claim own.rates_no_lower_in(standings)
 
   drive = site.drives[own.drive]
   worst = own.worst
   settings = site.settings
-  seen = Sighting { header: worst.header, peak: worst.peak, tone: worst.tone }
+  seen = worst.sighting()
   history_ignores_week(worst.header, from, week, settings)
   history_ignores_week(worst.header, to, week, settings)  // So both have the same baseline.
   limits = findings.limits_of(own.component, worst.peak.fit.tones, worst.header, drive)
@@ -91,7 +91,7 @@ proof fn rates_no_lower(
         and again.tone == seen.tone
         and again.peak.fit == seen.peak.fit
         and again.peak.line.strength >= seen.peak.line.strength {
-      own.is_matched_in(standings)
+      own.rates_no_lower_in(standings)
     }
   } by {
     rating.stronger_never_rates_lower(

@@ -4,6 +4,10 @@ part of findings
 // A peak of some reading, and one of the tones that it fits.
 pub spec data Sighting { header: Header, peak: Peak, tone: Size }
 
+pub spec fn Finding.sighting(self) -> Sighting {
+  Sighting { header: @header, peak: @peak, tone: @tone }
+}
+
 // It was seen on this drive, in one of the week's used readings.
 pub spec fn Sighting.is_in(self, entries: [Entry], drive: Drive, week: Week) -> Bool {
   week.has(@header.date)

@@ -61,7 +61,7 @@ pub spec fn accounts_for_week(
 
 // The rest compare a standing with the same component's in another list.
 
-spec fn Standing.is_matched_in(self, standings: [Standing]) -> Bool {
+spec fn Standing.rates_no_lower_in(self, standings: [Standing]) -> Bool {
   any same in standings {
     same.place() == @place() and same.worst.key() >= @worst.key()
   }
