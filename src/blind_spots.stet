@@ -48,10 +48,7 @@ pub fn SensorWeek.of(sensor: Str, entries: [Entry], week: Week) -> SensorWeek {
 // One of the week's used readings from this drive had the tone inside its spectrum.
 spec fn is_measured(tone: Int, drive: Drive, entries: [Entry], week: Week) -> Bool {
   any entry in entries {
-    entry.outcome is :used(analysis)
-      and drive.sensors.has(analysis.header.sensor)
-      and week.has(analysis.header.date)
-      and analysis.strengths.get(tone) is some(some(_))
+    entry.used_on(drive, week) is some(analysis) and analysis.strengths.get(tone) is some(some(_))
   }
 }
 
@@ -121,9 +118,7 @@ spec fn stayed_under_half_alert(
   week: Week,
 ) -> Bool {
   every entry in entries {
-    if entry.outcome is :used(analysis)
-        and drive.sensors.has(analysis.header.sensor)
-        and week.has(analysis.header.date) {
+    if entry.used_on(drive, week) is some(analysis) {
       every at, tone in drive.tones {
         if tone.component == component and analysis.strengths.get(at) is some(some(strength)) {
           2 * strength.units < drive.components[tone.component].limits.alert.units

@@ -34,15 +34,15 @@ pub fn find(pair: Size, wheel: Wheel, drive: Drive, entries: [Entry], week: Week
   claim if result is :family(family) {
     any entry in entries {
       entry.name == family.file
-        and entry.outcome is :used(analysis)
-        and can_show(analysis, wheel, drive, week)
+        and entry.used_on(drive, week) is some(analysis)
+        and analysis.header.capture().resolves(wheel)
         and family.sums_up(members(family.multiple, analysis, pair, wheel, drive))
     }
   }
 
   // No family of the week is missed, or passed over for a weaker one.
   claim every entry in entries {
-    if entry.outcome is :used(analysis) and can_show(analysis, wheel, drive, week) {
+    if entry.used_on(drive, week) is some(analysis) and analysis.header.capture().resolves(wheel) {
       every multiple: Multiple {
         peaks = members(multiple, analysis, pair, wheel, drive)
         peaks.size < 2 or (result is :family(family) and family.total.units >= total_of(peaks))
@@ -53,8 +53,8 @@ pub fn find(pair: Size, wheel: Wheel, drive: Drive, entries: [Entry], week: Week
   // A wheel goes without a line only if a single reading could have shown its sidebands.
   claim if result is not :family(_) {
     (result is :quiet) == any entry in entries {
-      entry.outcome is :used(analysis)
-        and can_show(analysis, wheel, drive, week)
+      entry.used_on(drive, week) is some(analysis)
+        and analysis.header.capture().resolves(wheel)
         and has_sideband_strength(analysis, pair, wheel, drive)
     }
   }
@@ -151,12 +151,6 @@ fn is_sideband_of(tone: Tone, pair: Size, wheel: Wheel) -> Bool {
 }
 
 // The rest of this file defines the terms that the claims of `find` use.
-
-// The reading is from this week and this drive, and resolves the wheel.
-spec fn can_show(analysis: Analysis, wheel: Wheel, drive: Drive, week: Week) -> Bool {
-  header = analysis.header
-  drive.sensors.has(header.sensor) and week.has(header.date) and header.capture().resolves(wheel)
-}
 
 spec fn members(
   multiple: Multiple,

@@ -85,9 +85,7 @@ pub spec fn StrongLine.is_in(
     and 2 * @strength.units >= drive.components[tone.component].limits.alert.units
     and any entry in entries {
       entry.name == @file
-        and entry.outcome is :used(analysis)
-        and drive.sensors.has(analysis.header.sensor)
-        and week.has(analysis.header.date)
+        and entry.used_on(drive, week) is some(analysis)
         and analysis.header.speed.mean == @rpm
         and analysis.strengths.get(@tone) is some(some(strength))
         and strength == @strength

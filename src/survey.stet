@@ -8,6 +8,16 @@ import ./trend { Week }
 // One file, and what became of it.
 pub data Entry { name: Text, outcome: Outcome }
 
+// Returns the file's analysis, if it's a used reading of this drive, from this week.
+pub spec fn Entry.used_on(self, drive: Drive, week: Week) -> Analysis? {
+  :used(analysis) = @outcome else return none
+  if drive.sensors.has(analysis.header.sensor) and week.has(analysis.header.date) {
+    analysis
+  } else {
+    none
+  }
+}
+
 // The sensor and time aren't enough, since an instrument may take several bands or axes at once.
 // So it's the whole header, apart from how its time and speed were written.
 fn Entry.identity(self) -> Header? {
@@ -135,16 +145,17 @@ pub fn used_in_week(drive: Drive, entries: [Entry], week: Week) -> List<Used> {
     .filter(each => week.has(each.analysis.header.date))
 }
 
+// These are all of the drive's used readings of the week, and no others.
 pub spec fn is_week_of(used: [Used], drive: Drive, entries: [Entry], week: Week) -> Bool {
   (every each in used {
-    each.is_among(entries)
-      and drive.sensors.has(each.analysis.header.sensor)
-      and week.has(each.analysis.header.date)
+    any entry in entries {
+      entry.name == each.file
+        and entry.used_on(drive, week) is some(analysis)
+        and analysis == each.analysis
+    }
   })
     and every entry in entries {
-      if entry.outcome is :used(analysis)
-          and drive.sensors.has(analysis.header.sensor)
-          and week.has(analysis.header.date) {
+      if entry.used_on(drive, week) is some(analysis) {
         any each in used { each.file == entry.name and each.analysis == analysis }
       }
     }

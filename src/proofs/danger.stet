@@ -28,9 +28,8 @@ pub proof fn a_dangerous_crest_is_listed(
   spec crest = parsed.lines[(first + last) / 2]
   spec own = parsed.header.capture()
 
-  require entries.has(entry), entry.outcome is :used(_)
+  require entries.has(entry), entry.used_on(drive, week) is not none
   require entry.outcome.is_outcome_of(parsed, drive, site.settings)
-  require drive.sensors.has(parsed.header.sensor), week.has(parsed.header.date)
   require matching.is_within_reach(tone, crest.hz, own)
 
   spec fit = matching.classify(drive.tones, crest.hz, own).tones

@@ -24,9 +24,8 @@ pub proof fn a_strong_line_is_never_quiet(
   spec expected = tone.frequency_at(parsed.header.speed.mean)
   spec reach = tone.reach(parsed.header.capture())
 
-  require entries.has(entry), entry.outcome is :used(_)
+  require entries.has(entry), entry.used_on(drive, week) is not none
   require entry.outcome.is_outcome_of(parsed, drive, site.settings)
-  require drive.sensors.has(parsed.header.sensor), week.has(parsed.header.date)
   require spectrum.covers(parsed.lines, expected), parsed.lines.has(line)
   require (line.hz.units - expected.units).abs() <= reach.units
   require 2 * line.strength.units >= drive.components[tone.component].limits.alert.units
@@ -57,9 +56,7 @@ proof fn without_peaks_any_strong_line_is_found(
   }
 
   prove every entry in entries {
-    if entry.outcome is :used(analysis)
-        and drive.sensors.has(analysis.header.sensor)
-        and week.has(analysis.header.date) {
+    if entry.used_on(drive, week) is some(analysis) {
       every at, tone in drive.tones {
         if tone.component == component and analysis.strengths.get(at) is some(some(strength)) {
           2 * strength.units < drive.components[component].limits.alert.units

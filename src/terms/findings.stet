@@ -10,13 +10,11 @@ pub spec fn Finding.sighting(self) -> Sighting {
 
 // It was seen on this drive, in one of the week's used readings.
 pub spec fn Sighting.is_in(self, entries: [Entry], drive: Drive, week: Week) -> Bool {
-  week.has(@header.date)
-    and drive.sensors.has(@header.sensor)
-    and @tone < drive.tones.size
-    and @peak.fit.tones.has(@tone)
-    and any entry in entries {
-      entry.outcome is :used(analysis) and analysis.header == @header and analysis.peaks.has(@peak)
-    }
+  @tone < drive.tones.size and @peak.fit.tones.has(@tone) and any entry in entries {
+    entry.used_on(drive, week) is some(analysis)
+      and analysis.header == @header
+      and analysis.peaks.has(@peak)
+  }
 }
 
 pub spec fn Sighting.is_from(self, used: Used) -> Bool {
@@ -74,19 +72,17 @@ pub spec fn Finding.is_sound(
   tone = drive.tones.get(@tone) else return false
   limits = limits_of(tone.component, @peak.fit.tones, @header, drive)
   history = history_for(@header, entries, week, settings)
-  @is_real(entries)
-    and week.has(@header.date)
-    and drive.sensors.has(@header.sensor)
+  @is_real(entries, drive, week)
     and @peak.fit.tones.has(@tone)
     and @baseline == trend.baseline_of(history, @peak.fit.tones, drive, @header.date)
     and @rating == rating.rate(@peak.line.strength, @baseline?.strength, limits, settings)
 }
 
-// The file that it names is a used reading, and has that peak.
-spec fn Finding.is_real(self, entries: [Entry]) -> Bool {
+// The file that it names is a used reading of this drive and week, and has that peak.
+spec fn Finding.is_real(self, entries: [Entry], drive: Drive, week: Week) -> Bool {
   any entry in entries {
     entry.name == @file
-      and entry.outcome is :used(analysis)
+      and entry.used_on(drive, week) is some(analysis)
       and analysis.header == @header
       and analysis.peaks.has(@peak)
   }
