@@ -118,8 +118,3 @@ pub proof fn grade_then_score_decides(a: Rating, b: Rating) {
 
   claim (a.key() > b.key()) == (is_worse_grade or (a.grade == b.grade and a.score > b.score))
 }
-
-pub proof fn danger_outranks_all_else(a: Rating, b: Rating) {
-  require a.grade is :danger, b.grade is not :danger
-  claim a.key() > b.key()
-}

@@ -28,7 +28,7 @@ pub fn Week.has(self, date: time.Date) -> Bool {
 pub fn Week.ends_before(self, date: time.Date) -> Bool { time.days_between(@monday, date) >= 7 }
 
 // Neither is over 1.25 times the other.
-pub spec fn has_similar_resolution(a: Header, b: Header) -> Bool {
+spec fn has_similar_resolution(a: Header, b: Header) -> Bool {
   100 * a.resolution.units <= 125 * b.resolution.units
     and 100 * b.resolution.units <= 125 * a.resolution.units
 }

@@ -55,7 +55,7 @@ pub spec fn history_for(
 ) -> [Analysis] {
   opaque
 
-  claim every earlier in result { trend.has_similar_resolution(earlier.header, header) }
+  claim every earlier in result { trend.is_comparable(earlier.header, header, week, settings) }
 
   trend.comparable_among(survey.analyses_from(entries, header.sensor), header, week, settings)
 }
@@ -118,7 +118,6 @@ pub spec fn Finding.is_compared_fairly(
   any entry in entries {
     entry.outcome is :used(earlier)
       and trend.is_comparable(earlier.header, @header, week, settings)
-      and trend.has_similar_resolution(earlier.header, @header)
       and any tone in @peak.fit.tones {
         (earlier.strengths.get(tone) else none) == baseline.strength
       }
