@@ -140,9 +140,18 @@ pub fn used_from(entries: [Entry], sensor: Str) -> List<Used> {
 pub fn used_in_week(drive: Drive, entries: [Entry], week: Week) -> List<Used> {
   claim is_week_of(result, drive, entries, week)
 
-  drive.sensors
-    .flat_map(sensor => used_from(entries, sensor))
-    .filter(each => week.has(each.analysis.header.date))
+  all = drive.sensors.flat_map(sensor => used_from(entries, sensor))
+  prove every each in all {
+    each.is_among(entries) and drive.sensors.has(each.analysis.header.sensor)
+  }
+
+  prove every entry in entries {
+    if entry.outcome is :used(analysis) and drive.sensors.has(analysis.header.sensor) {
+      any each in all { each.file == entry.name and each.analysis == analysis }
+    }
+  }
+
+  all.filter(each => week.has(each.analysis.header.date))
 }
 
 // These are all of the drive's used readings of the week, and no others.
