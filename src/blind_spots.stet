@@ -2,6 +2,7 @@
 part proofs/quiet
 
 import time
+import ./calendar { Week }
 import ./findings { Sighting }
 import ./matching { Source }
 import ./plant { Drive, Plant }
@@ -9,7 +10,6 @@ import ./ranking { Standing }
 import ./spectrum { Line }
 import ./strong_lines { StrongLine }
 import ./survey { Entry, Used }
-import ./trend { Week }
 
 // What one sensor gave in a week.
 pub data SensorWeek { sensor: Str, used: List<Used>, last_used_before: time.Date? }

@@ -1,9 +1,10 @@
 // Chooses which of a week's findings to keep: the worst and the strongest of each tone at each
 // sensor.
+import ./calendar { Week }
 import ./findings { Finding, Sighting }
 import ./plant { Drive, Settings }
 import ./survey { Entry }
-import ./trend { History, Week }
+import ./trend { History }
 
 // The worst needn't be the strongest, since a rating goes by growth too.
 pub data Extremes { worst: Finding, strongest: Finding } where worst.tone == strongest.tone

@@ -1,9 +1,9 @@
 // Finds which wheel of a gear pair is damaged. Its sidebands are spaced at its own speed.
+import ./calendar { Week }
 import ./matching { Tone, Wheel }
 import ./outcome { Analysis, Peak }
 import ./plant { Drive }
 import ./survey { Entry, Used }
-import ./trend { Week }
 import ./units { MmPerSecond, Multiple }
 
 // All the peaks of one reading that fit a resolved wheel's sidebands about one multiple of the

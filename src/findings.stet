@@ -1,12 +1,13 @@
 // Rates each peak of a reading against each component that it fits.
 part terms/findings, proofs/findings
 
+import ./calendar { Week }
 import ./outcome { Analysis, Peak }
 import ./plant { Drive, Limits, Settings }
 import ./rating { Rating }
 import ./reading { Header }
 import ./survey { Entry, Used }
-import ./trend { Baseline, History, Week }
+import ./trend { Baseline, History }
 
 // A peak in one of the week's readings, taken as one of the drive's tones.
 pub type Finding {

@@ -5,6 +5,7 @@ part of trend
 import parallel
 import ./pool { Point, Pool, Window }
 import ./units { Hz }
+import ./calendar
 
 // One tone's strengths, in a history that may start after the day `since`.
 data Series { tone: Size, since: time.Date? }

@@ -4,11 +4,11 @@ import cores
 import io
 import system
 import time
+import ./calendar { Week }
 import ./outcome { Outcome }
 import ./plant { InvalidPlant, Plant }
 import ./report
 import ./survey { Entry }
-import ./trend { Week }
 import ./watch_list
 
 // Ranks mill drive components by the peaks in their vibration spectra.

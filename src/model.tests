@@ -2,10 +2,10 @@
 // It knows which peaks were planted, and calls none of the code that it checks.
 import random
 import time
+import ./calendar { Week }
 import ./fixtures { Sample, march, surveyed, with_replaced }
 import ./plant { Plant }
 import ./survey { Entry }
-import ./trend { Week }
 import ./units { PerMinute }
 
 // The limits cross, so that of two components that share a peak, either may be the worse.

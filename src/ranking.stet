@@ -2,11 +2,11 @@
 part terms/ranking
 part proofs/danger, proofs/ranking, proofs/replacement, proofs/sidebands, proofs/worsening
 
+import ./calendar { Week }
 import ./extremes { Extremes }
 import ./findings { Finding, Sighting }
 import ./plant { Drive, Plant, Settings }
 import ./survey { Entry }
-import ./trend { Week }
 
 // `drive` is a position in the plant, and `component` is one in that drive. `others` has the worst
 // finding of each other tone at each sensor, worst first. `strongest` needn't be among those.

@@ -2,10 +2,10 @@
 // a stronger crest, or in a risen noise floor.
 part proofs/strong_lines
 
+import ./calendar { Week }
 import ./findings { Sighting }
 import ./plant { Drive }
 import ./survey { Entry, Used }
-import ./trend { Week }
 import ./units { Rpm, Strength }
 
 // The strongest line within reach of one of a drive's tones, in one reading.

@@ -1,9 +1,9 @@
 // Accounts for every reading in the folder, once each.
 import time
+import ./calendar { Week }
 import ./outcome { Analysis, Outcome }
 import ./plant { Drive }
 import ./reading { Header }
-import ./trend { Week }
 
 // One file, and what became of it.
 pub data Entry { name: Text, outcome: Outcome }

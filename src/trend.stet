@@ -3,29 +3,11 @@
 part history, proofs/trend
 
 import time
+import ./calendar { Week }
 import ./outcome { Analysis }
 import ./plant { Drive, Settings }
 import ./reading { Header }
 import ./units { Strength }
-
-// Monday to Sunday, by the dates that the readings were stamped with.
-pub data Week { monday: time.Date }
-
-pub fn Week.of(date: time.Date) -> Week {
-  claim result.has(date)
-
-  Week { monday: date.monday() }
-}
-
-pub fn Week.has(self, date: time.Date) -> Bool {
-  spec days_in = date.day_number() - @monday.day_number()
-  claim if result { 0 <= days_in < 7 }
-  claim if @monday.weekday() == 1 and 0 <= days_in < 7 { result }
-
-  date.monday() == @monday
-}
-
-pub fn Week.ends_before(self, date: time.Date) -> Bool { time.days_between(@monday, date) >= 7 }
 
 // Neither is over 1.25 times the other.
 spec fn has_similar_resolution(a: Header, b: Header) -> Bool {

@@ -32,11 +32,6 @@ fn earlier(strength: F64 = 1.0) -> Sample {
   Sample { date: "2025-03-05", peaks: [(10.0, strength)] }
 }
 
-test "a week runs from Monday to Sunday" {
-  expect week.has(time.Date { year: 2025, month: 3, day: each(10, 16) })
-  expect not week.has(time.Date { year: 2025, month: 3, day: each(9, 17) })
-}
-
 test "the baseline is the median, or the lower of two" {
   expect baseline_from([earlier(9.0), earlier(1.0), earlier(2.0)])
     == Baseline { strength: 2, readings: 3 }

@@ -2,6 +2,7 @@
 import printf
 import unicode
 import ./blind_spots { SensorWeek }
+import ./calendar { Week }
 import ./families { Family }
 import ./findings { Finding }
 import ./plant { Component, Drive, Plant, Settings }
@@ -11,7 +12,6 @@ import ./report { hz, plain, strength }
 import ./spectrum { Line }
 import ./strong_lines { StrongLine }
 import ./survey { Entry }
-import ./trend { Week }
 
 // How many peaks are cited in one place. The peaks command shows all of a reading's.
 const max_cited = 5

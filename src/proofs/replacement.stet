@@ -6,6 +6,7 @@ import ../outcome { Analysis, Outcome }
 import ../plant { Component }
 import ../rating
 import ../reading { Reading }
+import ../trend
 
 // A reading is judged and matched as it was, so the rules below can take the same entries.
 pub proof fn replacement_changes_no_outcome(
