@@ -4,7 +4,7 @@ import ./calendar { Week }
 import ./findings { Finding, Sighting }
 import ./plant { Drive, Settings }
 import ./survey { Entry }
-import ./trend { History }
+import ./trend { Medians }
 
 // The worst needn't be the strongest, since a rating goes by growth too.
 pub data Extremes { worst: Finding, strongest: Finding } where worst.tone == strongest.tone
@@ -41,7 +41,7 @@ fn at_sensor(
   }
 
   used = survey.used_from(entries, sensor)
-  history = History.of(used.map(each => each.analysis), drive, week, settings)
+  medians = Medians.of(used.map(each => each.analysis), drive, week, settings)
   var by_tone = Map<Size, Extremes>()
   for at, each in used {
     invariant every tone, kept in by_tone {
@@ -55,8 +55,8 @@ fn at_sensor(
     }
 
     if not week.has(each.analysis.header.date) { continue }
-    found = findings.in_reading(each, history, drive, settings)
-    proof findings.account_for_reading(found, each, history, entries, drive, week, settings)
+    found = findings.in_reading(each, medians, drive, settings)
+    proof findings.account_for_reading(found, each, medians, entries, drive, week, settings)
     keep(edit by_tone, found)
   }
 

@@ -7,7 +7,7 @@ import ./plant { Drive, Limits, Settings }
 import ./rating { Rating }
 import ./reading { Header }
 import ./survey { Entry, Used }
-import ./trend { Baseline, History }
+import ./trend { Baseline, Medians }
 
 // A peak in one of the week's readings, taken as one of the drive's tones.
 pub type Finding {
@@ -40,15 +40,15 @@ pub fn Finding.strongest_first(self) -> (Int, Str, Int) {
   (-@peak.line.strength.units, @file, @peak.line.hz.units)
 }
 
-pub fn in_reading(used: Used, history: History, drive: Drive, settings: Settings) -> List<Finding> {
-  proved require every each in history.used { each.header.sensor == used.analysis.header.sensor }
-  claim every finding in result { finding.is_rated_from(used, history, drive, settings) }
+pub fn in_reading(used: Used, medians: Medians, drive: Drive, settings: Settings) -> List<Finding> {
+  proved require every each in medians.used { each.header.sensor == used.analysis.header.sensor }
+  claim every finding in result { finding.is_rated_from(used, medians, drive, settings) }
   claim every peak in used.analysis.peaks { has_finding(result, peak, drive) }
 
   header = used.analysis.header
   var findings = List<Finding>()
   for peak in used.analysis.peaks {
-    baseline = history.baseline(peak.fit.tones, header, drive)
+    baseline = medians.baseline(peak.fit.tones, header, drive)
     found = nearest_tones(peak, drive, header).map(tone => {
       limits = limits_for(drive.tones[tone].component, peak, header, drive)
       rated = rating.rate(peak.line.strength, baseline?.strength, limits, settings)

@@ -1,6 +1,10 @@
 // Says how strong a peak used to be, under similar load and at a similar resolution.
-// This file defines the answers, and history.stet finds them.
-part history, proofs/trend
+// This file defines the answers, and medians.stet finds them.
+//
+// A reading is measured against the earlier ones that are *comparable* with it. A component's
+// *history* is those of them that are its own: all of them, or for a new part, the ones dated after
+// the day `since` on which it was replaced.
+part medians, proofs/medians
 
 import time
 import ./calendar { Week }
@@ -92,7 +96,11 @@ pub spec fn median_of(analyses: [Analysis], tone: Size, since: time.Date?) -> Ba
   }
 
   seen = strengths_of(analyses, tone, since)
+
+  // A spec's lists have no size limit, but `readings` has to fit in a Size. No list that the
+  // program holds is this long, so this never decides a baseline.
   if seen.size > Size.max_items() { return none }
+
   weekly = weeks_of(analyses)
     .filter_map(week => middle_of(strengths_of(during(week, analyses), tone, since)))
   Baseline { strength: try middle_of(weekly), readings: seen.size }

@@ -25,7 +25,7 @@ fn baseline_from(
 
   used = survey.used_from(entries, current.header.sensor).map(each => each.analysis)
   drive = plant.parse(plant_file).drives[0]
-  History.of(used, drive, week, Settings {}).baseline(tones, current.header, drive)
+  Medians.of(used, drive, week, Settings {}).baseline(tones, current.header, drive)
 }
 
 fn earlier(strength: F64 = 1.0) -> Sample {

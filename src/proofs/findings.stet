@@ -4,13 +4,13 @@ part of findings
 spec fn Finding.is_rated_from(
   self,
   used: Used,
-  history: History,
+  medians: Medians,
   drive: Drive,
   settings: Settings,
 ) -> Bool {
   tone = drive.tones.get(@tone) else return false
   limits = limits_of(tone.component, @peak.fit.tones, @header, drive)
-  earlier = trend.comparable_among(history.used, @header, history.week, history.settings)
+  earlier = trend.comparable_among(medians.used, @header, medians.week, medians.settings)
   @file == used.file
     and @header == used.analysis.header
     and used.analysis.peaks.has(@peak)
@@ -42,8 +42,8 @@ pub proof fn sound_findings_are_fair(
 
   claim finding.is_compared_fairly(entries, week, settings)
 
-  history = history_for(finding.header, entries, week, settings)
-  prove every earlier in history {
+  comparable = comparable_with(finding.header, entries, week, settings)
+  prove every earlier in comparable {
     trend.is_comparable(earlier.header, finding.header, week, settings)
       and any entry in entries { entry.outcome is :used(analysis) and analysis == earlier }
   }
@@ -78,7 +78,7 @@ pub proof fn sound_findings_forget_the_old_part(
 
   claim finding.forgets_the_old_part(entries, drive)
 
-  prove every earlier in history_for(finding.header, entries, week, settings) {
+  prove every earlier in comparable_with(finding.header, entries, week, settings) {
     any entry in entries { entry.outcome is :used(analysis) and analysis == earlier }
   }
 }
@@ -101,7 +101,7 @@ pub proof fn sound_findings_keep_limits_at_mesh(
 pub proof fn account_for_reading(
   found: [Finding],
   used: Used,
-  history: History,
+  medians: Medians,
   entries: [Entry],
   drive: Drive,
   week: Week,
@@ -109,9 +109,9 @@ pub proof fn account_for_reading(
 ) {
   require used.is_among(entries), week.has(used.analysis.header.date)
   require drive.sensors.has(used.analysis.header.sensor)
-  require trend.comparable_among(history.used, used.analysis.header, history.week, history.settings)
-    == history_for(used.analysis.header, entries, week, settings)
-  require every finding in found { finding.is_rated_from(used, history, drive, settings) }
+  require trend.comparable_among(medians.used, used.analysis.header, medians.week, medians.settings)
+    == comparable_with(used.analysis.header, entries, week, settings)
+  require every finding in found { finding.is_rated_from(used, medians, drive, settings) }
   require every peak in used.analysis.peaks { has_finding(found, peak, drive) }
   claim every finding in found { finding.is_sound(entries, drive, week, settings) }
   claim every seen: Sighting {

@@ -188,11 +188,11 @@ proof fn undated_rates_no_lower(
       or before.new_since(tone, date) == after.new_since(tone, date)
   }
 
-  history = findings.history_for(seen.header, entries, week, from.settings)
+  comparable = findings.comparable_with(seen.header, entries, week, from.settings)
   rating.more_growth_never_rates_lower(
     seen.peak.line.strength,
-    trend.baseline_of(history, tones, before, date)?.strength,
-    trend.baseline_of(history, tones, after, date)?.strength,
+    trend.baseline_of(comparable, tones, before, date)?.strength,
+    trend.baseline_of(comparable, tones, after, date)?.strength,
     limits,
     from.settings,
   )
@@ -214,9 +214,9 @@ proof fn rating_ignores_later_days(
   prove seen.is_in(entries, to.drives[own.drive], week)
   prove findings.limits_of(own.component, seen.peak.fit.tones, seen.header, from.drives[own.drive])
     == findings.limits_of(own.component, seen.peak.fit.tones, seen.header, to.drives[own.drive])
-  history = findings.history_for(seen.header, entries, week, from.settings)
+  comparable = findings.comparable_with(seen.header, entries, week, from.settings)
   later_replacement_changes_no_baseline(
-    history,
+    comparable,
     seen.peak.fit.tones,
     seen.header.date,
     from.drives[own.drive],
@@ -227,7 +227,7 @@ proof fn rating_ignores_later_days(
 
 // Each of the week's peaks keeps its baseline too, and so its growth.
 pub proof fn later_replacement_changes_no_baseline(
-  history: [Analysis],
+  comparable: [Analysis],
   tones: [Size],
   date: time.Date,
   before: Drive,
@@ -236,8 +236,8 @@ pub proof fn later_replacement_changes_no_baseline(
 ) {
   require drives_differ_only_in_days(before, after), drives_agree_until(week, before, after)
   require week.has(date)
-  claim trend.baseline_of(history, tones, before, date)
-    == trend.baseline_of(history, tones, after, date)
+  claim trend.baseline_of(comparable, tones, before, date)
+    == trend.baseline_of(comparable, tones, after, date)
 }
 
 spec fn is_in_rank_order(standings: [Standing]) -> Bool {

@@ -82,8 +82,8 @@ proof fn no_weaker_rates_no_lower(
   worst = own.worst
   settings = site.settings
   seen = worst.sighting()
-  history_ignores_week(worst.header, from, week, settings)
-  history_ignores_week(worst.header, to, week, settings)  // So both have the same baseline.
+  comparison_ignores_week(worst.header, from, week, settings)
+  comparison_ignores_week(worst.header, to, week, settings)  // So both have the same baseline.
   limits = findings.limits_of(own.component, worst.peak.fit.tones, worst.header, drive)
   prove every again: Sighting {
     if again.is_in(to, drive, week)
@@ -104,7 +104,7 @@ proof fn no_weaker_rates_no_lower(
   }
 }
 
-proof fn history_ignores_week(header: Header, entries: [Entry], week: Week, settings: Settings) {
-  claim findings.history_for(header, entries, week, settings)
-    == findings.history_for(header, other_than_week(entries, week), week, settings)
+proof fn comparison_ignores_week(header: Header, entries: [Entry], week: Week, settings: Settings) {
+  claim findings.comparable_with(header, entries, week, settings)
+    == findings.comparable_with(header, other_than_week(entries, week), week, settings)
 }

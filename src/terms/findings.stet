@@ -47,7 +47,8 @@ pub spec fn limits_of(component: Size, fit: [Size], header: Header, drive: Drive
   if fits_resolved and not fits_mesh { own.sideband_limits else own.limits } else { own.limits }
 }
 
-pub spec fn history_for(
+// The earlier readings that are like this one. A new part's history has only some of them.
+pub spec fn comparable_with(
   header: Header,
   entries: [Entry],
   week: Week,
@@ -71,10 +72,10 @@ pub spec fn Finding.is_sound(
   opaque
   tone = drive.tones.get(@tone) else return false
   limits = limits_of(tone.component, @peak.fit.tones, @header, drive)
-  history = history_for(@header, entries, week, settings)
+  comparable = comparable_with(@header, entries, week, settings)
   @is_real(entries, drive, week)
     and @peak.fit.tones.has(@tone)
-    and @baseline == trend.baseline_of(history, @peak.fit.tones, drive, @header.date)
+    and @baseline == trend.baseline_of(comparable, @peak.fit.tones, drive, @header.date)
     and @rating == rating.rate(@peak.line.strength, @baseline?.strength, limits, settings)
 }
 
@@ -98,8 +99,8 @@ pub spec fn Finding.speaks_for(
   settings: Settings,
 ) -> Bool {
   tone = drive.tones.get(seen.tone) else return false
-  history = history_for(seen.header, entries, week, settings)
-  baseline = trend.baseline_of(history, seen.peak.fit.tones, drive, seen.header.date)
+  comparable = comparable_with(seen.header, entries, week, settings)
+  baseline = trend.baseline_of(comparable, seen.peak.fit.tones, drive, seen.header.date)
   limits = limits_of(tone.component, seen.peak.fit.tones, seen.header, drive)
   rated = rating.rate(seen.peak.line.strength, baseline?.strength, limits, settings)
   drive.tones.get(@tone)?.component == tone.component
@@ -133,19 +134,20 @@ pub spec fn Finding.shows_no_false_growth(
   week: Week,
   settings: Settings,
 ) -> Bool {
-  history = history_for(@header, entries, week, settings)
+  comparable = comparable_with(@header, entries, week, settings)
   tones = @peak.fit.tones
   is_usual = every owner in tones {
     since = drive.new_since(owner, @header.date)
-    (every tone in tones { trend.median_of(history, tone, since) is none }) or any tone in tones {
-      trend.median_of(history, tone, since) is some(median)
-        and @peak.line.strength <= median.strength
-    }
+    (every tone in tones { trend.median_of(comparable, tone, since) is none })
+      or any tone in tones {
+        trend.median_of(comparable, tone, since) is some(median)
+          and @peak.line.strength <= median.strength
+      }
   }
 
   before = @baseline else return every owner in tones {
     every tone in tones {
-      trend.median_of(history, tone, drive.new_since(owner, @header.date)) is none
+      trend.median_of(comparable, tone, drive.new_since(owner, @header.date)) is none
     }
   }
 

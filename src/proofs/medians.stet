@@ -1,4 +1,4 @@
-// The lemmas behind the claims of history.stet.
+// The lemmas behind the claims of medians.stet.
 part of trend
 
 proof fn sorting_finds_the_middle(sorted: [Strength], all: [Strength]) {

@@ -11,17 +11,17 @@ import ./calendar
 data Series { tone: Size, since: time.Date? }
 
 // One sensor's used readings, with each median that the week's peaks need.
-pub type History {
+pub type Medians {
   pub readonly used: List<read Analysis>,
   pub readonly week: Week,
   pub readonly settings: Settings,
-  medians: Map<Series, Map<Window, Baseline?>>,
+  by_series: Map<Series, Map<Window, Baseline?>>,
 }
-  claim every series, found in @medians {
+  claim every series, found in @by_series {
     are_medians(found, series, past_among(@used, @week, @settings))
   }
 
-pub fn History.of(used: [read Analysis], drive: Drive, week: Week, settings: Settings) -> History {
+pub fn Medians.of(used: [read Analysis], drive: Drive, week: Week, settings: Settings) -> Medians {
   claim result.used == used and result.week == week and result.settings == settings
 
   past = used.filter(analysis => is_past(analysis.header.date, week, settings))
@@ -32,12 +32,12 @@ pub fn History.of(used: [read Analysis], drive: Drive, week: Week, settings: Set
     parallel.map(needed, each => (each.key, find_medians(each.key, each.value, past, by_week)))
   prove every at, each in needed { are_medians(found[at].1, each.key, past) }
   prove past == past_among(used, week, settings)
-  History { used, week, settings, medians: Map.of_pairs(found) }
+  Medians { used, week, settings, by_series: Map.of_pairs(found) }
 }
 
 // Returns the one baseline of a peak that fits these tones, or none if no history has a median. It
 // has to be one of the week's peaks, in the reading with this header.
-pub fn History.baseline(self, tones: [Size], header: Header, drive: Drive) -> Baseline? {
+pub fn Medians.baseline(self, tones: [Size], header: Header, drive: Drive) -> Baseline? {
   proved require every analysis in @used { analysis.header.sensor == header.sensor }
   spec comparable = comparable_among(@used, header, @week, @settings)
   claim result == baseline_of(comparable, tones, drive, header.date)
@@ -49,7 +49,7 @@ pub fn History.baseline(self, tones: [Size], header: Header, drive: Drive) -> Ba
     .min_by(highest => (highest.strength, -highest.readings))
 }
 
-fn History.highest(self, tones: [Size], since: time.Date?, window: Window) -> Baseline? {
+fn Medians.highest(self, tones: [Size], since: time.Date?, window: Window) -> Baseline? {
   claim result == highest_of(inside(window, past_among(@used, @week, @settings)), tones, since)
 
   tones
@@ -57,10 +57,10 @@ fn History.highest(self, tones: [Size], since: time.Date?, window: Window) -> Ba
     .max_by(median => (median.strength, median.readings))
 }
 
-fn History.median(self, tone: Size, since: time.Date?, window: Window) -> Baseline? {
+fn Medians.median(self, tone: Size, since: time.Date?, window: Window) -> Baseline? {
   claim result == median_of(inside(window, past_among(@used, @week, @settings)), tone, since)
 
-  @medians[Series { tone, since }][window]
+  @by_series[Series { tone, since }][window]
 }
 
 fn is_past(date: time.Date, week: Week, settings: Settings) -> Bool {
