@@ -36,7 +36,8 @@ pub fn Medians.of(used: [read Analysis], drive: Drive, week: Week, settings: Set
 }
 
 // Returns the one baseline of a peak that fits these tones, or none if no history has a median. It
-// has to be one of the week's peaks, in the reading with this header.
+// only looks up what `needed_medians` foresaw. So it may panic unless this is one of the week's
+// peaks, in the reading with this header, and on the drive that `Medians.of` was given.
 pub fn Medians.baseline(self, tones: [Size], header: Header, drive: Drive) -> Baseline? {
   proved require every analysis in @used { analysis.header.sensor == header.sensor }
   spec comparable = comparable_among(@used, header, @week, @settings)
@@ -60,7 +61,8 @@ fn Medians.highest(self, tones: [Size], since: time.Date?, window: Window) -> Ba
 fn Medians.median(self, tone: Size, since: time.Date?, window: Window) -> Baseline? {
   claim result == median_of(inside(window, past_among(@used, @week, @settings)), tone, since)
 
-  @by_series[Series { tone, since }][window]
+  by_window = @by_series.get(Series { tone, since }) else panic("needed_medians missed a series")
+  by_window.get(window) else panic("needed_medians missed a window")
 }
 
 fn is_past(date: time.Date, week: Week, settings: Settings) -> Bool {
@@ -89,6 +91,9 @@ fn history_starts(tones: [Size], drive: Drive, date: time.Date) -> List<time.Dat
   starts
 }
 
+// This has to foresee every lookup that `Medians.baseline` makes for the week's peaks, or the
+// program panics. So if either changes which tones, histories or windows it goes through, so must
+// the other.
 fn needed_medians(
   used: [read Analysis],
   drive: Drive,

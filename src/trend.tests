@@ -16,6 +16,7 @@ fn baseline_from(
   tones: List<Size> = [motor_rotation],
   plant_file: Str = plant_json,
 ) -> Baseline? {
+  // Medians are only found for the tones that the week's peaks fit.
   var current = analyzed(Sample {})
   current.peaks[0].fit.tones = tones
   entries = (samples.map(sample => analyzed(sample)) + [current]).map(analysis => Entry {
