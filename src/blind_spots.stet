@@ -76,12 +76,6 @@ spec fn is_silent(sensor: Str, entries: [Entry], week: Week) -> Bool {
   }
 }
 
-fn silent_sensors(drive: Drive, entries: [Entry], week: Week) -> List<Text> {
-  claim result == drive.sensors.filter(sensor => is_silent(sensor, entries, week))
-
-  drive.sensors.filter(sensor => SensorWeek.of(sensor, entries, week).used.is_empty())
-}
-
 spec fn is_seen_by(tone: Int, sensors: [SensorWeek]) -> Bool {
   any sensor in sensors {
     any each in sensor.used { each.analysis.strengths.get(tone) is some(some(_)) }
@@ -133,28 +127,40 @@ spec fn stayed_under_half_alert(
 // It's `strong` if it was measured and had no peak, but has a strong line.
 pub type Coverage = not_measured(List<Source>) | unheard(List<Text>) | ranked | strong | quiet
 
-// Returns an item for each of a drive's components.
-pub fn coverage(
+// One drive's week, apart from its ranks. `sensors` has an item for each of its sensors, and the
+// other lists have one for each of its components.
+pub data DriveWeek {
+  drive: read Drive,
+  sensors: List<SensorWeek>,
+  strong: List<StrongLine?>,
+  coverage: List<Coverage>,
+}
+
+pub fn DriveWeek.of(
   drive_at: Size,
   standings: [Standing],
   entries: [Entry],
   site: Plant,
   week: Week,
-) -> List<Coverage> {
+) -> DriveWeek {
   require drive_at < site.drives.size
   proved require ranking.accounts_for_week(standings, entries, site, week)
   spec own = site.drives[drive_at]
-  claim result.size == own.components.size
+  claim result.drive == own
+  claim result.coverage.size == own.components.size and result.strong.size == own.components.size
+  claim every component, found in result.strong {
+    strong_lines.is_answer(found, component, own, entries, week)
+  }
 
   // "Not measured" names exactly the sources that were missed.
-  claim every component, item in result {
+  claim every component, item in result.coverage {
     every source: Source {
       is_missed(source, component, own, entries, week)
         == (item is :not_measured(sources) and sources.has(source))
     }
   }
 
-  claim every component, item in result {
+  claim every component, item in result.coverage {
     match item {
       :not_measured(sources) => not sources.is_empty()
       :unheard(names) => not names.is_empty()
@@ -165,7 +171,7 @@ pub fn coverage(
   }
 
   // A component is never called quiet if nobody listened to it, or if it had a peak.
-  claim every component, item in result {
+  claim every component, item in result.coverage {
     if item is :quiet {
       (any at, tone in own.tones {
         tone.component == component and is_measured(at, own, entries, week)
@@ -177,14 +183,14 @@ pub fn coverage(
   }
 
   // Any of the sensors may be the only one that hears a component, so none may be missing.
-  claim every item in result {
+  claim every item in result.coverage {
     if item is :ranked | :strong | :quiet {
       every sensor in own.sensors { not is_silent(sensor, entries, week) }
     }
   }
 
   // A component that reached half its alert level is never quiet, even if that was no peak.
-  claim every component, item in result {
+  claim every component, item in result.coverage {
     if item is :strong | :quiet {
       (item is :quiet) == stayed_under_half_alert(component, own, entries, week)
     }
@@ -196,9 +202,10 @@ pub fn coverage(
     is_seen_by(at, sensors) == is_measured(at, drive, entries, week)
   }
 
-  silent = silent_sensors(drive, entries, week)
+  silent: List<Text> = sensors.filter(each => each.used.is_empty()).map(each => copy each.sensor)
+  proof silence_agrees(sensors, drive.sensors, entries, week)
   strong = strong_lines.find(drive, entries, week)
-  List.filled_by(drive.components.size, component => {
+  coverage: List<Coverage> = List.filled_by(drive.components.size, component => {
     proof without_peaks_any_strong_line_is_found(strong[component], component, drive, entries, week)
     missed = unmeasured(drive, component, sensors)
     if not missed.is_empty() {
@@ -213,6 +220,8 @@ pub fn coverage(
       :quiet
     }
   })
+
+  DriveWeek { drive, sensors, strong, coverage }
 }
 
 // The peaks of one reading that fit no component, strongest first.

@@ -1,7 +1,7 @@
 // Words the weekly watch list.
 import printf
 import unicode
-import ./blind_spots { SensorWeek }
+import ./blind_spots { DriveWeek, SensorWeek }
 import ./calendar { Week }
 import ./families { Family }
 import ./findings { Finding }
@@ -10,7 +10,6 @@ import ./ranking { Standing }
 import ./rating
 import ./report { hz, plain, strength }
 import ./spectrum { Line }
-import ./strong_lines { StrongLine }
 import ./survey { Entry }
 
 // How many peaks are cited in one place. The peaks command shows all of a reading's.
@@ -34,7 +33,9 @@ pub fn write(entries: [Entry], site: Plant, week: Week) -> Text {
   }
 
   page.add_sidebands(entries, site, week)
-  page.add_remainder(standings, entries, site, week)
+  page.add_blind_spots(
+    List.filled_by(site.drives.size, at => DriveWeek.of(at, standings, entries, site, week))
+  )
   page.add_counts(entries, week)
   page.text
 }
@@ -195,62 +196,67 @@ fn family_line(family: Family) -> Text {
 }
 
 // Every component that isn't ranked is named here, as strong, not measured or quiet.
-fn Page.add_remainder(edit self, standings: [Standing], entries: [Entry], site: Plant, week: Week) {
-  proved require ranking.accounts_for_week(standings, entries, site, week)
+fn Page.add_blind_spots(edit self, drives: [DriveWeek]) {
+  @section("Strong, with no peak", drives.flat_map(strong_components))
+  @section("Peaks that fit no component", drives.flat_map(unmatched_peaks))
+  @section("Not measured this week", drives.flat_map(unmeasured_components))
+  @section("Sensors with no used reading this week", drives.flat_map(silent_sensors))
+  @section("Measured, with no peak", drives.flat_map(quiet_components))
+}
 
-  var strong = List<Text>()
-  var unmatched = List<Text>()
-  var unmeasured = List<Text>()
-  var silent = List<Text>()
-  var quiet = List<Text>()
-  for drive_at, drive in site.drives {
-    for component, found in strong_lines.find(drive, entries, week) {
-      if found is some(line) {
-        strong.push("{full_name(drive, component)}: {strong_line(line, drive)}")
-      }
-    }
-
-    sensors = drive.sensors.map(sensor => SensorWeek.of(sensor, entries, week))
-    for sensor in sensors {
-      unmatched.append(unmatched_lines(sensor))
-      if sensor.used.is_empty() { silent.push(silence(sensor)) }
-    }
-
-    for component, coverage in blind_spots.coverage(drive_at, standings, entries, site, week) {
-      name = full_name(drive, component)
-      match coverage {
-        :not_measured(sources) =>
-          unmeasured.push("{name}: {sources.map(source => source.label).join(", ")}")
-        :unheard(names) => unmeasured.push("{name}: no used reading from {names.join(", ")}")
-        :quiet => quiet.push(name)
-        :ranked | :strong => {}
-      }
-    }
+fn strong_components(seen: DriveWeek) -> List<Text> {
+  var lines = List<Text>()
+  for component, found in seen.strong {
+    line = found else continue
+    name = full_name(seen.drive, component)
+    expected = report.tone_at(seen.drive.tones[line.tone], line.rpm)
+    lines.push("{name}: {strength(line.strength)} mm/s near {expected}, in {line.file}")
   }
 
-  @section("Strong, with no peak", strong)
-  @section("Peaks that fit no component", unmatched)
-  @section("Not measured this week", unmeasured)
-  @section("Sensors with no used reading this week", silent)
-  @section("Measured, with no peak", quiet)
-}
-
-fn strong_line(line: StrongLine, drive: Drive) -> Text {
-  expected = report.tone_at(drive.tones[line.tone], line.rpm)
-  "{strength(line.strength)} mm/s near {expected}, in {line.file}"
-}
-
-fn unmatched_lines(sensor: SensorWeek) -> List<Text> {
-  found = sensor.unexplained() else return []
-  var lines: List<Text> = ["{sensor.sensor}, in {found.file}"]
-  for peak in found.peaks.first_items(max_cited) { lines.push("  {describe(peak)}") }
-  if found.peaks.size > max_cited { lines.push("  and {found.peaks.size - max_cited} more") }
   lines
 }
 
-fn silence(sensor: SensorWeek) -> Text {
-  date = sensor.last_used_before else return "{sensor.sensor}: none earlier either"
-  "{sensor.sensor}: the last was on {date}"
+fn unmatched_peaks(seen: DriveWeek) -> List<Text> {
+  var lines = List<Text>()
+  for sensor in seen.sensors {
+    found = sensor.unexplained() else continue
+    lines.push("{sensor.sensor}, in {found.file}")
+    for peak in found.peaks.first_items(max_cited) { lines.push("  {describe(peak)}") }
+    if found.peaks.size > max_cited { lines.push("  and {found.peaks.size - max_cited} more") }
+  }
+
+  lines
+}
+
+fn unmeasured_components(seen: DriveWeek) -> List<Text> {
+  var lines = List<Text>()
+  for component, coverage in seen.coverage {
+    reason = match coverage {
+      :not_measured(sources) => sources.map(source => source.label).join(", ")
+      :unheard(names) => "no used reading from {names.join(", ")}"
+      :ranked | :strong | :quiet => continue
+    }
+
+    lines.push("{full_name(seen.drive, component)}: {reason}")
+  }
+
+  lines
+}
+
+fn silent_sensors(seen: DriveWeek) -> List<Text> {
+  seen.sensors.filter(sensor => sensor.used.is_empty()).map(sensor => {
+    date = sensor.last_used_before else return "{sensor.sensor}: none earlier either"
+    "{sensor.sensor}: the last was on {date}"
+  })
+}
+
+fn quiet_components(seen: DriveWeek) -> List<Text> {
+  var lines = List<Text>()
+  for component, coverage in seen.coverage {
+    if coverage is :quiet { lines.push(full_name(seen.drive, component)) }
+  }
+
+  lines
 }
 
 // An unreadable file has no date to trust, so the week's own line can't say that it had none.

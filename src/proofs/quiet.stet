@@ -31,8 +31,8 @@ pub proof fn a_strong_line_is_never_quiet(
   require 2 * line.strength.units >= drive.components[tone.component].limits.alert.units
 
   claim if spectrum.strength_near(parsed.lines, expected, reach) returns _
-      and coverage(drive_at, standings, entries, site, week) returns items {
-    items[tone.component] is not :quiet
+      and DriveWeek.of(drive_at, standings, entries, site, week) returns found {
+    found.coverage[tone.component] is not :quiet
   }
 
   if entry.outcome is :used(analysis)
@@ -69,5 +69,20 @@ proof fn without_peaks_any_strong_line_is_found(
         }
       }
     }
+  }
+}
+
+proof fn silence_agrees(sensors: [SensorWeek], names: [Text], entries: [Entry], week: Week) {
+  require sensors.size == names.size
+  require every at, each in sensors {
+    each.sensor == names[at] and each.used.is_empty() == is_silent(names[at], entries, week)
+  }
+
+  claim sensors.filter(each => each.used.is_empty()).map(each => copy each.sensor)
+    == names.filter(sensor => is_silent(sensor, entries, week))
+
+  rest = names.size - 1
+  if rest >= 0 {
+    silence_agrees(sensors[..rest], names[..rest], entries, week)
   }
 }
