@@ -6,8 +6,9 @@ import system
 import time
 import ./calendar { Week }
 import ./outcome { Outcome }
+import ./peaks_page
 import ./plant { InvalidPlant, Plant }
-import ./report
+import ./readings_page
 import ./survey { Entry }
 import ./watch_list
 
@@ -62,11 +63,11 @@ fn run(command: Command) -> Text {
       watch_list.write(entries, site, week)
     }
     :readings(plant_file, folder) => {
-      report.readings(read_folder(folder.path(), read_plant(plant_file)))
+      readings_page.write(read_folder(folder.path(), read_plant(plant_file)))
     }
     :peaks(plant_file, file) => {
       site = read_plant(plant_file)
-      report.peaks(outcome.of_file(io.read(file.path()), site, Clock.now()), site)
+      peaks_page.write(outcome.of_file(io.read(file.path()), site, Clock.now()), site)
     }
   }
 }

@@ -8,9 +8,9 @@ import ./findings { Finding }
 import ./plant { Component, Drive, Plant, Settings }
 import ./ranking { Standing }
 import ./rating
-import ./report { hz, plain, strength }
 import ./spectrum { Line }
 import ./survey { Entry }
+import ./wording { hz, plain, strength }
 
 // How many peaks are cited in one place. The peaks command shows all of a reading's.
 const max_cited = 5
@@ -143,8 +143,8 @@ fn replacement(component: Component, week: Week) -> Text {
 fn citation(finding: Finding, drive: Drive, settings: Settings, label: Str = "") -> List<Text> {
   tone = drive.tones[finding.tone]
   var lines: List<Text> = [
-    "{label}{describe(finding.peak.line)} fits {report.tone_at(tone, finding.header.speed.mean)}",
-    "  in {finding.file} ({report.conditions(finding.header)})",
+    "{label}{describe(finding.peak.line)} fits {wording.tone_at(tone, finding.header.speed.mean)}",
+    "  in {finding.file} ({wording.conditions(finding.header)})",
     "  {comparison(finding, settings)}",
   ]
   if finding.is_ambiguous() {
@@ -209,7 +209,7 @@ fn strong_components(seen: DriveWeek) -> List<Text> {
   for component, found in seen.strong {
     line = found else continue
     name = full_name(seen.drive, component)
-    expected = report.tone_at(seen.drive.tones[line.tone], line.rpm)
+    expected = wording.tone_at(seen.drive.tones[line.tone], line.rpm)
     lines.push("{name}: {strength(line.strength)} mm/s near {expected}, in {line.file}")
   }
 
@@ -266,7 +266,7 @@ fn Page.add_counts(edit self, entries: [Entry], week: Week) {
   )
   var lines: List<Text> = [
     "This week: {dated.used} used, {dated.stopped} stopped, {dated.unsteady} unsteady",
-    "In all, {report.counts(entries)}",
+    "In all, {wording.counts(entries)}",
   ]
   if entries.any(entry => entry.outcome is :unreadable(_)) {
     lines.push("Unreadable files may be from any week. The readings command gives the reasons.")

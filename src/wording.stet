@@ -1,46 +1,9 @@
-// Words the readings, their outcomes and their peaks for people.
-import printf
-import unicode
+// The phrases and number formats that the commands' pages share.
 import ./matching { Tone }
-import ./outcome { Outcome, Peak }
-import ./plant { Drive, Plant }
+import ./outcome { Outcome }
 import ./reading { Header }
 import ./survey { Entry }
 import ./units { Hz, MmPerSecond, Rpm }
-
-pub fn readings(entries: [Entry]) -> Text {
-  var rows: List<List<Text>> = [["File", "Outcome"]]
-  for entry in entries { rows.push([entry.name, describe(entry.outcome)]) }
-  "{unicode.format_table(rows, [])}\n{counts(entries)}\n"
-}
-
-pub fn peaks(result: Outcome, site: Plant) -> Text {
-  heading = "{printf.replace_control_chars(describe(result))}\n"
-  :used(analysis) = result else return heading
-  if analysis.peaks.is_empty() { return "{heading}\nIt has no peaks.\n" }
-
-  drive = site.drive_with(analysis.header.sensor) else panic("a used reading's sensor is known")
-  var rows: List<List<Text>> = [["Hz", "mm/s", "Verdict", "Fits"]]
-  for peak in analysis.peaks {
-    rows.push([
-      hz(peak.line.hz),
-      strength(peak.line.strength),
-      peak.fit.verdict.name,
-      causes(peak, drive, analysis.header.speed.mean),
-    ])
-  }
-
-  "{heading}\n{unicode.format_table(rows, [:right, :right])}"
-}
-
-fn causes(peak: Peak, drive: Drive, rpm: Rpm) -> Text {
-  peak.fit.tones
-    .map(at => {
-      tone = drive.tones[at]
-      "{drive.components[tone.component].name}: {tone_at(tone, rpm)}"
-    })
-    .join("; ")
-}
 
 pub fn tone_at(tone: Tone, rpm: Rpm) -> Text {
   var name = "{tone.multiple}x {tone.source.label}"
@@ -51,7 +14,7 @@ pub fn tone_at(tone: Tone, rpm: Rpm) -> Text {
   "{name} at {hz(tone.frequency_at(rpm))}"
 }
 
-fn describe(result: Outcome) -> Text {
+pub fn outcome(result: Outcome) -> Text {
   match result {
     :used(analysis) => "used: {conditions(analysis.header)}"
     :stopped(header) => "stopped: {plain(header.speed.mean)} rpm"
