@@ -76,12 +76,23 @@ pub const parts: List<Part> = [
 // Peaks are planted at these orders. Some fit two parts, some only at one speed, and one fits none.
 const planted_orders = [100, 200, 250, 300, 410, 490, 500, 520, 600, 700, 750, 800, 900]
 
-pub const week = Week.of(time.Date { year: 2025, month: 3, day: 10 })
+// Days are numbered as in March 2025, so 0 is the last of February, and so on back.
+const monday = 10
+pub const sunday = monday + 6
+pub const week = Week.of(time.Date { year: 2025, month: 3, day: monday })
+
+// No reading is drawn from before these three weeks, so `history_weeks` leaves none out.
+const earlier_mondays = [monday - 21, monday - 14, monday - 7]
+
+// The default settings, with `min_peak` in hundredths.
+const min_peak = 10
+const similar_load_percent = 5
+const growing_percent = 50
 
 pub data Taken {
   file: Text,
   sensor: Text,
-  day: Int,  // of March 2025, so the listed week is 10 to 16
+  day: Int,  // of March 2025
   rpm: Int,
   is_whole_rpm: Bool = false,
   is_steady: Bool,
@@ -145,6 +156,31 @@ pub fn plant_file_with(replaced: Replacements) -> Text {
   file
 }
 
+pub fn entries_of(all: [Taken], plant_file: Str = two_drives_json) -> List<Entry> {
+  samples = List.filled_by(all.size, at => {
+    taken = all[at]
+    Sample {
+      sensor: taken.sensor,
+      date: march(taken.day),
+      time: "23:{at.zero_pad(2)}:00-03:00",
+      rpm: PerMinute(taken.rpm),
+      is_whole_rpm: taken.is_whole_rpm,
+      swing: if taken.is_steady { 0 } else { 30 },
+      load: F64(taken.load),
+      resolution: F64(taken.resolution) / 100.0,
+      spacing: 0.5,
+      top_hz: F64(taken.top_hz),
+      floor: F64(taken.floor) / 100.0,
+      peaks: taken.crests()
+        .map(peak => (F64(taken.frequency(peak.order)) / 100.0, F64(peak.strength) / 100.0)),
+    }
+  })
+
+  surveyed(samples, plant_file)
+}
+
+// The rest of this file has the rules.
+
 // This is in hundredths of a Hz.
 fn Taken.frequency(self, order: Int) -> Int { order * @rpm / 60 }
 
@@ -178,47 +214,30 @@ fn Taken.fits(self, peak: PlantedPeak, order: Int) -> Bool {
 
 fn Taken.resolves(self, wheel: GearWheel) -> Bool { @frequency(wheel.order) >= 3 * @resolution }
 
+// Of the speeds that are drawn, only the ball mill counts any as stopped.
 pub fn Taken.is_used(self) -> Bool {
   @is_steady and (@sensor != "C" or @rpm >= 700) and not @crests().is_empty()
 }
 
+pub fn Taken.is_this_week(self) -> Bool { monday <= @day <= sunday }
+
 fn Taken.speaks_for(self, part: Part) -> Bool {
-  @is_used() and 10 <= @day <= 16 and part.sensors.has(@sensor)
-}
-
-pub fn entries_of(all: [Taken], plant_file: Str = two_drives_json) -> List<Entry> {
-  samples = List.filled_by(all.size, at => {
-    taken = all[at]
-    Sample {
-      sensor: taken.sensor,
-      date: march(taken.day),
-      time: "23:{at.zero_pad(2)}:00-03:00",
-      rpm: PerMinute(taken.rpm),
-      is_whole_rpm: taken.is_whole_rpm,
-      swing: if taken.is_steady { 0 } else { 30 },
-      load: F64(taken.load),
-      resolution: F64(taken.resolution) / 100.0,
-      spacing: 0.5,
-      top_hz: F64(taken.top_hz),
-      floor: F64(taken.floor) / 100.0,
-      peaks: taken.crests()
-        .map(peak => (F64(taken.frequency(peak.order)) / 100.0, F64(peak.strength) / 100.0)),
-    }
-  })
-
-  surveyed(samples, plant_file)
+  @is_used() and @is_this_week() and part.sensors.has(@sensor)
 }
 
 pub fn lower_middle(values: [Int]) -> Int? { values.sorted().get((values.size - 1) / 2) }
 
+// Returns the median of the earlier weeks' medians, among the readings that are like `current`.
 fn median(order: Int, current: Taken, all: [Taken]) -> Int? {
   earlier = all
-    .filter(other => other.is_used() and other.day < 10 and other.sensor == current.sensor)
-    .filter(other => (other.load - current.load).abs() <= 5 and other.covers(order))
+    .filter(other => other.is_used() and other.day < monday and other.sensor == current.sensor)
+    .filter(
+      other => (other.load - current.load).abs() <= similar_load_percent and other.covers(order)
+    )
     .filter(other => 4 * other.resolution <= 5 * current.resolution)
     .filter(other => 4 * current.resolution <= 5 * other.resolution)
-  lower_middle([-11, -4, 3].filter_map(monday => {
-    in_week = earlier.filter(other => monday <= other.day < monday + 7)
+  lower_middle(earlier_mondays.filter_map(start => {
+    in_week = earlier.filter(other => start <= other.day < start + 7)
     lower_middle(in_week.map(other => other.strength_near(order)))
   }))
 }
@@ -231,6 +250,11 @@ fn Part.history(self, current: Taken, all: [Taken], replaced: Replacements) -> L
 
 // An expected frequency. Only a sideband has a wheel.
 data Expected { order: Int, name: Text, multiple: Int, wheel: GearWheel? = none }
+
+fn Part.labels(self) -> List<Text> {
+  if not @wheels.is_empty() { return ["tooth mesh"] }
+  if @orders.size == 1 { ["rotation"] } else { ["outer race", "inner race"] }
+}
 
 // These are in the order in which `peaks` lists them.
 fn Part.expected(self) -> List<Expected> {
@@ -259,9 +283,13 @@ fn Part.fitting(self, peak: PlantedPeak, taken: Taken) -> List<Expected> {
   @expected().filter(expected => taken.fits(peak, expected.order))
 }
 
-// Returns the alert and danger levels that a peak goes by.
+// Returns the alert and danger levels that a peak goes by. No drawn peak fits both the mesh and a
+// resolved wheel's sideband, which takes a finer resolution, so scenes/fits.tests has that case.
 fn Part.levels(self, peak: PlantedPeak, taken: Taken) -> (Int, Int) {
-  if @fitting(peak, taken).any(fit => fit.wheel is some(wheel) and taken.resolves(wheel)) {
+  fits = @fitting(peak, taken)
+  fits_mesh = fits.any(fit => fit.wheel is none)
+  fits_resolved = fits.any(fit => fit.wheel is some(wheel) and taken.resolves(wheel))
+  if fits_resolved and not fits_mesh {
     (sideband_alert, sideband_danger)
   } else {
     (@alert, @danger)
@@ -274,8 +302,30 @@ fn Part.named(self, peak: PlantedPeak, taken: Taken) -> Expected? {
   fits.first_where(fit => fit.wheel is none) else fits.min_by(fit => (fit.order - peak.order).abs())
 }
 
-// A peak as it counts against one part. `key` has the grade, the score and whether it's certain.
-pub data Evidence { file: Text, hz: Int, strength: Int, baseline: Int?, key: (Int, Int, Bool) }
+// Each part that the peak fits has a history. That gives the highest median of all the peak's
+// frequencies, and the baseline is the lowest of those.
+fn baseline_of(peak: PlantedPeak, taken: Taken, all: [Taken], replaced: Replacements) -> Int? {
+  fits = parts.flat_map(part => part.fitting(peak, taken))
+  parts
+    .filter(part => not part.fitting(peak, taken).is_empty())
+    .filter_map(part => {
+      history = part.history(taken, all, replaced)
+      fits.filter_map(fit => median(fit.order, taken, history)).max()
+    })
+    .min()
+}
+
+// From best to worst.
+pub type Grade = normal | growing | alert | danger
+
+// What the list goes by. The score is in hundredths, and a peak is certain if it isn't ambiguous.
+pub data Weight { grade: Grade, score: Int, is_certain: Bool }
+
+// The higher this is, the worse the peak.
+pub fn Weight.order(self) -> (Int, Int, Bool) { (Int(@grade), @score, @is_certain) }
+
+// A peak as it counts against one part.
+pub data Evidence { file: Text, hz: Int, strength: Int, baseline: Int?, weight: Weight }
 
 fn Part.weigh(
   self,
@@ -284,31 +334,24 @@ fn Part.weigh(
   all: [Taken],
   replaced: Replacements = Map(),
 ) -> Evidence {
-  fits = parts.flat_map(part => part.fitting(peak, taken))
-  baseline = parts
-    .filter(part => not part.fitting(peak, taken).is_empty())
-    .filter_map(part => {
-      history = part.history(taken, all, replaced)
-      fits.filter_map(fit => median(fit.order, taken, history)).max()
-    })
-    .min()
+  baseline = baseline_of(peak, taken, all, replaced)
   strength = peak.strength
-  base = max(baseline else strength, 10)
+  base = max(baseline else strength, min_peak)
   (alert, danger) = @levels(peak, taken)
-  grade = if strength >= danger {
-    3
+  grade: Grade = if strength >= danger {
+    :danger
   } else if strength >= alert {
-    2
-  } else if 2 * strength >= 3 * base {
-    1
+    :alert
+  } else if 100 * strength >= (100 + growing_percent) * base {
+    :growing
   } else {
-    0
+    :normal
   }
 
   score = 100 * strength * max(strength, base) / (alert * base)
   is_certain = parts.count(part => not part.fitting(peak, taken).is_empty()) == 1
   hz = taken.frequency(peak.order)
-  Evidence { file: taken.file, hz, strength, baseline, key: (grade, score, is_certain) }
+  Evidence { file: taken.file, hz, strength, baseline, weight: Weight { grade, score, is_certain } }
 }
 
 pub fn Part.evidence(self, all: [Taken], replaced: Replacements = Map()) -> List<Evidence> {
@@ -321,24 +364,30 @@ pub fn Part.evidence(self, all: [Taken], replaced: Replacements = Map()) -> List
     )
 }
 
-pub fn Part.worst_key(self, all: [Taken], replaced: Replacements) -> (Int, Int, Bool)? {
-  @evidence(all, replaced).map(evidence => evidence.key).max()
+pub fn Part.worst_weight(self, all: [Taken], replaced: Replacements) -> Weight? {
+  @evidence(all, replaced).max_by(evidence => evidence.weight.order())?.weight
 }
 
 // Worst first, and in a tie, in the plant file's order.
 pub fn ranked_parts(all: [Taken], replaced: Replacements) -> List<Part> {
-  var ranked = parts.filter(part => part.worst_key(all, replaced) is not none)
-  ranked.sort_by(part => {
-    (grade, score, is_certain) = part.worst_key(all, replaced) else panic("it has evidence")
-    (-grade, -score, not is_certain)
-  })
-
-  ranked
+  var ranked = parts.filter_map(part => (part, try part.worst_weight(all, replaced)))
+  ranked.sort_with(((_, a), (_, b)) => a.order() > b.order())
+  ranked.map(((part, _)) => part)
 }
 
-fn Part.labels(self) -> List<Text> {
-  if not @wheels.is_empty() { return ["tooth mesh"] }
-  if @orders.size == 1 { ["rotation"] } else { ["outer race", "inner race"] }
+// Returns the worst weight at each sensor and expected frequency, worst first.
+pub fn Part.cited_weights(self, all: [Taken], replaced: Replacements) -> List<Weight> {
+  var worst = Map<(Text, Int), Weight>()
+  for taken in all.filter(each => each.speaks_for(self)) {
+    for peak in taken.peaks() {
+      named = @named(peak, taken) else continue
+      weight = @weigh(peak, taken, all, replaced).weight
+      edit kept = worst.get_or_insert((taken.sensor, named.order), weight)
+      if weight.order() > kept.order() { kept = weight }
+    }
+  }
+
+  worst.values().sorted_by(weight => weight.order()).reversed()
 }
 
 // Returns the labels of the fundamental frequencies that none of the week's spectra covered.
@@ -351,21 +400,6 @@ pub fn Part.missed(self, all: [Taken]) -> List<Text> {
   }
 
   missed
-}
-
-// Returns the worst key at each sensor and expected frequency, worst first.
-pub fn Part.cited_keys(self, all: [Taken], replaced: Replacements) -> List<(Int, Int, Bool)> {
-  var worst = Map<(Text, Int), (Int, Int, Bool)>()
-  for taken in all.filter(each => each.speaks_for(self)) {
-    for peak in taken.peaks() {
-      named = @named(peak, taken) else continue
-      key = @weigh(peak, taken, all, replaced).key
-      edit kept = worst.get_or_insert((taken.sensor, named.order), key)
-      if key > kept { kept = key }
-    }
-  }
-
-  worst.values().sorted().reversed()
 }
 
 pub fn Part.silent_sensors(self, all: [Taken]) -> List<Text> {

@@ -1,7 +1,7 @@
 import time
 import ./fixtures { Sample, march, plant_json, surveyed, with_replaced }
 import ./matching { Source }
-import ./model { Evidence, Replacements, Taken }
+import ./model { Evidence, Grade, Replacements, Taken, Weight }
 import ./units { PerMinute }
 
 const week = Week.of(time.Date { year: 2025, month: 3, day: 12 })
@@ -80,11 +80,13 @@ fn Planted.sample(self, minute: Int) -> Sample {
   }
 }
 
-fn model_rating(current: Planted, all: [Planted]) -> (Int, Int) {
+fn model_weight(current: Planted, all: [Planted]) -> Weight {
   earlier = all
     .filter(other => other.day < 7 and not other.is_unsteady)
     .filter(other => other.is_sensor_b == current.is_sensor_b)
     .filter(other => (other.load_step - current.load_step).abs() <= 1)
+
+  // These are the weeks before the ranked one, numbered from that of day 0.
   weekly = [-3, -2, -1, 0].filter_map(number => {
     in_week = earlier.filter(other => other.day.floor_div(7) == number)
     model.lower_middle(in_week.map(other => other.tenths))
@@ -92,17 +94,22 @@ fn model_rating(current: Planted, all: [Planted]) -> (Int, Int) {
 
   strength = current.tenths
   before = model.lower_middle(weekly) else strength
-  grade = if strength >= 28 {
-    3
+  grade: Grade = if strength >= 28 {
+    :danger
   } else if strength >= 10 {
-    2
+    :alert
   } else if 2 * strength >= 3 * before {
-    1
+    :growing
   } else {
-    0
+    :normal
   }
 
-  (grade, 10 * strength * max(strength, before) / before)
+  Weight { grade, score: 10 * strength * max(strength, before) / before, is_certain: true }
+}
+
+fn weight_of(finding: Finding) -> Weight {
+  grade = Grade.from_name(finding.rating.grade.name) else panic("the model has the same grades")
+  Weight { grade, score: finding.rating.score.units, is_certain: not finding.is_ambiguous() }
 }
 
 test "the ranking agrees with a plain model, and cites a real peak" (all: Campaign) {
@@ -111,12 +118,13 @@ test "the ranking agrees with a plain model, and cites a real peak" (all: Campai
   this_week = all.filter(planted => 7 <= planted.day <= 13 and not planted.is_unsteady)
   expect standings.size == min(this_week.size, 1)
 
-  expected = this_week.map(planted => model_rating(planted, all)).max() else return
+  expected = this_week.map(planted => model_weight(planted, all)).max_by(weight => weight.order())
+    else return
   worst = standings[0].worst
-  expect worst.rating.key() == expected
+  expect weight_of(worst) == expected
 
   cited = all[entries.find_where(entry => entry.name == worst.file) else panic("the file exists")]
-  expect this_week.has(cited) and model_rating(cited, all) == expected
+  expect this_week.has(cited) and model_weight(cited, all) == expected
   expect (F64(worst.peak.line.hz), F64(worst.peak.line.strength)) == cited.sample(0).peaks[0]
 }
 
@@ -223,7 +231,7 @@ fn evidence_of(finding: Finding) -> Evidence {
     hz: finding.peak.line.hz.units / 10_000,
     strength: finding.peak.line.strength.units / 100,
     baseline: finding.baseline.map(baseline => baseline.strength.units / 100),
-    key: (Int(finding.rating.grade), finding.rating.score.units, not finding.is_ambiguous()),
+    weight: weight_of(finding),
   }
 }
 
@@ -242,11 +250,11 @@ test "two drives are ranked as the model says, and cite only their own peaks" (
   for at, standing in standings {
     cited = [standing.worst] + standing.others
     evidence = expected[at].evidence(all, replaced)
-    expect evidence_of(standing.worst).key == expected[at].worst_key(all, replaced)
+    expect weight_of(standing.worst) == expected[at].worst_weight(all, replaced)
     expect cited.all(finding => evidence.has(evidence_of(finding)))
     expect evidence_of(standing.strongest)
       == evidence.sorted_by(peak => (-peak.strength, peak.file[..], peak.hz))[0]
-    expect cited.map(finding => evidence_of(finding).key) == expected[at].cited_keys(all, replaced)
+    expect cited.map(finding => weight_of(finding)) == expected[at].cited_weights(all, replaced)
     expect Set.of(cited.map(finding => (finding.header.sensor, finding.tone))).size == cited.size
     expect Set.of(cited.map(finding => (finding.file, finding.peak.line.hz))).size == cited.size
   }
@@ -264,7 +272,7 @@ test "when a peak grows, only a component that shares it can pass its own" (
   growth: u8,
 ) {
   before = model.draw_readings(seed)
-  this_week = List.filled_by(before.size, at => at).filter(at => 10 <= before[at].day <= 16)
+  this_week = List.filled_by(before.size, at => at).filter(at => before[at].is_this_week())
   if this_week.is_empty() { return }
 
   at = this_week[which % this_week.size]

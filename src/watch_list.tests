@@ -23,7 +23,6 @@ fn section(page: Str, title: Str) -> List<Text> {
 fn hundredths(number: Int) -> Text { "{number / 100}.{(number % 100).zero_pad(2)}" }
 
 fn Evidence.row(self, rank: Int, part: Part) -> Text {
-  (grade, score, is_certain) = @key
   growth = if @baseline is some(before) {
     percent = 100 * (@strength - max(before, 10)) / max(before, 10)
     "{if percent >= 0 { "+" } else { "" }}{percent}%"
@@ -31,8 +30,8 @@ fn Evidence.row(self, rank: Int, part: Part) -> Text {
     "unknown"
   }
 
-  "{rank} {["normal", "growing", "alert", "danger"][grade]} {hundredths(score)} {part.name}"
-    + (if is_certain { " " } else { " (ambiguous) " })
+  "{rank} {@weight.grade.name} {hundredths(@weight.score)} {part.name}"
+    + (if @weight.is_certain { " " } else { " (ambiguous) " })
     + "{hundredths(@hz)}0 {hundredths(@strength)}0 {growth} {@file}"
 }
 
@@ -48,17 +47,17 @@ test "each row shows one of its component's worst peaks, as the model rates it" 
   expect rows.size == expected.size
 
   for at, part in expected {
-    worst =
-      part.evidence(all, replaced).filter(evidence => evidence.key == part.worst_key(all, replaced))
+    worst = part.evidence(all, replaced)
+      .filter(evidence => evidence.weight == part.worst_weight(all, replaced))
     shown = worst.first_where(evidence => evidence.row(at + 1, part) == rows[at])
       else panic("the model has no row like {rows[at]}")
 
     cited = section(page, "{at + 1}. {part.name}: ")
-    expect cited.is_empty() == (shown.key.0 == 0)
+    expect cited.is_empty() == (shown.weight.grade is :normal)
     if cited.is_empty() { continue }
 
     var beside: Text = if part.wheels.is_empty() { "" } else { "; sidebands at 0.9 and 4.5" }
-    if replaced.get(part.name) is some(day) and day <= 16 {
+    if replaced.get(part.name) is some(day) and day <= model.sunday {
       beside.add("; replaced on 2025-03-{day.zero_pad(2)}")
     }
 
@@ -68,7 +67,8 @@ test "each row shows one of its component's worst peaks, as the model rates it" 
     )
     expect cited[0].starts_with("{hundredths(shown.strength)}0 mm/s at {hundredths(shown.hz)}0 Hz")
     expect cited[1].starts_with("in {shown.file} (")
-    expect (cited.get(3) is some(line) and line.starts_with("ambiguous: ")) == not shown.key.2
+    expect (cited.get(3) is some(line) and line.starts_with("ambiguous: "))
+      == not shown.weight.is_certain
   }
 }
 
@@ -89,7 +89,7 @@ test "a component above normal cites its strongest peak, and adds it only if it 
 
     expect added[0].starts_with("strongest: {strength}{hundredths(strongest.hz)}0 Hz fits ")
     expect added[1].starts_with("in {strongest.file} (")
-    expect added.size == if strongest.key.2 { 3 } else { 4 }
+    expect added.size == if strongest.weight.is_certain { 3 } else { 4 }
   }
 }
 
@@ -139,7 +139,7 @@ test "the page names what wasn't measured, and calls only the rest quiet" (seed:
       .filter(part => part.strong_line(all) is none)
       .map(part => part.name)
 
-  heard = all.filter(taken => taken.is_used() and 10 <= taken.day <= 16).map(taken => taken.sensor)
+  heard = all.filter(taken => taken.is_used() and taken.is_this_week()).map(taken => taken.sensor)
   expect section(page, "Sensors with no used reading").map(line => line[..1])
     == ["A", "B", "C"].filter(sensor => not heard.has(sensor))
   expect section(page, "Readings")[0].starts_with("This week: {heard.size} used, ")
@@ -164,7 +164,7 @@ test "the page gives each wheel's family, or says that it wasn't measured, as th
       return if wheel.is_measured(all) { none } else { "{name}: not measured" }
     }
 
-    ambiguous = family.peaks.count(peak => not peak.key.2)
+    ambiguous = family.peaks.count(peak => not peak.weight.is_certain)
     "{name}: {family.peaks.size} peaks ({ambiguous} ambiguous) ".replace("(0 ambiguous) ", "")
       + "about {family.multiple}x tooth mesh, {hundredths(family.total())}0 mm/s in all, "
       + "in {family.file}"
