@@ -1,47 +1,91 @@
 # millwatch
 
-Matches the peaks in vibration spectra to the mill drive components that could cause them, compares
-readings taken under similar load, and ranks the components in a weekly watch list.
+A mine takes more vibration readings from its grinding mills than its engineers can study. This command
+reads months of them, and prints a weekly *watch list* that says which shafts, gears and bearings to
+look at first. It works out which component could cause each peak of vibration, and ranks the
+components by how strong their peaks are, and how much those have grown under similar load.
 
-## Running it
-This builds the program, makes up three months of readings, and tries each command.
+## Trying it
+You need Stet and Python 3. From this folder, these commands build the program, make up three months of
+readings for two mills, and print the list for the last week.
 
     stet build
     python3 example/make_readings.py tmp/readings
     tmp/main list example/plant.json tmp/readings
+
+The list begins like this:
+
+    Watch list for the week of Monday 2025-06-23
+
+    Rank  Grade    Score  Component                                  Hz   mm/s  Growth  Reading
+       1  danger   19.94  SAG 1, pinion bearing                  24.625  3.237   +516%  sag1-pinion/20250627-0000.csv
+       2  alert     1.31  SAG 1, girth gear                      55.188  3.550     +3%  sag1-pinion/20250626-0000.csv
+       3  growing   2.33  Ball 2, inboard bearing (ambiguous)    27.750  0.621   +276%  ball2-pinion/20250629-0000.csv
+       4  growing   2.33  Ball 2, outboard bearing (ambiguous)   27.750  0.621   +276%  ball2-pinion/20250629-0000.csv
+
+So SAG 1's pinion bearing is failing, and its girth gear is loud but steady. One of Ball 2's bearings
+has begun to wear, and their frequencies are too close to say which. The rest of the list cites the
+peaks behind those ranks, and says what the ranks don't show.
+
+These commands list an earlier week, say what became of each file, and show what each peak of one
+reading fits:
+
     tmp/main list example/plant.json tmp/readings --week 2025-06-04
     tmp/main readings example/plant.json tmp/readings
     tmp/main peaks example/plant.json tmp/readings/sag1-pinion/20250629-0000.csv
 
-- `list` ranks a week, Monday to Sunday: that of `--week`, or else of the latest reading. It cites
-  the peaks, and names gear wheels with sidebands, strong lines that aren't peaks, what fits no
-  component and what wasn't measured. **For a list made on a Monday, give `--week` a day of the week
-  before.** Otherwise one reading just after midnight starts a new week, without Sunday's danger.
-- `readings` says whether each file was used, stopped, unsteady or unreadable.
-- `peaks` shows what each peak of one reading fits.
+## The words that this page uses
+- A *drive* is the machinery that turns one mill. Its *components* are its shafts, its bearings and its
+  pairs of gears. Any of them can cause vibration at any of the drive's sensors.
+- A *reading* is one spectrum from one sensor, with the drive's speed and load at the time. Each *line*
+  of the spectrum gives the strength of vibration, in mm/s, at one frequency. The *resolution* is the
+  smallest difference of frequency that the instrument can tell.
+- A *crest* is a line, or a run of equal lines, that's stronger than the line to each side of it. A
+  *peak* is a crest that stands well clear of the noise around it, or is strong enough for an alert.
+  [NOTES.md](NOTES.md) gives the exact test.
+- An *expected frequency* is one at which a component can vibrate, at the speed that a reading records.
+  The *fundamental* ones are a shaft's rotation, a gear pair's tooth *mesh* and a bearing's fault
+  frequencies. The others are their multiples, and any [sidebands](#sidebands).
+- A spectrum *covers* the frequencies from its second line to its last but one.
+- A peak *fits* an expected frequency if it's within *reach*, which is one resolution. Where the `rpm`
+  row is written with no decimal point or comma, the true speed may be half an rpm away, so the reach
+  grows by that frequency's value at 0.5 rpm.
+- A peak is *ambiguous* if it fits more than one component. It counts against each of them, by that
+  component's own alert and danger levels.
 
-The list begins like this:
+## Making a weekly list
+1. Describe your drives in a [plant file](#the-plant-file).
+2. Put the [readings](#a-reading) in one folder. Add to it each week, and keep the earlier ones, since
+   growth is measured against them.
+3. Run `tmp/main list PLANT FOLDER --week DATE`, where DATE is any day of the week that you want. A week
+   runs from Monday to Sunday.
+4. Look at the counts at the end of the list. Each file is counted as used, stopped, unsteady or
+   unreadable, and `tmp/main readings PLANT FOLDER` gives the reasons.
 
-    Rank  Grade    Score  Component                                  Hz   mm/s  Growth  Reading
-       1  danger   19.77  SAG 1, pinion bearing                  24.125  3.256   +507%  sag1-pinion/20250626-0000.csv
-       2  alert     1.31  SAG 1, girth gear                      55.188  3.550     +3%  sag1-pinion/20250626-0000.csv
-       3  growing   2.33  Ball 2, inboard bearing (ambiguous)    27.750  0.621   +275%  ball2-pinion/20250629-0000.csv
+Without `--week`, the list is for the week of the latest reading. **For a list made on a Monday, give
+`--week` a day of the week before.** Otherwise one reading just after midnight starts a new week, and
+the list leaves out a danger that Sunday's readings showed.
 
-It exits with 0 once it has printed its report, even if some readings were unreadable. It exits with
-2 for a bad command line, plant file or path, and with 3 if the output was lost. It changes no files.
+The program changes no files. It exits with 0 once it has printed its report, even if some readings
+were unreadable. It exits with 2 for a bad command line, plant file or path, and with 3 if the output
+was lost.
 
-## The plant file
-Start from [example/plant.json](example/plant.json). Each drive has:
-- `sensors`, the names that its readings go by, and `stopped_below_rpm`.
-- `shafts`. The first is the one whose speed the readings record.
-- `gears`, each a meshing pair, in order outward from the first shaft. A pair may ask for
+### The plant file
+Start from [example/plant.json](example/plant.json). Each drive has a `name`, and these fields:
+- `sensors` lists the names that its readings go by. Readings with the same name are compared with each
+  other, so each axis of a sensor needs a name of its own.
+- `stopped_below_rpm` is the speed below which a reading counts as stopped.
+- `shafts` lists its shafts. The first is the one whose speed the readings record.
+- `gears` lists its meshing pairs, in order outward from the first shaft. A pair may ask for
   [`sidebands`](#sidebands).
-- `bearings`, with fault frequencies as multiples of their own shaft's speed, as catalogs give them:
-  `outer_race` (BPFO), `inner_race` (BPFI), and optionally `roller` (BSF) and `cage` (FTF).
+- `bearings` lists its bearings. Their fault frequencies are multiples of their own shaft's speed, as
+  catalogs give them: `outer_race` (BPFO), `inner_race` (BPFI), and optionally `roller` (BSF) and
+  `cage` (FTF).
 
-Any component may have `limits`, in mm/s. **The defaults are placeholders, so set your own.** Alert
-and danger are 4.5 and 7.1 for a shaft, 2.8 and 7.1 for gears, and 1 and 2.8 for a bearing.
-Any component may also give the day on which it was last [`replaced`](#replaced-parts).
+Any component may have `limits`, which are its alert and danger levels in mm/s. **The defaults are
+placeholders, so set your own.** They're 4.5 and 7.1 for a shaft, 2.8 and 7.1 for gears, and 1 and 2.8
+for a bearing. Any component may also give the day on which it was last
+[`replaced`](#replaced-parts).
 
 | In `settings` | Default | Meaning |
 |-|-|-|
@@ -53,7 +97,7 @@ Any component may also give the day on which it was last [`replaced`](#replaced-
 | `history_weeks` | 12 | How many earlier weeks growth is measured against |
 | `growing_percent` | 50 | The growth at which a peak below its alert level is `growing` |
 
-## A reading
+### A reading
 Every file in the folder, or below it, is one reading. Other rows above `hz,mm_s` are ignored, and a
 file with semicolons has decimal commas. `rpm` is the mean speed, and `lines` counts the spectrum's rows.
 
@@ -70,17 +114,27 @@ file with semicolons has decimal commas. `rpm` is the mean speed, and `lines` co
     24.00,1.40
     24.25,0.03
 
-A peak *fits* an expected frequency if it's within *reach*, which is one resolution. Where `rpm` is
-written with no decimal point or comma, the true speed may be half an rpm away, so the reach grows by
-that frequency's value at 0.5 rpm. **Record tenths of an rpm,** even in `180.0`, since whole rpm can
-make a close sideband pass for the mesh.
+**Record tenths of an rpm,** even in `180.0`, since a whole number widens the reach.
 
 ## How components are ranked
-A peak's *severity* is its strength over the component's alert level. Its *growth* is its strength
-over its *baseline*. Its score is the two multiplied, or the severity alone if it hasn't grown. A
-component takes its worst peak of the week. The list goes by grade (danger, alert, growing, normal),
-and then by score.
+Each of the week's peaks gets a grade and a score for each component that it fits. The grade is `danger`
+or `alert` if the peak has reached that level of the component's. Otherwise it's `growing` if the peak
+has grown by `growing_percent`, and `normal` if it hasn't.
 
+A peak's *severity* is its strength over the component's alert level. Its *growth* is its strength over
+its *baseline*, which is how strong it used to be. Its score is the two multiplied, or the severity
+alone if it hasn't grown.
+
+A component takes its worst peak of the week. The list goes by grade, and then by score. In a tie, a
+peak that isn't ambiguous goes first, and then the plant file's order decides.
+
+A component above `normal` has a section that cites its worst peaks. If it had a peak that week that's
+stronger than all of those, the section ends with a full citation of its strongest, which changes no
+rank or row. Of equal peaks, that's the one in the first file by name, and then at the lowest frequency:
+
+    strongest: 3.256 mm/s at 24.125 Hz fits 1x outer race at 24.135
+
+### Baselines
 Each expected frequency that a peak fits has a median strength in earlier weeks, from the same sensor
 under similar load, and at a similar resolution: the coarser is at most 1.25 times the finer. It's the
 median of the weeks' own medians, so a week counts once however often it was read. A week with no such
@@ -96,13 +150,7 @@ for every component that the peak counts against. That has four limits:
 - In a reading with whole rpm, a close sideband's strength may be the mesh's. Readings in tenths are
   compared with those too, which can hide that sideband's growth while they make up most of its weeks.
 
-A component above `normal` cites its worst peaks. If it had a peak that week that's stronger than all
-of those, its section ends with a full citation of its strongest, which changes no rank or row. Of equal
-peaks, that's the one in the first file by name, and then at the lowest frequency:
-
-    strongest: 15.000 mm/s at 27.500 Hz fits 1x outer race at 27.690
-
-## Replaced parts
+### Replaced parts
 A worn part's readings would hide the growth of the one that replaces it. So give any shaft, gear pair
 or bearing the day on which it was last replaced. It has to be a real date in this form, and may be in
 the future:
@@ -110,7 +158,8 @@ the future:
     "replaced": "2025-06-10"
 
 A reading dated after that day is of the new part, and one dated on or before it is of the old. That
-goes by the date as written in the reading.
+goes by the date as written in the reading. A component's *history* is the earlier readings that its
+growth can be measured against.
 - The new part's growth, at its sidebands too, is measured only against readings of the new part. They
   still have to be from earlier weeks, with similar load and resolution. If there are none, as in the
   week of the change, growth is `unknown`. An ambiguous peak is the exception, as below.
@@ -131,7 +180,7 @@ peak's one baseline is the lowest of those, or of equal ones, that from more rea
 gives none is skipped, so until a new part has a history, a peak that it shares goes by the other's. A
 day of replacement never lowers the grade of a component that has none.
 
-## Sidebands
+### Sidebands
 A cracked tooth leaves the mesh peak steady, and raises *sidebands* beside it, spaced at the damaged
 wheel's speed. To look for them, give a gear pair `sidebands`, a whole number from 0 (the default) to
 10 that's under half of each wheel's teeth. The example's girth gears have 3. So they also expect
@@ -158,14 +207,19 @@ Asking for sidebands never lowers an `alert` or `danger` grade. But a peak that 
 ambiguous, or take a higher baseline, and so lose some of its score or a `growing` grade.
 
 ## What a rank doesn't show
-These sections change no rank or grade. A component may be ranked, and in both of the first two.
+The list ends with these sections, which change no rank or grade. A ranked component may also be
+strong, or not measured, or both.
 - **Strong, with no peak** names a component's strongest line of the week, within reach of
   any of its expected frequencies that the spectrum covers. The line has to be at least half the
   alert level, and stronger than each of the week's peaks that fit the component. It may be on the
   side of a stronger crest, or in a risen noise floor.
+- **Peaks that fit no component** shows up to five of them for each sensor.
 - **Not measured this week** names a component if one of its fundamental frequencies was outside all
-  of the week's used spectra, or if any sensor of its drive had no used reading.
-- **Measured, with no peak** names each component that's neither ranked nor in those sections.
+  of the week's used spectra. Otherwise it names the component if any sensor of its drive had no used
+  reading, and gives those sensors in the plant file's order.
+- **Sensors with no used reading this week** gives the day of each one's last used reading before it.
+- **Measured, with no peak** names each component that's neither ranked nor named in one of those.
+- **Readings** counts the week's readings, and then all of the folder's.
 
 The last has three limits:
 - Noise above `min_crest` passes for a live sensor.
@@ -174,7 +228,9 @@ The last has three limits:
   them, and another on the drive covers them, the bearing still counts as measured.
 
 ## What's proved, and what's tested
-Proved, for every input on which the program doesn't stop with a panic:
+Stet's compiler proves the rules below for every input on which the program doesn't stop with a panic.
+What's *only tested* has been tried on some inputs. To check both kinds, run `stet prove --thorough`
+and then `stet test --thorough --scripts`.
 
 **The plant**
 - A sensor is on one drive. Each component has a fundamental frequency, and the limits and the day of
@@ -204,9 +260,8 @@ nothing else about a drive. That's only tested.
   belong to more than one component.
 - With whole rpm, a peak fits each frequency that it would be less than one resolution from, at any
   true speed within half an rpm. Telling how a speed was written is only tested.
-- A spectrum *covers* the frequencies from its second line to its last but one. Its strength at an
-  expected frequency that it covers is that of the strongest line within reach. It has none at
-  any other.
+- A spectrum's strength at an expected frequency that it covers is that of the strongest line within
+  reach. It has none at any other.
 
 **The list**
 - Every component that one of the week's peaks fits is listed once, by its worst peak, and no other
@@ -238,7 +293,7 @@ nothing else about a drive. That's only tested.
   That the rest of that week's list stays the same is only tested.
 - Giving days of replacement to some components never lowers the grade of one that has none.
 - The list goes by grade, and then by score, so nothing is above a component in danger but another in
-  danger. In a tie, a peak that isn't ambiguous goes first, and then the plant file's order decides.
+  danger. Ties are settled [as above](#how-components-are-ranked).
 - Adding readings to the week never takes a component off the list, or lowers its grade. Only a
   component with a peak in the added readings can pass it.
 - With the same baseline and limits, a stronger peak never rates lower. If a peak grows within a
@@ -261,3 +316,19 @@ year of hourly readings from three sensors (26,280 files, 2.4 GB) took 6 s and 6
 With 100 multiples, and the most sidebands that each pair allows, it took 10 s and 1.7 GB.
 Thirteen weeks from one sensor, read every two minutes (65,520 files of 1,600 lines), took 7 s and
 400 MB, with a steady load or with loads from 30 to 110%.
+
+## Finding your way in src/
+| To change | Look in |
+|-|-|
+| The command line, and the reading of files | main |
+| The plant file, and its expected frequencies, which the code calls *tones* | plant, matching |
+| How one reading is parsed and judged, and its peaks found | reading, spectrum, outcome |
+| Copies, counts and weeks | survey, calendar |
+| What a baseline is, and how it's found quickly | trend, and then medians and pool |
+| How peaks are rated, which are kept, and the components' order | rating and findings, extremes, ranking |
+| The sections below the citations | families, strong_lines, blind_spots |
+| What's printed | watch_list, readings_page, peaks_page, wording |
+
+Claims stand on the functions that they're about. The terms that they use for findings and standings
+are in terms/, and the longer proofs are in proofs/. Each module's tests are beside it. Those that run
+a whole command are in main.tests and scenes/.

@@ -18,6 +18,11 @@ expect_line 'girth gear: alert .*; sidebands at 1 and 2.8\)$'
 expect_line '^  SAG 1, girth gear, wheel on mill: not measured$'
 expect_line '273 readings: 243 used, 15 stopped, 12 unsteady, 3 unreadable$'
 
+# README.md shows how this list begins.
+sed -n '/^    Watch list/,/^[^ ]/s/^    //p' "$example/../README.md" > shown
+[ -s shown ]
+grep . out | head -n "$(wc -l < shown)" | diff shown -
+
 # Two months before, nothing had grown, though the speed and the load were changing just as much.
 "$PROGRAM" list "$example/plant.json" in --week 2025-04-16 > out
 expect_line '^ +1  alert .* SAG 1, girth gear  '
