@@ -141,14 +141,7 @@ median of the weeks' own medians, so a week counts once however often it was rea
 reading is skipped, both steps take the lower of two middle values, and a citation counts the readings.
 
 The baseline is the highest of those medians, or of equal ones, that from more readings. It's the same
-for every component that the peak counts against. That has four limits:
-- After a change of resolution, growth is unknown until an earlier week has a reading like the new ones.
-- A steady peak from something that the plant file doesn't list, such as mains hum, may still look
-  like growth when the speed changes, and brings a quiet expected frequency onto it.
-- While a weak fault shares a peak with something stronger, it shows no growth until that peak passes
-  the stronger one's median. The alert and danger levels apply whatever the growth.
-- In a reading with whole rpm, a close sideband's strength may be the mesh's. Readings in tenths are
-  compared with those too, which can hide that sideband's growth while they make up most of its weeks.
+for every component that the peak counts against.
 
 ### Replaced parts
 A worn part's readings would hide the growth of the one that replaces it. So give any shaft, gear pair
@@ -164,7 +157,7 @@ growth can be measured against.
   still have to be from earlier weeks, with similar load and resolution. If there are none, as in the
   week of the change, growth is `unknown`. An ambiguous peak is the exception, as below.
 - The old part's peaks still count in their own week, even the week of the change, and are compared as
-  before. So that week's list may grade the component by a part that's gone.
+  before.
 - The drive's other components keep their whole history.
 
 If the day is in the listed week or before it, the heading over the component's citations gives it:
@@ -203,9 +196,6 @@ Each wheel shows the week's family with the highest total. One with no family ha
 the week's used readings both resolves it and covers one of its sidebands, and is otherwise "not
 measured". A mill at 10 rpm needs a resolution of 0.055 Hz or finer.
 
-Asking for sidebands never lowers an `alert` or `danger` grade. But a peak that they fit may become
-ambiguous, or take a higher baseline, and so lose some of its score or a `growing` grade.
-
 ## What a rank doesn't show
 The list ends with these sections, which change no rank or grade. A ranked component may also be
 strong, or not measured, or both.
@@ -221,11 +211,59 @@ strong, or not measured, or both.
 - **Measured, with no peak** names each component that's neither ranked nor named in one of those.
 - **Readings** counts the week's readings, and then all of the folder's.
 
-The last has three limits:
-- Noise above `min_crest` passes for a live sensor.
-- A noise floor can hide a crest that's under half the alert level.
+## Known limits
+**Reading the folder**
+- An unreadable file belongs to no week. So if all of the latest week's files are unreadable, the
+  default list is an earlier week's.
+- A reading from a clock that was reset is used, in a week long past.
+- A link to outside the folder is unreadable, and a subfolder that can't be listed stops the run.
+- A note such as `"6"" shaft" worn` makes a reading unreadable.
+- A file needn't end with a line break, so one that's cut inside its last number is read with the
+  digits that are left.
+- A corrected export doesn't replace the wrong one, which counts until you remove it.
+- Values are refused above 100,000 rpm, 1,000,000 Hz, 10,000 mm/s or 1000% load, and are rounded to 3,
+  6, 4 and 2 decimal places. At most 100 multiples are matched.
+
+**Matching peaks**
+- A recorded speed that's 0.1% out moves a 500 Hz frequency by 0.5 Hz, and may leave its peak unmatched.
+- A sensor shows only one reading's unmatched peaks, from the week's reading that has the strongest. So
+  a near miss in another reading can be left off.
+- Electrical frequencies aren't matched, and nor are any sidebands but those that a gear pair asks
+  for. They show as unmatched, or count against a component that they happen to fit.
+- With whole rpm, a close sideband can pass for the mesh.
+
+**Measuring growth**
+- After a change of resolution, growth is unknown until an earlier week has a reading like the new ones.
+- Compared readings needn't have a similar speed, so running much faster can look like growth.
+- A steady peak from something that the plant file doesn't list, such as mains hum, may look like growth
+  when the speed changes, and brings a quiet expected frequency onto it.
+- While a weak fault shares a peak with something stronger, it shows no growth until that peak passes
+  the stronger one's median. The alert and danger levels apply whatever the growth.
+- In a reading with whole rpm, a close sideband's strength may be the mesh's. Readings in tenths are
+  compared with those too, which can hide that sideband's growth while they make up most of its weeks.
+- Once a pair asks for sidebands, a peak that they fit may become ambiguous, or take a higher baseline,
+  and so lose some of its score or a `growing` grade. It never loses an `alert` or `danger` grade.
+
+**The week in which a part is replaced**
+- The old and the new part are one component, with one rank, so the list may grade it by a part that's
+  gone.
+- The old part's peak can hide a weaker one of the new part, at the same sensor and expected frequency.
+
+**Sensors and noise**
+- A dead sensor whose noise reaches `min_crest` passes for a live one. Mending it can then make a sound
+  drive `growing`.
+- A noise floor can hide a crest that's under half the alert level, and leave its component "Measured,
+  with no peak".
 - Each sensor needn't cover a component's frequencies. If the one that hears a bearing stops short of
   them, and another on the drive covers them, the bearing still counts as measured.
+
+**Time and memory**
+- On four cores, a year of hourly readings from three sensors (26,280 files, 2.4 GB) took 6 to 9 s and
+  65 MB. With 100 multiples, and the most sidebands that each pair allows, it took 10 to 13 s and 1.7 GB.
+- A risen noise floor takes minutes with 100 multiples and the most sidebands.
+- Thirteen weeks from one sensor, read every two minutes (65,520 files of 1,600 lines), took 7 s and
+  400 MB, with a steady load or with loads from 30 to 110%.
+- Each file is read whole, so a large archive in the folder takes a few times its size in memory.
 
 ## What's proved, and what's tested
 Stet's compiler proves the rules below for every input on which the program doesn't stop with a panic.
@@ -311,11 +349,7 @@ nothing else about a drive. That's only tested.
 The proofs stop before the wording, and don't cover how main passes the files from one step to the
 next. So all that's printed is only tested, as are choosing the week and the peaks that fit no
 component. Drawn readings from two drives are checked against a plain model, in src/model.tests, as
-far as the printed rows. The tests use made-up spectra, and none from a real mill. On four cores, a
-year of hourly readings from three sensors (26,280 files, 2.4 GB) took 6 s and 65 MB.
-With 100 multiples, and the most sidebands that each pair allows, it took 10 s and 1.7 GB.
-Thirteen weeks from one sensor, read every two minutes (65,520 files of 1,600 lines), took 7 s and
-400 MB, with a steady load or with loads from 30 to 110%.
+far as the printed rows. The tests use made-up spectra, and none from a real mill.
 
 ## Finding your way in src/
 | To change | Look in |
