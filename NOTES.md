@@ -28,7 +28,6 @@ None.
     that wheel.
 14. A new part's growth, at its sidebands too, is measured only against readings dated after the day
     it was `replaced`. The one exception is a peak that fits another component too, by rule 8.
-    The old part, and the drive's other components, keep their whole history.
 15. A date of replacement never changes which components are graded `alert`, or which are graded
     `danger`, and never lowers the grade of a component that has none.
 16. A date of replacement never changes the list of a week that ended before that day.

@@ -84,8 +84,7 @@ Start from [example/plant.json](example/plant.json). Each drive has a `name`, an
 
 Any component may have `limits`, which are its alert and danger levels in mm/s. **The defaults are
 placeholders, so set your own.** They're 4.5 and 7.1 for a shaft, 2.8 and 7.1 for gears, and 1 and 2.8
-for a bearing. Any component may also give the day on which it was last
-[`replaced`](#replaced-parts).
+for a bearing. Any component may also give the day on which it was last [`replaced`](#replaced-parts).
 
 | In `settings` | Default | Meaning |
 |-|-|-|
@@ -208,7 +207,8 @@ strong, or not measured, or both.
   of the week's used spectra. Otherwise it names the component if any sensor of its drive had no used
   reading, and gives those sensors in the plant file's order.
 - **Sensors with no used reading this week** gives the day of each one's last used reading before it.
-- **Measured, with no peak** names each component that's neither ranked nor named in one of those.
+- **Measured, with no peak** names each component that has no rank, and is in none of the sections
+  above.
 - **Readings** counts the week's readings, and then all of the folder's.
 
 ## Known limits
