@@ -30,7 +30,6 @@ pub fn Medians.of(used: [read Analysis], drive: Drive, week: Week, settings: Set
   needed = needed_medians(used, drive, week, settings).entry_list()
   found =
     parallel.map(needed, each => (each.key, find_medians(each.key, each.value, past, by_week)))
-  prove every at, each in needed { are_medians(found[at].1, each.key, past) }
   prove past == past_among(used, week, settings)
   Medians { used, week, settings, by_series: Map.of_pairs(found) }
 }

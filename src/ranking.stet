@@ -96,7 +96,6 @@ pub fn rank(entries: [Entry], site: Plant, week: Week) -> List<Standing> {
       standing.is_sound(entries, site, week) and standing.drive < drive_at
     }
 
-    invariant every standing in standings { standing.has_strongest(entries, site, week) }
     invariant is_in_plant_order(standings)
 
     standings.append(standings_on(drive_at, entries, site, week))

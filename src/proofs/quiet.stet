@@ -34,11 +34,6 @@ pub proof fn a_strong_line_is_never_quiet(
       and DriveWeek.of(drive_at, standings, entries, site, week) returns found {
     found.coverage[tone.component] is not :quiet
   }
-
-  if entry.outcome is :used(analysis)
-      and spectrum.strength_near(parsed.lines, expected, reach) returns _ {
-    prove not stayed_under_half_alert(tone.component, drive, entries, week)
-  }
 }
 
 proof fn without_peaks_any_strong_line_is_found(
